@@ -1,0 +1,26 @@
+// The text of one open document.
+import ./refusal { Refusal }
+
+const max_line_size = 64 << 10
+
+// An amount of text. The bytes include the line feeds.
+pub data Extent { bytes: Int, lines: Int }
+
+pub data Line { text: Text }
+
+pub type Document { pub readonly version: Int = 1, pub readonly lines: List<Line>, byte_count: Int }
+
+// Fails if the document would be larger than `room`.
+pub fn Document.new(text: Str, room: Extent) -> Document fails Refusal {
+  check_size(text, Extent { bytes: 0, lines: 0 }, room)
+  Document { lines: text.split('\n').map(line => Line { text: line }), byte_count: text.size }
+}
+
+pub fn Document.extent(self) -> Extent { Extent { bytes: @byte_count, lines: @lines.size } }
+
+// Fails unless the lines of `text` fit in `room`, beside the text that is `kept`.
+fn check_size(text: Str, kept: Extent, room: Extent) fails Refusal {
+  if kept.bytes + text.size > room.bytes { fail :too_large }
+  if kept.lines + text.count("\n") + 1 > room.lines { fail :too_large }
+  if text.split('\n').any(line => line.size > max_line_size) { fail :too_large }
+}

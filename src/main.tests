@@ -1,0 +1,73 @@
+// These tests run the real main on a simulated network and clock.
+import json
+import server/scenarios { checkpoint, send_sigterm, wait, write_bytes }
+
+fn with_server(scenario: fn()) {
+  scenarios.run(main, settings: ["--listen", "127.0.0.1:8090"], scenario)
+}
+
+// Sends requests together on the named connection, and returns the lines that come back.
+fn send_all(editor: Str, requests: [Text]) -> List<Text> {
+  received = write_bytes(editor, requests.map(line => "{line}\n").join(""), 1s).bytes().utf8_lossy()
+  received.lines().map(line => "{line}")
+}
+
+fn send(editor: Str, request: Str) -> Text { send_all(editor, [request]).join("\n") }
+
+fn open(editor: Str, doc: Str, text: Str) -> Text {
+  send(
+    editor,
+    json.object().put("id", 1).put("op", "open").put("doc", doc).put("text", text).finish(),
+  )
+}
+
+fn error_of(reply: Str) -> Text { json.parse(reply).at("error").text() }
+
+test "a document is opened" with scenarios {
+  with_server(() => {
+    expect open("ann", "a", "fn total()\nend\n") == `{"id":1,"version":1,"lines":3}`
+    expect open("ann", "a", "") == `{"id":1,"version":1,"lines":1}`
+  })
+}
+
+test "a bad request is explained, and the connection carries on" with scenarios {
+  with_server(() => {
+    expect error_of(send("ann", `{"id":1,"op":"sing"}`)) == "bad_request"
+    expect send("ann", `{"id":2,"op":"open","doc":"a"}`)
+      == `{"id":2,"error":"bad_request","message":"\"text\": is needed"}`
+    expect open("ann", "a", "") == `{"id":1,"version":1,"lines":1}`
+  })
+}
+
+test "a line with no id closes the connection" with scenarios {
+  with_server(() => {
+    reply = write_bytes("ann", each("hello\n", "[]\n", "\{\"id\":\"1\"}\n"), 1s)
+    expect reply.bytes() == `{"error":"bad_request","message":"expected JSON with an id"}` + "\n"
+    expect reply.is_closed()
+  })
+}
+
+test "one editor can open 200 documents" with scenarios {
+  with_server(() => {
+    for n in 0..200 {
+      expect open("ann", "{n}", "") == `{"id":1,"version":1,"lines":1}`
+    }
+
+    expect error_of(open("ann", "another", "")) == "too_many_open"
+    expect open("ann", "0", "") == `{"id":1,"version":1,"lines":1}`
+    expect open("bob", "another", "") == `{"id":1,"version":1,"lines":1}`
+  })
+}
+
+test "a quiet editor stays connected, and doesn't hold up a shutdown" with scenarios {
+  with_server(() => {
+    _ = open("ann", "a", "")
+    wait(10m)
+    expect not write_bytes("ann", "", 1s).is_closed()
+
+    since = checkpoint()
+    send_sigterm()
+    expect since.exit_codes() == [0]
+    expect checkpoint().at - since.at < 1000
+  })
+}

@@ -1,0 +1,30 @@
+// The messages, each of which is a line of JSON.
+import format { Flat }
+import json { Json }
+import ./refusal { Refusal }
+
+pub type DocumentName = Text where 1 <= it.size <= 4096
+
+pub type Request = open(Open)
+pub Request is Json { tag = :member("op") }
+
+pub data Open { doc: DocumentName, text: Text }
+
+pub data Accepted is Json { version: Int, lines: Int }
+
+// `id` is missing only when the connection is about to close.
+data Failure is Json { id: Int?, error: Text, message: Text }
+
+// The id of the request is repeated in every reply to it.
+pub fn reply<T: Json + Copy>(id: Int, body: T) -> Text {
+  "{json.encode(Reply { id, body: Flat(body) })}\n"
+}
+
+data Reply<T> { id: Int, body: Flat<T> }
+Reply<T: Json> is Json
+
+pub fn refusal(id: Int, reason: Refusal) -> Text { failure(id, reason.name, reason.message) }
+
+pub fn failure(id: Int?, error: Str, message: Str) -> Text {
+  "{json.encode(Failure { id, error, message })}\n"
+}
