@@ -1,0 +1,76 @@
+fn expect_role(role: Role, lines: [Str]) {
+  for line in lines { expect (line, shape_of(line).role) == (line, role) }
+}
+
+fn expect_mistake(mistake: Mistake, lines: [Str]) {
+  for line in lines {
+    expect (line, shape_of(line).mistake) == (line, some(mistake))
+  }
+}
+
+test "the first word gives a line its role, however little follows" {
+  expect_role(:blank, [" \r"])
+  expect_role(:comment, ["# fn a()"])
+  expect_role(:statement, ["x", `"fn"`, "fnord()", "let", ")"])
+  expect_role(:function, ["fn", "  fn a(", `fn "`])
+  expect_role(:loop_head, ["for", "while x <"])
+  expect_role(:first_branch, ["if"])
+  expect_role(:next_branch, ["else if"])
+  expect_role(:last_branch, ["else", "else # if"])
+  expect_role(:end, ["end"])
+}
+
+expect shape_of("  \tx ").indent == 3
+
+test "correct lines have no mistake" {
+  line = each(
+    "fn total()",
+    "fn total(a, b) # adds",
+    "for x in [1, 2]",
+    "while not done and -x < 2 * (y + 1)",
+    `else if name == ")"`,
+    "let xs = []",
+    "xs[i + 1] = max(f(), g(a, b))",
+    `print("=")`,
+    "return",
+    "return a or b",
+  )
+  expect shape_of(line).mistake is none
+}
+
+test "the first mistake in a line is named" {
+  expect_mistake(:missing_name, ["fn", "fn (a)", "let", "for in xs", "= 1", "1 = 2"])
+  expect_mistake(:missing_value, ["if", "a +", "a = ", "f(a,)", "()", "a[]", "* 2"])
+  expect_mistake(:missing_operator, ["a b", "f(1 2)"])
+  expect_mistake(:missing_in, ["for x", "for x = xs"])
+  expect_mistake(:missing_equals, ["let x", "let x 1"])
+  expect_mistake(:bad_parameters, ["fn a", "fn a(b c)", "fn a(b,)", "fn a(1)"])
+  expect_mistake(:unclosed_string, [`print("a)`])
+  expect_mistake(:unclosed_bracket, ["fn a(b", "f(g(x)"])
+  expect_mistake(:unmatched_bracket, ["a)", "f(a]"])
+  expect_mistake(:unexpected_text, ["end x", "else x", "a;", "(a, b)", "if a = b", "fn a() b"])
+}
+
+table Piece  | code: Str {
+  function   | "fn"
+  each_of    | "for"
+  within     | "in"
+  when       | "if"
+  otherwise  | "else"
+  bind       | "let"
+  name       | "x"
+  equals     | "="
+  minus      | "-"
+  comma      | ","
+  quote      | `"`
+  hash       | "#"
+  open       | "("
+  close      | ")"
+  open_list  | "["
+  close_list | "]"
+}
+
+test "whatever follows fn, the line begins a function" (pieces: List<Piece>) {
+  line = pieces.map(piece => piece.code).join(" ")
+  expect (shape_of(line).role == :function) == (pieces.first() == :function)
+}

@@ -1,0 +1,76 @@
+// Splits one line into tokens. No token spans lines, so an unclosed string can't swallow the code
+// after it, and every character is part of a token or of the space between them.
+import scan
+import unicode
+
+pub type Kind = keyword | name | number | string | unclosed_string | comment | symbol
+
+// The text of a string leaves out its quotes, and that of a comment its `#`.
+pub data Token { kind: Kind, text: Str }
+
+pub fn Token.is_keyword(self, word: Str) -> Bool { @kind is :keyword and @text == word }
+
+pub fn Token.is_symbol(self, symbol: Str) -> Bool { @kind is :symbol and @text == symbol }
+
+const digits = ascii_set("0123456789")
+
+pub fn split(line: Str) -> List<Token> {
+  var input = scan.new(line), tokens = List<Token>()
+  loop {
+    _ = input.eat_chars_while(is_space)
+    first = input.peek() else return tokens
+    start = input.offset()
+    kind = skip_token(edit input, first)
+    text = line[start..input.offset()]
+    tokens.push(match kind {
+      :string => Token { kind, text: text[1..text.size - 1] }
+      :unclosed_string | :comment => Token { kind, text: text[1..] }
+      :name if is_reserved(text) => Token { kind: :keyword, text }
+      else => Token { kind, text }
+    })
+  }
+}
+
+// A byte-order mark counts as space, or it would hide a file's first function.
+pub fn is_space(c: Char) -> Bool { c.is_space() or Int(c) == 0xfeff }
+
+// Moves past the token that begins with `first`.
+fn skip_token(edit input: scan.Scanner, first: Char) -> Kind {
+  if input.eat("#") {
+    _ = input.eat_chars_while(_ => true)
+    :comment
+  } else if input.eat("\"") {
+    skip_string(edit input)
+  } else if first is '0'..='9' {
+    input.skip_while(digits)
+    if input.eat(".") { input.skip_while(digits) }
+    :number
+  } else if is_in_name(first) {
+    _ = input.eat_chars_while(is_in_name)
+    :name
+  } else {
+    _ = input.next()
+    if first is '<' | '>' | '=' | '!' { _ = input.eat("=") }
+    :symbol
+  }
+}
+
+fn skip_string(edit input: scan.Scanner) -> Kind {
+  while input.next() is some(c) {
+    if c == '"' { return :string }
+    if c == '\\' { _ = input.next() }
+  }
+
+  :unclosed_string
+}
+
+// Outside ASCII this takes marks as well as letters, since many scripts need them.
+fn is_in_name(c: Char) -> Bool {
+  if Int(c) < 128 { return c is 'a'..='z' | 'A'..='Z' | '0'..='9' | '_' }
+  not (is_space(c) or c.is_unsafe_to_print() or unicode.is_punctuation_or_symbol(c))
+}
+
+fn is_reserved(word: Str) -> Bool {
+  word is "fn" | "for" | "in" | "while" | "if" | "else" | "end" | "let" | "return" | "and" | "or"
+    | "not"
+}
