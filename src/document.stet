@@ -1,20 +1,30 @@
-// The text of one open document.
+// The text of one open document, and its structure.
 import ./refusal { Refusal }
+import ./structure { Structure }
+import ./syntax { Shape }
 
 const max_line_size = 64 << 10
 
 // An amount of text. The bytes include the line feeds.
 pub data Extent { bytes: Int, lines: Int }
 
-pub data Line { text: Text }
+pub data Line { text: Text, shape: Shape }
 
-pub type Document { pub readonly version: Int = 1, pub readonly lines: List<Line>, byte_count: Int }
+pub type Document {
+  pub readonly version: Int = 1,
+  pub readonly lines: List<Line>,
+  pub readonly structure: Structure,
+  byte_count: Int,
+}
 
 // Fails if the document would be larger than `room`.
 pub fn Document.new(text: Str, room: Extent) -> Document fails Refusal {
   check_size(text, Extent { bytes: 0, lines: 0 }, room)
-  Document { lines: text.split('\n').map(line => Line { text: line }), byte_count: text.size }
+  lines = text.split('\n').map(line => Line { text: line, shape: syntax.shape_of(line) })
+  Document { structure: structure_of(lines), lines, byte_count: text.size }
 }
+
+fn structure_of(lines: [Line]) -> Structure { structure.parse(lines.map(line => line.shape)) }
 
 pub fn Document.extent(self) -> Extent { Extent { bytes: @byte_count, lines: @lines.size } }
 

@@ -1,0 +1,42 @@
+// Code for the tests to read.
+
+pub const total = """
+  fn total(items)
+    let sum = 0
+    for item in items
+      if item > 100
+        sum = sum + 100
+      else
+        sum = sum + item
+      end
+    end
+    return sum
+  end
+
+  fn main()
+    print(total([1, 2]))
+  end
+  """
+
+pub table Code  | text: Str {
+  function      | "fn f(a)"
+  half_function | "fn"
+  each_item     | "for x in xs"
+  half_loop     | "while (x <"
+  first_branch  | "if x > 1"
+  next_branch   | "else if x"
+  last_branch   | "else"
+  end           | "end"
+  statement     | "x = g(x, 1)"
+  open_string   | `print("fn one two`
+  comment       | "# end"
+  blank         | ""
+}
+
+// Any list of these is a program, and nearly always a broken one.
+pub data SampleLine { indent: Indent, code: Code }
+pub type Indent = Int where 0 <= it <= 3
+
+pub fn SampleLine.text(self) -> Text { " ".repeat(@indent) + @code.text }
+
+pub fn program(lines: [SampleLine]) -> Text { lines.map(line => line.text()).join("\n") }

@@ -1,0 +1,132 @@
+// How the lines of a document nest, however broken the code is.
+//
+// A *part* is a function, a loop, a branch, a statement or a comment, and is known by the index of
+// its first line. A *block* is a part that can hold others. Nothing here recurses, so code may nest
+// to any depth.
+import ./syntax { Mistake, Shape }
+
+// Where one line stands. Distances are relative, so a function's places don't depend on where in
+// the file it is.
+pub data Place {
+  lines_to_parent: Size?,
+  depth: Size,
+  is_part: Bool,  // false for a blank line, and for an `end` that closes a block
+  mistake: Mistake?,
+  lines_inside: Size = 0,       // how many of the following lines belong to this block
+  is_unfinished: Bool = false,  // a block with no `end`
+}
+
+pub type Structure { pub readonly places: List<Place> }
+
+// Functions don't nest, so each `fn` line begins a new *section*, which is parsed by itself. That
+// is what keeps a mistake from reaching the functions after it.
+pub fn parse(shapes: [Shape]) -> Structure {
+  var places = List<Place>(), start = 0
+  for at, shape in shapes {
+    if shape.role is :function {
+      places.append(parse_section(shapes[start..at]))
+      start = at
+    }
+  }
+
+  places.append(parse_section(shapes[start..]))
+  Structure { places }
+}
+
+// Returns the block that holds the line, or none at the top level.
+pub fn Structure.parent(self, line: Int) -> Int? { line - try @places[line].lines_to_parent }
+
+pub fn Structure.last_line(self, part: Int) -> Int { part + @places[part].lines_inside }
+
+// Returns the parts directly inside a block, or for none, those at the top level.
+pub fn Structure.children(self, block: Int?) -> List<Int> {
+  var children = List<Int>(), line = if block is some(head) { head + 1 } else { 0 }
+  last = if block is some(head) { @last_line(head) } else { @places.size - 1 }
+  while line <= last {
+    if @places[line].is_part { children.push(line) }
+    line = @last_line(line) + 1
+  }
+
+  children
+}
+
+// A section that is being parsed.
+type Nesting {
+  places: List<Place> = [],
+  open: List<Size> = [],  // the blocks that haven't closed, with the innermost last
+  missing_ends: Int,      // negative if there are too many
+}
+
+// Indentation is consulted only when the `end` lines don't add up, to guess which one is at fault.
+// So correct code means the same however it's indented.
+fn parse_section(shapes: [Shape]) -> List<Place> {
+  needed = shapes.count(shape => shape.role is :function | :loop_head | :first_branch)
+  var nesting = Nesting { missing_ends: needed - shapes.count(shape => shape.role is :end) }
+  for shape in shapes {
+    while nesting.missing_ends > 0 and nesting.is_left_by(shape, shapes) {
+      nesting.close(is_unfinished: true)
+      nesting.missing_ends -= 1
+    }
+
+    match shape.role {
+      :end => nesting.add_end(shape, shapes)
+      :next_branch | :last_branch => nesting.add_else(shape, shapes)
+      :function | :loop_head | :first_branch => nesting.add_block(shape.mistake)
+      :comment | :statement => nesting.add(true, shape.mistake)
+      :blank => nesting.add(false, none)
+    }
+  }
+
+  while not nesting.open.is_empty() { nesting.close(is_unfinished: true) }
+  nesting.places
+}
+
+// Returns whether the line's indentation shows that it's outside the innermost block.
+fn Nesting.is_left_by(self, line: Shape, shapes: [Shape]) -> Bool {
+  if @open.size < 2 or line.role is :blank | :comment { return false }
+  block = shapes[@open[@open.size - 1]]
+  if block.indent <= shapes[@open[@open.size - 2]].indent { return false }  // It isn't indented.
+
+  can_close =
+    line.role is :end or (line.role is :next_branch | :last_branch and block.role.is_branch())
+  line.indent < block.indent or (line.indent == block.indent and not can_close)
+}
+
+fn Nesting.add_end(edit self, line: Shape, shapes: [Shape]) {
+  if @open.last() is some(block) and (@missing_ends >= 0 or line.indent <= shapes[block].indent) {
+    @add(false, line.mistake)
+    @close(is_unfinished: false)
+  } else {
+    @add(true, :nothing_to_end)
+    @missing_ends += 1
+  }
+}
+
+fn Nesting.add_else(edit self, line: Shape, shapes: [Shape]) {
+  if @open.last() is some(block) and shapes[block].role.is_branch() {
+    @close(is_unfinished: false)
+    @add_block(if shapes[block].role is :last_branch { :else_after_else } else { line.mistake })
+  } else {
+    // Its `if` was probably mistyped or deleted, so it takes the `end` that was meant for that.
+    @add_block(:else_without_if)
+    @missing_ends += 1
+  }
+}
+
+fn Nesting.add_block(edit self, mistake: Mistake?) {
+  line = @places.size
+  @add(true, mistake)
+  @open.push(line)
+}
+
+fn Nesting.add(edit self, is_part: Bool, mistake: Mistake?) {
+  lines_to_parent = @open.last().map(block => Size(@places.size - block))
+  @places.push(Place { lines_to_parent, depth: @open.size, is_part, mistake })
+}
+
+// Ends the innermost block with the line that was added last.
+fn Nesting.close(edit self, is_unfinished: Bool) {
+  block = @open.pop() else panic("no block is open")
+  @places[block].lines_inside = @places.size - 1 - block
+  @places[block].is_unfinished = is_unfinished
+}

@@ -1,0 +1,78 @@
+import ./samples { SampleLine }
+
+fn parse_text(text: Str) -> Structure { parse(text.split('\n').map(line => syntax.shape_of(line))) }
+
+fn parse_lines(lines: [SampleLine]) -> Structure {
+  parse(lines.map(line => syntax.shape_of(line.text())))
+}
+
+// Shows each part by its line's index, with `?` if it's unfinished and `!` if it has a mistake.
+fn Structure.shown(self, block: Int?) -> Text {
+  @children(block)
+    .map(part => {
+      place = @places[part]
+      marks = (if place.is_unfinished { "?" } else { "" })
+        + (if place.mistake is none { "" } else { "!" })
+      inside = @shown(part)
+      if inside == "" { "{part}{marks}" } else { "{part}{marks}({inside})" }
+    })
+    .join(" ")
+}
+
+// The lines are separated by `|`.
+fn tree(code: Str) -> Text { parse_text(code.replace("|", "\n")).shown(none) }
+
+expect tree(samples.total) == "0(1 2(3(4) 5(6)) 9) 12(13)"
+expect tree("") == ""
+
+test "a function ends where the next one begins" {
+  expect tree("fn a(|for x in|if \"y|fn b()|x|end") == "0?!(1?!(2?!)) 3(4)"
+}
+
+test "indentation shows which end is missing" {
+  expect tree("fn a()| for x in y|  if x|   x| end| y|end") == "0(1(2?(3)) 5)"
+  expect tree("fn a()| for x in y|| # why| y|end") == "0(1?(3) 4)"
+  expect tree("fn a()| if x|  while x|   x| else|  y| end|end") == "0(1(2?(3)) 4(5))"
+}
+
+test "without indentation, each end closes the nearest block" {
+  expect tree("fn a()|for x in y|x|y|end") == "0?(1(2 3))"
+  expect tree("fn a()|x|end|y|end") == "0(1) 3 4!"
+}
+
+test "indentation shows which end is extra" { expect tree("fn a()|  x| end| y|end") == "0(1 2! 3)" }
+
+test "an else that's out of place is still a branch" {
+  expect tree("fn a()|iff x|else|y|end|z|end") == "0(1! 2!(3) 5)"
+  expect tree("if x|else|else if y|end") == "0 1 2!"
+}
+
+test "correct code means the same however it's indented" (indents: List<samples.Indent>) {
+  var lines = List<Text>()
+  for at, line in samples.total.lines() {
+    lines.push(" ".repeat(indents.get(at) else 0) + line.trim())
+  }
+
+  expect parse_text(lines.join("\n")) == parse_text(samples.total)
+}
+
+test "nothing before a function changes it" (before: List<SampleLine>, after: List<SampleLine>) {
+  function = [SampleLine { indent: 0, code: :function }] + after
+  whole = parse_lines(before + function)
+  expect whole.places[before.size..] == parse_lines(function).places
+  expect whole.children(none).has(before.size)
+}
+
+test "each line's parent is the innermost block that reaches it" (lines: List<SampleLine>) {
+  structure = parse_lines(lines)
+  for line, place in structure.places {
+    var around = List<Int>()
+    for block in 0..line {
+      if structure.last_line(block) >= line { around.push(block) }
+    }
+
+    expect structure.parent(line) == around.last()
+    expect place.depth == around.size
+    expect structure.children(around.last()).has(line) == place.is_part
+  }
+}
