@@ -1,7 +1,7 @@
 // The text of one open document, and its structure.
 import ./refusal { Refusal }
 import ./structure { Structure }
-import ./syntax { Shape }
+import ./syntax { Role, Shape }
 
 const max_line_size = 64 << 10
 
@@ -27,6 +27,14 @@ pub fn Document.new(text: Str, room: Extent) -> Document fails Refusal {
 fn structure_of(lines: [Line]) -> Structure { structure.parse(lines.map(line => line.shape)) }
 
 pub fn Document.extent(self) -> Extent { Extent { bytes: @byte_count, lines: @lines.size } }
+
+pub fn Document.role(self, line: Int) -> Role { @lines[line].shape.role }
+
+// Returns the index of the line that an editor calls `number`, counting from 1.
+pub fn Document.line_index(self, number: Int) -> Size fails Refusal {
+  if not (1 <= number <= @lines.size) { fail :out_of_range }
+  number - 1
+}
 
 // Fails unless the lines of `text` fit in `room`, beside the text that is `kept`.
 fn check_size(text: Str, kept: Extent, room: Extent) fails Refusal {

@@ -1,6 +1,7 @@
 // These tests run the real main on a simulated network and clock.
 import json
 import server/scenarios { checkpoint, send_sigterm, wait, write_bytes }
+import ./samples
 
 fn with_server(scenario: fn()) {
   scenarios.run(main, settings: ["--listen", "127.0.0.1:8090"], scenario)
@@ -27,6 +28,24 @@ test "a document is opened" with scenarios {
   with_server(() => {
     expect open("ann", "a", "fn total()\nend\n") == `{"id":1,"version":1,"lines":3}`
     expect open("ann", "a", "") == `{"id":1,"version":1,"lines":1}`
+  })
+}
+
+fn say_of(reply: Str) -> Text { json.parse(reply).at("say").text() }
+
+test "where am I?" with scenarios {
+  with_server(() => {
+    _ = open("ann", "a", samples.total)
+    expect say_of(send("ann", `{"id":2,"op":"where","doc":"a","line":7}`))
+      == "second branch of the loop in total"
+    expect say_of(send("ann", `{"id":3,"op":"where","doc":"a","line":7,"budget":4}`))
+      == "second branch, and more"
+
+    expect error_of(send("ann", `{"id":4,"op":"where","doc":"a","line":7,"budget":2}`))
+      == "bad_request"
+    expect error_of(send("ann", `{"id":5,"op":"where","doc":"a","line":0}`)) == "out_of_range"
+    expect error_of(send("ann", `{"id":6,"op":"where","doc":"a","line":16}`)) == "out_of_range"
+    expect error_of(send("bob", `{"id":7,"op":"where","doc":"a","line":1}`)) == "not_open"
   })
 }
 

@@ -2,15 +2,25 @@
 import format { Flat }
 import json { Json }
 import ./refusal { Refusal }
+import ./speech { Budget }
+
+const default_budget = 20
 
 pub type DocumentName = Text where 1 <= it.size <= 4096
 
-pub type Request = open(Open)
-pub Request is Json { tag = :member("op") }
+pub type Request = open(Open) | locate(Question)
+
+pub Request is Json {
+  tag = :member("op")
+  locate as "where"
+}
 
 pub data Open { doc: DocumentName, text: Text }
+pub data Question { doc: DocumentName, line: Int, budget: Budget = default_budget }
 
 pub data Accepted is Json { version: Int, lines: Int }
+pub data Part { line: Int, kind: Text }
+pub data Answer is Json { version: Int, say: Text, parts: List<Part>, left_out: List<Part> }
 
 // `id` is missing only when the connection is about to close.
 data Failure is Json { id: Int?, error: Text, message: Text }

@@ -1,6 +1,8 @@
 // The reasons that a well-formed request can be refused. A case's name is its code in the protocol.
 
 pub table Refusal | message: Str {
+  not_open        | "document not open"
+  out_of_range    | "no such position"
   too_large       | "too much text"
   too_many_open   | "too many open"
   server_full     | "server is full"

@@ -1,4 +1,5 @@
 // Code for the tests to read.
+import ./document { Document, Extent }
 
 pub const total = """
   fn total(items)
@@ -40,3 +41,8 @@ pub type Indent = Int where 0 <= it <= 3
 pub fn SampleLine.text(self) -> Text { " ".repeat(@indent) + @code.text }
 
 pub fn program(lines: [SampleLine]) -> Text { lines.map(line => line.text()).join("\n") }
+
+pub const plenty = Extent { bytes: 4 << 20, lines: 200_000 }
+
+// The lines are separated by `|` or by line feeds.
+pub fn document_of(code: Str) -> Document { Document(code.replace("|", "\n"), plenty) }

@@ -1,7 +1,9 @@
 // What one editor has open, and the answers to its requests. Nothing here waits.
 import server/config
+import ./answers
+import ./describe
 import ./document { Document, Extent }
-import ./protocol { Accepted, Open, Request }
+import ./protocol { Accepted, Answer, Open, Question, Request }
 import ./refusal { Refusal }
 
 const max_documents = 200
@@ -18,6 +20,7 @@ pub fn Session.new() -> Session { Session {} }
 pub fn Session.answer(edit self, id: Int, request: Request) -> Text {
   match request {
     :open(open) => protocol.reply(id, @open(open))
+    :locate(question) => protocol.reply(id, @locate(question))
   } catch Refusal(reason) {
     protocol.refusal(id, reason)
   }
@@ -33,6 +36,12 @@ fn Session.open(edit self, request: Open) -> Accepted fails Refusal {
   reply = accepted(document)
   @documents[request.doc] = document
   reply
+}
+
+fn Session.locate(self, question: Question) -> Answer fails Refusal {
+  document = @documents.get(question.doc) else fail :not_open
+  line = document.line_index(question.line)
+  answers.answer(document, describe.describe(document, line, question.budget))
 }
 
 // Returns how large the named document may be, given what the others hold.

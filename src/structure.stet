@@ -50,6 +50,9 @@ pub fn Structure.children(self, block: Int?) -> List<Int> {
   children
 }
 
+// Returns the parts in the same block as the line, which is among them if it's a part.
+pub fn Structure.siblings(self, line: Int) -> List<Int> { @children(@parent(line)) }
+
 // A section that is being parsed.
 type Nesting {
   places: List<Place> = [],

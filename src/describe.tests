@@ -1,0 +1,34 @@
+import ./samples { document_of }
+
+fn where_in(code: Str, line: Int) -> Text { describe(document_of(code), line, 100).text }
+
+test "each line of a function is placed" {
+  expect where_in(samples.total, each(0, 1, 9, 10)) == "in total"
+  expect where_in(samples.total, each(2, 8)) == "loop in total"
+  expect where_in(samples.total, each(3, 4)) == "first branch of the loop in total"
+  expect where_in(samples.total, each(5, 6, 7)) == "second branch of the loop in total"
+  expect where_in(samples.total, 11) == "outside any function"
+}
+
+test "blocks are numbered only where there are several of a kind" {
+  expect where_in("fn a()|if x|end|end", 1) == "branch in a"
+  expect where_in("fn a()|while x|end|while y|end|end", 3) == "second loop in a"
+  expect where_in("fn a()|if x|else|if y|else|end|end|end", 3)
+    == "first branch in the second branch in a"
+
+  choices = "fn a()|while x|if x|end|if y|else if z|else|end|end|end"
+  expect where_in(choices, 2) == "branch of the first choice in the loop in a"
+  expect where_in(choices, 6) == "third branch of the second choice in the loop in a"
+}
+
+test "half-written code is placed too" {
+  expect where_in("fn a(|for x in||fn b()|end", 2) == "unfinished loop in unfinished a"
+  expect where_in("fn a(|for x in||fn b()|end", 3) == "in b"
+  expect where_in("fn|end", 0) == "in an unnamed function"
+  expect where_in("while x|else|end|end", 1) == "branch of the loop outside any function"
+}
+
+test "the outer blocks are left out first" {
+  expect describe(document_of(samples.total), 6, 6)
+    == Description { text: "second branch, and more", said: [5], left_out: [2, 0] }
+}

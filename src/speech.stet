@@ -1,0 +1,71 @@
+// Fits words into a budget. Every description is made here.
+
+// The smallest budget has room for one word and "and more", so each answer makes progress.
+pub type Budget = Int where 3 <= it <= 10_000
+
+pub type Word = Text where not it.is_empty() and it.bytes.all(byte => byte > ' ')
+
+pub data Speech { text: Text, words_said: Size }
+
+// Says all of the words if they fit, and otherwise the first of them and then "and more". It stops
+// at the last of the `pauses` that it can, each of which is a count of words.
+pub fn fit(words: [Word], pauses: [Size], budget: Budget) -> Speech {
+  claim word_count(result.text) <= budget
+
+  // Nothing is left out needlessly, or without saying so.
+  claim if words.size <= budget {
+    result.words_said == words.size and result.text.bytes == spaced(words)
+  } else {
+    1 <= result.words_said < words.size
+      and result.text.bytes.starts_with(spaced(words[..result.words_said]))
+      and result.text.ends_with(" and more")
+  }
+
+  if words.size <= budget { return Speech { text: join(words), words_said: words.size } }
+
+  room = budget - 2
+  words_said = pauses.last_where(count => 1 <= count <= room) else room
+  var text = join(words[..words_said])
+  if not text.ends_with(",") and not text.ends_with(";") { text.push(',') }
+  text.add(" and more")
+  Speech { text, words_said }
+}
+
+// Counts a new word at every space or control character, so it never counts too few.
+spec fn word_count(text: Str) -> Int { text.bytes.count(byte => byte <= ' ') + 1 }
+
+spec fn spaced(words: [Word]) -> [u8] {
+  last = words.last() else return []
+  if words.size == 1 { last.bytes } else { spaced(words[..words.size - 1]) + [' '] + last.bytes }
+}
+
+fn join(words: [Word]) -> Text {
+  claim result.bytes == spaced(words)
+  claim word_count(result) == max(words.size, 1)
+
+  var text = ""
+  for at, word in words {
+    invariant text.bytes == spaced(words[..at])
+    invariant word_count(text) == max(at, 1)
+
+    if at > 0 { text.push(' ') }
+    text.add(word)
+  }
+
+  text
+}
+
+// Splits text into words, at anything that a listener or a terminal could take for a break.
+pub fn words_in(text: Str) -> List<Word> {
+  var words = List<Word>(), word = ""
+  for c in text.chars {
+    if not c.is_space() and not c.is_unsafe_to_print() {
+      word.push_char(c)
+    } else if not word.is_empty() {
+      words.push(replace(edit word, ""))
+    }
+  }
+
+  if not word.is_empty() { words.push(word) }
+  words
+}
