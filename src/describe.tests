@@ -1,6 +1,6 @@
 import ./samples { document_of }
 
-fn where_in(code: Str, line: Int) -> Text { describe(document_of(code), line, 100).text }
+fn where_in(code: Str, line: Int) -> Text { describe(document_of(code), :location, line, 100).text }
 
 test "each line of a function is placed" {
   expect where_in(samples.total, each(0, 1, 9, 10)) == "in total"
@@ -29,6 +29,17 @@ test "half-written code is placed too" {
 }
 
 test "the outer blocks are left out first" {
-  expect describe(document_of(samples.total), 6, 6)
+  expect describe(document_of(samples.total), :location, 6, 6)
     == Description { text: "second branch, and more", said: [5], left_out: [2, 0] }
+}
+
+test "a part is read with the parts directly inside it" {
+  document = document_of(samples.total)
+  expect describe(document, :contents, 0, 100).text
+    == "function total of items, 3 parts; let sum be 0; for item in items, 2 parts; return sum"
+  expect describe(document, :contents, 0, 12) == Description {
+    text: "function total of items, 3 parts; let sum be 0; and more",
+    said: [0, 1],
+    left_out: [2, 9],
+  }
 }

@@ -49,6 +49,15 @@ test "where am I?" with scenarios {
   })
 }
 
+test "the part at the cursor is expanded" with scenarios {
+  with_server(() => {
+    _ = open("ann", "a", samples.total)
+    expect say_of(send("ann", `{"id":2,"op":"expand","doc":"a","line":9}`))
+      == "for item in items, 2 parts; if item greater than 100, 1 part; else, 1 part"
+    expect error_of(send("ann", `{"id":3,"op":"expand","doc":"a","line":12}`)) == "nothing_there"
+  })
+}
+
 test "a bad request is explained, and the connection carries on" with scenarios {
   with_server(() => {
     expect error_of(send("ann", `{"id":1,"op":"sing"}`)) == "bad_request"

@@ -8,7 +8,7 @@ const default_budget = 20
 
 pub type DocumentName = Text where 1 <= it.size <= 4096
 
-pub type Request = open(Open) | locate(Question)
+pub type Request = open(Open) | locate(Question) | expand(Question)
 
 pub Request is Json {
   tag = :member("op")

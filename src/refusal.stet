@@ -3,6 +3,7 @@
 pub table Refusal | message: Str {
   not_open        | "document not open"
   out_of_range    | "no such position"
+  nothing_there   | "nothing there"
   too_large       | "too much text"
   too_many_open   | "too many open"
   server_full     | "server is full"

@@ -21,6 +21,7 @@ pub fn Session.answer(edit self, id: Int, request: Request) -> Text {
   match request {
     :open(open) => protocol.reply(id, @open(open))
     :locate(question) => protocol.reply(id, @locate(question))
+    :expand(question) => protocol.reply(id, @expand(question))
   } catch Refusal(reason) {
     protocol.refusal(id, reason)
   }
@@ -41,7 +42,13 @@ fn Session.open(edit self, request: Open) -> Accepted fails Refusal {
 fn Session.locate(self, question: Question) -> Answer fails Refusal {
   document = @documents.get(question.doc) else fail :not_open
   line = document.line_index(question.line)
-  answers.answer(document, describe.describe(document, line, question.budget))
+  answers.answer(document, describe.describe(document, :location, line, question.budget))
+}
+
+fn Session.expand(self, question: Question) -> Answer fails Refusal {
+  document = @documents.get(question.doc) else fail :not_open
+  part = document.structure.part_at(document.line_index(question.line)) else fail :nothing_there
+  answers.answer(document, describe.describe(document, :contents, part, question.budget))
 }
 
 // Returns how large the named document may be, given what the others hold.

@@ -50,6 +50,11 @@ pub fn Structure.children(self, block: Int?) -> List<Int> {
   children
 }
 
+// Returns the part that begins on the line, or else the block that the line is in.
+pub fn Structure.part_at(self, line: Int) -> Int? {
+  if @places[line].is_part { line } else { @parent(line) }
+}
+
 // Returns the parts in the same block as the line, which is among them if it's a part.
 pub fn Structure.siblings(self, line: Int) -> List<Int> { @children(@parent(line)) }
 

@@ -1,0 +1,90 @@
+// The words for a part's own line, as in "for item in items, 2 parts".
+import ./document { Document }
+import ./tokens { Token }
+
+// Reads the line, and then says how much is inside the part and what's wrong with it.
+pub fn summary(document: Document, line: Int) -> Text {
+  place = document.structure.places[line]
+  var clauses: List<Text> = [read_aloud(document.lines[line].text, place.mistake is none)]
+  if document.role(line).opens_block() {
+    count = document.structure.children(line).size
+    clauses.push(if count == 0 { "empty" } else { count.with_noun("part") })
+  }
+
+  if place.mistake is some(mistake) { clauses.push("mistake: {mistake.words}") }
+  if place.is_unfinished { clauses.push("missing its end") }
+  clauses.join(", ")
+}
+
+// Speech synthesizers skip most punctuation, so every symbol is put into words.
+fn read_aloud(line: Str, is_correct: Bool) -> Text {
+  var all = tokens.split(line)
+  if all.is_empty() { return "blank line" }
+
+  // The end of a correct line closes its brackets, so there's no need to hear them.
+  while is_correct
+      and all.size > 1
+      and is_closer(all[all.size - 1])
+      and not is_opener(all[all.size - 2]) {
+    all.pop()
+  }
+
+  var words = List<Text>()
+  for at, token in all {
+    words.push(match token.kind {
+      :keyword if token.text == "fn" => "function"
+      :keyword | :name | :number => token.text
+      :string => "quote {token.text} unquote"
+      :unclosed_string => "quote {token.text}"
+      :comment => "comment {token.text.trim()}"
+      :symbol => symbol_in_context(token.text, all[..at])
+    })
+  }
+
+  words.join(" ")
+}
+
+fn is_opener(token: Token) -> Bool { token.is_symbol("(") or token.is_symbol("[") }
+
+fn is_closer(token: Token) -> Bool { token.is_symbol(")") or token.is_symbol("]") }
+
+fn symbol_in_context(symbol: Str, before: [Token]) -> Text {
+  follows_value =
+    before.last() is some(last) and (last.kind is :name | :number | :string or is_closer(last))
+  follows_opener = before.last() is some(previous) and is_opener(previous)
+  match symbol {
+    "(" => if follows_value { "of" } else { "open" }
+    "[" => if follows_value { "at" } else { "list of" }
+    ")" | "]" => if follows_opener { "nothing" } else { "close" }
+    "=" => if before.size == 2 and before[0].is_keyword("let") { "be" } else { "becomes" }
+    else => symbol_name(symbol)
+  }
+}
+
+fn symbol_name(symbol: Str) -> Text {
+  match symbol {
+    "+" => "plus"
+    "-" => "minus"
+    "*" => "times"
+    "/" => "over"
+    "%" => "modulo"
+    "<" => "less than"
+    ">" => "greater than"
+    "<=" => "at most"
+    ">=" => "at least"
+    "==" => "equals"
+    "!=" => "differs from"
+    "," => "comma"
+
+    // The rest aren't in the language, but a listener has to hear them to remove them.
+    "." => "dot"
+    ":" => "colon"
+    ";" => "semicolon"
+    "!" => "exclamation mark"
+    "'" => "apostrophe"
+    `{` => "left brace"
+    `}` => "right brace"
+    _ if symbol.char_list().any(c => c.is_unsafe_to_print()) => "control character"
+    else => "symbol {symbol}"
+  }
+}

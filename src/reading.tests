@@ -1,0 +1,26 @@
+import ./samples { document_of }
+
+fn first_summary(code: Str) -> Text { summary(document_of(code), 0) }
+
+test "code is read in words" {
+  expect first_summary("let sum = 0") == "let sum be 0"
+  expect first_summary("xs[i] = (a + 1) * -b")
+    == "xs at i close becomes open a plus 1 close times minus b"
+  expect first_summary("print(max(a, b))") == "print of max of a comma b"
+  expect first_summary("f(g(), [])") == "f of g of nothing comma list of nothing"
+  expect first_summary(`return "a b" # done `) == "return quote a b unquote comment done"
+}
+
+test "a block says how much it holds" {
+  expect first_summary(samples.total) == "function total of items, 3 parts"
+  expect first_summary("while a <= b|x||end") == "while a at most b, 1 part"
+  expect first_summary("if a != b|else|x|end") == "if a differs from b, empty"
+}
+
+test "a broken line is read in full, with its mistake" {
+  expect first_summary("f(a))") == "f of a close close, mistake: unmatched bracket"
+  expect first_summary("a;") == "a semicolon, mistake: unexpected text"
+  expect first_summary("a \u{1b} @") == "a control character symbol @, mistake: unexpected text"
+  expect first_summary("for x in") == "for x in, empty, mistake: missing value, missing its end"
+  expect first_summary("end") == "end, mistake: nothing to end"
+}
