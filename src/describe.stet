@@ -2,45 +2,77 @@
 import ./document { Document }
 import ./location
 import ./reading
+import ./refusal { Refusal }
 import ./speech { Budget, Word }
 
 // What is said about a line.
 pub type View =
   | location  // the blocks that it's in, from the inside out
+  | around    // the same, to follow a `location` that was cut short
   | contents  // the line itself, and then each part directly inside it
+  | onward    // the line itself, and then each later part in the same block
+
+// Something to say, less the words of its first phrase that have been said already.
+pub data Passage { view: View, line: Int, words_said: Size = 0 }
 
 // The parts are given by their first lines. One that was only partly said counts as left out.
-pub data Description { text: Text, said: List<Int>, left_out: List<Int> }
+pub data Description { text: Text, said: List<Int>, left_out: List<Int>, rest: Passage? }
 
-pub fn describe(document: Document, view: View, line: Int, budget: Budget) -> Description {
-  parts = parts_in_view(document, view, line)
+pub fn describe(document: Document, passage: Passage, budget: Budget) -> Description {
+  parts = parts_in(document, passage)
+  if parts.is_empty() {
+    spoken = speech.fit(speech.words_in(location.nowhere), [], budget)
+    return Description { text: spoken.text, said: [], left_out: [], rest: none }
+  }
 
   // There may be very many parts, so only those that could fit are put into words.
   var words = List<Word>(), pauses = List<Size>()
   for at in 0..parts.size {
     if words.size > budget { break }
-    words.append(speech.words_in(phrase(document, view, parts, at)))
+    words.append(speech.words_in(phrase(document, passage.view, parts, at)))
+    if at == 0 {
+      if passage.words_said >= words.size { fail Refusal.gone }  // The handle was made up.
+      words.remove_range(0, passage.words_said)
+    }
+
     pauses.push(words.size)
   }
 
-  if parts.is_empty() { words = speech.words_in(location.nowhere) }
-
+  // A budget is only spent on part of a phrase if that is the first one.
   spoken = speech.fit(words, pauses, budget)
   said = pauses.count(pause => pause <= spoken.words_said)
-  Description { text: spoken.text, said: parts[..said], left_out: parts[said..] }
+  rest: Passage? = if said == 0 {
+    Passage { ..passage, words_said: passage.words_said + spoken.words_said }
+  } else {
+    parts.get(said).map(line => Passage { view: passage.view.sequel(), line })
+  }
+
+  Description { text: spoken.text, said: parts[..said], left_out: parts[said..], rest }
 }
 
-fn parts_in_view(document: Document, view: View, line: Int) -> List<Int> {
-  match view {
-    :location => location.blocks_around(document, line)
+// Returns the view that carries on from a later part of this one.
+fn View.sequel(self) -> View {
+  match self {
+    :location | :around => :around
+    :contents | :onward => :onward
+  }
+}
+
+fn parts_in(document: Document, passage: Passage) -> List<Int> {
+  line = passage.line
+  match passage.view {
+    :location | :around => location.blocks_around(document, line)
     :contents => [line] + document.structure.children(line)
+    :onward => [line] + document.structure.siblings(line).filter(part => part > line)
   }
 }
 
 fn phrase(document: Document, view: View, parts: [Int], at: Int) -> Text {
+  part = parts[at]
   match view {
-    :location if at == 0 => location.opening_phrase(document, parts[at])
-    :location => location.outer_phrase(document, parts[at], parts[at - 1])
-    :contents => reading.summary(document, parts[at]) + if at + 1 < parts.size { ";" } else { "" }
+    :location if at == 0 => location.opening_phrase(document, part)
+    :location | :around => location.outer_phrase(document, part, parts.get(at - 1))
+    :contents | :onward => reading.summary(document, part)
+      + if at + 1 < parts.size { ";" } else { "" }
   }
 }

@@ -1,6 +1,9 @@
-import ./samples { document_of }
+import unicode
+import ./samples { SampleLine, document_of }
 
-fn where_in(code: Str, line: Int) -> Text { describe(document_of(code), :location, line, 100).text }
+fn where_in(code: Str, line: Int) -> Text {
+  describe(document_of(code), Passage { view: :location, line }, 100).text
+}
 
 test "each line of a function is placed" {
   expect where_in(samples.total, each(0, 1, 9, 10)) == "in total"
@@ -29,17 +32,55 @@ test "half-written code is placed too" {
 }
 
 test "the outer blocks are left out first" {
-  expect describe(document_of(samples.total), :location, 6, 6)
-    == Description { text: "second branch, and more", said: [5], left_out: [2, 0] }
+  expect describe(document_of(samples.total), Passage { view: :location, line: 6 }, 6)
+    == Description {
+      text: "second branch, and more",
+      said: [5],
+      left_out: [2, 0],
+      rest: Passage { view: :around, line: 2 },
+    }
 }
 
 test "a part is read with the parts directly inside it" {
   document = document_of(samples.total)
-  expect describe(document, :contents, 0, 100).text
+  expect describe(document, Passage { view: :contents, line: 0 }, 100).text
     == "function total of items, 3 parts; let sum be 0; for item in items, 2 parts; return sum"
-  expect describe(document, :contents, 0, 12) == Description {
+  expect describe(document, Passage { view: :contents, line: 0 }, 12) == Description {
     text: "function total of items, 3 parts; let sum be 0; and more",
     said: [0, 1],
     left_out: [2, 9],
+    rest: Passage { view: :onward, line: 2 },
+  }
+}
+
+type SmallBudget = Int where 3 <= it <= 14
+
+// Drops what may differ where a description is cut: a comma is added, and "of" may become "in".
+fn plain_words(text: Str) -> List<Text> {
+  text.replace(",", "").words().map(word => if word == "of" { "in" } else { "{word}" })
+}
+
+test "a short description and its rest add up to the whole" (
+  lines: List<SampleLine>,
+  view: View,
+  budget: SmallBudget,
+) {
+  document = document_of(samples.program(lines))
+  for line in 0..document.lines.size {
+    var passage = Passage { view, line }, heard = List<Text>(), parts = List<Int>()
+    whole = describe(document, passage, 10_000)
+    expect whole.rest is none
+    loop {
+      piece = describe(document, passage, budget)
+      expect unicode.words(piece.text).size <= budget
+      expect piece.text.ends_with(" and more") == (piece.rest is not none)
+      parts.extend(piece.said)
+      expect parts + piece.left_out == whole.said
+      heard.append(plain_words(piece.text.trim_suffix(" and more")))
+      passage = piece.rest else break
+    }
+
+    expect heard == plain_words(whole.text)
+    expect parts == whole.said
   }
 }

@@ -58,6 +58,48 @@ test "the part at the cursor is expanded" with scenarios {
   })
 }
 
+fn expand(editor: Str, handle: Str) -> Text {
+  send(editor, json.object().put("id", 1).put("op", "expand").put("handle", handle).finish())
+}
+
+fn first_handle(reply: Str, list: Str) -> Text {
+  json.parse(reply).at(list).item(0).at("handle").text()
+}
+
+fn rest_of(reply: Str) -> Text { json.parse(reply).at("rest").text() }
+
+test "handles lead to what was left out" with scenarios {
+  with_server(() => {
+    _ = open("ann", "a", samples.total)
+    _ = open("ann", "b", "fn other()")
+    reply = send("ann", `{"id":2,"op":"where","doc":"a","line":7,"budget":4}`)
+    expect say_of(expand("ann", rest_of(reply))) == "in the loop in total"
+    expect say_of(expand("ann", first_handle(reply, "left_out"))).starts_with("for item in items")
+    expect say_of(expand("ann", first_handle(reply, "parts")))
+      == "else, 1 part; sum becomes sum plus item"
+  })
+}
+
+test "a handle is gone once its document is replaced, and means nothing to others" with scenarios {
+  with_server(() => {
+    for editor in ["ann", "bob"] { _ = open(editor, "a", samples.total) }
+    handle = first_handle(send("ann", `{"id":2,"op":"where","doc":"a","line":7}`), "parts")
+    expect error_of(expand("bob", handle)) == "gone"
+    expect error_of(expand("ann", "{handle}-contents-99-1")) == "gone"
+
+    _ = open("ann", "a", samples.total)
+    expect error_of(expand("ann", handle)) == "gone"
+  })
+}
+
+test "a question needs exactly one target" with scenarios {
+  with_server(() => {
+    for target in [`"line":1`, `"doc":"a"`, `"handle":"1-1","line":1`, `"handle":"x"`] {
+      expect error_of(send("ann", `{"id":1,"op":"where",` + target + "}")) == "bad_request"
+    }
+  })
+}
+
 test "a bad request is explained, and the connection carries on" with scenarios {
   with_server(() => {
     expect error_of(send("ann", `{"id":1,"op":"sing"}`)) == "bad_request"

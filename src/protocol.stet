@@ -1,6 +1,7 @@
 // The messages, each of which is a line of JSON.
 import format { Flat }
 import json { Json }
+import ./handle { Handle }
 import ./refusal { Refusal }
 import ./speech { Budget }
 
@@ -16,11 +17,26 @@ pub Request is Json {
 }
 
 pub data Open { doc: DocumentName, text: Text }
-pub data Question { doc: DocumentName, line: Int, budget: Budget = default_budget }
+
+pub data Question {
+  doc: DocumentName?,
+  line: Int?,
+  handle: Handle?,
+  budget: Budget = default_budget,
+}
+  where if handle is none { doc is not none and line is not none } else { line is none },
+    "needs either a handle, or a doc and a line"
 
 pub data Accepted is Json { version: Int, lines: Int }
-pub data Part { line: Int, kind: Text }
-pub data Answer is Json { version: Int, say: Text, parts: List<Part>, left_out: List<Part> }
+pub data Part { line: Int, kind: Text, handle: Handle }
+
+pub data Answer is Json {
+  version: Int,
+  say: Text,
+  parts: List<Part>,
+  left_out: List<Part>,
+  rest: Handle?,
+}
 
 // `id` is missing only when the connection is about to close.
 data Failure is Json { id: Int?, error: Text, message: Text }

@@ -4,6 +4,7 @@ pub table Refusal | message: Str {
   not_open        | "document not open"
   out_of_range    | "no such position"
   nothing_there   | "nothing there"
+  gone            | "it is gone"
   too_large       | "too much text"
   too_many_open   | "too many open"
   server_full     | "server is full"

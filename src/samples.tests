@@ -45,4 +45,4 @@ pub fn program(lines: [SampleLine]) -> Text { lines.map(line => line.text()).joi
 pub const plenty = Extent { bytes: 4 << 20, lines: 200_000 }
 
 // The lines are separated by `|` or by line feeds.
-pub fn document_of(code: Str) -> Document { Document(code.replace("|", "\n"), plenty) }
+pub fn document_of(code: Str) -> Document { Document(0, code.replace("|", "\n"), plenty) }

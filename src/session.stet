@@ -1,7 +1,8 @@
 // What one editor has open, and the answers to its requests. Nothing here waits.
+import clock
 import server/config
 import ./answers
-import ./describe
+import ./describe { Passage }
 import ./document { Document, Extent }
 import ./protocol { Accepted, Answer, Open, Question, Request }
 import ./refusal { Refusal }
@@ -33,22 +34,47 @@ fn Session.open(edit self, request: Open) -> Accepted fails Refusal {
   if @documents.size >= max_documents { fail :too_many_open }
   if not config.has_memory_for_growth(spare_memory) { fail :server_full }
 
-  document = Document(request.text, @room_for(request.doc))
+  document = Document(clock.random_id(Int.max_value()), request.text, @room_for(request.doc))
   reply = accepted(document)
   @documents[request.doc] = document
   reply
 }
 
 fn Session.locate(self, question: Question) -> Answer fails Refusal {
-  document = @documents.get(question.doc) else fail :not_open
-  line = document.line_index(question.line)
-  answers.answer(document, describe.describe(document, :location, line, question.budget))
+  Target { document, line } = @target(question)
+  passage = Passage { view: :location, line }
+  answers.answer(document, describe.describe(document, passage, question.budget))
 }
 
 fn Session.expand(self, question: Question) -> Answer fails Refusal {
-  document = @documents.get(question.doc) else fail :not_open
-  part = document.structure.part_at(document.line_index(question.line)) else fail :nothing_there
-  answers.answer(document, describe.describe(document, :contents, part, question.budget))
+  Target { document, line } = @target(question)
+  passage = match question.handle {
+    some(handle) => answers.passage_of_handle(document, handle, line)
+    none => Passage {
+      view: :contents,
+      line: document.structure.part_at(line) else fail :nothing_there,
+    }
+  }
+
+  answers.answer(document, describe.describe(document, passage, question.budget))
+}
+
+// The line that a question is about.
+data Target { document: read Document, line: Int }
+
+fn Session.target(self, question: Question) -> Target fails Refusal {
+  if question.handle is some(handle) {
+    for _, document in @documents {
+      if document.key == handle.key {
+        return Target { document, line: document.find(handle.line_id) else fail :gone }
+      }
+    }
+
+    fail :gone
+  }
+
+  document = @documents.get(question.doc else panic("a question has a doc")) else fail :not_open
+  Target { document, line: document.line_index(question.line else panic("a question has a line")) }
 }
 
 // Returns how large the named document may be, given what the others hold.

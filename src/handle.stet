@@ -1,0 +1,37 @@
+// A handle names a line by an id that moves with it, so the server keeps nothing for each handle.
+import ./describe { View }
+
+// `key` is drawn at random when a document is opened, so a handle from an earlier text, connection
+// or run of the server matches nothing.
+pub data Handle { key: Int, line_id: Int, resume: Resume? = none }
+
+// Where a description stopped, in the phrase for the handle's line.
+pub data Resume { view: View, words_said: Size, version: Int }
+
+pub Handle is Shown {
+  fn text(self) -> Text {
+    line = "{@key.hex(1)}-{@line_id}"
+    resume = @resume else return line
+    "{line}-{resume.view.name}-{resume.words_said}-{resume.version}"
+  }
+}
+
+pub Handle is FromText {
+  misfit = "must be a handle from the server"
+
+  fn read(text: Str) -> Handle? {
+    fields = text.split_n('-', 6)
+    [key, line_id, ..] = fields else return none
+    resume: Resume? = match fields[2..] {
+      [] => none
+      [view, words_said, version] => Resume {
+        view: try View.from_name(view),
+        words_said: try Size.of(try words_said.parse_digits(10)),
+        version: try version.parse_digits(10),
+      }
+      else => return none
+    }
+
+    Handle { key: try key.parse_digits(16), line_id: try line_id.parse_digits(10), resume }
+  }
+}
