@@ -8,6 +8,12 @@ const max_line_size = 64 << 10
 // An amount of text. The bytes include the line feeds.
 pub data Extent { bytes: Int, lines: Int }
 
+// Both count from 1, and a column is one Unicode code point.
+pub data Position { line: Int, column: Int }
+
+// Replaces the text from one position up to another.
+pub data Change { from: Position, to: Position, text: Text }
+
 // No other line of the document ever has the same id.
 pub data Line { id: Int, text: Text, shape: Shape }
 
@@ -17,14 +23,80 @@ pub type Document {
   pub readonly lines: List<Line>,
   pub readonly structure: Structure,
   byte_count: Int,
+  next_id: Int,
 }
 
 // Fails if the document would be larger than `room`.
 pub fn Document.new(key: Int, text: Str, room: Extent) -> Document fails Refusal {
   check_size(text, Extent { bytes: 0, lines: 0 }, room)
   lines = new_lines(text, 0)
-  Document { key, structure: structure_of(lines), lines, byte_count: text.size }
+  Document {
+    key,
+    structure: structure_of(lines),
+    next_id: lines.size,
+    lines,
+    byte_count: text.size,
+  }
 }
+
+// Fails, and changes nothing, if a position doesn't exist or the result would be larger than
+// `room`.
+pub fn Document.apply(edit self, change: Change, room: Extent) fails Refusal {
+  first = @line_index(change.from.line)
+  last = @line_index(change.to.line)
+  start = offset_of(@lines[first].text, change.from.column)
+  end = offset_of(@lines[last].text, change.to.column)
+  if last < first or (last == first and end < start) { fail :out_of_range }
+
+  // The lines that the change touches are replaced whole.
+  touched = @lines[first..last + 1]
+  text = @lines[first].text[..start] + change.text + @lines[last].text[end..]
+  kept = Extent {
+    bytes: @byte_count - (touched.sum(line => line.text.size + 1) - 1),
+    lines: @lines.size - touched.size,
+  }
+
+  check_size(text, kept, room)
+
+  var lines = new_lines(text, @next_id)
+  pass_on_ids(touched, start, end, edit lines)
+  @next_id += lines.size
+  @lines.replace_range(first, last + 1, lines)
+  @structure = structure_of(@lines)
+  @byte_count = kept.bytes + text.size
+  @version += 1
+}
+
+fn offset_of(line: Str, column: Int) -> Size fails Refusal {
+  if not (1 <= column <= line.char_count() + 1) { fail :out_of_range }
+  line.first_chars(column - 1).size
+}
+
+// Gives new lines the ids of the `touched` ones that they continue. The change ran from the offset
+// `start` in the first of those to `end` in the last.
+//
+// Where lines are joined or split, an id only stays with code that is whole. Otherwise, deleting
+// from the name of one function to the name of the next would hand the first's id to the second.
+fn pass_on_ids(touched: [Line], start: Size, end: Size, edit lines: [Line]) {
+  first = touched[0]
+  last = touched[touched.size - 1]
+  if touched.size == 1 and lines.size == 1 {
+    keeps_some_code = has_code(first.text[..start]) or has_code(first.text[end..])
+    if keeps_some_code and lines[0].shape.role == first.shape.role { lines[0].id = first.id }
+    return
+  }
+
+  keeps_first = not has_code(first.text[start..]) and is_same_code(first, lines[0])
+  if keeps_first { lines[0].id = first.id }
+  if keeps_first and (touched.size == 1 or lines.size == 1) { return }
+
+  edit new_last = lines[lines.size - 1]
+  if not has_code(last.text[..end]) and is_same_code(last, new_last) { new_last.id = last.id }
+}
+
+fn has_code(text: Str) -> Bool { not text.trim().is_empty() }
+
+fn is_same_code(a: Line, b: Line) -> Bool { has_code(a.text) and a.text.trim() == b.text.trim() }
 
 fn new_lines(text: Str, first_id: Int) -> List<Line> {
   var lines = List<Line>()

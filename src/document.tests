@@ -1,4 +1,4 @@
-const plenty = Extent { bytes: 1 << 20, lines: 1000 }
+import ./samples { Code, SampleLine, document_of, plenty }
 
 test "a document has to fit in its room" {
   room = Extent { bytes: 5, lines: 2 }
@@ -10,4 +10,136 @@ test "a document has to fit in its room" {
 test "a line can hold 64 KiB" {
   expect Document(0, "a".repeat(65_536), plenty).lines.size == 1
   expect Document(0, "a".repeat(65_537), plenty) fails :too_large
+}
+
+fn change_of(from: (Int, Int), to: (Int, Int), text: Str) -> Change {
+  Change {
+    from: Position { line: from.0, column: from.1 },
+    to: Position { line: to.0, column: to.1 },
+    text,
+  }
+}
+
+fn Document.whole_text(self) -> Text { @lines.map(line => line.text).join("\n") }
+
+// Returns the text of the line that a handle on `line` leads to after the change.
+fn followed(code: Str, line: Int, change: Change) -> Text {
+  var document = document_of(code)
+  id = document.lines[line - 1].id
+  document.apply(change, plenty)
+  document.lines[document.find(id) else return "gone"].text
+}
+
+test "a handle follows its code" {
+  code = "fn a()|for x in y|end|end"
+  expect followed(code, 2, change_of((1, 1), (1, 1), "\n\n")) == "for x in y"
+  expect followed(code, 2, change_of((2, 1), (2, 1), "for x in y\n  ")) == "  for x in y"
+  expect followed(code, 2, change_of((2, 11), (2, 11), " \nfor x in y")) == "for x in y "
+  expect followed(code, 2, change_of((1, 1), (2, 1), "")) == "for x in y"
+  expect followed(code, 1, change_of((1, 4), (1, 5), "renamed")) == "fn renamed()"
+}
+
+test "a handle is gone with its code" {
+  code = "fn a()|end|fn b()|end"
+  expect followed(code, 1, change_of((1, 1), (3, 1), "")) == "gone"
+  expect followed(code, 1, change_of((1, 4), (3, 4), "")) == "gone"
+  expect followed(code, 3, change_of((3, 4), (3, 4), "c()\nend\nfn ")) == "gone"
+  expect followed(code, 1, change_of((1, 1), (1, 7), "fn c()")) == "gone"
+  expect followed(code, 1, change_of((1, 1), (1, 1), "# ")) == "gone"
+}
+
+test "a refused change changes nothing" {
+  var document = document_of("aé|b")
+  before = copy document
+  huge = Int.max_value()
+  for (from, to) in [
+    ((0, 1), (1, 1)),
+    ((1, 0), (1, 1)),
+    ((1, 1), (1, 4)),
+    ((1, 1), (3, 1)),
+    ((1, 2), (1, 1)),
+    ((2, 1), (1, 1)),
+    ((1, -huge - 1), (huge, huge)),
+  ] {
+    expect document.apply(change_of(from, to, "x"), plenty) fails :out_of_range
+  }
+
+  expect document.apply(change_of((1, 1), (1, 1), "x"), before.extent()) fails :too_large
+  expect document.apply(change_of((1, 1), (1, 2), "\n"), before.extent()) fails :too_large
+  expect document.apply(change_of((1, 1), (1, 1), "x".repeat(65_534)), plenty) fails :too_large
+  expect document == before
+}
+
+// The model is a list of characters, each of which remembers the line that it was on.
+data Mark { char: Char, origin: Int? }
+
+type Piece = code(Code) | line_feed | space | accent
+data Step { start: u8, length: u8, is_short: Bool, pieces: List<Piece> }
+
+fn Step.text(self) -> Text {
+  @pieces
+    .map(piece => match piece {
+      :code(code) => "{code.text}"
+      :line_feed => "\n"
+      :space => " "
+      :accent => "é"
+    })
+    .join("")
+}
+
+fn position_in(chars: [Char], at: Int) -> Position {
+  line_start = (chars[..at].find_last_where(c => c == '\n') else -1) + 1
+  Position { line: chars[..at].count(c => c == '\n') + 1, column: at - line_start + 1 }
+}
+
+// Returns the marks on each line, without the spaces at its ends.
+fn code_lines(marks: [Mark]) -> List<List<Mark>> {
+  marks.split_where(mark => mark.char == '\n').map(line => {
+    from = line.find_where(mark => mark.char != ' ') else 0
+    to = (line.find_last_where(mark => mark.char != ' ') else -1) + 1
+    copy line[from..to]
+  })
+}
+
+test "changes agree with a list of characters" (lines: List<SampleLine>, steps: List<Step>) {
+  var document = document_of(samples.program(lines)), lost = List<Int>()
+  for step in steps {
+    before = copy document
+    chars = before.whole_text().char_list()
+    start = Int(step.start) % (chars.size + 1)
+    end = min(start + (if step.is_short { step.length % 3 } else { step.length }), chars.size)
+    document.apply(
+      Change { from: position_in(chars, start), to: position_in(chars, end), text: step.text() },
+      plenty,
+    )
+
+    marks = List.filled_by(chars.size, at => Mark {
+      char: chars[at],
+      origin: position_in(chars, at).line - 1,
+    })
+
+    edited = marks[..start]
+      + step.text().char_list().map(char => Mark { char, origin: none })
+      + marks[end..]
+    text = edited.map(mark => "{mark.char}").join("")
+    expect document.whole_text() == text
+    expect document.extent() == Extent { bytes: text.size, lines: text.count("\n") + 1 }
+    expect document.structure == document_of(text).structure
+    expect document.version == before.version + 1
+
+    new_code = code_lines(edited)
+    for line, code in code_lines(marks) {
+      if code.is_empty() { continue }
+      found = document.find(before.lines[line].id)
+      if new_code.find(code) is some(untouched) { expect found == untouched }
+      if found is some(at) {
+        expect new_code[at].any(mark => mark.origin == line and mark.char != ' ')
+        expect document.role(at) == before.role(line)
+      } else {
+        lost.push(before.lines[line].id)
+      }
+    }
+
+    expect lost.all(id => document.find(id) is none)
+  }
 }

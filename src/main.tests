@@ -92,6 +92,62 @@ test "a handle is gone once its document is replaced, and means nothing to other
   })
 }
 
+// Replaces the lines from `from` up to but not including `to`.
+fn edit_request(version: Int, from: Int, to: Int, text: Str) -> Text {
+  range = `"from":{"line":FROM,"column":1},"to":{"line":TO,"column":1}`
+    .replace("FROM", "{from}")
+    .replace("TO", "{to}")
+  `{"id":1,"op":"edit","doc":"a",` + "\"version\":{version},{range},\"text\":{json.quote(text)}}"
+}
+
+test "a handle follows edits until its code is deleted" with scenarios {
+  with_server(() => {
+    _ = open("ann", "a", samples.total)
+    handle = first_handle(send("ann", `{"id":2,"op":"where","doc":"a","line":7}`), "parts")
+    expect send("ann", edit_request(1, 1, 1, "fn broken(\nif \"\n"))
+      == `{"id":1,"version":2,"lines":17}`
+    expect say_of(send("ann", `{"id":2,"op":"where","handle":"` + handle + `"}`))
+      == "second branch of the loop in total"
+    expect json.parse(expand("ann", handle)).at("parts").item(0).at("line").int() == 8
+
+    _ = send("ann", edit_request(2, 8, 10, ""))
+    expect expand("ann", handle) == `{"id":1,"error":"gone","message":"it is gone"}`
+    _ = send("ann", edit_request(3, 8, 8, "    else\n"))
+    expect error_of(expand("ann", handle)) == "gone"
+  })
+}
+
+test "after an edit, a phrase that was cut starts again" with scenarios {
+  with_server(() => {
+    _ = open("ann", "a", "a + b + c\n")
+    rest = rest_of(send("ann", `{"id":2,"op":"expand","doc":"a","line":1,"budget":4}`))
+    expect say_of(expand("ann", rest)) == "b plus c"
+    _ = send("ann", edit_request(1, 1, 1, "-"))
+    expect say_of(expand("ann", rest)) == "minus a plus b plus c"
+  })
+}
+
+test "the edits behind a refused one are refused too" with scenarios {
+  with_server(() => {
+    _ = open("ann", "a", "x")
+    replies = send_all("ann", [edit_request(1, 1, 9, ""), edit_request(2, 1, 1, "y")])
+    expect replies.map(reply => error_of(reply)) == ["out_of_range", "wrong_version"]
+
+    expect error_of(open("ann", "a", "x".repeat(70_000))) == "too_large"
+    expect error_of(send("ann", edit_request(1, 1, 1, "y"))) == "not_open"
+  })
+}
+
+test "a document is closed" with scenarios {
+  with_server(() => {
+    _ = open("ann", "a", samples.total)
+    handle = first_handle(send("ann", `{"id":2,"op":"where","doc":"a","line":7}`), "parts")
+    expect send("ann", `{"id":3,"op":"close","doc":"a"}`) == `{"id":3,"done":true}`
+    expect error_of(send("ann", `{"id":4,"op":"close","doc":"a"}`)) == "not_open"
+    expect error_of(expand("ann", handle)) == "gone"
+  })
+}
+
 test "a question needs exactly one target" with scenarios {
   with_server(() => {
     for target in [`"line":1`, `"doc":"a"`, `"handle":"1-1","line":1`, `"handle":"x"`] {

@@ -1,6 +1,7 @@
 // The messages, each of which is a line of JSON.
 import format { Flat }
 import json { Json }
+import ./document { Change }
 import ./handle { Handle }
 import ./refusal { Refusal }
 import ./speech { Budget }
@@ -9,14 +10,20 @@ const default_budget = 20
 
 pub type DocumentName = Text where 1 <= it.size <= 4096
 
-pub type Request = open(Open) | locate(Question) | expand(Question)
+pub type Request = open(Open) | change(Edit) | close(Close) | locate(Question) | expand(Question)
 
 pub Request is Json {
   tag = :member("op")
+  change as "edit"
   locate as "where"
 }
 
 pub data Open { doc: DocumentName, text: Text }
+
+// `version` is the one that is changed, so once an edit is refused, so are those sent behind it.
+pub data Edit { doc: DocumentName, version: Int, change: Flat<Change> }
+
+pub data Close { doc: DocumentName }
 
 pub data Question {
   doc: DocumentName?,
@@ -28,6 +35,7 @@ pub data Question {
     "needs either a handle, or a doc and a line"
 
 pub data Accepted is Json { version: Int, lines: Int }
+pub data Done is Json { done: Bool = true }
 pub data Part { line: Int, kind: Text, handle: Handle }
 
 pub data Answer is Json {

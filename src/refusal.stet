@@ -5,6 +5,7 @@ pub table Refusal | message: Str {
   out_of_range    | "no such position"
   nothing_there   | "nothing there"
   gone            | "it is gone"
+  wrong_version   | "wrong version"
   too_large       | "too much text"
   too_many_open   | "too many open"
   server_full     | "server is full"

@@ -4,7 +4,7 @@ import server/config
 import ./answers
 import ./describe { Passage }
 import ./document { Document, Extent }
-import ./protocol { Accepted, Answer, Open, Question, Request }
+import ./protocol { Accepted, Answer, Close, Done, Edit, Open, Question, Request }
 import ./refusal { Refusal }
 
 const max_documents = 200
@@ -21,6 +21,8 @@ pub fn Session.new() -> Session { Session {} }
 pub fn Session.answer(edit self, id: Int, request: Request) -> Text {
   match request {
     :open(open) => protocol.reply(id, @open(open))
+    :change(change) => protocol.reply(id, @apply(change))
+    :close(close) => protocol.reply(id, @close(close))
     :locate(question) => protocol.reply(id, @locate(question))
     :expand(question) => protocol.reply(id, @expand(question))
   } catch Refusal(reason) {
@@ -38,6 +40,24 @@ fn Session.open(edit self, request: Open) -> Accepted fails Refusal {
   reply = accepted(document)
   @documents[request.doc] = document
   reply
+}
+
+fn Session.apply(edit self, request: Edit) -> Accepted fails Refusal {
+  room = @room_for(request.doc)
+  edit document = @documents.get(request.doc) else fail :not_open
+  if request.version != document.version { fail :wrong_version }
+  change = request.change.value
+  if not change.text.is_empty() and not config.has_memory_for_growth(spare_memory) {
+    fail :server_full
+  }
+
+  document.apply(change, room)
+  accepted(document)
+}
+
+fn Session.close(edit self, request: Close) -> Done fails Refusal {
+  if @documents.swap_remove(request.doc) is none { fail :not_open }
+  Done {}
 }
 
 fn Session.locate(self, question: Question) -> Answer fails Refusal {
