@@ -9,6 +9,7 @@ import ./speech { Budget, Word }
 pub type View =
   | location  // the blocks that it's in, from the inside out
   | around    // the same, to follow a `location` that was cut short
+  | summary   // the line itself
   | contents  // the line itself, and then each part directly inside it
   | onward    // the line itself, and then each later part in the same block
 
@@ -54,7 +55,7 @@ pub fn describe(document: Document, passage: Passage, budget: Budget) -> Descrip
 fn View.sequel(self) -> View {
   match self {
     :location | :around => :around
-    :contents | :onward => :onward
+    :summary | :contents | :onward => :onward
   }
 }
 
@@ -62,6 +63,7 @@ fn parts_in(document: Document, passage: Passage) -> List<Int> {
   line = passage.line
   match passage.view {
     :location | :around => location.blocks_around(document, line)
+    :summary => [line]
     :contents => [line] + document.structure.children(line)
     :onward => [line] + document.structure.siblings(line).filter(part => part > line)
   }
@@ -72,7 +74,7 @@ fn phrase(document: Document, view: View, parts: [Int], at: Int) -> Text {
   match view {
     :location if at == 0 => location.opening_phrase(document, part)
     :location | :around => location.outer_phrase(document, part, parts.get(at - 1))
-    :contents | :onward => reading.summary(document, part)
+    :summary | :contents | :onward => reading.summary(document, part)
       + if at + 1 < parts.size { ";" } else { "" }
   }
 }

@@ -92,6 +92,21 @@ test "a handle is gone once its document is replaced, and means nothing to other
   })
 }
 
+test "a move reads the part that it reaches" with scenarios {
+  with_server(() => {
+    _ = open("ann", "a", "fn broken(\n  if \"\n" + samples.total)
+    reply = send("ann", `{"id":2,"op":"go","to":"next_function","doc":"a","line":2}`)
+    expect say_of(reply) == "function total of items, 3 parts"
+
+    from_total = `{"id":3,"op":"go","handle":"` + first_handle(reply, "parts")
+    expect say_of(send("ann", from_total + `","to":"previous_mistake","budget":5}`))
+      == "if quote, empty, and more"
+    expect error_of(send("ann", from_total + `","to":"parent"}`)) == "nothing_there"
+    expect error_of(send("ann", from_total + `","to":"sideways"}`)) == "bad_request"
+    expect error_of(send("ann", `{"id":4,"op":"go","to":"next"}`)) == "bad_request"
+  })
+}
+
 // Replaces the lines from `from` up to but not including `to`.
 fn edit_request(version: Int, from: Int, to: Int, text: Str) -> Text {
   range = `"from":{"line":FROM,"column":1},"to":{"line":TO,"column":1}`

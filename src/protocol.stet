@@ -3,6 +3,7 @@ import format { Flat }
 import json { Json }
 import ./document { Change }
 import ./handle { Handle }
+import ./moves { Move }
 import ./refusal { Refusal }
 import ./speech { Budget }
 
@@ -10,7 +11,13 @@ const default_budget = 20
 
 pub type DocumentName = Text where 1 <= it.size <= 4096
 
-pub type Request = open(Open) | change(Edit) | close(Close) | locate(Question) | expand(Question)
+pub type Request =
+  | open(Open)
+  | change(Edit)
+  | close(Close)
+  | locate(Question)
+  | expand(Question)
+  | go(Go)
 
 pub Request is Json {
   tag = :member("op")
@@ -33,6 +40,8 @@ pub data Question {
 }
   where if handle is none { doc is not none and line is not none } else { line is none },
     "needs either a handle, or a doc and a line"
+
+pub data Go { to: Move, question: Flat<Question> }
 
 pub data Accepted is Json { version: Int, lines: Int }
 pub data Done is Json { done: Bool = true }

@@ -1,5 +1,6 @@
 // The words for a part's own line, as in "for item in items, 2 parts".
 import ./document { Document }
+import ./speech
 import ./tokens { Token }
 
 // Reads the line, and then says how much is inside the part and what's wrong with it.
@@ -36,12 +37,13 @@ fn read_aloud(line: Str, is_correct: Bool) -> Text {
       :keyword | :name | :number => token.text
       :string => "quote {token.text} unquote"
       :unclosed_string => "quote {token.text}"
-      :comment => "comment {token.text.trim()}"
+      :comment => "comment {token.text}"
       :symbol => symbol_in_context(token.text, all[..at])
     })
   }
 
-  words.join(" ")
+  // A string or a comment may end in spaces, which would make a word of the comma after it.
+  speech.words_in(words.join(" ")).join(" ")
 }
 
 fn is_opener(token: Token) -> Bool { token.is_symbol("(") or token.is_symbol("[") }

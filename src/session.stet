@@ -4,7 +4,8 @@ import server/config
 import ./answers
 import ./describe { Passage }
 import ./document { Document, Extent }
-import ./protocol { Accepted, Answer, Close, Done, Edit, Open, Question, Request }
+import ./moves
+import ./protocol { Accepted, Answer, Close, Done, Edit, Go, Open, Question, Request }
 import ./refusal { Refusal }
 
 const max_documents = 200
@@ -25,6 +26,7 @@ pub fn Session.answer(edit self, id: Int, request: Request) -> Text {
     :close(close) => protocol.reply(id, @close(close))
     :locate(question) => protocol.reply(id, @locate(question))
     :expand(question) => protocol.reply(id, @expand(question))
+    :go(go) => protocol.reply(id, @go(go))
   } catch Refusal(reason) {
     protocol.refusal(id, reason)
   }
@@ -76,6 +78,14 @@ fn Session.expand(self, question: Question) -> Answer fails Refusal {
     }
   }
 
+  answers.answer(document, describe.describe(document, passage, question.budget))
+}
+
+fn Session.go(self, request: Go) -> Answer fails Refusal {
+  question = request.question.value
+  Target { document, line } = @target(question)
+  destination = moves.destination(document, line, request.to) else fail :nothing_there
+  passage = Passage { view: :summary, line: destination }
   answers.answer(document, describe.describe(document, passage, question.budget))
 }
 

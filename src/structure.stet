@@ -16,6 +16,8 @@ pub data Place {
   is_unfinished: Bool = false,  // a block with no `end`
 }
 
+pub fn Place.is_broken(self) -> Bool { @mistake is not none or @is_unfinished }
+
 pub type Structure { pub readonly places: List<Place> }
 
 // Functions don't nest, so each `fn` line begins a new *section*, which is parsed by itself. That
