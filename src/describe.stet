@@ -2,7 +2,6 @@
 import ./document { Document }
 import ./location
 import ./reading
-import ./refusal { Refusal }
 import ./speech { Budget, Word }
 
 // What is said about a line.
@@ -19,6 +18,7 @@ pub data Passage { view: View, line: Int, words_said: Size = 0 }
 // The parts are given by their first lines. One that was only partly said counts as left out.
 pub data Description { text: Text, said: List<Int>, left_out: List<Int>, rest: Passage? }
 
+// The passage has to pass `can_describe`.
 pub fn describe(document: Document, passage: Passage, budget: Budget) -> Description {
   parts = parts_in(document, passage)
   if parts.is_empty() {
@@ -31,11 +31,7 @@ pub fn describe(document: Document, passage: Passage, budget: Budget) -> Descrip
   for at in 0..parts.size {
     if words.size > budget { break }
     words.append(speech.words_in(phrase(document, passage.view, parts, at)))
-    if at == 0 {
-      if passage.words_said >= words.size { fail Refusal.gone }  // The handle was made up.
-      words.remove_range(0, passage.words_said)
-    }
-
+    if at == 0 { words.remove_range(0, passage.words_said) }
     pauses.push(words.size)
   }
 
@@ -49,6 +45,14 @@ pub fn describe(document: Document, passage: Passage, budget: Budget) -> Descrip
   }
 
   Description { text: spoken.text, said: parts[..said], left_out: parts[said..], rest }
+}
+
+// Returns false if the passage skips all of its first phrase, as only a made-up handle's would.
+pub fn can_describe(document: Document, passage: Passage) -> Bool {
+  if passage.words_said == 0 { return true }
+  parts = parts_in(document, passage)
+  not parts.is_empty()
+    and passage.words_said < speech.words_in(phrase(document, passage.view, parts, 0)).size
 }
 
 // Returns the view that carries on from a later part of this one.

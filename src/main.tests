@@ -1,5 +1,6 @@
 // These tests run the real main on a simulated network and clock.
 import json
+import tasks
 import server/scenarios { checkpoint, send_sigterm, wait, write_bytes }
 import ./samples
 
@@ -197,6 +198,104 @@ test "one editor can open 200 documents" with scenarios {
     expect error_of(open("ann", "another", "")) == "too_many_open"
     expect open("ann", "0", "") == `{"id":1,"version":1,"lines":1}`
     expect open("bob", "another", "") == `{"id":1,"version":1,"lines":1}`
+  })
+}
+
+// Shortens a reply to its id and its gist.
+fn gist(reply: Str) -> Text {
+  message = json.parse(reply)
+  flag = if message.at("paused").as_bool() == true { "paused" } else { "done" }
+  "{message.at("id").int()} {message.at("say").opt_text() else message.at("error").opt_text() else flag}"
+}
+
+fn gists(editor: Str, requests: [Text]) -> List<Text> {
+  send_all(editor, requests).map(reply => gist(reply))
+}
+
+fn numbers(count: Size) -> Text { List.filled_by(count, n => "{n}").join("\n") }
+
+test "an outline lists every part with its level, within the budget" with scenarios {
+  with_server(() => {
+    _ = open("ann", "a", "fn a(\n while x\n  y\n\nfn b()\n z\nend\n")
+    replies = send_all("ann", [`{"id":2,"op":"outline","doc":"a","budget":6}`])
+    expect replies.map(reply => gist(reply)) == [
+      "2 function a of, 1, and more",
+      "2 while x, 1 part, and more",
+      "2 y",
+      "2 function b of nothing, 1 part",
+      "2 z",
+      "2 done",
+    ]
+    expect replies[..5].map(reply => json.parse(reply).at("level").int()) == [1, 2, 3, 1, 2]
+    expect say_of(expand("ann", rest_of(replies[1]))) == "missing its end"
+
+    expect gists("ann", [`{"id":3,"op":"outline","doc":"a","levels":1,"budget":4}`])
+      == ["3 function a, and more", "3 function b, and more", "3 done"]
+  })
+}
+
+test "an outline pauses until more is asked for, and keeps to the text that it began with"
+    with scenarios {
+  with_server(() => {
+    _ = open("ann", "a", numbers(4))
+    expect gists("ann", [`{"id":2,"op":"outline","doc":"a","count":2}`])
+      == ["2 0", "2 1", "2 paused"]
+    expect send("ann", edit_request(1, 1, 4, "")) == `{"id":1,"version":2,"lines":1}`
+
+    replies = send_all("ann", [`{"id":3,"op":"more","outline":2,"count":2}`])
+    expect replies.map(reply => gist(reply)) == ["3 done", "2 2", "2 3", "2 done"]
+    expect error_of(expand("ann", first_handle(replies[1], "parts"))) == "gone"
+    expect say_of(expand("ann", first_handle(replies[2], "parts"))) == "3"
+    expect gists("ann", [`{"id":4,"op":"more","outline":2}`]) == ["4 no_such_outline"]
+  })
+}
+
+const ask_where = `{"id":9,"op":"where","doc":"a","line":1}`
+
+test "a question jumps ahead of outlines, which take turns" with scenarios {
+  with_server(() => {
+    _ = open("ann", "a", numbers(2))
+    outlines = [`{"id":2,"op":"outline","doc":"a"}`, `{"id":3,"op":"outline","doc":"a"}`]
+    expect gists("ann", [outlines[0], outlines[1], ask_where])
+      == ["9 outside any function", "2 0", "3 0", "2 1", "3 1", "2 done", "3 done"]
+  })
+}
+
+test "half a request doesn't stop an outline" with scenarios {
+  with_server(() => {
+    _ = open("ann", "a", numbers(1))
+    reply = write_bytes("ann", `{"id":2,"op":"outline","doc":"a"}` + "\n" + ask_where[..9], 1s)
+    expect reply.bytes().utf8_lossy().lines().map(line => gist(line)) == ["2 0", "2 done"]
+    expect gists("ann", [ask_where[9..]]) == ["9 outside any function"]
+  })
+}
+
+test "outlines are limited, and can be canceled" with scenarios {
+  with_server(() => {
+    _ = open("ann", "a", numbers(2))
+    start = `{"id":ID,"op":"outline","doc":"a","count":1}`
+    for id in 0..8 {
+      expect gists("ann", [start.replace("ID", "{id}")]) == ["{id} 0", "{id} paused"]
+    }
+
+    expect gists("ann", [start.replace("ID", "7")]) == ["7 id_in_use"]
+    expect gists("ann", [start.replace("ID", "8")]) == ["8 too_many_open"]
+
+    cancel = `{"id":10,"op":"cancel","outline":0}`
+    expect gists("ann", [`{"id":9,"op":"more","outline":0}`, cancel, cancel])
+      == ["9 done", "10 done", "10 no_such_outline"]
+    expect gists("ann", [start.replace("ID", "8")]) == ["8 0", "8 paused"]
+  })
+}
+
+test "editors that act at once each hear only their own code" with scenarios {
+  with_server(() => {
+    for n in 0..3 { _ = open("editor-{n}", "a", "fn f{n}()\nend") }
+    requests: List<Text> = [`{"id":2,"op":"outline","doc":"a"}`, ask_where]
+    heard = simulate(only: [], () => tasks.map_index(3, n => gists("editor-{n}", requests)))
+    for n, replies in heard {
+      expect replies == ["9 in f{n}", "2 function f{n} of nothing, empty", "2 done"]
+    }
   })
 }
 

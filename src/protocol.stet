@@ -8,8 +8,10 @@ import ./refusal { Refusal }
 import ./speech { Budget }
 
 const default_budget = 20
+const default_count = 50
 
 pub type DocumentName = Text where 1 <= it.size <= 4096
+pub type Count = Int where 1 <= it <= 1_000_000
 
 pub type Request =
   | open(Open)
@@ -18,6 +20,9 @@ pub type Request =
   | locate(Question)
   | expand(Question)
   | go(Go)
+  | outline(StartOutline)
+  | more(More)
+  | cancel(Cancel)
 
 pub Request is Json {
   tag = :member("op")
@@ -43,6 +48,17 @@ pub data Question {
 
 pub data Go { to: Move, question: Flat<Question> }
 
+pub data StartOutline {
+  doc: DocumentName,
+  levels: Count?,
+  count: Count = default_count,     // how many entries to send before pausing
+  budget: Budget = default_budget,  // for each entry
+}
+
+// `outline` is the id of the request that started it.
+pub data More { outline: Int, count: Count = default_count }
+pub data Cancel { outline: Int }
+
 pub data Accepted is Json { version: Int, lines: Int }
 pub data Done is Json { done: Bool = true }
 pub data Part { line: Int, kind: Text, handle: Handle }
@@ -54,6 +70,9 @@ pub data Answer is Json {
   left_out: List<Part>,
   rest: Handle?,
 }
+
+pub data Entry is Json { level: Int, answer: Flat<Answer> }
+pub data Paused is Json { paused: Bool = true }
 
 // `id` is missing only when the connection is about to close.
 data Failure is Json { id: Int?, error: Text, message: Text }

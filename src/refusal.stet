@@ -6,6 +6,8 @@ pub table Refusal | message: Str {
   nothing_there   | "nothing there"
   gone            | "it is gone"
   wrong_version   | "wrong version"
+  no_such_outline | "no such outline"
+  id_in_use       | "id in use"
   too_large       | "too much text"
   too_many_open   | "too many open"
   server_full     | "server is full"

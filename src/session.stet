@@ -5,20 +5,27 @@ import ./answers
 import ./describe { Passage }
 import ./document { Document, Extent }
 import ./moves
-import ./protocol { Accepted, Answer, Close, Done, Edit, Go, Open, Question, Request }
+import ./outline { Outline }
+import ./protocol {
+  Accepted, Answer, Cancel, Close, Done, Edit, Go, More, Open, Question, Request, StartOutline,
+}
 import ./refusal { Refusal }
 
 const max_documents = 200
+const max_outlines = 8  // Each may keep an old version of a document.
 const max_text = Extent { bytes: 4 << 20, lines: 200_000 }  // for all of the documents together
 
 // Room to read the largest request, and to parse the largest document.
 const spare_memory = 64 << 20
 
-pub type Session { documents: Map<Text, Document> = Map() }
+pub type Session {
+  documents: Map<Text, Frozen<Document>> = Map(),
+  outlines: List<Outline> = [],  // in the order of their turns
+}
 
 pub fn Session.new() -> Session { Session {} }
 
-// Returns the reply to a request.
+// Returns the reply to a request. An outline's replies come later, from `next_streamed`.
 pub fn Session.answer(edit self, id: Int, request: Request) -> Text {
   match request {
     :open(open) => protocol.reply(id, @open(open))
@@ -27,9 +34,25 @@ pub fn Session.answer(edit self, id: Int, request: Request) -> Text {
     :locate(question) => protocol.reply(id, @locate(question))
     :expand(question) => protocol.reply(id, @expand(question))
     :go(go) => protocol.reply(id, @go(go))
+    :outline(start) => {
+      @start_outline(id, start)
+      ""
+    }
+    :more(more) => protocol.reply(id, @allow_more(more))
+    :cancel(cancel) => protocol.reply(id, @cancel(cancel))
   } catch Refusal(reason) {
     protocol.refusal(id, reason)
   }
+}
+
+pub fn Session.is_streaming(self) -> Bool { @outlines.any(outline => outline.state is :running) }
+
+// Returns one message from the outline whose turn it is, or none if no outline is running.
+pub fn Session.next_streamed(edit self) -> Text? {
+  var outline = @outlines.remove(try @outlines.find_where(one => one.state is :running))
+  message = outline.next_message()
+  if outline.state is not :finished { @outlines.push(outline) }
+  message
 }
 
 fn Session.open(edit self, request: Open) -> Accepted fails Refusal {
@@ -40,7 +63,7 @@ fn Session.open(edit self, request: Open) -> Accepted fails Refusal {
 
   document = Document(clock.random_id(Int.max_value()), request.text, @room_for(request.doc))
   reply = accepted(document)
-  @documents[request.doc] = document
+  @documents[request.doc] = Frozen.of(document)
   reply
 }
 
@@ -53,8 +76,8 @@ fn Session.apply(edit self, request: Edit) -> Accepted fails Refusal {
     fail :server_full
   }
 
-  document.apply(change, room)
-  accepted(document)
+  document.edit_value(value => value.apply(change, room))
+  accepted(document.value)
 }
 
 fn Session.close(edit self, request: Close) -> Done fails Refusal {
@@ -78,6 +101,7 @@ fn Session.expand(self, question: Question) -> Answer fails Refusal {
     }
   }
 
+  if not describe.can_describe(document, passage) { fail :gone }
   answers.answer(document, describe.describe(document, passage, question.budget))
 }
 
@@ -89,6 +113,27 @@ fn Session.go(self, request: Go) -> Answer fails Refusal {
   answers.answer(document, describe.describe(document, passage, question.budget))
 }
 
+fn Session.start_outline(edit self, id: Int, request: StartOutline) fails Refusal {
+  document = @documents.get(request.doc) else fail :not_open
+  if @outlines.any(outline => outline.id == id) { fail :id_in_use }
+  if @outlines.size >= max_outlines { fail :too_many_open }
+  @outlines.push(Outline(id, document, request))
+}
+
+fn Session.allow_more(edit self, request: More) -> Done fails Refusal {
+  @outlines[@find_outline(request.outline)].allow(request.count)
+  Done {}
+}
+
+fn Session.cancel(edit self, request: Cancel) -> Done fails Refusal {
+  @outlines.remove(@find_outline(request.outline))
+  Done {}
+}
+
+fn Session.find_outline(self, id: Int) -> Int fails Refusal {
+  @outlines.find_where(outline => outline.id == id) else fail :no_such_outline
+}
+
 // The line that a question is about.
 data Target { document: read Document, line: Int }
 
@@ -96,7 +141,10 @@ fn Session.target(self, question: Question) -> Target fails Refusal {
   if question.handle is some(handle) {
     for _, document in @documents {
       if document.key == handle.key {
-        return Target { document, line: document.find(handle.line_id) else fail :gone }
+        return Target {
+          document: document.value,
+          line: document.find(handle.line_id) else fail :gone,
+        }
       }
     }
 
@@ -104,7 +152,10 @@ fn Session.target(self, question: Question) -> Target fails Refusal {
   }
 
   document = @documents.get(question.doc else panic("a question has a doc")) else fail :not_open
-  Target { document, line: document.line_index(question.line else panic("a question has a line")) }
+  Target {
+    document: document.value,
+    line: document.line_index(question.line else panic("a question has a line")),
+  }
 }
 
 // Returns how large the named document may be, given what the others hold.

@@ -62,6 +62,7 @@ pub fn words_in(text: Str) -> List<Word> {
     if not c.is_space() and not c.is_unsafe_to_print() {
       word.push_char(c)
     } else if not word.is_empty() {
+      // allow(slow-guard): the check is one more pass over the word
       words.push(replace(edit word, ""))
     }
   }

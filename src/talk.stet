@@ -1,4 +1,4 @@
-// Handles one connection: it reads each request, and sends the reply.
+// Handles one connection: it reads each request, sends the reply, and streams outlines in between.
 import json
 import net
 import tasks
@@ -7,6 +7,8 @@ import ./protocol { Request }
 import ./session { Session }
 
 const max_request_size = 16 << 20  // The largest document may grow this much by JSON's escapes.
+const batch_size = 4 << 10
+const never_woken = tasks.Notify.new()
 
 pub const options: listener.Options = listener.Options {
   shutdown_timeout: 4s,
@@ -16,19 +18,43 @@ pub const options: listener.Options = listener.Options {
   limits: tasks.Limits { cpu: :per_slice(10s), memory: 512 << 20 },
 }
 
+// Outlines are sent only while no request is waiting, and a batch at a time, so a question waits
+// for at most one batch.
 pub fn handle_connection(edit connection: listener.Connection) {
   var session = Session()
   loop {
     connection.mark_idle()
-    line = connection.read_line(max_request_size)
+    request = next_request(edit connection, session.is_streaming()) catch :closed {
+      // A client that has closed only its sending side still gets what it asked for.
+      while session.is_streaming() { send_batch(edit connection, edit session) }
+      return
+    }
+
+    line = request else {
+      send_batch(edit connection, edit session)
+      continue
+    }
 
     // Without an id there's no way to reply, and the client may be speaking some other protocol.
     reply = answer_line(edit session, line)
       else return connection.send(protocol.failure(none, "bad_request", "expected JSON with an id"))
 
-    connection.send(reply)
+    connection.send_while_reading(reply, max_request_size)
     connection.idle_timeout = forever  // An editor may be quiet all night.
   }
+}
+
+// While there's something to stream, this returns none rather than wait.
+fn next_request(edit connection: listener.Connection, is_streaming: Bool) -> List<u8>?
+    fails listener.EndReason {
+  connection.read_line_or(max_request_size, never_woken, () => is_streaming)
+}
+
+fn send_batch(edit connection: listener.Connection, edit session: Session) {
+  var batch = ""
+  while batch.size < batch_size { batch.add(session.next_streamed() else break) }
+  connection.send_while_reading(batch, max_request_size)
+  _ = tasks.yield_now()  // so that other editors don't wait either
 }
 
 // Returns none unless the line is a JSON object with an id.

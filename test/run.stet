@@ -3,6 +3,7 @@ import exec
 import json
 import net
 import settings
+import tasks
 import unix
 import server/listener
 
@@ -34,7 +35,7 @@ fn check(reply: Str, expected: Str) {
   if not reply.contains(expected) { panic("expected {expected} in {reply.first_bytes(300)}") }
 }
 
-// Returns 200,000 lines, which is the most that an editor may have open.
+// Returns 200,000 lines, which is the most that an editor may have open. No function has its `end`.
 fn largest_program() -> Text {
   List
     .filled_by(25_000, n => {
@@ -48,6 +49,43 @@ fn check_largest_program(port: net.Port) {
   var editor = connect(port)
   check(editor.open("big", largest_program()), `"lines":200000`)
   check(editor.open("another", ""), `"error":"too_large"`)
+  check_question_during_outline(port, edit editor)
+}
+
+// The editor stops reading for a while, so the server is stuck in the middle of the outline.
+fn check_question_during_outline(port: net.Port, edit editor: Editor) {
+  check(editor.ask(`{"id":2,"op":"outline","doc":"big","count":1000000}`), "function f0 of items")
+  _ = tasks.sleep(500ms)
+  var other = connect(port)
+  check(other.open("small", "x"), `"lines":1`)
+
+  editor.send(`{"id":3,"op":"where","doc":"big","line":199998}`)
+  var entries = 1, entries_before_answer: Int? = none
+  loop {
+    reply = editor.receive()
+    if reply == `{"id":2,"done":true}` { break }
+    if reply.starts_with(`{"id":3,`) {
+      check(reply, "second branch of the loop in unfinished f24999")
+      entries_before_answer = entries
+    } else {
+      entries += 1
+    }
+  }
+
+  if entries != 150_000 { panic("the outline had {entries} entries") }
+
+  // Only what the sockets already held can come first.
+  ahead = entries_before_answer else panic("the question waited for the whole outline")
+  if ahead > 120_000 { panic("the question waited for {ahead} entries") }
+}
+
+fn check_half_close(port: net.Port) {
+  var editor = connect(port)
+  _ = editor.open("a", "x\n".repeat(1000))
+  editor.send(`{"id":2,"op":"outline","doc":"a","count":1000}`)
+  _ = Net.shutdown(editor.socket)
+  for _ in 0..1000 { check(editor.receive(), `"say":"x"`) }
+  check(editor.receive(), `"done":true`)
 }
 
 fn main() {
@@ -59,6 +97,7 @@ fn main() {
   if Exec.stream(server, :output)?.next() is none { panic("the server didn't start") }
 
   check_largest_program(port)
+  check_half_close(port)
 
   // On Windows, :term is a kill.
   stopped = exec.stop(server, :term, 10s)
