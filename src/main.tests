@@ -133,6 +133,17 @@ test "a handle follows edits until its code is deleted" with scenarios {
   })
 }
 
+test "a large paste is applied like any other edit" with scenarios {
+  with_server(() => {
+    _ = open("ann", "a", samples.total)
+    handle = first_handle(send("ann", `{"id":2,"op":"where","doc":"a","line":7}`), "parts")
+    expect error_of(send("ann", edit_request(1, 1, 1, "x".repeat(70_000)))) == "too_large"
+    expect send("ann", edit_request(1, 1, 1, ("x".repeat(699) + "\n").repeat(100)))
+      == `{"id":1,"version":2,"lines":115}`
+    expect json.parse(expand("ann", handle)).at("parts").item(0).at("line").int() == 106
+  })
+}
+
 test "after an edit, a phrase that was cut starts again" with scenarios {
   with_server(() => {
     _ = open("ann", "a", "a + b + c\n")

@@ -77,6 +77,16 @@ pub data Paused is Json { paused: Bool = true }
 // `id` is missing only when the connection is about to close.
 data Failure is Json { id: Int?, error: Text, message: Text }
 
+pub type Incoming = request(id: Int, request: Request) | invalid(id: Int, why: Text)
+
+// Returns none unless the line is a JSON object with an id.
+pub fn parse(line: [u8]) -> Incoming? {
+  message = json.parse(line) catch _ { return none }
+  id = try message.at("id").as_int()
+  request = message.root().decode<Request>() catch e { return :invalid(id, e.public_message()) }
+  :request(id, request)
+}
+
 // The id of the request is repeated in every reply to it.
 pub fn reply<T: Json + Copy>(id: Int, body: T) -> Text {
   "{json.encode(Reply { id, body: Flat(body) })}\n"

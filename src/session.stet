@@ -1,4 +1,4 @@
-// What one editor has open, and the answers to its requests. Nothing here waits.
+// What one editor has open, and the answers to its requests.
 import clock
 import server/config
 import ./answers
@@ -10,6 +10,7 @@ import ./protocol {
   Accepted, Answer, Cancel, Close, Done, Edit, Go, More, Open, Question, Request, StartOutline,
 }
 import ./refusal { Refusal }
+import ./workload
 
 const max_documents = 200
 const max_outlines = 8  // Each may keep an old version of a document.
@@ -55,28 +56,39 @@ pub fn Session.next_streamed(edit self) -> Text? {
   message
 }
 
-fn Session.open(edit self, request: Open) -> Accepted fails Refusal {
+fn Session.open(edit self, request: Open) -> Accepted {
   // The old text goes even if the new one is refused, since it's no longer what the editor has.
   @documents.swap_remove(request.doc)
-  if @documents.size >= max_documents { fail :too_many_open }
-  if not config.has_memory_for_growth(spare_memory) { fail :server_full }
+  if @documents.size >= max_documents { fail Refusal.too_many_open }
+  if not config.has_memory_for_growth(spare_memory) { fail Refusal.server_full }
 
-  document = Document(clock.random_id(Int.max_value()), request.text, @room_for(request.doc))
-  reply = accepted(document)
-  @documents[request.doc] = Frozen.of(document)
-  reply
+  key = clock.random_id(Int.max_value())
+  room = @room_for(request.doc)
+  document = workload.run(request.text.size, () => Frozen.of(Document(key, request.text, room)))
+  @documents[request.doc] = document
+  accepted(document.value)
 }
 
-fn Session.apply(edit self, request: Edit) -> Accepted fails Refusal {
+fn Session.apply(edit self, request: Edit) -> Accepted {
   room = @room_for(request.doc)
-  edit document = @documents.get(request.doc) else fail :not_open
-  if request.version != document.version { fail :wrong_version }
+  edit document = @documents.get(request.doc) else fail Refusal.not_open
+  if request.version != document.version { fail Refusal.wrong_version }
   change = request.change.value
   if not change.text.is_empty() and not config.has_memory_for_growth(spare_memory) {
-    fail :server_full
+    fail Refusal.server_full
   }
 
-  document.edit_value(value => value.apply(change, room))
+  if change.text.size < workload.large_size {
+    document.edit_value(value => value.apply(change, room))
+  } else {
+    // A helper thread can't edit in place.
+    document = workload.run(change.text.size, () => {
+      var edited = copy document.value
+      edited.apply(change, room)
+      Frozen.of(edited)
+    })
+  }
+
   accepted(document.value)
 }
 

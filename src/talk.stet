@@ -1,13 +1,14 @@
 // Handles one connection: it reads each request, sends the reply, and streams outlines in between.
-import json
 import net
 import tasks
 import server/listener
-import ./protocol { Request }
+import ./protocol
 import ./session { Session }
+import ./workload
 
 const max_request_size = 16 << 20  // The largest document may grow this much by JSON's escapes.
 const batch_size = 4 << 10
+const batch_time = 2ms  // An entry for a very long line is short, but slow to make.
 const never_woken = tasks.Notify.new()
 
 pub const options: listener.Options = listener.Options {
@@ -52,20 +53,22 @@ fn next_request(edit connection: listener.Connection, is_streaming: Bool) -> Lis
 
 fn send_batch(edit connection: listener.Connection, edit session: Session) {
   var batch = ""
-  while batch.size < batch_size { batch.add(session.next_streamed() else break) }
+  deadline = Clock.monotonic() + batch_time
+  while session.next_streamed() is some(message) {
+    batch.add(message)
+    if batch.size >= batch_size or Clock.monotonic() >= deadline { break }
+  }
+
   connection.send_while_reading(batch, max_request_size)
   _ = tasks.yield_now()  // so that other editors don't wait either
 }
 
 // Returns none unless the line is a JSON object with an id.
 fn answer_line(edit session: Session, line: [u8]) -> Text? {
-  message = json.parse(line) catch _ { return none }
-  id = try message.at("id").as_int()
-  request = message.root().decode<Request>() catch e {
-    return protocol.failure(id, "bad_request", e.public_message())
+  match try workload.run(line.size, () => protocol.parse(line)) {
+    :request(id, request) => session.answer(id, request)
+    :invalid(id, why) => protocol.failure(id, "bad_request", why)
   }
-
-  session.answer(id, request)
 }
 
 // The listener calls this whenever a connection ends, unless handle_connection returned normally.

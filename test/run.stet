@@ -79,6 +79,27 @@ fn check_question_during_outline(port: net.Port, edit editor: Editor) {
   if ahead > 120_000 { panic("the question waited for {ahead} entries") }
 }
 
+fn check_deepest_nesting(port: net.Port) {
+  var editor = connect(port)
+  check(editor.open("a", "fn deep()" + "\nwhile x".repeat(199_999)), `"lines":200000`)
+  check(editor.ask(`{"id":2,"op":"where","doc":"a","line":200000,"budget":10000}`), ` and more"`)
+
+  range = `"from":{"line":1,"column":1},"to":{"line":199999,"column":1}`
+  check(
+    editor.ask(`{"id":3,"op":"edit","doc":"a","version":1,"text":"",` + range + "}"),
+    `"lines":2}`,
+  )
+}
+
+fn check_longest_lines(port: net.Port) {
+  var editor = connect(port)
+  line = "é+".repeat(21_845)
+  check(editor.open("a", "{line}\n".repeat(64)), `"lines":65`)
+  check(editor.ask(`{"id":2,"op":"expand","doc":"a","line":64,"budget":10000}`), `plus, and more"`)
+  check(editor.open("b", "x"), `"error":"too_large"`)
+  check(editor.ask("x".repeat((16 << 20) + 1)), "request too long")
+}
+
 fn check_half_close(port: net.Port) {
   var editor = connect(port)
   _ = editor.open("a", "x\n".repeat(1000))
@@ -97,6 +118,8 @@ fn main() {
   if Exec.stream(server, :output)?.next() is none { panic("the server didn't start") }
 
   check_largest_program(port)
+  check_deepest_nesting(port)
+  check_longest_lines(port)
   check_half_close(port)
 
   // On Windows, :term is a kill.
