@@ -23,8 +23,33 @@ pub type Structure { pub readonly places: List<Place> }
 // Functions don't nest, so each `fn` line begins a new *section*, which is parsed by itself. That
 // is what keeps a mistake from reaching the functions after it.
 pub fn parse(shapes: [Shape]) -> Structure {
+  claim result.places.size == shapes.size
+
+  // A function's places come from its own lines alone.
+  claim every from in 0..shapes.size {
+    every to in from + 1..=shapes.size {
+      if is_section(shapes, from, to) { result.places[from..to] == parse_section(shapes[from..to]) }
+    }
+  }
+
+  // Each function is a part at the top level, and no earlier block runs over it.
+  claim shows_every_function(shapes, result.places)
+
   var places = List<Place>(), start = 0
   for at, shape in shapes {
+    invariant places.size == start and start <= at
+    invariant start == 0 or shapes[start].role is :function
+    invariant every line in start + 1..at { shapes[line].role is not :function }
+    invariant shows_every_function(shapes, places)
+    invariant every line, place in places { line + place.lines_inside < start }
+    invariant every from in 0..start {
+      every to in from + 1..=shapes.size {
+        if is_section(shapes, from, to) {
+          to <= start and places[from..to] == parse_section(shapes[from..to])
+        }
+      }
+    }
+
     if shape.role is :function {
       places.append(parse_section(shapes[start..at]))
       start = at
@@ -33,6 +58,24 @@ pub fn parse(shapes: [Shape]) -> Structure {
 
   places.append(parse_section(shapes[start..]))
   Structure { places }
+}
+
+// The lines run from one `fn` up to the next, or to the end of the document.
+spec fn is_section(shapes: [Shape], from: Int, to: Int) -> Bool {
+  0 <= from < to <= shapes.size
+    and shapes[from].role is :function
+    and (to == shapes.size or shapes[to].role is :function)
+    and every line in from + 1..to { shapes[line].role is not :function }
+}
+
+spec fn shows_every_function(shapes: [Shape], places: [Place]) -> Bool {
+  places.size <= shapes.size and every line, place in places {
+    if shapes[line].role is :function {
+      place.is_part
+        and place.lines_to_parent is none
+        and every earlier in 0..line { earlier + places[earlier].lines_inside < line }
+    }
+  }
 }
 
 // Returns the block that holds the line, or none at the top level.
@@ -66,13 +109,26 @@ type Nesting {
   open: List<Size> = [],  // the blocks that haven't closed, with the innermost last
   missing_ends: Int,      // negative if there are too many
 }
+  claim every block in @open { block < @places.size }
+  claim every line, place in @places { line + place.lines_inside < @places.size }
 
 // Indentation is consulted only when the `end` lines don't add up, to guess which one is at fault.
 // So correct code means the same however it's indented.
 fn parse_section(shapes: [Shape]) -> List<Place> {
+  claim result.size == shapes.size
+  claim every line, place in result { line + place.lines_inside < shapes.size }
+  claim if shapes.size > 0 and shapes[0].role is :function {
+    result[0].is_part and result[0].lines_to_parent is none
+  }
+
   needed = shapes.count(shape => shape.role is :function | :loop_head | :first_branch)
   var nesting = Nesting { missing_ends: needed - shapes.count(shape => shape.role is :end) }
-  for shape in shapes {
+  for at, shape in shapes {
+    invariant nesting.places.size == at
+    invariant if at > 0 and shapes[0].role is :function {
+      nesting.places[0].is_part and nesting.places[0].lines_to_parent is none
+    }
+
     while nesting.missing_ends > 0 and nesting.is_left_by(shape, shapes) {
       nesting.close(is_unfinished: true)
       nesting.missing_ends -= 1
