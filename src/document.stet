@@ -14,7 +14,7 @@ pub data Position { line: Int, column: Int }
 // Replaces the text from one position up to another.
 pub data Change { from: Position, to: Position, text: Text }
 
-// No other line of the document ever has the same id.
+// A handle names a line by its id.
 pub data Line { id: Int, text: Text, shape: Shape }
 
 pub type Document {
@@ -24,6 +24,19 @@ pub type Document {
   pub readonly structure: Structure,
   byte_count: Int,
   next_id: Int,
+}
+  // What is described is always the present text.
+  claim every line in @lines { line.shape == syntax.shape_of(line.text) }
+  claim @structure == structure_of(@lines)
+
+  // A handle can't mean two lines, or one that's yet to be written.
+  claim has_distinct_ids(@lines)
+  claim every line in @lines { line.id < @next_id }
+
+spec fn has_distinct_ids(lines: [Line]) -> Bool {
+  every a in 0..lines.size {
+    every b in 0..a { lines[a].id != lines[b].id }
+  }
 }
 
 // Fails if the document would be larger than `room`.
@@ -42,6 +55,27 @@ pub fn Document.new(key: Int, text: Str, room: Extent) -> Document fails Refusal
 // Fails, and changes nothing, if a position doesn't exist or the result would be larger than
 // `room`.
 pub fn Document.apply(edit self, change: Change, room: Extent) fails Refusal {
+  claim if fails { identical(self, old self) }
+
+  // The lines above and below the change keep their text and their handles.
+  claim if succeeds {
+    every at in 0..change.from.line - 1 { @lines[at] == (old @lines)[at] }
+  }
+
+  claim if succeeds {
+    every at in change.to.line..(old @lines).size {
+      @lines[at + @lines.size - (old @lines).size] == (old @lines)[at]
+    }
+  }
+
+  // No handle leads to other code, and none that was gone comes back.
+  claim @next_id >= old @next_id
+  claim every line in @lines {
+    line.id >= old @next_id or any at in 0..(old @lines).size {
+      continues((old @lines)[at], line, change.from.line == at + 1 and change.to.line == at + 1)
+    }
+  }
+
   first = @line_index(change.from.line)
   last = @line_index(change.to.line)
   start = offset_of(@lines[first].text, change.from.column)
@@ -65,6 +99,14 @@ pub fn Document.apply(edit self, change: Change, room: Extent) fails Refusal {
   @structure = structure_of(@lines)
   @byte_count = kept.bytes + text.size
   @version += 1
+}
+
+// A line with an earlier one's id has its code, unless that line alone was edited and is still the
+// same kind of thing.
+spec fn continues(earlier: Line, line: Line, was_edited_alone: Bool) -> Bool {
+  line.id == earlier.id
+    and (line.text.trim() == earlier.text.trim()
+      or (was_edited_alone and line.shape.role == earlier.shape.role))
 }
 
 fn offset_of(line: Str, column: Int) -> Size fails Refusal {
@@ -99,6 +141,10 @@ fn has_code(text: Str) -> Bool { not text.trim().is_empty() }
 fn is_same_code(a: Line, b: Line) -> Bool { has_code(a.text) and a.text.trim() == b.text.trim() }
 
 fn new_lines(text: Str, first_id: Int) -> List<Line> {
+  claim every at, line in result {
+    line.id == first_id + at and line.shape == syntax.shape_of(line.text)
+  }
+
   var lines = List<Line>()
   for line in text.split('\n') {
     lines.push(Line { id: first_id + lines.size, text: line, shape: syntax.shape_of(line) })
@@ -114,7 +160,12 @@ pub fn Document.extent(self) -> Extent { Extent { bytes: @byte_count, lines: @li
 pub fn Document.role(self, line: Int) -> Role { @lines[line].shape.role }
 
 // Returns the index of the line with this id, or none if it's gone.
-pub fn Document.find(self, id: Int) -> Int? { @lines.find_where(line => line.id == id) }
+pub fn Document.find(self, id: Int) -> Int? {
+  claim every at, line in @lines { (result == at) == (line.id == id) }
+  claim if result is some(at) { 0 <= at < @lines.size }
+
+  @lines.find_where(line => line.id == id)
+}
 
 // Returns the index of the line that an editor calls `number`, counting from 1.
 pub fn Document.line_index(self, number: Int) -> Size fails Refusal {
