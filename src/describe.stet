@@ -20,6 +20,16 @@ pub data Description { text: Text, said: List<Int>, left_out: List<Int>, rest: P
 
 // The passage has to pass `can_describe`.
 pub fn describe(document: Document, passage: Passage, budget: Budget) -> Description {
+  claim speech.word_count(result.text) <= budget
+
+  // No part is dropped in silence.
+  claim result.said + result.left_out == parts_in(document, passage)
+  claim if not result.left_out.is_empty() {
+    result.text.ends_with(" and more")
+      and result.rest is some(rest)
+      and (result.said.is_empty() or rest.line == result.left_out[0])
+  }
+
   parts = parts_in(document, passage)
   if parts.is_empty() {
     spoken = speech.fit(speech.words_in(location.nowhere), [], budget)
@@ -29,6 +39,9 @@ pub fn describe(document: Document, passage: Passage, budget: Budget) -> Descrip
   // There may be very many parts, so only those that could fit are put into words.
   var words = List<Word>(), pauses = List<Size>()
   for at in 0..parts.size {
+    invariant pauses.size == at
+    invariant every pause in pauses { pause <= words.size }
+
     if words.size > budget { break }
     words.append(speech.words_in(phrase(document, passage.view, parts, at)))
     if at == 0 { words.remove_range(0, passage.words_said) }

@@ -32,7 +32,7 @@ pub fn fit(words: [Word], pauses: [Size], budget: Budget) -> Speech {
 }
 
 // Counts a new word at every space or control character, so it never counts too few.
-spec fn word_count(text: Str) -> Int { text.bytes.count(byte => byte <= ' ') + 1 }
+pub spec fn word_count(text: Str) -> Int { text.bytes.count(byte => byte <= ' ') + 1 }
 
 spec fn spaced(words: [Word]) -> [u8] {
   last = words.last() else return []
