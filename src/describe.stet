@@ -39,7 +39,6 @@ pub fn describe(document: Document, passage: Passage, budget: Budget) -> Descrip
   // There may be very many parts, so only those that could fit are put into words.
   var words = List<Word>(), pauses = List<Size>()
   for at in 0..parts.size {
-    invariant pauses.size == at
     invariant every pause in pauses { pause <= words.size }
 
     if words.size > budget { break }

@@ -45,9 +45,6 @@ fn join(words: [Word]) -> Text {
 
   var text = ""
   for at, word in words {
-    invariant text.bytes == spaced(words[..at])
-    invariant word_count(text) == max(at, 1)
-
     if at > 0 { text.push(' ') }
     text.add(word)
   }

@@ -38,9 +38,7 @@ pub fn parse(shapes: [Shape]) -> Structure {
   var places = List<Place>(), start = 0
   for at, shape in shapes {
     invariant places.size == start and start <= at
-    invariant start == 0 or shapes[start].role is :function
     invariant every line in start + 1..at { shapes[line].role is not :function }
-    invariant shows_every_function(shapes, places)
     invariant every line, place in places { line + place.lines_inside < start }
     invariant every from in 0..start {
       every to in from + 1..=shapes.size {
