@@ -12,3 +12,21 @@
 4. A handle follows its code through edits elsewhere, or says that it is gone. It never leads to other code.
 5. The server's text is my editor's text: an edit is applied exactly, or is refused and changes nothing.
 6. A question about the cursor doesn't wait for an outline to finish, and the outline loses nothing by it.
+
+## Other rules that a user would notice
+- A word is whatever stands between spaces, so a name such as `sum_of_all` is one word.
+- A description is cut between parts, and in the middle of one only if that is its first.
+- After an edit, a `rest` that stopped in the middle of a part says that part again from its start.
+- A block's first line and its `end` count as inside it. Expanding a blank line or an `end` expands the block around it.
+- An `if` with its `else` branches is a "choice". Choices, branches and loops are numbered only when there are several.
+- A function with no `end` runs until the next `fn`. A block with no `end` is called "unfinished", and counts as a mistake for `go`.
+- Only the first mistake on a line is named.
+- Statements may stand outside any function, and a comment on a line of its own is a part.
+- The closing brackets at the end of a correct line aren't spoken. In a string or a comment, runs of spaces and control characters are read as one space.
+- `go` never wraps around. It says `nothing_there`.
+- Only a line feed ends a line. A carriage return before it is a space, and takes a column.
+- A refused `open` also closes the document that had that name, so that later edits can't land on old text.
+- An outline carries on after its document is closed, though its handles are then gone.
+- Unknown fields in a request are ignored.
+- A line that isn't JSON with an integer `id`, or is too long, gets an error with no `id` and ends the connection.
+- A connection has 60 seconds to send its first request, and after that may be idle for as long as it likes. It ends if it stalls for 60 seconds in the middle of a request, or doesn't read a reply for that long.
