@@ -2,6 +2,7 @@
 import ./refusal { Refusal }
 import ./structure { Structure }
 import ./syntax { Role, Shape }
+import ./tokens
 
 const max_line_size = 64 << 10
 
@@ -105,7 +106,7 @@ pub fn Document.apply(edit self, change: Change, room: Extent) fails Refusal {
 // same kind of thing.
 spec fn continues(earlier: Line, line: Line, was_edited_alone: Bool) -> Bool {
   line.id == earlier.id
-    and (line.text.trim() == earlier.text.trim()
+    and (tokens.trim(line.text) == tokens.trim(earlier.text)
       or (was_edited_alone and line.shape.role == earlier.shape.role))
 }
 
@@ -136,9 +137,11 @@ fn pass_on_ids(touched: [Line], start: Size, end: Size, edit lines: [Line]) {
   if not has_code(last.text[..end]) and is_same_code(last, new_last) { new_last.id = last.id }
 }
 
-fn has_code(text: Str) -> Bool { not text.trim().is_empty() }
+fn has_code(text: Str) -> Bool { not tokens.trim(text).is_empty() }
 
-fn is_same_code(a: Line, b: Line) -> Bool { has_code(a.text) and a.text.trim() == b.text.trim() }
+fn is_same_code(a: Line, b: Line) -> Bool {
+  has_code(a.text) and tokens.trim(a.text) == tokens.trim(b.text)
+}
 
 fn new_lines(text: Str, first_id: Int) -> List<Line> {
   claim every at, line in result {

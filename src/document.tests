@@ -1,4 +1,4 @@
-import ./samples { Code, SampleLine, document_of, plenty }
+import ./samples { Code, SampleLine, Space, document_of, is_space, plenty }
 
 test "a document has to fit in its room" {
   room = Extent { bytes: 5, lines: 2 }
@@ -48,6 +48,15 @@ test "a handle is gone with its code" {
   expect followed(code, 1, change_of((1, 1), (1, 1), "# ")) == "gone"
 }
 
+test "no kind of space counts as code" {
+  space = each(Space.all).text
+  expect followed("{space}fn a()", 1, change_of((1, 2), (1, 8), "fn b()")) == "gone"
+  expect followed("fn a(){space}", 1, change_of((1, 1), (1, 7), "fn b()")) == "gone"
+  expect followed("fn a()", 1, change_of((1, 1), (1, 1), "\n{space}")) == "{space}fn a()"
+  expect followed("{space}fn a()", 1, change_of((1, 2), (1, 2), "x\n")) == "fn a()"
+  expect followed("fn a(){space}", 1, change_of((1, 7), (1, 7), "\nx")) == "fn a()"
+}
+
 test "a refused change changes nothing" {
   var document = document_of("aé|b")
   before = copy document
@@ -73,7 +82,7 @@ test "a refused change changes nothing" {
 // The model is a list of characters, each of which remembers the line that it was on.
 data Mark { char: Char, origin: Int? }
 
-type Piece = code(Code) | line_feed | space | accent
+type Piece = code(Code) | line_feed | space(Space) | accent
 data Step { start: u8, length: u8, is_short: Bool, pieces: List<Piece> }
 
 fn Step.text(self) -> Text {
@@ -81,7 +90,7 @@ fn Step.text(self) -> Text {
     .map(piece => match piece {
       :code(code) => "{code.text}"
       :line_feed => "\n"
-      :space => " "
+      :space(space) => "{space.text}"
       :accent => "é"
     })
     .join("")
@@ -95,51 +104,74 @@ fn position_in(chars: [Char], at: Int) -> Position {
 // Returns the marks on each line, without the spaces at its ends.
 fn code_lines(marks: [Mark]) -> List<List<Mark>> {
   marks.split_where(mark => mark.char == '\n').map(line => {
-    from = line.find_where(mark => mark.char != ' ') else 0
-    to = (line.find_last_where(mark => mark.char != ' ') else -1) + 1
+    from = line.find_where(mark => not is_space(mark.char)) else 0
+    to = (line.find_last_where(mark => not is_space(mark.char)) else -1) + 1
     copy line[from..to]
   })
+}
+
+// Replaces the characters from `start` up to `end`, in the document and in the model, and compares
+// them. Returns the ids that were lost.
+fn check_change(edit document: Document, start: Int, end: Int, inserted: Str) -> List<Int> {
+  before = copy document
+  chars = before.whole_text().char_list()
+  document.apply(
+    Change { from: position_in(chars, start), to: position_in(chars, end), text: inserted },
+    plenty,
+  )
+
+  var marks = List<Mark>(), origin = 0
+  for char in chars {
+    marks.push(Mark { char, origin })
+    if char == '\n' { origin += 1 }
+  }
+
+  edited =
+    marks[..start] + inserted.char_list().map(char => Mark { char, origin: none }) + marks[end..]
+  text = edited.map(mark => "{mark.char}").join("")
+  expect document.whole_text() == text
+  expect document.extent() == Extent { bytes: text.size, lines: text.count("\n") + 1 }
+  expect document.structure == document_of(text).structure
+  expect document.version == before.version + 1
+
+  new_code = code_lines(edited)
+  var lost = List<Int>()
+  for line, code in code_lines(marks) {
+    if code.is_empty() { continue }
+    found = document.find(before.lines[line].id)
+    if new_code.find(code) is some(untouched) { expect found == untouched }
+    if found is some(at) {
+      expect new_code[at].any(mark => mark.origin == line and not is_space(mark.char))
+      expect document.role(at) == before.role(line)
+    } else {
+      lost.push(before.lines[line].id)
+    }
+  }
+
+  lost
 }
 
 test "changes agree with a list of characters" (lines: List<SampleLine>, steps: List<Step>) {
   var document = document_of(samples.program(lines)), lost = List<Int>()
   for step in steps {
-    before = copy document
-    chars = before.whole_text().char_list()
-    start = Int(step.start) % (chars.size + 1)
-    end = min(start + (if step.is_short { step.length % 3 } else { step.length }), chars.size)
-    document.apply(
-      Change { from: position_in(chars, start), to: position_in(chars, end), text: step.text() },
-      plenty,
-    )
+    size = document.whole_text().char_count()
+    start = Int(step.start) % (size + 1)
+    end = min(start + (if step.is_short { step.length % 3 } else { step.length }), size)
+    lost.append(check_change(edit document, start, end, step.text()))
+    expect lost.all(id => document.find(id) is none)
+  }
+}
 
-    marks = List.filled_by(chars.size, at => Mark {
-      char: chars[at],
-      origin: position_in(chars, at).line - 1,
-    })
-
-    edited = marks[..start]
-      + step.text().char_list().map(char => Mark { char, origin: none })
-      + marks[end..]
-    text = edited.map(mark => "{mark.char}").join("")
-    expect document.whole_text() == text
-    expect document.extent() == Extent { bytes: text.size, lines: text.count("\n") + 1 }
-    expect document.structure == document_of(text).structure
-    expect document.version == before.version + 1
-
-    new_code = code_lines(edited)
-    for line, code in code_lines(marks) {
-      if code.is_empty() { continue }
-      found = document.find(before.lines[line].id)
-      if new_code.find(code) is some(untouched) { expect found == untouched }
-      if found is some(at) {
-        expect new_code[at].any(mark => mark.origin == line and mark.char != ' ')
-        expect document.role(at) == before.role(line)
-      } else {
-        lost.push(before.lines[line].id)
+// A drawn change seldom begins and ends just at the edges of some code.
+test "every change to a short text agrees with a list of characters" {
+  space = each(Space.all).text
+  code = " ab \n \n ab ".replace(" ", space)
+  for start in 0..=code.char_count() {
+    for end in start..=code.char_count() {
+      for inserted in ["", " ", "ab", "#", "\n", " \n ", "ab\n", "\nab"] {
+        var document = document_of(code)
+        _ = check_change(edit document, start, end, inserted.replace(" ", space))
       }
     }
-
-    expect lost.all(id => document.find(id) is none)
   }
 }

@@ -34,11 +34,30 @@ pub table Code  | text: Str {
   blank         | ""
 }
 
+// Each kind of white space that may stand within a line.
+pub table Space   | text: Str {
+  plain           | " "
+  tab             | "\t"
+  carriage_return | "\r"
+  vertical_tab    | "\u{b}"
+  form_feed       | "\u{c}"
+  next_line       | "\u{85}"
+  no_break        | "\u{a0}"
+  em              | "\u{2003}"
+  line_separator  | "\u{2028}"
+  ideographic     | "\u{3000}"
+  byte_order_mark | "\u{feff}"
+}
+
+pub fn is_space(c: Char) -> Bool { Space.all.any(space => space.text.chars.first() == c) }
+
 // Any list of these is a program, and nearly always a broken one.
-pub data SampleLine { indent: Indent, code: Code }
+pub data SampleLine { indent: Indent, code: Code, space: Space = :plain, ending: Space? = none }
 pub type Indent = Int where 0 <= it <= 3
 
-pub fn SampleLine.text(self) -> Text { " ".repeat(@indent) + @code.text }
+pub fn SampleLine.text(self) -> Text {
+  (" ".repeat(@indent) + @code.text).replace(" ", @space.text) + (@ending?.text else "")
+}
 
 pub fn program(lines: [SampleLine]) -> Text { lines.map(line => line.text()).join("\n") }
 

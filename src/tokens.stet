@@ -34,6 +34,9 @@ pub fn split(line: Str) -> List<Token> {
 // A byte-order mark counts as space, or it would hide a file's first function.
 pub fn is_space(c: Char) -> Bool { c.is_space() or Int(c) == 0xfeff }
 
+// Returns the text without the spaces at its ends. `Str.trim` knows only some of them.
+pub fn trim(text: Str) -> Str { unicode.trim_where(text, is_space) }
+
 // Moves past the token that begins with `first`.
 fn skip_token(edit input: scan.Scanner, first: Char) -> Kind {
   if input.eat("#") {
