@@ -24,6 +24,7 @@
 - Statements may stand outside any function, and a comment on a line of its own is a part.
 - The closing brackets at the end of a correct line aren't spoken. In a string or a comment, runs of spaces and control characters are read as one space.
 - `go` never wraps around. It says `nothing_there`.
+- A space is any of Unicode's white space, or a byte-order mark. Each one indents a line by one step, except the mark, which can't be seen.
 - Only a line feed ends a line. A carriage return before it is a space, and takes a column.
 - A refused `open` also closes the document that had that name, so that later edits can't land on old text.
 - An outline carries on after its document is closed, though its handles are then gone.

@@ -76,3 +76,19 @@ test "each line's parent is the innermost block that reaches it" (lines: List<Sa
     expect structure.children(around.last()).has(line) == place.is_part
   }
 }
+
+test "one kind of space is as good as another" (lines: List<SampleLine>) {
+  // A byte-order mark can't be seen, so it doesn't indent.
+  plain = lines.map(line => SampleLine {
+    indent: if line.space is :byte_order_mark { 0 } else { line.indent },
+    code: line.code,
+  })
+
+  expect parse_lines(lines) == parse_lines(plain)
+}
+
+test "any space that can be seen shows which end is missing" {
+  space = each(samples.Space.all.filter(one => one is not :byte_order_mark)).text
+  code = "fn a()|_for x in y|__if x|___x|_end|_y|end".replace("_", space)
+  expect tree(code) == "0(1(2?(3)) 5)"
+}

@@ -35,17 +35,14 @@ pub table Mistake   | words: Str {
   nothing_to_end    | "nothing to end"
 }
 
-// `indent` counts the spaces and tabs at the start of the line.
 pub data Shape { role: Role, indent: Size, mistake: Mistake? }
 
 pub fn shape_of(line: Str) -> Shape {
   all = tokens.split(line)
   code = if all.last()?.kind is some(:comment) { all[..all.size - 1] } else { all[..] }
   role = role_of(all)
-  Shape { role, indent: line.bytes.skip(0, indentation), mistake: first_mistake(role, code) }
+  Shape { role, indent: tokens.indent_of(line), mistake: first_mistake(role, code) }
 }
-
-const indentation = ascii_set(" \t")
 
 fn role_of(line: [Token]) -> Role {
   first = line.first() else return :blank

@@ -21,6 +21,7 @@ test "the first word gives a line its role, however little follows" {
 }
 
 expect shape_of("  \tx ").indent == 3
+expect shape_of("\u{feff} \u{3000}x").indent == 2
 
 test "correct lines have no mistake" {
   line = each(

@@ -13,6 +13,7 @@ pub fn Token.is_keyword(self, word: Str) -> Bool { @kind is :keyword and @text =
 pub fn Token.is_symbol(self, symbol: Str) -> Bool { @kind is :symbol and @text == symbol }
 
 const digits = ascii_set("0123456789")
+const byte_order_mark = 0xfeff
 
 pub fn split(line: Str) -> List<Token> {
   var input = scan.new(line), tokens = List<Token>()
@@ -32,7 +33,18 @@ pub fn split(line: Str) -> List<Token> {
 }
 
 // A byte-order mark counts as space, or it would hide a file's first function.
-pub fn is_space(c: Char) -> Bool { c.is_space() or Int(c) == 0xfeff }
+pub fn is_space(c: Char) -> Bool { c.is_space() or Int(c) == byte_order_mark }
+
+// Counts the spaces that begin a line. A byte-order mark can't be seen, so it doesn't indent.
+pub fn indent_of(line: Str) -> Size {
+  var indent = 0
+  for c in line.chars {
+    if not is_space(c) { break }
+    if Int(c) != byte_order_mark { indent += 1 }
+  }
+
+  indent
+}
 
 // Returns the text without the spaces at its ends. `Str.trim` knows only some of them.
 pub fn trim(text: Str) -> Str { unicode.trim_where(text, is_space) }
