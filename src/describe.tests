@@ -1,4 +1,3 @@
-import unicode
 import ./samples { SampleLine, document_of }
 
 fn where_in(code: Str, line: Int) -> Text {
@@ -72,7 +71,7 @@ test "a short description and its rest add up to the whole" (
     expect whole.rest is none
     loop {
       piece = describe(document, passage, budget)
-      expect unicode.words(piece.text).size <= budget
+      expect samples.words_of(piece.text).size <= budget
       expect piece.text.ends_with(" and more") == (piece.rest is not none)
       parts.extend(piece.said)
       expect parts + piece.left_out == whole.said

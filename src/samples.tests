@@ -1,4 +1,5 @@
 // Code for the tests to read.
+import unicode
 import ./document { Document, Extent }
 
 pub const total = """
@@ -30,7 +31,7 @@ pub table Code  | text: Str {
   end           | "end"
   statement     | "x = g(x, 1)"
   open_string   | `print("fn one two`
-  comment       | "# end"
+  comment       | "# end of it all"
   blank         | ""
 }
 
@@ -50,6 +51,13 @@ pub table Space   | text: Str {
 }
 
 pub fn is_space(c: Char) -> Bool { Space.all.any(space => space.text.chars.first() == c) }
+
+// Splits text at every kind of space, without the help of the code that's being tested.
+pub fn words_of(text: Str) -> List<Text> {
+  var plain = "{text}"
+  for space in Space.all { plain = plain.replace(space.text, " ") }
+  unicode.words(plain).map(word => "{word}")
+}
 
 // Any list of these is a program, and nearly always a broken one.
 pub data SampleLine { indent: Indent, code: Code, space: Space = :plain, ending: Space? = none }

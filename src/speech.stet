@@ -1,4 +1,5 @@
 // Fits words into a budget. Every description is made here.
+import ./tokens
 
 // The smallest budget has room for one word and "and more", so each answer makes progress.
 pub type Budget = Int where 3 <= it <= 10_000
@@ -56,7 +57,7 @@ fn join(words: [Word]) -> Text {
 pub fn words_in(text: Str) -> List<Word> {
   var words = List<Word>(), word = ""
   for c in text.chars {
-    if not c.is_space() and not c.is_unsafe_to_print() {
+    if not tokens.is_space(c) and not c.is_unsafe_to_print() {
       word.push_char(c)
     } else if not word.is_empty() {
       // allow(slow-guard): the check is one more pass over the word
