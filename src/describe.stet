@@ -51,7 +51,12 @@ pub fn describe(document: Document, passage: Passage, budget: Budget) -> Descrip
   spoken = speech.fit(words, pauses, budget)
   said = pauses.count(pause => pause <= spoken.words_said)
   rest: Passage? = if said == 0 {
-    Passage { ..passage, words_said: passage.words_said + spoken.words_said }
+    // A `location` begins at the cursor's line, but its rest has to follow the block through edits.
+    Passage {
+      view: passage.view,
+      line: parts[0],
+      words_said: passage.words_said + spoken.words_said,
+    }
   } else {
     parts.get(said).map(line => Passage { view: passage.view.sequel(), line })
   }

@@ -154,6 +154,23 @@ test "after an edit, a phrase that was cut starts again" with scenarios {
   })
 }
 
+test "the rest of a block's name follows the block, and not the cursor" with scenarios {
+  with_server(() => {
+    _ = open("ann", "a", "fn a()\nwhile x\nend\nwhile y\nz\nend\nend")
+    rest = rest_of(send("ann", `{"id":2,"op":"where","doc":"a","line":5,"budget":3}`))
+    expect say_of(expand("ann", rest)) == "loop in a"
+
+    // The cursor's line moves into a third loop, and is then deleted.
+    _ = send("ann", edit_request(1, 5, 5, "end\nwhile z\n"))
+    expect say_of(expand("ann", rest)) == "second loop in a"
+    _ = send("ann", edit_request(2, 7, 8, ""))
+    expect say_of(expand("ann", rest)) == "second loop in a"
+
+    _ = send("ann", edit_request(3, 4, 6, ""))
+    expect error_of(expand("ann", rest)) == "gone"
+  })
+}
+
 test "the edits behind a refused one are refused too" with scenarios {
   with_server(() => {
     _ = open("ann", "a", "x")
