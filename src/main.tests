@@ -182,6 +182,20 @@ test "the edits behind a refused one are refused too" with scenarios {
   })
 }
 
+test "a malformed open closes the document too, so no edit lands on the old text" with scenarios {
+  with_server(() => {
+    for doc in ["a", "b"] { _ = open("ann", doc, "old") }
+    expect error_of(send("ann", `{"id":1,"op":"edit","doc":"b"}`)) == "bad_request"
+    expect error_of(send("ann", `{"id":1,"op":"open","doc":"a"` + each(`,"text":null}`, "}")))
+      == "bad_request"
+
+    expect error_of(send("ann", edit_request(1, 1, 1, "y"))) == "not_open"
+    expect say_of(send("ann", `{"id":2,"op":"expand","doc":"b","line":1}`)) == "old"
+    expect error_of(send("ann", `{"id":3,"op":"open","doc":5}`)) == "bad_request"
+    expect error_of(send("ann", `{"id":4,"op":5,"doc":"b"}`)) == "bad_request"
+  })
+}
+
 test "a document is closed" with scenarios {
   with_server(() => {
     _ = open("ann", "a", samples.total)

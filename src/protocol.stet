@@ -77,13 +77,23 @@ pub data Paused is Json { paused: Bool = true }
 // `id` is missing only when the connection is about to close.
 data Failure is Json { id: Int?, error: Text, message: Text }
 
-pub type Incoming = request(id: Int, request: Request) | invalid(id: Int, why: Text)
+pub type Incoming =
+  | request(id: Int, request: Request)
+  | invalid(id: Int, why: Text, opening: Text?)  // with the document's name, if it was an `open`
 
 // Returns none unless the line is a JSON object with an id.
 pub fn parse(line: [u8]) -> Incoming? {
   message = json.parse(line) catch _ { return none }
   id = try message.at("id").as_int()
-  request = message.root().decode<Request>() catch e { return :invalid(id, e.public_message()) }
+  request = message.root().decode<Request>() catch e {
+    is_open = message.at("op").as_text() == "open"
+    return :invalid(
+      id,
+      e.public_message(),
+      if is_open { message.at("doc").as_text() } else { none },
+    )
+  }
+
   :request(id, request)
 }
 

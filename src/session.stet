@@ -56,9 +56,11 @@ pub fn Session.next_streamed(edit self) -> Text? {
   message
 }
 
+// An `open` drops the old text even if it's refused, since that's no longer what the editor has.
+pub fn Session.forget(edit self, name: Str) { @documents.swap_remove(name) }
+
 fn Session.open(edit self, request: Open) -> Accepted {
-  // The old text goes even if the new one is refused, since it's no longer what the editor has.
-  @documents.swap_remove(request.doc)
+  @forget(request.doc)
   if @documents.size >= max_documents { fail Refusal.too_many_open }
   if not config.has_memory_for_growth(spare_memory) { fail Refusal.server_full }
 

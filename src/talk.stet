@@ -67,7 +67,10 @@ fn send_batch(edit connection: listener.Connection, edit session: Session) {
 fn answer_line(edit session: Session, line: [u8]) -> Text? {
   match try workload.run(line.size, () => protocol.parse(line)) {
     :request(id, request) => session.answer(id, request)
-    :invalid(id, why) => protocol.failure(id, "bad_request", why)
+    :invalid(id, why, opening) => {
+      if opening is some(name) { session.forget(name) }
+      protocol.failure(id, "bad_request", why)
+    }
   }
 }
 
