@@ -1,4 +1,6 @@
 // The text of one open document, and its structure.
+part proofs/document
+
 import ./refusal { Refusal }
 import ./structure { Structure }
 import ./syntax { Role, Shape }
@@ -26,6 +28,10 @@ pub type Document {
   byte_count: Int,
   next_id: Int,
 }
+  // The lines are what lies between the text's line feeds, and its size is counted right.
+  claim every line in @lines { not line.text.has('\n') }
+  claim @byte_count + 1 == text_of(@lines).size
+
   // What is described is always the present text.
   claim every line in @lines { line.shape == syntax.shape_of(line.text) }
   claim @structure == structure_of(@lines)
@@ -40,8 +46,50 @@ spec fn has_distinct_ids(lines: [Line]) -> Bool {
   }
 }
 
+// The whole text, with a line feed added at its end.
+pub spec fn text_of(lines: [Line]) -> [u8] { lines.flat_map(line => line.text.bytes + ['\n']) }
+
+spec fn has_position(lines: [Line], position: Position) -> Bool {
+  1 <= position.line <= lines.size
+    and 1 <= position.column <= lines[position.line - 1].text.char_count() + 1
+}
+
+pub spec fn has_range(lines: [Line], change: Change) -> Bool {
+  has_position(lines, change.from)
+    and has_position(lines, change.to)
+    and (change.from.line < change.to.line
+      or (change.from.line == change.to.line and change.from.column <= change.to.column))
+}
+
+// How many bytes of the whole text come before a position.
+spec fn bytes_before(lines: [Line], position: Position) -> Int {
+  if not has_position(lines, position) { return 0 }
+  text_of(lines[..position.line - 1]).size
+    + lines[position.line - 1].text.first_chars(position.column - 1).size
+}
+
+// The text that the editor has after the change.
+pub spec fn changed_text(lines: [Line], change: Change) -> [u8] {
+  text = text_of(lines)
+  text.first_items(bytes_before(lines, change.from))
+    + change.text.bytes
+    + text.last_items(text.size - bytes_before(lines, change.to))
+}
+
+// Takes a text as `text_of` gives it.
+pub spec fn fits(text: [u8], room: Extent) -> Bool {
+  text.size - 1 <= room.bytes
+    and text.count_of('\n') <= room.lines
+    and every line in text.parts('\n') { line.size <= max_line_size }
+}
+
 // Fails if the document would be larger than `room`.
 pub fn Document.new(key: Int, text: Str, room: Extent) -> Document fails Refusal {
+  claim if succeeds { text_of(result.lines) == text.bytes + ['\n'] }
+  claim if succeeds { result.key == key and result.version == 1 }
+  claim if fits(text.bytes + ['\n'], room) { succeeds }
+
+  proof middle_fits([], text.bytes, [], room)
   check_size(text, Extent { bytes: 0, lines: 0 }, room)
   lines = new_lines(text, 0)
   Document {
@@ -57,6 +105,14 @@ pub fn Document.new(key: Int, text: Str, room: Extent) -> Document fails Refusal
 // `room`.
 pub fn Document.apply(edit self, change: Change, room: Extent) fails Refusal {
   claim if fails { identical(self, old self) }
+
+  // An accepted change gives exactly the editor's text, and a fair one is accepted.
+  claim if succeeds { text_of(@lines) == changed_text(old @lines, change) }
+  claim if succeeds { @key == old @key and @version == old @version + 1 }
+  claim (fails :out_of_range) == not has_range(old @lines, change)
+  claim if has_range(old @lines, change) and fits(changed_text(old @lines, change), room) {
+    succeeds
+  }
 
   // The lines above and below the change keep their text and their handles.
   claim if succeeds {
@@ -77,11 +133,8 @@ pub fn Document.apply(edit self, change: Change, room: Extent) fails Refusal {
     }
   }
 
-  first = @line_index(change.from.line)
-  last = @line_index(change.to.line)
-  start = offset_of(@lines[first].text, change.from.column)
-  end = offset_of(@lines[last].text, change.to.column)
-  if last < first or (last == first and end < start) { fail :out_of_range }
+  span = @span_of(change)
+  Span { first, last, start, end } = span
 
   // The lines that the change touches are replaced whole.
   touched = @lines[first..last + 1]
@@ -91,10 +144,15 @@ pub fn Document.apply(edit self, change: Change, room: Extent) fails Refusal {
     lines: @lines.size - touched.size,
   }
 
+  proof change_is_within_lines(@lines, change, span, text.bytes)
+  proof middle_fits(@lines[..first], text.bytes, @lines[last + 1..], room)
   check_size(text, kept, room)
 
   var lines = new_lines(text, @next_id)
+  spec fresh = lines
   pass_on_ids(touched, start, end, edit lines)
+  proof same_text(lines, fresh)
+  prove text_of(@lines[..first] + lines + @lines[last + 1..]) == changed_text(@lines, change)
   @next_id += lines.size
   @lines.replace_range(first, last + 1, lines)
   @structure = structure_of(@lines)
@@ -110,6 +168,37 @@ spec fn continues(earlier: Line, line: Line, was_edited_alone: Bool) -> Bool {
       or (was_edited_alone and line.shape.role == earlier.shape.role))
 }
 
+// A change runs from the offset `start` in the line at index `first`, to `end` in `last`.
+data Span { first: Size, last: Size, start: Size, end: Size }
+
+spec fn is_span_of(span: Span, lines: [Line], change: Change) -> Bool {
+  has_range(lines, change)
+    and span.first == change.from.line - 1
+    and span.last == change.to.line - 1
+    and span.start == lines[span.first].text.first_chars(change.from.column - 1).size
+    and span.end == lines[span.last].text.first_chars(change.to.column - 1).size
+    and (span.first < span.last or span.start <= span.end)
+}
+
+fn Document.span_of(self, change: Change) -> Span fails Refusal {
+  claim if has_range(@lines, change) {
+    succeeds and is_span_of(result, @lines, change)
+  } else {
+    fails :out_of_range
+  }
+
+  first = @line_index(change.from.line)
+  last = @line_index(change.to.line)
+  start = offset_of(@lines[first].text, change.from.column)
+  end = offset_of(@lines[last].text, change.to.column)
+  prove if first == last { (start <= end) == (change.from.column <= change.to.column) } by {
+    prefixes_are_in_order(@lines[first].text, change.from.column - 1, change.to.column - 1)
+  }
+
+  if last < first or (last == first and end < start) { fail :out_of_range }
+  Span { first, last, start, end }
+}
+
 fn offset_of(line: Str, column: Int) -> Size fails Refusal {
   if not (1 <= column <= line.char_count() + 1) { fail :out_of_range }
   line.first_chars(column - 1).size
@@ -121,6 +210,10 @@ fn offset_of(line: Str, column: Int) -> Size fails Refusal {
 // Where lines are joined or split, an id only stays with code that is whole. Otherwise, deleting
 // from the name of one function to the name of the next would hand the first's id to the second.
 fn pass_on_ids(touched: [Line], start: Size, end: Size, edit lines: [Line]) {
+  claim every at, line in lines {
+    line.text == (old lines)[at].text and line.shape == (old lines)[at].shape
+  }
+
   first = touched[0]
   last = touched[touched.size - 1]
   if touched.size == 1 and lines.size == 1 {
@@ -148,11 +241,18 @@ fn new_lines(text: Str, first_id: Int) -> List<Line> {
     line.id == first_id + at and line.shape == syntax.shape_of(line.text)
   }
 
+  claim result.map(line => line.text.bytes) == text.parts('\n')
+  claim every line in result { not line.text.has('\n') }
+  claim text_of(result) == text.bytes + ['\n']
+
   var lines = List<Line>()
   for line in text.split('\n') {
+    invariant lines.map(one => one.text.bytes) + _rest.remaining() == text.parts('\n')
+
     lines.push(Line { id: first_id + lines.size, text: line, shape: syntax.shape_of(line) })
   }
 
+  proof lines_rejoin(lines, text.bytes)
   lines
 }
 
@@ -178,6 +278,12 @@ pub fn Document.line_index(self, number: Int) -> Size fails Refusal {
 
 // Fails unless the lines of `text` fit in `room`, beside the text that is `kept`.
 fn check_size(text: Str, kept: Extent, room: Extent) fails Refusal {
+  claim if fails { fails :too_large }
+  claim succeeds
+    == (kept.bytes + text.size <= room.bytes
+      and kept.lines + text.bytes.count_of('\n') + 1 <= room.lines
+      and every line in text.parts('\n') { line.size <= max_line_size })
+
   if kept.bytes + text.size > room.bytes { fail :too_large }
   if kept.lines + text.count("\n") + 1 > room.lines { fail :too_large }
   if text.split('\n').any(line => line.size > max_line_size) { fail :too_large }
