@@ -4,7 +4,7 @@ part proofs/document
 import ./refusal { Refusal }
 import ./structure { Structure }
 import ./syntax { Role, Shape }
-import ./tokens
+import ./tokens { has_code, is_blank, is_space_point }
 
 const max_line_size = 64 << 10
 
@@ -61,11 +61,15 @@ pub spec fn has_range(lines: [Line], change: Change) -> Bool {
       or (change.from.line == change.to.line and change.from.column <= change.to.column))
 }
 
+// How many bytes of its line come before a position.
+spec fn offset_in_line(lines: [Line], position: Position) -> Int {
+  if not has_position(lines, position) { return 0 }
+  lines[position.line - 1].text.first_chars(position.column - 1).size
+}
+
 // How many bytes of the whole text come before a position.
 spec fn bytes_before(lines: [Line], position: Position) -> Int {
-  if not has_position(lines, position) { return 0 }
-  text_of(lines[..position.line - 1]).size
-    + lines[position.line - 1].text.first_chars(position.column - 1).size
+  text_of(lines.first_items(position.line - 1)).size + offset_in_line(lines, position)
 }
 
 // The text that the editor has after the change.
@@ -125,11 +129,22 @@ pub fn Document.apply(edit self, change: Change, room: Extent) fails Refusal {
     }
   }
 
+  // So does a line that it touches, if its code is only moved, or edited in part.
+  claim if succeeds {
+    keeps_ids(
+      (old @lines)[change.from.line - 1..change.to.line],
+      @lines[change.from.line - 1..change.to.line + @lines.size - (old @lines).size],
+      offset_in_line(old @lines, change.from),
+      offset_in_line(old @lines, change.to),
+    )
+  }
+
   // No handle leads to other code, and none that was gone comes back.
   claim @next_id >= old @next_id
-  claim every line in @lines {
-    line.id >= old @next_id or any at in 0..(old @lines).size {
-      continues((old @lines)[at], line, change.from.line == at + 1 and change.to.line == at + 1)
+  claim if succeeds {
+    every line in @lines {
+      line.id >= old @next_id
+        or any at in 0..(old @lines).size { continues(old @lines, at, change, line) }
     }
   }
 
@@ -150,7 +165,13 @@ pub fn Document.apply(edit self, change: Change, room: Extent) fails Refusal {
 
   var lines = new_lines(text, @next_id)
   spec fresh = lines
+  prove lines.size == text.bytes.count_of('\n') + 1 by { counts_lines(lines) }
+  prove if lines.size == 1 { lines[0].text == text and not change.text.has('\n') } by {
+    text_around(lines, 0)
+  }
+
   pass_on_ids(touched, start, end, edit lines)
+  proof ids_continue(@lines, change, span, fresh, lines, @next_id)
   proof same_text(lines, fresh)
   prove text_of(@lines[..first] + lines + @lines[last + 1..]) == changed_text(@lines, change)
   @next_id += lines.size
@@ -160,12 +181,69 @@ pub fn Document.apply(edit self, change: Change, room: Extent) fails Refusal {
   @version += 1
 }
 
-// A line with an earlier one's id has its code, unless that line alone was edited and is still the
-// same kind of thing.
-spec fn continues(earlier: Line, line: Line, was_edited_alone: Bool) -> Bool {
-  line.id == earlier.id
-    and (tokens.trim(line.text) == tokens.trim(earlier.text)
-      or (was_edited_alone and line.shape.role == earlier.shape.role))
+// Says when `line` may have the id of the one that was at index `at`. It has the same code, unless
+// that line alone was edited and is still the same kind of thing. If the change touched that line,
+// it didn't replace all of its code.
+spec fn continues(lines: [Line], at: Int, change: Change, line: Line) -> Bool {
+  if not (0 <= at < lines.size) or line.id != lines[at].id { return false }
+  if not (change.from.line <= at + 1 <= change.to.line) { return line == lines[at] }
+
+  text = lines[at].text.bytes
+  has_code_before = at + 1 == change.from.line
+    and not is_blank(text.first_items(offset_in_line(lines, change.from)))
+  has_code_after = at + 1 == change.to.line
+    and not is_blank(text.last_items(text.size - offset_in_line(lines, change.to)))
+  (has_code_before or has_code_after)
+    and (code_of(line.text.bytes) == code_of(text)
+      or (change.from.line == change.to.line
+        and not change.text.has('\n')
+        and line.shape.role == lines[at].shape.role))
+}
+
+// The characters of a line, without the spaces at its ends.
+spec fn code_of(text: [u8]) -> [Int] { trimmed(utf8_chars(text)) }
+
+spec fn trimmed(points: [Int]) -> [Int] {
+  decreases points.size
+
+  if points.is_empty() { return [] }
+  if is_space_point(points[0]) { return trimmed(points[1..]) }
+  if is_space_point(points[points.size - 1]) { return trimmed(points[..points.size - 1]) }
+  points
+}
+
+// Says which ids have to be kept when the `touched` lines become the `made` ones, by a change from
+// the offset `start` in the first to `end` in the last.
+spec fn keeps_ids(touched: [Line], made: [Line], start: Int, end: Int) -> Bool {
+  if touched.is_empty() or made.is_empty() { return false }
+  (first, last) = (touched[0], touched[touched.size - 1])
+  (new_first, new_last) = (made[0], made[made.size - 1])
+  before = first.text.bytes.first_items(start)
+  after = last.text.bytes.last_items(last.text.size - end)
+  if touched.size == 1 and made.size == 1 {
+    is_edited_in_part = not (is_blank(before) and is_blank(after))
+    return if is_edited_in_part and new_first.shape.role == first.shape.role {
+      new_first.id == first.id
+    } else {
+      true
+    }
+  }
+
+  is_first_whole = not is_blank(before)
+    and is_padded_after(first.text.bytes, before)
+    and is_padded_after(new_first.text.bytes, before)
+  is_last_whole = not is_blank(after)
+    and is_padded_before(last.text.bytes, after)
+    and is_padded_before(new_last.text.bytes, after)
+  (not is_first_whole or new_first.id == first.id) and (not is_last_whole or new_last.id == last.id)
+}
+
+spec fn is_padded_after(line: [u8], code: [u8]) -> Bool {
+  line.starts_with(code) and is_blank(line[code.size..])
+}
+
+spec fn is_padded_before(line: [u8], code: [u8]) -> Bool {
+  line.ends_with(code) and is_blank(line[..line.size - code.size])
 }
 
 // A change runs from the offset `start` in the line at index `first`, to `end` in `last`.
@@ -175,8 +253,8 @@ spec fn is_span_of(span: Span, lines: [Line], change: Change) -> Bool {
   has_range(lines, change)
     and span.first == change.from.line - 1
     and span.last == change.to.line - 1
-    and span.start == lines[span.first].text.first_chars(change.from.column - 1).size
-    and span.end == lines[span.last].text.first_chars(change.to.column - 1).size
+    and span.start == offset_in_line(lines, change.from)
+    and span.end == offset_in_line(lines, change.to)
     and (span.first < span.last or span.start <= span.end)
 }
 
@@ -210,30 +288,58 @@ fn offset_of(line: Str, column: Int) -> Size fails Refusal {
 // Where lines are joined or split, an id only stays with code that is whole. Otherwise, deleting
 // from the name of one function to the name of the next would hand the first's id to the second.
 fn pass_on_ids(touched: [Line], start: Size, end: Size, edit lines: [Line]) {
-  claim every at, line in lines {
-    line.text == (old lines)[at].text and line.shape == (old lines)[at].shape
-  }
+  proved require is_replaced_by(touched, lines, start, end)
+  claim keeps_ids(touched, lines, start, end)
+  claim only_passes_ids(touched, old lines, lines, start, end)
 
   first = touched[0]
   last = touched[touched.size - 1]
+  before = first.text[..start]
+  after = last.text[end..]
   if touched.size == 1 and lines.size == 1 {
-    keeps_some_code = has_code(first.text[..start]) or has_code(first.text[end..])
+    keeps_some_code = has_code(before) or has_code(after)
     if keeps_some_code and lines[0].shape.role == first.shape.role { lines[0].id = first.id }
     return
   }
 
-  keeps_first = not has_code(first.text[start..]) and is_same_code(first, lines[0])
-  if keeps_first { lines[0].id = first.id }
-  if keeps_first and (touched.size == 1 or lines.size == 1) { return }
+  proof padding_is_not_code(first.text, before.bytes)
+  proof padding_is_not_code(lines[0].text, before.bytes)
+  proof padding_is_not_code(last.text, after.bytes)
+  proof padding_is_not_code(lines[lines.size - 1].text, after.bytes)
+  prove if touched.size == 1 and is_padded_after(first.text.bytes, before.bytes) {
+    is_blank(after.bytes)
+  } by {
+    later_is_blank(first.text, start, end)
+  }
+
+  prove if lines.size == 1 and is_padded_after(lines[0].text.bytes, before.bytes) {
+    is_blank(after.bytes)
+  } by {
+    later_is_blank(lines[0].text, start, lines[0].text.size - after.size)
+  }
+
+  if has_code(before) and has_none_after(first, before) and has_none_after(lines[0], before) {
+    lines[0].id = first.id
+  }
 
   edit new_last = lines[lines.size - 1]
-  if not has_code(last.text[..end]) and is_same_code(last, new_last) { new_last.id = last.id }
+  if has_code(after) and has_none_before(last, after) and has_none_before(new_last, after) {
+    new_last.id = last.id
+  }
 }
 
-fn has_code(text: Str) -> Bool { not tokens.trim(text).is_empty() }
+// Returns whether the line is `code`, and then only spaces.
+fn has_none_after(line: Line, code: Str) -> Bool {
+  claim result == is_padded_after(line.text.bytes, code.bytes)
 
-fn is_same_code(a: Line, b: Line) -> Bool {
-  has_code(a.text) and tokens.trim(a.text) == tokens.trim(b.text)
+  line.text.strip_prefix(code) is some(rest) and not has_code(rest)
+}
+
+// Returns whether the line is only spaces, and then `code`.
+fn has_none_before(line: Line, code: Str) -> Bool {
+  claim result == is_padded_before(line.text.bytes, code.bytes)
+
+  line.text.strip_suffix(code) is some(rest) and not has_code(rest)
 }
 
 fn new_lines(text: Str, first_id: Int) -> List<Line> {

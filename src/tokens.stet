@@ -33,7 +33,11 @@ pub fn split(line: Str) -> List<Token> {
 }
 
 // A byte-order mark counts as space, or it would hide a file's first function.
-pub fn is_space(c: Char) -> Bool { c.is_space() or Int(c) == byte_order_mark }
+pub fn is_space(c: Char) -> Bool {
+  claim result == is_space_point(Int(c))
+
+  c.is_space() or Int(c) == byte_order_mark
+}
 
 // Counts the spaces that begin a line. A byte-order mark can't be seen, so it doesn't indent.
 pub fn indent_of(line: Str) -> Size {
@@ -46,8 +50,24 @@ pub fn indent_of(line: Str) -> Size {
   indent
 }
 
-// Returns the text without the spaces at its ends. `Str.trim` knows only some of them.
-pub fn trim(text: Str) -> Str { unicode.trim_where(text, is_space) }
+// Returns whether there is anything but spaces. `Str.trim` knows only some of them.
+pub fn has_code(text: Str) -> Bool {
+  claim result == not is_blank(text.bytes)
+
+  for c in text.chars {
+    if not is_space(c) { return true }
+  }
+
+  false
+}
+
+pub spec fn is_blank(text: [u8]) -> Bool { utf8_chars(text).all(point => is_space_point(point)) }
+
+// Unicode's white space, and the byte-order mark.
+pub spec fn is_space_point(point: Int) -> Bool {
+  point is 0x9..=0xd | 0x20 | 0x85 | 0xa0 | 0x1680 | 0x2000..=0x200a | 0x2028 | 0x2029 | 0x202f
+    | 0x205f | 0x3000 | 0xfeff
+}
 
 // Moves past the token that begins with `first`.
 fn skip_token(edit input: scan.Scanner, first: Char) -> Kind {

@@ -108,3 +108,142 @@ proof fn middle_fits(above: [Line], middle: [u8], below: [Line], room: Extent) {
     parts_join(start, '\n', rest)
   }
 }
+
+// What `pass_on_ids` needs to know of its arguments.
+spec fn is_replaced_by(touched: [Line], made: [Line], start: Int, end: Int) -> Bool {
+  if touched.is_empty() or made.is_empty() { return false }
+  (first, last) = (touched[0].text.bytes, touched[touched.size - 1].text.bytes)
+  0 <= start <= first.size
+    and 0 <= end <= last.size
+    and (touched.size > 1 or start <= end)
+    and (made.size > 1
+      or (made[0].text.bytes.ends_with(last[end..])
+        and made[0].text.size >= start + last.size - end))
+}
+
+// Only the first and last lines get another id, and never the same one.
+spec fn only_passes_ids(
+  touched: [Line],
+  fresh: [Line],
+  made: [Line],
+  start: Int,
+  end: Int,
+) -> Bool {
+  if touched.is_empty() or made.size != fresh.size or made.is_empty() { return false }
+  (first, last) = (touched[0], touched[touched.size - 1])
+  has_code_before = not is_blank(first.text.bytes.first_items(max(start, 0)))
+  has_code_after = not is_blank(last.text.bytes.last_items(max(last.text.size - end, 0)))
+  (touched.size > 1
+      or made.size == 1
+      or made[0].id == fresh[0].id
+      or made[made.size - 1].id == fresh[made.size - 1].id)
+    and every at, line in made {
+      line.text == fresh[at].text
+        and line.shape == fresh[at].shape
+        and (line.id == fresh[at].id
+          or (touched.size == 1
+            and made.size == 1
+            and line.id == first.id
+            and (has_code_before or has_code_after)
+            and line.shape.role == first.shape.role)
+          or (at == 0
+            and line.id == first.id
+            and has_code_before
+            and code_of(line.text.bytes) == code_of(first.text.bytes))
+          or (at == made.size - 1
+            and line.id == last.id
+            and has_code_after
+            and code_of(line.text.bytes) == code_of(last.text.bytes)))
+    }
+}
+
+proof fn ids_continue(
+  lines: [Line],
+  change: Change,
+  span: Span,
+  fresh: [Line],
+  made: [Line],
+  next_id: Int,
+) {
+  require is_span_of(span, lines, change)
+  require has_distinct_ids(lines), every line in lines { line.id < next_id }
+  require every at, line in fresh { line.id == next_id + at }
+  require only_passes_ids(lines[span.first..span.last + 1], fresh, made, span.start, span.end)
+  require made.size > 1 or not change.text.has('\n')
+
+  spec all = lines[..span.first] + made + lines[span.last + 1..]
+  claim has_distinct_ids(all)
+  claim every line in all { line.id < next_id + made.size }
+  claim every line in all {
+    line.id >= next_id or any at in 0..lines.size { continues(lines, at, change, line) }
+  }
+
+  prove every at, line in made {
+    line.id == next_id + at
+      or (at == 0
+        and continues(lines, span.first, change, line)
+        and line.id == lines[span.first].id)
+      or (at == made.size - 1
+        and continues(lines, span.last, change, line)
+        and line.id == lines[span.last].id)
+  }
+
+  prove every at in 0..span.first { continues(lines, at, change, lines[at]) }
+  prove every at in span.last + 1..lines.size { continues(lines, at, change, lines[at]) }
+}
+
+proof fn later_is_blank(line: Str, from: Int, to: Int) {
+  require 0 <= from <= to <= line.size, line.is_boundary(from), is_utf8(line.bytes[to..])
+  claim if is_blank(line.bytes[from..]) { is_blank(line.bytes[to..]) }
+
+  prove line.is_boundary(to)
+
+  utf8_chars_cut(line.bytes, from)
+  utf8_chars_cut(line.bytes[from..], to - from)
+  prove line.bytes[from..][to - from..] == line.bytes[to..]
+}
+
+proof fn padding_is_not_code(line: Str, code: [u8]) {
+  require is_utf8(code)
+  claim if is_padded_after(line.bytes, code) or is_padded_before(line.bytes, code) {
+    code_of(line.bytes) == code_of(code)
+  }
+
+  if is_padded_after(line.bytes, code) {
+    prove line.bytes == code + line.bytes[code.size..]
+    utf8_chars_join(code, line.bytes[code.size..])
+    trims_end(utf8_chars(code), utf8_chars(line.bytes[code.size..]))
+  } else if is_padded_before(line.bytes, code) {
+    at = line.size - code.size
+    prove line.bytes[at..] == code
+    utf8_chars_cut(line.bytes, at)
+    trims_start(utf8_chars(line.bytes[..at]), utf8_chars(code))
+  }
+}
+
+proof fn trims_start(spaces: [Int], points: [Int]) {
+  require spaces.all(point => is_space_point(point))
+  claim trimmed(spaces + points) == trimmed(points)
+  decreases spaces.size
+
+  if spaces.size > 0 {
+    prove (spaces + points)[1..] == spaces[1..] + points
+    trims_start(spaces[1..], points)
+  }
+}
+
+proof fn trims_end(points: [Int], spaces: [Int]) {
+  require spaces.all(point => is_space_point(point))
+  claim trimmed(points + spaces) == trimmed(points)
+  decreases points.size + spaces.size
+
+  if points.is_empty() {
+    trims_start(spaces, [])
+  } else if is_space_point(points[0]) {
+    prove (points + spaces)[1..] == points[1..] + spaces
+    trims_end(points[1..], spaces)
+  } else if spaces.size > 0 {
+    prove (points + spaces)[..points.size + spaces.size - 1] == points + spaces[..spaces.size - 1]
+    trims_end(points, spaces[..spaces.size - 1])
+  }
+}
