@@ -1,10 +1,12 @@
 // Fits words into a budget. Every description is made here.
+part proofs/speech
+
 import ./tokens
 
 // The smallest budget has room for one word and "and more", so each answer makes progress.
 pub type Budget = Int where 3 <= it <= 10_000
 
-pub type Word = Text where not it.is_empty() and it.bytes.all(byte => byte > ' ')
+pub type Word = Text where is_word(it)
 
 pub data Speech { text: Text, words_said: Size }
 
@@ -27,13 +29,30 @@ pub fn fit(words: [Word], pauses: [Size], budget: Budget) -> Speech {
   room = budget - 2
   words_said = pauses.last_where(count => 1 <= count <= room) else room
   var text = join(words[..words_said])
+  proof breaks_add_up(text, [','])
   if not text.ends_with(",") and not text.ends_with(";") { text.push(',') }
+  proof breaks_add_up(text, " and more".bytes)
+  proof breaks_in_ending()
   text.add(" and more")
   Speech { text, words_said }
 }
 
-// Counts a new word at every space or control character, so it never counts too few.
-pub spec fn word_count(text: Str) -> Int { text.bytes.count(byte => byte <= ' ') + 1 }
+// Counts a new word at every kind of space and every ASCII control, so it never counts too few.
+pub spec fn word_count(text: Str) -> Int { breaks_in(text.bytes) + 1 }
+
+spec fn breaks_in(text: [u8]) -> Int {
+  utf8_chars(text).count(point => point < ' ' or tokens.is_space_point(point))
+}
+
+fn is_word(text: Str) -> Bool {
+  claim if result { breaks_in(text.bytes) == 0 }
+
+  for c in text.chars {
+    if c < ' ' or tokens.is_space(c) { return false }
+  }
+
+  not text.is_empty()
+}
 
 spec fn spaced(words: [Word]) -> [u8] {
   last = words.last() else return []
@@ -46,7 +65,11 @@ fn join(words: [Word]) -> Text {
 
   var text = ""
   for at, word in words {
+    invariant text.bytes == spaced(words[..at]) and word_count(text) == max(at, 1)
+
+    proof breaks_add_up(text, [' '])
     if at > 0 { text.push(' ') }
+    proof breaks_add_up(text, word.bytes)
     text.add(word)
   }
 
