@@ -1,4 +1,6 @@
 // Describes code within a word budget. A description has one phrase for each of a list of parts.
+part proofs/describe
+
 import ./document { Document }
 import ./location
 import ./reading
@@ -24,11 +26,12 @@ pub fn describe(document: Document, passage: Passage, budget: Budget) -> Descrip
 
   // No part is dropped in silence.
   claim result.said + result.left_out == parts_in(document, passage)
-  claim if not result.left_out.is_empty() {
-    result.text.ends_with(" and more")
-      and result.rest is some(rest)
-      and (result.said.is_empty() or rest.line == result.left_out[0])
-  }
+  claim (result.rest is none) == result.left_out.is_empty()
+  claim if not result.left_out.is_empty() { result.text.ends_with(" and more") }
+
+  // The text has the words of the parts that were said and no others, and the rest begins with the
+  // next word.
+  claim tells(result, document, passage, budget)
 
   parts = parts_in(document, passage)
   if parts.is_empty() {
@@ -39,17 +42,26 @@ pub fn describe(document: Document, passage: Passage, budget: Budget) -> Descrip
   // There may be very many parts, so only those that could fit are put into words.
   var words = List<Word>(), pauses = List<Size>()
   for at in 0..parts.size {
-    invariant every pause in pauses { pause <= words.size }
+    invariant pauses.size == at and words == words_of(document, passage, parts, at)
+    invariant every index, pause in pauses {
+      1 <= pause <= words.size and words[..pause] == words_of(document, passage, parts, index + 1)
+    }
+
+    invariant every later in 0..at {
+      every earlier in 0..later { pauses[earlier] < pauses[later] }
+    }
+
+    invariant at == 0 or pauses[at - 1] == words.size
 
     if words.size > budget { break }
-    words.append(speech.words_in(phrase(document, passage.view, parts, at)))
-    if at == 0 { words.remove_range(0, passage.words_said) }
+    words.append(unsaid_words(document, passage, parts, at) else panic("a phrase has no words"))
     pauses.push(words.size)
   }
 
   // A budget is only spent on part of a phrase if that is the first one.
   spoken = speech.fit(words, pauses, budget)
   said = pauses.count(pause => pause <= spoken.words_said)
+  proof count_splits(pauses, spoken.words_said)
   rest: Passage? = if said == 0 {
     // A `location` begins at the cursor's line, but its rest has to follow the block through edits.
     Passage {
@@ -64,12 +76,61 @@ pub fn describe(document: Document, passage: Passage, budget: Budget) -> Descrip
   Description { text: spoken.text, said: parts[..said], left_out: parts[said..], rest }
 }
 
+spec fn tells(
+  description: Description,
+  document: Document,
+  passage: Passage,
+  budget: Budget,
+) -> Bool {
+  Description { text, said, left_out, rest } = description
+  parts = said + left_out
+  words = words_of(document, passage, parts, said.size)
+  next = rest else return parts.is_empty() or text.bytes == speech.spaced(words)
+
+  // The next part wouldn't have fit before "and more". If it's the first, it's said in part.
+  with_next = words_of(document, passage, parts, said.size + 1)
+  with_next.size > budget - 2
+    and left_out.first() == next.line
+    and if said.is_empty() {
+      speech.is_cut_after(text, with_next[..budget - 2])
+        and next.view == passage.view
+        and next.words_said == passage.words_said + budget - 2
+    } else {
+      speech.is_cut_after(text, words)
+        and next.view == passage.view.sequel()
+        and next.words_said == 0
+    }
+}
+
+// The words for the first `count` of a passage's parts.
+spec fn words_of(document: Document, passage: Passage, parts: [Int], count: Int) -> [Word] {
+  if count <= 0 { return [] }
+  words_of(document, passage, parts, count - 1)
+    + (unsaid_words(document, passage, parts, count - 1) else [])
+}
+
 // Returns false if the passage skips all of its first phrase, as only a made-up handle's would.
 pub fn can_describe(document: Document, passage: Passage) -> Bool {
   if passage.words_said == 0 { return true }
   parts = parts_in(document, passage)
-  not parts.is_empty()
-    and passage.words_said < speech.words_in(phrase(document, passage.view, parts, 0)).size
+  not parts.is_empty() and unsaid_words(document, passage, parts, 0) is not none
+}
+
+// Returns what is still to be said of one part's phrase, or none if that's nothing.
+fn unsaid_words(document: Document, passage: Passage, parts: [Int], at: Int) -> List<Word>? {
+  claim if result is some(unsaid) { not unsaid.is_empty() }
+  claim if result is some(unsaid) {
+    unsaid
+      == speech.words_in(phrase(document, passage.view, parts, at))[
+        if at == 0 { passage.words_said } else { 0 }..
+      ]
+  }
+
+  var words = speech.words_in(phrase(document, passage.view, parts, at))
+  skipped = if at == 0 { passage.words_said } else { 0 }
+  if words.size <= skipped { return none }
+  words.remove_range(0, skipped)
+  words
 }
 
 // Returns the view that carries on from a later part of this one.

@@ -83,3 +83,11 @@ test "a short description and its rest add up to the whole" (
     expect parts == whole.said
   }
 }
+
+test "any text at all can be described" (lines: List<Text>, view: View, budget: SmallBudget) {
+  document = document_of(lines.join("\n"))
+  for line in 0..document.lines.size {
+    said = describe(document, Passage { view, line }, budget).text
+    expect 1 <= samples.words_of(said).size <= budget
+  }
+}

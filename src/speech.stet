@@ -19,9 +19,8 @@ pub fn fit(words: [Word], pauses: [Size], budget: Budget) -> Speech {
   claim if words.size <= budget {
     result.words_said == words.size and result.text.bytes == spaced(words)
   } else {
-    1 <= result.words_said < words.size
-      and result.text.bytes.starts_with(spaced(words[..result.words_said]))
-      and result.text.ends_with(" and more")
+    result.words_said == (pauses.last_where(count => 1 <= count <= budget - 2) else budget - 2)
+      and is_cut_after(result.text, words[..result.words_said])
   }
 
   if words.size <= budget { return Speech { text: join(words), words_said: words.size } }
@@ -54,7 +53,13 @@ fn is_word(text: Str) -> Bool {
   not text.is_empty()
 }
 
-spec fn spaced(words: [Word]) -> [u8] {
+// The text is just these words, and then "and more".
+pub spec fn is_cut_after(text: Str, words: [Word]) -> Bool {
+  text.bytes == spaced(words) + " and more".bytes
+    or text.bytes == spaced(words) + ", and more".bytes
+}
+
+pub spec fn spaced(words: [Word]) -> [u8] {
   last = words.last() else return []
   if words.size == 1 { last.bytes } else { spaced(words[..words.size - 1]) + [' '] + last.bytes }
 }
