@@ -1,21 +1,66 @@
-// Turns a description into what the editor is sent.
-import ./describe { Description, Passage }
+// Describes a passage in the form that the editor is sent.
+import ./describe { Passage }
 import ./document { Document }
 import ./handle { Handle, Resume }
 import ./protocol { Answer, Part }
+import ./speech { Budget }
 import ./syntax { Role }
 
 // A longer list would make the next answer wait. The handle in `rest` leads to all of them.
 const max_listed = 100
 
-pub fn answer(document: Document, description: Description) -> Answer {
+pub fn answer(document: Document, passage: Passage, budget: Budget) -> Answer {
+  claim keeps_to(result, budget)
+  claim result.version == document.version
+  claim if passage.view is :summary | :contents | :onward {
+    begins_at(result, document, passage.line)
+  }
+
+  // It has the description's words, and its handles lead to the description's parts and rest.
+  spec whole = describe.describe(document, passage, budget)
+  claim result.say == whole.text
+  claim names_lines(result.parts, document, whole.said)
+  claim names_lines(result.left_out, document, whole.left_out.first_items(max_listed))
+  claim if whole.rest is some(rest) {
+    result.rest is some(handle)
+      and names_line(handle, document, rest.line)
+      and passage_of_handle(document, handle, rest.line) == rest
+  }
+
+  description = describe.describe(document, passage, budget)
   Answer {
     version: document.version,
     say: description.text,
     parts: description.said.map(line => part(document, line)),
     left_out: description.left_out.first_items(max_listed).map(line => part(document, line)),
-    rest: description.rest.map(passage => handle_of_passage(document, passage)),
+    rest: description.rest.map(rest => handle_of_passage(document, rest)),
   }
+}
+
+// The answer is within the budget. If it leaves anything out, it says so and has handles for it.
+pub spec fn keeps_to(answer: Answer, budget: Budget) -> Bool {
+  speech.word_count(answer.say) <= budget
+    and (answer.rest is none) == answer.left_out.is_empty()
+    and (answer.rest is none or answer.say.ends_with(" and more"))
+}
+
+pub spec fn names_line(handle: Handle, document: Document, line: Int) -> Bool {
+  handle.key == document.key and document.lines.get(line)?.id == handle.line_id
+}
+
+spec fn names_lines(parts: [Part], document: Document, lines: [Int]) -> Bool {
+  parts.size == lines.size and every at, part in parts {
+    part.line == lines[at] + 1
+      and names_line(part.handle, document, lines[at])
+      and part.handle.resume is none
+  }
+}
+
+// The first part that the answer says or leaves out is the one on this line.
+pub spec fn begins_at(answer: Answer, document: Document, line: Int) -> Bool {
+  (answer.parts + answer.left_out).first() is some(first)
+    and first.line == line + 1
+    and names_line(first.handle, document, line)
 }
 
 fn handle_of_passage(document: Document, passage: Passage) -> Handle {

@@ -47,6 +47,6 @@ pub fn Outline.next_message(edit self) -> Text {
   @credit -= 1
   @next_line = 1 + if @levels == level { structure.last_line(line) } else { line }
 
-  description = describe.describe(@document.value, Passage { view: :summary, line }, @budget)
-  protocol.reply(@id, Entry { level, answer: Flat(answers.answer(@document.value, description)) })
+  answer = answers.answer(@document.value, Passage { view: :summary, line }, @budget)
+  protocol.reply(@id, Entry { level, answer: Flat(answer) })
 }

@@ -28,6 +28,14 @@ pub fn Session.new() -> Session { Session {} }
 
 // Returns the reply to a request. An outline's replies come later, from `next_streamed`.
 pub fn Session.answer(edit self, id: Int, request: Request) -> Text {
+  // A question is refused, or its answer keeps to the budget that it asked for.
+  claim if question_in(request) is some(question) {
+    succeeds
+      and ((any reason: Refusal { result == protocol.refusal(id, reason) }) or any answer: Answer {
+        result == protocol.reply(id, answer) and answers.keeps_to(answer, question.budget)
+      })
+  }
+
   match request {
     :open(open) => protocol.reply(id, @open(open))
     :change(change) => protocol.reply(id, @apply(change))
@@ -43,6 +51,14 @@ pub fn Session.answer(edit self, id: Int, request: Request) -> Text {
     :cancel(cancel) => protocol.reply(id, @cancel(cancel))
   } catch Refusal(reason) {
     protocol.refusal(id, reason)
+  }
+}
+
+spec fn question_in(request: Request) -> Question? {
+  match request {
+    :locate(question) | :expand(question) => question
+    :go(go) => go.question.value
+    :open(_) | :change(_) | :close(_) | :outline(_) | :more(_) | :cancel(_) => none
   }
 }
 
@@ -100,12 +116,16 @@ fn Session.close(edit self, request: Close) -> Done fails Refusal {
 }
 
 fn Session.locate(self, question: Question) -> Answer fails Refusal {
+  claim if succeeds { answers.keeps_to(result, question.budget) }
+
   Target { document, line } = @target(question)
   passage = Passage { view: :location, line }
-  answers.answer(document, describe.describe(document, passage, question.budget))
+  answers.answer(document, passage, question.budget)
 }
 
 fn Session.expand(self, question: Question) -> Answer fails Refusal {
+  claim if succeeds { answers.keeps_to(result, question.budget) }
+
   Target { document, line } = @target(question)
   passage = match question.handle {
     some(handle) => answers.passage_of_handle(document, handle, line)
@@ -116,15 +136,17 @@ fn Session.expand(self, question: Question) -> Answer fails Refusal {
   }
 
   if not describe.can_describe(document, passage) { fail :gone }
-  answers.answer(document, describe.describe(document, passage, question.budget))
+  answers.answer(document, passage, question.budget)
 }
 
 fn Session.go(self, request: Go) -> Answer fails Refusal {
+  claim if succeeds { answers.keeps_to(result, request.question.value.budget) }
+
   question = request.question.value
   Target { document, line } = @target(question)
   destination = moves.destination(document, line, request.to) else fail :nothing_there
   passage = Passage { view: :summary, line: destination }
-  answers.answer(document, describe.describe(document, passage, question.budget))
+  answers.answer(document, passage, question.budget)
 }
 
 fn Session.start_outline(edit self, id: Int, request: StartOutline) fails Refusal {
