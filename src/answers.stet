@@ -56,11 +56,12 @@ spec fn names_lines(parts: [Part], document: Document, lines: [Int]) -> Bool {
   }
 }
 
-// The first part that the answer says or leaves out is the one on this line.
+pub spec fn first_part(answer: Answer) -> Part? {
+  answer.parts.first() else answer.left_out.first()
+}
+
 pub spec fn begins_at(answer: Answer, document: Document, line: Int) -> Bool {
-  (answer.parts + answer.left_out).first() is some(first)
-    and first.line == line + 1
-    and names_line(first.handle, document, line)
+  first_part(answer) is some(first) and names_lines([first], document, [line])
 }
 
 fn handle_of_passage(document: Document, passage: Passage) -> Handle {

@@ -4,6 +4,7 @@ import server/config
 import ./answers
 import ./describe { Passage }
 import ./document { Document, Extent }
+import ./handle { Handle }
 import ./moves
 import ./outline { Outline }
 import ./protocol {
@@ -23,6 +24,10 @@ pub type Session {
   documents: Map<Text, Frozen<Document>> = Map(),
   outlines: List<Outline> = [],  // in the order of their turns
 }
+  // A handle can't mean two documents.
+  claim every name, one in @documents {
+    every other_name, other in @documents { name == other_name or one.key != other.key }
+  }
 
 pub fn Session.new() -> Session { Session {} }
 
@@ -34,6 +39,21 @@ pub fn Session.answer(edit self, id: Int, request: Request) -> Text {
       and ((any reason: Refusal { result == protocol.refusal(id, reason) }) or any answer: Answer {
         result == protocol.reply(id, answer) and answers.keeps_to(answer, question.budget)
       })
+  }
+
+  // A handle whose code has gone is never answered.
+  claim if question_in(request)?.handle is some(handle) and not (old self).has_line_of(handle) {
+    succeeds and result == protocol.refusal(id, :gone)
+  }
+
+  // Expanding the handle of a part that's still there begins with that very part.
+  claim if request is :expand(question)
+      and question.handle is some(handle)
+      and handle.resume is none
+      and (old self).has_line_of(handle) {
+    succeeds and any answer: Answer {
+      result == protocol.reply(id, answer) and answers.first_part(answer)?.handle == handle
+    }
   }
 
   match request {
@@ -62,6 +82,12 @@ spec fn question_in(request: Request) -> Question? {
   }
 }
 
+spec fn Session.has_line_of(self, handle: Handle) -> Bool {
+  any _, document in @documents {
+    document.key == handle.key and document.lines.any(line => line.id == handle.line_id)
+  }
+}
+
 pub fn Session.is_streaming(self) -> Bool { @outlines.any(outline => outline.state is :running) }
 
 // Returns one message from the outline whose turn it is, or none if no outline is running.
@@ -80,11 +106,20 @@ fn Session.open(edit self, request: Open) -> Accepted {
   if @documents.size >= max_documents { fail Refusal.too_many_open }
   if not config.has_memory_for_growth(spare_memory) { fail Refusal.server_full }
 
-  key = clock.random_id(Int.max_value())
+  key = @unused_key()
   room = @room_for(request.doc)
   document = workload.run(request.text.size, () => Frozen.of(Document(key, request.text, room)))
   @documents[request.doc] = document
   accepted(document.value)
+}
+
+fn Session.unused_key(self) -> Int {
+  claim every _, document in @documents { document.key != result }
+
+  loop {
+    key = clock.random_id(Int.max_value())
+    if @documents.all((_, document) => document.key != key) { return key }
+  }
 }
 
 fn Session.apply(edit self, request: Edit) -> Accepted {
@@ -117,6 +152,14 @@ fn Session.close(edit self, request: Close) -> Done fails Refusal {
 
 fn Session.locate(self, question: Question) -> Answer fails Refusal {
   claim if succeeds { answers.keeps_to(result, question.budget) }
+  claim if @target(question) returns target {
+    succeeds
+      and result == answers.answer(
+        target.document,
+        Passage { view: :location, line: target.line },
+        question.budget,
+      )
+  }
 
   Target { document, line } = @target(question)
   passage = Passage { view: :location, line }
@@ -125,6 +168,14 @@ fn Session.locate(self, question: Question) -> Answer fails Refusal {
 
 fn Session.expand(self, question: Question) -> Answer fails Refusal {
   claim if succeeds { answers.keeps_to(result, question.budget) }
+  claim if succeeds and question.handle is some(handle) {
+    @target(question) returns target
+      and result == answers.answer(
+        target.document,
+        answers.passage_of_handle(target.document, handle, target.line),
+        question.budget,
+      )
+  }
 
   Target { document, line } = @target(question)
   passage = match question.handle {
@@ -141,6 +192,10 @@ fn Session.expand(self, question: Question) -> Answer fails Refusal {
 
 fn Session.go(self, request: Go) -> Answer fails Refusal {
   claim if succeeds { answers.keeps_to(result, request.question.value.budget) }
+  claim if @target(request.question.value) returns target
+      and moves.destination(target.document, target.line, request.to) is some(there) {
+    succeeds and answers.begins_at(result, target.document, there)
+  }
 
   question = request.question.value
   Target { document, line } = @target(question)
@@ -174,6 +229,22 @@ fn Session.find_outline(self, id: Int) -> Int fails Refusal {
 data Target { document: read Document, line: Int }
 
 fn Session.target(self, question: Question) -> Target fails Refusal {
+  claim if question.handle is some(handle) {
+    if @has_line_of(handle) {
+      succeeds
+        and answers.names_line(handle, result.document, result.line)
+        and any _, document in @documents { document.value == result.document }
+    } else {
+      fails :gone
+    }
+  }
+
+  claim if succeeds and question.handle is none and question.doc is some(name) {
+    @documents.get(name) is some(document)
+      and document.value == result.document
+      and question.line == result.line + 1
+  }
+
   if question.handle is some(handle) {
     for _, document in @documents {
       if document.key == handle.key {

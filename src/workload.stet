@@ -7,7 +7,7 @@ pub const large_size = 64 << 10
 
 // Runs `work`, which reads `size` bytes, on a helper thread if that's a lot. Fails with `:aborted`
 // if the connection is canceled first.
-pub fn run<R: Copy + Owned, E: Copy>(size: Size, work: pure fn() -> R fails E) -> R
+pub inline fn run<R: Copy + Owned, E: Copy>(size: Size, work: pure fn() -> R fails E) -> R
     fails E | listener.EndReason {
   if size < large_size { return work() }
   cores.compute(work) else fail listener.EndReason.aborted
