@@ -69,7 +69,8 @@ spec fn offset_in_line(lines: [Line], position: Position) -> Int {
 
 // How many bytes of the whole text come before a position.
 spec fn bytes_before(lines: [Line], position: Position) -> Int {
-  text_of(lines.first_items(position.line - 1)).size + offset_in_line(lines, position)
+  if not has_position(lines, position) { return 0 }
+  text_of(lines[..position.line - 1]).size + offset_in_line(lines, position)
 }
 
 // The text that the editor has after the change.
@@ -77,7 +78,7 @@ pub spec fn changed_text(lines: [Line], change: Change) -> [u8] {
   text = text_of(lines)
   text.first_items(bytes_before(lines, change.from))
     + change.text.bytes
-    + text.last_items(text.size - bytes_before(lines, change.to))
+    + text[min(bytes_before(lines, change.to), text.size)..]
 }
 
 // Takes a text as `text_of` gives it.
@@ -179,6 +180,16 @@ pub fn Document.apply(edit self, change: Change, room: Extent) fails Refusal {
   @structure = structure_of(@lines)
   @byte_count = kept.bytes + text.size
   @version += 1
+}
+
+pub fn Document.changed(self, change: Change, room: Extent) -> Document fails Refusal {
+  claim if succeeds {
+    text_of(result.lines) == changed_text(@lines, change) and result.key == @key
+  }
+
+  var edited = copy self
+  edited.apply(change, room)
+  edited
 }
 
 // Says when `line` may have the id of the one that was at index `at`. It has the same code, unless

@@ -3,7 +3,7 @@ import clock
 import server/config
 import ./answers
 import ./describe { Passage }
-import ./document { Document, Extent }
+import ./document { Change, Document, Extent, changed_text, text_of }
 import ./handle { Handle }
 import ./moves
 import ./outline { Outline }
@@ -33,6 +33,10 @@ pub fn Session.new() -> Session { Session {} }
 
 // Returns the reply to a request. An outline's replies come later, from `next_streamed`.
 pub fn Session.answer(edit self, id: Int, request: Request) -> Text {
+  claim if request is not (:open(_) | :change(_) | :close(_)) {
+    identical(@documents, old @documents)
+  }
+
   // A question is refused, or its answer keeps to the budget that it asked for.
   claim if question_in(request) is some(question) {
     succeeds
@@ -102,6 +106,12 @@ pub fn Session.next_streamed(edit self) -> Text? {
 pub fn Session.forget(edit self, name: Str) { @documents.swap_remove(name) }
 
 fn Session.open(edit self, request: Open) -> Accepted {
+  claim if fails { not @documents.has(request.doc) }
+  claim only_differ_at(request.doc, old @documents, @documents)
+  claim if succeeds {
+    @documents.get(request.doc) is some(now) and text_of(now.lines) == request.text.bytes + ['\n']
+  }
+
   @forget(request.doc)
   if @documents.size >= max_documents { fail Refusal.too_many_open }
   if not config.has_memory_for_growth(spare_memory) { fail Refusal.server_full }
@@ -111,6 +121,14 @@ fn Session.open(edit self, request: Open) -> Accepted {
   document = workload.run(request.text.size, () => Frozen.of(Document(key, request.text, room)))
   @documents[request.doc] = document
   accepted(document.value)
+}
+
+spec fn only_differ_at(
+  name: Text,
+  was: Map<Text, Frozen<Document>>,
+  now: Map<Text, Frozen<Document>>,
+) -> Bool {
+  every other: Text { other == name or identical(now.get(other), was.get(other)) }
 }
 
 fn Session.unused_key(self) -> Int {
@@ -123,6 +141,21 @@ fn Session.unused_key(self) -> Int {
 }
 
 fn Session.apply(edit self, request: Edit) -> Accepted {
+  claim if fails { identical(@documents, old @documents) }
+  claim only_differ_at(request.doc, old @documents, @documents)
+
+  // The change is made to the version that the editor meant, whether it's large or small.
+  claim if succeeds {
+    (old @documents).get(request.doc) is some(was)
+      and @documents.get(request.doc) is some(now)
+      and was.version == request.version
+      and (any room: Extent {
+        is_changed_to(was.value, request.change.value, room, now.value)
+      })
+      and text_of(now.lines) == changed_text(was.lines, request.change.value)
+      and result == Accepted { version: now.version, lines: now.lines.size }
+  }
+
   room = @room_for(request.doc)
   edit document = @documents.get(request.doc) else fail Refusal.not_open
   if request.version != document.version { fail Refusal.wrong_version }
@@ -131,21 +164,37 @@ fn Session.apply(edit self, request: Edit) -> Accepted {
     fail Refusal.server_full
   }
 
+  apply_change(edit document, change, room)
+  accepted(document.value)
+}
+
+fn apply_change(edit document: Frozen<Document>, change: Change, room: Extent) {
+  claim if fails { identical(document, old document) }
+  claim if succeeds {
+    is_changed_to((old document).value, change, room, document.value)
+  }
+
+  claim if succeeds {
+    text_of(document.lines) == changed_text((old document).lines, change)
+      and document.key == (old document).key
+  }
+
   if change.text.size < workload.large_size {
     document.edit_value(value => value.apply(change, room))
   } else {
     // A helper thread can't edit in place.
-    document = workload.run(change.text.size, () => {
-      var edited = copy document.value
-      edited.apply(change, room)
-      Frozen.of(edited)
-    })
+    document = workload.run(change.text.size, () => Frozen.of(document.changed(change, room)))
   }
+}
 
-  accepted(document.value)
+spec fn is_changed_to(was: Document, change: Change, room: Extent, now: Document) -> Bool {
+  was.changed(change, room) returns changed and changed == now
 }
 
 fn Session.close(edit self, request: Close) -> Done fails Refusal {
+  claim not @documents.has(request.doc)
+  claim only_differ_at(request.doc, old @documents, @documents)
+
   if @documents.swap_remove(request.doc) is none { fail :not_open }
   Done {}
 }

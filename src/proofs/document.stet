@@ -72,7 +72,7 @@ proof fn change_is_within_lines(lines: [Line], change: Change, span: Span, middl
   text = text_of(lines)
   prove text.first_items(bytes_before(lines, change.from))
     == above + lines[span.first].text.bytes[..span.start]
-  prove text.last_items(text.size - bytes_before(lines, change.to))
+  prove text[bytes_before(lines, change.to)..]
     == lines[span.last].text.bytes[span.end..] + ['\n'] + below
   prove lines == lines[..span.first] + lines[span.first..span.last + 1] + lines[span.last + 1..]
   size_of_text(lines[span.first..span.last + 1])
