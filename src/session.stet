@@ -29,12 +29,21 @@ pub type Session {
     every other_name, other in @documents { name == other_name or one.key != other.key }
   }
 
+  // Nor can an id mean two outlines.
+  claim every a in 0..@outlines.size {
+    every b in 0..a { @outlines[a].id != @outlines[b].id }
+  }
+
 pub fn Session.new() -> Session { Session {} }
 
 // Returns the reply to a request. An outline's replies come later, from `next_streamed`.
 pub fn Session.answer(edit self, id: Int, request: Request) -> Text {
   claim if request is not (:open(_) | :change(_) | :close(_)) {
     identical(@documents, old @documents)
+  }
+
+  claim if request is not (:outline(_) | :more(_) | :cancel(_)) {
+    identical(@outlines, old @outlines)
   }
 
   // A question is refused, or its answer keeps to the budget that it asked for.
@@ -96,6 +105,21 @@ pub fn Session.is_streaming(self) -> Bool { @outlines.any(outline => outline.sta
 
 // Returns one message from the outline whose turn it is, or none if no outline is running.
 pub fn Session.next_streamed(edit self) -> Text? {
+  claim identical(@documents, old @documents)
+  claim (result is none) == not (old self).is_streaming()
+  claim if result is none { identical(@outlines, old @outlines) }
+
+  // The message is one outline's next, and that outline is only dropped once it has finished.
+  claim if result is some(message) {
+    any at, before in old @outlines {
+      any after: Outline {
+        before.sends(message, after)
+          and @outlines
+            == (old @outlines).without(at) + if after.state is :finished { [] } else { [after] }
+      }
+    }
+  }
+
   var outline = @outlines.remove(try @outlines.find_where(one => one.state is :running))
   message = outline.next_message()
   if outline.state is not :finished { @outlines.push(outline) }
@@ -254,6 +278,14 @@ fn Session.go(self, request: Go) -> Answer fails Refusal {
 }
 
 fn Session.start_outline(edit self, id: Int, request: StartOutline) fails Refusal {
+  claim if fails { identical(@outlines, old @outlines) }
+  claim if succeeds {
+    @outlines.last() is some(added)
+      and @outlines == old @outlines + [added]
+      and @documents.get(request.doc) is some(document)
+      and added.is_start_of(id, document, request)
+  }
+
   document = @documents.get(request.doc) else fail :not_open
   if @outlines.any(outline => outline.id == id) { fail :id_in_use }
   if @outlines.size >= max_outlines { fail :too_many_open }
@@ -261,11 +293,25 @@ fn Session.start_outline(edit self, id: Int, request: StartOutline) fails Refusa
 }
 
 fn Session.allow_more(edit self, request: More) -> Done fails Refusal {
+  claim @outlines.size == (old @outlines).size and every at, before in old @outlines {
+    if before.id == request.outline {
+      before.is_allowed(request.count, @outlines[at])
+    } else {
+      @outlines[at] == before
+    }
+  }
+
   @outlines[@find_outline(request.outline)].allow(request.count)
   Done {}
 }
 
 fn Session.cancel(edit self, request: Cancel) -> Done fails Refusal {
+  claim every outline in @outlines {
+    outline.id != request.outline and (old @outlines).has(outline)
+  }
+
+  claim every outline in old @outlines { outline.id == request.outline or @outlines.has(outline) }
+
   @outlines.remove(@find_outline(request.outline))
   Done {}
 }
