@@ -17,13 +17,33 @@ pub Move is Json
 // Returns the line that a move leads to, or none if there's nothing that way. No move wraps around,
 // since a listener wouldn't notice that it had.
 pub fn destination(document: Document, line: Int, move: Move) -> Int? {
-  // On a block's `end`, the neighbors are those of the block.
-  here = if document.role(line) is :end { try document.structure.part_at(line) } else { line }
+  // Going from function to function passes over none, whatever is between them.
+  claim if move is :next_function {
+    has_no_function(document, line + 1, result else document.lines.size)
+  }
+
+  claim if move is :previous_function { has_no_function(document, (result else -1) + 1, line) }
+  claim if move is :next_function and result is some(there) {
+    there > line and document.role(there) is :function
+  }
+
+  claim if move is :previous_function and result is some(there) {
+    there < line and document.role(there) is :function
+  }
+
   match move {
     :parent => document.structure.parent(line)
     :first_child => document.structure.children(try document.structure.part_at(line)).first()
-    :next => document.structure.siblings(here).first_where(part => part > here)
-    :previous => document.structure.siblings(here).last_where(part => part < here)
+    :next | :previous => {
+      // On a block's `end`, the neighbors are those of the block.
+      here = if document.role(line) is :end { try document.structure.part_at(line) } else { line }
+      siblings = document.structure.siblings(here)
+      if move is :next {
+        siblings.first_where(part => part > here)
+      } else {
+        siblings.last_where(part => part < here)
+      }
+    }
     :next_function => next_function(document, line)
     :previous_function => document.lines[..line].find_last_where(one => one.shape.role is :function)
     :next_mistake => {
@@ -32,6 +52,10 @@ pub fn destination(document: Document, line: Int, move: Move) -> Int? {
     :previous_mistake =>
       document.structure.places[..line].find_last_where(place => place.is_broken())
   }
+}
+
+spec fn has_no_function(document: Document, from: Int, to: Int) -> Bool {
+  every at, line in document.lines { not (from <= at < to and line.shape.role is :function) }
 }
 
 fn next_function(document: Document, line: Int) -> Int? {

@@ -35,6 +35,12 @@ spec fn is_part_within(levels: Int?, places: [Place], line: Int) -> Bool {
   place.is_part and if levels is some(count) { place.depth + 1 <= count } else { true }
 }
 
+// However broken the code before it is, and however few the levels, every function is listed.
+pub proof fn lists_every_function(document: Document, levels: Count?, line: Int) {
+  require 0 <= line < document.lines.size and document.role(line) is :function
+  claim parts_from(0, document.structure.places, levels).has(line)
+}
+
 pub fn Outline.new(id: Int, take document: Frozen<Document>, request: StartOutline) -> Outline {
   claim result.is_start_of(id, old document, request)
 

@@ -69,11 +69,14 @@ spec fn is_section(shapes: [Shape], from: Int, to: Int) -> Bool {
 spec fn shows_every_function(shapes: [Shape], places: [Place]) -> Bool {
   places.size <= shapes.size and every line, place in places {
     if shapes[line].role is :function {
-      place.is_part
-        and place.lines_to_parent is none
+      is_at_top(place)
         and every earlier in 0..line { earlier + places[earlier].lines_inside < line }
     }
   }
+}
+
+spec fn is_at_top(place: Place) -> Bool {
+  place.is_part and place.lines_to_parent is none and place.depth == 0
 }
 
 // Returns the block that holds the line, or none at the top level.
@@ -115,17 +118,13 @@ type Nesting {
 fn parse_section(shapes: [Shape]) -> List<Place> {
   claim result.size == shapes.size
   claim every line, place in result { line + place.lines_inside < shapes.size }
-  claim if shapes.size > 0 and shapes[0].role is :function {
-    result[0].is_part and result[0].lines_to_parent is none
-  }
+  claim if shapes.size > 0 and shapes[0].role is :function { is_at_top(result[0]) }
 
   needed = shapes.count(shape => shape.role is :function | :loop_head | :first_branch)
   var nesting = Nesting { missing_ends: needed - shapes.count(shape => shape.role is :end) }
   for at, shape in shapes {
     invariant nesting.places.size == at
-    invariant if at > 0 and shapes[0].role is :function {
-      nesting.places[0].is_part and nesting.places[0].lines_to_parent is none
-    }
+    invariant if at > 0 and shapes[0].role is :function { is_at_top(nesting.places[0]) }
 
     while nesting.missing_ends > 0 and nesting.is_left_by(shape, shapes) {
       nesting.close(is_unfinished: true)
