@@ -2,28 +2,13 @@
 import json
 import tasks
 import server/scenarios { checkpoint, send_sigterm, wait, write_bytes }
-import ./samples
+import ./editor { change, error_of, open, say_of, send, send_all }
+import ./outline_model
+import ./samples { SampleLine }
 
 fn with_server(scenario: fn()) {
   scenarios.run(main, settings: ["--listen", "127.0.0.1:8090"], scenario)
 }
-
-// Sends requests together on the named connection, and returns the lines that come back.
-fn send_all(editor: Str, requests: [Text]) -> List<Text> {
-  received = write_bytes(editor, requests.map(line => "{line}\n").join(""), 1s).bytes().utf8_lossy()
-  received.lines().map(line => "{line}")
-}
-
-fn send(editor: Str, request: Str) -> Text { send_all(editor, [request]).join("\n") }
-
-fn open(editor: Str, doc: Str, text: Str) -> Text {
-  send(
-    editor,
-    json.object().put("id", 1).put("op", "open").put("doc", doc).put("text", text).finish(),
-  )
-}
-
-fn error_of(reply: Str) -> Text { json.parse(reply).at("error").text() }
 
 test "a document is opened" with scenarios {
   with_server(() => {
@@ -31,8 +16,6 @@ test "a document is opened" with scenarios {
     expect open("ann", "a", "") == `{"id":1,"version":1,"lines":1}`
   })
 }
-
-fn say_of(reply: Str) -> Text { json.parse(reply).at("say").text() }
 
 test "where am I?" with scenarios {
   with_server(() => {
@@ -110,10 +93,7 @@ test "a move reads the part that it reaches" with scenarios {
 
 // Replaces the lines from `from` up to but not including `to`.
 fn edit_request(version: Int, from: Int, to: Int, text: Str) -> Text {
-  range = `"from":{"line":FROM,"column":1},"to":{"line":TO,"column":1}`
-    .replace("FROM", "{from}")
-    .replace("TO", "{to}")
-  `{"id":1,"op":"edit","doc":"a",` + "\"version\":{version},{range},\"text\":{json.quote(text)}}"
+  change("a", version, (from, 1), (to, 1), text)
 }
 
 test "a handle follows edits until its code is deleted" with scenarios {
@@ -300,6 +280,20 @@ test "a question jumps ahead of outlines, which take turns" with scenarios {
     outlines = [`{"id":2,"op":"outline","doc":"a"}`, `{"id":3,"op":"outline","doc":"a"}`]
     expect gists("ann", [outlines[0], outlines[1], ask_where])
       == ["9 outside any function", "2 0", "3 0", "2 1", "3 1", "2 done", "3 done"]
+  })
+}
+
+type Few<T> = List<T> where it.size <= 6
+
+test "outlines list each part once and in order, whatever is asked meanwhile" (
+  lines: Few<SampleLine>,
+  batches: Few<Few<outline_model.Action>>,
+) with scenarios {
+  with_server(() => {
+    var model = outline_model.Model(samples.program(lines) + "\n" + samples.total)
+    model.check([:outline(10, none, 2, 5)])
+    for batch in batches { model.check(batch) }
+    model.finish()
   })
 }
 
