@@ -1,4 +1,4 @@
-import ./samples { SampleLine, document_of }
+import ./samples { SampleLine, document_of, plain_words }
 
 fn where_in(code: Str, line: Int) -> Text {
   describe(document_of(code), Passage { view: :location, line }, 100).text
@@ -53,11 +53,6 @@ test "a part is read with the parts directly inside it" {
 }
 
 type SmallBudget = Int where 3 <= it <= 14
-
-// Drops what may differ where a description is cut: a comma is added, and "of" may become "in".
-fn plain_words(text: Str) -> List<Text> {
-  text.replace(",", "").words().map(word => if word == "of" { "in" } else { "{word}" })
-}
 
 test "a short description and its rest add up to the whole" (
   lines: List<SampleLine>,

@@ -2,7 +2,8 @@
 import json
 import tasks
 import server/scenarios { checkpoint, send_sigterm, wait, write_bytes }
-import ./editor { change, error_of, open, say_of, send, send_all }
+import ./editor { change, error_of, hear, open, request, say_of, send, send_all }
+import ./handle_model
 import ./outline_model
 import ./samples { SampleLine }
 
@@ -64,6 +65,27 @@ test "handles lead to what was left out" with scenarios {
   })
 }
 
+test "the rest leads past the 100 parts that are listed" with scenarios {
+  with_server(() => {
+    _ = open("ann", "a", "fn a()\n{numbers(150)}\nend")
+    first = hear(send("ann", `{"id":2,"op":"expand","doc":"a","line":1,"budget":8}`), 8)
+    expect first.lines() == List.filled_by(101, at => at + 1)
+
+    rest = request(3, "expand").put("handle", first.rest).put("budget", 150).finish()
+    expect hear(send("ann", rest), 150).parts.map(part => part.line)
+      == List.filled_by(150, at => at + 2)
+  })
+}
+
+test "each part is given its kind" with scenarios {
+  with_server(() => {
+    _ = open("ann", "a", "fn a()\n# b\nc\nif d\nelse if e\nelse\nend\nwhile f\nend\n  end\nend")
+    heard = hear(send("ann", `{"id":2,"op":"expand","doc":"a","line":1,"budget":99}`), 99)
+    expect heard.parts.map(part => part.kind).join(" ")
+      == "function comment statement branch branch branch loop end"
+  })
+}
+
 test "a handle is gone once its document is replaced, and means nothing to others" with scenarios {
   with_server(() => {
     for editor in ["ann", "bob"] { _ = open(editor, "a", samples.total) }
@@ -110,6 +132,18 @@ test "a handle follows edits until its code is deleted" with scenarios {
     expect expand("ann", handle) == `{"id":1,"error":"gone","message":"it is gone"}`
     _ = send("ann", edit_request(3, 8, 8, "    else\n"))
     expect error_of(expand("ann", handle)) == "gone"
+  })
+}
+
+type Few<T> = List<T> where it.size <= 6
+
+test "answers and handles agree with the editor's text through any edits" (
+  lines: Few<SampleLine>,
+  steps: Few<handle_model.Step>,
+) with scenarios {
+  with_server(() => {
+    var model = handle_model.Model(samples.program(lines) + "\n" + samples.total)
+    for step in steps { model.check(step) }
   })
 }
 
@@ -282,8 +316,6 @@ test "a question jumps ahead of outlines, which take turns" with scenarios {
       == ["9 outside any function", "2 0", "3 0", "2 1", "3 1", "2 done", "3 done"]
   })
 }
-
-type Few<T> = List<T> where it.size <= 6
 
 test "outlines list each part once and in order, whatever is asked meanwhile" (
   lines: Few<SampleLine>,

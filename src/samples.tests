@@ -59,6 +59,11 @@ pub fn words_of(text: Str) -> List<Text> {
   unicode.words(plain).map(word => "{word}")
 }
 
+// Drops what may differ where a description is cut: a comma is added, and "of" may become "in".
+pub fn plain_words(text: Str) -> List<Text> {
+  text.replace(",", "").words().map(word => if word == "of" { "in" } else { "{word}" })
+}
+
 // Any list of these is a program, and nearly always a broken one.
 pub data SampleLine { indent: Indent, code: Code, space: Space = :plain, ending: Space? = none }
 pub type Indent = Int where 0 <= it <= 3

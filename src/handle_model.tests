@@ -1,0 +1,126 @@
+// A plain model of an editor's text and the handles that it holds, which is compared with what the
+// server answers.
+import ./editor { Heard, error_of, hear, request, send }
+import ./samples { SampleLine }
+
+type SmallBudget = Int where 3 <= it <= 8
+
+// Lines and columns wrap around to ones that exist.
+pub data Step {
+  line: u8,
+  column: u8,
+  more_lines: Span,
+  end_column: u8,
+  inserted: Inserted,
+  budget: SmallBudget,
+}
+
+type Span = Int where 0 <= it <= 2
+type Inserted = List<SampleLine> where it.size <= 2
+
+// A handle, and the line that its part should now be on, or none if it should be gone.
+data Held { handle: Text, line: Int? }
+
+pub type Model { lines: List<Text>, version: Int = 1, held: List<Held> = [] }
+
+pub fn Model.new(text: Str) -> Model {
+  _ = editor.open("ann", "a", text)
+  Model { lines: text.split('\n').map(line => "{line}") }
+}
+
+// Asks about a line, edits from there, and then tries every handle that was ever given.
+pub fn Model.check(edit self, step: Step) {
+  line = Int(step.line) % @lines.size + 1
+  @check_question("where", line, step.budget)
+  @check_question("expand", line, step.budget)
+  @check_change(line, step)
+  for held in @held {
+    reply = expand(held.handle, step.budget)
+    if held.line is none {
+      expect error_of(reply) == "gone"
+    } else {
+      expect hear(reply, step.budget).lines().first() == held.line
+    }
+  }
+}
+
+fn ask(op: Str, doc: Str, line: Int, budget: Int) -> Text {
+  send("ann", request(2, op).put("doc", doc).put("line", line).put("budget", budget).finish())
+}
+
+fn expand(handle: Str, budget: Int) -> Text {
+  send("ann", request(3, "expand").put("handle", handle).put("budget", budget).finish())
+}
+
+// A short answer and its rests add up to the whole answer for a new copy of the editor's text.
+fn Model.check_question(edit self, op: Str, line: Int, budget: Int) {
+  _ = editor.open("ann", "copy", @lines.join("\n"))
+  whole_reply = ask(op, "copy", line, 10_000)
+  var reply = ask(op, "a", line, budget)
+  if not whole_reply.contains(`"say":`) {
+    expect (error_of(whole_reply), error_of(reply)) == ("nothing_there", "nothing_there")
+    return
+  }
+
+  whole = hear(whole_reply, 10_000)
+  var words = List<Text>(), said = List<Int>()
+  loop {
+    piece = hear(reply, budget)
+    expect piece.version == @version
+    expect said + piece.lines() == whole.lines()
+    said.append(piece.parts.map(part => part.line))
+    words.append(samples.plain_words(piece.say.trim_suffix(" and more")))
+    @hold(piece)
+    reply = expand(piece.rest else break, budget)
+  }
+
+  expect words == samples.plain_words(whole.say)
+}
+
+fn Model.hold(edit self, heard: Heard) {
+  for part in heard.parts + heard.left_out {
+    @held.push_unique(Held { handle: part.handle, line: part.line })
+  }
+
+  if heard.rest is some(handle) {
+    @held.push_unique(Held { handle, line: heard.left_out[0].line })
+  }
+}
+
+fn Model.check_change(edit self, first: Int, step: Step) {
+  last = min(first + step.more_lines, @lines.size)
+  start = Int(step.column) % (@lines[first - 1].char_count() + 1)
+  drawn_end = Int(step.end_column) % (@lines[last - 1].char_count() + 1)
+  end = if first == last { max(start, drawn_end) } else { drawn_end }
+  inserted = samples.program(step.inserted)
+
+  // Neither refusal may change anything.
+  stale = editor.change("a", @version - 1, (first, start + 1), (last, end + 1), inserted)
+  expect error_of(send("ann", stale)) == "wrong_version"
+  past_end = (last, @lines[last - 1].char_count() + 2)
+  expect error_of(send("ann", editor.change("a", @version, (first, start + 1), past_end, inserted)))
+    == "out_of_range"
+
+  before = @lines[first - 1].first_chars(start)
+  after = @lines[last - 1][@lines[last - 1].first_chars(end).size..]
+  made = "{before}{inserted}{after}".split('\n').map(line => "{line}")
+  has_code_before = not samples.words_of(before).is_empty()
+  has_code_after = not samples.words_of(after).is_empty()
+  @lines.replace_range(first - 1, last, made)
+  reply = send("ann", editor.change("a", @version, (first, start + 1), (last, end + 1), inserted))
+  @version += 1
+  expect reply == "\{\"id\":1,\"version\":{@version},\"lines\":{@lines.size}}"
+
+  // Whether a line that's partly left keeps its handle is tested in document.tests.
+  @held.retain(
+    held => not ((held.line == first and has_code_before) or (held.line == last and has_code_after))
+  )
+  for edit held in @held {
+    line = held.line else continue
+    if line > last {
+      held.line = line + made.size - (last - first + 1)
+    } else if line >= first {
+      held.line = none
+    }
+  }
+}
