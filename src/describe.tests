@@ -86,3 +86,20 @@ test "any text at all can be described" (lines: List<Text>, view: View, budget: 
     expect 1 <= samples.words_of(said).size <= budget
   }
 }
+
+test "nothing before a function changes what is said in it" (
+  before: List<SampleLine>,
+  inside: List<SampleLine>,
+) {
+  function = [SampleLine { indent: 0, code: :function }] + inside
+  alone = document_of(samples.program(function))
+  whole = document_of(samples.program(before + function))
+
+  // Blocks after the function's `end` are outside it, and are numbered with those before it.
+  for line in 0..=alone.structure.last_line(0) {
+    for view in [View.location, :contents] {
+      expect describe(whole, Passage { view, line: before.size + line }, 100).text
+        == describe(alone, Passage { view, line }, 100).text
+    }
+  }
+}

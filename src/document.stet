@@ -94,7 +94,6 @@ pub fn Document.new(key: Int, text: Str, room: Extent) -> Document fails Refusal
   claim if succeeds { result.key == key and result.version == 1 }
   claim if fits(text.bytes + ['\n'], room) { succeeds }
 
-  proof middle_fits([], text.bytes, [], room)
   check_size(text, Extent { bytes: 0, lines: 0 }, room)
   lines = new_lines(text, 0)
   Document {
@@ -313,10 +312,15 @@ fn pass_on_ids(touched: [Line], start: Size, end: Size, edit lines: [Line]) {
     return
   }
 
-  proof padding_is_not_code(first.text, before.bytes)
-  proof padding_is_not_code(lines[0].text, before.bytes)
-  proof padding_is_not_code(last.text, after.bytes)
-  proof padding_is_not_code(lines[lines.size - 1].text, after.bytes)
+  // A line that is `before` or `after` with spaces beside it has just that code.
+  proof {
+    padding_is_not_code(first.text, before.bytes)
+    padding_is_not_code(lines[0].text, before.bytes)
+    padding_is_not_code(last.text, after.bytes)
+    padding_is_not_code(lines[lines.size - 1].text, after.bytes)
+  }
+
+  // The two tests below can't both pass for one line, whether it's split or made by a join.
   prove if touched.size == 1 and is_padded_after(first.text.bytes, before.bytes) {
     is_blank(after.bytes)
   } by {

@@ -216,6 +216,7 @@ test "a document is closed" with scenarios {
     handle = first_handle(send("ann", `{"id":2,"op":"where","doc":"a","line":7}`), "parts")
     expect send("ann", `{"id":3,"op":"close","doc":"a"}`) == `{"id":3,"done":true}`
     expect error_of(send("ann", `{"id":4,"op":"close","doc":"a"}`)) == "not_open"
+    expect error_of(send("ann", `{"id":5,"op":"outline","doc":"a"}`)) == "not_open"
     expect error_of(expand("ann", handle)) == "gone"
   })
 }

@@ -105,7 +105,6 @@ pub fn Outline.next_message(edit self) -> Text {
 
   answer = answers.answer(@document.value, Passage { view: :summary, line }, @budget)
   entry = Entry { level: places[line].depth + 1, answer: Flat(answer) }
-  prove (old self).is_entry_for(line, entry)
   protocol.reply(@id, entry)
 }
 

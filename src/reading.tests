@@ -11,6 +11,12 @@ test "code is read in words" {
   expect first_summary(`return "a b" # done `) == "return quote a b unquote comment done"
 }
 
+test "every symbol is put into words" {
+  expect first_summary("a / b % c >= d == e") == "a over b modulo c at least d equals e"
+  expect first_summary(`a . : ! ' { }`)
+    == "a dot colon exclamation mark apostrophe left brace right brace, mistake: unexpected text"
+}
+
 test "a block says how much it holds" {
   expect first_summary(samples.total) == "function total of items, 3 parts"
   expect first_summary("while a <= b|x||end") == "while a at most b, 1 part"

@@ -28,9 +28,7 @@ pub fn fit(words: [Word], pauses: [Size], budget: Budget) -> Speech {
   room = budget - 2
   words_said = pauses.last_where(count => 1 <= count <= room) else room
   var text = join(words[..words_said])
-  proof breaks_add_up(text, [','])
   if not text.ends_with(",") and not text.ends_with(";") { text.push(',') }
-  proof breaks_add_up(text, " and more".bytes)
   proof breaks_in_ending()
   text.add(" and more")
   Speech { text, words_said }
@@ -74,7 +72,6 @@ fn join(words: [Word]) -> Text {
 
     proof breaks_add_up(text, [' '])
     if at > 0 { text.push(' ') }
-    proof breaks_add_up(text, word.bytes)
     text.add(word)
   }
 

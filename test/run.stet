@@ -97,6 +97,12 @@ fn check_longest_lines(port: net.Port) {
   check(editor.open("a", "{line}\n".repeat(64)), `"lines":65`)
   check(editor.ask(`{"id":2,"op":"expand","doc":"a","line":64,"budget":10000}`), `plus, and more"`)
   check(editor.open("b", "x"), `"error":"too_large"`)
+
+  // The other documents count against an edit too.
+  check(editor.open("b", ""), `"lines":1`)
+  start = `{"line":1,"column":1}`
+  insert = `{"id":3,"op":"edit","doc":"b","version":1,"text":"x","from":AT,"to":AT}`
+  check(editor.ask(insert.replace("AT", start)), `"error":"too_large"`)
   check(editor.ask("x".repeat((16 << 20) + 1)), "request too long")
 }
 

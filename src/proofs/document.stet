@@ -7,18 +7,9 @@ proof fn prefixes_are_in_order(line: Str, a: Int, b: Int) {
 
   x = line.first_chars(a)
   y = line.first_chars(b)
-  if x.size <= y.size {
-    prove y.bytes == x.bytes + y.bytes[x.size..]
-    count_grows(x.bytes, y.bytes[x.size..])
-  }
-
-  if y.size <= x.size {
-    prove x.bytes == y.bytes + x.bytes[y.size..]
-    count_grows(y.bytes, x.bytes[y.size..])
-  }
+  if x.size <= y.size { prove y.bytes == x.bytes + y.bytes[x.size..] }
+  if y.size <= x.size { prove x.bytes == y.bytes + x.bytes[y.size..] }
 }
-
-proof fn count_grows(a: [u8], b: [u8]) { claim (a + b).char_count() >= a.char_count() }
 
 proof fn lines_rejoin(lines: [Line], text: [u8]) {
   require lines.map(line => line.text.bytes) == text.parts('\n')
@@ -27,13 +18,7 @@ proof fn lines_rejoin(lines: [Line], text: [u8]) {
   decreases text.size
 
   end = text.find_or_end('\n')
-  prove lines[0].text.bytes == text[..end]
-  prove lines == [lines[0]] + lines[1..]
-  prove text_of(lines) == text[..end] + ['\n'] + text_of(lines[1..])
-  if end < text.size {
-    lines_rejoin(lines[1..], text[end + 1..])
-    prove text == text[..end] + ['\n'] + text[end + 1..]
-  }
+  if end < text.size { lines_rejoin(lines[1..], text[end + 1..]) }
 }
 
 proof fn size_of_text(lines: [Line]) {
@@ -49,8 +34,6 @@ proof fn text_around(lines: [Line], at: Int) {
   require 0 <= at < lines.size
   claim text_of(lines)
     == text_of(lines[..at]) + lines[at].text.bytes + ['\n'] + text_of(lines[at + 1..])
-
-  prove lines == lines[..at] + [lines[at]] + lines[at + 1..]
 }
 
 // A change only alters the lines that it touches, which become `middle`.
@@ -67,14 +50,10 @@ proof fn change_is_within_lines(lines: [Line], change: Change, span: Span, middl
   claim text_of(lines).size
     == above.size + lines[span.first..span.last + 1].sum(line => line.text.size + 1) + below.size
 
-  text_around(lines, span.first)
   text_around(lines, span.last)
   text = text_of(lines)
   prove text.first_items(bytes_before(lines, change.from))
     == above + lines[span.first].text.bytes[..span.start]
-  prove text[bytes_before(lines, change.to)..]
-    == lines[span.last].text.bytes[span.end..] + ['\n'] + below
-  prove lines == lines[..span.first] + lines[span.first..span.last + 1] + lines[span.last + 1..]
   size_of_text(lines[span.first..span.last + 1])
 }
 
@@ -82,10 +61,7 @@ proof fn counts_lines(lines: [Line]) {
   require every line in lines { not line.text.has('\n') }
   claim text_of(lines).count_of('\n') == lines.size
 
-  if lines.size > 0 {
-    counts_lines(lines[..lines.size - 1])
-    text_around(lines, lines.size - 1)
-  }
+  if lines.size > 0 { counts_lines(lines[..lines.size - 1]) }
 }
 
 proof fn middle_fits(above: [Line], middle: [u8], below: [Line], room: Extent) {
@@ -98,15 +74,7 @@ proof fn middle_fits(above: [Line], middle: [u8], below: [Line], room: Extent) {
 
   counts_lines(above)
   counts_lines(below)
-  rest = middle + ['\n'] + text_of(below)
-  parts_join(middle, '\n', text_of(below))
-  prove every line in middle.parts('\n') { rest.parts('\n').has(line) }
-  if above.size > 0 {
-    text_around(above, above.size - 1)
-    start = text_of(above[..above.size - 1]) + above[above.size - 1].text.bytes
-    prove text_of(above) + middle + ['\n'] + text_of(below) == start + ['\n'] + rest
-    parts_join(start, '\n', rest)
-  }
+  if above.size > 0 { text_around(above, above.size - 1) }
 }
 
 // What `pass_on_ids` needs to know of its arguments.
@@ -177,30 +145,13 @@ proof fn ids_continue(
   claim every line in all {
     line.id >= next_id or any at in 0..lines.size { continues(lines, at, change, line) }
   }
-
-  prove every at, line in made {
-    line.id == next_id + at
-      or (at == 0
-        and continues(lines, span.first, change, line)
-        and line.id == lines[span.first].id)
-      or (at == made.size - 1
-        and continues(lines, span.last, change, line)
-        and line.id == lines[span.last].id)
-  }
-
-  prove every at in 0..span.first { continues(lines, at, change, lines[at]) }
-  prove every at in span.last + 1..lines.size { continues(lines, at, change, lines[at]) }
 }
 
 proof fn later_is_blank(line: Str, from: Int, to: Int) {
   require 0 <= from <= to <= line.size, line.is_boundary(from), is_utf8(line.bytes[to..])
   claim if is_blank(line.bytes[from..]) { is_blank(line.bytes[to..]) }
 
-  prove line.is_boundary(to)
-
-  utf8_chars_cut(line.bytes, from)
   utf8_chars_cut(line.bytes[from..], to - from)
-  prove line.bytes[from..][to - from..] == line.bytes[to..]
 }
 
 proof fn padding_is_not_code(line: Str, code: [u8]) {
@@ -211,11 +162,9 @@ proof fn padding_is_not_code(line: Str, code: [u8]) {
 
   if is_padded_after(line.bytes, code) {
     prove line.bytes == code + line.bytes[code.size..]
-    utf8_chars_join(code, line.bytes[code.size..])
     trims_end(utf8_chars(code), utf8_chars(line.bytes[code.size..]))
   } else if is_padded_before(line.bytes, code) {
     at = line.size - code.size
-    prove line.bytes[at..] == code
     utf8_chars_cut(line.bytes, at)
     trims_start(utf8_chars(line.bytes[..at]), utf8_chars(code))
   }
@@ -226,10 +175,7 @@ proof fn trims_start(spaces: [Int], points: [Int]) {
   claim trimmed(spaces + points) == trimmed(points)
   decreases spaces.size
 
-  if spaces.size > 0 {
-    prove (spaces + points)[1..] == spaces[1..] + points
-    trims_start(spaces[1..], points)
-  }
+  if spaces.size > 0 { trims_start(spaces[1..], points) }
 }
 
 proof fn trims_end(points: [Int], spaces: [Int]) {
@@ -240,10 +186,8 @@ proof fn trims_end(points: [Int], spaces: [Int]) {
   if points.is_empty() {
     trims_start(spaces, [])
   } else if is_space_point(points[0]) {
-    prove (points + spaces)[1..] == points[1..] + spaces
     trims_end(points[1..], spaces)
   } else if spaces.size > 0 {
-    prove (points + spaces)[..points.size + spaces.size - 1] == points + spaces[..spaces.size - 1]
     trims_end(points, spaces[..spaces.size - 1])
   }
 }
