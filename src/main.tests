@@ -307,6 +307,18 @@ test "an outline pauses until more is asked for, and keeps to the text that it b
   })
 }
 
+test "the budget is 20 words and the count 50 entries, unless they're given" with scenarios {
+  with_server(() => {
+    _ = open("ann", "a", "#{" a".repeat(20)}\n{numbers(50)}")
+    cut = "comment{" a".repeat(17)}, and more"
+    expect say_of(send("ann", `{"id":2,"op":"expand","doc":"a","line":1}`)) == cut
+
+    heard = gists("ann", [`{"id":3,"op":"outline","doc":"a"}`])
+    expect heard[0] == "3 {cut}"
+    expect heard[49..] == ["3 48", "3 paused"]
+  })
+}
+
 const ask_where = `{"id":9,"op":"where","doc":"a","line":1}`
 
 test "a question jumps ahead of outlines, which take turns" with scenarios {
