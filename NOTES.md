@@ -3,6 +3,7 @@
 ## Open questions about the spec
 - **Which language is read?** The spec doesn't give one. We chose a small one with a statement on each line and blocks that close with `end`, since words are easier to hear than braces.
 - **Do two connections share a document?** We assumed not. A document belongs to the connection that opened it and is dropped with it, so there is no sign-in and nothing is saved.
+- **Is half of a surrogate pair text?** JSON can spell one, but UTF-8 can't hold it. It's kept as U+FFFD, which takes one column, rather than have the whole document refused. An editor that sends the two halves of a pair in separate edits would be a column out, so it has to send whole characters.
 - **Is sending the whole text again an edit?** We assumed not. It starts a new document, and the old handles are gone. Guessing which of two equal lines a handle meant could lead to the wrong code.
 
 ## Rules that must always hold
@@ -16,17 +17,19 @@
 ## Other rules that a user would notice
 - A word is whatever stands between spaces, so a name such as `sum_of_all` is one word.
 - A description is cut between parts, and in the middle of one only if that is its first.
+- A `rest` follows the first part that was left out, and not the cursor's line.
 - After an edit, a `rest` that stopped in the middle of a part says that part again from its start.
 - A block's first line and its `end` count as inside it. Expanding a blank line or an `end` expands the block around it.
 - An `if` with its `else` branches is a "choice". Choices, branches and loops are numbered only when there are several.
 - A function with no `end` runs until the next `fn`. A block with no `end` is called "unfinished", and counts as a mistake for `go`.
 - Only the first mistake on a line is named.
+- Blocks outside any function are numbered across the whole document.
 - Statements may stand outside any function, and a comment on a line of its own is a part.
 - The closing brackets at the end of a correct line aren't spoken. In a string or a comment, runs of spaces and control characters are read as one space.
 - `go` never wraps around. It says `nothing_there`.
 - A space is any of Unicode's white space, or a byte-order mark. Each one indents a line by one step, except the mark, which can't be seen.
 - Only a line feed ends a line. A carriage return before it is a space, and takes a column.
-- A refused `open` also closes the document that had that name, so that later edits can't land on old text.
+- A refused `open`, even a `bad_request`, also closes the document that had that name, so that later edits can't land on old text.
 - An outline carries on after its document is closed, though its handles are then gone.
 - Unknown fields in a request are ignored.
 - A line that isn't JSON with an integer `id`, or is too long, gets an error with no `id` and ends the connection.

@@ -80,20 +80,36 @@ Speak `say`. `parts` lists what it said in full, and `left_out` the first 100 pa
 
 ## What's proved, and what's tested
 
-Proved, for every call that returns:
-- A description has no more words than its budget. If any of its parts doesn't fit, it ends in "and more", accounts for that part as left out, and has a rest to carry on from. Choosing the parts and their words, and putting the description in a reply, are only tested.
-- Each line that's recognized as `fn` begins a function at the top level, no earlier block runs over it, and its structure comes from its own lines alone. Recognizing the line, and reaching it by `go` or in an outline, are only tested.
-- The structure is always that of the document's present text, and an edit that the document refuses changes nothing.
-- An edit leaves the lines above and below it with the same text and the same ids, which are what handles name. No two lines share an id, and one that's gone never comes back. A line that keeps its id has the same code, or else was the only line edited and is the same kind of line. Writing and reading a handle's text is only tested.
+The proofs are about calls that return. They begin at a request that has been read, and end at the values that a reply is written from. The JSON, a handle's text and the connection's loop are only tested. So is each request's reaching the function for its `op`, apart from what's said below of budgets, `gone` and expanding a part.
 
-Checked on every call: no word of a description is empty or holds an ASCII space.
+**The budget (rule 1 in NOTES.md)**
+- Proved: the `say` of each reply to `where`, `expand` or `go`, and of each outline entry, has no more words than its request's `budget`. Every kind of space counts as a break between words.
+- Checked on every call: no word is empty or holds a space, and each part that's put into words has at least one.
 
-Only tested:
-- Edits give the right text, and keep the handles of code that they didn't touch, compared with a plain list of characters.
-- Following `rest` gives the whole description, and Unicode spaces don't hide words from the budget.
-- Guessing at broken code, the wording and the moves.
-- Questions jump ahead of outlines, outlines lose nothing, and editors don't see each other's code.
-- The largest sizes, on real sockets (test/run.stet).
+**What's left out (rule 2)**
+- Proved: `say` has the words for the parts in `parts`, in order. If any part is left out, it ends in "and more", `left_out` has the first 100, and there's a `rest`. That names the first part left out. If that part was cut in the middle, `say` has its first words, and `rest` holds the count of them, so that it begins at the next word.
+- Only tested: which parts a question is about, the words for each, and that following `rest` to the end gives the whole description.
+
+**Mistakes (rule 3)**
+- Proved: each line that's recognized as `fn` begins a function at the top level, no earlier block runs over it, and its structure comes from its own lines alone. It's among the parts of every outline, and `next_function` and `previous_function` pass over none.
+- Only tested: recognizing the line, that the words for a function don't depend on what's before it, the guesses at broken code, and the other moves.
+
+**Handles (rule 4)**
+- Proved of an edit: the lines above and below it keep their text and their ids, which are what handles name. A line that it touches keeps its id too, if its code is left whole and on a line to itself, or if the edit is within that line and leaves some of its code and its kind. A line with none of its code left loses its id. One that keeps its id has the same code, apart from spaces at its ends, or was edited alone and is the same kind of line. No two lines share an id, and one that's gone never comes back.
+- Proved of a request: each handle in an answer names the line that it's given for. A request with a handle is refused as `gone` if no open document has that line, and any answer is about that line. Expanding a part's handle is answered whenever its line is there, and begins with that part.
+- Only tested: that a `rest` is accepted while its line is there. That a handle from a closed document or another connection matches nothing rests on a random 63-bit key.
+
+**The text (rule 5)**
+- Proved: an opened document has exactly the text that was sent. An accepted edit is made to the version that it names, and gives exactly the old text with that range replaced. A refused edit changes nothing, and no request changes another document. The structure is always that of the present text. A document accepts any edit whose positions exist and whose result fits in its room.
+- Only tested: working out that room from the limits, refusing what's over them, and that an `open` that's a `bad_request` closes the document.
+
+**Outlines (rule 6)**
+- Proved: an outline sends each part within its `levels` once and in order, from the text that it began with. It pauses only when it has sent all that were asked for, and is `done` only when no part is left. Questions, edits and other outlines don't change what it has left to send.
+- Only tested: that a part's `level` agrees with how the blocks nest, that a question jumps ahead, that outlines take turns, and that each entry reaches the socket.
+
+Also only tested: editors don't see each other's code, and the largest sizes work on real sockets (test/run.stet). Nothing tests `server_full`.
+
+The drawn programs and edits have tabs, carriage returns, Unicode spaces and byte-order marks. Edits are compared with a plain list of characters in src/document.tests. src/handle_model.tests and src/outline_model.tests are plain models of an editor, which drawn requests compare with the whole server.
 
 ## The files in src/
 
@@ -102,3 +118,4 @@ Only tested:
 | Parsing | tokens and syntax for a line, structure for how lines nest, and document for edits and ids |
 | Describing | location and reading for the words, speech for the budget, describe for the two together, and moves |
 | Serving | protocol, refusal, handle and answers for the messages, session and outline for one editor's state, and talk, workload and main for connections |
+| Proving | proofs/ has the lemmas for the module of the same name |

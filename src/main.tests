@@ -229,6 +229,14 @@ test "a question needs exactly one target" with scenarios {
   })
 }
 
+test "half of a surrogate pair takes one column" with scenarios {
+  with_server(() => {
+    _ = send("ann", `{"id":1,"op":"open","doc":"a","text":"#\ud800😀a"}`)
+    _ = send("ann", change("a", 1, (1, 4), (1, 5), "b"))
+    expect say_of(send("ann", `{"id":2,"op":"expand","doc":"a","line":1}`)) == "comment \u{fffd}😀b"
+  })
+}
+
 test "a bad request is explained, and the connection carries on" with scenarios {
   with_server(() => {
     expect error_of(send("ann", `{"id":1,"op":"sing"}`)) == "bad_request"
