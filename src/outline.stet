@@ -130,7 +130,8 @@ pub spec fn Outline.sends(self, message: Text, after: Outline) -> Bool {
 }
 
 spec fn Outline.is_entry_for(self, line: Int, entry: Entry) -> Bool {
-  answers.keeps_to(entry.answer.value, @budget)
+  entry.answer.value == answers.answer(@document.value, Passage { view: :summary, line }, @budget)
+    and answers.keeps_to(entry.answer.value, @budget)
     and answers.begins_at(entry.answer.value, @document.value, line)
     and @document.structure.places.get(line) is some(place)
     and entry.level == place.depth + 1

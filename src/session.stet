@@ -127,7 +127,12 @@ pub fn Session.next_streamed(edit self) -> Text? {
 }
 
 // An `open` drops the old text even if it's refused, since that's no longer what the editor has.
-pub fn Session.forget(edit self, name: Str) { @documents.swap_remove(name) }
+pub fn Session.forget(edit self, name: Str) {
+  claim not @documents.has(name)
+  claim only_differ_at(name, old @documents, @documents)
+
+  @documents.swap_remove(name)
+}
 
 fn Session.open(edit self, request: Open) -> Accepted {
   claim if fails { not @documents.has(request.doc) }
@@ -148,7 +153,7 @@ fn Session.open(edit self, request: Open) -> Accepted {
 }
 
 spec fn only_differ_at(
-  name: Text,
+  name: Str,
   was: Map<Text, Frozen<Document>>,
   now: Map<Text, Frozen<Document>>,
 ) -> Bool {
@@ -250,6 +255,13 @@ fn Session.expand(self, question: Question) -> Answer fails Refusal {
       )
   }
 
+  claim if succeeds and question.handle is none {
+    @target(question) returns target
+      and target.document.structure.part_at(target.line) is some(part)
+      and result
+        == answers.answer(target.document, Passage { view: :contents, line: part }, question.budget)
+  }
+
   Target { document, line } = @target(question)
   passage = match question.handle {
     some(handle) => answers.passage_of_handle(document, handle, line)
@@ -267,7 +279,13 @@ fn Session.go(self, request: Go) -> Answer fails Refusal {
   claim if succeeds { answers.keeps_to(result, request.question.value.budget) }
   claim if @target(request.question.value) returns target
       and moves.destination(target.document, target.line, request.to) is some(there) {
-    succeeds and answers.begins_at(result, target.document, there)
+    succeeds
+      and answers.begins_at(result, target.document, there)
+      and result == answers.answer(
+        target.document,
+        Passage { view: :summary, line: there },
+        request.question.value.budget,
+      )
   }
 
   question = request.question.value
