@@ -48,6 +48,16 @@ test "a handle is gone with its code" {
   expect followed(code, 1, change_of((1, 1), (1, 1), "# ")) == "gone"
 }
 
+test "a comment doesn't keep a handle whose code is gone" {
+  expect followed("x = 1 # why", 1, change_of((1, 1), (1, 6), "launch()")) == "gone"
+  expect followed("x = 1 # why", 1, change_of((1, 1), (1, 8), "")) == "gone"
+  expect followed("x = 1", 1, change_of((1, 1), (1, 1), "launch() # ")) == "gone"
+
+  expect followed("x = 1 # why", 1, change_of((1, 1), (1, 2), "y")) == "y = 1 # why"
+  expect followed(`x = "# a"`, 1, change_of((1, 1), (1, 6), `y = "`)) == `y = "# a"`
+  expect followed("# why", 1, change_of((1, 1), (1, 2), "##")) == "## why"
+}
+
 test "no kind of space counts as code" {
   space = each(Space.all).text
   expect followed("{space}fn a()", 1, change_of((1, 2), (1, 8), "fn b()")) == "gone"
