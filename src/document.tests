@@ -89,7 +89,7 @@ test "a refused change changes nothing" {
   expect document == before
 }
 
-// The model is a list of characters, each of which remembers the line that it was on.
+// The model is a list of characters, each of which remembers where it was before the change.
 data Mark { char: Char, origin: Int? }
 
 type Piece = code(Code) | line_feed | space(Space) | accent
@@ -120,6 +120,19 @@ fn code_lines(marks: [Mark]) -> List<List<Mark>> {
   })
 }
 
+// Takes one of the `code_lines`. A comment that is all of the line stays, since it's a part.
+fn without_comment(line: [Mark]) -> [Mark] {
+  var is_in_string = false
+  for at, mark in line {
+    if mark.char == '"' { is_in_string = not is_in_string }
+    if mark.char == '#' and not is_in_string {
+      return if at == 0 { line } else { line[..at] }
+    }
+  }
+
+  line
+}
+
 // Replaces the characters from `start` up to `end`, in the document and in the model, and compares
 // them. Returns the ids that were lost.
 fn check_change(edit document: Document, start: Int, end: Int, inserted: Str) -> List<Int> {
@@ -130,12 +143,7 @@ fn check_change(edit document: Document, start: Int, end: Int, inserted: Str) ->
     plenty,
   )
 
-  var marks = List<Mark>(), origin = 0
-  for char in chars {
-    marks.push(Mark { char, origin })
-    if char == '\n' { origin += 1 }
-  }
-
+  marks = List.filled_by(chars.size, at => Mark { char: chars[at], origin: at })
   edited =
     marks[..start] + inserted.char_list().map(char => Mark { char, origin: none }) + marks[end..]
   text = edited.map(mark => "{mark.char}").join("")
@@ -151,7 +159,9 @@ fn check_change(edit document: Document, start: Int, end: Int, inserted: Str) ->
     found = document.find(before.lines[line].id)
     if new_code.find(code) is some(untouched) { expect found == untouched }
     if found is some(at) {
-      expect new_code[at].any(mark => mark.origin == line and not is_space(mark.char))
+      // Something that was this line's code is still code.
+      expect without_comment(new_code[at])
+        .any(mark => not is_space(mark.char) and without_comment(code).has(mark))
       expect document.role(at) == before.role(line)
     } else {
       lost.push(before.lines[line].id)
@@ -175,10 +185,10 @@ test "changes agree with a list of characters" (lines: List<SampleLine>, steps: 
 // A drawn change seldom begins and ends just at the edges of some code.
 test "every change to a short text agrees with a list of characters" {
   space = each(Space.all).text
-  code = " ab \n \n ab ".replace(" ", space)
+  code = each(" ab \n \n ab ", " a # b ", `"#" #a`).replace(" ", space)
   for start in 0..=code.char_count() {
     for end in start..=code.char_count() {
-      for inserted in ["", " ", "ab", "#", "\n", " \n ", "ab\n", "\nab"] {
+      for inserted in ["", " ", "ab", "#", "a#", `"`, "\n", " \n ", "ab\n", "\nab"] {
         var document = document_of(code)
         _ = check_change(edit document, start, end, inserted.replace(" ", space))
       }

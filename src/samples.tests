@@ -30,6 +30,7 @@ pub table Code  | text: Str {
   last_branch   | "else"
   end           | "end"
   statement     | "x = g(x, 1)"
+  with_comment  | "y = 1 # why"
   open_string   | `print("fn one two`
   comment       | "# end of it all"
   blank         | ""
