@@ -18,6 +18,7 @@
 - A word is whatever stands between spaces, so a name such as `sum_of_all` is one word.
 - A description is cut between parts, and in the middle of one only if that is its first.
 - A `rest` follows the first part that was left out, and not the cursor's line.
+- A comment after a line's code doesn't keep its handle if that code is replaced, and nor does code that is turned into such a comment. Splitting the comment off, or joining one on, loses the handle too.
 - After an edit, a `rest` that stopped in the middle of a part says that part again from its start.
 - A block's first line and its `end` count as inside it. Expanding a blank line or an `end` expands the block around it.
 - An `if` with its `else` branches is a "choice". Choices, branches and loops are numbered only when there are several.

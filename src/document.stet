@@ -207,6 +207,12 @@ spec fn continues(lines: [Line], at: Int, change: Change, line: Line) -> Bool {
     and (code_of(line.text.bytes) == code_of(text)
       or (change.from.line == change.to.line
         and not change.text.has('\n')
+        and leaves_code(
+          lines[at],
+          offset_in_line(lines, change.from),
+          offset_in_line(lines, change.to),
+          line,
+        )
         and line.shape.role == lines[at].shape.role))
 }
 
@@ -231,8 +237,8 @@ spec fn keeps_ids(touched: [Line], made: [Line], start: Int, end: Int) -> Bool {
   before = first.text.bytes.first_items(start)
   after = last.text.bytes.last_items(last.text.size - end)
   if touched.size == 1 and made.size == 1 {
-    is_edited_in_part = not (is_blank(before) and is_blank(after))
-    return if is_edited_in_part and new_first.shape.role == first.shape.role {
+    return if leaves_code(first, start, end, new_first)
+        and new_first.shape.role == first.shape.role {
       new_first.id == first.id
     } else {
       true
@@ -246,6 +252,13 @@ spec fn keeps_ids(touched: [Line], made: [Line], start: Int, end: Int) -> Bool {
     and is_padded_before(last.text.bytes, after)
     and is_padded_before(new_last.text.bytes, after)
   (not is_first_whole or new_first.id == first.id) and (not is_last_whole or new_last.id == last.id)
+}
+
+// An edit within a line, from the offset `start` to `end`, leaves some of its code as code.
+spec fn leaves_code(was: Line, start: Int, end: Int, now: Line) -> Bool {
+  after = was.text.bytes.last_items(was.text.size - end)
+  not is_blank(was.text.bytes.first_items(start))
+    or (not is_blank(after) and reaches_code(after, was, now))
 }
 
 spec fn is_padded_after(line: [u8], code: [u8]) -> Bool {
@@ -307,7 +320,7 @@ fn pass_on_ids(touched: [Line], start: Size, end: Size, edit lines: [Line]) {
   before = first.text[..start]
   after = last.text[end..]
   if touched.size == 1 and lines.size == 1 {
-    keeps_some_code = has_code(before) or has_code(after)
+    keeps_some_code = has_code(before) or (has_code(after) and reaches_code(after, first, lines[0]))
     if keeps_some_code and lines[0].shape.role == first.shape.role { lines[0].id = first.id }
     return
   }
@@ -341,6 +354,11 @@ fn pass_on_ids(touched: [Line], start: Size, end: Size, edit lines: [Line]) {
   if has_code(after) and has_none_before(last, after) and has_none_before(new_last, after) {
     new_last.id = last.id
   }
+}
+
+// Returns whether the `ending` that two lines share is more than just a comment in each.
+fn reaches_code(ending: [u8], was: Line, now: Line) -> Bool {
+  ending.size > max(was.shape.comment_size, now.shape.comment_size)
 }
 
 // Returns whether the line is `code`, and then only spaces.

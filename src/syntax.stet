@@ -1,4 +1,5 @@
 // What one line is, and what's wrong with it, judged without looking at any other line.
+import unicode
 import ./tokens { Token }
 
 // The first word decides a line's role, so a half-written line has the role that it will end up
@@ -35,13 +36,32 @@ pub table Mistake   | words: Str {
   nothing_to_end    | "nothing to end"
 }
 
-pub data Shape { role: Role, indent: Size, mistake: Mistake? }
+pub data Shape {
+  role: Role,
+  indent: Size,
+  mistake: Mistake?,
+  comment_size: Size,  // the bytes that follow the code, if there's a comment among them
+}
 
 pub fn shape_of(line: Str) -> Shape {
   all = tokens.split(line)
   code = if all.last()?.kind is some(:comment) { all[..all.size - 1] } else { all[..] }
   role = role_of(all)
-  Shape { role, indent: tokens.indent_of(line), mistake: first_mistake(role, code) }
+  Shape {
+    role,
+    indent: tokens.indent_of(line),
+    mistake: first_mistake(role, code),
+    comment_size: comment_size(line, all),
+  }
+}
+
+// A comment on a line of its own is a part, so it counts as that line's code.
+fn comment_size(line: Str, all: [Token]) -> Size {
+  [_, .., last] = all else return 0
+  if last.kind is not :comment { return 0 }
+  hash_at = line.size - last.text.size - 1
+  (code, _) = unicode.split_suffix_where(line[..hash_at], tokens.is_space)
+  line.size - code.size
 }
 
 fn role_of(line: [Token]) -> Role {

@@ -23,6 +23,9 @@ test "the first word gives a line its role, however little follows" {
 expect shape_of("  \tx ").indent == 3
 expect shape_of("\u{feff} \u{3000}x").indent == 2
 
+expect shape_of("x\u{a0} # a ").comment_size == 7
+expect shape_of(each("x ", " # a", `"# a"`, `f("# a`)).comment_size == 0
+
 test "correct lines have no mistake" {
   line = each(
     "fn total()",

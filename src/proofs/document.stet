@@ -112,7 +112,7 @@ spec fn only_passes_ids(
           or (touched.size == 1
             and made.size == 1
             and line.id == first.id
-            and (has_code_before or has_code_after)
+            and leaves_code(first, start, end, line)
             and line.shape.role == first.shape.role)
           or (at == 0
             and line.id == first.id
