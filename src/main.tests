@@ -299,6 +299,16 @@ test "an outline lists every part with its level, within the budget" with scenar
   })
 }
 
+test "code that was joined to an end is heard, with its mistake" with scenarios {
+  with_server(() => {
+    _ = open("ann", "a", "fn a()\n x\nend y")
+    expect gists("ann", [`{"id":2,"op":"outline","doc":"a"}`])
+      == ["2 function a of nothing, 2 parts", "2 x", "2 end y, mistake: unexpected text", "2 done"]
+    expect say_of(send("ann", `{"id":3,"op":"expand","doc":"a","line":3}`))
+      == "end y, mistake: unexpected text"
+  })
+}
+
 test "an outline pauses until more is asked for, and keeps to the text that it began with"
     with scenarios {
   with_server(() => {
