@@ -41,6 +41,12 @@ pub proof fn lists_every_function(document: Document, levels: Count?, line: Int)
   claim parts_from(0, document.structure.places, levels).has(line)
 }
 
+// An outline of all the levels lists every line that is broken.
+pub proof fn lists_every_mistake(document: Document, line: Int) {
+  require 0 <= line < document.lines.size and document.structure.places[line].is_broken()
+  claim parts_from(0, document.structure.places, none).has(line)
+}
+
 pub fn Outline.new(id: Int, take document: Frozen<Document>, request: StartOutline) -> Outline {
   claim result.is_start_of(id, old document, request)
 

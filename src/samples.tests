@@ -29,6 +29,7 @@ pub table Code  | text: Str {
   next_branch   | "else if x"
   last_branch   | "else"
   end           | "end"
+  joined_end    | "end x"
   statement     | "x = g(x, 1)"
   with_comment  | "y = 1 # why"
   open_string   | `print("fn one two`

@@ -35,6 +35,11 @@ pub fn parse(shapes: [Shape]) -> Structure {
   // Each function is a part at the top level, and no earlier block runs over it.
   claim shows_every_function(shapes, result.places)
 
+  // Only parts are read out, so a mistake anywhere else would go unheard.
+  claim every place in result.places {
+    if place.is_broken() { place.is_part }
+  }
+
   var places = List<Place>(), start = 0
   for at, shape in shapes {
     invariant places.size == start and start <= at
@@ -110,7 +115,10 @@ type Nesting {
   open: List<Size> = [],  // the blocks that haven't closed, with the innermost last
   missing_ends: Int,      // negative if there are too many
 }
-  claim every block in @open { block < @places.size }
+  claim every block in @open { block < @places.size and @places[block].is_part }
+  claim every place in @places {
+    if place.is_broken() { place.is_part }
+  }
   claim every line, place in @places { line + place.lines_inside < @places.size }
 
 // Indentation is consulted only when the `end` lines don't add up, to guess which one is at fault.
@@ -119,6 +127,9 @@ fn parse_section(shapes: [Shape]) -> List<Place> {
   claim result.size == shapes.size
   claim every line, place in result { line + place.lines_inside < shapes.size }
   claim if shapes.size > 0 and shapes[0].role is :function { is_at_top(result[0]) }
+  claim every place in result {
+    if place.is_broken() { place.is_part }
+  }
 
   needed = shapes.count(shape => shape.role is :function | :loop_head | :first_branch)
   var nesting = Nesting { missing_ends: needed - shapes.count(shape => shape.role is :end) }
@@ -183,6 +194,8 @@ fn Nesting.add_block(edit self, mistake: Mistake?) {
 }
 
 fn Nesting.add(edit self, is_part: Bool, mistake: Mistake?) {
+  proved require is_part or mistake is none
+
   lines_to_parent = @open.last().map(block => Size(@places.size - block))
   @places.push(Place { lines_to_parent, depth: @open.size, is_part, mistake })
 }
