@@ -20,7 +20,8 @@
 - A `rest` follows the first part that was left out, and not the cursor's line.
 - A comment after a line's code doesn't keep its handle if that code is replaced, and nor does code that is turned into such a comment. Splitting the comment off, or joining one on, loses the handle too.
 - After an edit, a `rest` that stopped in the middle of a part says that part again from its start.
-- A block's first line and its `end` count as inside it. Expanding a blank line or an `end` expands the block around it.
+- A block's first line and its `end` count as inside it. Expanding a blank line or a correct `end` expands the block around it, so a comment after an `end` isn't read.
+- An `end` with code after it still closes its block, and is read as that block's last part.
 - An `if` with its `else` branches is a "choice". Choices, branches and loops are numbered only when there are several.
 - A function with no `end` runs until the next `fn`. A block with no `end` is called "unfinished", and counts as a mistake for `go`.
 - Only the first mistake on a line is named.
