@@ -47,6 +47,10 @@ test "an else that's out of place is still a branch" {
   expect tree("if x|else|else if y|end") == "0 1 2!"
 }
 
+test "an else whose if is mistyped isn't given to the if around it" {
+  expect tree("fn a()| if p|  iff x|  else|   y|  end| else|  z| end|end") == "0(1(2! 3!(4)) 6(7))"
+}
+
 test "correct code means the same however it's indented" (indents: List<samples.Indent>) {
   var lines = List<Text>()
   for at, line in samples.total.lines() {
