@@ -60,6 +60,60 @@ test "correct code means the same however it's indented" (indents: List<samples.
   expect parse_text(lines.join("\n")) == parse_text(samples.total)
 }
 
+type Step = statement | open_loop | open_choice | next_branch | close
+
+// `head` is the first line of the statement, loop, choice or function that the line belongs to.
+data TidyLine { depth: Int, code: Text, head: Int }
+
+// Returns a correct function, which is indented by its depth.
+fn tidy_function(steps: [Step]) -> List<TidyLine> {
+  var lines: List<TidyLine> = [TidyLine { depth: 0, code: "fn a()", head: 0 }]
+  var open: List<Int> = [0]
+  for step in steps {
+    (depth, head) = (open.size, open[open.size - 1])
+    match step {
+      :statement => lines.push(TidyLine { depth, code: "x", head: lines.size })
+      :open_loop | :open_choice => {
+        open.push(lines.size)
+        code = if step is :open_loop { "while x" } else { "if x" }
+        lines.push(TidyLine { depth, code, head: lines.size })
+      }
+      :next_branch if lines[head].code == "if x" =>
+        lines.push(TidyLine { depth: depth - 1, code: "else if x", head })
+      :close if depth > 1 => {
+        lines.push(TidyLine { depth: depth - 1, code: "end", head })
+        open.pop()
+      }
+      :next_branch | :close => {}
+    }
+  }
+
+  for depth, head in reverse open { lines.push(TidyLine { depth, code: "end", head }) }
+  lines
+}
+
+test "in indented code, one damaged line disturbs only its own block" (steps: List<Step>) {
+  lines = tidy_function(steps)
+  texts = lines.map(line => " ".repeat(line.depth) + line.code)
+  correct = parse_text(texts.join("\n"))
+  expect not correct.places.any(place => place.is_broken())
+
+  for damaged in 1..lines.size {
+    var edited = copy texts
+    edited[damaged] = " ".repeat(lines[damaged].depth) + "typo"
+    parsed = parse_text(edited.join("\n"))
+    head = lines[damaged].head
+    last = lines.find_last_where(line => line.head == head) else head
+    for at, line in lines {
+      if parsed.places[at].is_broken() { expect line.head == head }
+      if not (head <= at <= last) { expect parsed.parent(at) == correct.parent(at) }
+    }
+
+    is_needed = lines[damaged].code is "while x" | "if x" | "end"
+    expect parsed.places.any(place => place.is_broken()) == is_needed
+  }
+}
+
 test "nothing before a function changes it" (before: List<SampleLine>, after: List<SampleLine>) {
   function = [SampleLine { indent: 0, code: :function }] + after
   whole = parse_lines(before + function)
