@@ -166,8 +166,14 @@ fn Nesting.is_left_by(self, line: Shape, shapes: [Shape]) -> Bool {
   line.indent < block.indent or (line.indent == block.indent and not can_close)
 }
 
+// Returns whether an `end` or an `else` may close the block. If there are too many `end` lines, one
+// that's indented deeper belongs to a block whose first line is lost.
+fn Nesting.is_reached_by(self, line: Shape, block: Shape) -> Bool {
+  @missing_ends >= 0 or line.indent <= block.indent
+}
+
 fn Nesting.add_end(edit self, line: Shape, shapes: [Shape]) {
-  if @open.last() is some(block) and (@missing_ends >= 0 or line.indent <= shapes[block].indent) {
+  if @open.last() is some(block) and @is_reached_by(line, shapes[block]) {
     @add(line.mistake is not none, line.mistake)
     @close(is_unfinished: false)
   } else {
@@ -177,7 +183,9 @@ fn Nesting.add_end(edit self, line: Shape, shapes: [Shape]) {
 }
 
 fn Nesting.add_else(edit self, line: Shape, shapes: [Shape]) {
-  if @open.last() is some(block) and shapes[block].role.is_branch() {
+  if @open.last() is some(block)
+      and shapes[block].role.is_branch()
+      and @is_reached_by(line, shapes[block]) {
     @close(is_unfinished: false)
     @add_block(if shapes[block].role is :last_branch { :else_after_else } else { line.mistake })
   } else {
