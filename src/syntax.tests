@@ -55,6 +55,12 @@ test "the first mistake in a line is named" {
   expect_mistake(:unexpected_text, ["end x", "else x", "a;", "(a, b)", "if a = b", "fn a() b"])
 }
 
+test "an equals sign between brackets doesn't leave them open" {
+  expect_mistake(:unexpected_text, ["print(x = 1)", "xs[i = 1]", "f(g(a), b = 2)", "xs[i = 1] = 2"])
+  expect_mistake(:unclosed_bracket, ["xs[i = 1", "xs[i = f(1)", "x = f(1"])
+  expect_mistake(:unmatched_bracket, ["x = 1)", "xs[i] = 1]"])
+}
+
 table Piece  | code: Str {
   function   | "fn"
   each_of    | "for"
