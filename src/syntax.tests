@@ -84,3 +84,32 @@ test "whatever follows fn, the line begins a function" (pieces: List<Piece>) {
   line = pieces.map(piece => piece.code).join(" ")
   expect (shape_of(line).role == :function) == (pieces.first() == :function)
 }
+
+fn has_paired_brackets(line: Str) -> Bool {
+  var closers = List<Char>()
+  for c in line.chars {
+    match c {
+      '(' => closers.push(')')
+      '[' => closers.push(']')
+      ')' | ']' if closers.pop() != c => return false
+      else => {}
+    }
+  }
+
+  closers.is_empty()
+}
+
+test "a bracket is blamed only if it has no partner, and such a line is never correct" {
+  var lines: List<Text> = [each("", "x", "let x =", "fn x", "for x in", "if", "return")]
+  for _ in 0..5 {
+    lines = lines.flat_map(line => ["x", "=", ",", "(", ")", "[", "]"].map(last => "{line} {last}"))
+    for line in lines {
+      mistake = shape_of(line).mistake
+      if has_paired_brackets(line) {
+        expect (line, mistake is some(:unclosed_bracket | :unmatched_bracket)) == (line, false)
+      } else {
+        expect (line, mistake is none) == (line, false)
+      }
+    }
+  }
+}
