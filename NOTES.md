@@ -24,7 +24,7 @@
 - An `end` with code after it still closes its block, and is read as that block's last part.
 - An `if` with its `else` branches is a "choice". Choices, branches and loops are numbered only when there are several.
 - A function with no `end` runs until the next `fn`. A block with no `end` is called "unfinished", and counts as a mistake for `go`.
-- Only the first mistake on a line is named.
+- Only one mistake on a line is named: an unclosed string if there is one, or else the first.
 - Blocks outside any function are numbered across the whole document.
 - Statements may stand outside any function, and a comment on a line of its own is a part.
 - The closing brackets at the end of a correct line aren't spoken. In a string or a comment, runs of spaces and control characters are read as one space.

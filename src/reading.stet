@@ -25,8 +25,8 @@ fn read_aloud(line: Str, is_correct: Bool) -> Text {
   // The end of a correct line closes its brackets, so there's no need to hear them.
   while is_correct
       and all.size > 1
-      and is_closer(all[all.size - 1])
-      and not is_opener(all[all.size - 2]) {
+      and all[all.size - 1].is_closer()
+      and not all[all.size - 2].is_opener() {
     all.pop()
   }
 
@@ -46,14 +46,10 @@ fn read_aloud(line: Str, is_correct: Bool) -> Text {
   speech.words_in(words.join(" ")).join(" ")
 }
 
-fn is_opener(token: Token) -> Bool { token.is_symbol("(") or token.is_symbol("[") }
-
-fn is_closer(token: Token) -> Bool { token.is_symbol(")") or token.is_symbol("]") }
-
 fn symbol_in_context(symbol: Str, before: [Token]) -> Text {
   follows_value =
-    before.last() is some(last) and (last.kind is :name | :number | :string or is_closer(last))
-  follows_opener = before.last() is some(previous) and is_opener(previous)
+    before.last() is some(last) and (last.kind is :name | :number | :string or last.is_closer())
+  follows_opener = before.last() is some(previous) and previous.is_opener()
   match symbol {
     "(" => if follows_value { "of" } else { "open" }
     "[" => if follows_value { "at" } else { "list of" }

@@ -102,12 +102,22 @@ fn statement_mistake(code: [Token]) -> Mistake? {
     binding_mistake(code[1..], token => token.is_symbol("="), :missing_equals)
   } else if code[0].is_keyword("return") {
     if code.size == 1 { none } else { expression_mistake(code[1..]) }
-  } else if code.find_where(token => token.is_symbol("=")) is some(at) {
+  } else if code.find_where(token => token.is_symbol("=")) is some(at)
+      and not is_bracketed(code, at) {
     if code[0].kind is not :name { return :missing_name }
     expression_mistake(code[..at]) else expression_mistake(code[at + 1..])
   } else {
     expression_mistake(code)
   }
+}
+
+// Returns whether a bracket that opens before the token closes after it.
+fn is_bracketed(code: [Token], at: Size) -> Bool {
+  open_count(code[..at]) > 0 and open_count(code[at..]) < 0
+}
+
+fn open_count(code: [Token]) -> Int {
+  code.count(token => token.is_opener()) - code.count(token => token.is_closer())
 }
 
 // Checks `name = value` or `name in value`.
@@ -149,7 +159,7 @@ fn expression_mistake(code: [Token]) -> Mistake? {
     } else if token.text is ")" | "]" {
       bracket = open.pop() else return :unmatched_bracket
       if bracket.closer != token.text { return :unmatched_bracket }
-      is_empty = code[at - 1].is_symbol("(") or code[at - 1].is_symbol("[")
+      is_empty = code[at - 1].is_opener()
       if needs_value and not (is_empty and bracket.holds_many) { return :missing_value }
       needs_value = false
     } else if needs_value and token.text is "-" | "not" {

@@ -12,6 +12,10 @@ pub fn Token.is_keyword(self, word: Str) -> Bool { @kind is :keyword and @text =
 
 pub fn Token.is_symbol(self, symbol: Str) -> Bool { @kind is :symbol and @text == symbol }
 
+pub fn Token.is_opener(self) -> Bool { @is_symbol("(") or @is_symbol("[") }
+
+pub fn Token.is_closer(self) -> Bool { @is_symbol(")") or @is_symbol("]") }
+
 const digits = ascii_set("0123456789")
 const byte_order_mark = 0xfeff
 
