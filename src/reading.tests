@@ -30,3 +30,11 @@ test "a broken line is read in full, with its mistake" {
   expect first_summary("for x in") == "for x in, empty, mistake: missing value, missing its end"
   expect first_summary("end") == "end, mistake: nothing to end"
 }
+
+test "a zero-width space is heard" {
+  expect first_summary("x = 1\u{200b}")
+    == "x becomes 1 invisible character, mistake: unexpected text"
+  expect first_summary("\u{200b}fn a()")
+    == "invisible character function a of nothing, mistake: unexpected text"
+  expect first_summary("end\u{200b}") == "end invisible character, mistake: nothing to end"
+}
