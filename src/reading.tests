@@ -1,3 +1,4 @@
+import unicode
 import ./samples { document_of }
 
 fn first_summary(code: Str) -> Text { summary(document_of(code), 0) }
@@ -37,4 +38,21 @@ test "a zero-width space is heard" {
   expect first_summary("\u{200b}fn a()")
     == "invisible character function a of nothing, mistake: unexpected text"
   expect first_summary("end\u{200b}") == "end invisible character, mistake: nothing to end"
+}
+
+test "every invisible character is put into words, unless it shapes the letters of a name" {
+  for point in 0..=0x10ffff {
+    c = Char.of(u32(point)) else continue
+    if not unicode.is_default_ignorable(c) or samples.is_space(c) { continue }
+    shapes_letters = c is '\u{200c}' | '\u{200d}' or unicode.category(c) is :nonspacing_mark
+    for line in ["_", "_fn a()", "x = 1_", "f(x)_", "x + _y", "é_é"] {
+      said = first_summary(line.replace("_", "{c}"))
+      if line == "é_é" and shapes_letters {
+        expect said == "é{c}é"
+      } else {
+        expect said.contains(" character") and said.contains("mistake: ")
+        expect not said.contains("{c}")
+      }
+    }
+  }
 }
