@@ -30,6 +30,7 @@
 - The closing brackets at the end of a correct line aren't spoken. In a string or a comment, runs of spaces and control characters are read as one space.
 - `go` never wraps around. It says `nothing_there`.
 - A space is any of Unicode's white space, or a byte-order mark. Each one indents a line by one step, except the mark, which can't be seen.
+- Outside a string or a comment, any other invisible character is a mistake, and is read as "invisible character". A joiner or a variation selector may still follow a letter in a name, since some scripts need them.
 - Only a line feed ends a line. A carriage return before it is a space, and takes a column.
 - A refused `open`, even a `bad_request`, also closes the document that had that name, so that later edits can't land on old text.
 - An outline carries on after its document is closed, though its handles are then gone.

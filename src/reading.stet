@@ -1,4 +1,5 @@
 // The words for a part's own line, as in "for item in items, 2 parts".
+import unicode
 import ./document { Document }
 import ./speech
 import ./tokens { Token }
@@ -83,6 +84,7 @@ fn symbol_name(symbol: Str) -> Text {
     `{` => "left brace"
     `}` => "right brace"
     _ if symbol.char_list().any(c => c.is_unsafe_to_print()) => "control character"
+    _ if symbol.char_list().any(unicode.is_default_ignorable) => "invisible character"
     else => "symbol {symbol}"
   }
 }

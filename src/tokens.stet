@@ -84,7 +84,7 @@ fn skip_token(edit input: scan.Scanner, first: Char) -> Kind {
     input.skip_while(digits)
     if input.eat(".") { input.skip_while(digits) }
     :number
-  } else if is_in_name(first) {
+  } else if is_in_name(first) and not unicode.is_default_ignorable(first) {
     _ = input.eat_chars_while(is_in_name)
     :name
   } else {
@@ -106,7 +106,13 @@ fn skip_string(edit input: scan.Scanner) -> Kind {
 // Outside ASCII this takes marks as well as letters, since many scripts need them.
 fn is_in_name(c: Char) -> Bool {
   if Int(c) < 128 { return c is 'a'..='z' | 'A'..='Z' | '0'..='9' | '_' }
+  if unicode.is_default_ignorable(c) { return shapes_letters(c) }
   not (is_space(c) or c.is_unsafe_to_print() or unicode.is_punctuation_or_symbol(c))
+}
+
+// A joiner or a mark changes how the letter before it looks, even if it can't be seen itself.
+fn shapes_letters(c: Char) -> Bool {
+  c is '\u{200c}' | '\u{200d}' or unicode.category(c) is :nonspacing_mark
 }
 
 fn is_reserved(word: Str) -> Bool {
