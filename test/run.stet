@@ -115,22 +115,56 @@ fn check_half_close(port: net.Port) {
   check(editor.receive(), `"done":true`)
 }
 
-fn main() {
+// Each paused outline keeps a version, so even deleting fills the server.
+fn check_full_server(port: net.Port) {
+  var editor = connect(port), version = 1
+  check(editor.open("a", largest_program()), `"lines":200000`)
+  range = `"from":{"line":2,"column":1},"to":{"line":3,"column":1}`
+  loop {
+    check(editor.ask(`{"op":"outline","doc":"a","count":1,"id":` + "{10 + version}}"), `"say":`)
+    check(editor.receive(), `"paused":true`)
+    reply = editor.ask(`{"id":2,"op":"edit","doc":"a","text":"","version":` + "{version},{range}}")
+    if reply.contains(`"error":"server_full"`) { break }
+    version += 1
+    check(reply, `"version":` + "{version},")
+  }
+
+  check(editor.open("b", "x"), `"error":"server_full"`)
+  check(editor.ask(`{"id":3,"op":"where","doc":"a","line":1}`), `"version":` + "{version},")
+
+  // There is room again once the old versions are dropped.
+  for id in 11..=10 + version {
+    check(editor.ask(`{"id":4,"op":"cancel","outline":` + "{id}}"), `"done":true`)
+  }
+
+  check(editor.ask(`{"id":5,"op":"close","doc":"a"}`), `"done":true`)
+  check(editor.open("b", "x"), `"lines":1`)
+}
+
+fn with_server<E>(variables: List<exec.EnvVar>, checks: fn(net.Port) fails E) {
   program = Env.get("PROGRAM") else panic("PROGRAM isn't set")
   port = settings.port("PORT") else panic("PORT isn't set")
   command = exec.any_program(program, ["--listen", "127.0.0.1:{port}"])
-  :started(server) = exec.start(command, exec.Start { output: :pipe, error: :inherit })
-    else panic("the server didn't start")
+  start = exec.Start { output: :pipe, error: :inherit, settings: variables }
+  :started(server) = exec.start(command, start) else panic("the server didn't start")
   if Exec.stream(server, :output)?.next() is none { panic("the server didn't start") }
 
-  check_largest_program(port)
-  check_deepest_nesting(port)
-  check_longest_lines(port)
-  check_half_close(port)
+  checks(port)
 
   // On Windows, :term is a kill.
   stopped = exec.stop(server, :term, 10s)
   if stopped is not :exited(0) and Process.system() is not :windows {
     panic("the server didn't stop cleanly")
   }
+}
+
+fn main() {
+  with_server([], port => {
+    check_largest_program(port)
+    check_deepest_nesting(port)
+    check_longest_lines(port)
+    check_half_close(port)
+  })
+
+  with_server([exec.EnvVar { name: "STET_MEMORY", value: "192M" }], port => check_full_server(port))
 }
