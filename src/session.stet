@@ -54,6 +54,10 @@ pub fn Session.answer(edit self, id: Int, request: Request) -> Text {
       })
   }
 
+  // Running out of memory would end the connection, so no text is parsed without room to spare.
+  claim before Document.new(_, _, _) { config.has_memory_for_growth(spare_memory) returned true }
+  claim before apply_change(_, _, _) { config.has_memory_for_growth(spare_memory) returned true }
+
   // A handle whose code has gone is never answered.
   claim if question_in(request)?.handle is some(handle) and not (old self).has_line_of(handle) {
     succeeds and result == protocol.refusal(id, :gone)
