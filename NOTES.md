@@ -33,6 +33,7 @@
 - Outside a string or a comment, any other invisible character is a mistake, and is read as "invisible character". A joiner or a variation selector may still follow a letter in a name, since some scripts need them.
 - Only a line feed ends a line. A carriage return before it is a space, and takes a column.
 - A refused `open`, even a `bad_request`, also closes the document that had that name, so that later edits can't land on old text.
+- When memory is short, every `open` and `edit` is refused as `server_full`, even a deletion. Questions are still answered, and `close` and `cancel` make room.
 - An outline carries on after its document is closed, though its handles are then gone.
 - Unknown fields in a request are ignored.
 - A line that isn't JSON with an integer `id`, or is too long, gets an error with no `id` and ends the connection.

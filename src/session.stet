@@ -192,12 +192,11 @@ fn Session.apply(edit self, request: Edit) -> Accepted {
   room = @room_for(request.doc)
   edit document = @documents.get(request.doc) else fail Refusal.not_open
   if request.version != document.version { fail Refusal.wrong_version }
-  change = request.change.value
-  if not change.text.is_empty() and not config.has_memory_for_growth(spare_memory) {
-    fail Refusal.server_full
-  }
 
-  apply_change(edit document, change, room)
+  // Even a deletion needs memory, since an outline may keep the old version.
+  if not config.has_memory_for_growth(spare_memory) { fail Refusal.server_full }
+
+  apply_change(edit document, request.change.value, room)
   accepted(document.value)
 }
 
