@@ -5,6 +5,10 @@
 - **Do two connections share a document?** We assumed not. A document belongs to the connection that opened it and is dropped with it, so there is no sign-in and nothing is saved.
 - **Is half of a surrogate pair text?** JSON can spell one, but UTF-8 can't hold it. It's kept as U+FFFD, which takes one column, rather than have the whole document refused. An editor that sends the two halves of a pair in separate edits would be a column out, so it has to send whole characters.
 - **Is sending the whole text again an edit?** We assumed not. It starts a new document, and the old handles are gone. Guessing which of two equal lines a handle meant could lead to the wrong code.
+- **What may be assigned to?** Anything that begins with a name, so `x + 1 = y` and `f(x) = 2` aren't called mistakes. The alternative is to allow only a name and its indexes.
+- **Is a `fn` in the middle of a line a function?** We assumed not. `end fn b()` is read out as a mistake, but `next_function` passes over it. A file whose lines end in a carriage return alone is one long line, so only its first function is found.
+- **How far ahead does a question jump?** Ahead of every entry that hasn't been sent. With a large `count` and an editor that reads slowly, the sockets can hold thousands of entries, which come first. The alternative is a much lower limit on `count`.
+- **Should editors that open large documents at once take turns?** They don't. Near the memory limit they can all pass the check for room, and some then have their connection reset, with no `server_full`. Taking turns would make each wait for the others.
 
 ## Rules that must always hold
 1. A description never has more words than I asked for.
@@ -16,6 +20,7 @@
 
 ## Other rules that a user would notice
 - A word is whatever stands between spaces, so a name such as `sum_of_all` is one word.
+- Code such as `a and more` is read as it stands, so only a `rest` shows for sure that an answer was cut.
 - A description is cut between parts, and in the middle of one only if that is its first.
 - A `rest` follows the first part that was left out, and not the cursor's line.
 - A comment after a line's code doesn't keep its handle if that code is replaced, and nor does code that is turned into such a comment. Splitting the comment off, or joining one on, loses the handle too.
@@ -23,7 +28,7 @@
 - A block's first line and its `end` count as inside it. Expanding a blank line or a correct `end` expands the block around it, so a comment after an `end` isn't read.
 - An `end` with code after it still closes its block, and is read as that block's last part.
 - An `if` with its `else` branches is a "choice". Choices, branches and loops are numbered only when there are several.
-- A function with no `end` runs until the next `fn`. A block with no `end` is called "unfinished", and counts as a mistake for `go`.
+- A function, or a block outside any, that has no `end` runs until the next `fn`. A block with no `end` is called "unfinished", and counts as a mistake for `go`.
 - Only one mistake on a line is named: an unclosed string if there is one, or else the first.
 - Blocks outside any function are numbered across the whole document.
 - Statements may stand outside any function, and a comment on a line of its own is a part.
@@ -35,6 +40,6 @@
 - A refused `open`, even a `bad_request`, also closes the document that had that name, so that later edits can't land on old text.
 - When memory is short, every `open` and `edit` is refused as `server_full`, even a deletion. Questions are still answered, and `close` and `cancel` make room.
 - An outline carries on after its document is closed, though its handles are then gone.
-- Unknown fields in a request are ignored.
+- Unknown fields in a request are ignored, and so is a `doc` beside a `handle`.
 - A line that isn't JSON with an integer `id`, or is too long, gets an error with no `id` and ends the connection.
 - A connection has 60 seconds to send its first request, and after that may be idle for as long as it likes. It ends if it stalls for 60 seconds in the middle of a request, or doesn't read a reply for that long.

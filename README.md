@@ -70,7 +70,7 @@ A target is either a `doc` and a `line`, or a `handle`. `budget` is 3 to 10,000 
 
 Speak `say`. `parts` lists what it said in full, and `left_out` the first 100 parts that it didn't. If it was cut short, it ends in "and more", which counts toward the budget, and expanding `rest` carries on from where it stopped.
 
-**A handle** is opaque. It follows the first line of its part through edits elsewhere, and through edits within that line, such as a rename. It's `gone` for good once that line's code is deleted, replaced whole, split, joined to other code or made into another kind of line, or its document is closed or opened again.
+**A handle** is opaque. It follows the first line of its part through edits elsewhere, and through edits within that line, such as a rename. It's `gone` for good once that line's code is deleted, replaced whole, split, joined to other code or made into another kind of line, or its document is closed or opened again. Here `if`, `else if` and `else` are three kinds, though each one's `kind` is `branch`.
 
 **An outline** sends `count` entries and then waits for `more`, so it can keep pace with speech. It lists the text as it was when it was asked for. Entries go out in batches of about 4 KiB, and a request that has arrived is answered before the next batch. It can't overtake those that are already on the wire, so keep `count` small.
 
@@ -88,7 +88,8 @@ The proofs are about calls that return. They begin at a request that has been re
 
 **What's left out (rule 2)**
 - Proved: `say` has the words for the parts in `parts`, in order. If any part is left out, it ends in "and more", `left_out` has the first 100, and there's a `rest`. That names the first part left out. If that part was cut in the middle, `say` has its first words, and `rest` holds the count of them, so that it begins at the next word.
-- Only tested: which parts a question is about, the words for each, and that following `rest` to the end gives the whole description.
+- Proved: each line that's marked as having a mistake, or as missing its `end`, is in any outline that has no `levels`.
+- Only tested: finding and naming the mistakes, which parts a question is about, the words for each, and that following `rest` to the end gives the whole description.
 
 **Mistakes (rule 3)**
 - Proved: each line that's recognized as `fn` begins a function at the top level, no earlier block runs over it, and its structure comes from its own lines alone. It's among the parts of every outline, and `next_function` and `previous_function` pass over none.
@@ -97,11 +98,12 @@ The proofs are about calls that return. They begin at a request that has been re
 **Handles (rule 4)**
 - Proved of an edit: the lines above and below it keep their text and their ids, which are what handles name. A line that it touches keeps its id too, if its code is left whole and on a line to itself, or if the edit is within that line and leaves some of its code and its kind. A line with none of its code left loses its id. One that keeps its id has the same code, apart from spaces at its ends, or was edited alone and is the same kind of line. No two lines share an id, and one that's gone never comes back.
 - Proved of a request: each handle in an answer names the line that it's given for. A request with a handle is refused as `gone` if no open document has that line, and any answer is about that line. Expanding a part's handle is answered whenever its line is there, and begins with that part.
-- Only tested: that a `rest` is accepted while its line is there. That a handle from a closed document or another connection matches nothing rests on a random 63-bit key.
+- Only tested: telling a line's kind, telling its code from a comment after it, and that a `rest` is accepted while its line is there. That a handle from a closed document or another connection matches nothing rests on a random 63-bit key.
 
 **The text (rule 5)**
 - Proved: an opened document has exactly the text that was sent. An accepted edit is made to the version that it names, and gives exactly the old text with that range replaced. A refused edit changes nothing, and no request changes another document. The structure is always that of the present text. A document accepts any edit whose positions exist and whose result fits in its room.
-- Only tested: working out that room from the limits, refusing what's over them, and that an `open` that's a `bad_request` closes the document.
+- Proved: no document is opened or edited until a check has found memory to spare.
+- Only tested: that the server accepts the opens and edits that it should, working out that room from the limits, refusing what's over them, that the spare memory is enough, and that an `open` that's a `bad_request` closes the document.
 
 **Outlines (rule 6)**
 - Proved: an outline sends each part within its `levels` once and in order, from the text that it began with. It pauses only when it has sent all that were asked for, and is `done` only when no part is left. Questions, edits and other outlines don't change what it has left to send.
