@@ -101,9 +101,8 @@ The proofs are about calls that return. They begin at a request that has been re
 - Only tested: telling a line's kind, telling its code from a comment after it, and that a `rest` is accepted while its line is there. That a handle from a closed document or another connection matches nothing rests on a random 63-bit key.
 
 **The text (rule 5)**
-- Proved: an opened document has exactly the text that was sent. An accepted edit is made to the version that it names, and gives exactly the old text with that range replaced. A refused edit changes nothing, and no request changes another document. The structure is always that of the present text. A document accepts any edit whose positions exist and whose result fits in its room.
-- Proved: no document is opened or edited until a check has found memory to spare.
-- Only tested: that the server accepts the opens and edits that it should, working out that room from the limits, refusing what's over them, that the spare memory is enough, and that an `open` that's a `bad_request` closes the document.
+- Proved: an opened document has exactly the text that was sent. An accepted edit is made to the version that it names, and gives exactly the old text with that range replaced. A refused edit changes nothing, and no request changes another document. The structure is always that of the present text. A document accepts any edit whose positions exist and whose result fits in its room. None is opened or edited until a check has found memory to spare.
+- Only tested: that the server accepts the opens and edits that it should, working out a document's room from the limits, refusing what's over them, that the spare memory is enough, and that an `open` that's a `bad_request` closes the document.
 
 **Outlines (rule 6)**
 - Proved: an outline sends each part within its `levels` once and in order, from the text that it began with. It pauses only when it has sent all that were asked for, and is `done` only when no part is left. Questions, edits and other outlines don't change what it has left to send.

@@ -258,7 +258,9 @@ spec fn keeps_ids(touched: [Line], made: [Line], start: Int, end: Int) -> Bool {
 spec fn leaves_code(was: Line, start: Int, end: Int, now: Line) -> Bool {
   after = was.text.bytes.last_items(was.text.size - end)
   not is_blank(was.text.bytes.first_items(start))
-    or (not is_blank(after) and reaches_code(after, was, now))
+    or (not is_blank(after)
+      and after.size > was.shape.comment_size
+      and after.size > now.shape.comment_size)
 }
 
 spec fn is_padded_after(line: [u8], code: [u8]) -> Bool {
