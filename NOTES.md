@@ -1,14 +1,8 @@
 # Notes
 
 ## Open questions about the spec
-- **Which language is read?** The spec doesn't give one. We chose a small one with a statement on each line and blocks that close with `end`, since words are easier to hear than braces.
-- **Do two connections share a document?** We assumed not. A document belongs to the connection that opened it and is dropped with it, so there is no sign-in and nothing is saved.
 - **Is half of a surrogate pair text?** JSON can spell one, but UTF-8 can't hold it. It's kept as U+FFFD, which takes one column, rather than have the whole document refused. An editor that sends the two halves of a pair in separate edits would be a column out, so it has to send whole characters.
-- **Is sending the whole text again an edit?** We assumed not. It starts a new document, and the old handles are gone. Guessing which of two equal lines a handle meant could lead to the wrong code.
 - **What may be assigned to?** Anything that begins with a name, so `x + 1 = y` and `f(x) = 2` aren't called mistakes. The alternative is to allow only a name and its indexes.
-- **Is a `fn` in the middle of a line a function?** We assumed not. `end fn b()` is read out as a mistake, but `next_function` passes over it. A file whose lines end in a carriage return alone is one long line, so only its first function is found.
-- **How far ahead does a question jump?** Ahead of every entry that hasn't been sent. With a large `count` and an editor that reads slowly, the sockets can hold thousands of entries, which come first. The alternative is a much lower limit on `count`.
-- **Should editors that open large documents at once take turns?** They don't. Near the memory limit they can all pass the check for room, and some then have their connection reset, with no `server_full`. Taking turns would make each wait for the others.
 
 ## Rules that must always hold
 1. A description never has more words than I asked for.
@@ -36,9 +30,13 @@
 - `go` never wraps around. It says `nothing_there`.
 - A space is any of Unicode's white space, or a byte-order mark. Each one indents a line by one step, except the mark, which can't be seen.
 - Outside a string or a comment, any other invisible character is a mistake, and is read as "invisible character". A joiner or a variation selector may still follow a letter in a name, since some scripts need them.
-- Only a line feed ends a line. A carriage return before it is a space, and takes a column.
+- Only a line feed ends a line. A carriage return before it is a space, and takes a column. A file whose lines end in a carriage return alone is one long line, so only its first function is found.
+- A `fn` in the middle of a line isn't a function. `end fn b()` is read out as a mistake, but `next_function` passes over it.
+- Sending the whole text again starts a new document, whose lines have new handles even if the text is the same.
 - A refused `open`, even a `bad_request`, also closes the document that had that name, so that later edits can't land on old text.
 - When memory is short, every `open` and `edit` is refused as `server_full`, even a deletion. Questions are still answered, and `close` and `cancel` make room.
+- Editors that open large documents at once don't take turns. Near the memory limit they can all pass the check for room, and some then have their connection reset, with no `server_full`.
+- With a large `count` and an editor that reads slowly, the sockets can hold thousands of entries, which come before a question's answer.
 - An outline carries on after its document is closed, though its handles are then gone.
 - Unknown fields in a request are ignored, and so is a `doc` beside a `handle`.
 - A line that isn't JSON with an integer `id`, or is too long, gets an error with no `id` and ends the connection.
