@@ -309,6 +309,60 @@ test "code that was joined to an end is heard, with its mistake" with scenarios 
   })
 }
 
+const commented_end = "fn a()\n  for x in xs\n    f(x)\n  end # TODO stop early\n  g()\nend"
+
+// Asks about a line of the document "a".
+fn ask(op: Str, line: Int) -> Text {
+  send("ann", request(2, op).put("doc", "a").put("line", line).finish())
+}
+
+fn go(to: Str, line: Int) -> Text {
+  send("ann", request(2, "go").put("to", to).put("doc", "a").put("line", line).finish())
+}
+
+test "a comment after an end is in the outline, and isn't a mistake" with scenarios {
+  with_server(() => {
+    _ = open("ann", "a", commented_end)
+    replies = send_all("ann", [`{"id":2,"op":"outline","doc":"a"}`])
+    expect replies.map(reply => gist(reply)) == [
+      "2 function a of nothing, 2 parts",
+      "2 for x in xs, 2 parts",
+      "2 f of x",
+      "2 end comment TODO stop early",
+      "2 g of nothing",
+      "2 done",
+    ]
+    expect replies[..5].map(reply => json.parse(reply).at("level").int()) == [1, 2, 3, 3, 2]
+    expect error_of(go("next_mistake", 1)) == "nothing_there"
+  })
+}
+
+test "an end with a comment is expanded as its block's last part" with scenarios {
+  with_server(() => {
+    _ = open("ann", "a", commented_end)
+    expect say_of(ask("expand", 2)) == "for x in xs, 2 parts; f of x; end comment TODO stop early"
+    expect say_of(ask("expand", 4)) == "end comment TODO stop early"
+    expect say_of(ask("where", 4)) == "loop in a"
+
+    cut = hear(send("ann", `{"id":2,"op":"expand","doc":"a","line":2,"budget":11}`), 11)
+    expect cut.say == "for x in xs, 2 parts; f of x; and more"
+    expect cut.left_out.map(part => (part.line, part.kind)) == [(4, "end")]
+    expect say_of(expand("ann", cut.rest else "")) == "end comment TODO stop early"
+  })
+}
+
+test "an end is reached only while it has its comment" with scenarios {
+  with_server(() => {
+    _ = open("ann", "a", commented_end)
+    expect hear(go("next", 3), 20).lines() == [4]
+    expect hear(go("previous", 4), 20).lines() == [3]
+
+    _ = send("ann", change("a", 1, (4, 6), (4, 24), ""))
+    expect say_of(ask("expand", 2)) == "for x in xs, 1 part; f of x"
+    expect error_of(go("next", 3)) == "nothing_there"
+  })
+}
+
 test "an outline pauses until more is asked for, and keeps to the text that it began with"
     with scenarios {
   with_server(() => {
