@@ -136,6 +136,7 @@ test "a handle follows edits until its code is deleted" with scenarios {
 }
 
 type Few<T> = List<T> where it.size <= 6
+type SmallBudget = Int where 3 <= it <= 8
 
 test "answers and handles agree with the editor's text through any edits" (
   lines: Few<SampleLine>,
@@ -360,6 +361,33 @@ test "an end is reached only while it has its comment" with scenarios {
     _ = send("ann", change("a", 1, (4, 6), (4, 24), ""))
     expect say_of(ask("expand", 2)) == "for x in xs, 1 part; f of x"
     expect error_of(go("next", 3)) == "nothing_there"
+  })
+}
+
+// Returns the words of an answer, and of each `rest` that follows from it.
+fn words_from(first_reply: Str, budget: Int) -> List<Text> {
+  var heard = hear(first_reply, budget), words = List<Text>()
+  loop {
+    words.append(samples.plain_words(heard.say.trim_suffix(" and more")))
+    rest = heard.rest else return words
+    heard = hear(
+      send("ann", request(3, "expand").put("handle", rest).put("budget", budget).finish()),
+      budget,
+    )
+  }
+}
+
+test "a full outline leads to the words of a comment on any line" (
+  lines: Few<SampleLine>,
+  budget: SmallBudget,
+) with scenarios {
+  with_server(() => {
+    code = (samples.program(lines) + "\n" + samples.total).split('\n').list()
+    _ = open("ann", "a", List.filled_by(code.size, at => "{code[at]}# note {at} here").join("\n"))
+    replies =
+      send_all("ann", [request(2, "outline").put("doc", "a").put("budget", budget).finish()])
+    heard = replies[..replies.size - 1].flat_map(entry => words_from(entry, budget)).join(" ")
+    for at in 0..code.size { expect heard.contains("note {at} here") }
   })
 }
 

@@ -47,6 +47,12 @@ pub proof fn lists_every_mistake(document: Document, line: Int) {
   claim parts_from(0, document.structure.places, none).has(line)
 }
 
+// It also lists every line that has a comment, or any code but a bare `end`.
+pub proof fn lists_every_line_with_words(document: Document, line: Int) {
+  require 0 <= line < document.lines.size and structure.has_words(document.lines[line].shape)
+  claim parts_from(0, document.structure.places, none).has(line)
+}
+
 pub fn Outline.new(id: Int, take document: Frozen<Document>, request: StartOutline) -> Outline {
   claim result.is_start_of(id, old document, request)
 

@@ -30,6 +30,7 @@ pub table Code  | text: Str {
   last_branch   | "else"
   end           | "end"
   joined_end    | "end x"
+  commented_end | "end # why"
   statement     | "x = g(x, 1)"
   with_comment  | "y = 1 # why"
   open_string   | `print("fn one two`

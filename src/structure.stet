@@ -40,6 +40,11 @@ pub fn parse(shapes: [Shape]) -> Structure {
     if place.is_broken() { place.is_part }
   }
 
+  // So would any code or comment.
+  claim every line, place in result.places {
+    if has_words(shapes[line]) { place.is_part }
+  }
+
   var places = List<Place>(), start = 0
   for at, shape in shapes {
     invariant places.size == start and start <= at
@@ -61,6 +66,11 @@ pub fn parse(shapes: [Shape]) -> Structure {
 
   places.append(parse_section(shapes[start..]))
   Structure { places }
+}
+
+// The line holds more than spaces and a bare `end`.
+pub spec fn has_words(line: Shape) -> Bool {
+  line.role is not :blank and (line.role is not :end or line.comment_size > 0)
 }
 
 // The lines run from one `fn` up to the next, or to the end of the document.
@@ -129,6 +139,10 @@ fn parse_section(shapes: [Shape]) -> List<Place> {
   claim if shapes.size > 0 and shapes[0].role is :function { is_at_top(result[0]) }
   claim every place in result {
     if place.is_broken() { place.is_part }
+  }
+
+  claim every line, place in result {
+    if has_words(shapes[line]) { place.is_part }
   }
 
   needed = shapes.count(shape => shape.role is :function | :loop_head | :first_branch)
