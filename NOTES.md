@@ -11,6 +11,7 @@
 4. A handle follows its code through edits elsewhere, or says that it is gone. It never leads to other code.
 5. The server's text is my editor's text: an edit is applied exactly, or is refused and changes nothing.
 6. A question about the cursor doesn't wait for an outline to finish, and the outline loses nothing by it.
+7. Every comment in my document can be heard: a full outline has its words, or a `rest` that leads to them.
 
 ## Other rules that a user would notice
 - A word is whatever stands between spaces, so a name such as `sum_of_all` is one word.
@@ -19,8 +20,8 @@
 - A `rest` follows the first part that was left out, and not the cursor's line.
 - A comment after a line's code doesn't keep its handle if that code is replaced, and nor does code that is turned into such a comment. Splitting the comment off, or joining one on, loses the handle too.
 - After an edit, a `rest` that stopped in the middle of a part says that part again from its start.
-- A block's first line and its `end` count as inside it. Expanding a blank line or a correct `end` expands the block around it, so a comment after an `end` isn't read.
-- An `end` with code after it still closes its block, and is read as that block's last part.
+- A block's first line and its `end` count as inside it. Expanding a blank line or a bare `end` expands the block around it.
+- An `end` with code or a comment after it still closes its block, and is read as that block's last part, of kind `end`. The code is a mistake, and the comment isn't.
 - An `if` with its `else` branches is a "choice". Choices, branches and loops are numbered only when there are several.
 - A function, or a block outside any, that has no `end` runs until the next `fn`. A block with no `end` is called "unfinished", and counts as a mistake for `go`.
 - Only one mistake on a line is named: an unclosed string if there is one, or else the first.

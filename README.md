@@ -108,6 +108,10 @@ The proofs are about calls that return. They begin at a request that has been re
 - Proved: an outline sends each part within its `levels` once and in order, from the text that it began with. It pauses only when it has sent all that were asked for, and is `done` only when no part is left. Questions, edits and other outlines don't change what it has left to send.
 - Only tested: that a part's `level` agrees with how the blocks nest, that a question jumps ahead, that outlines take turns, and that each entry reaches the socket.
 
+**Comments (rule 7)**
+- Proved: each line that's recognized as a comment, or as having one after its code, is in any outline that has no `levels`. So is every other line but a blank one or a bare `end`.
+- Only tested: recognizing a comment, and that its line's entry has its words or a `rest` that leads to them.
+
 Also only tested: editors don't see each other's code, and on real sockets the largest sizes work and a full server says `server_full` (test/run.stet).
 
 The drawn programs and edits have tabs, carriage returns, Unicode spaces and byte-order marks. Edits are compared with a plain list of characters in src/document.tests. src/handle_model.tests and src/outline_model.tests are plain models of an editor, which drawn requests compare with the whole server.

@@ -1,8 +1,8 @@
 // How the lines of a document nest, however broken the code is.
 //
-// A *part* is a function, a loop, a branch, a statement, a comment or an `end` with a mistake, and
-// is known by the index of its first line. A *block* is a part that can hold others. Nothing here
-// recurses, so code may nest to any depth.
+// A *part* is a function, a loop, a branch, a statement, a comment, or an `end` with a mistake or a
+// comment. It's known by the index of its first line. A *block* is a part that can hold others.
+// Nothing here recurses, so code may nest to any depth.
 import ./syntax { Mistake, Shape }
 
 // Where one line stands. Distances are relative, so a function's places don't depend on where in
@@ -10,7 +10,7 @@ import ./syntax { Mistake, Shape }
 pub data Place {
   lines_to_parent: Size?,
   depth: Size,
-  is_part: Bool,  // false for a blank line, and for a correct `end` that closes a block
+  is_part: Bool,  // false for a blank line, and for a bare `end` that closes a block
   mistake: Mistake?,
   lines_inside: Size = 0,       // how many of the following lines belong to this block
   is_unfinished: Bool = false,  // a block with no `end`
@@ -188,7 +188,7 @@ fn Nesting.is_reached_by(self, line: Shape, block: Shape) -> Bool {
 
 fn Nesting.add_end(edit self, line: Shape, shapes: [Shape]) {
   if @open.last() is some(block) and @is_reached_by(line, shapes[block]) {
-    @add(line.mistake is not none, line.mistake)
+    @add(line.mistake is not none or line.comment_size > 0, line.mistake)
     @close(is_unfinished: false)
   } else {
     @add(true, :nothing_to_end)
