@@ -238,6 +238,35 @@ test "half of a surrogate pair takes one column" with scenarios {
   })
 }
 
+// Returns an edit of version 1 that inserts text on line 1, spelled in the JSON just as `written`.
+fn insertion(column: Int, written: Str) -> Text {
+  change("a", 1, (1, column), (1, column), "WRITTEN").replace("WRITTEN", written)
+}
+
+test "an edit with half of a surrogate pair is refused, and changes nothing" with scenarios {
+  with_server(() => {
+    _ = open("ann", "a", `x = "ab" + y`)
+    for written in [`\ud83d`, `\ude00`, `\ude00\ud83d`] {
+      expect send("ann", insertion(6, written))
+        == `{"id":1,"error":"bad_request","message":"\"text\": has half of a surrogate pair"}`
+    }
+
+    expect say_of(ask("expand", 1)) == "x becomes quote ab unquote plus y"
+    expect send("ann", insertion(6, `\ud83d\ude00`)) == `{"id":1,"version":2,"lines":1}`
+    _ = send("ann", change("a", 2, (1, 13), (1, 14), "z"))
+    expect say_of(ask("expand", 1)) == "x becomes quote 😀ab unquote plus z"
+  })
+}
+
+test "text that only resembles half of a pair is accepted" with scenarios {
+  with_server(() => {
+    (written, meant) = each((`\ufffd`, "\u{fffd}"), (`\\ud83d`, `\ud83d`))
+    _ = open("ann", "a", "#")
+    expect send("ann", insertion(2, written)) == `{"id":1,"version":2,"lines":1}`
+    expect say_of(ask("expand", 1)) == "comment {meant}"
+  })
+}
+
 test "a bad request is explained, and the connection carries on" with scenarios {
   with_server(() => {
     expect error_of(send("ann", `{"id":1,"op":"sing"}`)) == "bad_request"
