@@ -1,7 +1,6 @@
 # Notes
 
 ## Open questions about the spec
-- **Is half of a surrogate pair text?** JSON can spell one, but UTF-8 can't hold it. It's kept as U+FFFD, which takes one column, rather than have the whole document refused. An editor that sends the two halves of a pair in separate edits would be a column out, so it has to send whole characters.
 - **What may be assigned to?** Anything that begins with a name, so `x + 1 = y` and `f(x) = 2` aren't called mistakes. The alternative is to allow only a name and its indexes.
 
 ## Rules that must always hold
@@ -9,7 +8,7 @@
 2. If something was left out, I'm told so, and I get handles that lead to it.
 3. A mistake in one function never hides or changes the functions after it.
 4. A handle follows its code through edits elsewhere, or says that it is gone. It never leads to other code.
-5. The server's text is my editor's text: an edit is applied exactly, or is refused and changes nothing.
+5. The server's text is my editor's text: an edit is applied exactly as I sent it, or is refused and changes nothing.
 6. A question about the cursor doesn't wait for an outline to finish, and the outline loses nothing by it.
 7. Every comment in my document can be heard: a full outline has its words, or a `rest` that leads to them.
 
@@ -39,6 +38,7 @@
 - Editors that open large documents at once don't take turns. Near the memory limit they can all pass the check for room, and some then have their connection reset, with no `server_full`.
 - With a large `count` and an editor that reads slowly, the sockets can hold thousands of entries, which come before a question's answer.
 - An outline carries on after its document is closed, though its handles are then gone.
+- Half of a surrogate pair in a document's name is read as U+FFFD, so two names that differ only in such halves mean one document.
 - Unknown fields in a request are ignored, and so is a `doc` beside a `handle`.
 - A line that isn't JSON with an integer `id`, or is too long, gets an error with no `id` and ends the connection.
 - A connection has 60 seconds to send its first request, and after that may be idle for as long as it likes. It ends if it stalls for 60 seconds in the middle of a request, or doesn't read a reply for that long.

@@ -61,6 +61,8 @@ Each message is one line of JSON. A request has an integer `id`, which its repli
 
 A target is either a `doc` and a `line`, or a `handle`. `budget` is 3 to 10,000 words, and 20 if it's left out. `count` is 1 to 1,000,000 entries, and 50 if it's left out. Without `levels`, an outline has them all.
 
+**Send whole characters.** JSON can spell half of a surrogate pair, such as `\ud83d` alone. An `edit` whose `text` has one is refused as `bad_request` and changes nothing, and the connection carries on. A whole pair and a real U+FFFD are accepted, escaped or not. An `open` keeps half a pair as U+FFFD, which takes one column.
+
 **An answer** looks like this, on one line:
 
     {"id":3,"version":1,"say":"second branch, and more",
@@ -102,7 +104,7 @@ The proofs are about calls that return. They begin at a request that has been re
 
 **The text (rule 5)**
 - Proved: an opened document has exactly the text that was sent. An accepted edit is made to the version that it names, and gives exactly the old text with that range replaced. A refused edit changes nothing, and no request changes another document. The structure is always that of the present text. A document accepts any edit whose positions exist and whose result fits in its room. None is opened or edited until a check has found memory to spare.
-- Only tested: that the server accepts the opens and edits that it should, working out a document's room from the limits, refusing what's over them, that the spare memory is enough, and that an `open` that's a `bad_request` closes the document.
+- Only tested: that an edit's text is read from its JSON as it was meant, or refused if it has half a surrogate pair, that the server accepts the opens and edits that it should, working out a document's room from the limits, refusing what's over them, that the spare memory is enough, and that an `open` that's a `bad_request` closes the document.
 
 **Outlines (rule 6)**
 - Proved: an outline sends each part within its `levels` once and in order, from the text that it began with. It pauses only when it has sent all that were asked for, and is `done` only when no part is left. Questions, edits and other outlines don't change what it has left to send.

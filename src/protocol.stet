@@ -94,6 +94,14 @@ pub fn parse(line: [u8]) -> Incoming? {
     )
   }
 
+  // Half a pair is read as U+FFFD, so both halves would take two columns where the editor has one.
+  // Looking at the whole line first saves copying a large text.
+  if request is :change(_)
+      and json.has_lone_surrogate(line)
+      and json.has_lone_surrogate(message.at("text").json()) {
+    return :invalid(id, `"text": has half of a surrogate pair`, none)
+  }
+
   :request(id, request)
 }
 
