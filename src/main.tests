@@ -420,6 +420,23 @@ test "a full outline leads to the words of a comment on any line" (
   })
 }
 
+test "assigning to a call or a sum is a mistake, which go stops at" with scenarios {
+  with_server(() => {
+    lines = [
+      "x = 1", "xs(0) = 2", "x + 1 = y", "f(x)[0] = 2", "xs[f(i)][0] = 2", "1 = 2", "xs(0) =",
+    ]
+    _ = open("ann", "a", lines.join("\n"))
+    expect [1, 2, 3, 4, 6].map(line => say_of(go("next_mistake", line))) == [
+      "xs of 0 close becomes 2, mistake: bad assignment",
+      "x plus 1 becomes y, mistake: bad assignment",
+      "f of x close at 0 close becomes 2, mistake: bad assignment",
+      "1 becomes 2, mistake: missing name",
+      "xs of 0 close becomes, mistake: missing value",
+    ]
+    expect say_of(ask("expand", 5)) == "xs at f of i close close at 0 close becomes 2"
+  })
+}
+
 test "an outline pauses until more is asked for, and keeps to the text that it began with"
     with scenarios {
   with_server(() => {
