@@ -113,3 +113,46 @@ test "a bracket is blamed only if it has no partner, and such a line is never co
     }
   }
 }
+
+// A correct expression, and whether it was built from a name by indexing alone.
+data Expression { text: Text, is_indexed_name: Bool = false }
+
+fn expressions(depth: Int) -> List<Expression> {
+  var all: List<Expression> = [Expression { text: "x", is_indexed_name: true }]
+  for text in ["1", `"["`, `"]"`] { all.push(Expression { text }) }
+  if depth == 0 { return all }
+
+  smaller = expressions(depth - 1)
+  for a in smaller {
+    for text in ["({a.text})", "[{a.text}]", "-{a.text}", "{a.text}()"] {
+      all.push(Expression { text })
+    }
+
+    for b in smaller {
+      all.push(Expression { text: "{a.text}[{b.text}]", is_indexed_name: a.is_indexed_name })
+      all.push(Expression { text: "{a.text}({b.text})" })
+      all.push(Expression { text: "{a.text} + {b.text}" })
+    }
+  }
+
+  all
+}
+
+fn mistake_in(line: Str) -> Text { shape_of(line).mistake?.words else "no mistake" }
+
+test "of all expressions, only a name and its indexes may be assigned to" {
+  for Expression { text, is_indexed_name } in expressions(2) {
+    expect (text, mistake_in(text)) == (text, "no mistake")
+    if not text.starts_with("x") {
+      expect (text, mistake_in("{text} = 2")) == (text, "missing name")
+      continue
+    }
+
+    expected = if is_indexed_name { "no mistake" } else { "bad assignment" }
+    expect (text, mistake_in("{text} = 2 # why")) == (text, expected)
+
+    // Any other mistake is named instead, on whichever side it is.
+    expect (text, mistake_in("{text} =")) == (text, "missing value")
+    expect (text, mistake_in("{text} x = 2")) == (text, "missing operator")
+  }
+}
