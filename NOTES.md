@@ -1,7 +1,7 @@
 # Notes
 
 ## Open questions about the spec
-- **What may be assigned to?** Anything that begins with a name, so `x + 1 = y` and `f(x) = 2` aren't called mistakes. The alternative is to allow only a name and its indexes.
+None.
 
 ## Rules that must always hold
 1. A description never has more words than I asked for.
@@ -23,7 +23,7 @@
 - An `end` with code or a comment after it still closes its block, and is read as that block's last part, of kind `end`. The code is a mistake, and the comment isn't.
 - An `if` with its `else` branches is a "choice". Choices, branches and loops are numbered only when there are several.
 - A function, or a block outside any, that has no `end` runs until the next `fn`. A block with no `end` is called "unfinished", and counts as a mistake for `go`.
-- Only one mistake on a line is named: an unclosed string if there is one, or else the first.
+- Only one mistake on a line is named: an unclosed string if there is one, or else the first. A bad assignment is named only if the line has no other mistake, so `1 = 2` is a missing name.
 - Blocks outside any function are numbered across the whole document.
 - Statements may stand outside any function, and a comment on a line of its own is a part.
 - The closing brackets at the end of a correct line aren't spoken. In a string or a comment, runs of spaces and control characters are read as one space.

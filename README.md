@@ -39,7 +39,7 @@ Documents belong to their connection, and nothing is saved. There's no sign-in o
       return sum
     end
 
-Each line holds one statement. Expressions have names, numbers, strings, lists `[a, b]`, calls, indexes, parentheses, and `+ - * / % < > <= >= == != and or not`.
+Each line holds one statement. Expressions have names, numbers, strings, lists `[a, b]`, calls, indexes, parentheses, and `+ - * / % < > <= >= == != and or not`. Only a name, followed by any number of indexes, may be assigned to. Anything else, as in `xs(0) = 2`, is the mistake "bad assignment".
 
 Any text is accepted. A line whose first word is `fn` always begins a new function, whatever was left open before it. Indentation never changes what correct code means. It's only used to guess which `end` is missing or extra, and which `else` has lost its `if`.
 

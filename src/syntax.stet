@@ -27,6 +27,7 @@ pub table Mistake   | words: Str {
   missing_in        | "missing the word in"
   missing_equals    | "missing equals sign"
   bad_parameters    | "bad parameter list"
+  bad_assignment    | "bad assignment"
   unclosed_string   | "unclosed string"
   unclosed_bracket  | "unclosed bracket"
   unmatched_bracket | "unmatched bracket"
@@ -105,10 +106,24 @@ fn statement_mistake(code: [Token]) -> Mistake? {
   } else if code.find_where(token => token.is_symbol("=")) is some(at)
       and not is_bracketed(code, at) {
     if code[0].kind is not :name { return :missing_name }
-    expression_mistake(code[..at]) else expression_mistake(code[at + 1..])
+    expression_mistake(code[..at])
+      else expression_mistake(code[at + 1..])
+      else target_mistake(code[..at])
   } else {
     expression_mistake(code)
   }
+}
+
+// Checks that only indexes follow the name that begins a correct expression.
+fn target_mistake(code: [Token]) -> Mistake? {
+  var depth = 0
+  for token in code[1..] {
+    if depth == 0 and not token.is_symbol("[") { return :bad_assignment }
+    if token.is_opener() { depth += 1 }
+    if token.is_closer() { depth -= 1 }
+  }
+
+  none
 }
 
 // Returns whether a bracket that opens before the token closes after it.
