@@ -9,7 +9,7 @@ None.
 3. A mistake in one function never hides or changes the functions after it.
 4. A handle follows its code through edits elsewhere, or says that it is gone. It never leads to other code.
 5. The server's text is my editor's text: an edit is applied exactly as I sent it, or is refused and changes nothing.
-6. A question about the cursor doesn't wait for an outline to finish, and the outline loses nothing by it.
+6. A question about the cursor waits for no more than one small batch of an outline's unsent entries, and the outline loses nothing by it.
 7. Every comment in my document can be heard: a full outline has its words, or a `rest` that leads to them.
 
 ## Other rules that a user would notice

@@ -108,7 +108,7 @@ The proofs are about calls that return. They begin at a request that has been re
 
 **Outlines (rule 6)**
 - Proved: an outline sends each part within its `levels` once and in order, from the text that it began with. It pauses only when it has sent all that were asked for, and is `done` only when no part is left. Questions, edits and other outlines don't change what it has left to send.
-- Only tested: that a part's `level` agrees with how the blocks nest, that a question jumps ahead, that outlines take turns, and that each entry reaches the socket.
+- Only tested: that a part's `level` agrees with how the blocks nest, that a question waits for no more than one batch, that outlines take turns, and that each entry reaches the socket.
 
 **Comments (rule 7)**
 - Proved: each line that's recognized as a comment, or as having one after its code, is in any outline that has no `levels`. So is every other line but a blank one or a bare `end`.

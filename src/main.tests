@@ -1,7 +1,9 @@
 // These tests run the real main on a simulated network and clock.
 import json
 import tasks
-import server/scenarios { checkpoint, send_sigterm, wait, write_bytes }
+import server/scenarios {
+  checkpoint, main_host, send_sigterm, wait, write_bytes, write_bytes_until,
+}
 import ./editor { change, error_of, hear, open, request, say_of, send, send_all }
 import ./handle_model
 import ./outline_model
@@ -473,6 +475,30 @@ test "a question jumps ahead of outlines, which take turns" with scenarios {
     outlines = [`{"id":2,"op":"outline","doc":"a"}`, `{"id":3,"op":"outline","doc":"a"}`]
     expect gists("ann", [outlines[0], outlines[1], ask_where])
       == ["9 outside any function", "2 0", "3 0", "2 1", "3 1", "2 done", "3 done"]
+  })
+}
+
+test "a question waits for at most one batch of the largest outline" with scenarios {
+  with_server(() => {
+    function = "fn fN(items)\n  for item in items\n    if item > 100\n      print(item)\n"
+      + "    else\n      print(0)\n    end\n  end"
+    largest = List.filled_by(25_000, n => function.replace("N", "{n}")).join("\n")
+    expect open("ann", "a", largest) == `{"id":1,"version":1,"lines":200000}`
+
+    outline = `{"id":2,"op":"outline","doc":"a","count":1000000}`
+    _ = write_bytes_until("ann", "{outline}\n", 0s, _ => true)
+    wait(1ms)
+
+    // While the server is frozen, the question arrives and the editor takes what was already sent.
+    main_host().pause(10s)
+    cancel = `{"id":3,"op":"cancel","outline":2}`
+    expect not send_all("ann", [ask_where, cancel]).is_empty()
+
+    later = write_bytes("ann", "", 20s).bytes().utf8_lossy()
+    (entries, _) = later.cut_text(`{"id":9,`)
+    expect entries.size <= 4096 + 200  // The entry that fills a batch is its last.
+    expect later[entries.size..].lines().map(reply => gist(reply))
+      == ["9 in unfinished f0", "3 done"]
   })
 }
 
