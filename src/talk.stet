@@ -52,6 +52,11 @@ fn next_request(edit connection: listener.Connection, is_streaming: Bool) -> Lis
 }
 
 fn send_batch(edit connection: listener.Connection, edit session: Session) {
+  connection.send_while_reading(next_batch(edit session), max_request_size)
+  _ = tasks.yield_now()  // so that other editors don't wait either
+}
+
+fn next_batch(edit session: Session) -> Text {
   var batch = ""
   deadline = Clock.monotonic() + batch_time
   while session.next_streamed() is some(message) {
@@ -59,8 +64,7 @@ fn send_batch(edit connection: listener.Connection, edit session: Session) {
     if batch.size >= batch_size or Clock.monotonic() >= deadline { break }
   }
 
-  connection.send_while_reading(batch, max_request_size)
-  _ = tasks.yield_now()  // so that other editors don't wait either
+  batch
 }
 
 // Returns none unless the line is a JSON object with an id.
