@@ -70,7 +70,8 @@ pub fn parse(shapes: [Shape]) -> Structure {
 
 // The line holds more than spaces and a bare `end`.
 pub spec fn has_words(line: Shape) -> Bool {
-  line.role is not :blank and (line.role is not :end or line.comment_size > 0)
+  is_bare_end = line.role is :end and line.mistake is none and line.comment_size == 0
+  line.role is not :blank and not is_bare_end
 }
 
 // The lines run from one `fn` up to the next, or to the end of the document.
