@@ -35,7 +35,7 @@ None.
 - Sending the whole text again starts a new document, whose lines have new handles even if the text is the same.
 - A refused `open`, even a `bad_request`, also closes the document that had that name, so that later edits can't land on old text.
 - When memory is short, every `open` and `edit` is refused as `server_full`, even a deletion. Questions are still answered, and `close` and `cancel` make room.
-- Editors that open large documents at once don't take turns. Near the memory limit they can all pass the check for room, and some then have their connection reset, with no `server_full`.
+- Editors that open large documents at once don't take turns. Near the memory limit they can all pass the check for room, and some then have their connection reset, with no `server_full`. With a memory limit of 128 MB or less, one request near the largest size can be reset too.
 - With a large `count` and an editor that reads slowly, the sockets can hold thousands of entries, which come before a question's answer.
 - An outline carries on after its document is closed, though its handles are then gone.
 - Half of a surrogate pair in a document's name is read as U+FFFD, so two names that differ only in such halves mean one document.
