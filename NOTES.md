@@ -11,6 +11,8 @@ None.
 5. The server's text is my editor's text: an edit is applied exactly as I sent it, or is refused and changes nothing.
 6. A question about the cursor waits for no more than one small batch of an outline's unsent entries, and the outline loses nothing by it.
 7. Every comment in my document can be heard: a full outline has its words, or a `rest` that leads to them.
+8. `uses` and its `rest` list exactly the lines with a use that `definition` leads to that definition. None is missed, and none belongs to another variable spelled the same.
+9. While the `fn` lines stay as they are, nothing typed in one function changes what a name means in another.
 
 ## Other rules that a user would notice
 - A word is whatever stands between spaces, so a name such as `sum_of_all` is one word.
@@ -28,6 +30,11 @@ None.
 - Statements may stand outside any function, and a comment on a line of its own is a part.
 - The closing brackets at the end of a correct line aren't spoken. In a string or a comment, runs of spaces and control characters are read as one space.
 - `go` never wraps around. It says `nothing_there`.
+- A name on an `end` line is inside the block that it closes. A name on an `else if` line is outside the branch before it.
+- Of two parameters spelled the same, a use means the second. A parameter hides a function of the same name, even its own.
+- The `rest` of a `uses` follows its definition by line and spelling. A function and a parameter are different definitions, even if an edit turns one into the other.
+- The `rest` of a `uses` skips its own line if that no longer has a use, and doesn't go back for uses that were added above it.
+- After an edit, the `rest` of a `definition` or of a move to an undefined name says its line again as it now is. If the name is no longer defined there, or none there is undefined, it says just the line, with no `column`.
 - A space is any of Unicode's white space, or a byte-order mark. Each one indents a line by one step, except the mark, which can't be seen.
 - Outside a string or a comment, any other invisible character is a mistake, and is read as "invisible character". A joiner or a variation selector may still follow a letter in a name, since some scripts need them.
 - Only a line feed ends a line. A carriage return before it is a space, and takes a column. A file whose lines end in a carriage return alone is one long line, so only its first function is found.
