@@ -19,20 +19,29 @@ pub fn Token.is_closer(self) -> Bool { @is_symbol(")") or @is_symbol("]") }
 const digits = ascii_set("0123456789")
 const byte_order_mark = 0xfeff
 
-pub fn split(line: Str) -> List<Token> {
-  var input = scan.new(line), tokens = List<Token>()
-  loop {
-    _ = input.eat_chars_while(is_space)
-    first = input.peek() else return tokens
-    start = input.offset()
-    kind = skip_token(edit input, first)
-    text = line[start..input.offset()]
-    tokens.push(match kind {
+pub fn split(line: Str) -> List<Token> { Reader(line).list() }
+
+// Gives a line's tokens one at a time.
+pub type Reader { input: scan.Scanner }
+
+pub fn Reader.new(line: Str) -> Reader { Reader { input: scan.new(line) } }
+
+// Returns where the latest token ended, in bytes.
+pub fn Reader.offset(self) -> Size { @input.offset() }
+
+pub Reader is Iterator {
+  inline fn next(edit self) -> Token? {
+    _ = @input.eat_chars_while(is_space)
+    first = try @input.peek()
+    start = @input.offset()
+    kind = skip_token(edit @input, first)
+    text = @input.text_since(start)
+    match kind {
       :string => Token { kind, text: text[1..text.size - 1] }
       :unclosed_string | :comment => Token { kind, text: text[1..] }
       :name if is_reserved(text) => Token { kind: :keyword, text }
       else => Token { kind, text }
-    })
+    }
   }
 }
 
