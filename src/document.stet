@@ -403,6 +403,12 @@ pub fn Document.extent(self) -> Extent { Extent { bytes: @byte_count, lines: @li
 
 pub fn Document.role(self, line: Int) -> Role { @lines[line].shape.role }
 
+// Returns the function that the line begins or is in, however deeply.
+pub fn Document.function_of(self, line: Int) -> Int? {
+  top = line - @structure.places[line].lines_to_top
+  if @role(top) is :function { top } else { none }
+}
+
 // Returns the index of the line with this id, or none if it's gone.
 pub fn Document.find(self, id: Int) -> Int? {
   claim every at, line in @lines { (result == at) == (line.id == id) }

@@ -9,6 +9,7 @@ import ./syntax { Mistake, Shape }
 // the file it is.
 pub data Place {
   lines_to_parent: Size?,
+  lines_to_top: Size,  // to the outermost block that holds the line, or 0 at the top level
   depth: Size,
   is_part: Bool,  // false for a blank line, and for a bare `end` that closes a block
   mistake: Mistake?,
@@ -220,7 +221,8 @@ fn Nesting.add(edit self, is_part: Bool, mistake: Mistake?) {
   proved require is_part or mistake is none
 
   lines_to_parent = @open.last().map(block => Size(@places.size - block))
-  @places.push(Place { lines_to_parent, depth: @open.size, is_part, mistake })
+  lines_to_top = @places.size - (@open.first() else @places.size)
+  @places.push(Place { lines_to_parent, lines_to_top, depth: @open.size, is_part, mistake })
 }
 
 // Ends the innermost block with the line that was added last.

@@ -130,6 +130,7 @@ test "each line's parent is the innermost block that reaches it" (lines: List<Sa
     }
 
     expect structure.parent(line) == around.last()
+    expect line - place.lines_to_top == (around.first() else line)
     expect place.depth == around.size
     expect structure.children(around.last()).has(line) == place.is_part
   }

@@ -1,0 +1,83 @@
+// What each name in a document means. Nothing is kept between questions, so edits pay nothing for
+// it, and each question reads a line at most a few times, however the code nests.
+import ./document { Document }
+import ./mentions { Kind, Mention }
+
+// A name where it stands in a document.
+pub data Occurrence { line: Int, name: Text, column: Int, kind: Kind }
+
+pub fn occurrence(line: Int, mention: Mention) -> Occurrence {
+  Occurrence { line, name: mention.name, column: mention.column, kind: mention.kind }
+}
+
+pub fn mentions_on(document: Document, line: Int) -> List<Mention> {
+  mentions.on_line(document.lines[line].text)
+}
+
+// Returns the definition that a use of the name on this line would mean.
+pub fn definition_of(document: Document, line: Int, name: Str) -> Occurrence? {
+  latest_variable(document, line, name) else last_function(document, name)
+}
+
+// Here and below, a parameter counts as a variable.
+fn is_variable(mention: Mention, name: Str) -> Bool {
+  mention.kind is :variable | :parameter and mention.name == name
+}
+
+fn latest_variable(document: Document, line: Int, name: Str) -> Occurrence? {
+  first_function = first_function_of(document)
+  for earlier in reverse 0..line {
+    if reach_of(document, earlier, first_function).covers(document, line)
+        and mentions_on(document, earlier).last_where(one => is_variable(one, name))
+          is some(found) {
+      return occurrence(earlier, found)
+    }
+  }
+
+  none
+}
+
+fn last_function(document: Document, name: Str) -> Occurrence? {
+  for line in reverse 0..document.lines.size {
+    if function_on(document, line) is some(found) and found.name == name {
+      return occurrence(line, found)
+    }
+  }
+
+  none
+}
+
+fn function_on(document: Document, line: Int) -> Mention? {
+  if document.role(line) is not :function { return none }
+  mentions_on(document, line).first_where(one => one.kind is :function)
+}
+
+// A variable is known from the line after its own. These are the last lines that know it, among
+// those in functions and among those outside any.
+data Reach { in_functions: Int = -1, outside: Int = -1 }
+
+fn Reach.covers(self, document: Document, line: Int) -> Bool {
+  line <= if document.function_of(line) is none { @outside } else { @in_functions }
+}
+
+// Returns the reach of any variable that the line defines.
+fn reach_of(document: Document, line: Int, first_function: Int) -> Reach {
+  block = if document.role(line).opens_block() {
+    some(line)
+  } else {
+    document.structure.parent(line)
+  }
+
+  if block is some(head) {
+    last = document.structure.last_line(head)
+    return Reach { in_functions: last, outside: last }
+  }
+
+  end = document.lines.size - 1
+  Reach { in_functions: if line < first_function { end } else { -1 }, outside: end }
+}
+
+// Returns the document's size if it has no function.
+fn first_function_of(document: Document) -> Int {
+  document.lines.find_where(line => line.shape.role is :function) else document.lines.size
+}
