@@ -1,8 +1,10 @@
 // Describes a passage in the form that the editor is sent.
 import ./describe { Passage }
 import ./document { Document }
-import ./handle { Handle, Resume }
+import ./handle { Definition, Handle, Resume }
+import ./names { Occurrence }
 import ./protocol { Answer, Part }
+import ./refusal { Refusal }
 import ./speech { Budget }
 import ./syntax { Role }
 
@@ -24,17 +26,27 @@ pub fn answer(document: Document, passage: Passage, budget: Budget) -> Answer {
   claim if whole.rest is some(rest) {
     result.rest is some(handle)
       and names_line(handle, document, rest.line)
-      and passage_of_handle(document, handle, rest.line) == rest
+      and passage_of_handle(document, handle, rest.line) returns resumed
+      and resumed == rest
   }
 
   description = describe.describe(document, passage, budget)
   Answer {
     version: document.version,
     say: description.text,
-    parts: description.said.map(line => part(document, line)),
-    left_out: description.left_out.first_items(max_listed).map(line => part(document, line)),
+    parts: description.said.map(line => part(document, passage, line)),
+    left_out: description.left_out.first_items(max_listed)
+      .map(line => part(document, passage, line)),
     rest: description.rest.map(rest => handle_of_passage(document, rest)),
   }
+}
+
+// Says something that has no parts, and fits any budget.
+pub fn remark(document: Document, text: Str, budget: Budget) -> Answer {
+  claim keeps_to(result, budget)
+
+  say = speech.fit(speech.words_in(text), [], budget).text
+  Answer { version: document.version, say, parts: [], left_out: [], rest: none }
 }
 
 // The answer is within the budget. If it leaves anything out, it says so and has handles for it.
@@ -65,25 +77,60 @@ pub spec fn begins_at(answer: Answer, document: Document, line: Int) -> Bool {
 }
 
 fn handle_of_passage(document: Document, passage: Passage) -> Handle {
-  resume = Resume { view: passage.view, words_said: passage.words_said, version: document.version }
+  resume = Resume {
+    view: passage.view,
+    words_said: passage.words_said,
+    version: document.version,
+    definition: passage.name.map(name => handle_of_definition(document, name)),
+  }
+
   Handle { ..handle_of(document, passage.line), resume }
 }
 
 // Returns what expanding a handle says, now that its code is on `line`.
-pub fn passage_of_handle(document: Document, handle: Handle, line: Int) -> Passage {
+pub fn passage_of_handle(document: Document, handle: Handle, line: Int) -> Passage fails Refusal {
   resume = handle.resume else return Passage { view: :contents, line }
 
   // An edit may have changed the words, so the phrase starts again rather than skip any.
   words_said = if resume.version == document.version { resume.words_said } else { 0 }
-  Passage { view: resume.view, line, words_said }
+  view = resume.view
+  match view {
+    :location | :around | :summary | :contents | :onward => Passage { view, line, words_said }
+    :definition => {
+      // The line is still there to be heard, even if it no longer defines the name.
+      name = find_definition(document, resume)
+        else return Passage { view: :summary, line, words_said }
+      Passage { view, line: name.line, words_said, name }
+    }
+  }
+}
+
+fn handle_of_definition(document: Document, definition: Occurrence) -> Definition {
+  Occurrence { line, name, kind, .. } = definition
+  rank = names.namesakes(document, line, name, kind).find(definition)
+    else panic("the definition is on its line")
+  Definition { line_id: document.lines[line].id, name, kind, rank }
+}
+
+// Returns none if the definition's line is still there, but no longer defines its name.
+fn find_definition(document: Document, resume: Resume) -> Occurrence? fails Refusal {
+  Definition { line_id, name, kind, rank } = resume.definition else fail :gone
+  line = document.find(line_id) else fail :gone
+  if kind is :use { fail :gone }  // Only a made-up handle says so.
+  names.namesakes(document, line, name, kind).get(rank)
 }
 
 fn handle_of(document: Document, line: Int) -> Handle {
   Handle { key: document.key, line_id: document.lines[line].id }
 }
 
-fn part(document: Document, line: Int) -> Part {
-  Part { line: line + 1, kind: kind_of(document.role(line)), handle: handle_of(document, line) }
+fn part(document: Document, passage: Passage, line: Int) -> Part {
+  Part {
+    line: line + 1,
+    column: passage.column(),
+    kind: kind_of(document.role(line)),
+    handle: handle_of(document, line),
+  }
 }
 
 table kind_of(role: Role) -> Str {

@@ -3,19 +3,29 @@ part proofs/describe
 
 import ./document { Document }
 import ./location
+import ./names { Occurrence }
 import ./reading
 import ./speech { Budget, Word }
 
 // What is said about a line.
 pub type View =
-  | location  // the blocks that it's in, from the inside out
-  | around    // the same, to follow a `location` that was cut short
-  | summary   // the line itself
-  | contents  // the line itself, and then each part directly inside it
-  | onward    // the line itself, and then each later part in the same block
+  | location    // the blocks that it's in, from the inside out
+  | around      // the same, to follow a `location` that was cut short
+  | summary     // the line itself
+  | contents    // the line itself, and then each part directly inside it
+  | onward      // the line itself, and then each later part in the same block
+  | definition  // the line that defines a name
+
+pub fn View.is_about_name(self) -> Bool { self is :definition }
 
 // Something to say, less the words of its first phrase that have been said already.
-pub data Passage { view: View, line: Int, words_said: Size = 0 }
+pub data Passage { view: View, line: Int, words_said: Size = 0, name: Occurrence? = none }
+  where view.is_about_name() == (name is not none)
+
+fn Passage.subject(self) -> read Occurrence { @name else panic("the view is about a name") }
+
+// Returns where the passage's name stands on one of its parts.
+pub fn Passage.column(self) -> Int? { @name?.column }
 
 // The parts are given by their first lines. One that was only partly said counts as left out.
 pub data Description { text: Text, said: List<Int>, left_out: List<Int>, rest: Passage? }
@@ -64,13 +74,9 @@ pub fn describe(document: Document, passage: Passage, budget: Budget) -> Descrip
   proof count_splits(pauses, spoken.words_said)
   rest: Passage? = if said == 0 {
     // A `location` begins at the cursor's line, but its rest has to follow the block through edits.
-    Passage {
-      view: passage.view,
-      line: parts[0],
-      words_said: passage.words_said + spoken.words_said,
-    }
+    Passage { ..passage, line: parts[0], words_said: passage.words_said + spoken.words_said }
   } else {
-    parts.get(said).map(line => Passage { view: passage.view.sequel(), line })
+    parts.get(said).map(line => Passage { view: passage.view.sequel(), line, name: passage.name })
   }
 
   Description { text: spoken.text, said: parts[..said], left_out: parts[said..], rest }
@@ -91,6 +97,7 @@ spec fn tells(
   with_next = words_of(document, passage, parts, said.size + 1)
   with_next.size > budget - 2
     and left_out.first() == next.line
+    and next.name == passage.name
     and if said.is_empty() {
       speech.is_cut_after(text, with_next[..budget - 2])
         and next.view == passage.view
@@ -121,12 +128,12 @@ fn unsaid_words(document: Document, passage: Passage, parts: [Int], at: Int) -> 
   claim if result is some(unsaid) { not unsaid.is_empty() }
   claim if result is some(unsaid) {
     unsaid
-      == speech.words_in(phrase(document, passage.view, parts, at))[
+      == speech.words_in(phrase(document, passage, parts, at))[
         if at == 0 { passage.words_said } else { 0 }..
       ]
   }
 
-  var words = speech.words_in(phrase(document, passage.view, parts, at))
+  var words = speech.words_in(phrase(document, passage, parts, at))
   skipped = if at == 0 { passage.words_said } else { 0 }
   if words.size <= skipped { return none }
   words.remove_range(0, skipped)
@@ -138,6 +145,7 @@ fn View.sequel(self) -> View {
   match self {
     :location | :around => :around
     :summary | :contents | :onward => :onward
+    :definition => self  // There is only one part.
   }
 }
 
@@ -145,18 +153,19 @@ fn parts_in(document: Document, passage: Passage) -> List<Int> {
   line = passage.line
   match passage.view {
     :location | :around => location.blocks_around(document, line)
-    :summary => [line]
+    :summary | :definition => [line]
     :contents => [line] + document.structure.children(line)
     :onward => [line] + document.structure.siblings(line).filter(part => part > line)
   }
 }
 
-fn phrase(document: Document, view: View, parts: [Int], at: Int) -> Text {
+fn phrase(document: Document, passage: Passage, parts: [Int], at: Int) -> Text {
   part = parts[at]
-  match view {
+  match passage.view {
     :location if at == 0 => location.opening_phrase(document, part)
     :location | :around => location.outer_phrase(document, part, parts.get(at - 1))
     :summary | :contents | :onward => reading.summary(document, part)
       + if at + 1 < parts.size { ";" } else { "" }
+    :definition => reading.definition(document, passage.subject())
   }
 }

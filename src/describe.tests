@@ -54,14 +54,26 @@ test "a part is read with the parts directly inside it" {
 
 type SmallBudget = Int where 3 <= it <= 14
 
+// Returns a passage of each view that can begin at the line.
+fn passages_at(document: Document, line: Int) -> List<Passage> {
+  defined = names.mentions_on(document, line).last_where(one => one.kind is not :use)
+  View.all.filter_map(view => match view {
+    :location | :around | :summary | :contents | :onward => Passage { view, line }
+    :definition => Passage { view, line, name: names.occurrence(line, try defined) }
+  })
+}
+
+fn passages_in(document: Document) -> List<Passage> {
+  List.filled_by(document.lines.size, line => passages_at(document, line)).join([])
+}
+
 test "a short description and its rest add up to the whole" (
   lines: List<SampleLine>,
-  view: View,
   budget: SmallBudget,
 ) {
   document = document_of(samples.program(lines))
-  for line in 0..document.lines.size {
-    var passage = Passage { view, line }, heard = List<Text>(), parts = List<Int>()
+  for first in passages_in(document) {
+    var passage = first, heard = List<Text>(), parts = List<Int>()
     whole = describe(document, passage, 10_000)
     expect whole.rest is none
     loop {
@@ -79,10 +91,10 @@ test "a short description and its rest add up to the whole" (
   }
 }
 
-test "any text at all can be described" (lines: List<Text>, view: View, budget: SmallBudget) {
+test "any text at all can be described" (lines: List<Text>, budget: SmallBudget) {
   document = document_of(lines.join("\n"))
-  for line in 0..document.lines.size {
-    said = describe(document, Passage { view, line }, budget).text
+  for passage in passages_in(document) {
+    said = describe(document, passage, budget).text
     expect 1 <= samples.words_of(said).size <= budget
   }
 }

@@ -25,6 +25,7 @@ pub type Document {
   pub readonly version: Int = 1,
   pub readonly lines: List<Line>,
   pub readonly structure: Structure,
+  pub readonly builtins: List<Text>,  // names that need no defining line
   byte_count: Int,
   next_id: Int,
 }
@@ -89,7 +90,8 @@ pub spec fn fits(text: [u8], room: Extent) -> Bool {
 }
 
 // Fails if the document would be larger than `room`.
-pub fn Document.new(key: Int, text: Str, room: Extent) -> Document fails Refusal {
+pub fn Document.new(key: Int, text: Str, room: Extent, builtins: [Text] = []) -> Document
+    fails Refusal {
   claim if succeeds { text_of(result.lines) == text.bytes + ['\n'] }
   claim if succeeds { result.key == key and result.version == 1 }
   claim if fits(text.bytes + ['\n'], room) { succeeds }
@@ -99,6 +101,7 @@ pub fn Document.new(key: Int, text: Str, room: Extent) -> Document fails Refusal
   Document {
     key,
     structure: structure_of(lines),
+    builtins,
     next_id: lines.size,
     lines,
     byte_count: text.size,

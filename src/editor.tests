@@ -42,7 +42,7 @@ pub data Heard is json.Json {
   rest: Text?,
 }
 
-pub data Named { line: Int, kind: Text, handle: Text }
+pub data Named { line: Int, column: Int?, kind: Text, handle: Text }
 
 // Reads an answer, and checks what every answer has to keep to.
 pub fn hear(reply: Str, budget: Int) -> Heard {

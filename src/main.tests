@@ -564,3 +564,119 @@ test "a quiet editor stays connected, and doesn't hold up a shutdown" with scena
     expect checkpoint().at - since.at < 1000
   })
 }
+
+// Begins a question about a name in the document "a".
+fn about(op: Str, line: Int) -> json.Writer { request(2, op).put("doc", "a").put("line", line) }
+
+fn at_column(op: Str, line: Int, column: Int) -> Text {
+  send("ann", about(op, line).put("column", column).finish())
+}
+
+fn by_name(op: Str, line: Int, name: Str, budget: Int = 20) -> Text {
+  send("ann", about(op, line).put("name", name).put("budget", budget).finish())
+}
+
+// Returns an answer's words, and then the line and column of each part, and of each one left out.
+fn placed(reply: Str) -> Text {
+  heard = hear(reply, 30)
+  lists = [heard.parts, heard.left_out].map(parts => {
+    parts.map(part => "{part.line}:{part.column.map(column => "{column}") else "none"}").join(" ")
+  })
+
+  "{heard.say} [{lists[0]}] [{lists[1]}]"
+}
+
+test "a name is followed to its definition" with scenarios {
+  with_server(() => {
+    _ = open("ann", "a", samples.shop)
+    for column in [16, 21] {
+      expect placed(at_column("definition", 5, column))
+        == "function price of item, 1 part [14:4] []"
+    }
+
+    expect placed(at_column("definition", 5, 22)) == "for item in items, 3 parts [4:7] []"
+    expect placed(by_name("definition", 15, "item"))
+      == "parameter of function price of item, 1 part [14:10] []"
+    expect placed(by_name("definition", 1, "total")) == "function total of items, 3 parts [2:4] []"
+    expect placed(at_column("definition", 7, 17)) == "let sum be 0 [3:7] []"
+    for reply in [at_column("definition", 7, 11), by_name("definition", 7, "sum")] {
+      expect placed(reply) == "let sum be sum plus 1 [7:11] []"
+    }
+
+    handle = first_handle(ask("expand", 15), "parts")
+    expect placed(
+      send("ann", request(2, "definition").put("handle", handle).put("column", 17).finish())
+    ) == "let tax be 2 [1:5] []"
+    expect not expand("ann", handle).contains("column")
+  })
+}
+
+fn open_with_builtins(text: Str, builtins: Str) -> Text {
+  send(
+    "ann",
+    request(1, "open").put("doc", "a").put("text", text).raw("builtins", builtins).finish(),
+  )
+}
+
+test "a name with no defining line is built-in or undefined" with scenarios {
+  with_server(() => {
+    _ = open("ann", "a", samples.shop)
+    expect placed(by_name("definition", 12, "cost", 3)) == "cost is undefined [] []"
+    expect placed(by_name("definition", 12, "print", 3)) == "print is built-in [] []"
+    expect say_of(by_name("definition", 12, "Sum")) == "Sum is undefined"
+
+    _ = open_with_builtins(samples.shop, `["summ","tax"]`)
+    _ = send("ann", edit_request(1, 18, 18, "\n"))
+    expect ["summ", "print", "tax"].map(name => say_of(by_name("definition", 12, name)))
+      == ["summ is built-in", "print is undefined", "let tax be 2"]
+  })
+}
+
+test "there may be 1,000 builtins, each a name of up to 100 characters" with scenarios {
+  with_server(() => {
+    most = List.filled(1000, "é".repeat(100))
+    for builtins in ["[]", json.encode(most)] {
+      expect open_with_builtins("", builtins) == `{"id":1,"version":1,"lines":1}`
+    }
+
+    too_many = json.encode(most + ["a"])
+    too_long = json.encode(["a".repeat(101)])
+    for builtins in [`["a b"]`, `["end"]`, `[""]`, `[1]`, `"a"`, "null", too_many, too_long] {
+      expect error_of(open_with_builtins("", builtins)) == "bad_request"
+    }
+  })
+}
+
+test "a question about a name needs either a column that's at one, or a name" with scenarios {
+  with_server(() => {
+    op = "definition"
+    _ = open("ann", "a", samples.shop)
+    for (line, column) in [(10, 24), (18, 9), (3, 3), (1, 12)] {
+      expect error_of(at_column(op, line, column)) == "nothing_there"
+    }
+
+    for column in [13, 0, Int.min_value(), Int.max_value()] {
+      expect error_of(at_column(op, 1, column)) == "out_of_range"
+    }
+
+    for name in ["a b", "end", ""] { expect error_of(by_name(op, 1, name)) == "bad_request" }
+    expect error_of(send("ann", about(op, 1).put("name", "tax").put("column", 5).finish()))
+      == "bad_request"
+    expect error_of(ask(op, 1)) == "bad_request"
+  })
+}
+
+test "the rest of a definition carries on, and starts again after an edit" with scenarios {
+  with_server(() => {
+    _ = open("ann", "a", "fn f(a, a)\nend")
+    reply = by_name("definition", 1, "a", 5)
+    expect placed(reply) == "parameter of function, and more [] [1:6]"
+    expect placed(expand("ann", rest_of(reply))) == "f of a comma a, empty [1:6] []"
+
+    _ = send("ann", change("a", 1, (1, 4), (1, 5), "go"))
+    expect placed(expand("ann", rest_of(reply)))
+      == "parameter of function go of a comma a, empty [1:7] []"
+    _ = send("ann", change("a", 2, (1, 7), (1, 11), "b"))
+    expect placed(expand("ann", rest_of(reply))) == "function go of b, empty [1:none] []"
+  })
+}

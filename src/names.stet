@@ -2,6 +2,7 @@
 // it, and each question reads a line at most a few times, however the code nests.
 import ./document { Document }
 import ./mentions { Kind, Mention }
+import ./refusal { Refusal }
 
 // A name where it stands in a document.
 pub data Occurrence { line: Int, name: Text, column: Int, kind: Kind }
@@ -12,6 +13,40 @@ pub fn occurrence(line: Int, mention: Mention) -> Occurrence {
 
 pub fn mentions_on(document: Document, line: Int) -> List<Mention> {
   mentions.on_line(document.lines[line].text)
+}
+
+pub type Meaning = defined(Occurrence) | built_in(Text) | undefined(Text)
+
+// Follows the name that a column is in, or just after.
+pub fn meaning_at(document: Document, line: Int, column: Int) -> Meaning fails Refusal {
+  if not (1 <= column <= document.lines[line].text.char_count() + 1) { fail :out_of_range }
+  all = mentions_on(document, line)
+  meaning_of(document, line, all.first_where(one => one.is_at(column)) else fail :nothing_there)
+}
+
+// Follows a name's first occurrence on the line, or else a use of it there.
+pub fn meaning_by_name(document: Document, line: Int, name: Str) -> Meaning {
+  match mentions_on(document, line).first_where(one => one.name == name) {
+    some(mention) => meaning_of(document, line, mention)
+    none => meaning_of_use(document, line, name)
+  }
+}
+
+fn meaning_of(document: Document, line: Int, mention: Mention) -> Meaning {
+  if mention.kind is not :use { return :defined(occurrence(line, mention)) }
+  meaning_of_use(document, line, mention.name)
+}
+
+fn meaning_of_use(document: Document, line: Int, name: Str) -> Meaning {
+  if definition_of(document, line, name) is some(definition) { return :defined(definition) }
+  if document.builtins.any(builtin => builtin == name) { :built_in(name) } else { :undefined(name) }
+}
+
+// Returns the line's names that have this spelling and kind, from the last to the first. There are
+// several definitions only where a parameter is repeated.
+pub fn namesakes(document: Document, line: Int, name: Str, kind: Kind) -> List<Occurrence> {
+  alike = mentions_on(document, line).filter(one => one.name == name and one.kind == kind)
+  alike.reversed().map(one => occurrence(line, one))
 }
 
 // Returns the definition that a use of the name on this line would mean.

@@ -3,6 +3,7 @@ import format { Flat }
 import json { Json }
 import ./document { Change }
 import ./handle { Handle }
+import ./mentions
 import ./moves { Move }
 import ./refusal { Refusal }
 import ./speech { Budget }
@@ -12,6 +13,9 @@ const default_count = 50
 
 pub type DocumentName = Text where 1 <= it.size <= 4096
 pub type Count = Int where 1 <= it <= 1_000_000
+pub type Name = Text where mentions.is_name(it), "must be a name"
+pub type Builtin = Name where it.char_count() <= 100, "must have at most 100 characters"
+pub type Builtins = List<Builtin> where it.size <= 1000
 
 pub type Request =
   | open(Open)
@@ -20,6 +24,7 @@ pub type Request =
   | locate(Question)
   | expand(Question)
   | go(Go)
+  | definition(NameQuestion)
   | outline(StartOutline)
   | more(More)
   | cancel(Cancel)
@@ -30,7 +35,7 @@ pub Request is Json {
   locate as "where"
 }
 
-pub data Open { doc: DocumentName, text: Text }
+pub data Open { doc: DocumentName, text: Text, builtins: Builtins = ["print"] }
 
 // `version` is the one that is changed, so once an edit is refused, so are those sent behind it.
 pub data Edit { doc: DocumentName, version: Int, change: Flat<Change> }
@@ -48,6 +53,9 @@ pub data Question {
 
 pub data Go { to: Move, question: Flat<Question> }
 
+pub data NameQuestion { column: Int?, name: Name?, question: Flat<Question> }
+  where (column is none) != (name is none), "needs either a column or a name"
+
 pub data StartOutline {
   doc: DocumentName,
   levels: Count?,
@@ -61,7 +69,9 @@ pub data Cancel { outline: Int }
 
 pub data Accepted is Json { version: Int, lines: Int }
 pub data Done is Json { done: Bool = true }
-pub data Part { line: Int, kind: Text, handle: Handle }
+
+// Only an answer about a name has columns.
+pub data Part { line: Int, column: Int?, kind: Text, handle: Handle }
 
 pub data Answer is Json {
   version: Int,

@@ -1,6 +1,7 @@
 // The words for a part's own line, as in "for item in items, 2 parts".
 import unicode
 import ./document { Document }
+import ./names { Occurrence }
 import ./speech
 import ./tokens { Token }
 
@@ -17,6 +18,14 @@ pub fn summary(document: Document, line: Int) -> Text {
   if place.is_unfinished { clauses.push("missing its end") }
   clauses.join(", ")
 }
+
+pub fn definition(document: Document, name: Occurrence) -> Text {
+  (if name.kind is :parameter { "parameter of " } else { "" }) + summary(document, name.line)
+}
+
+pub fn undefined(name: Str) -> Text { "{name} is undefined" }
+
+pub fn built_in(name: Str) -> Text { "{name} is built-in" }
 
 // Speech synthesizers skip most punctuation, so every symbol is put into words.
 fn read_aloud(line: Str, is_correct: Bool) -> Text {

@@ -81,3 +81,24 @@ pub const plenty = Extent { bytes: 4 << 20, lines: 200_000 }
 
 // The lines are separated by `|` or by line feeds.
 pub fn document_of(code: Str) -> Document { Document(0, code.replace("|", "\n"), plenty) }
+
+pub const shop = """
+  let tax = 2
+  fn total(items)
+    let sum = 0
+    for item in items
+      let cost = price(item)
+      if cost > 100
+        let sum = sum + 1
+        print(sum)
+      end
+      sum = sum + cost # sum
+    end
+    return summ + cost
+  end
+  fn price(item)
+    return item * tax
+  end
+  let n = price(1)
+  print("price", n)
+  """

@@ -2,14 +2,17 @@
 import clock
 import server/config
 import ./answers
-import ./describe { Passage }
+import ./describe { Passage, View }
 import ./document { Change, Document, Extent, changed_text, text_of }
 import ./handle { Handle }
 import ./moves
+import ./names
 import ./outline { Outline }
 import ./protocol {
-  Accepted, Answer, Cancel, Close, Done, Edit, Go, More, Open, Question, Request, StartOutline,
+  Accepted, Answer, Cancel, Close, Done, Edit, Go, More, NameQuestion, Open, Question, Request,
+  StartOutline,
 }
+import ./reading
 import ./refusal { Refusal }
 import ./workload
 
@@ -55,7 +58,7 @@ pub fn Session.answer(edit self, id: Int, request: Request) -> Text {
   }
 
   // Running out of memory would end the connection, so no text is parsed without room to spare.
-  claim before Document.new(_, _, _) { config.has_memory_for_growth(spare_memory) returned true }
+  claim before Document.new(_, _, _, _) { config.has_memory_for_growth(spare_memory) returned true }
   claim before apply_change(_, _, _) { config.has_memory_for_growth(spare_memory) returned true }
 
   // A handle whose code has gone is never answered.
@@ -80,6 +83,7 @@ pub fn Session.answer(edit self, id: Int, request: Request) -> Text {
     :locate(question) => protocol.reply(id, @locate(question))
     :expand(question) => protocol.reply(id, @expand(question))
     :go(go) => protocol.reply(id, @go(go))
+    :definition(asked) => protocol.reply(id, @follow(asked, :definition))
     :outline(start) => {
       @start_outline(id, start)
       ""
@@ -95,6 +99,7 @@ spec fn question_in(request: Request) -> Question? {
   match request {
     :locate(question) | :expand(question) => question
     :go(go) => go.question.value
+    :definition(asked) => asked.question.value
     :open(_) | :change(_) | :close(_) | :outline(_) | :more(_) | :cancel(_) => none
   }
 }
@@ -151,7 +156,10 @@ fn Session.open(edit self, request: Open) -> Accepted {
 
   key = @unused_key()
   room = @room_for(request.doc)
-  document = workload.run(request.text.size, () => Frozen.of(Document(key, request.text, room)))
+  document = workload.run(
+    request.text.size,
+    () => Frozen.of(Document(key, request.text, room, request.builtins)),
+  )
   @documents[request.doc] = document
   accepted(document.value)
 }
@@ -251,11 +259,8 @@ fn Session.expand(self, question: Question) -> Answer fails Refusal {
   claim if succeeds { answers.keeps_to(result, question.budget) }
   claim if succeeds and question.handle is some(handle) {
     @target(question) returns target
-      and result == answers.answer(
-        target.document,
-        answers.passage_of_handle(target.document, handle, target.line),
-        question.budget,
-      )
+      and answers.passage_of_handle(target.document, handle, target.line) returns passage
+      and result == answers.answer(target.document, passage, question.budget)
   }
 
   claim if succeeds and question.handle is none {
@@ -296,6 +301,25 @@ fn Session.go(self, request: Go) -> Answer fails Refusal {
   destination = moves.destination(document, line, request.to) else fail :nothing_there
   passage = Passage { view: :summary, line: destination }
   answers.answer(document, passage, question.budget)
+}
+
+// Follows a name to its definition, and gives that view of it.
+fn Session.follow(self, request: NameQuestion, view: View) -> Answer fails Refusal {
+  claim if succeeds { answers.keeps_to(result, request.question.value.budget) }
+
+  question = request.question.value
+  Target { document, line } = @target(question)
+  meaning = match request.name {
+    some(name) => names.meaning_by_name(document, line, name)
+    none => names.meaning_at(document, line, request.column else panic("a question has a column"))
+  }
+
+  match meaning {
+    :defined(name) =>
+      answers.answer(document, Passage { view, line: name.line, name }, question.budget)
+    :built_in(name) => answers.remark(document, reading.built_in(name), question.budget)
+    :undefined(name) => answers.remark(document, reading.undefined(name), question.budget)
+  }
 }
 
 fn Session.start_outline(edit self, id: Int, request: StartOutline) fails Refusal {
