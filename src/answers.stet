@@ -102,6 +102,15 @@ pub fn passage_of_handle(document: Document, handle: Handle, line: Int) -> Passa
         else return Passage { view: :summary, line, words_said }
       Passage { view, line: name.line, words_said, name }
     }
+    :uses => {
+      name = find_definition(document, resume) else fail :nothing_there
+      Passage { view, line: name.line, words_said, name }
+    }
+    :later_uses => {
+      name = find_definition(document, resume) else fail :nothing_there
+      next = names.uses_of(document, name).first_where(use => use >= line) else fail :nothing_there
+      Passage { view, line: next, words_said, name }
+    }
   }
 }
 
@@ -127,7 +136,7 @@ fn handle_of(document: Document, line: Int) -> Handle {
 fn part(document: Document, passage: Passage, line: Int) -> Part {
   Part {
     line: line + 1,
-    column: passage.column(),
+    column: passage.column_on(document, line),
     kind: kind_of(document.role(line)),
     handle: handle_of(document, line),
   }

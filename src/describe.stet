@@ -15,8 +15,10 @@ pub type View =
   | contents    // the line itself, and then each part directly inside it
   | onward      // the line itself, and then each later part in the same block
   | definition  // the line that defines a name
+  | uses        // the same, and then each line that uses it
+  | later_uses  // each line that uses it, from this one on
 
-pub fn View.is_about_name(self) -> Bool { self is :definition }
+pub fn View.is_about_name(self) -> Bool { self is :definition | :uses | :later_uses }
 
 // Something to say, less the words of its first phrase that have been said already.
 pub data Passage { view: View, line: Int, words_said: Size = 0, name: Occurrence? = none }
@@ -25,7 +27,10 @@ pub data Passage { view: View, line: Int, words_said: Size = 0, name: Occurrence
 fn Passage.subject(self) -> read Occurrence { @name else panic("the view is about a name") }
 
 // Returns where the passage's name stands on one of its parts.
-pub fn Passage.column(self) -> Int? { @name?.column }
+pub fn Passage.column_on(self, document: Document, line: Int) -> Int? {
+  name = try @name
+  if line == name.line { name.column } else { names.first_use(document, line, name.name)?.column }
+}
 
 // The parts are given by their first lines. One that was only partly said counts as left out.
 pub data Description { text: Text, said: List<Int>, left_out: List<Int>, rest: Passage? }
@@ -146,6 +151,7 @@ fn View.sequel(self) -> View {
     :location | :around => :around
     :summary | :contents | :onward => :onward
     :definition => self  // There is only one part.
+    :uses | :later_uses => :later_uses
   }
 }
 
@@ -156,16 +162,22 @@ fn parts_in(document: Document, passage: Passage) -> List<Int> {
     :summary | :definition => [line]
     :contents => [line] + document.structure.children(line)
     :onward => [line] + document.structure.siblings(line).filter(part => part > line)
+    :uses => [line] + names.uses_of(document, passage.subject())
+    :later_uses => names.uses_of(document, passage.subject()).filter(part => part >= line)
   }
 }
 
 fn phrase(document: Document, passage: Passage, parts: [Int], at: Int) -> Text {
   part = parts[at]
+  pause = if at + 1 < parts.size { ";" } else { "" }
   match passage.view {
     :location if at == 0 => location.opening_phrase(document, part)
     :location | :around => location.outer_phrase(document, part, parts.get(at - 1))
-    :summary | :contents | :onward => reading.summary(document, part)
-      + if at + 1 < parts.size { ";" } else { "" }
+    :summary | :contents | :onward => reading.summary(document, part) + pause
     :definition => reading.definition(document, passage.subject())
+    :uses if at == 0 => {
+      "{reading.definition(document, passage.subject())}, {reading.use_count(parts.size - 1)}{pause}"
+    }
+    :uses | :later_uses => reading.use_of(document, passage.subject(), part) + pause
   }
 }

@@ -41,7 +41,9 @@ pub fn outer_phrase(document: Document, block: Int, inner: Int?) -> Text {
 
 fn function_name(document: Document, function: Int) -> Text {
   state = unfinished(document, function)
-  match tokens.split(document.lines[function].text).get(1) {
+
+  // One answer may name a function thousands of times, so the rest of its line isn't read.
+  match tokens.Reader(document.lines[function].text).get(1) {
     some(token) if token.kind is :name => "{state}{token.text}"
     else => "an {state}unnamed function"
   }

@@ -6,6 +6,7 @@ import server/scenarios {
 }
 import ./editor { change, error_of, hear, open, request, say_of, send, send_all }
 import ./handle_model
+import ./name_model
 import ./outline_model
 import ./samples { SampleLine }
 
@@ -649,7 +650,7 @@ test "there may be 1,000 builtins, each a name of up to 100 characters" with sce
 
 test "a question about a name needs either a column that's at one, or a name" with scenarios {
   with_server(() => {
-    op = "definition"
+    op = each("definition", "uses")
     _ = open("ann", "a", samples.shop)
     for (line, column) in [(10, 24), (18, 9), (3, 3), (1, 12)] {
       expect error_of(at_column(op, line, column)) == "nothing_there"
@@ -678,5 +679,135 @@ test "the rest of a definition carries on, and starts again after an edit" with 
       == "parameter of function go of a comma a, empty [1:7] []"
     _ = send("ann", change("a", 2, (1, 7), (1, 11), "b"))
     expect placed(expand("ann", rest_of(reply))) == "function go of b, empty [1:none] []"
+  })
+}
+
+test "a name's uses are listed, but not those of another that's spelled the same" with scenarios {
+  with_server(() => {
+    _ = open("ann", "a", samples.shop)
+    expect placed(by_name("uses", 3, "sum", 21))
+      == "let sum be 0, used on 2 lines; let sum be sum plus 1; "
+        + "sum becomes sum plus cost comment sum [3:7 7:17 10:5] []"
+    expect say_of(by_name("uses", 8, "sum"))
+      == "let sum be sum plus 1, used on 1 line; print of sum"
+    expect say_of(by_name("uses", 5, "total")) == "function total of items, 3 parts, unused"
+    expect say_of(by_name("uses", 18, "n"))
+      == "let n be price of 1, used on 1 line; print of quote price unquote comma n"
+    expect placed(by_name("uses", 15, "n")) == "n is undefined [] []"
+    expect placed(by_name("uses", 8, "print")) == "print is built-in [] []"
+  })
+}
+
+test "a use in another function says where it is" with scenarios {
+  with_server(() => {
+    _ = open("ann", "a", samples.shop)
+    expect say_of(by_name("uses", 5, "price", 30))
+      == "function price of item, 1 part, used on 2 lines; in total, let cost be price of item; "
+        + "outside any function, let n be price of 1"
+    expect say_of(by_name("uses", 5, "tax", 30))
+      == "let tax be 2, used on 1 line; in price, return item times tax"
+
+    _ = open("ann", "a", "fn f()\nf\nend\nfn f()\nf\nend\nfn\nf\nf")
+    expect say_of(by_name("uses", 1, "f")) == "function f of nothing, 1 part, unused"
+    expect say_of(by_name("uses", 2, "f", 30))
+      == "function f of nothing, 1 part, used on 4 lines; in f, f; f; "
+        + "in an unfinished unnamed function, f; in an unfinished unnamed function, f"
+  })
+}
+
+test "the rest of a name's uses carries on with the present ones" with scenarios {
+  with_server(() => {
+    _ = open("ann", "a", samples.shop)
+    reply = by_name("uses", 3, "sum")
+    expect placed(reply)
+      == "let sum be 0, used on 2 lines; let sum be sum plus 1; and more [3:7 7:17] [10:5]"
+    rest = rest_of(reply)
+    expect placed(expand("ann", rest)) == "sum becomes sum plus cost comment sum [10:5] []"
+
+    _ = send("ann", change("a", 1, (12, 10), (12, 14), "sum"))
+    expect say_of(expand("ann", rest))
+      == "sum becomes sum plus cost comment sum; return sum plus cost"
+    _ = send("ann", change("a", 2, (3, 7), (3, 10), "acc"))
+    expect error_of(expand("ann", rest)) == "nothing_there"
+    _ = send("ann", edit_request(3, 3, 4, ""))
+    expect error_of(expand("ann", rest)) == "gone"
+  })
+}
+
+test "the rest of a name's uses needs its own line, but not a use on it" with scenarios {
+  with_server(() => {
+    _ = open("ann", "a", "fn f(x)\n1 + x\n2 + x\nend")
+    rest = rest_of(by_name("uses", 1, "x", 14))
+
+    // The definition moves down and along.
+    _ = send("ann", edit_request(1, 1, 1, "let x = 0\n"))
+    _ = send("ann", change("a", 2, (2, 6), (2, 6), "y, "))
+    expect placed(expand("ann", rest)) == "1 plus x; 2 plus x [3:5 4:5] []"
+    _ = send("ann", change("a", 3, (3, 5), (3, 6), "y"))
+    expect placed(expand("ann", rest)) == "2 plus x [4:5] []"
+    _ = send("ann", change("a", 4, (4, 5), (4, 6), "y"))
+    expect error_of(expand("ann", rest)) == "nothing_there"
+    _ = send("ann", edit_request(5, 3, 4, ""))
+    expect error_of(expand("ann", rest)) == "gone"
+  })
+}
+
+test "the rest of a parameter's uses never becomes that of its function" with scenarios {
+  with_server(() => {
+    _ = open("ann", "a", "fn f(f)\nf(1)\nend")
+    rest = rest_of(by_name("uses", 2, "f", each(3, 14)))
+    expect say_of(expand("ann", rest)).ends_with("f of 1")
+    _ = send("ann", change("a", 1, (1, 6), (1, 7), ""))
+    expect error_of(expand("ann", rest)) == "nothing_there"
+  })
+}
+
+test "names are followed through broken code" with scenarios {
+  with_server(() => {
+    broken = "fn price(a\n  let k = a +\n  for x in\n    price(x, k\n"
+    _ = open("ann", "a", broken + "fn price(b)\n  return price(k) + a\nend")
+    expect hear(by_name("uses", 4, "x"), 20).lines() == [3, 4]
+    expect hear(by_name("uses", 2, "a"), 20).lines() == [1, 2]
+    for line in [4, 6] {
+      expect hear(by_name("definition", line, "price"), 20).lines() == [5]
+    }
+
+    for name in ["k", "a"] {
+      expect say_of(by_name("definition", 6, name)) == "{name} is undefined"
+    }
+
+    expect say_of(at_column("uses", 1, 4)).ends_with(", unused")
+  })
+}
+
+// Returns the line and column of each part that an answer and its rests say.
+fn spots_from(first_reply: Str, budget: Int) -> List<(Int, Int?)> {
+  var heard = hear(first_reply, budget), spots = List<(Int, Int?)>()
+  loop {
+    spots.append(heard.parts.map(part => (part.line, part.column)))
+    rest = heard.rest else return spots
+    heard = hear(
+      send("ann", request(3, "expand").put("handle", rest).put("budget", budget).finish()),
+      budget,
+    )
+  }
+}
+
+test "uses and its rests list what the plain model does" (
+  lines: Few<name_model.NamedLine>,
+  budget: SmallBudget,
+) with scenarios {
+  with_server(() => {
+    text = "let a = b\n{name_model.program(lines)}\nfn b ( c )\na + b + c"
+    _ = open("ann", "a", text)
+    document = samples.document_of(text)
+    spots = name_model.spots_in(document)
+    for spot in spots.filter(one => one.opening != "") {
+      asked = about("uses", spot.line + 1).put("column", spot.column).put("budget", budget)
+      expect spots_from(send("ann", asked.finish()), budget)
+        == ([spot] + name_model.uses_of(document, spots, spot)).map(
+          one => (one.line + 1, some(one.column))
+        )
+    }
   })
 }

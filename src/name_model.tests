@@ -84,3 +84,13 @@ pub fn meaning(document: Document, spots: [Spot], line: Int, name: Str) -> Spot?
   defining.last_where(spot => not spot.is_function and is_known(document, spot, line))
     else defining.last_where(spot => spot.is_function)
 }
+
+// Returns the first use on each line that means the definition.
+pub fn uses_of(document: Document, spots: [Spot], definition: Spot) -> List<Spot> {
+  var uses = spots.filter(spot => {
+    spot.opening == "" and meaning(document, spots, spot.line, spot.name) == definition
+  })
+
+  uses.dedup_by(spot => spot.line)
+  uses
+}

@@ -87,12 +87,53 @@ fn function_on(document: Document, line: Int) -> Mention? {
   mentions_on(document, line).first_where(one => one.kind is :function)
 }
 
+// Returns the lines with a use that means this definition, in order.
+pub fn uses_of(document: Document, definition: Occurrence) -> List<Int> {
+  name = definition.name
+  if definition.kind is :function and last_function(document, name) != definition { return [] }
+
+  // `hidden` is the reach of the variables so far that take this one's place.
+  first_function = first_function_of(document)
+  known = reach_of(document, definition.line, first_function)
+  var hidden = Reach {}, lines = List<Int>()
+  for line in 0..document.lines.size {
+    is_known =
+      definition.kind is :function or (definition.line < line and known.covers(document, line))
+    if not is_known and line != definition.line { continue }
+
+    all = mentions_on(document, line)
+    if is_known and not hidden.covers(document, line) and all.any(one => is_use(one, name)) {
+      lines.push(line)
+    }
+
+    if all.last_where(one => is_variable(one, name)) is some(last)
+        and occurrence(line, last) != definition {
+      hidden = hidden.joined(reach_of(document, line, first_function))
+    }
+  }
+
+  lines
+}
+
+fn is_use(mention: Mention, name: Str) -> Bool { mention.kind is :use and mention.name == name }
+
+pub fn first_use(document: Document, line: Int, name: Str) -> Mention? {
+  mentions_on(document, line).first_where(one => is_use(one, name))
+}
+
 // A variable is known from the line after its own. These are the last lines that know it, among
 // those in functions and among those outside any.
 data Reach { in_functions: Int = -1, outside: Int = -1 }
 
 fn Reach.covers(self, document: Document, line: Int) -> Bool {
   line <= if document.function_of(line) is none { @outside } else { @in_functions }
+}
+
+fn Reach.joined(self, other: Reach) -> Reach {
+  Reach {
+    in_functions: max(@in_functions, other.in_functions),
+    outside: max(@outside, other.outside),
+  }
 }
 
 // Returns the reach of any variable that the line defines.

@@ -42,6 +42,16 @@ test "each name means what the plain model says" (lines: List<NamedLine>) {
   }
 }
 
+test "a definition's uses are the lines that the plain model leads to it" (lines: List<NamedLine>) {
+  document = document_of(name_model.program(lines))
+  spots = name_model.spots_in(document)
+  for spot in spots.filter(one => one.opening != "") {
+    :defined(definition) = meaning_at(document, spot.line, spot.column) else panic("it's defined")
+    expect uses_of(document, definition)
+      == name_model.uses_of(document, spots, spot).map(use => use.line)
+  }
+}
+
 // Returns what each name means on each line of a function, by the id of the defining line.
 fn meanings_in(document: Document, function: Int) -> List<(Int, Int)?> {
   var meanings = List<(Int, Int)?>()

@@ -25,6 +25,7 @@ pub type Request =
   | expand(Question)
   | go(Go)
   | definition(NameQuestion)
+  | uses(NameQuestion)
   | outline(StartOutline)
   | more(More)
   | cancel(Cancel)

@@ -1,6 +1,7 @@
 // The words for a part's own line, as in "for item in items, 2 parts".
 import unicode
 import ./document { Document }
+import ./location
 import ./names { Occurrence }
 import ./speech
 import ./tokens { Token }
@@ -21,6 +22,18 @@ pub fn summary(document: Document, line: Int) -> Text {
 
 pub fn definition(document: Document, name: Occurrence) -> Text {
   (if name.kind is :parameter { "parameter of " } else { "" }) + summary(document, name.line)
+}
+
+pub fn use_count(lines: Int) -> Text {
+  if lines == 0 { "unused" } else { "used on {lines.with_noun("line")}" }
+}
+
+// Reads a line that uses a name, and first says where it is if the name was defined elsewhere.
+pub fn use_of(document: Document, name: Occurrence, line: Int) -> Text {
+  function = document.function_of(line)
+  if function == document.function_of(name.line) { return summary(document, line) }
+  place = function.map(head => location.opening_phrase(document, head)) else location.nowhere
+  "{place}, {summary(document, line)}"
 }
 
 pub fn undefined(name: Str) -> Text { "{name} is undefined" }

@@ -84,6 +84,7 @@ pub fn Session.answer(edit self, id: Int, request: Request) -> Text {
     :expand(question) => protocol.reply(id, @expand(question))
     :go(go) => protocol.reply(id, @go(go))
     :definition(asked) => protocol.reply(id, @follow(asked, :definition))
+    :uses(asked) => protocol.reply(id, @follow(asked, :uses))
     :outline(start) => {
       @start_outline(id, start)
       ""
@@ -99,7 +100,7 @@ spec fn question_in(request: Request) -> Question? {
   match request {
     :locate(question) | :expand(question) => question
     :go(go) => go.question.value
-    :definition(asked) => asked.question.value
+    :definition(asked) | :uses(asked) => asked.question.value
     :open(_) | :change(_) | :close(_) | :outline(_) | :more(_) | :cancel(_) => none
   }
 }
