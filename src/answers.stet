@@ -81,7 +81,11 @@ fn handle_of_passage(document: Document, passage: Passage) -> Handle {
     view: passage.view,
     words_said: passage.words_said,
     version: document.version,
-    definition: passage.name.map(name => handle_of_definition(document, name)),
+    definition: if passage.name is some(name) and name.kind is not :use {
+      handle_of_definition(document, name)
+    } else {
+      none
+    },
   }
 
   Handle { ..handle_of(document, passage.line), resume }
@@ -111,6 +115,7 @@ pub fn passage_of_handle(document: Document, handle: Handle, line: Int) -> Passa
       next = names.uses_of(document, name).first_where(use => use >= line) else fail :nothing_there
       Passage { view, line: next, words_said, name }
     }
+    :undefined => Passage { ..describe.undefined_on(document, line), words_said }
   }
 }
 

@@ -17,8 +17,9 @@ pub type View =
   | definition  // the line that defines a name
   | uses        // the same, and then each line that uses it
   | later_uses  // each line that uses it, from this one on
+  | undefined   // that a name is undefined, and then its line
 
-pub fn View.is_about_name(self) -> Bool { self is :definition | :uses | :later_uses }
+pub fn View.is_about_name(self) -> Bool { self is :definition | :uses | :later_uses | :undefined }
 
 // Something to say, less the words of its first phrase that have been said already.
 pub data Passage { view: View, line: Int, words_said: Size = 0, name: Occurrence? = none }
@@ -30,6 +31,13 @@ fn Passage.subject(self) -> read Occurrence { @name else panic("the view is abou
 pub fn Passage.column_on(self, document: Document, line: Int) -> Int? {
   name = try @name
   if line == name.line { name.column } else { names.first_use(document, line, name.name)?.column }
+}
+
+// Says the line's first undefined name and then the line, or just the line if it has none.
+pub fn undefined_on(document: Document, line: Int) -> Passage {
+  name = names.undefined_in(document, line, line + 1).first()
+    else return Passage { view: :summary, line }
+  Passage { view: :undefined, line, name }
 }
 
 // The parts are given by their first lines. One that was only partly said counts as left out.
@@ -150,7 +158,7 @@ fn View.sequel(self) -> View {
   match self {
     :location | :around => :around
     :summary | :contents | :onward => :onward
-    :definition => self  // There is only one part.
+    :definition | :undefined => self  // There is only one part.
     :uses | :later_uses => :later_uses
   }
 }
@@ -159,7 +167,7 @@ fn parts_in(document: Document, passage: Passage) -> List<Int> {
   line = passage.line
   match passage.view {
     :location | :around => location.blocks_around(document, line)
-    :summary | :definition => [line]
+    :summary | :definition | :undefined => [line]
     :contents => [line] + document.structure.children(line)
     :onward => [line] + document.structure.siblings(line).filter(part => part > line)
     :uses => [line] + names.uses_of(document, passage.subject())
@@ -179,5 +187,6 @@ fn phrase(document: Document, passage: Passage, parts: [Int], at: Int) -> Text {
       "{reading.definition(document, passage.subject())}, {reading.use_count(parts.size - 1)}{pause}"
     }
     :uses | :later_uses => reading.use_of(document, passage.subject(), part) + pause
+    :undefined => "{reading.undefined(passage.subject().name)}, {reading.summary(document, part)}"
   }
 }

@@ -61,6 +61,7 @@ fn passages_at(document: Document, line: Int) -> List<Passage> {
     :location | :around | :summary | :contents | :onward => Passage { view, line }
     :definition | :uses => Passage { view, line, name: names.occurrence(line, try defined) }
     :later_uses => none  // It only follows `uses`.
+    :undefined => undefined_on(document, line)
   })
 }
 

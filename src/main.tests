@@ -811,3 +811,53 @@ test "uses and its rests list what the plain model does" (
     }
   })
 }
+
+test "a move reaches the nearest undefined name, which isn't a mistake" with scenarios {
+  with_server(() => {
+    _ = open("ann", "a", samples.shop)
+    expect placed(go("next_undefined", 1)) == "summ is undefined, return summ plus cost [12:10] []"
+    for (to, line) in [("next_undefined", 12), ("previous_undefined", 12), ("next_mistake", 1)] {
+      expect error_of(go(to, line)) == "nothing_there"
+    }
+
+    _ = open_with_builtins(samples.shop, `["summ"]`)
+    expect say_of(go("next_undefined", 1)) == "print is undefined, print of sum"
+    expect placed(go("previous_undefined", 18))
+      == "cost is undefined, return summ plus cost [12:17] []"
+    expect error_of(go("next_undefined", 18)) == "nothing_there"
+  })
+}
+
+test "the rest of an undefined name's line starts again after an edit" with scenarios {
+  with_server(() => {
+    _ = open("ann", "a", "\nx + y")
+    reply = send("ann", about("go", 1).put("to", "next_undefined").put("budget", 5).finish())
+    expect placed(reply) == "x is undefined, and more [] [2:1]"
+    expect placed(expand("ann", rest_of(reply))) == "x plus y [2:1] []"
+
+    _ = send("ann", edit_request(1, 1, 1, "let x = 1\n"))
+    expect placed(expand("ann", rest_of(reply))) == "y is undefined, x plus y [3:5] []"
+    _ = send("ann", edit_request(2, 1, 1, "let y = 1\n"))
+    expect placed(expand("ann", rest_of(reply))) == "x plus y [4:none] []"
+  })
+}
+
+test "questions about names jump ahead of an outline" with scenarios {
+  with_server(() => {
+    _ = open("ann", "a", "let x = 1\ny")
+    requests: List<Text> = [
+      `{"id":2,"op":"outline","doc":"a"}`,
+      `{"id":3,"op":"definition","doc":"a","line":2,"name":"x"}`,
+      `{"id":4,"op":"uses","doc":"a","line":2,"name":"x"}`,
+      `{"id":5,"op":"go","doc":"a","line":1,"to":"next_undefined"}`,
+    ]
+    expect gists("ann", requests) == [
+      "3 let x be 1",
+      "4 let x be 1, unused",
+      "5 y is undefined, y",
+      "2 let x be 1",
+      "2 y",
+      "2 done",
+    ]
+  })
+}

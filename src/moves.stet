@@ -1,6 +1,7 @@
 // Moves through a document by its structure.
 import json { Json }
 import ./document { Document }
+import ./names
 
 pub type Move =
   | parent
@@ -11,8 +12,12 @@ pub type Move =
   | previous_function
   | next_mistake
   | previous_mistake
+  | next_undefined
+  | previous_undefined
 
 pub Move is Json
+
+pub fn Move.is_about_name(self) -> Bool { self is :next_undefined | :previous_undefined }
 
 // Returns the line that a move leads to, or none if there's nothing that way. No move wraps around,
 // since a listener wouldn't notice that it had.
@@ -51,6 +56,8 @@ pub fn destination(document: Document, line: Int, move: Move) -> Int? {
     }
     :previous_mistake =>
       document.structure.places[..line].find_last_where(place => place.is_broken())
+    :next_undefined => names.undefined_in(document, line + 1, document.lines.size).first()?.line
+    :previous_undefined => names.undefined_in(document, 0, line).last()?.line
   }
 }
 

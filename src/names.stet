@@ -121,6 +121,56 @@ pub fn first_use(document: Document, line: Int, name: Str) -> Mention? {
   mentions_on(document, line).first_where(one => is_use(one, name))
 }
 
+// Returns the first undefined name on each line in `from..to` that has one.
+pub fn undefined_in(document: Document, from: Int, to: Int) -> List<Occurrence> {
+  var everywhere = Set<Str>()
+  for builtin in document.builtins { everywhere.add(builtin) }
+  for line in 0..document.lines.size {
+    if function_on(document, line) is some(function) { everywhere.add(function.name) }
+  }
+
+  first_function = first_function_of(document)
+  var variables = Variables {}, found = List<Occurrence>()
+  for line in 0..to {
+    if document.role(line) is :function { variables.in_blocks = Map() }
+    reach = reach_of(document, line, first_function)
+    if reach.outside < from { continue }
+
+    all = mentions_on(document, line)
+    if line >= from
+        and all.first_where(one => {
+          one.kind is :use
+            and not everywhere.has(one.name)
+            and not variables.know(document, line, one.name)
+        }) is some(undefined) {
+      found.push(occurrence(line, undefined))
+    }
+
+    for one in all {
+      if one.kind is :variable | :parameter { variables.add(document, line, one.name, reach) }
+    }
+  }
+
+  found
+}
+
+// The reach of the variables so far. No block runs past a `fn` line, so those in blocks are dropped
+// there. Otherwise nearly a million parameters could be kept.
+type Variables { at_top: Map<Str, Reach> = Map(), in_blocks: Map<Str, Reach> = Map() }
+
+fn Variables.add(edit self, document: Document, line: Int, name: Str, reach: Reach) {
+  from name
+
+  edit reaches = if block_of(document, line) is none { @at_top } else { @in_blocks }
+  edit known = reaches.get_or_insert(name, Reach {})
+  known = known.joined(reach)
+}
+
+fn Variables.know(self, document: Document, line: Int, name: Str) -> Bool {
+  (@in_blocks.get(name) is some(inner) and inner.covers(document, line))
+    or (@at_top.get(name) is some(outer) and outer.covers(document, line))
+}
+
 // A variable is known from the line after its own. These are the last lines that know it, among
 // those in functions and among those outside any.
 data Reach { in_functions: Int = -1, outside: Int = -1 }
@@ -138,19 +188,18 @@ fn Reach.joined(self, other: Reach) -> Reach {
 
 // Returns the reach of any variable that the line defines.
 fn reach_of(document: Document, line: Int, first_function: Int) -> Reach {
-  block = if document.role(line).opens_block() {
-    some(line)
-  } else {
-    document.structure.parent(line)
-  }
-
-  if block is some(head) {
+  if block_of(document, line) is some(head) {
     last = document.structure.last_line(head)
     return Reach { in_functions: last, outside: last }
   }
 
   end = document.lines.size - 1
   Reach { in_functions: if line < first_function { end } else { -1 }, outside: end }
+}
+
+// Returns the block that a line opens or is in.
+fn block_of(document: Document, line: Int) -> Int? {
+  if document.role(line).opens_block() { line } else { document.structure.parent(line) }
 }
 
 // Returns the document's size if it has no function.

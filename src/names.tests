@@ -52,6 +52,26 @@ test "a definition's uses are the lines that the plain model leads to it" (lines
   }
 }
 
+test "a line's first undefined name is the plain model's" (lines: List<NamedLine>, builtin: Name?) {
+  builtins = Name.all.filter(name => name == builtin).map(name => "{name.name}")
+  document = Document(0, name_model.program(lines), samples.plenty, builtins)
+  spots = name_model.spots_in(document)
+  var expected = spots.filter(spot => {
+    spot.opening == ""
+      and not builtins.has(spot.name)
+      and name_model.meaning(document, spots, spot.line, spot.name) is none
+  })
+
+  expected.dedup_by(spot => spot.line)
+  size = document.lines.size
+  for line in 0..size {
+    for (from, to) in [(0, line), (line, line + 1), (line + 1, size)] {
+      expect undefined_in(document, from, to).map(found => (found.line, found.column))
+        == expected.filter(spot => from <= spot.line < to).map(spot => (spot.line, spot.column))
+    }
+  }
+}
+
 // Returns what each name means on each line of a function, by the id of the defining line.
 fn meanings_in(document: Document, function: Int) -> List<(Int, Int)?> {
   var meanings = List<(Int, Int)?>()

@@ -5,7 +5,7 @@ import ./answers
 import ./describe { Passage, View }
 import ./document { Change, Document, Extent, changed_text, text_of }
 import ./handle { Handle }
-import ./moves
+import ./moves { Move }
 import ./names
 import ./outline { Outline }
 import ./protocol {
@@ -292,7 +292,7 @@ fn Session.go(self, request: Go) -> Answer fails Refusal {
       and answers.begins_at(result, target.document, there)
       and result == answers.answer(
         target.document,
-        Passage { view: :summary, line: there },
+        arrival(target.document, there, request.to),
         request.question.value.budget,
       )
   }
@@ -300,8 +300,16 @@ fn Session.go(self, request: Go) -> Answer fails Refusal {
   question = request.question.value
   Target { document, line } = @target(question)
   destination = moves.destination(document, line, request.to) else fail :nothing_there
-  passage = Passage { view: :summary, line: destination }
-  answers.answer(document, passage, question.budget)
+  answers.answer(document, arrival(document, destination, request.to), question.budget)
+}
+
+// Returns what is said of the line that a move has reached.
+fn arrival(document: Document, line: Int, move: Move) -> Passage {
+  if move.is_about_name() {
+    describe.undefined_on(document, line)
+  } else {
+    Passage { view: :summary, line }
+  }
 }
 
 // Follows a name to its definition, and gives that view of it.
