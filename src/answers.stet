@@ -104,16 +104,17 @@ pub fn passage_of_handle(document: Document, handle: Handle, line: Int) -> Passa
       // The line is still there to be heard, even if it no longer defines the name.
       name = find_definition(document, resume)
         else return Passage { view: :summary, line, words_said }
-      Passage { view, line: name.line, words_said, name }
+      Passage { ..describe.definition(document, view, name), words_said }
     }
     :uses => {
       name = find_definition(document, resume) else fail :nothing_there
-      Passage { view, line: name.line, words_said, name }
+      Passage { ..describe.definition(document, view, name), words_said }
     }
     :later_uses => {
       name = find_definition(document, resume) else fail :nothing_there
-      next = names.uses_of(document, name).first_where(use => use >= line) else fail :nothing_there
-      Passage { view, line: next, words_said, name }
+      passage = describe.definition(document, view, name)
+      if not passage.uses.any(use => use.line >= line) { fail :nothing_there }
+      Passage { ..passage, line, words_said }
     }
     :undefined => Passage { ..describe.undefined_on(document, line), words_said }
   }
@@ -141,7 +142,7 @@ fn handle_of(document: Document, line: Int) -> Handle {
 fn part(document: Document, passage: Passage, line: Int) -> Part {
   Part {
     line: line + 1,
-    column: passage.column_on(document, line),
+    column: passage.column_on(line),
     kind: kind_of(document.role(line)),
     handle: handle_of(document, line),
   }

@@ -3,7 +3,7 @@ part proofs/describe
 
 import ./document { Document }
 import ./location
-import ./names { Occurrence }
+import ./names { Occurrence, Use }
 import ./reading
 import ./speech { Budget, Word }
 
@@ -22,15 +22,27 @@ pub type View =
 pub fn View.is_about_name(self) -> Bool { self is :definition | :uses | :later_uses | :undefined }
 
 // Something to say, less the words of its first phrase that have been said already.
-pub data Passage { view: View, line: Int, words_said: Size = 0, name: Occurrence? = none }
-  where view.is_about_name() == (name is not none)
+pub data Passage {
+  view: View,
+  line: Int,
+  words_said: Size = 0,
+  name: Occurrence? = none,
+  uses: List<Use> = [],  // all of the name's, which are found once since that reads the whole text
+} where view.is_about_name() == (name is not none)
 
 fn Passage.subject(self) -> read Occurrence { @name else panic("the view is about a name") }
 
 // Returns where the passage's name stands on one of its parts.
-pub fn Passage.column_on(self, document: Document, line: Int) -> Int? {
+pub fn Passage.column_on(self, line: Int) -> Int? {
   name = try @name
-  if line == name.line { name.column } else { names.first_use(document, line, name.name)?.column }
+  if line == name.line { return name.column }
+  @uses[@uses.partition_point(use => use.line < line)].column
+}
+
+// Returns a view of a definition, which begins at its line.
+pub fn definition(document: Document, view: View, name: Occurrence) -> Passage {
+  uses: List<Use> = if view is :definition { [] } else { names.uses_of(document, name) }
+  Passage { view, line: name.line, name, uses }
 }
 
 // Says the line's first undefined name and then the line, or just the line if it has none.
@@ -89,7 +101,8 @@ pub fn describe(document: Document, passage: Passage, budget: Budget) -> Descrip
     // A `location` begins at the cursor's line, but its rest has to follow the block through edits.
     Passage { ..passage, line: parts[0], words_said: passage.words_said + spoken.words_said }
   } else {
-    parts.get(said).map(line => Passage { view: passage.view.sequel(), line, name: passage.name })
+    parts.get(said)
+      .map(line => Passage { ..passage, view: passage.view.sequel(), line, words_said: 0 })
   }
 
   Description { text: spoken.text, said: parts[..said], left_out: parts[said..], rest }
@@ -111,6 +124,7 @@ spec fn tells(
   with_next.size > budget - 2
     and left_out.first() == next.line
     and next.name == passage.name
+    and next.uses == passage.uses
     and if said.is_empty() {
       speech.is_cut_after(text, with_next[..budget - 2])
         and next.view == passage.view
@@ -170,8 +184,8 @@ fn parts_in(document: Document, passage: Passage) -> List<Int> {
     :summary | :definition | :undefined => [line]
     :contents => [line] + document.structure.children(line)
     :onward => [line] + document.structure.siblings(line).filter(part => part > line)
-    :uses => [line] + names.uses_of(document, passage.subject())
-    :later_uses => names.uses_of(document, passage.subject()).filter(part => part >= line)
+    :uses => [line] + passage.uses.map(use => use.line)
+    :later_uses => passage.uses.map(use => use.line).filter(part => part >= line)
   }
 }
 

@@ -59,7 +59,7 @@ fn passages_at(document: Document, line: Int) -> List<Passage> {
   defined = names.mentions_on(document, line).last_where(one => one.kind is not :use)
   View.all.filter_map(view => match view {
     :location | :around | :summary | :contents | :onward => Passage { view, line }
-    :definition | :uses => Passage { view, line, name: names.occurrence(line, try defined) }
+    :definition | :uses => definition(document, view, names.occurrence(line, try defined))
     :later_uses => none  // It only follows `uses`.
     :undefined => undefined_on(document, line)
   })

@@ -55,21 +55,22 @@ pub fn definition_of(document: Document, line: Int, name: Str) -> Occurrence? {
 }
 
 // Here and below, a parameter counts as a variable.
-fn is_variable(mention: Mention, name: Str) -> Bool {
-  mention.kind is :variable | :parameter and mention.name == name
-}
-
 fn latest_variable(document: Document, line: Int, name: Str) -> Occurrence? {
   first_function = first_function_of(document)
   for earlier in reverse 0..line {
     if reach_of(document, earlier, first_function).covers(document, line)
-        and mentions_on(document, earlier).last_where(one => is_variable(one, name))
-          is some(found) {
-      return occurrence(earlier, found)
+        and variable_on(document, earlier, name) is some(found) {
+      return found
     }
   }
 
   none
+}
+
+// Returns the last variable of that name that the line defines.
+fn variable_on(document: Document, line: Int, name: Str) -> Occurrence? {
+  variables = mentions.variables_on(document.lines[line].text)
+  occurrence(line, try variables.last_where(one => one.name == name))
 }
 
 fn last_function(document: Document, name: Str) -> Occurrence? {
@@ -84,74 +85,77 @@ fn last_function(document: Document, name: Str) -> Occurrence? {
 
 fn function_on(document: Document, line: Int) -> Mention? {
   if document.role(line) is not :function { return none }
-  mentions_on(document, line).first_where(one => one.kind is :function)
+  mentions.function_on(document.lines[line].text)
 }
 
+// A line that uses a name, and where it first does.
+pub data Use { line: Int, column: Int }
+
 // Returns the lines with a use that means this definition, in order.
-pub fn uses_of(document: Document, definition: Occurrence) -> List<Int> {
+pub fn uses_of(document: Document, definition: Occurrence) -> List<Use> {
   name = definition.name
-  if definition.kind is :function and last_function(document, name) != definition { return [] }
+  is_function = definition.kind is :function
+  if is_function and last_function(document, name) != definition { return [] }
 
   // `hidden` is the reach of the variables so far that take this one's place.
   first_function = first_function_of(document)
   known = reach_of(document, definition.line, first_function)
-  var hidden = Reach {}, lines = List<Int>()
-  for line in 0..document.lines.size {
-    is_known =
-      definition.kind is :function or (definition.line < line and known.covers(document, line))
-    if not is_known and line != definition.line { continue }
-
-    all = mentions_on(document, line)
-    if is_known and not hidden.covers(document, line) and all.any(one => is_use(one, name)) {
-      lines.push(line)
+  start = if is_function { 0 } else { definition.line }
+  var hidden = Reach {}, uses = List<Use>()
+  for line in start..document.lines.size {
+    if (is_function or (line > definition.line and known.covers(document, line)))
+        and not hidden.covers(document, line)
+        and first_use(document, line, name) is some(column) {
+      uses.push(Use { line, column })
     }
 
-    if all.last_where(one => is_variable(one, name)) is some(last)
-        and occurrence(line, last) != definition {
+    if variable_on(document, line, name) is some(other) and other != definition {
       hidden = hidden.joined(reach_of(document, line, first_function))
     }
   }
 
-  lines
+  uses
 }
 
-fn is_use(mention: Mention, name: Str) -> Bool { mention.kind is :use and mention.name == name }
-
-pub fn first_use(document: Document, line: Int, name: Str) -> Mention? {
-  mentions_on(document, line).first_where(one => is_use(one, name))
+// Returns the column where the line first uses the name.
+fn first_use(document: Document, line: Int, name: Str) -> Int? {
+  mentions.uses_on(document.lines[line].text).first_where(one => one.name == name)?.column
 }
 
 // Returns the first undefined name on each line in `from..to` that has one.
 pub fn undefined_in(document: Document, from: Int, to: Int) -> List<Occurrence> {
-  var everywhere = Set<Str>()
-  for builtin in document.builtins { everywhere.add(builtin) }
-  for line in 0..document.lines.size {
-    if function_on(document, line) is some(function) { everywhere.add(function.name) }
-  }
-
+  everywhere = functions_and_builtins(document)
   first_function = first_function_of(document)
   var variables = Variables {}, found = List<Occurrence>()
   for line in 0..to {
-    if document.role(line) is :function { variables.in_blocks = Map() }
-    reach = reach_of(document, line, first_function)
-    if reach.outside < from { continue }
+    text = document.lines[line].text[..]
+    if line >= from {
+      uses = mentions.uses_on(text)
+      undefined = uses.first_where(use => {
+        not everywhere.has(use.name) and not variables.know(document, line, use.name)
+      })
 
-    all = mentions_on(document, line)
-    if line >= from
-        and all.first_where(one => {
-          one.kind is :use
-            and not everywhere.has(one.name)
-            and not variables.know(document, line, one.name)
-        }) is some(undefined) {
-      found.push(occurrence(line, undefined))
+      if undefined is some(first) { found.push(occurrence(line, first)) }
     }
 
-    for one in all {
-      if one.kind is :variable | :parameter { variables.add(document, line, one.name, reach) }
+    if document.role(line) is :function { variables.in_blocks = Map() }
+    reach = reach_of(document, line, first_function)
+    if reach.outside >= max(from, line + 1) {
+      for one in mentions.variables_on(text) { variables.add(document, line, one.name, reach) }
     }
   }
 
   found
+}
+
+fn functions_and_builtins(document: Document) -> Set<Str> {
+  var all = Set<Str>()
+  for builtin in document.builtins { all.add(builtin) }
+  for line in 0..document.lines.size {
+    if function_on(document, line) is some(function) { all.add(function.name) }
+  }
+
+  all
 }
 
 // The reach of the variables so far. No block runs past a `fn` line, so those in blocks are dropped

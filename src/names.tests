@@ -48,7 +48,8 @@ test "a definition's uses are the lines that the plain model leads to it" (lines
   for spot in spots.filter(one => one.opening != "") {
     :defined(definition) = meaning_at(document, spot.line, spot.column) else panic("it's defined")
     expect uses_of(document, definition)
-      == name_model.uses_of(document, spots, spot).map(use => use.line)
+      == name_model.uses_of(document, spots, spot)
+        .map(use => Use { line: use.line, column: use.column })
   }
 }
 

@@ -325,7 +325,7 @@ fn Session.follow(self, request: NameQuestion, view: View) -> Answer fails Refus
 
   match meaning {
     :defined(name) =>
-      answers.answer(document, Passage { view, line: name.line, name }, question.budget)
+      answers.answer(document, describe.definition(document, view, name), question.budget)
     :built_in(name) => answers.remark(document, reading.built_in(name), question.budget)
     :undefined(name) => answers.remark(document, reading.undefined(name), question.budget)
   }
