@@ -2,6 +2,9 @@ import ./document { Change, Position }
 import ./name_model { Name, NamedLine }
 import ./samples { document_of }
 
+// The plain model is too slow for hundreds of nested lines.
+type Lines = List<NamedLine> where it.size <= 40
+
 // Returns the line and column that a use of `x` on the last line leads to, counting from 1.
 fn followed(code: Str) -> (Int, Int)? {
   document = document_of(code)
@@ -29,7 +32,7 @@ test "a variable hides any function, and the last function hides the others" {
   expect followed("fn x()|fn x()|fn y()|x") == (2, 4)
 }
 
-test "each name means what the plain model says" (lines: List<NamedLine>) {
+test "each name means what the plain model says" (lines: Lines) {
   document = document_of(name_model.program(lines))
   spots = name_model.spots_in(document)
   for line in 0..document.lines.size {
@@ -42,7 +45,7 @@ test "each name means what the plain model says" (lines: List<NamedLine>) {
   }
 }
 
-test "a definition's uses are the lines that the plain model leads to it" (lines: List<NamedLine>) {
+test "a definition's uses are the lines that the plain model leads to it" (lines: Lines) {
   document = document_of(name_model.program(lines))
   spots = name_model.spots_in(document)
   for spot in spots.filter(one => one.opening != "") {
@@ -53,7 +56,7 @@ test "a definition's uses are the lines that the plain model leads to it" (lines
   }
 }
 
-test "a line's first undefined name is the plain model's" (lines: List<NamedLine>, builtin: Name?) {
+test "a line's first undefined name is the plain model's" (lines: Lines, builtin: Name?) {
   builtins = Name.all.filter(name => name == builtin).map(name => "{name.name}")
   document = Document(0, name_model.program(lines), samples.plenty, builtins)
   spots = name_model.spots_in(document)
@@ -87,8 +90,8 @@ fn meanings_in(document: Document, function: Int) -> List<(Int, Int)?> {
 }
 
 test "nothing typed in one function changes what a name means in another" (
-  lines: List<NamedLine>,
-  typed: List<NamedLine>,
+  lines: Lines,
+  typed: Lines,
 ) {
   before = document_of(name_model.program(lines))
   text =
