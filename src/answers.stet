@@ -1,9 +1,10 @@
 // Describes a passage in the form that the editor is sent.
-import ./describe { Passage }
+import ./describe { Passage, View }
 import ./document { Document }
 import ./handle { Definition, Handle, Resume }
-import ./names { Occurrence }
+import ./names { Meaning, Occurrence }
 import ./protocol { Answer, Part }
+import ./reading
 import ./refusal { Refusal }
 import ./speech { Budget }
 import ./syntax { Role }
@@ -41,8 +42,19 @@ pub fn answer(document: Document, passage: Passage, budget: Budget) -> Answer {
   }
 }
 
+// Gives that view of a name's definition, or says why it has none.
+pub fn about_name(document: Document, meaning: Meaning, view: View, budget: Budget) -> Answer {
+  claim keeps_to(result, budget)
+
+  match meaning {
+    :defined(name) => answer(document, describe.definition(document, view, name), budget)
+    :built_in(name) => remark(document, reading.built_in(name), budget)
+    :undefined(name) => remark(document, reading.undefined(name), budget)
+  }
+}
+
 // Says something that has no parts, and fits any budget.
-pub fn remark(document: Document, text: Str, budget: Budget) -> Answer {
+fn remark(document: Document, text: Str, budget: Budget) -> Answer {
   claim keeps_to(result, budget)
 
   say = speech.fit(speech.words_in(text), [], budget).text

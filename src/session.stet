@@ -12,7 +12,6 @@ import ./protocol {
   Accepted, Answer, Cancel, Close, Done, Edit, Go, More, NameQuestion, Open, Question, Request,
   StartOutline,
 }
-import ./reading
 import ./refusal { Refusal }
 import ./workload
 
@@ -273,7 +272,10 @@ fn Session.expand(self, question: Question) -> Answer fails Refusal {
 
   Target { document, line } = @target(question)
   passage = match question.handle {
-    some(handle) => answers.passage_of_handle(document, handle, line)
+    some(handle) => {
+      size = search_size(document, handle.resume is some(resume) and resume.view.is_about_name())
+      workload.search(size, () => answers.passage_of_handle(document, handle, line))
+    }
     none => Passage {
       view: :contents,
       line: document.structure.part_at(line) else fail :nothing_there,
@@ -299,8 +301,12 @@ fn Session.go(self, request: Go) -> Answer fails Refusal {
 
   question = request.question.value
   Target { document, line } = @target(question)
-  destination = moves.destination(document, line, request.to) else fail :nothing_there
-  answers.answer(document, arrival(document, destination, request.to), question.budget)
+  passage = workload.search(search_size(document, request.to.is_about_name()), () => {
+    destination = moves.destination(document, line, request.to) else fail Refusal.nothing_there
+    arrival(document, destination, request.to)
+  })
+
+  answers.answer(document, passage, question.budget)
 }
 
 // Returns what is said of the line that a move has reached.
@@ -318,17 +324,19 @@ fn Session.follow(self, request: NameQuestion, view: View) -> Answer fails Refus
 
   question = request.question.value
   Target { document, line } = @target(question)
-  meaning = match request.name {
-    some(name) => names.meaning_by_name(document, line, name)
-    none => names.meaning_at(document, line, request.column else panic("a question has a column"))
-  }
+  workload.search(search_size(document, true), () => {
+    meaning = match request.name {
+      some(name) => names.meaning_by_name(document, line, name)
+      none => names.meaning_at(document, line, request.column else panic("a question has a column"))
+    }
 
-  match meaning {
-    :defined(name) =>
-      answers.answer(document, describe.definition(document, view, name), question.budget)
-    :built_in(name) => answers.remark(document, reading.built_in(name), question.budget)
-    :undefined(name) => answers.remark(document, reading.undefined(name), question.budget)
-  }
+    answers.about_name(document, meaning, view, question.budget)
+  })
+}
+
+// Only a question about a name has to read the whole text.
+fn search_size(document: Document, is_about_name: Bool) -> Int {
+  if is_about_name { document.extent().bytes } else { 0 }
 }
 
 fn Session.start_outline(edit self, id: Int, request: StartOutline) fails Refusal {

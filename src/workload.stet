@@ -12,3 +12,10 @@ pub inline fn run<R: Copy + Owned, E: Copy>(size: Size, work: pure fn() -> R fai
   if size < large_size { return work() }
   cores.compute(work) else fail listener.EndReason.aborted
 }
+
+// Does the same for a question, which is answered even if the connection is canceled meanwhile.
+pub inline fn search<R: Copy + Owned, E: Copy>(size: Int, work: pure fn() -> R fails E) -> R
+    fails E {
+  if size < large_size { return work() }
+  cores.compute(work) else work()
+}

@@ -91,6 +91,78 @@ fn check_deepest_nesting(port: net.Port) {
   )
 }
 
+// Opens the document "a", and returns how long a question about its names may take. That's half a
+// second, but `stet test` gives this script a build that's several times slower than the real one.
+// So it also allows three times as long as the `open`, which reads the text once.
+fn Editor.open_timed(edit self, text: Str) -> Duration {
+  start = Clock.monotonic()
+  check(@open("a", text), `"version":1`)
+  max(500ms, (Clock.monotonic() - start) * 3)
+}
+
+// The best of three tries counts, since the machine may be busy.
+fn Editor.ask_within(edit self, limit: Duration, fields: Str) -> Text {
+  for _ in 0..3 {
+    start = Clock.monotonic()
+    reply = @ask(`{"id":2,` + fields + "}")
+    if Clock.monotonic() - start < limit { return reply }
+  }
+
+  panic("{fields} took over {limit}")
+}
+
+fn rest_of(reply: Str) -> Text {
+  `"op":"expand","handle":` + json.parse(reply).at("rest").json()
+}
+
+const next_undefined = `"op":"go","doc":"a","line":1,"to":"next_undefined"`
+const last_v = `"doc":"a","line":200000,"name":"v"`
+
+fn check_names_in_deepest_nesting(port: net.Port) {
+  var editor = connect(port)
+  limit = editor.open_timed("fn f(v)" + "\nfor x in v".repeat(199_999))
+  uses = editor.ask_within(limit, `"op":"uses",` + last_v)
+  check(uses, "used on 199,999 lines; and more")
+  if json.parse(uses).at("left_out").items().count() != 100 { panic("100 weren't left out") }
+  check(editor.ask_within(limit, rest_of(uses)), `"parts":[{"line":2,"column":10,`)
+  check(editor.ask_within(limit, `"op":"definition",` + last_v), `"parts":[{"line":1,"column":6,`)
+  check(editor.ask_within(limit, next_undefined), `"error":"nothing_there"`)
+}
+
+// Each use has to find its function from far inside, and name it without reading its parameters.
+fn check_uses_in_another_function(port: net.Port) {
+  var editor = connect(port)
+  header = "let v = 1\nfn f({"a,".repeat(32_000)}a)"
+  limit = editor.open_timed(header + "\nif a".repeat(150_000) + "\nv".repeat(49_998))
+  check(editor.ask_within(limit, `"op":"uses","budget":10000,` + last_v), "in unfinished f, v; and")
+}
+
+fn check_names_in_longest_lines(port: net.Port) {
+  var editor = connect(port), other = connect(port)
+  line = "é+".repeat(21_800) + "v\n"
+  limit = editor.open_timed("let v = 1\nlet é = 1\n{line.repeat(64)}u")
+  ask_uses = `"op":"uses","doc":"a","line":1,"name":"v"`
+  uses = editor.ask_within(limit, ask_uses)
+  check(uses, "used on 64 lines")
+  check(editor.ask_within(limit, rest_of(uses)), `{"line":66,"column":43601,`)
+  check(editor.ask_within(limit, next_undefined), "u is undefined, u")
+
+  check(other.open("a", "x"), `"lines":1`)
+  for fields in [ask_uses, rest_of(uses), "{next_undefined}"] {
+    check_other_is_not_held_up(edit editor, fields, edit other)
+  }
+}
+
+fn check_other_is_not_held_up(edit editor: Editor, fields: Str, edit other: Editor) {
+  editor.send(`{"id":2,` + fields + "}")
+  _ = tasks.sleep(10ms)
+  start = Clock.monotonic()
+  check(other.ask(`{"id":2,"op":"where","doc":"a","line":1}`), "outside any function")
+  waited = Clock.monotonic() - start
+  check(editor.receive(), `"say":`)
+  if waited * 2 > Clock.monotonic() - start { panic("another editor waited {waited} for {fields}") }
+}
+
 fn check_longest_lines(port: net.Port) {
   var editor = connect(port)
   line = "é+".repeat(21_845)
@@ -163,6 +235,9 @@ fn main() {
     check_largest_program(port)
     check_deepest_nesting(port)
     check_longest_lines(port)
+    check_names_in_deepest_nesting(port)
+    check_uses_in_another_function(port)
+    check_names_in_longest_lines(port)
     check_half_close(port)
   })
 
