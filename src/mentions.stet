@@ -15,11 +15,15 @@ pub fn on_line(line: Str) -> List<Mention> {
 
 // Only the line's first word and a name's position count, so a mistake hides no definition.
 pub fn function_on(line: Str) -> Mention? {
+  claim if result is some(function) { function.kind is :function }
+
   if opening_of(line) == "fn" { names_in(line, :function, from: 1, to: 2).first() } else { none }
 }
 
 // These include a function's parameters.
 pub fn variables_on(line: Str) -> List<Mention> {
+  claim every one in result { one.kind is :variable | :parameter }
+
   match opening_of(line) {
     "fn" => names_in(line, :parameter, from: 2)
     "for" | "let" => names_in(line, :variable, from: 1, to: 2)
@@ -28,6 +32,8 @@ pub fn variables_on(line: Str) -> List<Mention> {
 }
 
 pub fn uses_on(line: Str) -> List<Mention> {
+  claim every one in result { one.kind is :use }
+
   match opening_of(line) {
     "fn" => []
     "for" | "let" => names_in(line, :use, from: 2)
@@ -46,6 +52,8 @@ fn opening_of(line: Str) -> Str {
 
 // Returns the names among the tokens in `from..to`, and reads no further.
 fn names_in(line: Str, kind: Kind, from: Int, to: Int = Int.max_value()) -> List<Mention> {
+  claim every one in result { one.kind == kind }
+
   var reader = tokens.Reader(line), mentions = List<Mention>(), offset = 0, column = 1
   for position in 0..to {
     token = reader.next() else break

@@ -36,6 +36,9 @@ pub fn parse(shapes: [Shape]) -> Structure {
   // Each function is a part at the top level, and no earlier block runs over it.
   claim shows_every_function(shapes, result.places)
 
+  // The blocks that a line is in are in the document.
+  claim every line, place in result.places { is_within(place, line, shapes.size) }
+
   // Only parts are read out, so a mistake anywhere else would go unheard.
   claim every place in result.places {
     if place.is_broken() { place.is_part }
@@ -50,7 +53,7 @@ pub fn parse(shapes: [Shape]) -> Structure {
   for at, shape in shapes {
     invariant places.size == start and start <= at
     invariant every line in start + 1..at { shapes[line].role is not :function }
-    invariant every line, place in places { line + place.lines_inside < start }
+    invariant every line, place in places { is_within(place, line, start) }
     invariant every from in 0..start {
       every to in from + 1..=shapes.size {
         if is_section(shapes, from, to) {
@@ -92,6 +95,13 @@ spec fn shows_every_function(shapes: [Shape], places: [Place]) -> Bool {
   }
 }
 
+// The place of `line` refers to none but the first `count` lines.
+pub spec fn is_within(place: Place, line: Int, count: Int) -> Bool {
+  line + place.lines_inside < count
+    and place.lines_to_top <= line
+    and (place.lines_to_parent else 0) <= line
+}
+
 spec fn is_at_top(place: Place) -> Bool {
   place.is_part and place.lines_to_parent is none and place.depth == 0
 }
@@ -131,13 +141,13 @@ type Nesting {
   claim every place in @places {
     if place.is_broken() { place.is_part }
   }
-  claim every line, place in @places { line + place.lines_inside < @places.size }
+  claim every line, place in @places { is_within(place, line, @places.size) }
 
 // Indentation is consulted only when the `end` lines don't add up, to guess which one is at fault.
 // So correct code means the same however it's indented.
 fn parse_section(shapes: [Shape]) -> List<Place> {
   claim result.size == shapes.size
-  claim every line, place in result { line + place.lines_inside < shapes.size }
+  claim every line, place in result { is_within(place, line, shapes.size) }
   claim if shapes.size > 0 and shapes[0].role is :function { is_at_top(result[0]) }
   claim every place in result {
     if place.is_broken() { place.is_part }
