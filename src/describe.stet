@@ -6,6 +6,7 @@ import ./location
 import ./names { Occurrence, Use }
 import ./reading
 import ./speech { Budget, Word }
+import ./undefined
 
 // What is said about a line.
 pub type View =
@@ -47,7 +48,7 @@ pub fn definition(document: Document, view: View, name: Occurrence) -> Passage {
 
 // Says the line's first undefined name and then the line, or just the line if it has none.
 pub fn undefined_on(document: Document, line: Int) -> Passage {
-  name = names.undefined_in(document, line, line + 1).first()
+  name = undefined.in_lines(document, line, line + 1).first()
     else return Passage { view: :summary, line }
   Passage { view: :undefined, line, name }
 }

@@ -1,7 +1,7 @@
 // Moves through a document by its structure.
 import json { Json }
 import ./document { Document }
-import ./names
+import ./undefined
 
 pub type Move =
   | parent
@@ -56,8 +56,8 @@ pub fn destination(document: Document, line: Int, move: Move) -> Int? {
     }
     :previous_mistake =>
       document.structure.places[..line].find_last_where(place => place.is_broken())
-    :next_undefined => names.undefined_in(document, line + 1, document.lines.size).first()?.line
-    :previous_undefined => names.undefined_in(document, 0, line).last()?.line
+    :next_undefined => undefined.in_lines(document, line + 1, document.lines.size).first()?.line
+    :previous_undefined => undefined.in_lines(document, 0, line).last()?.line
   }
 }
 

@@ -26,6 +26,9 @@ pub table Form | text: Str {
 
 pub data NamedLine { indent: samples.Indent, form: Form, names: (Name, Name, Name) }
 
+// This model is too slow for hundreds of nested lines.
+pub type Lines = List<NamedLine> where it.size <= 40
+
 pub fn NamedLine.text(self) -> Text {
   code = @form.text.replace("1", @names.0.name).replace("2", @names.1.name)
   " ".repeat(@indent) + code.replace("3", @names.2.name)

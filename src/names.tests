@@ -1,9 +1,6 @@
 import ./document { Change, Position }
-import ./name_model { Name, NamedLine }
+import ./name_model { Lines, Name }
 import ./samples { document_of }
-
-// The plain model is too slow for hundreds of nested lines.
-type Lines = List<NamedLine> where it.size <= 40
 
 // Returns the line and column that a use of `x` on the last line leads to, counting from 1.
 fn followed(code: Str) -> (Int, Int)? {
@@ -53,26 +50,6 @@ test "a definition's uses are the lines that the plain model leads to it" (lines
     expect uses_of(document, definition)
       == name_model.uses_of(document, spots, spot)
         .map(use => Use { line: use.line, column: use.column })
-  }
-}
-
-test "a line's first undefined name is the plain model's" (lines: Lines, builtin: Name?) {
-  builtins = Name.all.filter(name => name == builtin).map(name => "{name.name}")
-  document = Document(0, name_model.program(lines), samples.plenty, builtins)
-  spots = name_model.spots_in(document)
-  var expected = spots.filter(spot => {
-    spot.opening == ""
-      and not builtins.has(spot.name)
-      and name_model.meaning(document, spots, spot.line, spot.name) is none
-  })
-
-  expected.dedup_by(spot => spot.line)
-  size = document.lines.size
-  for line in 0..size {
-    for (from, to) in [(0, line), (line, line + 1), (line + 1, size)] {
-      expect undefined_in(document, from, to).map(found => (found.line, found.column))
-        == expected.filter(spot => from <= spot.line < to).map(spot => (spot.line, spot.column))
-    }
   }
 }
 
