@@ -15,7 +15,7 @@ const max_listed = 100
 pub fn answer(document: Document, passage: Passage, budget: Budget) -> Answer {
   claim keeps_to(result, budget)
   claim result.version == document.version
-  claim if passage.view is :summary | :contents | :onward {
+  claim if passage.view is not (:location | :around | :later_uses) {
     begins_at(result, document, passage.line)
   }
 
@@ -27,8 +27,7 @@ pub fn answer(document: Document, passage: Passage, budget: Budget) -> Answer {
   claim if whole.rest is some(rest) {
     result.rest is some(handle)
       and names_line(handle, document, rest.line)
-      and passage_of_handle(document, handle, rest.line) returns resumed
-      and resumed == rest
+      and (not passage.is_of(document) or resumes(handle, document, rest))
   }
 
   description = describe.describe(document, passage, budget)
@@ -44,6 +43,7 @@ pub fn answer(document: Document, passage: Passage, budget: Budget) -> Answer {
 
 // Gives that view of a name's definition, or says why it has none.
 pub fn about_name(document: Document, meaning: Meaning, view: View, budget: Budget) -> Answer {
+  proved require view is :definition | :uses and meaning.is_in(document)
   claim keeps_to(result, budget)
 
   match meaning {
@@ -72,6 +72,18 @@ pub spec fn names_line(handle: Handle, document: Document, line: Int) -> Bool {
   handle.key == document.key and document.lines.get(line)?.id == handle.line_id
 }
 
+// The handle holds all that `passage_of_handle` needs to give the passage back.
+spec fn resumes(handle: Handle, document: Document, passage: Passage) -> Bool {
+  resume = handle.resume else return false
+  passage.is_of(document)
+    and resume.view == passage.view
+    and resume.words_said == passage.words_said
+    and resume.version == document.version
+    and (passage.view is not :later_uses or passage.uses.any(use => use.line == passage.line))
+    and (passage.view is not (:definition | :uses | :later_uses)
+      or (find_definition(document, resume.definition) returns some(name) and passage.name == name))
+}
+
 spec fn names_lines(parts: [Part], document: Document, lines: [Int]) -> Bool {
   parts.size == lines.size and every at, part in parts {
     part.line == lines[at] + 1
@@ -89,6 +101,12 @@ pub spec fn begins_at(answer: Answer, document: Document, line: Int) -> Bool {
 }
 
 fn handle_of_passage(document: Document, passage: Passage) -> Handle {
+  claim names_line(result, document, passage.line)
+  claim if passage.is_of(document)
+      and (passage.view is not :later_uses or passage.uses.any(use => use.line == passage.line)) {
+    resumes(result, document, passage)
+  }
+
   resume = Resume {
     view: passage.view,
     words_said: passage.words_said,
@@ -105,34 +123,57 @@ fn handle_of_passage(document: Document, passage: Passage) -> Handle {
 
 // Returns what expanding a handle says, now that its code is on `line`.
 pub fn passage_of_handle(document: Document, handle: Handle, line: Int) -> Passage fails Refusal {
+  claim if succeeds { result.is_of(document) }
+
+  // Until the next edit, a `rest` leads to exactly what it was made for.
+  claim every rest: Passage {
+    if resumes(handle, document, rest) and rest.line == line { succeeds and result == rest }
+  }
+
   resume = handle.resume else return Passage { view: :contents, line }
 
   // An edit may have changed the words, so the phrase starts again rather than skip any.
   words_said = if resume.version == document.version { resume.words_said } else { 0 }
-  view = resume.view
-  match view {
-    :location | :around | :summary | :contents | :onward => Passage { view, line, words_said }
-    :definition => {
-      // The line is still there to be heard, even if it no longer defines the name.
-      name = find_definition(document, resume)
-        else return Passage { view: :summary, line, words_said }
-      Passage { ..describe.definition(document, view, name), words_said }
-    }
-    :uses => {
-      name = find_definition(document, resume) else fail :nothing_there
-      Passage { ..describe.definition(document, view, name), words_said }
-    }
-    :later_uses => {
-      name = find_definition(document, resume) else fail :nothing_there
-      passage = describe.definition(document, view, name)
-      if not passage.uses.any(use => use.line >= line) { fail :nothing_there }
-      Passage { ..passage, line, words_said }
-    }
-    :undefined => Passage { ..describe.undefined_on(document, line), words_said }
+  passage = match resume.view {
+    :location | :around | :summary | :contents | :onward => Passage { view: resume.view, line }
+    :definition | :uses | :later_uses =>
+      resume_definition(document, resume.view, resume.definition, line)
+    :undefined => describe.undefined_on(document, line)
   }
+
+  Passage { ..passage, words_said }
+}
+
+fn resume_definition(document: Document, view: View, handle: Definition?, line: Int) -> Passage
+    fails Refusal {
+  proved require view is :definition | :uses | :later_uses
+  claim if succeeds { result.is_of(document) }
+  claim if find_definition(document, handle) returns some(name) {
+    if succeeds {
+      result.view == view
+        and result.name == name
+        and (view is not :later_uses or result.line == line)
+    } else {
+      view is :later_uses and not names.uses_of(document, name).any(use => use.line >= line)
+    }
+  }
+
+  name = find_definition(document, handle) else {
+    // The line is still there to be heard, even if it no longer defines the name.
+    if view is :definition { return Passage { view: :summary, line } }
+    fail :nothing_there
+  }
+
+  passage = describe.definition(document, view, name)
+  if view is not :later_uses { return passage }
+  if not passage.uses.any(use => use.line >= line) { fail :nothing_there }
+  Passage { ..passage, line }
 }
 
 fn handle_of_definition(document: Document, definition: Occurrence) -> Definition {
+  claim definition.kind is :use
+    or (find_definition(document, result) returns some(found) and found == definition)
+
   Occurrence { line, name, kind, .. } = definition
   rank = names.namesakes(document, line, name, kind).find(definition)
     else panic("the definition is on its line")
@@ -140,8 +181,12 @@ fn handle_of_definition(document: Document, definition: Occurrence) -> Definitio
 }
 
 // Returns none if the definition's line is still there, but no longer defines its name.
-fn find_definition(document: Document, resume: Resume) -> Occurrence? fails Refusal {
-  Definition { line_id, name, kind, rank } = resume.definition else fail :gone
+fn find_definition(document: Document, handle: Definition?) -> Occurrence? fails Refusal {
+  claim if succeeds and result is some(found) {
+    0 <= found.line < document.lines.size and found.kind is not :use
+  }
+
+  Definition { line_id, name, kind, rank } = handle else fail :gone
   line = document.find(line_id) else fail :gone
   if kind is :use { fail :gone }  // Only a made-up handle says so.
   names.namesakes(document, line, name, kind).get(rank)

@@ -29,7 +29,22 @@ pub data Passage {
   words_said: Size = 0,
   name: Occurrence? = none,
   uses: List<Use> = [],  // all of the name's, which are found once since that reads the whole text
-} where view.is_about_name() == (name is not none)
+} where if view.is_about_name() { name is not none } else { name is none and uses.is_empty() }
+
+// What the passage holds of a name is what the document gives.
+pub spec fn Passage.is_of(self, document: Document) -> Bool {
+  name = @name else return true
+  if @view is :undefined {
+    return 0 <= @line < document.lines.size
+      and undefined.in_lines(document, @line, @line + 1).first() == name
+      and @uses.is_empty()
+  }
+
+  0 <= name.line < document.lines.size
+    and name.kind is not :use
+    and (@view is :later_uses or @line == name.line)
+    and if @view is :definition { @uses.is_empty() } else { @uses == names.uses_of(document, name) }
+}
 
 fn Passage.subject(self) -> read Occurrence { @name else panic("the view is about a name") }
 
@@ -42,12 +57,22 @@ pub fn Passage.column_on(self, line: Int) -> Int? {
 
 // Returns a view of a definition, which begins at its line.
 pub fn definition(document: Document, view: View, name: Occurrence) -> Passage {
+  proved require view is :definition | :uses | :later_uses
+  proved require 0 <= name.line < document.lines.size and name.kind is not :use
+  claim result.is_of(document) and result.view == view and result.name == name
+
   uses: List<Use> = if view is :definition { [] } else { names.uses_of(document, name) }
   Passage { view, line: name.line, name, uses }
 }
 
 // Says the line's first undefined name and then the line, or just the line if it has none.
 pub fn undefined_on(document: Document, line: Int) -> Passage {
+  claim result.is_of(document) and result.line == line
+  claim result.view == if undefined.has_undefined(document, line) { :undefined } else { :summary }
+  claim if result.name is some(name) {
+    name.line == line and undefined.is_first_undefined(document, name)
+  }
+
   name = undefined.in_lines(document, line, line + 1).first()
     else return Passage { view: :summary, line }
   Passage { view: :undefined, line, name }
@@ -63,11 +88,21 @@ pub fn describe(document: Document, passage: Passage, budget: Budget) -> Descrip
   // No part is dropped in silence.
   claim result.said + result.left_out == parts_in(document, passage)
   claim (result.rest is none) == result.left_out.is_empty()
+  claim if passage.view is not (:location | :around | :later_uses) {
+    (result.said + result.left_out).first() == passage.line
+  }
+
   claim if not result.left_out.is_empty() { result.text.ends_with(" and more") }
 
   // The text has the words of the parts that were said and no others, and the rest begins with the
   // next word.
   claim tells(result, document, passage, budget)
+
+  // The rest is about the same name, and has a use to begin with if it needs one.
+  claim if passage.is_of(document) and result.rest is some(rest) {
+    rest.is_of(document)
+      and (rest.view is not :later_uses or rest.uses.any(use => use.line == rest.line))
+  }
 
   parts = parts_in(document, passage)
   if parts.is_empty() {

@@ -36,6 +36,17 @@ pub fn destination(document: Document, line: Int, move: Move) -> Int? {
     there < line and document.role(there) is :function
   }
 
+  // Nor does going to an undefined name pass over one.
+  claim if move.is_about_name() {
+    (result is none or undefined.has_undefined(document, result else 0))
+      and if move is :next_undefined {
+        (result else document.lines.size) > line
+          and has_no_undefined(document, line + 1, result else document.lines.size)
+      } else {
+        (result else -1) < line and has_no_undefined(document, (result else -1) + 1, line)
+      }
+  }
+
   match move {
     :parent => document.structure.parent(line)
     :first_child => document.structure.children(try document.structure.part_at(line)).first()
@@ -63,6 +74,10 @@ pub fn destination(document: Document, line: Int, move: Move) -> Int? {
 
 spec fn has_no_function(document: Document, from: Int, to: Int) -> Bool {
   every at, line in document.lines { not (from <= at < to and line.shape.role is :function) }
+}
+
+spec fn has_no_undefined(document: Document, from: Int, to: Int) -> Bool {
+  every line in from..to { not undefined.has_undefined(document, line) }
 }
 
 fn next_function(document: Document, line: Int) -> Int? {

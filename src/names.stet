@@ -18,8 +18,15 @@ pub fn mentions_on(document: Document, line: Int) -> List<Mention> {
 
 pub type Meaning = defined(Occurrence) | built_in(Text) | undefined(Text)
 
+pub spec fn Meaning.is_in(self, document: Document) -> Bool {
+  :defined(found) = self else return true
+  0 <= found.line < document.lines.size and found.kind is not :use
+}
+
 // Follows the name that a column is in, or just after.
 pub fn meaning_at(document: Document, line: Int, column: Int) -> Meaning fails Refusal {
+  claim if succeeds { result.is_in(document) }
+
   if not (1 <= column <= document.lines[line].text.char_count() + 1) { fail :out_of_range }
   all = mentions_on(document, line)
   meaning_of(document, line, all.first_where(one => one.is_at(column)) else fail :nothing_there)
@@ -27,6 +34,8 @@ pub fn meaning_at(document: Document, line: Int, column: Int) -> Meaning fails R
 
 // Follows a name's first occurrence on the line, or else a use of it there.
 pub fn meaning_by_name(document: Document, line: Int, name: Str) -> Meaning {
+  claim result.is_in(document)
+
   match mentions_on(document, line).first_where(one => one.name == name) {
     some(mention) => meaning_of(document, line, mention)
     none => meaning_of_use(document, line, name)
@@ -39,6 +48,7 @@ fn meaning_of(document: Document, line: Int, mention: Mention) -> Meaning {
 }
 
 fn meaning_of_use(document: Document, line: Int, name: Str) -> Meaning {
+  claim result.is_in(document)
   claim (result is :undefined(_)) == is_undefined(document, line, name)
 
   if definition_of(document, line, name) is some(definition) { return :defined(definition) }

@@ -6,13 +6,14 @@ import ./describe { Passage, View }
 import ./document { Change, Document, Extent, changed_text, text_of }
 import ./handle { Handle }
 import ./moves { Move }
-import ./names
+import ./names { Meaning }
 import ./outline { Outline }
 import ./protocol {
   Accepted, Answer, Cancel, Close, Done, Edit, Go, More, NameQuestion, Open, Question, Request,
   StartOutline,
 }
 import ./refusal { Refusal }
+import ./undefined
 import ./workload
 
 const max_documents = 200
@@ -259,8 +260,11 @@ fn Session.expand(self, question: Question) -> Answer fails Refusal {
   claim if succeeds { answers.keeps_to(result, question.budget) }
   claim if succeeds and question.handle is some(handle) {
     @target(question) returns target
-      and answers.passage_of_handle(target.document, handle, target.line) returns passage
-      and result == answers.answer(target.document, passage, question.budget)
+      and result == answers.answer(
+        target.document,
+        answers.passage_of_handle(target.document, handle, target.line),
+        question.budget,
+      )
   }
 
   claim if succeeds and question.handle is none {
@@ -289,49 +293,70 @@ fn Session.expand(self, question: Question) -> Answer fails Refusal {
 fn Session.go(self, request: Go) -> Answer fails Refusal {
   claim if succeeds { answers.keeps_to(result, request.question.value.budget) }
   claim if @target(request.question.value) returns target
-      and moves.destination(target.document, target.line, request.to) is some(there) {
+      and arrival(target.document, target.line, request.to) is some(passage) {
     succeeds
-      and answers.begins_at(result, target.document, there)
-      and result == answers.answer(
+      and answers.begins_at(result, target.document, passage.line)
+      and result == answers.answer(target.document, passage, request.question.value.budget)
+  }
+
+  question = request.question.value
+  Target { document, line } = @target(question)
+  size = search_size(document, request.to.is_about_name())
+  passage = workload.search(size, () => arrival(document, line, request.to))
+  prove passage == arrival(document, line, request.to)
+  answers.answer(document, passage else fail :nothing_there, question.budget)
+}
+
+// Returns what is said of the line that a move reaches.
+fn arrival(document: Document, line: Int, move: Move) -> Passage? {
+  claim if result is some(passage) { passage.view is :summary | :undefined }
+  claim if moves.destination(document, line, move) is some(there) {
+    result is some(passage)
+      and passage.line == there
+      and if move.is_about_name() {
+        passage.name is some(name)
+          and name.line == there
+          and undefined.is_first_undefined(document, name)
+      } else {
+        passage == Passage { view: :summary, line: there }
+      }
+  }
+
+  there = try moves.destination(document, line, move)
+  if move.is_about_name() { return describe.undefined_on(document, there) }
+  Passage { view: :summary, line: there }
+}
+
+// Follows a name to its definition, and gives that view of it.
+fn Session.follow(self, request: NameQuestion, view: View) -> Answer fails Refusal {
+  proved require view is :definition | :uses
+  claim if succeeds { answers.keeps_to(result, request.question.value.budget) }
+  claim if request.question.value.handle is some(handle) and not @has_line_of(handle) {
+    fails :gone
+  }
+
+  claim if succeeds {
+    @target(request.question.value) returns target
+      and result == answers.about_name(
         target.document,
-        arrival(target.document, there, request.to),
+        meaning_asked(target.document, target.line, request),
+        view,
         request.question.value.budget,
       )
   }
 
   question = request.question.value
   Target { document, line } = @target(question)
-  passage = workload.search(search_size(document, request.to.is_about_name()), () => {
-    destination = moves.destination(document, line, request.to) else fail Refusal.nothing_there
-    arrival(document, destination, request.to)
-  })
-
-  answers.answer(document, passage, question.budget)
-}
-
-// Returns what is said of the line that a move has reached.
-fn arrival(document: Document, line: Int, move: Move) -> Passage {
-  if move.is_about_name() {
-    describe.undefined_on(document, line)
-  } else {
-    Passage { view: :summary, line }
-  }
-}
-
-// Follows a name to its definition, and gives that view of it.
-fn Session.follow(self, request: NameQuestion, view: View) -> Answer fails Refusal {
-  claim if succeeds { answers.keeps_to(result, request.question.value.budget) }
-
-  question = request.question.value
-  Target { document, line } = @target(question)
   workload.search(search_size(document, true), () => {
-    meaning = match request.name {
-      some(name) => names.meaning_by_name(document, line, name)
-      none => names.meaning_at(document, line, request.column else panic("a question has a column"))
-    }
-
-    answers.about_name(document, meaning, view, question.budget)
+    answers.about_name(document, meaning_asked(document, line, request), view, question.budget)
   })
+}
+
+fn meaning_asked(document: Document, line: Int, request: NameQuestion) -> Meaning fails Refusal {
+  match request.name {
+    some(name) => names.meaning_by_name(document, line, name)
+    none => names.meaning_at(document, line, request.column else panic("a question has a column"))
+  }
 }
 
 // Only a question about a name has to read the whole text.
