@@ -43,7 +43,12 @@ pub spec fn Passage.is_of(self, document: Document) -> Bool {
   0 <= name.line < document.lines.size
     and name.kind is not :use
     and (@view is :later_uses or @line == name.line)
-    and if @view is :definition { @uses.is_empty() } else { @uses == names.uses_of(document, name) }
+    and if @view is :definition {
+      @uses.is_empty()
+    } else {
+      @uses == names.uses_of(document, name)
+        and names.lists_uses(@uses, document, name, document.lines.size)
+    }
 }
 
 fn Passage.subject(self) -> read Occurrence { @name else panic("the view is about a name") }
@@ -214,6 +219,27 @@ fn View.sequel(self) -> View {
 }
 
 fn parts_in(document: Document, passage: Passage) -> List<Int> {
+  // `uses` is about the definition and just the lines that lead to it, and its rest about those of
+  // them that are left.
+  claim if passage.is_of(document)
+      and passage.name is some(name)
+      and passage.view is :uses | :later_uses {
+    every part: Int {
+      result.has(part)
+        == if passage.view is :uses {
+          part == name.line or names.leads_to(document, part, name)
+        } else {
+          part >= passage.line and names.leads_to(document, part, name)
+        }
+    }
+  }
+
+  claim if passage.view is :uses | :later_uses {
+    every at, part in result {
+      (at == 0 and passage.view is :uses) or passage.uses.any(use => use.line == part)
+    }
+  }
+
   line = passage.line
   match passage.view {
     :location | :around => location.blocks_around(document, line)

@@ -1,9 +1,12 @@
 // What each name in a document means. Nothing is kept between questions, so edits pay nothing for
 // it, and each question reads a line at most a few times, however the code nests.
+part proofs/names
+
 import ./document { Document }
 import ./mentions { Kind, Mention }
 import ./refusal { Refusal }
 import ./scope { Reach }
+import ./structure
 
 // A name where it stands in a document.
 pub data Occurrence { line: Int, name: Text, column: Int, kind: Kind }
@@ -76,12 +79,23 @@ pub fn definition_of(document: Document, line: Int, name: Str) -> Occurrence? {
 pub spec fn is_meant(document: Document, line: Int, definition: Occurrence) -> Bool {
   name = definition.name
   if definition.kind is :function {
-    not has_variable(document, 0, line, line, name) and last_function(document, name) == definition
+    not has_variable(document, 0, line, line, name) and is_last_function(document, definition)
   } else {
     scope.is_known(document, definition.line, line)
       and variable_on(document, definition.line, name) == definition
       and not has_variable(document, definition.line + 1, line, line, name)
   }
+}
+
+spec fn is_last_function(document: Document, definition: Occurrence) -> Bool {
+  Occurrence { line, name, column, kind } = definition
+  0 <= line < document.lines.size
+    and document.role(line) is :function
+    and mentions.function_on(document.lines[line].text) == Mention { name, column, kind }
+    and every later in line + 1..document.lines.size {
+      document.role(later) is not :function
+        or mentions.function_on(document.lines[later].text)?.name != name
+    }
 }
 
 // One of the lines in `from..to` defines a variable of that name, which is known on `line`.
@@ -132,6 +146,10 @@ fn last_function(document: Document, name: Str) -> Occurrence? {
       and found == occurrence(found.line, mention)
       and found.name == name
       and found.kind is :function
+  }
+
+  claim every definition: Occurrence {
+    (result == definition) == (definition.name == name and is_last_function(document, definition))
   }
 
   claim every later in (result?.line else -1) + 1..document.lines.size {
@@ -210,7 +228,11 @@ pub spec fn lists_uses(uses: [Use], document: Document, definition: Occurrence, 
     }
 }
 
-spec fn leads_to(document: Document, line: Int, definition: Occurrence) -> Bool {
+pub spec fn leads_to(document: Document, line: Int, definition: Occurrence) -> Bool {
+  opaque
+
+  claim if result { 0 <= line < document.lines.size }
+
   0 <= line < document.lines.size
     and first_use(document, line, definition.name) is not none
     and is_meant(document, line, definition)
@@ -228,4 +250,79 @@ pub spec fn is_undefined(document: Document, line: Int, name: Str) -> Bool {
 pub spec fn is_function_or_builtin(document: Document, name: Str) -> Bool {
   document.builtins.any(builtin => builtin == name)
     or any line in 0..document.lines.size { function_on(document, line)?.name == name }
+}
+
+// Some lines from `start` on are replaced by others.
+pub data Typing { start: Size, removed: Size, added: Size }
+
+// Returns where a line that wasn't removed is afterward.
+spec fn Typing.moved(self, line: Int) -> Int {
+  if line < @start { line } else { line - @removed + @added }
+}
+
+spec fn Typing.undone(self) -> Typing { Typing { start: @start, removed: @added, added: @removed } }
+
+spec fn Typing.removes(self, line: Int) -> Bool { @start <= line < @start + @removed }
+
+// It turns one text into the other, and the `fn` lines stay as they are.
+spec fn Typing.turns(self, was: Document, now: Document) -> Bool {
+  @start + @removed <= was.lines.size
+    and now.lines.size == @moved(was.lines.size)
+    and (every line, old_line in was.lines {
+      if @removes(line) {
+        old_line.shape.role is not :function
+      } else {
+        now.lines[@moved(line)].text == old_line.text
+      }
+    })
+    and every line in @start..@start + @added { now.role(line) is not :function }
+}
+
+spec fn is_section(document: Document, from: Int, to: Int) -> Bool {
+  structure.is_section(document.lines.map(line => line.shape), from, to)
+}
+
+// The typing is below the first `fn`, and `line` is in a function that it doesn't touch, whose
+// section is `from..to`.
+spec fn Typing.is_elsewhere(self, was: Document, from: Int, to: Int, line: Int) -> Bool {
+  scope.first_function_of(was) < @start
+    and (to < @start or @start + @removed <= from)
+    and is_in_function(was, from, to, line)
+}
+
+spec fn is_in_function(document: Document, from: Int, to: Int, line: Int) -> Bool {
+  is_section(document, from, to)
+    and from <= line < to
+    and document.role(from) is :function
+    and document.function_of(line) is not none
+}
+
+spec fn Typing.moves(self, definition: Occurrence, moved: Occurrence) -> Bool {
+  moved.line == @moved(definition.line)
+    and Occurrence { ..moved, line: definition.line } == definition
+}
+
+// Typing in one function changes no meaning in another. Since the same goes for undoing it, no name
+// that had no definition gains one.
+pub proof fn typing_stays_in_its_function(
+  was: Document,
+  now: Document,
+  typing: Typing,
+  from: Int,
+  to: Int,
+  line: Int,
+  definition: Occurrence,
+  moved: Occurrence,
+) {
+  require typing.turns(was, now) and typing.is_elsewhere(was, from, to, line)
+  require is_meant(was, line, definition) and typing.moves(definition, moved)
+  claim not typing.removes(definition.line) and is_meant(now, typing.moved(line), moved)
+
+  if definition.kind is :function {
+    same_last_function(was, now, typing, definition, moved)
+    no_new_variable(was, now, typing, from, to, line, -1, definition.name)
+  } else {
+    same_known(was, now, typing, from, to, line, definition.line)
+    no_new_variable(was, now, typing, from, to, line, definition.line, definition.name)
+  }
 }

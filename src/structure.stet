@@ -26,10 +26,19 @@ pub type Structure { pub readonly places: List<Place> }
 pub fn parse(shapes: [Shape]) -> Structure {
   claim result.places.size == shapes.size
 
-  // A function's places come from its own lines alone.
+  // A section's places come from its own lines alone.
   claim every from in 0..shapes.size {
     every to in from + 1..=shapes.size {
       if is_section(shapes, from, to) { result.places[from..to] == parse_section(shapes[from..to]) }
+    }
+  }
+
+  // Nor do they refer to any line outside it.
+  claim every from in 0..shapes.size {
+    every to in from + 1..=shapes.size {
+      if is_section(shapes, from, to) {
+        every line in from..to { is_within(result.places[line], line - from, to - from) }
+      }
     }
   }
 
@@ -78,10 +87,10 @@ pub spec fn has_words(line: Shape) -> Bool {
   line.role is not :blank and not is_bare_end
 }
 
-// The lines run from one `fn` up to the next, or to the end of the document.
-spec fn is_section(shapes: [Shape], from: Int, to: Int) -> Bool {
+// The lines run from a `fn` or the start of the document, up to the next `fn` or its end.
+pub spec fn is_section(shapes: [Shape], from: Int, to: Int) -> Bool {
   0 <= from < to <= shapes.size
-    and shapes[from].role is :function
+    and (from == 0 or shapes[from].role is :function)
     and (to == shapes.size or shapes[to].role is :function)
     and every line in from + 1..to { shapes[line].role is not :function }
 }
