@@ -204,6 +204,12 @@ fn check_full_server(port: net.Port) {
   check(editor.open("b", "x"), `"error":"server_full"`)
   check(editor.ask(`{"id":3,"op":"where","doc":"a","line":1}`), `"version":` + "{version},")
 
+  check(editor.ask(`{"id":3,"op":"uses","doc":"a","line":1,"name":"f0"}`), ", unused")
+  check(
+    editor.ask(`{"id":3,"op":"go","doc":"a","line":1,"to":"next_undefined"}`),
+    "item is undefined",
+  )
+
   // There is room again once the old versions are dropped.
   for id in 11..=10 + version {
     check(editor.ask(`{"id":4,"op":"cancel","outline":` + "{id}}"), `"done":true`)
