@@ -276,10 +276,7 @@ fn Session.expand(self, question: Question) -> Answer fails Refusal {
 
   Target { document, line } = @target(question)
   passage = match question.handle {
-    some(handle) => {
-      size = search_size(document, handle.resume is some(resume) and resume.view.is_about_name())
-      workload.search(size, () => answers.passage_of_handle(document, handle, line))
-    }
+    some(handle) => search_for_passage(document, handle, line)
     none => Passage {
       view: :contents,
       line: document.structure.part_at(line) else fail :nothing_there,
@@ -288,6 +285,14 @@ fn Session.expand(self, question: Question) -> Answer fails Refusal {
 
   if not describe.can_describe(document, passage) { fail :gone }
   answers.answer(document, passage, question.budget)
+}
+
+fn search_for_passage(document: Document, handle: Handle, line: Int) -> Passage fails Refusal {
+  claim if succeeds { result == answers.passage_of_handle(document, handle, line) }
+  claim if handle.resume is none { succeeds }
+
+  size = search_size(document, handle.resume is some(resume) and resume.view.is_about_name())
+  workload.search(size, () => answers.passage_of_handle(document, handle, line))
 }
 
 fn Session.go(self, request: Go) -> Answer fails Refusal {
