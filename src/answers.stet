@@ -45,6 +45,9 @@ pub fn answer(document: Document, passage: Passage, budget: Budget) -> Answer {
 pub fn about_name(document: Document, meaning: Meaning, view: View, budget: Budget) -> Answer {
   proved require view is :definition | :uses and meaning.is_in(document)
   claim keeps_to(result, budget)
+  claim if meaning is :defined(name) {
+    result == answer(document, describe.definition(document, view, name), budget)
+  }
 
   match meaning {
     :defined(name) => answer(document, describe.definition(document, view, name), budget)

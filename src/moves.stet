@@ -37,14 +37,14 @@ pub fn destination(document: Document, line: Int, move: Move) -> Int? {
   }
 
   // Nor does going to an undefined name pass over one.
-  claim if move.is_about_name() {
-    (result is none or undefined.has_undefined(document, result else 0))
-      and if move is :next_undefined {
-        (result else document.lines.size) > line
-          and has_no_undefined(document, line + 1, result else document.lines.size)
-      } else {
-        (result else -1) < line and has_no_undefined(document, (result else -1) + 1, line)
-      }
+  claim if move is :next_undefined {
+    has_no_undefined(document, line + 1, result else document.lines.size)
+  }
+
+  claim if move is :previous_undefined { has_no_undefined(document, (result else -1) + 1, line) }
+  claim if move.is_about_name() and result is some(there) {
+    undefined.has_undefined(document, there)
+      and if move is :next_undefined { there > line } else { there < line }
   }
 
   match move {

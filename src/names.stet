@@ -53,6 +53,10 @@ fn meaning_of(document: Document, line: Int, mention: Mention) -> Meaning {
 fn meaning_of_use(document: Document, line: Int, name: Str) -> Meaning {
   claim result.is_in(document)
   claim (result is :undefined(_)) == is_undefined(document, line, name)
+  claim every definition: Occurrence {
+    (result == :defined(definition))
+      == (definition.name == name and is_meant(document, line, definition))
+  }
 
   if definition_of(document, line, name) is some(definition) { return :defined(definition) }
   if document.builtins.any(builtin => builtin == name) { :built_in(name) } else { :undefined(name) }

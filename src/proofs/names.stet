@@ -75,6 +75,7 @@ proof fn same_known(
   same_sections(was, now, typing, from, to, line)
   shift = typing.moved(from) - from
   if 0 <= source < line {
+    // In each document, only the function itself and the lines above the first one matter.
     known_in_function(was, from, to, line, source)
     if not typing.removes(source) {
       known_in_function(now, from + shift, to + shift, line + shift, typing.moved(source))
