@@ -1,7 +1,7 @@
 # Notes
 
 ## Open questions about the spec
-None.
+- Should a `uses` be limited in bytes? It repeats a function's name before each use there, and the budget counts a name as one word. So it misses its half second if a function's name is over about 10 KB, that function has thousands of uses, and the budget is near 10,000. With a 64 KB name the answer would be 200 MB, and the connection is reset. The ticket gives no limit, so there is none.
 
 ## Rules that must always hold
 1. A description never has more words than I asked for.

@@ -43,23 +43,41 @@ Each line holds one statement. Expressions have names, numbers, strings, lists `
 
 Any text is accepted. A line whose first word is `fn` always begins a new function, whatever was left open before it. Indentation never changes what correct code means. It's only used to guess which `end` is missing or extra, and which `else` has lost its `if`.
 
+## Names
+
+These define a name, even on a line with a mistake:
+
+| Where it stands | What it is | Where it's known |
+|-|-|-|
+| Straight after a line's opening `fn` | a function | everywhere |
+| Anywhere else on that line | a parameter | inside that function |
+| Straight after an opening `for` | a variable | inside the loop, but not on its first line |
+| Straight after an opening `let` | a variable | from the next line to the end of its block |
+| In `open`'s `builtins` | a built-in | everywhere |
+
+A `let` outside any block lasts to the document's end, but functions see it only if it comes before the first function.
+
+Every other name in code is a use, even one that's assigned to. Strings and comments have none, and spelling must match exactly. A use means the latest variable or parameter known there, or else the last function of that name, or else a built-in. Otherwise it's undefined, which isn't a mistake.
+
 ## The protocol
 
 Each message is one line of JSON. A request has an integer `id`, which its replies repeat, and an `op`. Send as many as you like without waiting: they take effect in order. Lines and columns count from 1, and a column is one Unicode code point.
 
 | `op` | Fields | Reply |
 |-|-|-|
-| `open` | `doc`, `text` | `version`, which is 1, and `lines` |
+| `open` | `doc`, `text`, `builtins` | `version`, which is 1, and `lines` |
 | `edit` | `doc`, the `version` to change, `from`, `to`, `text`. A position is `{"line":1,"column":1}`, and `to` is exclusive | the next `version`, and `lines` |
 | `close` | `doc` | `done` |
 | `where` | a target, `budget` | an answer: the blocks around the target, from the inside out |
 | `expand` | a target, `budget` | an answer: the part's own line, and each part directly inside it |
-| `go` | a target, `budget`, and `to`: `parent`, `first_child`, `next`, `previous`, `next_function`, `previous_function`, `next_mistake` or `previous_mistake` | an answer: the part that's there |
+| `go` | a target, `budget`, and `to`: `parent`, `first_child`, `next`, `previous`, `next_function`, `previous_function`, `next_mistake`, `previous_mistake`, `next_undefined` or `previous_undefined` | an answer: the part that's there |
+| `definition` | a target, `budget`, and either `column` or `name` | an answer: the line that defines the name |
+| `uses` | the same | an answer: that line, and each line that uses the name |
 | `outline` | `doc`, `levels`, `count`, and a `budget` for each entry | an answer with a `level` for each part, and then `paused` or `done` |
 | `more` | the id of an `outline`, `count` | `done`, and the outline carries on |
 | `cancel` | the id of an `outline` | `done`, and the outline sends nothing more |
 
-A target is either a `doc` and a `line`, or a `handle`. `budget` is 3 to 10,000 words, and 20 if it's left out. `count` is 1 to 1,000,000 entries, and 50 if it's left out. Without `levels`, an outline has them all.
+A target is either a `doc` and a `line`, or a `handle`. `budget` is 3 to 10,000 words, and 20 if it's left out. `count` is 1 to 1,000,000 entries, and 50 if it's left out. Without `levels`, an outline has them all. `builtins` is a list of up to 1,000 names, each of 100 characters at most, and is `["print"]` if it's left out.
 
 **Send whole characters.** JSON can spell half of a surrogate pair, such as `\ud83d` alone. An `edit` whose `text` has one is refused as `bad_request` and changes nothing, and the connection carries on. A whole pair and a real U+FFFD are accepted, escaped or not. An `open` keeps half a pair as U+FFFD, which takes one column.
 
@@ -74,24 +92,37 @@ Speak `say`. `parts` lists what it said in full, and `left_out` the first 100 pa
 
 **A handle** is opaque. It follows the first line of its part through edits elsewhere, and through edits within that line, such as a rename. It's `gone` for good once that line's code is deleted, replaced whole, split, joined to other code or made into another kind of line, or its document is closed or opened again. Here `if`, `else if` and `else` are three kinds, though each one's `kind` is `branch`.
 
+**Following a name.** `column` is in a name or just after it. Elsewhere on the line it's `nothing_there`, and beyond the line `out_of_range`. `name` means its first occurrence on the target's line, or else what it would mean if it were used there. Giving both or neither, or a `name` that isn't a name, is a `bad_request`.
+
+| Asking | Says |
+|-|-|
+| `definition` | the defining line as `go` would, as in "let sum be 0" or "parameter of function price of item, 1 part". A defining name leads to itself |
+| `uses` | the same, then ", used on 2 lines" or ", unused", and then each such line once, in order: "let tax be 2, used on 1 line; in price, return item times tax". A line begins with "in price," or "outside any function," if the definition is somewhere else. All code outside functions counts as one place |
+| either, if no line defines it | "summ is undefined" or "print is built-in", with no parts |
+| `go` to `next_undefined` or `previous_undefined` | the first undefined name on the nearest later or earlier line that has one, and then that line: "summ is undefined, return summ plus cost" |
+
+In these answers and their `rest`, each item of `parts` and `left_out` also has a `column`: the start of the defining name, or of the line's first such use.
+
+After an edit, the `rest` of a `uses` carries on with the present uses of the same definition. It's `gone` if its own line or the definition's is gone. It's `nothing_there` if that line no longer defines the name, or nothing is left to say.
+
 **An outline** sends `count` entries and then waits for `more`, so it can keep pace with speech. It lists the text as it was when it was asked for. Entries go out in batches of about 4 KiB, and a request that has arrived is answered before the next batch. It can't overtake those that are already on the wire, so keep `count` small.
 
 **A refusal** is `{"id":3,"error":"gone","message":"it is gone"}`. The errors are `bad_request`, `not_open`, `out_of_range`, `wrong_version`, `nothing_there`, `gone`, `no_such_outline`, `id_in_use`, `too_large`, `too_many_open` and `server_full`. After a refused edit, open the document again.
 
-**Limits.** A connection may hold 200 documents, with 4 MiB and 200,000 lines among them, and 8 outlines. A line of code may be 64 KiB, and a request 16 MiB. On the largest document, a question takes a few milliseconds and an edit about 20.
+**Limits.** A connection may hold 200 documents, with 4 MiB and 200,000 lines among them, and 8 outlines. A line of code may be 64 KiB, and a request 16 MiB. On the largest document, a question takes a few milliseconds and an edit about 20. A question about a name reads the whole text, which takes about a tenth of a second, or a quarter for the densest code. Other editors don't wait for that.
 
 ## What's proved, and what's tested
 
 The proofs are about calls that return. They begin at a request that has been read, and end at the values that a reply is written from. The JSON, a handle's text and the connection's loop are only tested. So is each request's reaching the function for its `op`, apart from what's said below of budgets, `gone` and expanding a part.
 
 **The budget (rule 1 in NOTES.md)**
-- Proved: the `say` of each reply to `where`, `expand` or `go`, and of each outline entry, has no more words than its request's `budget`. Every kind of space counts as a break between words.
+- Proved: the `say` of each reply to `where`, `expand`, `go`, `definition` or `uses`, and of each outline entry, has no more words than its request's `budget`. Every kind of space counts as a break between words.
 - Checked on every call: no word is empty or holds a space, and each part that's put into words has at least one.
 
 **What's left out (rule 2)**
 - Proved: `say` has the words for the parts in `parts`, in order. If any part is left out, it ends in "and more", `left_out` has the first 100, and there's a `rest`. That names the first part left out. If that part was cut in the middle, `say` has its first words, and `rest` holds the count of them, so that it begins at the next word.
 - Proved: each line that's marked as having a mistake, or as missing its `end`, is in any outline that has no `levels`.
-- Only tested: finding and naming the mistakes, which parts a question is about, the words for each, and that following `rest` to the end gives the whole description.
+- Only tested: finding and naming the mistakes, which parts a question is about (but see Names below), the words for each, that "summ is undefined" always fits, and that following `rest` to the end gives the whole description.
 
 **Mistakes (rule 3)**
 - Proved: each line that's recognized as `fn` begins a function at the top level, no earlier block runs over it, and its structure comes from its own lines alone. It's among the parts of every outline, and `next_function` and `previous_function` pass over none.
@@ -114,15 +145,23 @@ The proofs are about calls that return. They begin at a request that has been re
 - Proved: each line that's recognized as a comment, or as having one after its code, is in any outline that has no `levels`. So is every other line but a blank one or a bare `end`.
 - Only tested: recognizing a comment, and that its line's entry has its words or a `rest` that leads to them.
 
+**Names (rules 8 and 9)**
+- Proved, given the names on each line and how the blocks nest: a use means the latest variable or parameter known there, or else the last function of that name.
+- Proved: a `uses` is about the defining line and exactly the lines with a use that means it, and its `rest` about those of them from its own line on, in the present text. Until the next edit, that `rest` leads to the same definition.
+- Proved: replacing any lines below the first `fn`, where none of the old or new ones is a `fn` line, changes no use's definition in a function above or below the one that was edited.
+- Proved: `next_undefined` and `previous_undefined` reach a line with an undefined name, pass over none, and are about its first one.
+- Only tested: finding the names on a line and telling which it defines, which function a line is in, which name a `column` or a `name` picks, the `column` in an answer, and finding the definition again after an edit. So is the time that these questions take (test/run.stet).
+
 Also only tested: editors don't see each other's code, and on real sockets the largest sizes work and a full server says `server_full` (test/run.stet).
 
-The drawn programs and edits have tabs, carriage returns, Unicode spaces and byte-order marks. Edits are compared with a plain list of characters in src/document.tests. src/handle_model.tests and src/outline_model.tests are plain models of an editor, which drawn requests compare with the whole server.
+The drawn programs and edits have tabs, carriage returns, Unicode spaces and byte-order marks. Edits are compared with a plain list of characters in src/document.tests. src/handle_model.tests and src/outline_model.tests are plain models of an editor, which drawn requests compare with the whole server. src/name_model.tests is a plain model of what names mean.
 
 ## The files in src/
 
 | Job | Modules |
 |-|-|
 | Parsing | tokens and syntax for a line, structure for how lines nest, and document for edits and ids |
+| Names | mentions for the names on a line, scope for where a variable is known, names for definitions and uses, and undefined |
 | Describing | location and reading for the words, speech for the budget, describe for the two together, and moves |
 | Serving | protocol, refusal, handle and answers for the messages, session and outline for one editor's state, and talk, workload and main for connections |
 | Proving | proofs/ has the lemmas for the module of the same name |
