@@ -35,7 +35,7 @@ pub Reader is Iterator {
     first = try @input.peek()
     start = @input.offset()
     kind = skip_token(edit @input, first)
-    text = @input.text_since(start)
+    text = @input.text[start..@input.offset()]
     match kind {
       :string => Token { kind, text: text[1..text.size - 1] }
       :unclosed_string | :comment => Token { kind, text: text[1..] }
