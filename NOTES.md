@@ -1,25 +1,27 @@
 # Notes
 
 ## Open questions about the spec
-- Should a `uses` be limited in bytes? It repeats a function's name before each use there, and the budget counts a name as one word. So it misses its half second if a function's name is over about 10 KB, that function has thousands of uses, and the budget is near 10,000. With a 64 KB name the answer would be 200 MB, and the connection is reset. The ticket gives no limit, so there is none.
+- Which of several identical lines keeps a handle, when one edit replaces or writes more than one of them? The ticket doesn't say, and an edit doesn't show which went where. As many as possible are kept, and each goes to the likeliest copy: one in a function of the same name, then one beside the same lines, and then the next in order. So a handle can lead to a twin of the line that I meant. The other choice is to call such handles `gone`, but the ticket says that a line that's written again keeps its handle.
 
 ## Rules that must always hold
 1. A description never has more words than I asked for.
 2. If something was left out, I'm told so, and I get handles that lead to it.
 3. A mistake in one function never hides or changes the functions after it.
-4. A handle follows its code through edits elsewhere, or says that it is gone. It never leads to other code.
+4. A handle follows its code through edits elsewhere, and through one edit that replaces its line and writes it again, or says that it is gone. It never leads to other code.
 5. The server's text is my editor's text: an edit is applied exactly as I sent it, or is refused and changes nothing.
 6. A question about the cursor waits for no more than one small batch of an outline's unsent entries, and the outline loses nothing by it.
 7. Every comment in my document can be heard: a full outline has its words, or a `rest` that leads to them.
 8. `uses` and its `rest` list exactly the lines with a use that `definition` leads to that definition. None is missed, and none belongs to another variable spelled the same.
 9. While the `fn` lines stay as they are, nothing typed in one function changes what a name means in another.
+10. An edit that changes only indentation and blank lines loses no handle.
 
 ## Other rules that a user would notice
 - A word is whatever stands between spaces, so a name such as `sum_of_all` is one word.
 - Code such as `a and more` is read as it stands, so only a `rest` shows for sure that an answer was cut.
 - A description is cut between parts, and in the middle of one only if that is its first.
 - A `rest` follows the first part that was left out, and not the cursor's line.
-- A comment after a line's code doesn't keep its handle if that code is replaced, and nor does code that is turned into such a comment. Splitting the comment off, or joining one on, loses the handle too.
+- A comment after a line's code doesn't keep its handle if that code is replaced by other code, and nor does code that is turned into such a comment. Splitting the comment off, or joining one on, loses the handle too.
+- Two parts' handles never lead to one line. If an edit writes a line fewer times than it replaces it, the handles that are left over are gone. A copy of the line outside the edit doesn't count.
 - After an edit, a `rest` that stopped in the middle of a part says that part again from its start.
 - A block's first line and its `end` count as inside it. Expanding a blank line or a bare `end` expands the block around it.
 - An `end` with code or a comment after it still closes its block, and is read as that block's last part, of kind `end`. The code is a mistake, and the comment isn't.
@@ -39,7 +41,7 @@
 - Outside a string or a comment, any other invisible character is a mistake, and is read as "invisible character". A joiner or a variation selector may still follow a letter in a name, since some scripts need them.
 - Only a line feed ends a line. A carriage return before it is a space, and takes a column. A file whose lines end in a carriage return alone is one long line, so only its first function is found.
 - A `fn` in the middle of a line isn't a function. `end fn b()` is read out as a mistake, but `next_function` passes over it.
-- Sending the whole text again starts a new document, whose lines have new handles even if the text is the same.
+- Sending the whole text again by `open` starts a new document, whose lines have new handles even if the text is the same.
 - A refused `open`, even a `bad_request`, also closes the document that had that name, so that later edits can't land on old text.
 - When memory is short, every `open` and `edit` is refused as `server_full`, even a deletion. Questions are still answered, and `close` and `cancel` make room.
 - Editors that open large documents at once don't take turns. Near the memory limit they can all pass the check for room, and some then have their connection reset, with no `server_full`. With a memory limit of 128 MB or less, one request near the largest size can be reset too.
