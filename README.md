@@ -111,6 +111,8 @@ After an edit, the `rest` of a `uses` carries on with the present uses of the sa
 
 **Limits.** A connection may hold 200 documents, with 4 MiB and 200,000 lines among them, and 8 outlines. A line of code may be 64 KiB, and a request 16 MiB. On the largest document, a question takes a few milliseconds and an edit about 20. A question about a name reads the whole text, which takes about a tenth of a second, or a quarter for the densest code. Other editors don't wait for that.
 
+`uses` has no limit in bytes, and its time is promised only where functions' names have 100 characters at most. It repeats a function's name before each use there, and the budget counts a name as one word. So with a far longer name, thousands of uses and a large budget, the answer can take over half a second, or be so large that the connection is reset. A 64 KB name can make it 200 MB.
+
 ## What's proved, and what's tested
 
 The proofs are about calls that return. They begin at a request that has been read, and end at the values that a reply is written from. The JSON, a handle's text and the connection's loop are only tested. So is each request's reaching the function for its `op`, apart from what's said below of budgets, `gone` and expanding a part.
