@@ -1,6 +1,7 @@
 // The text of one open document, and its structure.
 part proofs/document
 
+import ./pairing
 import ./refusal { Refusal }
 import ./structure { Structure }
 import ./syntax { Role, Shape }
@@ -174,6 +175,7 @@ pub fn Document.apply(edit self, change: Change, room: Extent) fails Refusal {
   }
 
   pass_on_ids(touched, start, end, edit lines)
+  pass_on_rewritten_ids(touched, edit lines)
   proof ids_continue(@lines, change, span, fresh, lines, @next_id)
   proof same_text(lines, fresh)
   prove text_of(@lines[..first] + lines + @lines[last + 1..]) == changed_text(@lines, change)
@@ -358,6 +360,13 @@ fn pass_on_ids(touched: [Line], start: Size, end: Size, edit lines: [Line]) {
   edit new_last = lines[lines.size - 1]
   if has_code(after) and has_none_before(last, after) and has_none_before(new_last, after) {
     new_last.id = last.id
+  }
+}
+
+// Gives each line that's written again the id that it had, unless `pass_on_ids` has placed that.
+fn pass_on_rewritten_ids(touched: [Line], edit lines: [Line]) {
+  for at, origin in pairing.origins(touched, lines) {
+    if origin is some(from) { lines[at].id = touched[from].id }
   }
 }
 

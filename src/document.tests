@@ -43,9 +43,31 @@ test "a handle is gone with its code" {
   code = "fn a()|end|fn b()|end"
   expect followed(code, 1, change_of((1, 1), (3, 1), "")) == "gone"
   expect followed(code, 1, change_of((1, 4), (3, 4), "")) == "gone"
-  expect followed(code, 3, change_of((3, 4), (3, 4), "c()\nend\nfn ")) == "gone"
+  expect followed(code, 3, change_of((3, 4), (3, 4), "c()\nend\nfn d")) == "gone"
   expect followed(code, 1, change_of((1, 1), (1, 7), "fn c()")) == "gone"
   expect followed(code, 1, change_of((1, 1), (1, 1), "# ")) == "gone"
+}
+
+test "a line keeps its handle if the edit that replaces it writes it again" {
+  space = each(Space.all).text
+  expect followed("a|b c|d", 2, change_of((1, 1), (3, 2), "{space}b c{space}\na"))
+    == "{space}b c{space}"
+  expect followed("a|{space}b c{space}", 2, change_of((1, 1), (2, 6), "b c")) == "b c"
+
+  // Whole lines are compared, wherever the edit begins and ends.
+  expect followed("ab|cd", 1, change_of((1, 2), (2, 2), "d\nab\nc")) == "ab"
+  expect followed("fn b()", 1, change_of((1, 4), (1, 4), "c()\nend\nfn ")) == "fn b()"
+  expect followed("ab|cd", 1, change_of((1, 1), (2, 1), "ab")) == "gone"
+
+  expect followed("b c", 1, change_of((1, 1), (1, 4), "b {space}c")) == "gone"
+  expect followed("b # c", 1, change_of((1, 1), (1, 6), "b # d")) == "gone"
+}
+
+test "a line that an edit leaves whole keeps its handle, though the edit writes a copy" {
+  expect followed("a", 1, change_of((1, 1), (1, 1), " a\n")) == "a"
+  expect followed("a|a", 2, change_of((1, 1), (2, 1), "")) == "a"
+  expect followed("a|a", 1, change_of((1, 1), (2, 1), "")) == "gone"
+  expect followed("a|a", 1, change_of((1, 1), (2, 1), " a\n  a\n")) == " a"
 }
 
 test "a comment doesn't keep a handle whose code is gone" {
@@ -133,6 +155,8 @@ fn without_comment(line: [Mark]) -> [Mark] {
   line
 }
 
+fn spelling(line: [Mark]) -> List<Char> { line.map(mark => mark.char) }
+
 // Replaces the characters from `start` up to `end`, in the document and in the model, and compares
 // them. Returns the ids that were lost.
 fn check_change(edit document: Document, start: Int, end: Int, inserted: Str) -> List<Int> {
@@ -153,17 +177,27 @@ fn check_change(edit document: Document, start: Int, end: Int, inserted: Str) ->
   expect document.version == before.version + 1
 
   new_code = code_lines(edited)
+  first = position_in(chars, start).line - 1
+  last = position_in(chars, end).line - 1
+  made = List.filled_by(inserted.count("\n") + 1, at => first + at)
   var lost = List<Int>()
   for line, code in code_lines(marks) {
     if code.is_empty() { continue }
     found = document.find(before.lines[line].id)
     if new_code.find(code) is some(untouched) { expect found == untouched }
+    copies = made.filter(at => first <= line <= last and spelling(new_code[at]) == spelling(code))
     if found is some(at) {
-      // Something that was this line's code is still code.
-      expect without_comment(new_code[at])
-        .any(mark => not is_space(mark.char) and without_comment(code).has(mark))
+      // The line was written again, or something that was its code is still code.
+      expect copies.has(at)
+        or without_comment(new_code[at])
+          .any(mark => not is_space(mark.char) and without_comment(code).has(mark))
       expect document.role(at) == before.role(line)
     } else {
+      // Any copy of it has gone to another line that was the same.
+      expect copies.all(
+        at => before.find(document.lines[at].id) is some(twin)
+          and spelling(code_lines(marks)[twin]) == spelling(code)
+      )
       lost.push(before.lines[line].id)
     }
   }
@@ -194,4 +228,43 @@ test "every change to a short text agrees with a list of characters" {
       }
     }
   }
+}
+
+// One line of a document, and how it's laid out after an edit.
+data Relaid { line: SampleLine, indent: samples.Indent, space: Space, blanks: samples.Indent }
+
+test "after a change of indentation and blank lines, each handle leads to its own line" (
+  lines: List<Relaid>,
+  is_trimmed: Bool,
+) {
+  var document = document_of(samples.program(lines.map(one => one.line)))
+  text = lines
+    .filter(one => one.line.code is not :blank)
+    .map(one => {
+      code = SampleLine { ..one.line, indent: 0 }.text()
+      "\n".repeat(one.blanks) + one.space.text.repeat(one.indent) + code
+    })
+    .join("\n")
+
+  // An editor may send all of the text, or leave out what's the same at its two ends.
+  (was, now) = (document.whole_text().char_list(), text.char_list())
+  var start = 0, kept = 0
+  while is_trimmed and start + kept < min(was.size, now.size) {
+    if was[start] == now[start] {
+      start += 1
+    } else if was[was.size - 1 - kept] == now[now.size - 1 - kept] {
+      kept += 1
+    } else {
+      break
+    }
+  }
+
+  ids = document.ids_of_code()
+  inserted = now[start..now.size - kept].map(char => "{char}").join("")
+  _ = check_change(edit document, start, was.size - kept, inserted)
+  expect document.ids_of_code() == ids
+}
+
+fn Document.ids_of_code(self) -> List<Int> {
+  @lines.filter(line => line.shape.role is not :blank).map(line => line.id)
 }

@@ -12,10 +12,12 @@ pub data Step {
   more_lines: Span,
   end_column: u8,
   inserted: Inserted,
+  repeats: Repeats,  // which of the touched lines are written again, before those
   budget: SmallBudget,
 }
 
 type Span = Int where 0 <= it <= 2
+type Repeats = List<Span> where it.size <= 3
 type Inserted = List<SampleLine> where it.size <= 2
 
 // A handle, and the line that its part should now be on, or none if it should be gone.
@@ -92,7 +94,9 @@ fn Model.check_change(edit self, first: Int, step: Step) {
   start = Int(step.column) % (@lines[first - 1].char_count() + 1)
   drawn_end = Int(step.end_column) % (@lines[last - 1].char_count() + 1)
   end = if first == last { max(start, drawn_end) } else { drawn_end }
-  inserted = samples.program(step.inserted)
+  touched = copy @lines[first - 1..last]
+  inserted = step.repeats.map(at => "\n\t{touched[at % touched.size]}\n").join("")
+    + samples.program(step.inserted)
 
   // Neither refusal may change anything.
   stale = editor.change("a", @version - 1, (first, start + 1), (last, end + 1), inserted)
@@ -120,7 +124,25 @@ fn Model.check_change(edit self, first: Int, step: Step) {
     if line > last {
       held.line = line + made.size - (last - first + 1)
     } else if line >= first {
-      held.line = none
+      held.line = rewritten_line(held.handle, touched[line - first], touched, made, first)
     }
   }
+}
+
+// Returns where a replaced line was written again, if it was. Of identical lines, the server
+// chooses which goes where, and which are left over.
+fn rewritten_line(handle: Str, line: Str, touched: [Text], made: [Text], first: Int) -> Int? {
+  code = samples.trimmed(line)
+  copies = List
+    .filled_by(made.size, at => first + at)
+    .filter(number => samples.trimmed(made[number - first]) == code)
+  reply = expand(handle, 3)
+  if copies.size < touched.count(other => samples.trimmed(other) == code)
+      and reply.contains(`"error":"gone"`) {
+    return none
+  }
+
+  chosen = hear(reply, 3).lines()[0]
+  expect copies.has(chosen)
+  chosen
 }

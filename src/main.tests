@@ -861,3 +861,129 @@ test "questions about names jump ahead of an outline" with scenarios {
     ]
   })
 }
+
+const traced = """
+  fn total(items)
+    let sum = 0
+    for item in items
+      sum = sum + item
+      print(item) # trace
+    end
+    return sum
+  end
+
+  fn main()
+    print(total([1, 2]))
+  end
+  """
+
+// Returns the lines of `traced` that have these numbers, each with `indent` and a line feed.
+fn traced_lines(line_numbers: [Int], indent: Str = "") -> Text {
+  line_numbers.map(number => "{indent}{traced.lines()[number - 1]}\n").join("")
+}
+
+// Opens `traced`, and returns the handles of its outline.
+fn open_traced() -> List<Text> {
+  _ = open("ann", "a", traced)
+  entries = send_all("ann", [`{"id":2,"op":"outline","doc":"a"}`])
+  entries[..entries.size - 1].map(entry => first_handle(entry, "parts"))
+}
+
+fn replace_traced(text: Str) { _ = send("ann", change("a", 1, (1, 1), (12, 4), text)) }
+
+// Returns the line that each handle leads to, or else its error.
+fn destinations(handles: [Text]) -> Text {
+  handles
+    .map(handle => {
+      reply = expand("ann", handle)
+      json.parse(reply).at("error").opt_text() else "{hear(reply, 20).lines()[0]}"
+    })
+    .join(" ")
+}
+
+fn formatted() -> Text {
+  "# Shop\n{traced}".replace("\n\n", "\n").replace("  ", "\t").replace("\n", "\r\n")
+}
+
+fn respelled() -> Text { traced.replace("sum = 0", "sum=0").replace(" # trace", "") }
+
+test "handles are kept when their lines are indented" with scenarios {
+  with_server(() => {
+    indented = traced_lines([3, 4, 5, 6], "  ")
+    for request in [
+      edit_request(1, 3, 7, indented),
+      change("a", 1, (3, 3), (6, 3), indented[2..].trim_suffix("end\n")),
+      edit_request(1, 4, 5, traced_lines([4])),
+    ] {
+      handles = open_traced()
+      expect send("ann", request) == `{"id":1,"version":2,"lines":12}`
+      expect destinations(handles) == "1 2 3 4 5 7 10 11"
+      expect say_of(expand("ann", handles[3])) == "sum becomes sum plus item"
+    }
+  })
+}
+
+test "handles are kept when the whole text is formatted" with scenarios {
+  with_server(() => {
+    handles = open_traced()
+    replace_traced(formatted())
+    expect destinations(handles) == "2 3 4 5 6 8 10 11"
+  })
+}
+
+test "handles are kept when their lines are put inside a new block" with scenarios {
+  with_server(() => {
+    handles = open_traced()
+    _ = send("ann", edit_request(1, 4, 6, "    if item > 0\n{traced_lines([4, 5], "  ")}    end\n"))
+    expect destinations(handles) == "1 2 3 5 6 9 12 13"
+    expect say_of(send("ann", request(2, "where").put("handle", handles[3]).finish()))
+      == "branch of the loop in total"
+  })
+}
+
+test "handles follow lines and functions that are moved" with scenarios {
+  with_server(() => {
+    var handles = open_traced()
+    _ = send("ann", edit_request(1, 4, 6, traced_lines([5, 4])))
+    expect destinations(handles) == "1 2 3 5 4 7 10 11"
+
+    handles = open_traced()
+    replace_traced(traced_lines([10, 11, 12, 9, 1, 2, 3, 4, 5, 6, 7, 8]))
+    expect destinations(handles) == "5 6 7 8 9 11 1 2"
+  })
+}
+
+test "a line with other inner spaces, or without its comment, is another line" with scenarios {
+  with_server(() => {
+    handles = open_traced()
+    replace_traced(respelled())
+    expect destinations(handles) == "1 gone 3 4 gone 7 10 11"
+  })
+}
+
+test "a rest is kept if the lines that it depends on are written again" with scenarios {
+  with_server(() => {
+    _ = open_traced()
+    reply = by_name("uses", 2, "sum", 12)
+    expect say_of(reply) == "let sum be 0, used on 2 lines; and more"
+    replace_traced(formatted())
+    expect placed(expand("ann", rest_of(reply)))
+      == "sum becomes sum plus item; return sum [5:3 8:9] []"
+
+    _ = open_traced()
+    rest = rest_of(by_name("uses", 2, "sum", 12))
+    replace_traced(respelled())
+    expect error_of(expand("ann", rest)) == "gone"
+  })
+}
+
+test "a line that's put back by a later edit, or by an open, has a new handle" with scenarios {
+  with_server(() => {
+    handles = open_traced()
+    _ = send("ann", edit_request(1, 4, 5, ""))
+    _ = send("ann", edit_request(2, 4, 4, traced_lines([4])))
+    expect destinations(handles) == "1 2 3 gone 5 7 10 11"
+    _ = open("ann", "a", traced)
+    expect destinations(handles) == "gone gone gone gone gone gone gone gone"
+  })
+}

@@ -55,6 +55,12 @@ pub table Space   | text: Str {
 
 pub fn is_space(c: Char) -> Bool { Space.all.any(space => space.text.chars.first() == c) }
 
+pub fn trimmed(line: Str) -> List<Char> {
+  chars = line.char_list()
+  from = chars.find_where(c => not is_space(c)) else 0
+  copy chars[from..(chars.find_last_where(c => not is_space(c)) else -1) + 1]
+}
+
 // Splits text at every kind of space, without the help of the code that's being tested.
 pub fn words_of(text: Str) -> List<Text> {
   var plain = "{text}"

@@ -74,6 +74,12 @@ pub fn has_code(text: Str) -> Bool {
   false
 }
 
+// Returns the text without the spaces at its ends.
+pub fn trim(text: Str) -> Str {
+  (_, rest) = unicode.split_prefix_where(text, is_space)
+  unicode.split_suffix_where(rest, is_space).0
+}
+
 pub spec fn is_blank(text: [u8]) -> Bool { utf8_chars(text).all(point => is_space_point(point)) }
 
 // Unicode's white space, and the byte-order mark.
