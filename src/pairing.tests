@@ -1,0 +1,57 @@
+import ./document { Change, Position }
+import ./samples { document_of, plenty }
+
+// Replaces all of the text. Returns the line that each new one came from, or `-` if it's new.
+fn sources(before: Str, after: Str) -> Text {
+  was = document_of(before)
+  to = Position { line: was.lines.size, column: was.lines[was.lines.size - 1].text.size + 1 }
+  change = Change { from: Position { line: 1, column: 1 }, to, text: after.replace("|", "\n") }
+  now = was.changed(change, plenty)
+  now.lines.map(line => was.find(line.id).map(at => "{at + 1}") else "-").join(" ")
+}
+
+test "identical lines keep their order, if nothing else tells them apart" {
+  expect sources("x|x|x", "x||x| x") == "1 - 2 3"
+  expect sources("x|x|x", "x|x") == "1 2"
+  expect sources("x|x", "x|x|x") == "1 2 -"
+  expect sources("fn a()|x|x|end", "fn a()|if c|x|end|x|end").starts_with("1 - 2 ")
+}
+
+test "identical lines stay with their function" {
+  twins = "fn a()|x|end|fn b()|x|end"
+  expect sources(twins, "fn b()|x|end|fn a()|x|end") == "4 5 6 1 2 3"
+  expect sources(twins, "fn b()|x|end") == "4 5 6"
+  expect sources(twins, "fn b(n)|y|x|z|end") == "- - 5 - 6"
+  expect sources(twins, "fn c()|x|end|{twins}") == "- - - 1 2 3 4 5 6"
+  expect sources(twins, "fn a()|y|end|fn b()|x|end") == "1 - 3 4 5 6"
+
+  // The line that moves to another function doesn't take its neighbor along.
+  expect sources("fn a()|y|x|end|fn b()|x|end", "fn a()|x|end|fn b()|y|x|end") == "1 3 4 5 2 6 7"
+}
+
+test "a line that its function has lost is looked for in the others" {
+  expect sources("fn a()|x|end|fn b()|x|end", "fn a()|end|fn b()|x|x|end") == "1 3 4 5 2 6"
+  expect sources("fn a()|x|y|end|fn b()|x|z|end", "fn d()|x|z|end|fn c()|x|y|end")
+    == "- 6 7 8 - 2 3 4"
+}
+
+test "identical lines stay beside the same lines" {
+  expect sources("a|x|b|x|c|x", "b|x|a|x|c|x") == "3 4 1 2 5 6"
+  expect sources("a|x|y|b|x|y", "b||x||y") == "4 - 5 - 6"
+  expect sources("y|x|a|x||b", "x|b") == "4 6"
+  expect sources("fn f()|while a|x|end|x|b|end", "fn f()|x|b|end") == "1 5 6 7"
+}
+
+test "identical lines stay in their block" {
+  expect sources(
+    "while a|x|end|while b|x|end|while c|x|end",
+    "while b|x|end|while a|x|end|while c|x|end",
+  ) == "4 5 6 1 2 3 7 8 9"
+  expect sources("while a|x|end|while b|x|end", "while b|y|x|z|end") == "4 - 5 - 6"
+}
+
+test "identical first lines stay with their blocks" {
+  loops = "fn f()|while x|y|a|end|while x|y|b|end|end"
+  expect sources(loops, "fn f()|while x|y|b|end|end") == "1 6 7 8 9 10"
+  expect sources(loops, "fn f()|while x|y|b|end|while x|y|a|end|end") == "1 6 7 8 9 2 3 4 5 10"
+}
