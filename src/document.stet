@@ -167,6 +167,9 @@ pub fn Document.apply(edit self, change: Change, room: Extent) fails Refusal {
   proof middle_fits(@lines[..first], text.bytes, @lines[last + 1..], room)
   check_size(text, kept, room)
 
+  // Dropping the old structure first leaves memory for pairing the lines.
+  @structure = structure_of([])
+
   var lines = new_lines(text, @next_id)
   spec fresh = lines
   prove lines.size == text.bytes.count_of('\n') + 1 by { counts_lines(lines) }

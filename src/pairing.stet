@@ -9,7 +9,7 @@ import ./tokens
 
 // Returns, for each of the `made` lines, the index of the `touched` one that it repeats. The first
 // two stay together if they have one id already, and so do the last two.
-pub fn origins(touched: [Line], made: [Line]) -> List<Size?> {
+pub fn origins(touched: [Line], made: [Line]) -> List<u32?> {
   var pairing = Pairing(touched, made)
   for (from, to) in [(0, 0), (touched.size - 1, made.size - 1)] {
     if touched[from].id == made[to].id { pairing.pair(from, to) }
@@ -21,10 +21,11 @@ pub fn origins(touched: [Line], made: [Line]) -> List<Size?> {
 }
 
 // Lines with the same code have the same number, so that each text is read only once.
-type Code = blank | dropped | written(Size)
+type Code = blank | dropped | written(u32)
 
-// One line. `partner` is the index of the line that it's paired with, on the edit's other side.
-data Row { code: Code, role: Role, partner: Size? = none }
+// One line. `partner` is the index of the line that it's paired with, on the edit's other side. The
+// numbers are narrow so that the largest edit fits in the memory that's kept spare for it.
+data Row { code: Code, role: Role, partner: u32? = none }
 
 fn Row.is_free(self) -> Bool { @code is :written(_) and @partner is none }
 
@@ -32,16 +33,17 @@ fn Row.is_free(self) -> Bool { @code is :written(_) and @partner is none }
 type Pairing { was: List<Row>, now: List<Row> }
 
 fn Pairing.new(touched: [Line], made: [Line]) -> Pairing {
-  var numbers = Map<Str, Size>()
-  for at, line in made { numbers[tokens.trim(line.text)] = at }
+  var numbers = Map<Str, u32>()
+  numbers.reserve(made.size)
+  for at, line in made { numbers[tokens.trim(line.text)] = u32(at) }
   Pairing { was: rows_of(touched, numbers), now: rows_of(made, numbers) }
 }
 
-fn rows_of(lines: [Line], numbers: Map<Str, Size>) -> List<Row> {
+fn rows_of(lines: [Line], numbers: Map<Str, u32>) -> List<Row> {
   lines.map(line => Row { code: number_code(line, numbers), role: line.shape.role })
 }
 
-fn number_code(line: Line, numbers: Map<Str, Size>) -> Code {
+fn number_code(line: Line, numbers: Map<Str, u32>) -> Code {
   code = tokens.trim(line.text)
   if code.is_empty() { return :blank }
   :written(numbers.get(code) else return :dropped)
@@ -50,8 +52,8 @@ fn number_code(line: Line, numbers: Map<Str, Size>) -> Code {
 // Does nothing unless both lines are free, and have the same code.
 fn Pairing.pair(edit self, from: Int, to: Int) {
   if @was[from].is_free() and @now[to].is_free() and @was[from].code == @now[to].code {
-    @was[from].partner = to
-    @now[to].partner = from
+    @was[from].partner = u32(to)
+    @now[to].partner = u32(from)
   }
 }
 
@@ -63,24 +65,21 @@ fn Pairing.may_pair_more(self) -> Bool {
 data Groups { was: List<Int>, now: List<Int> }
 
 fn by_function(touched: [Line], made: [Line]) -> Groups {
-  var numbers = Map<Str, Int>()
-  Groups { was: functions_of(touched, edit numbers), now: functions_of(made, edit numbers) }
+  var numbers = Map<Str, Size>()
+  now = functions_of(made, at => numbers.get_or_insert(name_on(made[at]), at + 1))
+  was = functions_of(touched, at => numbers.get(name_on(touched[at])) else made.size + 1)
+  Groups { was, now }
 }
 
-// Numbers the name on the latest `fn` line, or gives 0 before the first.
-fn functions_of(lines: [Line], edit numbers: Map<Str, Int>) -> List<Int> {
-  from lines
+fn name_on(function: Line) -> Str { mentions.function_on(function.text)?.name else "" }
 
-  var functions = List<Int>(), number = 0
-  for line in lines {
-    if line.shape.role is :function {
-      number = numbers.position_or_insert(mentions.function_on(line.text)?.name else "", 0) + 1
-    }
-
-    functions.push(number)
-  }
-
-  functions
+// Gives each line the number of the latest `fn` line, or 0 before the first.
+fn functions_of(lines: [Line], number_of: fn(Size) -> Int) -> List<Int> {
+  var number = 0
+  List.filled_by(lines.size, at => {
+    if lines[at].shape.role is :function { number = number_of(at) }
+    number
+  })
 }
 
 fn Pairing.one_group(self) -> Groups {
@@ -89,7 +88,7 @@ fn Pairing.one_group(self) -> Groups {
 
 // Makes every pair that can be made within a group, beginning with the surest.
 fn Pairing.pair_within(edit self, groups: Groups) {
-  @pair_unique(groups)
+  @pair_in_order(groups, only_unique: true)
 
   // A line belongs with the rest of its block, more than with the block beside it.
   for stays_in_block in [true, false] {
@@ -99,14 +98,6 @@ fn Pairing.pair_within(edit self, groups: Groups) {
 
   @pair_in_order(@split_at_pairs(groups))
   @pair_in_order(groups)
-}
-
-// Pairs the free lines that have no free twin in their group, on either side.
-fn Pairing.pair_unique(edit self, groups: Groups) {
-  (was, now) = (Queues(@was, groups.was), Queues(@now, groups.now))
-  for key, _ in now.first {
-    if was.only(key) is some(from) and now.only(key) is some(to) { @pair(from, to) }
-  }
 }
 
 type Direction = down | up
@@ -121,7 +112,7 @@ fn Pairing.pair_neighbors(edit self, groups: Groups, direction: Direction, stays
     // The walk begins just outside the edit, where nothing has changed.
     at = if direction is :down { count } else { @was.size - 1 - count }
     outside = if direction is :down { -1 } else { @now.size }
-    partner = if count < 0 { outside } else { @was[at].partner else continue }
+    partner = if count < 0 { outside } else { Int(@was[at].partner else continue) }
     from = neighbor(@was, at, direction) else continue
     to = neighbor(@now, partner, direction) else continue
     if stays_in_block and direction.enters_block(@was[from].role) { continue }
@@ -147,12 +138,12 @@ fn Pairing.split_at_pairs(self, groups: Groups) -> Groups {
 
 // A pair is known by its old line's index. The groups that it begins get negative numbers.
 fn split_at(groups: [Int], pair_at: fn(Size) -> Size?) -> List<Int> {
-  var split = List<Int>()
+  var split = copy groups
   for at, group in groups {
     if pair_at(at) is some(pair) {
-      split.push(-1 - pair)
-    } else {
-      split.push(if at > 0 and groups[at - 1] == group { split[at - 1] } else { group })
+      split[at] = -1 - pair
+    } else if groups.get(at - 1) == group {
+      split[at] = split[at - 1]
     }
   }
 
@@ -160,42 +151,44 @@ fn split_at(groups: [Int], pair_at: fn(Size) -> Size?) -> List<Int> {
 }
 
 // Pairs the first free lines that have the same group and code, then the second ones, and so on.
-fn Pairing.pair_in_order(edit self, groups: Groups) {
-  var waiting = Queues(@was, groups.was)
-  for to in 0..@now.size {
-    if @now[to].key(groups.now[to]) is some(key) and waiting.pop(key) is some(from) {
-      @pair(from, to)
+// With `only_unique`, it leaves those that have a free twin on either side.
+fn Pairing.pair_in_order(edit self, groups: Groups, only_unique: Bool = false) {
+  was = free_lines(@was, groups.was, @now.size)
+  now = free_lines(@now, groups.now, @now.size)
+  var from = 0, to = 0
+  while from < was.size and to < now.size {
+    if was[from].key < now[to].key {
+      from += 1
+    } else if was[from].key > now[to].key {
+      to += 1
+    } else {
+      if not (only_unique and (has_twin(was, from) or has_twin(now, to))) {
+        @pair(was[from].at, now[to].at)
+      }
+
+      from += 1
+      to += 1
     }
   }
 }
 
-data Twins { group: Int, code: Size }
+// `key` stands for a group and a code.
+data FreeLine { key: Int, at: Size }
 
-fn Row.key(self, group: Int) -> Twins? {
-  if @code is :written(code) and @partner is none { Twins { group, code } } else { none }
-}
-
-// The free lines that have each key, in order. They're chained, since a list for each key would
-// take several times the memory.
-type Queues { first: Map<Twins, Size?>, next: List<Size?> }
-
-fn Queues.new(rows: [Row], groups: [Int]) -> Queues {
-  var first = Map<Twins, Size?>(), next = List<Size?>.filled(rows.size, none)
-  for at in reverse 0..rows.size {
-    if rows[at].key(groups[at]) is some(key) {
-      next[at] = replace(edit first.get_or_insert(key, none), at)
+// Sorts them by key, and then by line. A Map would take several times the memory.
+fn free_lines(rows: [Row], groups: [Int], code_count: Size) -> List<FreeLine> {
+  var free = List<FreeLine>()
+  free.reserve(rows.count(row => row.is_free()))
+  for at, row in rows {
+    if row.code is :written(code) and row.partner is none {
+      free.push(FreeLine { key: groups[at] * code_count + code, at })
     }
   }
 
-  Queues { first, next }
+  free.sort_by_int(line => line.key)
+  free
 }
 
-fn Queues.only(self, key: Twins) -> Size? {
-  first = try try @first.get(key)
-  if @next[first] is none { first } else { none }
-}
-
-fn Queues.pop(edit self, key: Twins) -> Size? {
-  edit first = try @first.get(key)
-  replace(edit first, @next[try first])
+fn has_twin(sorted: [FreeLine], at: Size) -> Bool {
+  sorted.get(at - 1)?.key == sorted[at].key or sorted.get(at + 1)?.key == sorted[at].key
 }
