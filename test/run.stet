@@ -163,6 +163,53 @@ fn check_other_is_not_held_up(edit editor: Editor, fields: Str, edit other: Edit
   if waited * 2 > Clock.monotonic() - start { panic("another editor waited {waited} for {fields}") }
 }
 
+// Opens the lines and replaces them all, and checks where the first one's handle then leads. The
+// edit may take half a second, or in a slow build five times as long as the `open`.
+fn check_replacement(port: net.Port, before: [Text], after: [Text], first_goes_to: Int) {
+  var editor = connect(port)
+  to = json.object().put("line", before.size).put("column", before[before.size - 1].size + 1)
+  request = json.object()
+    .put("id", 3)
+    .put("op", "edit")
+    .put("doc", "a")
+    .put("version", 1)
+    .object("from", json.object().put("line", 1).put("column", 1))
+    .object("to", to)
+    .put("text", after.join("\n"))
+    .finish()
+  text = before.join("\n")
+  for _ in 0..3 {
+    opened = Clock.monotonic()
+    check(editor.open("a", text), `"version":1`)
+    limit = max(500ms, (Clock.monotonic() - opened) * 5)
+    first = editor.ask(`{"id":2,"op":"expand","doc":"a","line":1}`)
+    handle = json.parse(first).at("parts").item(0).at("handle").json()
+
+    start = Clock.monotonic()
+    check(editor.ask(request), `"version":2`)
+    took = Clock.monotonic() - start
+    reply = editor.ask(`{"id":2,"op":"expand","handle":` + "{handle}}")
+    check(reply, `"parts":[{"line":` + "{first_goes_to},")
+    if took < limit { return }
+  }
+
+  panic("replacing the lines from {before[0]} on took too long")
+}
+
+fn check_largest_replacements(port: net.Port) {
+  distinct = List.filled_by(200_000, n => "x{n + 1}")
+  check_replacement(port, distinct, distinct.reversed().map(line => "  {line}"), 200_000)
+  check_replacement(port, distinct.map(_ => "x"), distinct.map(_ => "\tx"), 1)
+
+  // Every line has a twin, and none keeps its neighbors or its function, so every step has work.
+  before = List.filled_by(200_000, n => if n % 2 == 0 { "fn f{n}(a,b,c,d,e)" } else { call(n) })
+  after =
+    List.filled_by(200_000, n => if n % 2 == 0 { "fn g{n}(a,b,c,d,e)" } else { call(n * 7919) })
+  check_replacement(port, before, after[1..] + before[..1], 200_000)
+}
+
+fn call(n: Int) -> Text { "longer_name({n % 200_000 / 4})" }
+
 fn check_longest_lines(port: net.Port) {
   var editor = connect(port)
   line = "é+".repeat(21_845)
@@ -244,6 +291,7 @@ fn main() {
     check_names_in_deepest_nesting(port)
     check_uses_in_another_function(port)
     check_names_in_longest_lines(port)
+    check_largest_replacements(port)
     check_half_close(port)
   })
 
