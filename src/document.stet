@@ -1,11 +1,13 @@
 // The text of one open document, and its structure.
 part proofs/document
 
-import ./pairing
+import ./pairing { repeats }
 import ./refusal { Refusal }
 import ./structure { Structure }
 import ./syntax { Role, Shape }
-import ./tokens { has_code, is_blank, is_space_point }
+import ./tokens {
+  code_of, has_code, is_blank, is_padded_after, is_padded_before, padding_is_not_code,
+}
 
 const max_line_size = 64 << 10
 
@@ -143,6 +145,19 @@ pub fn Document.apply(edit self, change: Change, room: Extent) fails Refusal {
     )
   }
 
+  // And so does one that it writes again, unless each copy has gone to an identical line.
+  claim if succeeds {
+    keeps_rewritten_ids(
+      (old @lines)[change.from.line - 1..change.to.line],
+      @lines[change.from.line - 1..change.to.line + @lines.size - (old @lines).size],
+    )
+  }
+
+  // A change of indentation and blank lines alone loses no handle.
+  claim if succeeds and codes_of(@lines) == codes_of(old @lines) {
+    has_every_id(@lines, old @lines)
+  }
+
   // No handle leads to other code, and none that was gone comes back.
   claim @next_id >= old @next_id
   claim if succeeds {
@@ -178,8 +193,13 @@ pub fn Document.apply(edit self, change: Change, room: Extent) fails Refusal {
   }
 
   pass_on_ids(touched, start, end, edit lines)
+  spec passed = lines
+  proof passed_ids_are_at_ends(touched, fresh, passed, start, end, @next_id)
   pass_on_rewritten_ids(touched, edit lines)
-  proof ids_continue(@lines, change, span, fresh, lines, @next_id)
+  proof still_keeps_ids(touched, passed, lines, start, end)
+  proof ids_continue(@lines, change, span, fresh, passed, lines, @next_id)
+  proof loses_no_id(@lines[..first], touched, lines, @lines[last + 1..])
+  prove @lines == @lines[..first] + touched + @lines[last + 1..]
   proof same_text(lines, fresh)
   prove text_of(@lines[..first] + lines + @lines[last + 1..]) == changed_text(@lines, change)
   @next_id += lines.size
@@ -200,40 +220,44 @@ pub fn Document.changed(self, change: Change, room: Extent) -> Document fails Re
 }
 
 // Says when `line` may have the id of the one that was at index `at`. It has the same code, unless
-// that line alone was edited and is still the same kind of thing. If the change touched that line,
-// it didn't replace all of its code.
+// that line alone was edited, has some of its code left and is still the same kind of thing.
 spec fn continues(lines: [Line], at: Int, change: Change, line: Line) -> Bool {
   if not (0 <= at < lines.size) or line.id != lines[at].id { return false }
   if not (change.from.line <= at + 1 <= change.to.line) { return line == lines[at] }
 
-  text = lines[at].text.bytes
-  has_code_before = at + 1 == change.from.line
-    and not is_blank(text.first_items(offset_in_line(lines, change.from)))
-  has_code_after = at + 1 == change.to.line
-    and not is_blank(text.last_items(text.size - offset_in_line(lines, change.to)))
-  (has_code_before or has_code_after)
-    and (code_of(line.text.bytes) == code_of(text)
-      or (change.from.line == change.to.line
-        and not change.text.has('\n')
-        and leaves_code(
-          lines[at],
-          offset_in_line(lines, change.from),
-          offset_in_line(lines, change.to),
-          line,
-        )
-        and line.shape.role == lines[at].shape.role))
+  repeats(lines[at], line)
+    or (change.from.line == change.to.line
+      and not change.text.has('\n')
+      and leaves_code(
+        lines[at],
+        offset_in_line(lines, change.from),
+        offset_in_line(lines, change.to),
+        line,
+      )
+      and line.shape.role == lines[at].shape.role)
 }
 
-// The characters of a line, without the spaces at its ends.
-spec fn code_of(text: [u8]) -> [Int] { trimmed(utf8_chars(text)) }
+spec fn keeps_rewritten_ids(touched: [Line], made: [Line]) -> Bool {
+  every was in touched {
+    every now in made {
+      if repeats(was, now) {
+        made.any(line => line.id == was.id)
+          or touched.any(twin => twin.id == now.id and repeats(twin, now))
+      }
+    }
+  }
+}
 
-spec fn trimmed(points: [Int]) -> [Int] {
-  decreases points.size
+// The text without its blank lines, and without the spaces at the ends of the others.
+spec fn codes_of(lines: [Line]) -> [[Int]] {
+  lines.map(line => code_of(line.text.bytes)).filter(code => not code.is_empty())
+}
 
-  if points.is_empty() { return [] }
-  if is_space_point(points[0]) { return trimmed(points[1..]) }
-  if is_space_point(points[points.size - 1]) { return trimmed(points[..points.size - 1]) }
-  points
+// A blank line isn't a part, so it has no handle to lose.
+spec fn has_every_id(lines: [Line], earlier: [Line]) -> Bool {
+  every was in earlier {
+    is_blank(was.text.bytes) or lines.any(line => line.id == was.id)
+  }
 }
 
 // Says which ids have to be kept when the `touched` lines become the `made` ones, by a change from
@@ -269,14 +293,6 @@ spec fn leaves_code(was: Line, start: Int, end: Int, now: Line) -> Bool {
     or (not is_blank(after)
       and after.size > was.shape.comment_size
       and after.size > now.shape.comment_size)
-}
-
-spec fn is_padded_after(line: [u8], code: [u8]) -> Bool {
-  line.starts_with(code) and is_blank(line[code.size..])
-}
-
-spec fn is_padded_before(line: [u8], code: [u8]) -> Bool {
-  line.ends_with(code) and is_blank(line[..line.size - code.size])
 }
 
 // A change runs from the offset `start` in the line at index `first`, to `end` in `last`.
@@ -368,7 +384,31 @@ fn pass_on_ids(touched: [Line], start: Size, end: Size, edit lines: [Line]) {
 
 // Gives each line that's written again the id that it had, unless `pass_on_ids` has placed that.
 fn pass_on_rewritten_ids(touched: [Line], edit lines: [Line]) {
-  for at, origin in pairing.origins(touched, lines) {
+  proved require has_distinct_ids(touched) and has_distinct_ids(lines)
+  proved require only_shares_ends(touched, lines)
+  claim keeps_rewritten_ids(touched, lines)
+  claim only_adds_rewritten_ids(touched, old lines, lines)
+
+  origins = pairing.origins(touched, lines)
+  prove every from, was in touched {
+    every to, now in lines {
+      if was.id == now.id and repeats(was, now) { origins[to] is some(origin) and origin == from }
+    }
+  }
+
+  for at, origin in origins {
+    invariant lines.size == (old lines).size
+    invariant every index, line in lines {
+      line.text == (old lines)[index].text
+        and line.shape == (old lines)[index].shape
+        and line.id
+          == if index < at and origins[index] is some(from) {
+            touched[from].id
+          } else {
+            (old lines)[index].id
+          }
+    }
+
     if origin is some(from) { lines[at].id = touched[from].id }
   }
 }

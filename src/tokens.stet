@@ -1,5 +1,7 @@
 // Splits one line into tokens. No token spans lines, so an unclosed string can't swallow the code
 // after it, and every character is part of a token or of the space between them.
+part proofs/tokens
+
 import scan
 import unicode
 
@@ -76,11 +78,56 @@ pub fn has_code(text: Str) -> Bool {
 
 // Returns the text without the spaces at its ends.
 pub fn trim(text: Str) -> Str {
-  (_, rest) = unicode.split_prefix_where(text, is_space)
-  unicode.split_suffix_where(rest, is_space).0
+  claim utf8_chars(result.bytes) == code_of(text.bytes)
+
+  var code = text
+  loop {
+    invariant code_of(code.bytes) == code_of(text.bytes)
+
+    var rest = code
+    if not is_space(rest.next_char() else break) { break }
+    code = rest
+  }
+
+  loop {
+    invariant code_of(code.bytes) == code_of(text.bytes)
+    invariant code.is_empty() or not is_space_point(utf8_chars(code.bytes)[0])
+
+    var rest = code
+    last = rest.next_back() else break
+    prove utf8_chars(code.bytes) == utf8_chars(rest.bytes) + [Int(last)] by {
+      utf8_chars_cut(code.bytes, rest.size)
+    }
+
+    if not is_space(last) { break }
+    code = rest
+  }
+
+  code
+}
+
+// The characters of a line, without the spaces at its ends.
+pub spec fn code_of(text: [u8]) -> [Int] { trimmed(utf8_chars(text)) }
+
+spec fn trimmed(points: [Int]) -> [Int] {
+  claim result.is_empty() == points.all(point => is_space_point(point))
+  decreases points.size
+
+  if points.is_empty() { return [] }
+  if is_space_point(points[0]) { return trimmed(points[1..]) }
+  if is_space_point(points[points.size - 1]) { return trimmed(points[..points.size - 1]) }
+  points
 }
 
 pub spec fn is_blank(text: [u8]) -> Bool { utf8_chars(text).all(point => is_space_point(point)) }
+
+pub spec fn is_padded_after(line: [u8], code: [u8]) -> Bool {
+  line.starts_with(code) and is_blank(line[code.size..])
+}
+
+pub spec fn is_padded_before(line: [u8], code: [u8]) -> Bool {
+  line.ends_with(code) and is_blank(line[..line.size - code.size])
+}
 
 // Unicode's white space, and the byte-order mark.
 pub spec fn is_space_point(point: Int) -> Bool {

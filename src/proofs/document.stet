@@ -99,8 +99,6 @@ spec fn only_passes_ids(
 ) -> Bool {
   if touched.is_empty() or made.size != fresh.size or made.is_empty() { return false }
   (first, last) = (touched[0], touched[touched.size - 1])
-  has_code_before = not is_blank(first.text.bytes.first_items(max(start, 0)))
-  has_code_after = not is_blank(last.text.bytes.last_items(max(last.text.size - end, 0)))
   (touched.size > 1
       or made.size == 1
       or made[0].id == fresh[0].id
@@ -114,15 +112,53 @@ spec fn only_passes_ids(
             and line.id == first.id
             and leaves_code(first, start, end, line)
             and line.shape.role == first.shape.role)
-          or (at == 0
-            and line.id == first.id
-            and has_code_before
-            and code_of(line.text.bytes) == code_of(first.text.bytes))
-          or (at == made.size - 1
-            and line.id == last.id
-            and has_code_after
-            and code_of(line.text.bytes) == code_of(last.text.bytes)))
+          or (at == 0 and line.id == first.id and repeats(first, line))
+          or (at == made.size - 1 and line.id == last.id and repeats(last, line)))
     }
+}
+
+// What `pass_on_rewritten_ids` needs to know of the ids that have been passed on already.
+spec fn only_shares_ends(touched: [Line], made: [Line]) -> Bool {
+  not touched.is_empty() and not made.is_empty() and every from, was in touched {
+    every to, now in made {
+      was.id != now.id
+        or (touched.size == 1 and made.size == 1)
+        or (repeats(was, now) and from == 0 and to == 0)
+        or (repeats(was, now) and from == touched.size - 1 and to == made.size - 1)
+    }
+  }
+}
+
+proof fn passed_ids_are_at_ends(
+  touched: [Line],
+  fresh: [Line],
+  passed: [Line],
+  start: Int,
+  end: Int,
+  next_id: Int,
+) {
+  require is_replaced_by(touched, fresh, start, end)
+  require has_distinct_ids(touched), every line in touched { line.id < next_id }
+  require every at, line in fresh { line.id == next_id + at }
+  require only_passes_ids(touched, fresh, passed, start, end)
+  claim has_distinct_ids(passed) and only_shares_ends(touched, passed)
+}
+
+// Only a line with a new id gets another, which is that of a line that it repeats.
+spec fn only_adds_rewritten_ids(touched: [Line], passed: [Line], made: [Line]) -> Bool {
+  made.size == passed.size and has_distinct_ids(made) and every at, line in made {
+    line.text == passed[at].text
+      and line.shape == passed[at].shape
+      and (line.id == passed[at].id
+        or (touched.all(was => was.id != passed[at].id)
+          and touched.any(was => was.id == line.id and repeats(was, line))))
+  }
+}
+
+proof fn still_keeps_ids(touched: [Line], passed: [Line], made: [Line], start: Int, end: Int) {
+  require 0 <= start and touched.size > 0 and 0 <= end <= touched[touched.size - 1].text.size
+  require keeps_ids(touched, passed, start, end), only_adds_rewritten_ids(touched, passed, made)
+  claim keeps_ids(touched, made, start, end)
 }
 
 proof fn ids_continue(
@@ -130,13 +166,15 @@ proof fn ids_continue(
   change: Change,
   span: Span,
   fresh: [Line],
+  passed: [Line],
   made: [Line],
   next_id: Int,
 ) {
   require is_span_of(span, lines, change)
   require has_distinct_ids(lines), every line in lines { line.id < next_id }
   require every at, line in fresh { line.id == next_id + at }
-  require only_passes_ids(lines[span.first..span.last + 1], fresh, made, span.start, span.end)
+  require only_passes_ids(lines[span.first..span.last + 1], fresh, passed, span.start, span.end)
+  require only_adds_rewritten_ids(lines[span.first..span.last + 1], passed, made)
   require made.size > 1 or not change.text.has('\n')
 
   spec all = lines[..span.first] + made + lines[span.last + 1..]
@@ -145,6 +183,59 @@ proof fn ids_continue(
   claim every line in all {
     line.id >= next_id or any at in 0..lines.size { continues(lines, at, change, line) }
   }
+
+  prove every line in made {
+    line.id >= next_id or any at in span.first..span.last + 1 { continues(lines, at, change, line) }
+  }
+}
+
+proof fn loses_no_id(above: [Line], touched: [Line], made: [Line], below: [Line]) {
+  require has_distinct_ids(made), keeps_rewritten_ids(touched, made)
+  claim if codes_of(above + made + below) == codes_of(above + touched + below) {
+    has_every_id(above + made + below, above + touched + below)
+  }
+
+  if codes_of(above + made + below) == codes_of(above + touched + below) {
+    prove every was in touched {
+      if not is_blank(was.text.bytes) { made.any(line => line.id == was.id) }
+    } by {
+      code = code_of(was.text.bytes)
+      counts_copies(above + made + below, code)
+      counts_copies(above + touched + below, code)
+      prove copies_of(made, code).size == copies_of(touched, code).size
+      has_a_copy_for_each(touched, made, was)
+    }
+  }
+}
+
+spec fn copies_of(lines: [Line], code: [Int]) -> [Line] {
+  lines.filter(line => code_of(line.text.bytes) == code)
+}
+
+proof fn counts_copies(lines: [Line], code: [Int]) {
+  require not code.is_empty()
+  claim codes_of(lines).count(one => one == code) == copies_of(lines, code).size
+
+  if lines.size > 0 { counts_copies(lines[..lines.size - 1], code) }
+}
+
+// If a line were left over, its twins would have too few ids for all of the copies.
+proof fn has_a_copy_for_each(touched: [Line], made: [Line], was: Line) {
+  spec code = code_of(was.text.bytes)
+
+  require has_distinct_ids(made), keeps_rewritten_ids(touched, made)
+  require touched.has(was), not code.is_empty()
+  require copies_of(made, code).size == copies_of(touched, code).size
+
+  claim made.any(line => line.id == was.id)
+
+  if not made.any(line => line.id == was.id) {
+    ids = copies_of(touched, code).map(line => line.id)
+    prove ids.has(was.id)
+    prove made.all_distinct(line => line.id)
+    prove every now in copies_of(made, code) { repeats(was, now) and ids.has(now.id) }
+    pigeonhole(copies_of(made, code), line => line.id, ids)
+  }
 }
 
 proof fn later_is_blank(line: Str, from: Int, to: Int) {
@@ -152,42 +243,4 @@ proof fn later_is_blank(line: Str, from: Int, to: Int) {
   claim if is_blank(line.bytes[from..]) { is_blank(line.bytes[to..]) }
 
   utf8_chars_cut(line.bytes[from..], to - from)
-}
-
-proof fn padding_is_not_code(line: Str, code: [u8]) {
-  require is_utf8(code)
-  claim if is_padded_after(line.bytes, code) or is_padded_before(line.bytes, code) {
-    code_of(line.bytes) == code_of(code)
-  }
-
-  if is_padded_after(line.bytes, code) {
-    prove line.bytes == code + line.bytes[code.size..]
-    trims_end(utf8_chars(code), utf8_chars(line.bytes[code.size..]))
-  } else if is_padded_before(line.bytes, code) {
-    at = line.size - code.size
-    utf8_chars_cut(line.bytes, at)
-    trims_start(utf8_chars(line.bytes[..at]), utf8_chars(code))
-  }
-}
-
-proof fn trims_start(spaces: [Int], points: [Int]) {
-  require spaces.all(point => is_space_point(point))
-  claim trimmed(spaces + points) == trimmed(points)
-  decreases spaces.size
-
-  if spaces.size > 0 { trims_start(spaces[1..], points) }
-}
-
-proof fn trims_end(points: [Int], spaces: [Int]) {
-  require spaces.all(point => is_space_point(point))
-  claim trimmed(points + spaces) == trimmed(points)
-  decreases points.size + spaces.size
-
-  if points.is_empty() {
-    trims_start(spaces, [])
-  } else if is_space_point(points[0]) {
-    trims_end(points[1..], spaces)
-  } else if spaces.size > 0 {
-    trims_end(points, spaces[..spaces.size - 1])
-  }
 }
