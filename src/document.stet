@@ -390,14 +390,7 @@ fn pass_on_rewritten_ids(touched: [Line], edit lines: [Line]) {
   claim only_adds_rewritten_ids(touched, old lines, lines)
 
   origins = pairing.origins(touched, lines)
-  prove every from, was in touched {
-    every to, now in lines {
-      if was.id == now.id and repeats(was, now) { origins[to] is some(origin) and origin == from }
-    }
-  }
-
   for at, origin in origins {
-    invariant lines.size == (old lines).size
     invariant every index, line in lines {
       line.text == (old lines)[index].text
         and line.shape == (old lines)[index].shape

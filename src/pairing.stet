@@ -202,8 +202,6 @@ fn Pairing.pair_within(edit self, groups: Groups) {
 
   // A line belongs with the rest of its block, more than with the block beside it.
   for stays_in_block in [true, false] {
-    invariant @extends(old self)
-
     @pair_neighbors(groups, :down, stays_in_block)
     @pair_neighbors(groups, :up, stays_in_block)
   }
@@ -223,8 +221,6 @@ fn Pairing.pair_neighbors(edit self, groups: Groups, direction: Direction, stays
   claim @extends(old self)
 
   for count in -1..@was.size {
-    invariant @extends(old self)
-
     // The walk begins just outside the edit, where nothing has changed.
     at = if direction is :down { count } else { @was.size - 1 - count }
     outside = if direction is :down { -1 } else { @now.size }
@@ -276,8 +272,6 @@ fn Pairing.pair_in_order(edit self, groups: Groups, only_unique: Bool = false) {
   now = free_lines(@now, groups.now, @now.size)
   var from = 0, to = 0
   while from < was.size and to < now.size {
-    invariant @extends(old self)
-    invariant 0 <= from <= was.size and 0 <= to <= now.size
     invariant only_unique or every a in 0..was.size {
       every b in 0..now.size {
         if (a < from or b < to) and was[a].key == now[b].key {
@@ -288,13 +282,6 @@ fn Pairing.pair_in_order(edit self, groups: Groups, only_unique: Bool = false) {
 
     invariant every a in from..was.size { @was[was[a].at].is_free() }
     invariant every b in to..now.size { @now[now[b].at].is_free() }
-    invariant only_unique or every a in 0..from {
-      @was[was[a].at].is_free() == false or every b in to..now.size { was[a].key < now[b].key }
-    }
-
-    invariant only_unique or every b in 0..to {
-      @now[now[b].at].is_free() == false or every a in from..was.size { now[b].key < was[a].key }
-    }
 
     if was[from].key < now[to].key {
       from += 1

@@ -183,10 +183,6 @@ proof fn ids_continue(
   claim every line in all {
     line.id >= next_id or any at in 0..lines.size { continues(lines, at, change, line) }
   }
-
-  prove every line in made {
-    line.id >= next_id or any at in span.first..span.last + 1 { continues(lines, at, change, line) }
-  }
 }
 
 proof fn loses_no_id(above: [Line], touched: [Line], made: [Line], below: [Line]) {
@@ -202,7 +198,6 @@ proof fn loses_no_id(above: [Line], touched: [Line], made: [Line], below: [Line]
       code = code_of(was.text.bytes)
       counts_copies(above + made + below, code)
       counts_copies(above + touched + below, code)
-      prove copies_of(made, code).size == copies_of(touched, code).size
       has_a_copy_for_each(touched, made, was)
     }
   }
@@ -231,8 +226,6 @@ proof fn has_a_copy_for_each(touched: [Line], made: [Line], was: Line) {
 
   if not made.any(line => line.id == was.id) {
     ids = copies_of(touched, code).map(line => line.id)
-    prove ids.has(was.id)
-    prove made.all_distinct(line => line.id)
     prove every now in copies_of(made, code) { repeats(was, now) and ids.has(now.id) }
     pigeonhole(copies_of(made, code), line => line.id, ids)
   }

@@ -31,7 +31,7 @@ proof fn trims_end(points: [Int], spaces: [Int]) {
   decreases points.size + spaces.size
 
   if points.is_empty() {
-    trims_start(spaces, [])
+    trims_start(spaces, [])  // Only spaces are left, and they go from the start.
   } else if is_space_point(points[0]) {
     trims_end(points[1..], spaces)
   } else if spaces.size > 0 {
