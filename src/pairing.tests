@@ -1,10 +1,14 @@
 import ./document { Change, Position }
-import ./samples { document_of, plenty }
+import ./samples { SampleLine, document_of, plenty }
 
 // Replaces all of the text. Returns the line that each new one came from, or `-` if it's new.
 fn sources(before: Str, after: Str) -> Text {
   was = document_of(before)
-  to = Position { line: was.lines.size, column: was.lines[was.lines.size - 1].text.size + 1 }
+  to = Position {
+    line: was.lines.size,
+    column: was.lines[was.lines.size - 1].text.char_count() + 1,
+  }
+
   change = Change { from: Position { line: 1, column: 1 }, to, text: after.replace("|", "\n") }
   now = was.changed(change, plenty)
   now.lines.map(line => was.find(line.id).map(at => "{at + 1}") else "-").join(" ")
@@ -54,4 +58,28 @@ test "identical first lines stay with their blocks" {
   loops = "fn f()|while x|y|a|end|while x|y|b|end|end"
   expect sources(loops, "fn f()|while x|y|b|end|end") == "1 6 7 8 9 10"
   expect sources(loops, "fn f()|while x|y|b|end|while x|y|a|end|end") == "1 6 7 8 9 2 3 4 5 10"
+}
+
+// A function's lines, and where it goes. One with no `place` is deleted.
+data Moved { body: List<SampleLine>, place: u8? }
+
+test "no handle goes to another function when functions are moved or deleted" (drawn: List<Moved>) {
+  var functions = List<List<Text>>(), starts = List<Int>(), line_count = 0
+  for at, one in drawn {
+    body = one.body.filter(line => line.code is not (:function | :half_function | :blank))
+    functions.push(List.filled(1, "fn f{at}()") + body.map(line => line.text()))
+    starts.push(line_count + 1)
+    line_count += body.size + 1
+  }
+
+  order = List
+    .filled_by(drawn.size, at => at)
+    .filter(at => drawn[at].place is not none)
+    .sorted_by(at => Int(drawn[at].place else 0))
+  if order.is_empty() { return }
+
+  before = functions.map(lines => lines.join("|")).join("|")
+  after = order.map(at => functions[at].join("|")).join("|")
+  expected = order.flat_map(at => List.filled_by(functions[at].size, n => "{starts[at] + n}"))
+  expect sources(before, after) == expected.join(" ")
 }
