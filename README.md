@@ -90,7 +90,15 @@ A target is either a `doc` and a `line`, or a `handle`. `budget` is 3 to 10,000 
 
 Speak `say`. `parts` lists what it said in full, and `left_out` the first 100 parts that it didn't. If it was cut short, it ends in "and more", which counts toward the budget, and expanding `rest` carries on from where it stopped.
 
-**A handle** is opaque. It follows the first line of its part through edits elsewhere, and through edits within that line, such as a rename. It's `gone` for good once that line's code is deleted, replaced whole, split, joined to other code or made into another kind of line, or its document is closed or opened again. Here `if`, `else if` and `else` are three kinds, though each one's `kind` is `branch`.
+**A handle** is opaque, and follows the first line of its part. An edit keeps it if:
+
+- The edit is elsewhere, or leaves that line's code whole and on a line to itself.
+- The edit is within that line, and leaves some of its code and its kind, as a rename does. Here `if`, `else if` and `else` are three kinds, though each one's `kind` is `branch`.
+- The edit replaces that line and writes it again, whether higher, lower or nested differently, and whatever else it changes. Whole lines are compared, wherever the edit begins and ends. Spaces at a line's two ends don't count, but inner spaces and a comment do.
+
+So indenting, moving lines or formatting keeps the handles of unchanged code, if it's sent as one edit. A `rest` is kept whenever the lines that it depends on are. Otherwise a handle is `gone` for good, even if a later edit puts its line back. So it is once its document is closed or opened again.
+
+Where an edit replaces or writes several identical lines, each copy takes one handle, and any handles left over are `gone`. Which goes where is a guess: first by the function's name, then by the lines around, and last by order. If only indentation and blank lines change, each stays with its own line.
 
 **Following a name.** `column` is in a name or just after it. Elsewhere on the line it's `nothing_there`, and beyond the line `out_of_range`. `name` means its first occurrence on the target's line, or else what it would mean if it were used there. Giving both or neither, or a `name` that isn't a name, is a `bad_request`.
 
@@ -109,7 +117,7 @@ After an edit, the `rest` of a `uses` carries on with the present uses of the sa
 
 **A refusal** is `{"id":3,"error":"gone","message":"it is gone"}`. The errors are `bad_request`, `not_open`, `out_of_range`, `wrong_version`, `nothing_there`, `gone`, `no_such_outline`, `id_in_use`, `too_large`, `too_many_open` and `server_full`. After a refused edit, open the document again.
 
-**Limits.** A connection may hold 200 documents, with 4 MiB and 200,000 lines among them, and 8 outlines. A line of code may be 64 KiB, and a request 16 MiB. On the largest document, a question takes a few milliseconds and an edit about 20. A question about a name reads the whole text, which takes about a tenth of a second, or a quarter for the densest code. Other editors don't wait for that.
+**Limits.** A connection may hold 200 documents, with 4 MiB and 200,000 lines among them, and 8 outlines. A line of code may be 64 KiB, and a request 16 MiB. On the largest document, a question takes a few milliseconds and an edit about 20. Replacing all of it takes about a tenth of a second, or three tenths if it's all `fn` lines in a new order. A question about a name reads the whole text, which takes about a tenth of a second, or a quarter for the densest code. Other editors don't wait for that.
 
 `uses` has no limit in bytes, and its time is promised only where functions' names have 100 characters at most. It repeats a function's name before each use there, and the budget counts a name as one word. So with a far longer name, thousands of uses and a large budget, the answer can take over half a second, or be so large that the connection is reset. A 64 KB name can make it 200 MB.
 
@@ -130,10 +138,11 @@ The proofs are about calls that return. They begin at a request that has been re
 - Proved: each line that's recognized as `fn` begins a function at the top level, no earlier block runs over it, and its structure comes from its own lines alone. It's among the parts of every outline, and `next_function` and `previous_function` pass over none.
 - Only tested: recognizing the line, that the words for a function don't depend on what's before it, the guesses at broken code, and the other moves.
 
-**Handles (rule 4)**
-- Proved of an edit: the lines above and below it keep their text and their ids, which are what handles name. A line that it touches keeps its id too, if its code is left whole and on a line to itself, or if the edit is within that line and leaves some of its code and its kind. A line with none of its code left loses its id. One that keeps its id has the same code, apart from spaces at its ends, or was edited alone and is the same kind of line. No two lines share an id, and one that's gone never comes back.
+**Handles (rules 4 and 10)**
+- Proved of an edit: the lines above and below it keep their text and their ids, which are what handles name. A line that it touches keeps its id too, if its code is left whole and on a line to itself, or if the edit is within that line and leaves some of its code and its kind. One that keeps its id has the same code, apart from spaces at its ends, or was edited alone, has some of its code left and is the same kind of line. No two lines share an id, and one that's gone never comes back.
+- Proved of an edit: a line that it replaces and writes again keeps its id, unless it's blank or each copy has the id of an identical line. An edit that changes only blank lines and the spaces at lines' ends loses no other line's id.
 - Proved of a request: each handle in an answer names the line that it's given for. A request with a handle is refused as `gone` if no open document has that line, and any answer is about that line. Expanding a part's handle is answered whenever its line is there, and begins with that part.
-- Only tested: telling a line's kind, telling its code from a comment after it, and that a `rest` is accepted while its line is there. That a handle from a closed document or another connection matches nothing rests on a random 63-bit key.
+- Only tested: which of several identical lines gets which id, even when only indentation changes, the time that the largest edits take (test/run.stet), telling a line's kind, telling its code from a comment after it, and that a `rest` is accepted while its line is there. That a handle from a closed document or another connection matches nothing rests on a random 63-bit key.
 
 **The text (rule 5)**
 - Proved: an opened document has exactly the text that was sent. An accepted edit is made to the version that it names, and gives exactly the old text with that range replaced. A refused edit changes nothing, and no request changes another document. The structure is always that of the present text. A document accepts any edit whose positions exist and whose result fits in its room. None is opened or edited until a check has found memory to spare.
@@ -162,7 +171,7 @@ The drawn programs and edits have tabs, carriage returns, Unicode spaces and byt
 
 | Job | Modules |
 |-|-|
-| Parsing | tokens and syntax for a line, structure for how lines nest, and document for edits and ids |
+| Parsing | tokens and syntax for a line, structure for how lines nest, document for edits and ids, and pairing for the lines that an edit writes again |
 | Names | mentions for the names on a line, scope for where a variable is known, names for definitions and uses, and undefined |
 | Describing | location and reading for the words, speech for the budget, describe for the two together, and moves |
 | Serving | protocol, refusal, handle and answers for the messages, session and outline for one editor's state, and talk, workload and main for connections |
