@@ -96,7 +96,7 @@ Speak `say`. `parts` lists what it said in full, and `left_out` the first 100 pa
 - The edit is within that line, and leaves some of its code and its kind, as a rename does. Here `if`, `else if` and `else` are three kinds, though each one's `kind` is `branch`.
 - The edit replaces that line and writes it again, whether higher, lower or nested differently, and whatever else it changes. Whole lines are compared, wherever the edit begins and ends. Spaces at a line's two ends don't count, but inner spaces and a comment do.
 
-So indenting, moving lines or formatting keeps the handles of unchanged code, if it's sent as one edit. A `rest` is kept whenever the lines that it depends on are. Otherwise a handle is `gone` for good, even if a later edit puts its line back. So it is once its document is closed or opened again.
+So indenting, moving lines or formatting keeps the handles of unchanged code, if it's sent as one edit. A `rest` is kept whenever the lines that it depends on are. Otherwise a handle is `gone` for good, even if a later edit puts its line back. Closing its document, or opening it again, loses it too.
 
 Where an edit replaces or writes several identical lines, each copy takes one handle, and any handles left over are `gone`. Which goes where is a guess: first by the function's name, then by the lines around, and last by order. If only indentation and blank lines change, each stays with its own line.
 
