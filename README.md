@@ -123,30 +123,39 @@ After an edit, the `rest` of a `uses` carries on with the present uses of the sa
 
 ## What's proved, and what's tested
 
-The proofs are about calls that return. They begin at a request that has been read, and end at the values that a reply is written from. The JSON, a handle's text and the connection's loop are only tested. So is each request's reaching the function for its `op`, apart from what's said below of budgets, `gone` and expanding a part.
+The proofs are about calls that return. They begin at a request that has been read, and end at the values that a reply is written from. The JSON, a handle's text and the connection's loop are only tested. So is passing each request to the code for its `op`, apart from what's said below of budgets, `gone` and expanding a part.
+
+Two gaps are shared by several rules:
+- To the proofs, a function runs from its `fn` line to the next one, so it includes any code after its `end`. A mistake in that code can change how the function is read (bug 2 in REVIEWS.md).
+- Where a `rest` carries on is proved only until the next edit. After one, it's only tested.
 
 **The budget (rule 1 in NOTES.md)**
 - Proved: the `say` of each reply to `where`, `expand`, `go`, `definition` or `uses`, and of each outline entry, has no more words than its request's `budget`. Every kind of space counts as a break between words.
 - Checked on every call: no word is empty or holds a space, and each part that's put into words has at least one.
 
 **What's left out (rule 2)**
-- Proved: `say` has the words for the parts in `parts`, in order. If any part is left out, it ends in "and more", `left_out` has the first 100, and there's a `rest`. That names the first part left out. If that part was cut in the middle, `say` has its first words, and `rest` holds the count of them, so that it begins at the next word.
+- Proved: `say` has the words for the parts in `parts`, in order. If any part is left out, `say` ends in "and more", `left_out` lists the first 100, and `rest` begins at the first. If that part was cut in the middle, `rest` begins at its next word.
 - Proved: each line that's marked as having a mistake, or as missing its `end`, is in any outline that has no `levels`.
 - Only tested: finding and naming the mistakes, which parts a question is about (but see Names below), the words for each, that "summ is undefined" always fits, and that following `rest` to the end gives the whole description.
 
 **Mistakes (rule 3)**
-- Proved: each line that's recognized as `fn` begins a function at the top level, no earlier block runs over it, and its structure comes from its own lines alone. It's among the parts of every outline, and `next_function` and `previous_function` pass over none.
+- Proved: each line that's recognized as `fn` begins a function at the top level. Nothing above that line, or in another function, changes how its blocks nest. Every outline lists it, and `next_function` and `previous_function` pass over none.
 - Only tested: recognizing the line, that the words for a function don't depend on what's before it, the guesses at broken code, and the other moves.
 
 **Handles (rules 4 and 10)**
-- Proved of an edit: the lines above and below it keep their text and their ids, which are what handles name. A line that it touches keeps its id too, if its code is left whole and on a line to itself, or if the edit is within that line and leaves some of its code and its kind. One that keeps its id has the same code, apart from spaces at its ends, or was edited alone, has some of its code left and is the same kind of line. No two lines share an id, and one that's gone never comes back.
-- Proved of an edit: a line that it replaces and writes again keeps its id, unless it's blank or each copy has the id of an identical line. An edit that changes only blank lines and the spaces at lines' ends loses no other line's id.
-- Proved of a request: each handle in an answer names the line that it's given for. A request with a handle is refused as `gone` if no open document has that line, and any answer is about that line. Expanding a part's handle is answered whenever its line is there, and begins with that part.
-- Only tested: which of several identical lines gets which id, even when only indentation changes, the time that the largest edits take (test/run.stet), telling a line's kind, telling its code from a comment after it, and that a `rest` is accepted while its line is there. That a handle from a closed document or another connection matches nothing rests on a random 63-bit key.
+- Proved: the lines above and below an edit keep their text and their handles. A line that it touches keeps its handle if its code is left whole and on a line to itself.
+- Proved: an edit within a line keeps its handle, if it leaves some of its code and its kind.
+- Proved: a line that an edit replaces and writes again keeps its handle, unless every new copy took an identical line's handle. An edit that changes only indentation and blank lines loses none.
+- Proved: after an edit, a handle leads to the same code, apart from spaces at the line's ends, or to its own line edited as above. No handle means two lines, and one that's gone never comes back.
+- Proved: each handle in an answer names the line that it's given for. A request with a part's handle is about that line, and expanding it begins with that part. Any handle is refused as `gone` if no open document has its line.
+- Only tested: which of several identical lines gets which handle, even when only indentation changes. So are telling a line's kind, telling its code from a comment after it, and the time that the largest edits take (test/run.stet, and bug 3 in REVIEWS.md).
+- A handle from a closed document or another connection matches nothing only because each document has a random 63-bit key.
 
 **The text (rule 5)**
-- Proved: an opened document has exactly the text that was sent. An accepted edit is made to the version that it names, and gives exactly the old text with that range replaced. A refused edit changes nothing, and no request changes another document. The structure is always that of the present text. A document accepts any edit whose positions exist and whose result fits in its room. None is opened or edited until a check has found memory to spare.
-- Only tested: that an edit's text is read from its JSON as it was meant, or refused if it has half a surrogate pair, that the server accepts the opens and edits that it should, working out a document's room from the limits, refusing what's over them, that the spare memory is enough, and that an `open` that's a `bad_request` closes the document.
+- Proved: an opened document has exactly the text that was sent. An accepted edit is made to the version that it names, and gives exactly the old text with that range replaced. A refused edit changes nothing, and no request changes another document. The structure is always that of the present text. No document is opened or edited until a check has found memory to spare.
+- Proved: a document that's handed an edit accepts it, if its positions exist and the result fits in the space that the limits leave.
+- Only tested: reading an edit's text from its JSON, refusing half a surrogate pair, working out that space, and refusing what's over the limits. It's also only tested that the server turns away no good `open` or `edit`, and that an `open` that's a `bad_request` closes the document.
+- That there's enough memory isn't proved, and isn't always so. On a nearly full server, a large request can reset its connection (bug 1 in REVIEWS.md).
 
 **Outlines (rule 6)**
 - Proved: an outline sends each part within its `levels` once and in order, from the text that it began with. It pauses only when it has sent all that were asked for, and is `done` only when no part is left. Questions, edits and other outlines don't change what it has left to send.
@@ -158,12 +167,12 @@ The proofs are about calls that return. They begin at a request that has been re
 
 **Names (rules 8 and 9)**
 - Proved, given the names on each line and how the blocks nest: a use means the latest variable or parameter known there, or else the last function of that name.
-- Proved: a `uses` is about the defining line and exactly the lines with a use that means it, and its `rest` about those of them from its own line on, in the present text. Until the next edit, that `rest` leads to the same definition.
-- Proved: replacing any lines below the first `fn`, where none of the old or new ones is a `fn` line, changes no use's definition in a function above or below the one that was edited.
+- Proved: a `uses` is about the defining line and exactly the lines with a use that means it, and its `rest` about those of them from its own line on.
+- Proved: an edit in one function changes no name's definition in another, so long as it doesn't add, change or remove a `fn` line.
 - Proved: `next_undefined` and `previous_undefined` reach a line with an undefined name, pass over none, and are about its first one.
-- Only tested: finding the names on a line and telling which it defines, which function a line is in, which name a `column` or a `name` picks, the `column` in an answer, and finding the definition again after an edit. So is the time that these questions take (test/run.stet).
+- Only tested: finding the names on a line and telling which it defines, and which function a line is in. So are picking the name that a request's `column` or `name` asks about and passing it to the proved search, the `column` in an answer, and the time that these questions take (test/run.stet).
 
-Also only tested: editors don't see each other's code, and on real sockets the largest sizes work and a full server says `server_full` (test/run.stet).
+Also only tested: editors don't see each other's code, and on real sockets the largest sizes work and a full server says `server_full` (test/run.stet), though not always, as said above.
 
 The drawn programs and edits have tabs, carriage returns, Unicode spaces and byte-order marks. Edits are compared with a plain list of characters in src/document.tests. src/handle_model.tests and src/outline_model.tests are plain models of an editor, which drawn requests compare with the whole server. src/name_model.tests is a plain model of what names mean.
 
