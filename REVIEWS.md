@@ -1,5 +1,48 @@
 # Reviews
 
+## 2027-01-07, a second review, of commit 41f0eca
+
+One small bug was found. The code hasn't changed since the review below, so its three bugs still stand, and weren't tried again. In the examples, ` / ` stands for a line feed.
+
+### What was tried
+All of it was on the built server, over TCP, and away from the pairing of lines that the first review covered.
+- 795,000 lines of up to six tokens, against a grammar written apart from the code. The two agreed on which lines have a mistake.
+- 1,500 drawn correct programs, against a separate model of the outline's levels, the blocks in `where`, four moves, `definition` (75,000 questions) and `uses`. All agreed.
+- The same programs with one slip each, 8,500 in all. A deleted `end`, `if`, `for` or `while`, and an added `if` or `end`, was always blamed on the right line. An added `else` wasn't (see below).
+- 24,000 keystrokes, with 144,000 questions among them, many by a `rest` from an earlier version. None went over its budget or ended the connection, and each edited document's outline was that of a fresh one.
+- Questions about names on 15 large documents, with Latin, Cyrillic, Chinese and Devanagari names. The slowest took 0.3 s.
+- Each limit on documents, bytes, lines and outlines, at its edge. One editor with 200 documents, the most `builtins` and eight old versions. 150 rounds of opening and replacing the largest document, in which memory stayed level.
+- 900 editors at once, 60 that hung up in mid-request, eight that searched without pause (another's `where` waited 5 ms at most), a stranger's handle, and a restart.
+- 300,000 requests sent before reading any reply, an `open` that took 90 s to arrive, an outline paused for 130 s, and reading an outline at the pace of speech.
+
+### Bugs
+
+**1. An unclosed string isn't named on a misplaced `else` or `end`.** It's small, since the line is still called a mistake.
+- Input: `fn f(x) / if x / else / else if x == "a / end / end`, and `next_mistake` from line 1.
+- Right answer: "mistake: unclosed string". NOTES.md says that the one mistake named on a line is "an unclosed string if there is one, or else the first".
+- What it did: it said "else if x equals quote a, empty, mistake: branch after the last else". Likewise `else if x == "a` with no `if` is only "else without if", and a stray `end "a` only "nothing to end".
+
+### For the owner to decide
+Each of these was seen, and could hurt a user. The worst is first.
+- **An editor that reads a long outline at the pace of speech is cut off, and loses its documents and handles.** Open 4,000 lines of short functions, ask for an outline with a `count` of 6,000, and read one entry each second. The connection was reset in all six runs, on 4,000 to 200,000 lines with a `count` that covered them, mostly after about 60 s. So it was at five and ten entries a second, though not at twenty. NOTES.md says that this happens only to an editor that "doesn't read a reply" for 60 seconds, and that a slow one just hears its answers late. It isn't counted as a bug because it's the server library's way of dropping slow callers (`stet doc listener.Options.write_timeout`). An outline that was paused by a small `count` survived.
+- **Typing a new line in front of an old one loses the old one's handle.** With the cursor before `fn f(x)`, type `# note` a key at a time, and then Enter. The function is as it was, one line lower, and its handle is `gone`. So is that of `print(x)`, after `x = 1` and Enter are typed before it.
+- **Typing a new name can lose a handle,** though README.md gives a rename as an edit that keeps it. In `out = 1`, select `out` and type `format`. For one keystroke the line is `for = 1`, which is another kind, so the handle is `gone`.
+- **A mistyped first `fn` changes what names mean in later functions.** In `Fn a() / let price = 1 / end / fn price(x) / return x / end / fn b() / return price(2) / end`, `definition` of `price` on line 8 says "let price be 1", and `uses` calls the function `price` unused. With `fn` on line 1, both are right. The rules for names ask for this, but rule 3 says that a mistake in one function never changes those after it.
+- **An `else` with no `if` of its own can put the blame on a correct one.** In the text below, `next_mistake` passes over line 4, and calls line 6 "branch after the last else". README.md says that indentation is used to guess which `else` has lost its `if`, and here it shows that line 4 has.
+
+      fn f(a, b)
+        if a
+          print(1)
+          else
+            print(2)
+        else
+          print(3)
+        end
+      end
+
+- **Two slips can cancel, so that neither is heard.** If one loop has lost its `end` and a later block in that function its first line, `next_mistake` is `nothing_there`, though the indentation shows both.
+- **Some slips sound correct.** `let y = 2(x + 1)` is "let y be 2 of x plus 1", with no mistake. `print(" ")` and `print("")` are both "print of quote unquote".
+
 ## 2027-01-07, of commit 6a97aa4
 
 Three bugs were found. In the examples, ` / ` stands for a line feed.
