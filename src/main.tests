@@ -987,3 +987,48 @@ test "a line that's put back by a later edit, or by an open, has a new handle" w
     expect destinations(handles) == "gone gone gone gone gone gone gone gone"
   })
 }
+
+// Opens code whose lines are separated by `|`, and returns the handles of the numbered lines.
+fn open_with_handles(code: Str, lines: [Int]) -> List<Text> {
+  _ = open("ann", "a", code.replace("|", "\n"))
+  lines.map(line => first_handle(ask("expand", line), "parts"))
+}
+
+// Replaces the whole text, which was `before`. The lines are separated by `|`.
+fn rewrite(version: Int, before: Str, after: Str) {
+  lines = before.split('|').list()
+  end = (lines.size, lines[lines.size - 1].char_count() + 1)
+  expect send("ann", change("a", version, (1, 1), end, after.replace("|", "\n")))
+    .contains(`"version":`)
+}
+
+test "a handle doesn't pass to a line that's spelled the same in another function" with scenarios {
+  with_server(() => {
+    before = "fn a(x)|if x|f()|else|g()|end|end|fn b(x)|if x > 1|h()|end|end"
+    handles = open_with_handles(before, [1, 2, 3, 4, 5, 8, 9, 10])
+    rewrite(1, before, "fn a(x)|if x|f()|end|end|fn b(x)|if x > 1|h()|else|k()|end|end")
+    expect destinations(handles) == "1 2 3 gone gone 6 7 8"
+  })
+}
+
+test "a handle doesn't pass to a line that formatting has made its twin" with scenarios {
+  with_server(() => {
+    before = "fn f(a)|let n=0|print(a+1)|n=n+1|print(a + 1)|return n*2|end"
+    handles = open_with_handles(before, [1, 2, 3, 4, 5, 6])
+    rewrite(1, before, "fn f(a)|let n = 0|print(a + 1)|n = n + 1|print(a + 1)|return n * 2|end")
+    expect destinations(handles) == "1 gone gone gone gone gone"
+  })
+}
+
+test "identical lines are followed only behind lines that are kept" with scenarios {
+  with_server(() => {
+    before = "fn a(x)|if x < 0|return 0|end|if x > 9|return 0|end|end"
+    var handles = open_with_handles(before, [3, 6])
+    rewrite(1, before, "fn a(x)|if x > 9|return 0|end|if x < 0|return 0|end|end")
+    expect destinations(handles) == "6 3"
+
+    handles = open_with_handles(before, [3, 6])
+    rewrite(1, before, "fn a(x)|if x>9|return 0|end|if x<0|return 0|end|end")
+    expect destinations(handles) == "gone gone"
+  })
+}
