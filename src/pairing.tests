@@ -1,4 +1,5 @@
 import ./document { Change, Position }
+import ./pairing_model
 import ./samples { SampleLine, document_of, plenty }
 
 // Replaces all of the text. Returns the line that each new one came from, or `-` if it's new.
@@ -82,4 +83,54 @@ test "no handle goes to another function when functions are moved or deleted" (d
   after = order.map(at => functions[at].join("|")).join("|")
   expected = order.flat_map(at => List.filled_by(functions[at].size, n => "{starts[at] + n}"))
   expect sources(before, after) == expected.join(" ")
+}
+
+// Few spellings, so that lines have twins and functions have namesakes.
+table Word | text: Str {
+  first    | "fn a()"
+  second   | "fn b()"
+  branch   | "if c"
+  end      | "end"
+  deep_end | " end"
+  x        | "x"
+  y        | "y"
+  z        | "z"
+  blank    | ""
+}
+
+// What an edit writes: a new line, or some of the old ones.
+type Piece = word(Word) | run(start: u8, length: Length)
+type Length = Int where 1 <= it <= 4
+type Several<T> = List<T> where 1 <= it.size <= 12
+
+fn joined(words: [Word]) -> Text { words.map(word => word.text).join("\n") }
+
+test "a rewritten line keeps its handle in just the two ways" (
+  above: Word?,
+  replaced: Several<Word>,
+  pieces: Several<Piece>,
+  below: List<Word>,
+) {
+  written = pieces.flat_map(piece => match piece {
+    :word(word) => List.filled(1, word)
+    :run(start, length) => copy replaced[Int(start) % replaced.size..].first_items(length)
+  })
+
+  top: List<Word> = if above is some(word) { [:first, word] } else { [] }
+  (before, after) = (joined(top + replaced + below), joined(top + written + below))
+  was = document_of(before)
+  change = Change {
+    from: Position { line: top.size + 1, column: 1 },
+    to: Position {
+      line: top.size + replaced.size,
+      column: replaced[replaced.size - 1].text.size + 1,
+    },
+    text: joined(written),
+  }
+
+  now = was.changed(change, plenty)
+  lines = List.filled_by(replaced.size, at => top.size + at)
+  model =
+    pairing_model.Model(before, lines, after, List.filled_by(written.size, at => top.size + at))
+  for line in lines { expect model.allows(line, now.find(was.lines[line].id)) }
 }
