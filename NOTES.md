@@ -1,13 +1,13 @@
 # Notes
 
 ## Open questions about the spec
-- Which of several identical lines keeps a handle, when one edit replaces or writes more than one of them? The ticket doesn't say, and an edit doesn't show which went where. As many as possible are kept, and each goes to the likeliest copy: one in a function of the same name, then one beside the same lines, and then the next in order. So a handle can lead to a twin of the line that I meant. The other choice is to call such handles `gone`, but the ticket says that a line that's written again keeps its handle.
+- What if the two ways to keep a rewritten line's handle undo each other? A line that follows an `end` into or out of a function takes the place of an only copy there, and the lines that followed that copy lose theirs. If one of those would in turn have displaced a second only copy, that one is `gone` too, since I'd rather hear `gone` than a guess. It takes one edit that moves a function's end in two ways at once.
 
 ## Rules that must always hold
 1. A description never has more words than I asked for.
 2. If something was left out, I'm told so, and I get handles that lead to it.
 3. A mistake in one function never hides or changes the functions after it.
-4. A handle follows its code through edits elsewhere, and through one edit that replaces its line and writes it again, or says that it is gone. It never leads to other code.
+4. A handle follows its code through edits elsewhere, or says that it is gone. It never passes to an identical line, except in the two ways that README.md gives.
 5. The server's text is my editor's text: an edit is applied exactly as I sent it, or is refused and changes nothing.
 6. A question about the cursor waits for no more than one small batch of an outline's unsent entries, and the outline loses nothing by it.
 7. Every comment in my document can be heard: a full outline has its words, or a `rest` that leads to them.
@@ -21,7 +21,8 @@
 - A description is cut between parts, and in the middle of one only if that is its first.
 - A `rest` follows the first part that was left out, and not the cursor's line.
 - A comment after a line's code doesn't keep its handle if that code is replaced by other code, and nor does code that is turned into such a comment. Splitting the comment off, or joining one on, loses the handle too.
-- Two parts' handles never lead to one line. If an edit writes a line fewer times than it replaces it, the handles that are left over are gone. A copy of the line outside the edit doesn't count.
+- Two parts' handles never lead to one line.
+- In counting the copies of a line that an edit replaces and writes, one that it leaves whole at either of its ends doesn't count. Functions of the same name count as one, and so do all functions with no name. Code after a function's `end` is outside it.
 - After an edit, a `rest` that stopped in the middle of a part says that part again from its start.
 - A block's first line and its `end` count as inside it. Expanding a blank line or a bare `end` expands the block around it.
 - An `end` with code or a comment after it still closes its block, and is read as that block's last part, of kind `end`. The code is a mistake, and the comment isn't.

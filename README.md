@@ -94,11 +94,16 @@ Speak `say`. `parts` lists what it said in full, and `left_out` the first 100 pa
 
 - The edit is elsewhere, or leaves that line's code whole and on a line to itself.
 - The edit is within that line, and leaves some of its code and its kind, as a rename does. Here `if`, `else if` and `else` are three kinds, though each one's `kind` is `branch`.
-- The edit replaces that line and writes it again, whether higher, lower or nested differently, and whatever else it changes. Whole lines are compared, wherever the edit begins and ends. Spaces at a line's two ends don't count, but inner spaces and a comment do.
+- The edit replaces that line and writes it again, in one of the two ways below. Whole lines are compared, wherever the edit begins and ends. Spaces at a line's two ends don't count, but inner spaces and a comment do.
 
-So indenting, moving lines or formatting keeps the handles of unchanged code, if it's sent as one edit. A `rest` is kept whenever the lines that it depends on are. Otherwise a handle is `gone` for good, even if a later edit puts its line back. Closing its document, or opening it again, loses it too.
+A line that's written again keeps its handle in just these ways, and the first has priority:
 
-Where an edit replaces or writes several identical lines, each copy takes one handle, and any handles left over are `gone`. Which goes where is a guess: first by the function's name, then by the lines around, and last by order. If only indentation and blank lines change, each stays with its own line.
+1. It still comes straight after the same line, blank lines aside. That line, which may be an `end`, is outside the edit or is itself kept. The document's start counts as such a line.
+2. The edit replaces exactly one such line in its function, and writes exactly one there. Functions are matched by name, and all code outside them counts as one.
+
+The limit of this rule is that deleting a line and writing the same one elsewhere in its function, in one edit, counts as moving it.
+
+So a change of indentation and blank lines loses no handle, and moving a function keeps its handles. A `rest` is kept whenever the lines that it depends on are. Otherwise a handle is `gone` for good, even if a later edit puts its line back. Closing its document, or opening it again, loses it too.
 
 **Following a name.** `column` is in a name or just after it. Elsewhere on the line it's `nothing_there`, and beyond the line `out_of_range`. `name` means its first occurrence on the target's line, or else what it would mean if it were used there. Giving both or neither, or a `name` that isn't a name, is a `bad_request`.
 
@@ -145,10 +150,11 @@ Two gaps are shared by several rules:
 **Handles (rules 4 and 10)**
 - Proved: the lines above and below an edit keep their text and their handles. A line that it touches keeps its handle if its code is left whole and on a line to itself.
 - Proved: an edit within a line keeps its handle, if it leaves some of its code and its kind.
-- Proved: a line that an edit replaces and writes again keeps its handle, unless every new copy took an identical line's handle. An edit that changes only indentation and blank lines loses none.
+- Proved: a line that an edit writes again straight after the same line keeps its handle, unless the edit's last line is left whole and holds that place. An edit that changes only indentation and blank lines loses none.
+- Proved, given which function each line is in: a handle passes to an identical line only in the two ways above.
 - Proved: after an edit, a handle leads to the same code, apart from spaces at the line's ends, or to its own line edited as above. No handle means two lines, and one that's gone never comes back.
 - Proved: each handle in an answer names the line that it's given for. A request with a part's handle is about that line, and expanding it begins with that part. Any handle is refused as `gone` if no open document has its line.
-- Only tested: which of several identical lines gets which handle, even when only indentation changes. So are telling a line's kind, telling its code from a comment after it, and the time that the largest edits take (test/run.stet, and bug 3 in REVIEWS.md).
+- Only tested: which function each line is in, and that the only copy in a function does keep its handle. So are telling a line's kind, telling its code from a comment after it, and the time that the largest edits take (test/run.stet, and bug 3 in REVIEWS.md).
 - A handle from a closed document or another connection matches nothing only because each document has a random 63-bit key.
 
 **The text (rule 5)**
@@ -174,7 +180,7 @@ Two gaps are shared by several rules:
 
 Also only tested: editors don't see each other's code, and on real sockets the largest sizes work and a full server says `server_full` (test/run.stet), though not always, as said above.
 
-The drawn programs and edits have tabs, carriage returns, Unicode spaces and byte-order marks. Edits are compared with a plain list of characters in src/document.tests. src/handle_model.tests and src/outline_model.tests are plain models of an editor, which drawn requests compare with the whole server. src/name_model.tests is a plain model of what names mean.
+The drawn programs and edits have tabs, carriage returns, Unicode spaces and byte-order marks. Edits are compared with a plain list of characters in src/document.tests. src/handle_model.tests and src/outline_model.tests are plain models of an editor, which drawn requests compare with the whole server. src/name_model.tests is a plain model of what names mean, and src/pairing_model.tests of where a rewritten line's handle goes.
 
 ## The files in src/
 

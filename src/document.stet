@@ -1,7 +1,7 @@
 // The text of one open document, and its structure.
 part proofs/document
 
-import ./pairing { repeats }
+import ./pairing { Side, repeats }
 import ./refusal { Refusal }
 import ./structure { Structure }
 import ./syntax { Role, Shape }
@@ -145,7 +145,7 @@ pub fn Document.apply(edit self, change: Change, room: Extent) fails Refusal {
     )
   }
 
-  // And so does one that it writes again, unless each copy has gone to an identical line.
+  // And so does one that it writes again straight after the same line.
   claim if succeeds {
     keeps_rewritten_ids(
       (old @lines)[change.from.line - 1..change.to.line],
@@ -182,9 +182,6 @@ pub fn Document.apply(edit self, change: Change, room: Extent) fails Refusal {
   proof middle_fits(@lines[..first], text.bytes, @lines[last + 1..], room)
   check_size(text, kept, room)
 
-  // Dropping the old structure first leaves memory for pairing the lines.
-  @structure = structure_of([])
-
   var lines = new_lines(text, @next_id)
   spec fresh = lines
   prove lines.size == text.bytes.count_of('\n') + 1 by { counts_lines(lines) }
@@ -192,10 +189,13 @@ pub fn Document.apply(edit self, change: Change, room: Extent) fails Refusal {
     text_around(lines, 0)
   }
 
+  new_structure = structure_between(@lines[..first], lines, @lines[last + 1..])
+  (old_functions, new_functions) =
+    pairing.functions_of(@lines[..first], touched, @structure, lines, new_structure)
   pass_on_ids(touched, start, end, edit lines)
   spec passed = lines
   proof passed_ids_are_at_ends(touched, fresh, passed, start, end, @next_id)
-  pass_on_rewritten_ids(touched, edit lines)
+  pass_on_rewritten_ids(touched, old_functions, edit lines, new_functions)
   proof still_keeps_ids(touched, passed, lines, start, end)
   proof ids_continue(@lines, change, span, fresh, passed, lines, @next_id)
   proof loses_no_id(@lines[..first], touched, lines, @lines[last + 1..])
@@ -204,7 +204,7 @@ pub fn Document.apply(edit self, change: Change, room: Extent) fails Refusal {
   prove text_of(@lines[..first] + lines + @lines[last + 1..]) == changed_text(@lines, change)
   @next_id += lines.size
   @lines.replace_range(first, last + 1, lines)
-  @structure = structure_of(@lines)
+  @structure = new_structure
   @byte_count = kept.bytes + text.size
   @version += 1
 }
@@ -237,16 +237,27 @@ spec fn continues(lines: [Line], at: Int, change: Change, line: Line) -> Bool {
       and line.shape.role == lines[at].shape.role)
 }
 
+// The exception is for the last line, which keeps its own id if the change leaves it whole.
 spec fn keeps_rewritten_ids(touched: [Line], made: [Line]) -> Bool {
-  every was in touched {
-    every now in made {
-      if repeats(was, now) {
-        made.any(line => line.id == was.id)
-          or touched.any(twin => twin.id == now.id and repeats(twin, now))
+  every from, was in touched {
+    every to, now in made {
+      if repeats(was, now) and id_above(touched, from) == id_above(made, to) {
+        was.id == now.id
+          or (keeps_last(touched, made) and (from == touched.size - 1 or to == made.size - 1))
       }
     }
   }
 }
+
+spec fn keeps_last(touched: [Line], made: [Line]) -> Bool {
+  touched.last() is some(was)
+    and made.last() is some(now)
+    and was.id == now.id
+    and repeats(was, now)
+}
+
+// It's none for the line above them all, which the change doesn't touch.
+spec fn id_above(lines: [Line], at: Int) -> Int? { lines.get(pairing.line_above(lines, at))?.id }
 
 // The text without its blank lines, and without the spaces at the ends of the others.
 spec fn codes_of(lines: [Line]) -> [[Int]] {
@@ -382,28 +393,76 @@ fn pass_on_ids(touched: [Line], start: Size, end: Size, edit lines: [Line]) {
   }
 }
 
-// Gives each line that's written again the id that it had, unless `pass_on_ids` has placed that.
-fn pass_on_rewritten_ids(touched: [Line], edit lines: [Line]) {
+// Gives each line that's written again the id that it had, if `pairing` can tell which it is.
+fn pass_on_rewritten_ids(
+  touched: [Line],
+  old_functions: [Int],
+  edit lines: [Line],
+  new_functions: [Int],
+) {
   proved require has_distinct_ids(touched) and has_distinct_ids(lines)
   proved require only_shares_ends(touched, lines)
+  proved require old_functions.size == touched.size and new_functions.size == lines.size
   claim keeps_rewritten_ids(touched, lines)
   claim only_adds_rewritten_ids(touched, old lines, lines)
 
-  origins = pairing.origins(touched, lines)
-  for at, origin in origins {
-    invariant every index, line in lines {
-      line.text == (old lines)[index].text
-        and line.shape == (old lines)[index].shape
-        and line.id
-          == if index < at and origins[index] is some(from) {
-            touched[from].id
-          } else {
-            (old lines)[index].id
-          }
+  // A handle passes to an identical line in just the two ways.
+  claim every from, was in touched {
+    every to, now in lines {
+      if now.id == was.id and (old lines)[to].id != was.id {
+        id_above(touched, from) == id_above(lines, to)
+          or is_only_copy(touched, old_functions, old lines, new_functions, from, to)
+      }
     }
-
-    if origin is some(from) { lines[at].id = touched[from].id }
   }
+
+  // A first or last line that `pass_on_ids` has kept isn't one that the edit replaces.
+  top = if touched[0].id == lines[0].id { 1 } else { 0 }
+  bottom = if touched[top..].last()?.id is some(id) and lines[top..].last()?.id == id {
+    1
+  } else {
+    0
+  }
+
+  (end, new_end) = (touched.size - bottom, lines.size - bottom)
+  destinations = pairing.destinations(
+    Side { lines: touched[top..end], functions: old_functions[top..end] },
+    Side { lines: lines[top..new_end], functions: new_functions[top..new_end] },
+  )
+
+  for from, destination in destinations {
+    invariant has_ids_from(touched, old lines, lines, top, destinations[..from])
+
+    if destination is some(to) { lines[top + to].id = touched[top + from].id }
+  }
+
+  proof ids_follow(touched, old lines, lines, top, end, new_end, destinations)
+  proof only_copies_count(touched, old_functions, old lines, new_functions, top, end, new_end)
+}
+
+// No other line that the change replaces or writes is the same, and in the same function. A line
+// that has passed its id on already doesn't count.
+spec fn is_only_copy(
+  touched: [Line],
+  old_functions: [Int],
+  passed: [Line],
+  new_functions: [Int],
+  from: Int,
+  to: Int,
+) -> Bool {
+  line = touched.get(from) else return false
+  function = old_functions.get(from)
+  new_functions.get(to) == function
+    and (every at, was in touched {
+      if at != from and repeats(line, was) and old_functions.get(at) == function {
+        passed.any(now => now.id == was.id)
+      }
+    })
+    and every at, now in passed {
+      if at != to and repeats(line, now) and new_functions.get(at) == function {
+        touched.any(was => was.id == now.id)
+      }
+    }
 }
 
 // Returns whether the `ending` that two lines share is more than just a comment in each.
@@ -446,6 +505,17 @@ fn new_lines(text: Str, first_id: Int) -> List<Line> {
 }
 
 fn structure_of(lines: [Line]) -> Structure { structure.parse(lines.map(line => line.shape)) }
+
+fn structure_between(above: [Line], lines: [Line], below: [Line]) -> Structure {
+  claim result == structure.parse((above + lines + below).map(line => line.shape))
+
+  var shapes = List<Shape>()
+  shapes.reserve(above.size + lines.size + below.size)
+  for line in above { shapes.push(line.shape) }
+  for line in lines { shapes.push(line.shape) }
+  for line in below { shapes.push(line.shape) }
+  structure.parse(shapes)
+}
 
 pub fn Document.extent(self) -> Extent { Extent { bytes: @byte_count, lines: @lines.size } }
 

@@ -1,3 +1,4 @@
+import ./pairing_model
 import ./samples { Code, SampleLine, Space, document_of, is_space, plenty }
 
 test "a document has to fit in its room" {
@@ -68,6 +69,11 @@ test "a line that an edit leaves whole keeps its handle, though the edit writes 
   expect followed("a|a", 2, change_of((1, 1), (2, 1), "")) == "a"
   expect followed("a|a", 1, change_of((1, 1), (2, 1), "")) == "gone"
   expect followed("a|a", 1, change_of((1, 1), (2, 1), " a\n  a\n")) == " a"
+}
+
+test "a line that an edit leaves whole isn't counted among those that it replaces" {
+  expect followed("fn a()|x|y|  x|end", 2, change_of((2, 1), (4, 1), "y\n x\n")) == " x"
+  expect followed("fn a()|  x|y|x|end", 4, change_of((2, 4), (4, 2), "\nz\n x")) == " x"
 }
 
 test "a comment doesn't keep a handle whose code is gone" {
@@ -180,12 +186,19 @@ fn check_change(edit document: Document, start: Int, end: Int, inserted: Str) ->
   first = position_in(chars, start).line - 1
   last = position_in(chars, end).line - 1
   made = List.filled_by(inserted.count("\n") + 1, at => first + at)
+  old_code = code_lines(marks)
+  replaced = List
+    .filled_by(last - first + 1, at => first + at)
+    .filter(line => not new_code.has(old_code[line]))
+  written = made.filter(line => not old_code.has(new_code[line]))
+  rewrite = pairing_model.Model(before.whole_text(), replaced, text, written)
   var lost = List<Int>()
-  for line, code in code_lines(marks) {
+  for line, code in old_code {
     if code.is_empty() { continue }
     found = document.find(before.lines[line].id)
     if new_code.find(code) is some(untouched) { expect found == untouched }
     copies = made.filter(at => first <= line <= last and spelling(new_code[at]) == spelling(code))
+    if replaced.has(line) and not copies.is_empty() { expect rewrite.allows(line, found) }
     if found is some(at) {
       // The line was written again, or something that was its code is still code.
       expect copies.has(at)
@@ -193,11 +206,6 @@ fn check_change(edit document: Document, start: Int, end: Int, inserted: Str) ->
           .any(mark => not is_space(mark.char) and without_comment(code).has(mark))
       expect document.role(at) == before.role(line)
     } else {
-      // Any copy of it has gone to another line that was the same.
-      expect copies.all(
-        at => before.find(document.lines[at].id) is some(twin)
-          and spelling(code_lines(marks)[twin]) == spelling(code)
-      )
       lost.push(before.lines[line].id)
     }
   }

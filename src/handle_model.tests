@@ -1,6 +1,7 @@
 // A plain model of an editor's text and the handles that it holds, which is compared with what the
 // server answers.
 import ./editor { Heard, error_of, hear, request, send }
+import ./pairing_model
 import ./samples { SampleLine }
 
 type SmallBudget = Int where 3 <= it <= 8
@@ -110,10 +111,24 @@ fn Model.check_change(edit self, first: Int, step: Step) {
   made = "{before}{inserted}{after}".split('\n').map(line => "{line}")
   has_code_before = not samples.words_of(before).is_empty()
   has_code_after = not samples.words_of(after).is_empty()
+  old_text = @lines.join("\n")
+
+  // A line at either end of the edit isn't replaced if its code is left whole, and by itself.
+  is_first_whole = has_code_before and is_all_of(before, touched[0], made[0])
+  is_last_whole =
+    has_code_after and is_all_of(after, touched[touched.size - 1], made[made.size - 1])
+  (top, bottom) = (if is_first_whole { 1 } else { 0 }, if is_last_whole { 1 } else { 0 })
   @lines.replace_range(first - 1, last, made)
   reply = send("ann", editor.change("a", @version, (first, start + 1), (last, end + 1), inserted))
   @version += 1
   expect reply == "\{\"id\":1,\"version\":{@version},\"lines\":{@lines.size}}"
+
+  rewrite = pairing_model.Model(
+    old_text,
+    indexes(first - 1 + top, last - bottom),
+    @lines.join("\n"),
+    indexes(first - 1 + top, first - 1 + made.size - bottom),
+  )
 
   // Whether a line that's partly left keeps its handle is tested in document.tests.
   @held.retain(
@@ -124,25 +139,20 @@ fn Model.check_change(edit self, first: Int, step: Step) {
     if line > last {
       held.line = line + made.size - (last - first + 1)
     } else if line >= first {
-      held.line = rewritten_line(held.handle, touched[line - first], touched, made, first)
+      held.line = line_of(held.handle)
+      expect rewrite.allows(line - 1, held.line.map(number => number - 1))
     }
   }
 }
 
-// Returns where a replaced line was written again, if it was. Of identical lines, the server
-// chooses which goes where, and which are left over.
-fn rewritten_line(handle: Str, line: Str, touched: [Text], made: [Text], first: Int) -> Int? {
-  code = samples.trimmed(line)
-  copies = List
-    .filled_by(made.size, at => first + at)
-    .filter(number => samples.trimmed(made[number - first]) == code)
-  reply = expand(handle, 3)
-  if copies.size < touched.count(other => samples.trimmed(other) == code)
-      and reply.contains(`"error":"gone"`) {
-    return none
-  }
+fn is_all_of(code: Str, was: Str, now: Str) -> Bool {
+  samples.trimmed(was) == samples.trimmed(code) and samples.trimmed(now) == samples.trimmed(code)
+}
 
-  chosen = hear(reply, 3).lines()[0]
-  expect copies.has(chosen)
-  chosen
+fn indexes(from: Int, to: Int) -> List<Int> { List.filled_by(max(to - from, 0), at => from + at) }
+
+// Returns where a handle leads, or none if it's gone.
+fn line_of(handle: Str) -> Int? {
+  reply = expand(handle, 3)
+  if reply.contains(`"error":"gone"`) { none } else { hear(reply, 3).lines()[0] }
 }

@@ -1,47 +1,57 @@
 // Finds the lines that an edit replaces and writes again. Spaces at a line's ends don't count.
 //
-// An edit doesn't say which of several identical lines went where. They're told apart by their
-// function's name, then by the lines around them, and last by their order.
+// An edit doesn't say which of several identical lines went where, and a wrong guess is worse than
+// a lost handle. So a line is only paired in two ways, of which the first has priority:
+// - It *follows* the same line as before, blank lines aside.
+// - It's the *only copy* that the edit replaces in its function, and that it writes there.
+part proofs/pairing
+
 import ./document { Line }
 import ./mentions
-import ./syntax { Role }
-import ./tokens { code_of }
+import ./structure { Structure }
+import ./tokens { code_of, is_blank }
 
-// Returns, for each of the `made` lines, the index of the `touched` one that it repeats. The first
-// two stay together if they have one id already, and so do the last two.
-pub fn origins(touched: [Line], made: [Line]) -> List<u32?> {
-  claim result.size == made.size
-  claim every to, origin in result {
-    if origin is some(from) { from < touched.size and repeats(touched[from], made[to]) }
+// The lines that an edit replaces, or those that it writes, with numbers from `functions_of`.
+pub data Side { lines: [Line], functions: [Int] } where lines.size == functions.size
+
+// Returns the index of the written line that each replaced one has become.
+pub fn destinations(was: Side, now: Side) -> List<u32?> {
+  claim result.size == was.lines.size and is_one_to_one(result)
+  claim every from, destination in result {
+    if destination is some(to) {
+      follows(was.lines, now.lines, result, from, to) or is_only_copy(was, now, from, to)
+    }
   }
 
-  // No line is used twice, and none is left over if it could have been used.
-  claim every a in 0..result.size {
-    every b in 0..a { result[a] is none or result[a] != result[b] }
-  }
+  claim pairs_followers(was.lines, now.lines, result)
 
-  claim every from, was in touched {
-    every to, now in made {
-      if repeats(was, now) {
-        result[to] is not none or result.any(origin => is_at(origin, from))
+  // An only copy can lose its place to nothing but an identical line in another function.
+  claim every from in 0..was.lines.size {
+    every to in 0..now.lines.size {
+      if is_only_copy(was, now, from, to)
+          and has_no_twin(was.lines, from)
+          and has_no_twin(now.lines, to) {
+        is_at(result[from], to)
       }
     }
   }
 
-  claim if is_kept(touched, made, 0, 0) { is_at(result[0], 0) }
-  claim if is_kept(touched, made, touched.size - 1, made.size - 1)
-      and not (is_kept(touched, made, 0, 0) and (touched.size == 1 or made.size == 1)) {
-    is_at(result[made.size - 1], touched.size - 1)
-  }
+  // A line that follows an `end` may enter or leave a function, and so take the place of an only
+  // copy there. The lines that followed that copy then lose theirs, which takes a second pass.
+  only = only_copies(was, now)
+  wanted = follow(was.lines, now.lines, only)
+  is_contested = find_shared(wanted, now.lines.size)
+  uncontested = List.filled_by(only.size, from => {
+    if only[from] is some(to) and wanted[from] == to and not is_contested[to] {
+      some(to)
+    } else {
+      none
+    }
+  })
 
-  var pairing = Pairing(touched, made)
-  if touched[0].id == made[0].id { pairing.pair(0, 0) }
-  (last, new_last) = (touched.size - 1, made.size - 1)
-  if touched[last].id == made[new_last].id { pairing.pair(last, new_last) }
-
-  if pairing.may_pair_more() { pairing.pair_within(by_function(touched, made)) }
-  if pairing.may_pair_more() { pairing.pair_within(pairing.one_group()) }
-  pairing.now.map(row => row.partner)
+  pairs = follow(was.lines, now.lines, uncontested)
+  proof stays_one_to_one(was.lines, now.lines, wanted, uncontested, pairs, pairs.size)
+  pairs
 }
 
 // The lines aren't blank, and only differ in the spaces at their ends.
@@ -49,301 +59,273 @@ pub spec fn repeats(was: Line, now: Line) -> Bool {
   not code_of(was.text.bytes).is_empty() and code_of(was.text.bytes) == code_of(now.text.bytes)
 }
 
-spec fn is_kept(touched: [Line], made: [Line], from: Int, to: Int) -> Bool {
-  0 <= from < touched.size
-    and 0 <= to < made.size
-    and touched[from].id == made[to].id
-    and repeats(touched[from], made[to])
+pub spec fn is_at(index: u32?, at: Int) -> Bool { index is some(value) and value == at }
+
+spec fn is_one_to_one(indexes: [u32?]) -> Bool {
+  every a in 0..indexes.size {
+    every b in 0..a { indexes[a] is none or indexes[a] != indexes[b] }
+  }
 }
 
-spec fn is_at(index: u32?, at: Int) -> Bool { index is some(value) and value == at }
+spec fn has_no_twin(lines: [Line], at: Int) -> Bool {
+  0 <= at < lines.size
+    and every other, line in lines { other == at or not repeats(lines[at], line) }
+}
 
-// Lines with the same code have the same number, so that each text is read only once.
-type Code = blank | dropped | written(u32)
+// The nearest earlier line that isn't blank, or -1 for the line above them all.
+pub spec fn line_above(lines: [Line], at: Int) -> Int {
+  claim -1 <= result < max(at, 0) and result < lines.size
+  claim result == -1 or not is_blank(lines[result].text.bytes)
+  claim every between, line in lines {
+    if result < between < at { is_blank(line.text.bytes) }
+  }
 
-// One line. `partner` is the index of the line that it's paired with, on the edit's other side. The
-// numbers are narrow so that the largest edit fits in the memory that's kept spare for it.
-data Row { code: Code, role: Role, partner: u32? = none }
+  if at <= 0 { return -1 }
+  if at <= lines.size and not is_blank(lines[at - 1].text.bytes) { return at - 1 }
+  line_above(lines, at - 1)
+}
 
-fn Row.is_free(self) -> Bool { @code is :written(_) and @partner is none }
+// The two lines are the same, and the lines above them are paired or outside the edit.
+pub spec fn follows(replaced: [Line], written: [Line], pairs: [u32?], from: Int, to: Int) -> Bool {
+  if not (0 <= from < replaced.size and 0 <= to < written.size) { return false }
+  (above, new_above) = (line_above(replaced, from), line_above(written, to))
+  repeats(replaced[from], written[to])
+    and if above < 0 {
+      new_above < 0
+    } else {
+      above < pairs.size and is_at(pairs[above], new_above)
+    }
+}
 
-// The lines before and after the edit.
-type Pairing { was: List<Row>, now: List<Row> }
-  claim points_back(@was, @now) and points_back(@now, @was)
-  claim has_codes_below(@was, @now.size) and has_codes_below(@now, @now.size)
-
-// Each line's partner has the same code, and has that line as its own partner.
-spec fn points_back(rows: [Row], others: [Row]) -> Bool {
-  every at, row in rows {
-    if row.partner is some(other) {
-      other < others.size and is_at(others[other].partner, at) and are_twins(row, others[other])
+spec fn pairs_followers(replaced: [Line], written: [Line], pairs: [u32?]) -> Bool {
+  every from, destination in pairs {
+    every to in 0..written.size {
+      if follows(replaced, written, pairs, from, to) { is_at(destination, to) }
     }
   }
 }
 
-spec fn are_twins(a: Row, b: Row) -> Bool { a.code is :written(_) and a.code == b.code }
-
-spec fn has_codes_below(rows: [Row], count: Int) -> Bool {
-  every row in rows {
-    if row.code is :written(code) { code < count }
-  }
+pub spec fn is_only_copy(was: Side, now: Side, from: Int, to: Int) -> Bool {
+  is_copy(was, now, from, to)
+    and (every other in 0..was.lines.size { other == from or not is_copy(was, now, other, to) })
+    and every other in 0..now.lines.size { other == to or not is_copy(was, now, from, other) }
 }
 
-// Pairs have only been added since the `earlier` one.
-spec fn Pairing.extends(self, earlier: Pairing) -> Bool {
-  keeps_rows(earlier.was, @was) and keeps_rows(earlier.now, @now)
+spec fn is_copy(was: Side, now: Side, from: Int, to: Int) -> Bool {
+  0 <= from < was.lines.size
+    and 0 <= to < now.lines.size
+    and repeats(was.lines[from], now.lines[to])
+    and was.functions.get(from) == now.functions.get(to)
 }
 
-spec fn keeps_rows(earlier: [Row], later: [Row]) -> Bool {
-  later.size == earlier.size and every at, row in earlier {
-    later[at].code == row.code and (row.partner is none or later[at].partner == row.partner)
-  }
-}
+// Pairs each line with the one that it follows into place, or else with its `fallback`.
+fn follow(replaced: [Line], written: [Line], fallback: [u32?]) -> List<u32?> {
+  proved require fallback.size == replaced.size and pairs_repeats(replaced, written, fallback)
+  claim result.size == replaced.size and is_followed(replaced, written, fallback, result)
 
-// No more lines can be paired within a group.
-spec fn Pairing.exhausts(self, groups: Groups) -> Bool {
-  every from, was in @was {
-    every to, now in @now {
-      if was.is_free() and now.is_free() and are_twins(was, now) {
-        groups.was.get(from) != groups.now.get(to)
+  var pairs = List<u32?>(), start: Size? = 0  // just after where the line above went
+  pairs.reserve(replaced.size)
+  for from, line in replaced {
+    invariant pairs.size == from and is_followed(replaced, written, fallback, pairs)
+    invariant start
+      == if line_above(replaced, from) < 0 {
+        some(0)
+      } else {
+        after(pairs[line_above(replaced, from)])
       }
-    }
-  }
-}
 
-fn Pairing.new(touched: [Line], made: [Line]) -> Pairing {
-  claim result.was.size == touched.size and result.now.size == made.size
-  claim every row in result.was { row.partner is none }
-  claim every row in result.now { row.partner is none }
-  claim every from, was in touched {
-    every to, now in made {
-      are_twins(result.was[from], result.now[to]) == repeats(was, now)
+    if tokens.has_code(line.text) {
+      destination = follower(line, written, start) else fallback[from]
+      pairs.push(destination)
+      start = after(destination)
+    } else {
+      pairs.push(none)
     }
   }
 
-  var numbers = Map<Str, u32>()
-  numbers.reserve(made.size)
-  for at, line in made {
-    invariant every code, number in numbers {
-      number < at and code == tokens.trim(made[number].text)
+  pairs
+}
+
+fn after(index: u32?) -> Size? { Size(try index) + 1 }
+
+spec fn is_followed(replaced: [Line], written: [Line], fallback: [u32?], pairs: [u32?]) -> Bool {
+  pairs_repeats(replaced, written, pairs)
+    and pairs_followers(replaced, written, pairs)
+    and every from, pair in pairs {
+      fallback.get(from) == some(pair)
+        or (pair is some(to) and follows(replaced, written, pairs, from, to))
     }
+}
 
-    invariant every earlier in 0..at { numbers.has(tokens.trim(made[earlier].text)) }
+spec fn pairs_repeats(replaced: [Line], written: [Line], pairs: [u32?]) -> Bool {
+  pairs.size <= replaced.size and every from, pair in pairs {
+    if pair is some(to) { to < written.size and repeats(replaced[from], written[to]) }
+  }
+}
 
-    numbers[tokens.trim(line.text)] = u32(at)
+// Returns the first line from `start` on that isn't blank, if it's the same as `line`.
+fn follower(line: Line, written: [Line], start: Size?) -> u32? {
+  proved require not is_blank(line.text.bytes)
+  proved require if start is some(at) {
+    at == 0 or (at <= written.size and not is_blank(written[at - 1].text.bytes))
   }
 
-  prove every was in touched {
-    every now in made {
-      (tokens.trim(was.text) == tokens.trim(now.text))
-        == (code_of(was.text.bytes) == code_of(now.text.bytes))
+  claim if result is some(to) { to < written.size }
+  claim every to, now in written {
+    is_at(result, to)
+      == (repeats(line, now) and start is some(at) and at == line_above(written, to) + 1)
+  }
+
+  from = try start
+  to = from + try written[from..].find_where(next => tokens.has_code(next.text))
+  proof same_code(line, written[to])
+  if tokens.trim(written[to].text) == tokens.trim(line.text) { u32(to) } else { none }
+}
+
+fn only_copies(was: Side, now: Side) -> List<u32?> {
+  claim result.size == was.lines.size
+  claim every from, copied in result {
+    if copied is some(to) { is_only_copy(was, now, from, to) }
+  }
+
+  claim every from, copied in result {
+    every to in 0..now.lines.size {
+      if is_only_copy(was, now, from, to) { is_at(copied, to) }
     }
-  } by {
-    utf8_back(tokens.trim(was.text).bytes, tokens.trim(now.text).bytes)
   }
 
-  Pairing { was: rows_of(touched, numbers), now: rows_of(made, numbers) }
-}
-
-fn rows_of(lines: [Line], numbers: Map<Str, u32>) -> List<Row> {
-  lines.map(line => Row { code: number_code(line, numbers), role: line.shape.role })
-}
-
-fn number_code(line: Line, numbers: Map<Str, u32>) -> Code {
-  code = tokens.trim(line.text)
-  if code.is_empty() { return :blank }
-  :written(numbers.get(code) else return :dropped)
-}
-
-// Does nothing unless both lines are free, and have the same code.
-fn Pairing.pair(edit self, from: Int, to: Int) {
-  claim @extends(old self)
-
-  if @was[from].is_free() and @now[to].is_free() and @was[from].code == @now[to].code {
-    @was[from].partner = u32(to)
-    @now[to].partner = u32(from)
-  }
-}
-
-fn Pairing.may_pair_more(self) -> Bool {
-  @was.any(row => row.is_free()) and @now.any(row => row.is_free())
-}
-
-// A number for each line on each side. Lines are only paired if they have the same one.
-data Groups { was: List<Int>, now: List<Int> }
-
-fn by_function(touched: [Line], made: [Line]) -> Groups {
-  var numbers = Map<Str, Size>()
-  now = functions_of(made, at => numbers.get_or_insert(name_on(made[at]), at + 1))
-  was = functions_of(touched, at => numbers.get(name_on(touched[at])) else made.size + 1)
-  Groups { was, now }
-}
-
-fn name_on(function: Line) -> Str { mentions.function_on(function.text)?.name else "" }
-
-// Gives each line the number of the latest `fn` line, or 0 before the first.
-fn functions_of(lines: [Line], number_of: fn(Size) -> Int) -> List<Int> {
-  var number = 0
-  List.filled_by(lines.size, at => {
-    if lines[at].shape.role is :function { number = number_of(at) }
-    number
+  (replaced, written) = first_copies(was, now)
+  is_replaced_twice = find_shared(replaced, written.size)
+  is_written_twice = find_shared(written, written.size)
+  replaced.map(first => {
+    if first is some(to) and not is_replaced_twice[to] and not is_written_twice[to] {
+      first
+    } else {
+      none
+    }
   })
 }
 
-fn Pairing.one_group(self) -> Groups {
-  Groups { was: List.filled(@was.size, 0), now: List.filled(@now.size, 0) }
-}
-
-// Makes every pair that can be made within a group, beginning with the surest.
-fn Pairing.pair_within(edit self, groups: Groups) {
-  claim @extends(old self) and @exhausts(groups)
-
-  @pair_in_order(groups, only_unique: true)
-
-  // A line belongs with the rest of its block, more than with the block beside it.
-  for stays_in_block in [true, false] {
-    @pair_neighbors(groups, :down, stays_in_block)
-    @pair_neighbors(groups, :up, stays_in_block)
-  }
-
-  @pair_in_order(@split_at_pairs(groups))
-  @pair_in_order(groups)
-}
-
-type Direction = down | up
-
-fn Direction.enters_block(self, role: Role) -> Bool {
-  if self is :down { role.opens_block() } else { role is :end }
-}
-
-// Pairs the lines next to each pair, then those next to them, for as long as they're the same.
-fn Pairing.pair_neighbors(edit self, groups: Groups, direction: Direction, stays_in_block: Bool) {
-  claim @extends(old self)
-
-  for count in -1..@was.size {
-    // The walk begins just outside the edit, where nothing has changed.
-    at = if direction is :down { count } else { @was.size - 1 - count }
-    outside = if direction is :down { -1 } else { @now.size }
-    partner = if count < 0 { outside } else { Int(@was[at].partner else continue) }
-    from = neighbor(@was, at, direction) else continue
-    to = neighbor(@now, partner, direction) else continue
-    if stays_in_block and direction.enters_block(@was[from].role) { continue }
-    if groups.was[from] == groups.now[to] { @pair(from, to) }
-  }
-}
-
-// Returns the nearest line that isn't blank.
-fn neighbor(rows: [Row], at: Int, direction: Direction) -> Int? {
-  match direction {
-    :down => at + 1 + try rows[at + 1..].find_where(row => row.code is not :blank)
-    :up => rows[..at].find_last_where(row => row.code is not :blank)
-  }
-}
-
-// Begins a new group at each pair, so that lines stay under the one that they were under.
-fn Pairing.split_at_pairs(self, groups: Groups) -> Groups {
-  Groups {
-    was: split_at(groups.was, at => if @was[at].partner is none { none } else { at }),
-    now: split_at(groups.now, at => @now[at].partner),
-  }
-}
-
-// A pair is known by its old line's index. The groups that it begins get negative numbers.
-fn split_at(groups: [Int], pair_at: fn(Size) -> Size?) -> List<Int> {
-  var split = copy groups
-  for at, group in groups {
-    if pair_at(at) is some(pair) {
-      split[at] = -1 - pair
-    } else if groups.get(at - 1) == group {
-      split[at] = split[at - 1]
+// Returns, for each replaced line and each written one, the first written line that's the same and
+// in the same function.
+fn first_copies(was: Side, now: Side) -> (List<u32?>, List<u32?>) {
+  claim result.0.size == was.lines.size and result.1.size == now.lines.size
+  claim every from, first in result.0 {
+    every to, other in result.1 {
+      is_copy(was, now, from, to) == (first is not none and first == other)
     }
   }
 
-  split
+  claim every first in result.0 {
+    if first is some(to) { to < now.lines.size and result.1[to] == first }
+  }
+
+  var firsts = Map<(Int, Str), u32>(), written = List<u32?>()
+  firsts.reserve(now.lines.size)
+  written.reserve(now.lines.size)
+  for to in 0..now.lines.size {
+    invariant written.size == to
+    invariant every key, first in firsts { first < to and key == now.key(first) }
+    invariant every earlier, first in written {
+      first is not none and first == firsts.get(now.key(earlier))
+    }
+
+    written.push(firsts.get_or_insert(now.key(to), u32(to)))
+  }
+
+  prove every a in was.lines {
+    every b in now.lines {
+      (tokens.trim(a.text) == tokens.trim(b.text))
+        == (code_of(a.text.bytes) == code_of(b.text.bytes))
+    }
+  } by {
+    same_code(a, b)
+  }
+
+  replaced = List.filled_by(was.lines.size, from => {
+    key = was.key(from)
+    if key.1.is_empty() { none } else { firsts.get(key) }
+  })
+
+  (replaced, written)
 }
 
-// Pairs the first free lines that have the same group and code, then the second ones, and so on.
-// With `only_unique`, it leaves those that have a free twin on either side.
-fn Pairing.pair_in_order(edit self, groups: Groups, only_unique: Bool = false) {
-  claim @extends(old self)
-  claim only_unique or @exhausts(groups)
+fn Side.key(self, at: Int) -> (Int, Str) { (@functions[at], tokens.trim(@lines[at].text)) }
 
-  was = free_lines(@was, groups.was, @now.size)
-  now = free_lines(@now, groups.now, @now.size)
-  var from = 0, to = 0
-  while from < was.size and to < now.size {
-    invariant only_unique or every a in 0..was.size {
-      every b in 0..now.size {
-        if (a < from or b < to) and was[a].key == now[b].key {
-          not @was[was[a].at].is_free() or not @now[now[b].at].is_free()
-        }
+// Returns whether each index below `count` is listed more than once.
+fn find_shared(indexes: [u32?], count: Size) -> List<Bool> {
+  claim result.size == count
+    and every at, is_shared in result { is_shared == is_listed_twice(indexes, at) }
+
+  var is_seen = List.filled(count, false), is_shared = List.filled(count, false)
+  for done, index in indexes {
+    invariant is_seen.size == count and is_shared.size == count
+    invariant every at in 0..count {
+      is_seen[at] == any a in 0..done { is_at(indexes[a], at) }
+    }
+
+    invariant every at in 0..count {
+      is_shared[at] == any a in 0..done {
+        any b in 0..a { is_at(indexes[a], at) and is_at(indexes[b], at) }
       }
     }
 
-    invariant every a in from..was.size { @was[was[a].at].is_free() }
-    invariant every b in to..now.size { @now[now[b].at].is_free() }
+    at = index else continue
+    if is_seen[at] { is_shared[at] = true }
+    is_seen[at] = true
+  }
 
-    if was[from].key < now[to].key {
-      from += 1
-    } else if was[from].key > now[to].key {
-      to += 1
-    } else {
-      if not (only_unique and (has_twin(was, from) or has_twin(now, to))) {
-        @pair(was[from].at, now[to].at)
-      }
+  is_shared
+}
 
-      from += 1
-      to += 1
-    }
+spec fn is_listed_twice(indexes: [u32?], at: Int) -> Bool {
+  any a in 0..indexes.size {
+    any b in 0..a { is_at(indexes[a], at) and is_at(indexes[b], at) }
   }
 }
 
-// `key` stands for a group and a code.
-data FreeLine { key: Int, at: Size }
+// Gives a number to each of the `replaced` and the `written` lines. It's the same for all functions
+// of one name, and 0 outside any. The structures are the whole document's.
+pub fn functions_of(
+  above: [Line],
+  replaced: [Line],
+  was: Structure,
+  written: [Line],
+  now: Structure,
+) -> (List<Int>, List<Int>) {
+  claim result.0.size == replaced.size and result.1.size == written.size
 
-// Sorts them by key, and then by line. A Map would take several times the memory.
-fn free_lines(rows: [Row], groups: [Int], code_count: Size) -> List<FreeLine> {
-  claim every line in result { is_free_line(line, rows, groups, code_count) }
-  claim every at, row in rows {
-    if row.is_free() { result.any(line => line.at == at) }
-  }
+  var numbers = Map<Str, Int>()
+  new_numbers = number_lines(above, written, now, head => {
+    numbers.get_or_insert(name_on(above, written, head), head + 1)
+  })
 
-  claim every a in 0..result.size {
-    every b in 0..a {
-      result[b].key <= result[a].key and result[b].at != result[a].at
-    }
-  }
-
-  var free = List<FreeLine>()
-  free.reserve(rows.count(row => row.is_free()))
-  for at, row in rows {
-    invariant every line in free {
-      line.at < at and is_free_line(line, rows, groups, code_count)
-    }
-
-    invariant every earlier in 0..at {
-      if rows[earlier].is_free() { free.any(line => line.at == earlier) }
-    }
-
-    invariant free.all_distinct(line => line.at)
-
-    if row.code is :written(code) and row.partner is none {
-      free.push(FreeLine { key: groups[at] * code_count + code, at })
-    }
-  }
-
-  free.sort_by_int(line => line.key)
-  free
+  old_numbers =
+    number_lines(above, replaced, was, head => numbers.get(name_on(above, replaced, head)) else -1)
+  (old_numbers, new_numbers)
 }
 
-spec fn is_free_line(line: FreeLine, rows: [Row], groups: [Int], code_count: Int) -> Bool {
-  line.at < rows.size
-    and line.at < groups.size
-    and rows[line.at].is_free()
-    and rows[line.at].code is :written(code)
-    and line.key == groups[line.at] * code_count + code
+fn name_on(above: [Line], lines: [Line], head: Int) -> Str {
+  line = if head < above.size { above[head] } else { lines[head - above.size] }
+  mentions.function_on(line.text)?.name else ""
 }
 
-fn has_twin(sorted: [FreeLine], at: Size) -> Bool {
-  sorted.get(at - 1)?.key == sorted[at].key or sorted.get(at + 1)?.key == sorted[at].key
+// Calls `number_of` once for each function, with its `fn` line, since a name may be very long.
+fn number_lines(
+  above: [Line],
+  lines: [Line],
+  structure: Structure,
+  number_of: fn(Int) -> Int,
+) -> List<Int> {
+  var head = above.find_last_where(line => line.shape.role is :function)
+  var number = if head is some(line) { number_of(line) } else { 0 }
+  List.filled_by(lines.size, at => {
+    line = above.size + at
+    if lines[at].shape.role is :function {
+      head = line
+      number = number_of(line)
+    }
+
+    if head is some(function) and line <= structure.last_line(function) { number } else { 0 }
+  })
 }

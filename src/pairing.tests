@@ -15,11 +15,11 @@ fn sources(before: Str, after: Str) -> Text {
   now.lines.map(line => was.find(line.id).map(at => "{at + 1}") else "-").join(" ")
 }
 
-test "identical lines keep their order, if nothing else tells them apart" {
+test "identical lines keep their order, until another line comes between" {
   expect sources("x|x|x", "x||x| x") == "1 - 2 3"
   expect sources("x|x|x", "x|x") == "1 2"
   expect sources("x|x", "x|x|x") == "1 2 -"
-  expect sources("fn a()|x|x|end", "fn a()|if c|x|end|x|end").starts_with("1 - 2 ")
+  expect sources("fn a()|x|x|end", "fn a()|if c|x|end|x|end") == "1 - - - - -"
 }
 
 test "identical lines stay with their function" {
@@ -30,35 +30,51 @@ test "identical lines stay with their function" {
   expect sources(twins, "fn c()|x|end|{twins}") == "- - - 1 2 3 4 5 6"
   expect sources(twins, "fn a()|y|end|fn b()|x|end") == "1 - 3 4 5 6"
 
-  // The line that moves to another function doesn't take its neighbor along.
-  expect sources("fn a()|y|x|end|fn b()|x|end", "fn a()|x|end|fn b()|y|x|end") == "1 3 4 5 2 6 7"
+  // The line that moves to another function doesn't disturb the one after it.
+  expect sources("fn a()|y|x|end|fn b()|x|end", "fn a()|x|end|fn b()|y|x|end") == "1 3 4 5 - 6 7"
 }
 
-test "a line that its function has lost is looked for in the others" {
-  expect sources("fn a()|x|end|fn b()|x|end", "fn a()|end|fn b()|x|x|end") == "1 3 4 5 2 6"
+test "a line that its function has lost isn't looked for in the others" {
+  expect sources("fn a()|x|end|fn b()|x|end", "fn a()|end|fn b()|x|x|end") == "1 3 4 5 - 6"
   expect sources("fn a()|x|y|end|fn b()|x|z|end", "fn d()|x|z|end|fn c()|x|y|end")
-    == "- 6 7 8 - 2 3 4"
+    == "- - - - - - - -"
 }
 
-test "identical lines stay beside the same lines" {
+test "identical lines stay after the same lines, whatever comes next" {
   expect sources("a|x|b|x|c|x", "b|x|a|x|c|x") == "3 4 1 2 5 6"
   expect sources("a|x|y|b|x|y", "b||x||y") == "4 - 5 - 6"
-  expect sources("y|x|a|x||b", "x|b") == "4 6"
-  expect sources("fn f()|while a|x|end|x|b|end", "fn f()|x|b|end") == "1 5 6 7"
+  expect sources("y|x|a|x||b", "x|b") == "- 6"
+  expect sources("fn f()|while a|x|end|x|b|end", "fn f()|x|b|end") == "1 - 6 7"
 }
 
-test "identical lines stay in their block" {
+test "identical lines stay in their block, or are gone" {
   expect sources(
     "while a|x|end|while b|x|end|while c|x|end",
     "while b|x|end|while a|x|end|while c|x|end",
   ) == "4 5 6 1 2 3 7 8 9"
-  expect sources("while a|x|end|while b|x|end", "while b|y|x|z|end") == "4 - 5 - 6"
+  expect sources("while a|x|end|while b|x|end", "while b|y|x|z|end") == "4 - - - -"
 }
 
-test "identical first lines stay with their blocks" {
+test "the first of two identical blocks keeps its place after the same line" {
   loops = "fn f()|while x|y|a|end|while x|y|b|end|end"
-  expect sources(loops, "fn f()|while x|y|b|end|end") == "1 6 7 8 9 10"
-  expect sources(loops, "fn f()|while x|y|b|end|while x|y|a|end|end") == "1 6 7 8 9 2 3 4 5 10"
+  expect sources(loops, "fn f()|while x|y|b|end|end") == "1 2 3 8 9 10"
+  expect sources(loops, "fn f()|while x|y|b|end|while x|y|a|end|end") == "1 2 3 8 9 - - 4 5 -"
+}
+
+test "all code outside functions counts as one, and so do functions of one name" {
+  expect sources("x|fn a()|x|end", "fn a()|y|x|end|z|x") == "2 - 3 4 - 1"
+  expect sources("fn a()|x|end", "fn a()|end|y|x") == "1 3 - -"
+  expect sources("fn a()|x|end|fn a(n)|y|end", "fn a(b)|y|fn a(c)|x") == "- 5 - 2"
+  expect sources("fn a()|x|end|fn a(n)|x|end", "fn a(b)|x") == "- -"
+  expect sources("fn|x|end", "y|x") == "- -"
+}
+
+test "following the same line comes before being the only copy" {
+  expect sources("fn a()|p|end|x", "fn a()|if c|p|end|x|end|x") == "1 - 2 3 4 - -"
+
+  // The first `x` is the only one that's replaced outside functions, and `y` follows it.
+  expect sources("x|y|fn a()|if c|p|end|x|end|y", "fn a()|p|end|x|y") == "3 5 6 7 -"
+  expect sources("fn a()|x|p|end|x", "fn a()|if c|p|end|x|end") == "1 - 3 4 5 -"
 }
 
 // A function's lines, and where it goes. One with no `place` is deleted.

@@ -185,50 +185,158 @@ proof fn ids_continue(
   }
 }
 
+// The `made` lines are the `passed` ones, with the ids that `pairs` has given from `top` on.
+spec fn has_ids_from(
+  touched: [Line],
+  passed: [Line],
+  made: [Line],
+  top: Int,
+  pairs: [u32?],
+) -> Bool {
+  made.size == passed.size
+    and (every at, line in made {
+      line.text == passed[at].text
+        and line.shape == passed[at].shape
+        and (line.id == passed[at].id or pairs.any(pair => pairing.is_at(pair, at - top)))
+    })
+    and every from, pair in pairs {
+      if pair is some(to) { made.get(top + to)?.id == touched.get(top + from)?.id }
+    }
+}
+
+// The lines from `top` up to `end` and `new_end` are just those that haven't passed on their ids.
+spec fn is_middle(touched: [Line], passed: [Line], top: Int, end: Int, new_end: Int) -> Bool {
+  0 <= top <= 1
+    and top <= end <= touched.size
+    and top <= new_end <= passed.size
+    and touched.size - end == passed.size - new_end
+    and end >= touched.size - 1
+    and (top == 0 or touched[0].id == passed[0].id)
+    and (top == 0 or touched.size + passed.size == 2 or repeats(touched[0], passed[0]))
+    and (end == touched.size or keeps_last(touched, passed))
+    and every from, was in touched {
+      every to, now in passed {
+        was.id != now.id or (from < top and to < top) or (from >= end and to >= new_end)
+      }
+    }
+}
+
+proof fn line_above_in_slice(lines: [Line], same: [Line], top: Int, end: Int, at: Int) {
+  require 0 <= top <= 1,
+    top <= at < end <= lines.size,
+    top == 0 or not is_blank(lines[0].text.bytes)
+  require same.size == lines.size and every index, line in same { line.text == lines[index].text }
+  claim pairing.line_above(lines[top..end], at - top) + top == pairing.line_above(same, at)
+}
+
+// Following a line that's paired is following one that has the same id.
+proof fn ids_follow(
+  touched: [Line],
+  passed: [Line],
+  made: [Line],
+  top: Int,
+  end: Int,
+  new_end: Int,
+  pairs: [u32?],
+) {
+  require is_middle(touched, passed, top, end, new_end), pairs.size == end - top
+  require has_distinct_ids(touched), has_distinct_ids(made)
+  require has_ids_from(touched, passed, made, top, pairs)
+  require every pair in pairs {
+    if pair is some(to) { to < new_end - top }
+  }
+
+  claim every from in top..end {
+    every to in top..new_end {
+      pairing.follows(touched[top..end], passed[top..new_end], pairs, from - top, to - top)
+        == (repeats(touched[from], made[to]) and id_above(touched, from) == id_above(made, to))
+    }
+  } by {
+    line_above_in_slice(touched, touched, top, end, from)
+    line_above_in_slice(passed, made, top, new_end, to)
+  }
+
+  claim every from in 0..touched.size {
+    every to in 0..made.size {
+      if top == 1 and id_above(touched, from) == id_above(made, to) { (from == 0) == (to == 0) }
+    }
+  }
+
+  claim every from in top..end {
+    every to in top..new_end {
+      (made[to].id == touched[from].id) == pairing.is_at(pairs[from - top], to - top)
+    }
+  }
+}
+
+proof fn only_copies_count(
+  touched: [Line],
+  old_functions: [Int],
+  passed: [Line],
+  new_functions: [Int],
+  top: Int,
+  end: Int,
+  new_end: Int,
+) {
+  require is_middle(touched, passed, top, end, new_end)
+  require old_functions.size == touched.size, new_functions.size == passed.size
+
+  spec was = Side { lines: touched[top..end], functions: old_functions[top..end] }
+  spec now = Side { lines: passed[top..new_end], functions: new_functions[top..new_end] }
+  claim every from in top..end {
+    every to in top..new_end {
+      if pairing.is_only_copy(was, now, from - top, to - top) {
+        is_only_copy(touched, old_functions, passed, new_functions, from, to)
+      }
+    }
+  }
+}
+
 proof fn loses_no_id(above: [Line], touched: [Line], made: [Line], below: [Line]) {
-  require has_distinct_ids(made), keeps_rewritten_ids(touched, made)
+  require keeps_rewritten_ids(touched, made)
   claim if codes_of(above + made + below) == codes_of(above + touched + below) {
     has_every_id(above + made + below, above + touched + below)
   }
 
   if codes_of(above + made + below) == codes_of(above + touched + below) {
-    prove every was in touched {
-      if not is_blank(was.text.bytes) { made.any(line => line.id == was.id) }
-    } by {
-      code = code_of(was.text.bytes)
-      counts_copies(above + made + below, code)
-      counts_copies(above + touched + below, code)
-      has_a_copy_for_each(touched, made, was)
-    }
+    prove codes_of(above + made + below) == codes_of(above) + codes_of(made) + codes_of(below)
+    prove codes_of(above + touched + below) == codes_of(above) + codes_of(touched) + codes_of(below)
+    prove codes_of(made) == codes_of(touched)
+    prove touched[..touched.size] == touched and made[..made.size] == made
+    follows_from_the_top(touched, made, touched.size, made.size)
   }
 }
 
-spec fn copies_of(lines: [Line], code: [Int]) -> [Line] {
-  lines.filter(line => code_of(line.text.bytes) == code)
-}
+// While the code is the same, each line follows the one above it into place.
+proof fn follows_from_the_top(touched: [Line], made: [Line], from: Int, to: Int) {
+  require keeps_rewritten_ids(touched, made), 0 <= from <= touched.size, 0 <= to <= made.size
+  require codes_of(touched[..from]) == codes_of(made[..to])
+  require if keeps_last(touched, made) { (from == touched.size) == (to == made.size) }
+  claim id_above(touched, from) == id_above(made, to)
+  claim has_every_id(made, touched[..from])
+  decreases from + to
 
-proof fn counts_copies(lines: [Line], code: [Int]) {
-  require not code.is_empty()
-  claim codes_of(lines).count(one => one == code) == copies_of(lines, code).size
-
-  if lines.size > 0 { counts_copies(lines[..lines.size - 1], code) }
-}
-
-// If a line were left over, its twins would have too few ids for all of the copies.
-proof fn has_a_copy_for_each(touched: [Line], made: [Line], was: Line) {
-  spec code = code_of(was.text.bytes)
-
-  require has_distinct_ids(made), keeps_rewritten_ids(touched, made)
-  require touched.has(was), not code.is_empty()
-  require copies_of(made, code).size == copies_of(touched, code).size
-
-  claim made.any(line => line.id == was.id)
-
-  if not made.any(line => line.id == was.id) {
-    ids = copies_of(touched, code).map(line => line.id)
-    prove every now in copies_of(made, code) { repeats(was, now) and ids.has(now.id) }
-    pigeonhole(copies_of(made, code), line => line.id, ids)
+  if from > 0 { last_code(touched, from - 1) }
+  if to > 0 { last_code(made, to - 1) }
+  if from > 0 and is_blank(touched[from - 1].text.bytes) {
+    follows_from_the_top(touched, made, from - 1, to)
+  } else if to > 0 and is_blank(made[to - 1].text.bytes) {
+    follows_from_the_top(touched, made, from, to - 1)
+  } else if from > 0 and to > 0 {
+    follows_from_the_top(touched, made, from - 1, to - 1)
+    prove repeats(touched[from - 1], made[to - 1])
+    prove touched[from - 1].id == made[to - 1].id
   }
+}
+
+proof fn last_code(lines: [Line], at: Int) {
+  require 0 <= at < lines.size
+
+  spec text = lines[at].text.bytes
+  claim codes_of(lines[..at + 1])
+    == codes_of(lines[..at]) + if is_blank(text) { [] } else { [code_of(text)] }
+
+  prove lines[..at + 1] == lines[..at] + [lines[at]]
 }
 
 proof fn later_is_blank(line: Str, from: Int, to: Int) {
