@@ -1032,3 +1032,57 @@ test "identical lines are followed only behind lines that are kept" with scenari
     expect destinations(handles) == "gone gone"
   })
 }
+
+const four_calls = "fn a(v)|one(v)|two(v)|three(v)|four(v)|end"
+
+// Opens `four_calls`, and returns a `rest` that stops before `two(v)`.
+fn rest_of_four_calls() -> Text {
+  _ = open_with_handles(four_calls, [])
+  reply = send("ann", about("expand", 1).put("budget", 11).finish())
+  expect say_of(reply) == "function a of v, 4 parts; one of v; and more"
+  rest_of(reply)
+}
+
+test "the rest of an expand carries on in that part, when its line is put in a block"
+    with scenarios {
+  with_server(() => {
+    rest = rest_of_four_calls()
+    if each(true, false) {
+      rewrite(1, four_calls, "fn a(v)|one(v)|if v|two(v)|end|three(v)|four(v)|end")
+    } else {
+      _ = send_all("ann", [edit_request(1, 3, 3, "if v\n"), edit_request(2, 5, 5, "end\n")])
+    }
+
+    expect say_of(expand("ann", rest)) == "if v, 1 part; three of v; four of v"
+  })
+}
+
+test "a rest is gone for good once parts change their order" with scenarios {
+  with_server(() => {
+    rest = rest_of_four_calls()
+    moved = "fn a(v)|one(v)|three(v)|four(v)|two(v)|end"
+    rewrite(1, four_calls, moved)
+    expect error_of(expand("ann", rest)) == "gone"
+    rewrite(2, moved, four_calls)
+    expect error_of(expand("ann", rest)) == "gone"
+  })
+}
+
+test "the rest of a name's uses is gone once a function moves, but not once it's indented"
+    with scenarios {
+  with_server(() => {
+    (a, b, c) = ("fn a()|return tax|end", "fn b()|return tax|end", "fn c()|return tax|end")
+    before = "let tax = 2|{a}|{b}|{c}"
+    handles = open_with_handles(before, [9])
+    reply = by_name("uses", 1, "tax", 14)
+    expect say_of(reply) == "let tax be 2, used on 3 lines; in a, return tax; and more"
+    if each(true, false) {
+      rewrite(1, before, "let tax = 2|{c}|{a}|{b}")
+      expect error_of(expand("ann", rest_of(reply))) == "gone"
+      expect destinations(handles) == "3"
+    } else {
+      rewrite(1, before, before.replace("return", "  return"))
+      expect say_of(expand("ann", rest_of(reply))) == "in b, return tax; in c, return tax"
+    }
+  })
+}
