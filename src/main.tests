@@ -8,6 +8,7 @@ import ./editor { change, error_of, hear, open, request, say_of, send, send_all 
 import ./handle_model
 import ./name_model
 import ./outline_model
+import ./rest_model
 import ./samples { SampleLine }
 
 fn with_server(scenario: fn()) {
@@ -1084,5 +1085,20 @@ test "the rest of a name's uses is gone once a function moves, but not once it's
       rewrite(1, before, before.replace("return", "  return"))
       expect say_of(expand("ann", rest_of(reply))) == "in b, return tax; in c, return tax"
     }
+  })
+}
+
+type CuttingBudget = Int where 7 <= it <= 20
+
+test "after any edits, a rest is gone or skips nothing" (
+  codes: Few<rest_model.Code>,
+  question: rest_model.Question,
+  line: u8,
+  budget: CuttingBudget,
+  edits: Few<rest_model.Edit>,
+) with scenarios {
+  with_server(() => {
+    var model = rest_model.Model.ask(codes, question, line, budget) else return
+    for action in edits { model.check(action) }
   })
 }
