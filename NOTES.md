@@ -14,6 +14,7 @@
 8. `uses` and its `rest` list exactly the lines with a use that `definition` leads to that definition. None is missed, and none belongs to another variable spelled the same.
 9. While the `fn` lines stay as they are, nothing typed in one function changes what a name means in another.
 10. An edit that changes only indentation and blank lines loses no handle.
+11. A `rest` that isn't `gone` skips no unheard line that has kept its handle and still belongs in its answer.
 
 ## Other rules that a user would notice
 - A word is whatever stands between spaces, so a name such as `sum_of_all` is one word.
@@ -23,6 +24,8 @@
 - A comment after a line's code doesn't keep its handle if that code is replaced by other code, and nor does code that is turned into such a comment. Splitting the comment off, or joining one on, loses the handle too.
 - Two parts' handles never lead to one line.
 - In counting the copies of a line that an edit replaces and writes, one that it leaves whole at either of its ends doesn't count. Functions of the same name count as one, and so do all functions with no name. Code after a function's `end` is outside it.
+- A bare `end` isn't a part, so moving it past other lines loses no `rest`. One that has ever had a comment or a mistake still has a handle, so moving it does.
+- An outline lists the text that it began with, so once parts have changed their order, the `rest` of an entry that it sends later is `gone` too.
 - After an edit, a `rest` that stopped in the middle of a part says that part again from its start.
 - A block's first line and its `end` count as inside it. Expanding a blank line or a bare `end` expands the block around it.
 - An `end` with code or a comment after it still closes its block, and is read as that block's last part, of kind `end`. The code is a mistake, and the comment isn't.

@@ -103,7 +103,11 @@ A line that's written again keeps its handle in just these ways, and the first h
 
 The limit of this rule is that deleting a line and writing the same one elsewhere in its function, in one edit, counts as moving it.
 
-So a change of indentation and blank lines loses no handle, and moving a function keeps its handles. A `rest` is kept whenever the lines that it depends on are. Otherwise a handle is `gone` for good, even if a later edit puts its line back. Closing its document, or opening it again, loses it too.
+So a change of indentation and blank lines loses no handle, and moving a function keeps its handles. Otherwise a handle is `gone` for good, even if a later edit puts its line back. Closing its document, or opening it again, loses it too.
+
+**A `rest` after an edit** is `gone` if a line that it depends on is. Once an edit changes the order of any parts that keep their handles, every earlier `rest` in that document is `gone` for good, though those parts' own handles are unaffected. Lines that are newly written above a `rest` are passed over.
+
+The `rest` of an `expand` carries on in the part that was expanded, from whichever part directly inside it now holds the `rest`'s line. It's `gone` if that line or the expanded part is gone, and `nothing_there` if the line is no longer in that part.
 
 **Following a name.** `column` is in a name or just after it. Elsewhere on the line it's `nothing_there`, and beyond the line `out_of_range`. `name` means its first occurrence on the target's line, or else what it would mean if it were used there. Giving both or neither, or a `name` that isn't a name, is a `bad_request`.
 
@@ -132,7 +136,7 @@ The proofs are about calls that return. They begin at a request that has been re
 
 Two gaps are shared by several rules:
 - To the proofs, a function runs from its `fn` line to the next one, so it includes any code after its `end`. A mistake in that code can change how the function is read (bug 2 in REVIEWS.md).
-- Where a `rest` carries on is proved only until the next edit. After one, it's only tested.
+- Where a `rest` carries on is proved only until the next edit. After one, it's only tested, apart from what's said under rule 11.
 
 **The budget (rule 1 in NOTES.md)**
 - Proved: the `say` of each reply to `where`, `expand`, `go`, `definition` or `uses`, and of each outline entry, has no more words than its request's `budget`. Every kind of space counts as a break between words.
@@ -157,6 +161,10 @@ Two gaps are shared by several rules:
 - Only tested: which function each line is in, and that the only copy in a function does keep its handle. So are telling a line's kind, telling its code from a comment after it, and the time that the largest edits take (test/run.stet, and bug 3 in REVIEWS.md).
 - A handle from a closed document or another connection matches nothing only because each document has a random 63-bit key.
 
+**A `rest` after an edit (rule 11)**
+- Proved: an edit is recorded as changing the order of parts just when two lines that have handles change places, and any `rest` from before such an edit is refused as `gone`.
+- Only tested: remembering which `end` lines have handles, and that any other `rest` carries on from the right part and skips nothing.
+
 **The text (rule 5)**
 - Proved: an opened document has exactly the text that was sent. An accepted edit is made to the version that it names, and gives exactly the old text with that range replaced. A refused edit changes nothing, and no request changes another document. The structure is always that of the present text. No document is opened or edited until a check has found memory to spare.
 - Proved: a document that's handed an edit accepts it, if its positions exist and the result fits in the space that the limits leave.
@@ -180,7 +188,7 @@ Two gaps are shared by several rules:
 
 Also only tested: editors don't see each other's code, and on real sockets the largest sizes work and a full server says `server_full` (test/run.stet), though not always, as said above.
 
-The drawn programs and edits have tabs, carriage returns, Unicode spaces and byte-order marks. Edits are compared with a plain list of characters in src/document.tests. src/handle_model.tests and src/outline_model.tests are plain models of an editor, which drawn requests compare with the whole server. src/name_model.tests is a plain model of what names mean, and src/pairing_model.tests of where a rewritten line's handle goes.
+The drawn programs and edits have tabs, carriage returns, Unicode spaces and byte-order marks. Edits are compared with a plain list of characters in src/document.tests. src/handle_model.tests, src/rest_model.tests and src/outline_model.tests are plain models of an editor, which drawn requests compare with the whole server. src/name_model.tests is a plain model of what names mean, and src/pairing_model.tests of where a rewritten line's handle goes.
 
 ## The files in src/
 

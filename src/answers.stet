@@ -1,7 +1,7 @@
 // Describes a passage in the form that the editor is sent.
 import ./describe { Passage, View }
 import ./document { Document }
-import ./handle { Definition, Handle, Resume }
+import ./handle { Definition, Handle, Resume, Subject }
 import ./names { Meaning, Occurrence }
 import ./protocol { Answer, Part }
 import ./reading
@@ -83,8 +83,11 @@ spec fn resumes(handle: Handle, document: Document, passage: Passage) -> Bool {
     and resume.words_said == passage.words_said
     and resume.version == document.version
     and (passage.view is not :later_uses or passage.uses.any(use => use.line == passage.line))
+    and (passage.view is not :onward
+      or (find_expanded(document, resume.subject) returns block
+        and block == document.structure.parent(passage.line)))
     and (passage.view is not (:definition | :uses | :later_uses)
-      or (find_definition(document, resume.definition) returns some(name) and passage.name == name))
+      or (find_definition(document, resume.subject) returns some(name) and passage.name == name))
 }
 
 spec fn names_lines(parts: [Part], document: Document, lines: [Int]) -> Bool {
@@ -110,15 +113,19 @@ fn handle_of_passage(document: Document, passage: Passage) -> Handle {
     resumes(result, document, passage)
   }
 
+  subject: Subject? = if passage.view is :onward {
+    document.structure.parent(passage.line).map(block => Subject.expanded(document.lines[block].id))
+  } else if passage.name is some(name) and name.kind is not :use {
+    :definition(handle_of_definition(document, name))
+  } else {
+    none
+  }
+
   resume = Resume {
     view: passage.view,
     words_said: passage.words_said,
     version: document.version,
-    definition: if passage.name is some(name) and name.kind is not :use {
-      handle_of_definition(document, name)
-    } else {
-      none
-    },
+    subject,
   }
 
   Handle { ..handle_of(document, passage.line), resume }
@@ -138,20 +145,34 @@ pub fn passage_of_handle(document: Document, handle: Handle, line: Int) -> Passa
   // An edit may have changed the words, so the phrase starts again rather than skip any.
   words_said = if resume.version == document.version { resume.words_said } else { 0 }
   passage = match resume.view {
-    :location | :around | :summary | :contents | :onward => Passage { view: resume.view, line }
+    :location | :around | :summary | :contents => Passage { view: resume.view, line }
+    :onward => resume_contents(document, resume.subject, line)
     :definition | :uses | :later_uses =>
-      resume_definition(document, resume.view, resume.definition, line)
+      resume_definition(document, resume.view, resume.subject, line)
     :undefined => describe.undefined_on(document, line)
   }
 
   Passage { ..passage, words_said }
 }
 
-fn resume_definition(document: Document, view: View, handle: Definition?, line: Int) -> Passage
+// An edit may have put the line in a new block, whose end isn't the end of the answer.
+fn resume_contents(document: Document, subject: Subject?, line: Int) -> Passage fails Refusal {
+  block = find_expanded(document, subject)
+  part = document.structure.child_holding(block, line) else fail :nothing_there
+  Passage { view: :onward, line: part }
+}
+
+// Returns none for the top level.
+fn find_expanded(document: Document, subject: Subject?) -> Int? fails Refusal {
+  some(:expanded(line_id)) = subject else return none
+  document.find(line_id) else fail :gone
+}
+
+fn resume_definition(document: Document, view: View, subject: Subject?, line: Int) -> Passage
     fails Refusal {
   proved require view is :definition | :uses | :later_uses
   claim if succeeds { result.is_of(document) }
-  claim if find_definition(document, handle) returns some(name) {
+  claim if find_definition(document, subject) returns some(name) {
     if succeeds {
       result.view == view
         and result.name == name
@@ -161,7 +182,7 @@ fn resume_definition(document: Document, view: View, handle: Definition?, line: 
     }
   }
 
-  name = find_definition(document, handle) else {
+  name = find_definition(document, subject) else {
     // The line is still there to be heard, even if it no longer defines the name.
     if view is :definition { return Passage { view: :summary, line } }
     fail :nothing_there
@@ -175,7 +196,7 @@ fn resume_definition(document: Document, view: View, handle: Definition?, line: 
 
 fn handle_of_definition(document: Document, definition: Occurrence) -> Definition {
   claim definition.kind is :use
-    or (find_definition(document, result) returns some(found) and found == definition)
+    or (find_definition(document, :definition(result)) returns some(found) and found == definition)
 
   Occurrence { line, name, kind, .. } = definition
   rank = names.namesakes(document, line, name, kind).find(definition)
@@ -184,12 +205,12 @@ fn handle_of_definition(document: Document, definition: Occurrence) -> Definitio
 }
 
 // Returns none if the definition's line is still there, but no longer defines its name.
-fn find_definition(document: Document, handle: Definition?) -> Occurrence? fails Refusal {
+fn find_definition(document: Document, subject: Subject?) -> Occurrence? fails Refusal {
   claim if succeeds and result is some(found) {
     0 <= found.line < document.lines.size and found.kind is not :use
   }
 
-  Definition { line_id, name, kind, rank } = handle else fail :gone
+  some(:definition(Definition { line_id, name, kind, rank })) = subject else fail :gone
   line = document.find(line_id) else fail :gone
   if kind is :use { fail :gone }  // Only a made-up handle says so.
   names.namesakes(document, line, name, kind).get(rank)

@@ -31,8 +31,9 @@ pub data Passage {
   uses: List<Use> = [],  // all of the name's, which are found once since that reads the whole text
 } where if view.is_about_name() { name is not none } else { name is none and uses.is_empty() }
 
-// What the passage holds of a name is what the document gives.
+// It goes `onward` from a part, and what it holds of a name is what the document gives.
 pub spec fn Passage.is_of(self, document: Document) -> Bool {
+  if @view is :onward { return document.structure.places.get(@line)?.is_part == true }
   name = @name else return true
   if @view is :undefined {
     return 0 <= @line < document.lines.size

@@ -28,9 +28,11 @@ pub type Document {
   pub readonly version: Int = 1,
   pub readonly lines: List<Line>,
   pub readonly structure: Structure,
-  pub readonly builtins: List<Text>,  // names that need no defining line
+  pub readonly builtins: List<Text>,   // names that need no defining line
+  pub readonly reordered_at: Int = 0,  // the latest version in which parts changed their order
   byte_count: Int,
   next_id: Int,
+  former_parts: Set<Int> = Set(),  // ids of `end` lines that were parts in an earlier version
 }
   // The lines are what lies between the text's line feeds, and its size is counted right.
   claim every line in @lines { not line.text.has('\n') }
@@ -167,6 +169,11 @@ pub fn Document.apply(edit self, change: Change, room: Extent) fails Refusal {
     }
   }
 
+  // It's recorded just when the parts that keep their handles change their order.
+  claim if succeeds {
+    @reordered_at == if (old self).keeps_order_in(@lines) { old @reordered_at } else { @version }
+  }
+
   span = @span_of(change)
   Span { first, last, start, end } = span
 
@@ -202,11 +209,15 @@ pub fn Document.apply(edit self, change: Change, room: Extent) fails Refusal {
   prove @lines == @lines[..first] + touched + @lines[last + 1..]
   proof same_text(lines, fresh)
   prove text_of(@lines[..first] + lines + @lines[last + 1..]) == changed_text(@lines, change)
+  is_in_order = @keeps_order(span, lines)
+  proof only_touched_lines_move(self, span, lines)
+  @former_parts = @ends_with_handles()
   @next_id += lines.size
   @lines.replace_range(first, last + 1, lines)
   @structure = new_structure
   @byte_count = kept.bytes + text.size
   @version += 1
+  if not is_in_order { @reordered_at = @version }
 }
 
 pub fn Document.changed(self, change: Change, room: Extent) -> Document fails Refusal {
@@ -304,6 +315,77 @@ spec fn leaves_code(was: Line, start: Int, end: Int, now: Line) -> Bool {
     or (not is_blank(after)
       and after.size > was.shape.comment_size
       and after.size > now.shape.comment_size)
+}
+
+// A bare `end` isn't a part, but it has a handle if it once was.
+fn Document.has_handle(self, line: Int) -> Bool {
+  @structure.places[line].is_part or (@role(line) is :end and @former_parts.has(@lines[line].id))
+}
+
+fn Document.ends_with_handles(self) -> Set<Int> {
+  var ids = Set<Int>()
+  for at, line in @lines {
+    if line.shape.role is :end and @has_handle(at) { ids.add(line.id) }
+  }
+
+  ids
+}
+
+// The lines that have handles are in the same order among the `later` ones, if they're there.
+spec fn Document.keeps_order_in(self, later: [Line]) -> Bool {
+  @is_order_kept(0, @lines.size, later)
+}
+
+spec fn Document.is_order_kept(self, from: Int, to: Int, later: [Line]) -> Bool {
+  every b in max(from, 0)..min(to, @lines.size) {
+    every a in max(from, 0)..b {
+      every new_a in 0..later.size {
+        every new_b in 0..new_a {
+          not (@has_handle(a)
+            and @has_handle(b)
+            and later[new_a].id == @lines[a].id
+            and later[new_b].id == @lines[b].id)
+        }
+      }
+    }
+  }
+}
+
+// Returns whether the touched lines that have handles keep their order among the `made` ones.
+fn Document.keeps_order(self, span: Span, made: [Line]) -> Bool {
+  proved require span.first <= span.last < @lines.size and has_distinct_ids(made)
+  claim result == @is_order_kept(span.first, span.last + 1, made)
+
+  var indexes = Map<Int, Size>()
+  indexes.reserve(made.size)
+  for at, line in made {
+    invariant every id, index in indexes { index < at and made[index].id == id }
+    invariant every earlier in 0..at { indexes.get(made[earlier].id) == earlier }
+
+    indexes[line.id] = at
+  }
+
+  var previous = -1
+  spec var previous_line = -1
+  for line in span.first..span.last + 1 {
+    invariant @is_order_kept(span.first, line, made)
+    invariant every earlier in span.first..line {
+      if @has_handle(earlier) and indexes.get(@lines[earlier].id) is some(at) { at <= previous }
+    }
+
+    invariant previous < 0
+      or (span.first <= previous_line < line
+        and @has_handle(previous_line)
+        and indexes.get(@lines[previous_line].id) == previous)
+
+    if @has_handle(line) and indexes.get(@lines[line].id) is some(at) {
+      if at < previous { return false }
+      previous = at
+      spec previous_line = line
+    }
+  }
+
+  true
 }
 
 // A change runs from the offset `start` in the line at index `first`, to `end` in `last`.

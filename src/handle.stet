@@ -7,7 +7,10 @@ import ./mentions { Kind }
 pub data Handle { key: Int, line_id: Int, resume: Resume? = none }
 
 // Where a description stopped, in the phrase for the handle's line.
-pub data Resume { view: View, words_said: Size, version: Int, definition: Definition? = none }
+pub data Resume { view: View, words_said: Size, version: Int, subject: Subject? = none }
+
+// What the question was about, where the rest depends on that as well as on its own line.
+pub type Subject = expanded(line_id: Int) | definition(Definition)
 
 // Finds a definition again after its line is edited, when its column may have changed. `rank`
 // counts the later ones on that line with the same name and kind.
@@ -18,8 +21,12 @@ pub Handle is Shown {
     line = "{@key.hex(1)}-{@line_id}"
     resume = @resume else return line
     rest = "{line}-{resume.view.name}-{resume.words_said}-{resume.version}"
-    Definition { line_id, name, kind, rank } = resume.definition else return rest
-    "{rest}-{line_id}-{name}-{kind.name}-{rank}"
+    match resume.subject {
+      none => rest
+      some(:expanded(line_id)) => "{rest}-{line_id}"
+      some(:definition(Definition { line_id, name, kind, rank })) =>
+        "{rest}-{line_id}-{name}-{kind.name}-{rank}"
+    }
   }
 }
 
@@ -35,7 +42,7 @@ pub Handle is FromText {
         view: try View.from_name(view),
         words_said: try Size.of(try words_said.parse_digits(10)),
         version: try version.parse_digits(10),
-        definition: if fields.size == 5 { none } else { try read_definition(fields[5..]) },
+        subject: if fields.size == 5 { none } else { try read_subject(fields[5..]) },
       }
       else => return none
     }
@@ -44,12 +51,13 @@ pub Handle is FromText {
   }
 }
 
-fn read_definition(fields: [Str]) -> Definition? {
+fn read_subject(fields: [Str]) -> Subject? {
+  if fields is [block] { return :expanded(try block.parse_digits(10)) }
   [line_id, name, kind, rank] = fields else return none
-  Definition {
+  :definition(Definition {
     line_id: try line_id.parse_digits(10),
     name,
     kind: try Kind.from_name(kind),
     rank: try rank.parse_digits(10),
-  }
+  })
 }

@@ -1,5 +1,6 @@
 // A plain model of an editor's text and the handles that it holds, which is compared with what the
 // server answers.
+import ./document { Change, Document, Position }
 import ./editor { Heard, error_of, hear, request, send }
 import ./pairing_model
 import ./samples { SampleLine }
@@ -22,13 +23,14 @@ type Repeats = List<Span> where it.size <= 3
 type Inserted = List<SampleLine> where it.size <= 2
 
 // A handle, and the line that its part should now be on, or none if it should be gone.
-data Held { handle: Text, line: Int? }
+data Held { handle: Text, line: Int?, is_rest: Bool = false }
 
-pub type Model { lines: List<Text>, version: Int = 1, held: List<Held> = [] }
+// `document` is given the same edits, only to tell when parts change their order.
+pub type Model { lines: List<Text>, document: Document, version: Int = 1, held: List<Held> = [] }
 
 pub fn Model.new(text: Str) -> Model {
   _ = editor.open("ann", "a", text)
-  Model { lines: text.split('\n').map(line => "{line}") }
+  Model { lines: text.split('\n').map(line => "{line}"), document: samples.document_of(text) }
 }
 
 // Asks about a line, edits from there, and then tries every handle that was ever given.
@@ -73,20 +75,22 @@ fn Model.check_question(edit self, op: Str, line: Int, budget: Int) {
     expect said + piece.lines() == whole.lines()
     said.append(piece.parts.map(part => part.line))
     words.append(samples.plain_words(piece.say.trim_suffix(" and more")))
-    @hold(piece)
+
+    // A rest among a block's parts depends on that block too, so rest_model.tests follows it.
+    @hold(piece, with_rest: op == "where" or said.is_empty())
     reply = expand(piece.rest else break, budget)
   }
 
   expect words == samples.plain_words(whole.say)
 }
 
-fn Model.hold(edit self, heard: Heard) {
+fn Model.hold(edit self, heard: Heard, with_rest: Bool) {
   for part in heard.parts + heard.left_out {
     @held.push_unique(Held { handle: part.handle, line: part.line })
   }
 
-  if heard.rest is some(handle) {
-    @held.push_unique(Held { handle, line: heard.left_out[0].line })
+  if with_rest and heard.rest is some(handle) {
+    @held.push_unique(Held { handle, line: heard.left_out[0].line, is_rest: true })
   }
 }
 
@@ -123,6 +127,9 @@ fn Model.check_change(edit self, first: Int, step: Step) {
   @version += 1
   expect reply == "\{\"id\":1,\"version\":{@version},\"lines\":{@lines.size}}"
 
+  (from, to) =
+    (Position { line: first, column: start + 1 }, Position { line: last, column: end + 1 })
+  @document.apply(Change { from, to, text: inserted }, samples.plenty)
   rewrite = pairing_model.Model(
     old_text,
     indexes(first - 1 + top, last - bottom),
@@ -136,7 +143,9 @@ fn Model.check_change(edit self, first: Int, step: Step) {
   )
   for edit held in @held {
     line = held.line else continue
-    if line > last {
+    if held.is_rest and @document.reordered_at == @version {
+      held.line = none
+    } else if line > last {
       held.line = line + made.size - (last - first + 1)
     } else if line >= first {
       held.line = line_of(held.handle)

@@ -1058,6 +1058,66 @@ test "the rest of an expand carries on in that part, when its line is put in a b
   })
 }
 
+test "the rest of an expand needs that part, and its own line inside it" with scenarios {
+  with_server(() => {
+    (line, next_line, text, error) = each(
+      (1, 2, "fn b(v)\n", "gone"),
+      (3, 4, "", "gone"),
+      (3, 3, "end\n", "nothing_there"),
+      (3, 3, "fn b()\n", "nothing_there"),
+    )
+
+    rest = rest_of_four_calls()
+    _ = send("ann", edit_request(1, line, next_line, text))
+    expect error_of(expand("ann", rest)) == error
+  })
+}
+
+test "a rest passes over new lines above it, and its own rest stays in the same part"
+    with scenarios {
+  with_server(() => {
+    rest = rest_of_four_calls()
+    rewrite(1, four_calls, "fn a(v)|one(v)|new()|while v|if v|two(v)|end|end|three(v)|four(v)|end")
+    reply = send("ann", request(3, "expand").put("handle", rest).put("budget", 4).finish())
+    expect say_of(reply) == "while v, and more"
+    expect say_of(expand("ann", rest_of(reply))) == "1 part; three of v; four of v"
+  })
+}
+
+test "every kind of rest is gone once parts change their order, but later ones aren't"
+    with scenarios {
+  with_server(() => {
+    _ = open("ann", "a", "fn a(v)\nwhile x\nend\np\nq\nr")
+    questions = [
+      about("where", 2),
+      about("expand", 1),
+      about("go", 1).put("to", "next_undefined"),
+      about("definition", 1).put("name", "v"),
+      request(2, "outline").put("doc", "a").put("count", 1),
+    ].map(asked => asked.put("budget", 3).finish())
+    asked = each(questions)
+    rest = rest_of(send_all("ann", [asked])[0])
+    _ = send("ann", change("a", 1, (5, 1), (6, 2), "r\nq"))
+    for op in ["expand", "where"] {
+      expect error_of(send("ann", request(3, op).put("handle", rest).finish())) == "gone"
+    }
+
+    later = rest_of(send("ann", about("expand", 1).put("budget", 3).finish()))
+    expect say_of(expand("ann", later)).starts_with("a of v")
+  })
+}
+
+test "moving a bare end loses no rest, unless it has been a part" with scenarios {
+  with_server(() => {
+    (comment, expected) = each(("", "one of v; if v, 2 parts"), (" # why", "gone"))
+    _ = open("ann", "a", "fn a(v)\none(v)\nif v\nx\nend{comment}\ny\nend")
+    rest = rest_of(send("ann", about("expand", 1).put("budget", 8).finish()))
+    _ = send("ann", change("a", 1, (5, 4), (5, 4 + comment.size), ""))
+    _ = send("ann", edit_request(2, 5, 7, "y\nend\n"))
+    expect gist(expand("ann", rest)) == "1 {expected}"
+  })
+}
+
 test "a rest is gone for good once parts change their order" with scenarios {
   with_server(() => {
     rest = rest_of_four_calls()

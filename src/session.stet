@@ -61,8 +61,9 @@ pub fn Session.answer(edit self, id: Int, request: Request) -> Text {
   claim before Document.new(_, _, _, _) { config.has_memory_for_growth(spare_memory) returned true }
   claim before apply_change(_, _, _) { config.has_memory_for_growth(spare_memory) returned true }
 
-  // A handle whose code has gone is never answered.
-  claim if question_in(request)?.handle is some(handle) and not (old self).has_line_of(handle) {
+  // A handle whose code has gone is never answered, and nor is a rest from before parts changed
+  // their order.
+  claim if question_in(request)?.handle is some(handle) and not (old self).is_live(handle) {
     succeeds and result == protocol.refusal(id, :gone)
   }
 
@@ -108,6 +109,14 @@ spec fn question_in(request: Request) -> Question? {
 spec fn Session.has_line_of(self, handle: Handle) -> Bool {
   any _, document in @documents {
     document.key == handle.key and document.lines.any(line => line.id == handle.line_id)
+  }
+}
+
+spec fn Session.is_live(self, handle: Handle) -> Bool {
+  @has_line_of(handle) and every _, document in @documents {
+    if document.key == handle.key and handle.resume is some(resume) {
+      resume.version >= document.reordered_at
+    }
   }
 }
 
@@ -336,9 +345,7 @@ fn arrival(document: Document, line: Int, move: Move) -> Passage? {
 fn Session.follow(self, request: NameQuestion, view: View) -> Answer fails Refusal {
   proved require view is :definition | :uses
   claim if succeeds { answers.keeps_to(result, request.question.value.budget) }
-  claim if request.question.value.handle is some(handle) and not @has_line_of(handle) {
-    fails :gone
-  }
+  claim if request.question.value.handle is some(handle) and not @is_live(handle) { fails :gone }
 
   claim if succeeds {
     @target(request.question.value) returns target
@@ -417,7 +424,7 @@ data Target { document: read Document, line: Int }
 
 fn Session.target(self, question: Question) -> Target fails Refusal {
   claim if question.handle is some(handle) {
-    if @has_line_of(handle) {
+    if @is_live(handle) {
       succeeds
         and answers.names_line(handle, result.document, result.line)
         and any _, document in @documents { document.value == result.document }
@@ -435,6 +442,8 @@ fn Session.target(self, question: Question) -> Target fails Refusal {
   if question.handle is some(handle) {
     for _, document in @documents {
       if document.key == handle.key {
+        // A rest carries on from its line, so it would skip a part that has moved above that.
+        if handle.resume is some(resume) and resume.version < document.reordered_at { fail :gone }
         return Target {
           document: document.value,
           line: document.find(handle.line_id) else fail :gone,

@@ -122,6 +122,8 @@ pub fn Structure.last_line(self, part: Int) -> Int { part + @places[part].lines_
 
 // Returns the parts directly inside a block, or for none, those at the top level.
 pub fn Structure.children(self, block: Int?) -> List<Int> {
+  claim every child in result { 0 <= child < @places.size and @places[child].is_part }
+
   var children = List<Int>(), line = if block is some(head) { head + 1 } else { 0 }
   last = if block is some(head) { @last_line(head) } else { @places.size - 1 }
   while line <= last {
@@ -135,6 +137,17 @@ pub fn Structure.children(self, block: Int?) -> List<Int> {
 // Returns the part that begins on the line, or else the block that the line is in.
 pub fn Structure.part_at(self, line: Int) -> Int? {
   if @places[line].is_part { line } else { @parent(line) }
+}
+
+// Returns the part directly inside a block, or for none at the top level, that is or holds the
+// line.
+pub fn Structure.child_holding(self, block: Int?, line: Int) -> Int? {
+  claim if result is some(child) { @places[child].is_part and @parent(child) == block }
+  claim if @places.get(line)?.is_part == true and @parent(line) == block { result == line }
+
+  var child = line
+  while @parent(child) != block { child = try @parent(child) }
+  if @places[child].is_part { child } else { none }
 }
 
 // Returns the parts in the same block as the line, which is among them if it's a part.

@@ -339,6 +339,22 @@ proof fn last_code(lines: [Line], at: Int) {
   prove lines[..at + 1] == lines[..at] + [lines[at]]
 }
 
+proof fn only_touched_lines_move(document: Document, span: Span, made: [Line]) {
+  require span.first <= span.last < document.lines.size
+
+  spec all = document.lines[..span.first] + made + document.lines[span.last + 1..]
+
+  require has_distinct_ids(all)
+  require every line in made {
+    line.id >= document.next_id
+      or any at in span.first..span.last + 1 { document.lines[at].id == line.id }
+  }
+
+  claim document.keeps_order_in(all) == document.is_order_kept(span.first, span.last + 1, made)
+
+  prove every at, line in made { all[span.first + at] == line }
+}
+
 proof fn later_is_blank(line: Str, from: Int, to: Int) {
   require 0 <= from <= to <= line.size, line.is_boundary(from), is_utf8(line.bytes[to..])
   claim if is_blank(line.bytes[from..]) { is_blank(line.bytes[to..]) }
