@@ -1162,3 +1162,44 @@ test "after any edits, a rest is gone or skips nothing" (
     for action in edits { model.check(action) }
   })
 }
+
+// Opens 1,000 functions, whose outline is far more than a socket holds.
+fn open_many_functions(editor: Str) {
+  text = List.filled_by(1000, n => "fn f{n}(x)\n  let y = x + {n}\n  return y\nend").join("\n")
+  expect open(editor, "a", text) == `{"id":1,"version":1,"lines":4000}`
+}
+
+// Sends a request, and reads no more than the first of what comes back.
+fn send_and_pause(editor: Str, request: Str) -> Text {
+  write_bytes_until(editor, "{request}\n", 0s, _ => true).bytes().utf8_lossy()
+}
+
+const long_outline = `{"id":2,"op":"outline","doc":"a","count":6000}`
+
+test "an editor may take minutes over a long outline" with scenarios {
+  with_server(() => {
+    open_many_functions("ann")
+    first = send_and_pause("ann", long_outline)
+    wait(140s)
+
+    later = write_bytes("ann", `{"id":3,"op":"where","doc":"a","line":2}` + "\n", 10s)
+    expect not later.is_closed()
+    heard = (first + later.bytes().utf8_lossy()).lines().map(reply => gist(reply))
+    expect heard.has("3 in f0")
+    expect (heard.size, heard[3001]) == (3002, "2 done")
+  })
+}
+
+test "an editor that isn't reading holds up neither another one nor a shutdown" with scenarios {
+  with_server(() => {
+    open_many_functions("ann")
+    _ = send_and_pause("ann", long_outline)
+    wait(30s)
+    expect open("bob", "a", "") == `{"id":1,"version":1,"lines":1}`
+
+    since = checkpoint()
+    send_sigterm()
+    expect since.exit_codes() == [0]
+    expect checkpoint().at - since.at < 1000
+  })
+}
