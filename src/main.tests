@@ -1203,3 +1203,42 @@ test "an editor that isn't reading holds up neither another one nor a shutdown" 
     expect checkpoint().at - since.at < 1000
   })
 }
+
+// What an editor asks for, and how long it then leaves the replies unread.
+data Unhurried { asks: Asked, minutes: u16 }
+type Asked = outline | long_answer | short_answer | nothing
+
+fn Asked.request(self, id: Int) -> Text {
+  match self {
+    :outline => request(id, "outline").put("doc", "a").put("count", 1000).finish() + "\n"
+    :long_answer | :short_answer => {
+      budget = if self is :long_answer { 10_000 } else { 3 }
+      request(id, "expand").put("doc", "a").put("line", 1).put("budget", budget).finish() + "\n"
+    }
+    :nothing => ""
+  }
+}
+
+test "however long an editor leaves any replies unread, it loses none" (steps: Few<Unhurried>)
+    with scenarios {
+  with_server(() => {
+    _ = open("ann", "a", "fn a()\n{numbers(799)}\nend")
+    var received = List<u8>()
+    for id, step in steps {
+      received.extend(write_bytes_until("ann", step.asks.request(id), 0s, _ => true).bytes())
+      wait(1m * step.minutes)
+    }
+
+    received.extend(write_bytes("ann", "", 10s).bytes())
+    replies = received.utf8_lossy().lines().map(line => "{line}")
+    for id, step in steps {
+      expect replies.count(reply => reply.starts_with(`{"id":` + "{id},")) == match step.asks {
+        :outline => 801
+        :long_answer | :short_answer => 1
+        :nothing => 0
+      }
+    }
+
+    expect say_of(send("ann", ask_where)) == "in a"
+  })
+}
