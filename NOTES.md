@@ -54,4 +54,5 @@
 - Half of a surrogate pair in a document's name is read as U+FFFD, so two names that differ only in such halves mean one document.
 - Unknown fields in a request are ignored, and so is a `doc` beside a `handle`.
 - A line that isn't JSON with an integer `id`, or is too long, gets an error with no `id` and ends the connection.
-- A connection has 60 seconds to send its first request, and after that may be idle for as long as it likes. It ends if it stalls for 60 seconds in the middle of a request, or doesn't read a reply for that long.
+- A connection has 60 seconds to send its first request, and after that may be idle, or leave replies unread, for as long as it likes. It ends if it stalls for 60 seconds in the middle of a request.
+- When the server is told to stop, editors have half a second to take the replies that they're owed.

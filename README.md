@@ -122,7 +122,7 @@ In these answers and their `rest`, each item of `parts` and `left_out` also has 
 
 After an edit, the `rest` of a `uses` carries on with the present uses of the same definition. It's `gone` if its own line or the definition's is gone. It's `nothing_there` if that line no longer defines the name, or nothing is left to say.
 
-**An outline** sends `count` entries and then waits for `more`, so it can keep pace with speech. It lists the text as it was when it was asked for. Entries go out in batches of about 4 KiB, and a request that has arrived is answered before the next batch. It can't overtake those that are already on the wire, so keep `count` small.
+**An outline** sends `count` entries and then waits for `more`, so it can keep pace with speech. It lists the text as it was when it was asked for. Entries go out in batches of about 4 KiB, and a request that has arrived is answered before the next batch. It can't overtake those that are already on the wire, so keep `count` small. After its first request, an editor may read as slowly as it likes, or pause. It loses no reply or entry, and holds up neither other editors nor the server's stopping.
 
 **A refusal** is `{"id":3,"error":"gone","message":"it is gone"}`. The errors are `bad_request`, `not_open`, `out_of_range`, `wrong_version`, `nothing_there`, `gone`, `no_such_outline`, `id_in_use`, `too_large`, `too_many_open` and `server_full`. After a refused edit, open the document again.
 
@@ -173,7 +173,7 @@ Two gaps are shared by several rules:
 
 **Outlines (rule 6)**
 - Proved: an outline sends each part within its `levels` once and in order, from the text that it began with. It pauses only when it has sent all that were asked for, and is `done` only when no part is left. Questions, edits and other outlines don't change what it has left to send.
-- Only tested: that a part's `level` agrees with how the blocks nest, that a question waits for no more than one batch, that outlines take turns, and that each entry reaches the socket.
+- Only tested: that a part's `level` agrees with how the blocks nest, that a question waits for no more than one batch, that outlines take turns, and that each entry reaches the editor, however slowly it reads (on real sockets by slow/listening.py, which is run by hand).
 
 **Comments (rule 7)**
 - Proved: each line that's recognized as a comment, or as having one after its code, is in any outline that has no `levels`. So is every other line but a blank one or a bare `end`.

@@ -12,8 +12,9 @@ const batch_time = 2ms  // An entry for a very long line is short, but slow to m
 const never_woken = tasks.Notify.new()
 
 pub const options: listener.Options = listener.Options {
-  shutdown_timeout: 4s,
+  shutdown_timeout: 1s,  // An editor that isn't reading takes all of the time that it's allowed.
   read_timeout: 60s,
+  write_timeout: forever,  // An editor may read at the pace of speech, or pause.
   files_per_connection: 0,
   memory_per_connection: 1 << 20,
   limits: tasks.Limits { cpu: :per_slice(10s), memory: 512 << 20 },
@@ -28,7 +29,7 @@ pub fn handle_connection(edit connection: listener.Connection) {
     request = next_request(edit connection, session.is_streaming()) catch :closed {
       // A client that has closed only its sending side still gets what it asked for.
       while session.is_streaming() { send_batch(edit connection, edit session) }
-      return
+      return wait_until_received(connection.socket)
     }
 
     line = request else {
@@ -54,6 +55,13 @@ fn next_request(edit connection: listener.Connection, is_streaming: Bool) -> Lis
 fn send_batch(edit connection: listener.Connection, edit session: Session) {
   connection.send_while_reading(next_batch(edit session), max_request_size)
   _ = tasks.yield_now()  // so that other editors don't wait either
+}
+
+// Once a socket is closed, the system gives up on a paused reader after a few minutes.
+fn wait_until_received(socket: net.ConnId) {
+  while Net.unacked_bytes(socket) > 0 and Net.peek(socket) is not :broken {
+    if tasks.sleep(100ms) is not :woke { return }
+  }
 }
 
 fn next_batch(edit session: Session) -> Text {
