@@ -266,6 +266,54 @@ fn check_full_server(port: net.Port) {
   check(editor.open("b", "x"), `"lines":1`)
 }
 
+// Returns a request whose `text` is already written as JSON.
+fn with_text(fields: json.Writer, written: Str) -> Text { fields.raw("text", written).finish() }
+
+fn open_request(written: Str) -> Text {
+  with_text(json.object().put("id", 7).put("op", "open").put("doc", "a"), written)
+}
+
+// Replaces version 1, whose last line has that number and length.
+fn replace_request(lines: Int, length: Int, written: Str) -> Text {
+  fields = json.object()
+    .put("id", 7)
+    .put("op", "edit")
+    .put("doc", "a")
+    .put("version", 1)
+    .object("from", json.object().put("line", 1).put("column", 1))
+    .object("to", json.object().put("line", lines).put("column", length + 1))
+  with_text(fields, written)
+}
+
+// Returns whether a request with the id 7 was accepted. If not, it has to be for lack of memory.
+fn Editor.is_accepted(edit self, request: Str) -> Bool {
+  reply = @ask(request)
+  if reply.starts_with(`{"id":7,"version":`) { return true }
+  check(reply, `{"id":7,"error":"server_full"`)
+  false
+}
+
+const first_where = `{"id":2,"op":"where","doc":"a","line":1}`
+
+// The text is 190,000 lines of `итог=итог+х`, which its escapes make 11 MB.
+fn check_editors_with_escaped_text(port: net.Port) {
+  line = `\u0438\u0442\u043e\u0433=\u0438\u0442\u043e\u0433+\u0445`
+  text = List.filled(190_000, line).join(`\n`)
+  var editors = List.filled_by(6, _ => connect(port))
+  for at, edit editor in editors {
+    if not editor.is_accepted(open_request(`"` + text + `"`)) and at == 0 {
+      panic("the first editor was refused")
+    }
+  }
+
+  _ = editors[0].is_accepted(replace_request(190_000, 11, `" ` + text + `"`))
+  check(editors[0].ask(first_where), "outside any function")
+}
+
+fn memory_limit(size: Setting) -> List<exec.EnvVar> {
+  [exec.EnvVar { name: "STET_MEMORY", value: size }]
+}
+
 fn with_server<E>(variables: List<exec.EnvVar>, checks: fn(net.Port) fails E) {
   program = Env.get("PROGRAM") else panic("PROGRAM isn't set")
   port = settings.port("PORT") else panic("PORT isn't set")
@@ -295,5 +343,6 @@ fn main() {
     check_half_close(port)
   })
 
-  with_server([exec.EnvVar { name: "STET_MEMORY", value: "192M" }], port => check_full_server(port))
+  with_server(memory_limit("192M"), port => check_full_server(port))
+  with_server(memory_limit("256M"), port => check_editors_with_escaped_text(port))
 }
