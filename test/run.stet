@@ -273,13 +273,13 @@ fn open_request(written: Str) -> Text {
   with_text(json.object().put("id", 7).put("op", "open").put("doc", "a"), written)
 }
 
-// Replaces version 1, whose last line has that number and length.
-fn replace_request(lines: Int, length: Int, written: Str) -> Text {
+// Replaces a whole text, whose last line has that number and length.
+fn replace_request(version: Int, lines: Int, length: Int, written: Str) -> Text {
   fields = json.object()
     .put("id", 7)
     .put("op", "edit")
     .put("doc", "a")
-    .put("version", 1)
+    .put("version", version)
     .object("from", json.object().put("line", 1).put("column", 1))
     .object("to", json.object().put("line", lines).put("column", length + 1))
   with_text(fields, written)
@@ -306,8 +306,55 @@ fn check_editors_with_escaped_text(port: net.Port) {
     }
   }
 
-  _ = editors[0].is_accepted(replace_request(190_000, 11, `" ` + text + `"`))
+  _ = editors[0].is_accepted(replace_request(1, 190_000, 11, `" ` + text + `"`))
   check(editors[0].ask(first_where), "outside any function")
+}
+
+// Ways to write one request. All but the first take nearly all of the 16 MiB that it may have.
+type Spelling = plain | escaped | with_half_a_pair | with_unknown_list
+
+// Returns as many lines as a document may have, and nearly as many bytes. Each is a function with a
+// name of its own, which takes the most memory to pair.
+fn Spelling.text(self, version: Int) -> Text {
+  ending = if self is :escaped | :with_half_a_pair {
+    `\u0028\u0061\u002c\u0062\u002c\u0063\u002c\u0064\u0029\u000a`
+  } else {
+    `(a,b,c,d)\n`
+  }
+
+  opening = if self is :escaped | :with_half_a_pair { `\u0066\u006e f` } else { "fn f" }
+  lines = List.filled_by(199_999, n => "{opening}{(n + version % 2 * 200_000).zero_pad(6)}{ending}")
+  `"` + lines.join("") + `"`
+}
+
+fn Spelling.finish(self, request: Str) -> Text {
+  unknown: Text = match self {
+    :plain | :escaped => ""
+    :with_half_a_pair => `"x":"\ud83d",`
+    :with_unknown_list => `"x":[` + "0,".repeat(6_000_000) + "0],"
+  }
+
+  "\{{unknown}{request[1..]}"
+}
+
+// Editors open the largest document until the server is full, and after each one the first replaces
+// its text. They take turns, so each request has to be answered however it's spelled.
+fn check_filling_up(port: net.Port) {
+  var editors = List<Editor>(), version = 1, refusals = 0
+  while refusals < Spelling.all.size {
+    spelling = Spelling.all[(editors.size + 1) % Spelling.all.size]
+    var editor = connect(port)
+    if not editor.is_accepted(spelling.finish(open_request(spelling.text(1)))) {
+      if editors.is_empty() { panic("the first editor was refused") }
+      refusals += 1
+    }
+
+    editors.push(editor)
+    replacement = replace_request(version, 200_000, 0, spelling.text(version + 1))
+    if editors[0].is_accepted(spelling.finish(replacement)) { version += 1 }
+  }
+
+  check(editors[0].ask(first_where), `"version":` + "{version},")
 }
 
 fn memory_limit(size: Setting) -> List<exec.EnvVar> {
@@ -345,4 +392,7 @@ fn main() {
 
   with_server(memory_limit("192M"), port => check_full_server(port))
   with_server(memory_limit("256M"), port => check_editors_with_escaped_text(port))
+  with_server(memory_limit("132M"), port => check_filling_up(port))
+  with_server(memory_limit("160M"), port => check_filling_up(port))
+  with_server(memory_limit("200M"), port => check_filling_up(port))
 }
