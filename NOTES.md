@@ -2,6 +2,7 @@
 
 ## Open questions about the spec
 - What if the two ways to keep a rewritten line's handle undo each other? A line that follows an `end` into or out of a function takes the place of an only copy there, and the lines that followed that copy lose theirs. If one of those would in turn have displaced a second only copy, that one is `gone` too, since I'd rather hear `gone` than a guess. It takes one edit that moves a function's end in two ways at once.
+- May a request of nearly 16 MiB that stalls on its way end the connection? With a memory limit of about 135 MB or less, on a server that's over half full, the listener ends it after a second or two of silence, with a `server_full` that has no `id`. The ticket allows no such exception. But that is the listener's defense against stalled senders, and has no setting, so I've left it.
 
 ## Rules that must always hold
 1. A description never has more words than I asked for.
@@ -47,12 +48,12 @@
 - A `fn` in the middle of a line isn't a function. `end fn b()` is read out as a mistake, but `next_function` passes over it.
 - Sending the whole text again by `open` starts a new document, whose lines have new handles even if the text is the same.
 - A refused `open`, even a `bad_request`, also closes the document that had that name, so that later edits can't land on old text.
-- When memory is short, every `open` and `edit` is refused as `server_full`, even a deletion. Questions are still answered, and `close` and `cancel` make room.
+- When memory is short, every `open` and `edit` is refused as `server_full`, even a deletion. A large one may be refused before it's checked for anything else. Questions are still answered, and `close` and `cancel` make room.
 - Editors that open large documents at once don't take turns. Near the memory limit they can all pass the check for room, and some then have their connection reset, with no `server_full`. With a memory limit of 128 MB or less, one request near the largest size can be reset too.
 - With a large `count` and an editor that reads slowly, the sockets can hold thousands of entries, which come before a question's answer.
 - An outline carries on after its document is closed, though its handles are then gone.
 - Half of a surrogate pair in a document's name is read as U+FFFD, so two names that differ only in such halves mean one document.
-- Unknown fields in a request are ignored, and so is a `doc` beside a `handle`.
+- Unknown fields in a request are ignored, even if they're repeated, and so is a `doc` beside a `handle`. A repeated `id`, `op` or `doc` isn't accepted as JSON, and any other repeated field is a `bad_request`.
 - A line that isn't JSON with an integer `id`, or is too long, gets an error with no `id` and ends the connection.
 - A connection has 60 seconds to send its first request, and after that may be idle, or leave replies unread, for as long as it likes. It ends if it stalls for 60 seconds in the middle of a request.
 - When the server is told to stop, editors have half a second to take the replies that they're owed.

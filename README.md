@@ -128,6 +128,8 @@ After an edit, the `rest` of a `uses` carries on with the present uses of the sa
 
 **Limits.** A connection may hold 200 documents, with 4 MiB and 200,000 lines among them, and 8 outlines. A line of code may be 64 KiB, and a request 16 MiB. On the largest document, a question takes a few milliseconds and an edit about 20. Replacing all of it takes about a tenth of a second, or three tenths if it's all `fn` lines in a new order. A question about a name reads the whole text, which takes about a tenth of a second, or a quarter for the densest code. Other editors don't wait for that.
 
+However its JSON is escaped, an `open` or `edit` within these limits is accepted, or refused as `server_full` with its `id`, and the connection carries on. The exceptions are editors that send large texts at once, a memory limit (`STET_MEMORY`) of 128 MB or less, and, just above that limit, a largest request that stalls on its way (see NOTES.md).
+
 `uses` has no limit in bytes, and its time is promised only where functions' names have 100 characters at most. It repeats a function's name before each use there, and the budget counts a name as one word. So with a far longer name, thousands of uses and a large budget, the answer can take over half a second, or be so large that the connection is reset. A 64 KB name can make it 200 MB.
 
 ## What's proved, and what's tested
@@ -169,7 +171,7 @@ Two gaps are shared by several rules:
 - Proved: an opened document has exactly the text that was sent. An accepted edit is made to the version that it names, and gives exactly the old text with that range replaced. A refused edit changes nothing, and no request changes another document. The structure is always that of the present text. No document is opened or edited until a check has found memory to spare.
 - Proved: a document that's handed an edit accepts it, if its positions exist and the result fits in the space that the limits leave.
 - Only tested: reading an edit's text from its JSON, refusing half a surrogate pair, working out that space, and refusing what's over the limits. It's also only tested that the server turns away no good `open` or `edit`, and that an `open` that's a `bad_request` closes the document.
-- That there's enough memory isn't proved, and isn't always so. On a nearly full server, a large request can reset its connection (bug 1 in REVIEWS.md).
+- That there's enough memory isn't proved. It's only tested that a large request on a nearly full server is accepted or refused, however it's spelled (test/run.stet).
 
 **Outlines (rule 6)**
 - Proved: an outline sends each part within its `levels` once and in order, from the text that it began with. It pauses only when it has sent all that were asked for, and is `done` only when no part is left. Questions, edits and other outlines don't change what it has left to send.
@@ -186,7 +188,7 @@ Two gaps are shared by several rules:
 - Proved: `next_undefined` and `previous_undefined` reach a line with an undefined name, pass over none, and are about its first one.
 - Only tested: finding the names on a line and telling which it defines, and which function a line is in. So are picking the name that a request's `column` or `name` asks about and passing it to the proved search, the `column` in an answer, and the time that these questions take (test/run.stet).
 
-Also only tested: editors don't see each other's code, and on real sockets the largest sizes work and a full server says `server_full` (test/run.stet), though not always, as said above.
+Also only tested: editors don't see each other's code, and on real sockets the largest sizes work and a full server says `server_full` (test/run.stet).
 
 The drawn programs and edits have tabs, carriage returns, Unicode spaces and byte-order marks. Edits are compared with a plain list of characters in src/document.tests. src/handle_model.tests, src/rest_model.tests and src/outline_model.tests are plain models of an editor, which drawn requests compare with the whole server. src/name_model.tests is a plain model of what names mean, and src/pairing_model.tests of where a rewritten line's handle goes.
 

@@ -113,65 +113,60 @@ pub fn Document.new(key: Int, text: Str, room: Extent, builtins: [Text] = []) ->
   }
 }
 
-// Fails, and changes nothing, if a position doesn't exist or the result would be larger than
-// `room`.
-pub fn Document.apply(edit self, change: Change, room: Extent) fails Refusal {
-  claim if fails { identical(self, old self) }
-
+// Fails if a position doesn't exist, or the result would be larger than `room`.
+pub fn Document.changed(self, change: Change, room: Extent) -> Document fails Refusal {
   // An accepted change gives exactly the editor's text, and a fair one is accepted.
-  claim if succeeds { text_of(@lines) == changed_text(old @lines, change) }
-  claim if succeeds { @key == old @key and @version == old @version + 1 }
-  claim (fails :out_of_range) == not has_range(old @lines, change)
-  claim if has_range(old @lines, change) and fits(changed_text(old @lines, change), room) {
-    succeeds
-  }
+  claim if succeeds { text_of(result.lines) == changed_text(@lines, change) }
+  claim if succeeds { result.key == @key and result.version == @version + 1 }
+  claim (fails :out_of_range) == not has_range(@lines, change)
+  claim if has_range(@lines, change) and fits(changed_text(@lines, change), room) { succeeds }
 
   // The lines above and below the change keep their text and their handles.
   claim if succeeds {
-    every at in 0..change.from.line - 1 { @lines[at] == (old @lines)[at] }
+    every at in 0..change.from.line - 1 { result.lines[at] == @lines[at] }
   }
 
   claim if succeeds {
-    every at in change.to.line..(old @lines).size {
-      @lines[at + @lines.size - (old @lines).size] == (old @lines)[at]
+    every at in change.to.line..@lines.size {
+      result.lines[at + result.lines.size - @lines.size] == @lines[at]
     }
   }
 
   // So does a line that it touches, if its code is only moved, or edited in part.
   claim if succeeds {
     keeps_ids(
-      (old @lines)[change.from.line - 1..change.to.line],
-      @lines[change.from.line - 1..change.to.line + @lines.size - (old @lines).size],
-      offset_in_line(old @lines, change.from),
-      offset_in_line(old @lines, change.to),
+      @lines[change.from.line - 1..change.to.line],
+      result.lines[change.from.line - 1..change.to.line + result.lines.size - @lines.size],
+      offset_in_line(@lines, change.from),
+      offset_in_line(@lines, change.to),
     )
   }
 
   // And so does one that it writes again straight after the same line.
   claim if succeeds {
     keeps_rewritten_ids(
-      (old @lines)[change.from.line - 1..change.to.line],
-      @lines[change.from.line - 1..change.to.line + @lines.size - (old @lines).size],
+      @lines[change.from.line - 1..change.to.line],
+      result.lines[change.from.line - 1..change.to.line + result.lines.size - @lines.size],
     )
   }
 
   // A change of indentation and blank lines alone loses no handle.
-  claim if succeeds and codes_of(@lines) == codes_of(old @lines) {
-    has_every_id(@lines, old @lines)
+  claim if succeeds and codes_of(result.lines) == codes_of(@lines) {
+    has_every_id(result.lines, @lines)
   }
 
   // No handle leads to other code, and none that was gone comes back.
-  claim @next_id >= old @next_id
+  claim if succeeds { result.next_id >= @next_id }
   claim if succeeds {
-    every line in @lines {
-      line.id >= old @next_id
-        or any at in 0..(old @lines).size { continues(old @lines, at, change, line) }
+    every line in result.lines {
+      line.id >= @next_id or any at in 0..@lines.size { continues(@lines, at, change, line) }
     }
   }
 
   // It's recorded just when the parts that keep their handles change their order.
   claim if succeeds {
-    @reordered_at == if (old self).keeps_order_in(@lines) { old @reordered_at } else { @version }
+    result.reordered_at
+      == if @keeps_order_in(result.lines) { @reordered_at } else { result.version }
   }
 
   span = @span_of(change)
@@ -211,23 +206,25 @@ pub fn Document.apply(edit self, change: Change, room: Extent) fails Refusal {
   prove text_of(@lines[..first] + lines + @lines[last + 1..]) == changed_text(@lines, change)
   is_in_order = @keeps_order(span, lines)
   proof only_touched_lines_move(self, span, lines)
-  @former_parts = @ends_with_handles()
-  @next_id += lines.size
-  @lines.replace_range(first, last + 1, lines)
-  @structure = new_structure
-  @byte_count = kept.bytes + text.size
-  @version += 1
-  if not is_in_order { @reordered_at = @version }
-}
 
-pub fn Document.changed(self, change: Change, room: Extent) -> Document fails Refusal {
-  claim if succeeds {
-    text_of(result.lines) == changed_text(@lines, change) and result.key == @key
+  // The touched lines aren't copied, or replacing a large text would take too much memory.
+  next_id = @next_id + lines.size
+  var all = List<Line>()
+  all.reserve_exact(kept.lines + lines.size)
+  all.extend(@lines[..first])
+  all.append(lines)
+  all.extend(@lines[last + 1..])
+  Document {
+    key: @key,
+    version: @version + 1,
+    lines: all,
+    structure: new_structure,
+    builtins: @builtins,
+    reordered_at: if is_in_order { @reordered_at } else { @version + 1 },
+    byte_count: kept.bytes + text.size,
+    next_id,
+    former_parts: @ends_with_handles(),
   }
-
-  var edited = copy self
-  edited.apply(change, room)
-  edited
 }
 
 // Says when `line` may have the id of the one that was at index `at`. It has the same code, unless
@@ -576,6 +573,7 @@ fn new_lines(text: Str, first_id: Int) -> List<Line> {
   claim text_of(result) == text.bytes + ['\n']
 
   var lines = List<Line>()
+  lines.reserve_exact(text.count("\n") + 1)
   for line in text.split('\n') {
     invariant lines.map(one => one.text.bytes) + _rest.remaining() == text.parts('\n')
 

@@ -27,7 +27,7 @@ fn Document.whole_text(self) -> Text { @lines.map(line => line.text).join("\n") 
 fn followed(code: Str, line: Int, change: Change) -> Text {
   var document = document_of(code)
   id = document.lines[line - 1].id
-  document.apply(change, plenty)
+  document = document.changed(change, plenty)
   document.lines[document.find(id) else return "gone"].text
 }
 
@@ -95,9 +95,8 @@ test "no kind of space counts as code" {
   expect followed("fn a(){space}", 1, change_of((1, 7), (1, 7), "\nx")) == "fn a()"
 }
 
-test "a refused change changes nothing" {
-  var document = document_of("aé|b")
-  before = copy document
+test "a change that's out of range or too large is refused" {
+  document = document_of("aé|b")
   huge = Int.max_value()
   for (from, to) in [
     ((0, 1), (1, 1)),
@@ -108,13 +107,12 @@ test "a refused change changes nothing" {
     ((2, 1), (1, 1)),
     ((1, -huge - 1), (huge, huge)),
   ] {
-    expect document.apply(change_of(from, to, "x"), plenty) fails :out_of_range
+    expect document.changed(change_of(from, to, "x"), plenty) fails :out_of_range
   }
 
-  expect document.apply(change_of((1, 1), (1, 1), "x"), before.extent()) fails :too_large
-  expect document.apply(change_of((1, 1), (1, 2), "\n"), before.extent()) fails :too_large
-  expect document.apply(change_of((1, 1), (1, 1), "x".repeat(65_534)), plenty) fails :too_large
-  expect document == before
+  expect document.changed(change_of((1, 1), (1, 1), "x"), document.extent()) fails :too_large
+  expect document.changed(change_of((1, 1), (1, 2), "\n"), document.extent()) fails :too_large
+  expect document.changed(change_of((1, 1), (1, 1), "x".repeat(65_534)), plenty) fails :too_large
 }
 
 // The model is a list of characters, each of which remembers where it was before the change.
@@ -168,7 +166,7 @@ fn spelling(line: [Mark]) -> List<Char> { line.map(mark => mark.char) }
 fn check_change(edit document: Document, start: Int, end: Int, inserted: Str) -> List<Int> {
   before = copy document
   chars = before.whole_text().char_list()
-  document.apply(
+  document = document.changed(
     Change { from: position_in(chars, start), to: position_in(chars, end), text: inserted },
     plenty,
   )

@@ -129,7 +129,7 @@ fn Model.check_change(edit self, first: Int, step: Step) {
 
   (from, to) =
     (Position { line: first, column: start + 1 }, Position { line: last, column: end + 1 })
-  @document.apply(Change { from, to, text: inserted }, samples.plenty)
+  @document = @document.changed(Change { from, to, text: inserted }, samples.plenty)
   rewrite = pairing_model.Model(
     old_text,
     indexes(first - 1 + top, last - bottom),

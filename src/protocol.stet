@@ -90,30 +90,48 @@ data Failure is Json { id: Int?, error: Text, message: Text }
 
 pub type Incoming =
   | request(id: Int, request: Request)
-  | invalid(id: Int, why: Text, opening: Text?)  // with the document's name, if it was an `open`
+  | refused(reply: Text, opening: Text?)  // with the document's name, if it was an `open`
 
-// Returns none unless the line is a JSON object with an id.
-pub fn parse(line: [u8]) -> Incoming? {
-  message = json.parse(line) catch _ { return none }
-  id = try message.at("id").as_int()
-  request = message.root().decode<Request>() catch e {
-    is_open = message.at("op").as_text() == "open"
-    return :invalid(
-      id,
-      e.public_message(),
-      if is_open { message.at("doc").as_text() } else { none },
-    )
+// A few of a request's fields, which can be read even if the request is wrong.
+data Envelope is Json { id: json.RawJson, op: json.RawJson?, doc: json.RawJson? }
+data Written is Json { text: json.RawJson }
+
+// Returns none unless the line is a JSON object with an id. Without `has_room`, an `open` or an
+// `edit` is refused before its text is copied.
+//
+// This decodes the line several times, since a tree from `json.parse` would take from three to
+// eleven times its size.
+pub fn parse(line: [u8], has_room: Bool = true) -> Incoming? {
+  envelope = try read<Envelope>(line)
+  id = try envelope.id.text().to_int()
+  op = text_in(envelope.op)
+  opening = if op == "open" { text_in(envelope.doc) } else { none }
+  if not has_room and op is some("open" | "edit") {
+    return :refused(refusal(id, :server_full), opening)
   }
 
   // Half a pair is read as U+FFFD, so both halves would take two columns where the editor has one.
   // Looking at the whole line first saves copying a large text.
-  if request is :change(_)
-      and json.has_lone_surrogate(line)
-      and json.has_lone_surrogate(message.at("text").json()) {
-    return :invalid(id, `"text": has half of a surrogate pair`, none)
+  has_half_a_pair = op == "edit"
+    and json.has_lone_surrogate(line)
+    and read<Written>(line) is some(written)
+    and json.has_lone_surrogate(written.text.text())
+
+  request = json.decode<Request>(line) catch e {
+    return :refused(failure(id, "bad_request", e.public_message()), opening)
+  }
+
+  if has_half_a_pair {
+    return :refused(failure(id, "bad_request", `"text": has half of a surrogate pair`), none)
   }
 
   :request(id, request)
+}
+
+fn text_in(field: json.RawJson?) -> Text? { read<Text>((try field).text()) }
+
+fn read<T: Json + Owned>(line: [u8]) -> T? {
+  json.decode<T>(line) catch _ { return none }
 }
 
 // The id of the request is repeated in every reply to it.

@@ -32,7 +32,7 @@ fn inserted_by(fields: Str) -> Text? {
   range = `"from":{"line":1,"column":1},"to":{"line":1,"column":1}`
   match parse(`{"id":1,"op":"edit","version":1,` + "{range},{fields}}") {
     some(:request(1, :change(request))) => request.change.value.text
-    some(:invalid(1, _, none)) => none
+    some(:refused(reply, none)) if reply.starts_with(`{"id":1,"error":"bad_request"`) => none
     else => panic("it was neither read as an edit nor refused")
   }
 }
@@ -53,3 +53,11 @@ test "an edit's text is read exactly as it was meant, and refused only if it can
 
 // Only the text has to be whole.
 expect inserted_by(`"doc":"\ud83d","text":"\ufffd","unknown":"\ude00"`) == "\u{fffd}"
+
+test "without room, an open or an edit is refused with its id, wherever that stands" {
+  (op, opening): (Str, Text?) = each(("open", some("a")), (`\u006fpen`, some("a")), ("edit", none))
+  expect parse(`{"text":"x","doc":"a","op":"` + op + `","\u0069d":7}`, has_room: false)
+    == :refused(`{"id":7,"error":"server_full","message":"server is full"}` + "\n", opening)
+}
+
+expect parse(`{"id":7,"op":"close","doc":"a"}`, has_room: false) is some(:request(7, _))

@@ -115,7 +115,7 @@ fn Model.apply(edit self, action: Edit) {
   }
 
   ids = @document.lines.map(line => line.id).filter(id => @had_handles.has(id))
-  @document.apply(
+  @document = @document.changed(
     Change {
       from: Position { line: from + 1, column: 1 },
       to: Position { line: to + 1, column: 1 },

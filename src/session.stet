@@ -20,7 +20,7 @@ const max_documents = 200
 const max_outlines = 8  // Each may keep an old version of a document.
 const max_text = Extent { bytes: 4 << 20, lines: 200_000 }  // for all of the documents together
 
-// Room to read the largest request, and to parse the largest document.
+// Room to build the largest document, and then, with that kept, to receive the largest request.
 const spare_memory = 64 << 20
 
 pub type Session {
@@ -229,12 +229,7 @@ fn apply_change(edit document: Frozen<Document>, change: Change, room: Extent) {
       and document.key == (old document).key
   }
 
-  if change.text.size < workload.large_size {
-    document.edit_value(value => value.apply(change, room))
-  } else {
-    // A helper thread can't edit in place.
-    document = workload.run(change.text.size, () => Frozen.of(document.changed(change, room)))
-  }
+  document = workload.run(change.text.size, () => Frozen.of(document.changed(change, room)))
 }
 
 spec fn is_changed_to(was: Document, change: Change, room: Extent, now: Document) -> Bool {

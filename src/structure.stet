@@ -59,6 +59,7 @@ pub fn parse(shapes: [Shape]) -> Structure {
   }
 
   var places = List<Place>(), start = 0
+  places.reserve_exact(shapes.size)
   for at, shape in shapes {
     invariant places.size == start and start <= at
     invariant every line in start + 1..at { shapes[line].role is not :function }

@@ -1,6 +1,7 @@
 // Handles one connection: it reads each request, sends the reply, and streams outlines in between.
 import net
 import tasks
+import server/config
 import server/listener
 import ./protocol
 import ./session { Session }
@@ -76,14 +77,21 @@ fn next_batch(edit session: Session) -> Text {
 }
 
 // Returns none unless the line is a JSON object with an id.
-fn answer_line(edit session: Session, line: [u8]) -> Text? {
-  match try workload.run(line.size, () => protocol.parse(line)) {
+fn answer_line(edit session: Session, take line: List<u8>) -> Text? {
+  match try read_request(line) {
     :request(id, request) => session.answer(id, request)
-    :invalid(id, why, opening) => {
+    :refused(reply, opening) => {
       if opening is some(name) { session.forget(name) }
-      protocol.failure(id, "bad_request", why)
+      reply
     }
   }
+}
+
+// Takes the line, so that its memory is free again before a document is built.
+fn read_request(take line: List<u8>) -> protocol.Incoming? {
+  // There has to be room for the line, its text, and the copy that a helper thread hands back.
+  has_room = config.has_memory_for_growth(3 * line.size)
+  workload.run(line.size, () => protocol.parse(line, has_room))
 }
 
 // The listener calls this whenever a connection ends, unless handle_connection returned normally.

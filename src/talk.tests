@@ -4,7 +4,7 @@ fn session_with_long_outline() -> Session {
   var session = Session()
   _ = answer_line(
     edit session,
-    `{"id":1,"op":"open","doc":"a","text":"` + `x\n`.repeat(1000) + `"}`,
+    (`{"id":1,"op":"open","doc":"a","text":"` + `x\n`.repeat(1000) + `"}`).bytes,
   )
   _ = answer_line(edit session, `{"id":2,"op":"outline","doc":"a","count":1000}`)
   session

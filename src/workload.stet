@@ -3,7 +3,7 @@ import cores
 import server/listener
 
 // Parsing less than this takes a few milliseconds at most.
-pub const large_size = 64 << 10
+const large_size = 64 << 10
 
 // Runs `work`, which reads `size` bytes, on a helper thread if that's a lot. Fails with `:aborted`
 // if the connection is canceled first.
