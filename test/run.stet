@@ -285,9 +285,10 @@ fn replace_request(version: Int, lines: Int, length: Int, written: Str) -> Text 
   with_text(fields, written)
 }
 
+fn Editor.is_accepted(edit self, request: Str) -> Bool { is_acceptance(@ask(request)) }
+
 // Returns whether a request with the id 7 was accepted. If not, it has to be for lack of memory.
-fn Editor.is_accepted(edit self, request: Str) -> Bool {
-  reply = @ask(request)
+fn is_acceptance(reply: Str) -> Bool {
   if reply.starts_with(`{"id":7,"version":`) { return true }
   check(reply, `{"id":7,"error":"server_full"`)
   false
@@ -357,6 +358,24 @@ fn check_filling_up(port: net.Port) {
   check(editors[0].ask(first_where), `"version":` + "{version},")
 }
 
+// There's room for either edit, but not for both at once. Only one of them has a large text.
+fn check_typing_during_replacements(port: net.Port) {
+  var formatter = connect(port), typist = connect(port), version = 1, typed = 1
+  check(formatter.ask(open_request(Spelling.plain.text(1))), `"version":1`)
+  check(typist.ask(open_request(Spelling.plain.text(1))), `"version":1`)
+  for _ in 0..3 {
+    formatter.send(replace_request(version, 200_000, 0, Spelling.plain.text(version + 1)))
+    while Net.peek(formatter.socket) is :quiet {
+      if typist.is_accepted(replace_request(typed, 1, 0, `" "`)) { typed += 1 }
+    }
+
+    if is_acceptance(formatter.receive()) { version += 1 }
+  }
+
+  check(formatter.ask(first_where), `"version":` + "{version},")
+  check(typist.ask(first_where), `"version":` + "{typed},")
+}
+
 fn memory_limit(size: Setting) -> List<exec.EnvVar> {
   [exec.EnvVar { name: "STET_MEMORY", value: size }]
 }
@@ -395,4 +414,5 @@ fn main() {
   with_server(memory_limit("132M"), port => check_filling_up(port))
   with_server(memory_limit("160M"), port => check_filling_up(port))
   with_server(memory_limit("200M"), port => check_filling_up(port))
+  with_server(memory_limit("190M"), port => check_typing_during_replacements(port))
 }
