@@ -48,8 +48,8 @@
 - A `fn` in the middle of a line isn't a function. `end fn b()` is read out as a mistake, but `next_function` passes over it.
 - Sending the whole text again by `open` starts a new document, whose lines have new handles even if the text is the same.
 - A refused `open`, even a `bad_request`, also closes the document that had that name, so that later edits can't land on old text.
-- When memory is short, every `open` and `edit` is refused as `server_full`, even a deletion. A large one may be refused before it's checked for anything else. Questions are still answered, and `close` and `cancel` make room.
-- Editors that open large documents at once don't take turns. Near the memory limit they can all pass the check for room, and some then have their connection reset, with no `server_full`. With a memory limit of 128 MB or less, one request near the largest size can be reset too.
+- When memory is short, every `open` and `edit` is refused as `server_full`, even a deletion. A large one may be refused before it's checked for anything else, and any may be refused if another editor's takes the memory first. Questions are still answered, and `close` and `cancel` make room.
+- Editors that open large documents at once don't take turns. Near the memory limit, some of them can have their connection ended while their text arrives, with no reply that has their `id`. With a memory limit of 128 MB or less, one request near the largest size can be reset too.
 - With a large `count` and an editor that reads slowly, the sockets can hold thousands of entries, which come before a question's answer.
 - An outline carries on after its document is closed, though its handles are then gone.
 - Half of a surrogate pair in a document's name is read as U+FFFD, so two names that differ only in such halves mean one document.

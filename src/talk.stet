@@ -4,6 +4,7 @@ import tasks
 import server/config
 import server/listener
 import ./protocol
+import ./refusal { Refusal }
 import ./session { Session }
 import ./workload
 
@@ -89,9 +90,13 @@ fn answer_line(edit session: Session, take line: List<u8>) -> Text? {
 
 // Takes the line, so that its memory is free again before a document is built.
 fn read_request(take line: List<u8>) -> protocol.Incoming? {
+  if line.size < workload.large_size { return protocol.parse(line) }
+
   // There has to be room for the line, its text, and the copy that a helper thread hands back.
   has_room = config.has_memory_for_growth(3 * line.size)
-  workload.run(line.size, () => protocol.parse(line, has_room))
+  workload.run(line.size, () => protocol.parse(line, has_room)) catch Refusal(_) {
+    protocol.parse(line, has_room: false)
+  }
 }
 
 // The listener calls this whenever a connection ends, unless handle_connection returned normally.
