@@ -1242,3 +1242,15 @@ test "however long an editor leaves any replies unread, it loses none" (steps: F
     expect say_of(send("ann", ask_where)) == "in a"
   })
 }
+
+test "a half-written line after a correct function doesn't make it sound broken" with scenarios {
+  with_server(() => {
+    text = "fn total(items)\n  for item in items\n    let n = item\nprint(n)\n  end\nend\nif ready"
+    _ = open("ann", "a", text)
+    expect say_of(ask("where", 4)) == "loop in total"
+    expect say_of(by_name("definition", 4, "n")) == "let n be item"
+
+    mistake = hear(go("next_mistake", 1), 20)
+    expect (mistake.say, mistake.lines()) == ("if ready, empty, missing its end", [7])
+  })
+}
