@@ -114,6 +114,26 @@ test "in indented code, one damaged line disturbs only its own block" (steps: Li
   }
 }
 
+test "a correct function is read the same, however it's indented and whatever follows its end" (
+  steps: List<Step>,
+  indents: List<samples.Indent>,
+  outdent: samples.Indent,
+  after: List<SampleLine>,
+) {
+  lines = tidy_function(steps)
+  tidy = parse_text(lines.map(line => " ".repeat(line.depth) + line.code).join("\n"))
+
+  // Its own `end` is indented no further than its `fn`.
+  var widths = List.filled_by(lines.size, at => Int(indents.get(at) else 0))
+  widths[0] = widths[lines.size - 1] + outdent
+  text = List.filled_by(lines.size, at => " ".repeat(widths[at]) + lines[at].code).join("\n")
+  whole = parse_text("{text}\n{samples.program(after)}")
+  expect whole.places[..lines.size] == tidy.places
+
+  // Nor does the function change how the code after it is read.
+  expect whole.places[lines.size..] == parse_text(samples.program(after)).places
+}
+
 test "nothing before a function changes it" (before: List<SampleLine>, after: List<SampleLine>) {
   function = [SampleLine { indent: 0, code: :function }] + after
   whole = parse_lines(before + function)
