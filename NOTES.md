@@ -31,6 +31,7 @@
 - A block's first line and its `end` count as inside it. Expanding a blank line or a bare `end` expands the block around it.
 - An `end` with code or a comment after it still closes its block, and is read as that block's last part, of kind `end`. The code is a mistake, and the comment isn't.
 - An `if` with its `else` branches is a "choice". Choices, branches and loops are numbered only when there are several.
+- A function's blocks don't nest correctly if it has an `else` without an `if`, or a branch after the last `else`. A mistake within a line doesn't count.
 - A function, or a block outside any, that has no `end` runs until the next `fn`. A block with no `end` is called "unfinished", and counts as a mistake for `go`.
 - Only one mistake on a line is named: an unclosed string if there is one, or else the first. A bad assignment is named only if the line has no other mistake, so `1 = 2` is a missing name.
 - Blocks outside any function are numbered across the whole document.

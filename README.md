@@ -41,7 +41,9 @@ Documents belong to their connection, and nothing is saved. There's no sign-in o
 
 Each line holds one statement. Expressions have names, numbers, strings, lists `[a, b]`, calls, indexes, parentheses, and `+ - * / % < > <= >= == != and or not`. Only a name, followed by any number of indexes, may be assigned to. Anything else, as in `xs(0) = 2`, is the mistake "bad assignment".
 
-Any text is accepted. A line whose first word is `fn` always begins a new function, whatever was left open before it. Indentation never changes what correct code means. It's only used to guess which `end` is missing or extra, and which `else` has lost its `if`.
+Any text is accepted. A line whose first word is `fn` always begins a new function, whatever was left open before it. If a function's blocks nest correctly, whatever their indentation, up to an `end` that closes it, and that `end` is indented no further than its `fn`, then the function ends there. Nothing after it changes how its blocks are read.
+
+Elsewhere, indentation is used to guess which `end` is missing or extra, and which `else` has lost its `if`. So a half-written line can still make correct code before it sound broken, if that code is oddly indented and is either outside any function, or in one whose `end` is indented further than its `fn`. Indentation never changes what a wholly correct text means.
 
 ## Names
 
@@ -137,7 +139,7 @@ However its JSON is escaped, an `open` or `edit` within these limits is accepted
 The proofs are about calls that return. They begin at a request that has been read, and end at the values that a reply is written from. The JSON, a handle's text and the connection's loop are only tested. So is passing each request to the code for its `op`, apart from what's said below of budgets, `gone` and expanding a part.
 
 Two gaps are shared by several rules:
-- To the proofs, a function runs from its `fn` line to the next one, so it includes any code after its `end`. A mistake in that code can change how the function is read (bug 2 in REVIEWS.md).
+- To the proofs, a function runs from its `fn` line to the next one, so it includes any code after its `end`. It's only tested that this code doesn't change how a correct function's blocks are read.
 - Where a `rest` carries on is proved only until the next edit. After one, it's only tested, apart from what's said under rule 11.
 
 **The budget (rule 1 in NOTES.md)**

@@ -3,7 +3,7 @@
 // A *part* is a function, a loop, a branch, a statement, a comment, or an `end` with a mistake or a
 // comment. It's known by the index of its first line. A *block* is a part that can hold others.
 // Nothing here recurses, so code may nest to any depth.
-import ./syntax { Mistake, Shape }
+import ./syntax { Mistake, Role, Shape }
 
 // Where one line stands. Distances are relative, so a function's places don't depend on where in
 // the file it is.
@@ -159,6 +159,7 @@ type Nesting {
   places: List<Place> = [],
   open: List<Size> = [],  // the blocks that haven't closed, with the innermost last
   missing_ends: Int,      // negative if there are too many
+  sure_lines: Size,       // those of a correct function, where no `end` can be at fault
 }
   claim every block in @open { block < @places.size and @places[block].is_part }
   claim every place in @places {
@@ -167,7 +168,8 @@ type Nesting {
   claim every line, place in @places { is_within(place, line, @places.size) }
 
 // Indentation is consulted only when the `end` lines don't add up, to guess which one is at fault.
-// So correct code means the same however it's indented.
+// So correct code means the same however it's indented, and so does a correct function that has
+// broken code after it.
 fn parse_section(shapes: [Shape]) -> List<Place> {
   claim result.size == shapes.size
   claim every line, place in result { is_within(place, line, shapes.size) }
@@ -181,7 +183,10 @@ fn parse_section(shapes: [Shape]) -> List<Place> {
   }
 
   needed = shapes.count(shape => shape.role is :function | :loop_head | :first_branch)
-  var nesting = Nesting { missing_ends: needed - shapes.count(shape => shape.role is :end) }
+  missing_ends = needed - shapes.count(shape => shape.role is :end)
+
+  sure_lines = if missing_ends == 0 { 0 } else { correct_function_size(shapes) else 0 }
+  var nesting = Nesting { missing_ends, sure_lines }
   for at, shape in shapes {
     invariant nesting.places.size == at
     invariant if at > 0 and shapes[0].role is :function { is_at_top(nesting.places[0]) }
@@ -204,9 +209,35 @@ fn parse_section(shapes: [Shape]) -> List<Place> {
   nesting.places
 }
 
+// Returns how many lines the section's function has, if its blocks nest correctly up to its `end`.
+// An `end` that's indented further than the `fn` may be an extra one, so it settles nothing.
+fn correct_function_size(shapes: [Shape]) -> Size? {
+  function = try shapes.first()
+  if function.role is not :function { return none }
+
+  var open = List<Role>()
+  for at, shape in shapes {
+    match shape.role {
+      :loop_head | :first_branch => open.push(shape.role)
+      :next_branch | :last_branch => {
+        if open.pop() is not some(:first_branch | :next_branch) { return none }
+        open.push(shape.role)
+      }
+      :end => if open.pop() is none {
+        return if shape.indent <= function.indent { at + 1 } else { none }
+      }
+      :function | :statement | :comment | :blank => {}
+    }
+  }
+
+  none
+}
+
+fn Nesting.is_sure(self) -> Bool { @places.size < @sure_lines }
+
 // Returns whether the line's indentation shows that it's outside the innermost block.
 fn Nesting.is_left_by(self, line: Shape, shapes: [Shape]) -> Bool {
-  if @open.size < 2 or line.role is :blank | :comment { return false }
+  if @is_sure() or @open.size < 2 or line.role is :blank | :comment { return false }
   block = shapes[@open[@open.size - 1]]
   if block.indent <= shapes[@open[@open.size - 2]].indent { return false }  // It isn't indented.
 
@@ -218,7 +249,7 @@ fn Nesting.is_left_by(self, line: Shape, shapes: [Shape]) -> Bool {
 // Returns whether an `end` or an `else` may close the block. If there are too many `end` lines, one
 // that's indented deeper belongs to a block whose first line is lost.
 fn Nesting.is_reached_by(self, line: Shape, block: Shape) -> Bool {
-  @missing_ends >= 0 or line.indent <= block.indent
+  @is_sure() or @missing_ends >= 0 or line.indent <= block.indent
 }
 
 fn Nesting.add_end(edit self, line: Shape, shapes: [Shape]) {

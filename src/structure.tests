@@ -42,6 +42,12 @@ test "without indentation, each end closes the nearest block" {
 
 test "indentation shows which end is extra" { expect tree("fn a()|  x| end| y|end") == "0(1 2! 3)" }
 
+test "indentation still guides the guess in a function that isn't surely correct" {
+  expect tree("fn a()| for x in y|z| end|end|if x") == "0(1(2)) 5?"
+  expect tree("fn a()| for x in y|z| end| end|if x") == "0(1? 2) 4! 5?"
+  expect tree("fn a()| if x| else| else|z| end|end|if x") == "0(1 2 3?! 4) 6! 7?"
+}
+
 test "an else that's out of place is still a branch" {
   expect tree("fn a()|iff x|else|y|end|z|end") == "0(1! 2!(3) 5)"
   expect tree("if x|else|else if y|end") == "0 1 2!"
