@@ -7,7 +7,6 @@
 part proofs/pairing
 
 import ./document { Line }
-import ./mentions
 import ./structure { Structure }
 import ./tokens { code_of, is_blank }
 
@@ -296,6 +295,7 @@ pub fn functions_of(
   claim result.0.size == replaced.size and result.1.size == written.size
 
   var numbers = Map<Str, Int>()
+  numbers.reserve(written.count(line => line.shape.role is :function))
   new_numbers = number_lines(above, written, now, head => {
     numbers.get_or_insert(name_on(above, written, head), head + 1)
   })
@@ -307,7 +307,11 @@ pub fn functions_of(
 
 fn name_on(above: [Line], lines: [Line], head: Int) -> Str {
   line = if head < above.size { above[head] } else { lines[head - above.size] }
-  mentions.function_on(line.text)?.name else ""
+  if tokens.Reader(line.text).get(1) is some(token) and token.kind is :name {
+    token.text
+  } else {
+    ""
+  }
 }
 
 // Calls `number_of` once for each function, with its `fn` line, since a name may be very long.
