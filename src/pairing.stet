@@ -258,15 +258,8 @@ fn find_shared(indexes: [u32?], count: Size) -> List<Bool> {
 
   var is_seen = List.filled(count, false), is_shared = List.filled(count, false)
   for done, index in indexes {
-    invariant is_seen.size == count and is_shared.size == count
     invariant every at in 0..count {
       is_seen[at] == any a in 0..done { is_at(indexes[a], at) }
-    }
-
-    invariant every at in 0..count {
-      is_shared[at] == any a in 0..done {
-        any b in 0..a { is_at(indexes[a], at) and is_at(indexes[b], at) }
-      }
     }
 
     at = index else continue

@@ -51,9 +51,6 @@ proof fn change_is_within_lines(lines: [Line], change: Change, span: Span, middl
     == above.size + lines[span.first..span.last + 1].sum(line => line.text.size + 1) + below.size
 
   text_around(lines, span.last)
-  text = text_of(lines)
-  prove text.first_items(bytes_before(lines, change.from))
-    == above + lines[span.first].text.bytes[..span.start]
   size_of_text(lines[span.first..span.last + 1])
 }
 
@@ -299,10 +296,7 @@ proof fn loses_no_id(above: [Line], touched: [Line], made: [Line], below: [Line]
   }
 
   if codes_of(above + made + below) == codes_of(above + touched + below) {
-    prove codes_of(above + made + below) == codes_of(above) + codes_of(made) + codes_of(below)
-    prove codes_of(above + touched + below) == codes_of(above) + codes_of(touched) + codes_of(below)
-    prove codes_of(made) == codes_of(touched)
-    prove touched[..touched.size] == touched and made[..made.size] == made
+    prove codes_of(made) == codes_of(touched)  // The lines above and below cancel out.
     follows_from_the_top(touched, made, touched.size, made.size)
   }
 }
@@ -316,6 +310,7 @@ proof fn follows_from_the_top(touched: [Line], made: [Line], from: Int, to: Int)
   claim has_every_id(made, touched[..from])
   decreases from + to
 
+  // The last line on each side is either blank, or has the last of the code.
   if from > 0 { last_code(touched, from - 1) }
   if to > 0 { last_code(made, to - 1) }
   if from > 0 and is_blank(touched[from - 1].text.bytes) {
@@ -324,8 +319,6 @@ proof fn follows_from_the_top(touched: [Line], made: [Line], from: Int, to: Int)
     follows_from_the_top(touched, made, from, to - 1)
   } else if from > 0 and to > 0 {
     follows_from_the_top(touched, made, from - 1, to - 1)
-    prove repeats(touched[from - 1], made[to - 1])
-    prove touched[from - 1].id == made[to - 1].id
   }
 }
 
@@ -335,8 +328,6 @@ proof fn last_code(lines: [Line], at: Int) {
   spec text = lines[at].text.bytes
   claim codes_of(lines[..at + 1])
     == codes_of(lines[..at]) + if is_blank(text) { [] } else { [code_of(text)] }
-
-  prove lines[..at + 1] == lines[..at] + [lines[at]]
 }
 
 proof fn only_touched_lines_move(document: Document, span: Span, made: [Line]) {
@@ -351,8 +342,6 @@ proof fn only_touched_lines_move(document: Document, span: Span, made: [Line]) {
   }
 
   claim document.keeps_order_in(all) == document.is_order_kept(span.first, span.last + 1, made)
-
-  prove every at, line in made { all[span.first + at] == line }
 }
 
 proof fn later_is_blank(line: Str, from: Int, to: Int) {
