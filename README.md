@@ -105,7 +105,7 @@ A line that's written again keeps its handle in just these ways, and the first h
 
 The limit of this rule is that deleting a line and writing the same one elsewhere in its function, in one edit, counts as moving it.
 
-So a change of indentation and blank lines loses no handle, and moving a function keeps its handles. Otherwise a handle is `gone` for good, even if a later edit puts its line back. Closing its document, or opening it again, loses it too.
+So an edit that changes only indentation and blank lines loses no handle. A handle that isn't kept is `gone` for good, even if a later edit puts its line back. Closing its document, or opening it again, loses it too.
 
 **A `rest` after an edit** is `gone` if a line that it depends on is. Once an edit changes the order of any parts that keep their handles, every earlier `rest` in that document is `gone` for good, though those parts' own handles are unaffected. Lines that are newly written above a `rest` are passed over.
 
@@ -159,7 +159,7 @@ Two gaps are shared by several rules:
 - Proved: the lines above and below an edit keep their text and their handles. A line that it touches keeps its handle if its code is left whole and on a line to itself.
 - Proved: an edit within a line keeps its handle, if it leaves some of its code and its kind.
 - Proved: a line that an edit writes again straight after the same line keeps its handle, unless the edit's last line is left whole and holds that place. An edit that changes only indentation and blank lines loses none.
-- Proved, given which function each line is in: a handle passes to an identical line only in the two ways above.
+- Proved of the step that pairs an edit's lines, given which function each is in: it passes a handle to an identical line only in the two ways above.
 - Proved: after an edit, a handle leads to the same code, apart from spaces at the line's ends, or to its own line edited as above. No handle means two lines, and one that's gone never comes back.
 - Proved: each handle in an answer names the line that it's given for. A request with a part's handle is about that line, and expanding it begins with that part. Any handle is refused as `gone` if no open document has its line.
 - Only tested: which function each line is in, and that the only copy in a function does keep its handle. So are telling a line's kind, telling its code from a comment after it, and the time that the largest edits take (test/run.stet, and bug 3 in REVIEWS.md).
