@@ -39,6 +39,10 @@ spec fn is_part_within(levels: Int?, places: [Place], line: Int) -> Bool {
 pub proof fn lists_every_function(document: Document, levels: Count?, line: Int) {
   require 0 <= line < document.lines.size and document.role(line) is :function
   claim parts_from(0, document.structure.places, levels).has(line)
+
+  // A function is a part at the top level, which even one level reaches.
+  prove is_part_within(levels, document.structure.places, line)
+  prove range_list(0, document.structure.places.size)[line] == line
 }
 
 // An outline of all the levels lists every line that is broken.
