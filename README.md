@@ -45,6 +45,8 @@ Any text is accepted. A line whose first word is `fn` always begins a new functi
 
 Elsewhere, indentation is used to guess which `end` is missing or extra, and which `else` has lost its `if`. So a half-written line can still make correct code before it sound broken, if that code is oddly indented and is either outside any function, or in one whose `end` is indented further than its `fn`. Indentation never changes what a wholly correct text means.
 
+Not every slip is caught where it was made. An `else` with no `if` can put the blame on a later `else`. Two slips can cancel, as when one block has lost its `end` and a later one its first line. And `2(x + 1)` is no mistake, since it's read as a call.
+
 ## Names
 
 These define a name, even on a line with a mistake:
@@ -103,11 +105,15 @@ A line that's written again keeps its handle in just these ways, and the first h
 1. It still comes straight after the same line, blank lines aside. That line, which may be an `end`, is outside the edit or is itself kept. The document's start counts as such a line.
 2. The edit replaces exactly one such line in its function, and writes exactly one there. Functions are matched by name, and all code outside them counts as one.
 
-The limit of this rule is that deleting a line and writing the same one elsewhere in its function, in one edit, counts as moving it.
+So an edit that changes only indentation and blank lines loses no handle. A handle that isn't kept is `gone` for good, even if a later edit puts its line back. Closing its document, or opening it again even with the same text, loses it too.
 
-So an edit that changes only indentation and blank lines loses no handle. A handle that isn't kept is `gone` for good, even if a later edit puts its line back. Closing its document, or opening it again, loses it too.
+These rules have three limits:
 
-**A `rest` after an edit** is `gone` if a line that it depends on is. Once an edit changes the order of any parts that keep their handles, every earlier `rest` in that document is `gone` for good, though those parts' own handles are unaffected. Lines that are newly written above a `rest` are passed over.
+- Deleting a line and writing the same one elsewhere in its function, in one edit, counts as moving it.
+- Each edit is judged by itself. So typing a new line in front of an old one, a key at a time, can lose the old one's handle. So can typing a name that passes through a keyword, such as `format`.
+- One edit can make the two ways undo each other, if it moves a function's end in two ways at once. A line that follows an `end` into or out of a function takes the place of an only copy there, and the lines that followed that copy lose theirs. If one of those would in turn have displaced a second only copy, that one is `gone` too.
+
+**A `rest` after an edit** is `gone` if a line that it depends on is. Once an edit changes the order of any parts that keep their handles, every earlier `rest` in that document is `gone` for good, though those parts' own handles are unaffected. Lines that are newly written above a `rest` are passed over. In broken code, indenting can change the guess at the blocks, and so leave a `rest` with `nothing_there`.
 
 The `rest` of an `expand` carries on in the part that was expanded, from whichever part directly inside it now holds the `rest`'s line. It's `gone` if that line or the expanded part is gone, and `nothing_there` if the line is no longer in that part.
 
@@ -124,13 +130,17 @@ In these answers and their `rest`, each item of `parts` and `left_out` also has 
 
 After an edit, the `rest` of a `uses` carries on with the present uses of the same definition. It's `gone` if its own line or the definition's is gone. It's `nothing_there` if that line no longer defines the name, or nothing is left to say.
 
-**An outline** sends `count` entries and then waits for `more`, so it can keep pace with speech. It lists the text as it was when it was asked for. Entries go out in batches of about 4 KiB, and a request that has arrived is answered before the next batch. It can't overtake those that are already on the wire, so keep `count` small. After its first request, an editor may read as slowly as it likes, or pause. It loses no reply or entry, and holds up neither other editors nor the server's stopping.
+**An outline** sends `count` entries and then waits for `more`, so it can keep pace with speech. It lists the text as it was when it was asked for. Entries go out in batches of about 4 KiB, and a request that has arrived is answered before the next batch. It can't overtake those that are already on the wire, which can be thousands if the editor reads slowly, so keep `count` small. After its first request, an editor may read as slowly as it likes, or pause. It loses no reply or entry, and holds up neither other editors nor the server's stopping.
 
 **A refusal** is `{"id":3,"error":"gone","message":"it is gone"}`. The errors are `bad_request`, `not_open`, `out_of_range`, `wrong_version`, `nothing_there`, `gone`, `no_such_outline`, `id_in_use`, `too_large`, `too_many_open` and `server_full`. After a refused edit, open the document again.
 
-**Limits.** A connection may hold 200 documents, with 4 MiB and 200,000 lines among them, and 8 outlines. A line of code may be 64 KiB, and a request 16 MiB. On the largest document, a question takes a few milliseconds and an edit about 20. Replacing all of it takes about a tenth of a second, or three tenths if it's all `fn` lines in a new order. A question about a name reads the whole text, which takes about a tenth of a second, or a quarter for the densest code. Other editors don't wait for that.
+**Limits.** A connection may hold 200 documents, with 4 MiB and 200,000 lines among them, and 8 outlines. A line of code may be 64 KiB, and a request 16 MiB. On the largest document, a question takes a few milliseconds and an edit about 20. Replacing all of it takes about a tenth of a second, but reordering 200,000 `fn` lines with escaped names takes about half a second. A question about a name reads the whole text, which takes about a tenth of a second, or a quarter for the densest code. Other editors don't wait for that.
 
-However its JSON is escaped, an `open` or `edit` within these limits is accepted, or refused as `server_full` with its `id`, and the connection carries on. The exceptions are editors that send large texts at once, a memory limit (`STET_MEMORY`) of 128 MB or less, and, just above that limit, a largest request that stalls on its way (see NOTES.md).
+However its JSON is escaped, an `open` or `edit` within these limits is accepted, or refused as `server_full` with its `id`, and the connection carries on. In three cases the connection can end instead, with no reply that has the `id`:
+
+- Several editors send large texts at once, near the server's memory limit (`STET_MEMORY`). They don't take turns.
+- That limit is 128 MB or less, and a request is near the largest size.
+- That limit is about 135 MB or less, the server is over half full, and a request of nearly 16 MiB stalls for a second or two on its way. It gets a `server_full` with no `id`.
 
 `uses` has no limit in bytes, and its time is promised only where functions' names have 100 characters at most. It repeats a function's name before each use there, and the budget counts a name as one word. So with a far longer name, thousands of uses and a large budget, the answer can take over half a second, or be so large that the connection is reset. A 64 KB name can make it 200 MB.
 
@@ -140,7 +150,7 @@ The proofs are about calls that return. They begin at a request that has been re
 
 Two gaps are shared by several rules:
 - To the proofs, a function runs from its `fn` line to the next one, so it includes any code after its `end`. It's only tested that this code doesn't change how a correct function's blocks are read.
-- Where a `rest` carries on is proved only until the next edit. After one, it's only tested, apart from what's said under rule 11.
+- Where a `rest` carries on is proved only until the next edit. After one, it's only tested, apart from what's said below.
 
 **The budget (rule 1 in NOTES.md)**
 - Proved: the `say` of each reply to `where`, `expand`, `go`, `definition` or `uses`, and of each outline entry, has no more words than its request's `budget`. Every kind of space counts as a break between words.
@@ -155,17 +165,17 @@ Two gaps are shared by several rules:
 - Proved: each line that's recognized as `fn` begins a function at the top level. Nothing above that line, or in another function, changes how its blocks nest. Every outline lists it, and `next_function` and `previous_function` pass over none.
 - Only tested: recognizing the line, that the words for a function don't depend on what's before it, the guesses at broken code, and the other moves.
 
-**Handles (rules 4 and 10)**
+**Handles (rule 4)**
 - Proved: the lines above and below an edit keep their text and their handles. A line that it touches keeps its handle if its code is left whole and on a line to itself.
 - Proved: an edit within a line keeps its handle, if it leaves some of its code and its kind.
 - Proved: a line that an edit writes again straight after the same line keeps its handle, unless the edit's last line is left whole and holds that place. An edit that changes only indentation and blank lines loses none.
 - Proved of the step that pairs an edit's lines, given which function each is in: it passes a handle to an identical line only in the two ways above.
 - Proved: after an edit, a handle leads to the same code, apart from spaces at the line's ends, or to its own line edited as above. No handle means two lines, and one that's gone never comes back.
 - Proved: each handle in an answer names the line that it's given for. A request with a part's handle is about that line, and expanding it begins with that part. Any handle is refused as `gone` if no open document has its line.
-- Only tested: which function each line is in, and that the only copy in a function does keep its handle. So are telling a line's kind, telling its code from a comment after it, and the time that the largest edits take (test/run.stet, and bug 3 in REVIEWS.md).
+- Only tested: which function each line is in, and that the only copy in a function does keep its handle. So are telling a line's kind, telling its code from a comment after it, and the time that the largest edits take (test/run.stet).
 - A handle from a closed document or another connection matches nothing only because each document has a random 63-bit key.
 
-**A `rest` after an edit (rule 11)**
+**A `rest` after an edit (rule 2)**
 - Proved: an edit is recorded as changing the order of parts just when two lines that have handles change places, and any `rest` from before such an edit is refused as `gone`.
 - Only tested: remembering which `end` lines have handles, and that any other `rest` carries on from the right part and skips nothing.
 
