@@ -52,7 +52,8 @@ test "a part is read with the parts directly inside it" {
   }
 }
 
-type SmallBudget = Int where 3 <= it <= 14
+// It often has room for several parts.
+type ModestBudget = Int where 3 <= it <= 14
 
 // Returns a passage of each view that can begin at the line.
 fn passages_at(document: Document, line: Int) -> List<Passage> {
@@ -71,7 +72,7 @@ fn passages_in(document: Document) -> List<Passage> {
 
 test "a short description and its rest add up to the whole" (
   lines: List<SampleLine>,
-  budget: SmallBudget,
+  budget: ModestBudget,
 ) {
   document = document_of(samples.program(lines))
   for first in passages_in(document) {
@@ -93,7 +94,7 @@ test "a short description and its rest add up to the whole" (
   }
 }
 
-test "any text at all can be described" (lines: List<Text>, budget: SmallBudget) {
+test "any text at all can be described" (lines: List<Text>, budget: ModestBudget) {
   document = document_of(lines.join("\n"))
   for passage in passages_in(document) {
     said = describe(document, passage, budget).text

@@ -1,11 +1,9 @@
 // A plain model of an editor's text and the handles that it holds, which is compared with what the
 // server answers.
 import ./document { Change, Document, Position }
-import ./editor { Heard, error_of, hear, request, send }
+import ./editor { Heard, ask, error_of, hear, hear_to_the_end, send }
 import ./pairing_model
-import ./samples { SampleLine }
-
-type SmallBudget = Int where 3 <= it <= 8
+import ./samples { SampleLine, SmallBudget }
 
 // Lines and columns wrap around to ones that exist.
 pub data Step {
@@ -40,7 +38,7 @@ pub fn Model.check(edit self, step: Step) {
   @check_question("expand", line, step.budget)
   @check_change(line, step)
   for held in @held {
-    reply = expand(held.handle, step.budget)
+    reply = ask("expand", handle: held.handle, budget: step.budget)
     if held.line is none {
       expect error_of(reply) == "gone"
     } else {
@@ -49,19 +47,11 @@ pub fn Model.check(edit self, step: Step) {
   }
 }
 
-fn ask(op: Str, doc: Str, line: Int, budget: Int) -> Text {
-  send("ann", request(2, op).put("doc", doc).put("line", line).put("budget", budget).finish())
-}
-
-fn expand(handle: Str, budget: Int) -> Text {
-  send("ann", request(3, "expand").put("handle", handle).put("budget", budget).finish())
-}
-
 // A short answer and its rests add up to the whole answer for a new copy of the editor's text.
 fn Model.check_question(edit self, op: Str, line: Int, budget: Int) {
   _ = editor.open("ann", "copy", @lines.join("\n"))
-  whole_reply = ask(op, "copy", line, 10_000)
-  var reply = ask(op, "a", line, budget)
+  whole_reply = ask(op, line, budget: 10_000, doc: "copy")
+  reply = ask(op, line, budget: budget)
   if not whole_reply.contains(`"say":`) {
     expect (error_of(whole_reply), error_of(reply)) == ("nothing_there", "nothing_there")
     return
@@ -69,16 +59,14 @@ fn Model.check_question(edit self, op: Str, line: Int, budget: Int) {
 
   whole = hear(whole_reply, 10_000)
   var words = List<Text>(), said = List<Int>()
-  loop {
-    piece = hear(reply, budget)
+  for piece in hear_to_the_end(reply, budget) {
     expect piece.version == @version
     expect said + piece.lines() == whole.lines()
     said.append(piece.parts.map(part => part.line))
-    words.append(samples.plain_words(piece.say.trim_suffix(" and more")))
+    words.append(piece.words())
 
     // A rest among a block's parts depends on that block too, so rest_model.tests follows it.
     @hold(piece, with_rest: op == "where" or said.is_empty())
-    reply = expand(piece.rest else break, budget)
   }
 
   expect words == samples.plain_words(whole.say)
@@ -162,6 +150,6 @@ fn indexes(from: Int, to: Int) -> List<Int> { List.filled_by(max(to - from, 0), 
 
 // Returns where a handle leads, or none if it's gone.
 fn line_of(handle: Str) -> Int? {
-  reply = expand(handle, 3)
+  reply = ask("expand", handle: handle, budget: 3)
   if reply.contains(`"error":"gone"`) { none } else { hear(reply, 3).lines()[0] }
 }

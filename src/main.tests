@@ -4,12 +4,16 @@ import tasks
 import server/scenarios {
   checkpoint, main_host, send_sigterm, wait, write_bytes, write_bytes_until,
 }
-import ./editor { change, error_of, hear, open, request, say_of, send, send_all }
+import ./editor {
+  ask, change, destinations, error_of, first_handle, gist, gists, hear, hear_to_the_end, open,
+  open_with_builtins, open_with_handles, placed, replace_lines, request, rest_of, rewrite, say_of,
+  send, send_all, send_and_pause, where_request,
+}
 import ./handle_model
 import ./name_model
 import ./outline_model
 import ./rest_model
-import ./samples { SampleLine }
+import ./samples { Few, SampleLine, SmallBudget, numbers, traced }
 
 fn with_server(scenario: fn()) {
   scenarios.run(main, settings: ["--listen", "127.0.0.1:8090"], scenario)
@@ -47,24 +51,15 @@ test "the part at the cursor is expanded" with scenarios {
   })
 }
 
-fn expand(editor: Str, handle: Str) -> Text {
-  send(editor, json.object().put("id", 1).put("op", "expand").put("handle", handle).finish())
-}
-
-fn first_handle(reply: Str, list: Str) -> Text {
-  json.parse(reply).at(list).item(0).at("handle").text()
-}
-
-fn rest_of(reply: Str) -> Text { json.parse(reply).at("rest").text() }
-
 test "handles lead to what was left out" with scenarios {
   with_server(() => {
     _ = open("ann", "a", samples.total)
     _ = open("ann", "b", "fn other()")
     reply = send("ann", `{"id":2,"op":"where","doc":"a","line":7,"budget":4}`)
-    expect say_of(expand("ann", rest_of(reply))) == "in the loop in total"
-    expect say_of(expand("ann", first_handle(reply, "left_out"))).starts_with("for item in items")
-    expect say_of(expand("ann", first_handle(reply, "parts")))
+    expect say_of(ask("expand", handle: rest_of(reply))) == "in the loop in total"
+    expect say_of(ask("expand", handle: first_handle(reply, "left_out")))
+      .starts_with("for item in items")
+    expect say_of(ask("expand", handle: first_handle(reply, "parts")))
       == "else, 1 part; sum becomes sum plus item"
   })
 }
@@ -75,8 +70,8 @@ test "the rest leads past the 100 parts that are listed" with scenarios {
     first = hear(send("ann", `{"id":2,"op":"expand","doc":"a","line":1,"budget":8}`), 8)
     expect first.lines() == List.filled_by(101, at => at + 1)
 
-    rest = request(3, "expand").put("handle", first.rest).put("budget", 150).finish()
-    expect hear(send("ann", rest), 150).parts.map(part => part.line)
+    expect hear(ask("expand", handle: first.rest else "", budget: 150), 150).parts
+        .map(part => part.line)
       == List.filled_by(150, at => at + 2)
   })
 }
@@ -94,11 +89,11 @@ test "a handle is gone once its document is replaced, and means nothing to other
   with_server(() => {
     for editor in ["ann", "bob"] { _ = open(editor, "a", samples.total) }
     handle = first_handle(send("ann", `{"id":2,"op":"where","doc":"a","line":7}`), "parts")
-    expect error_of(expand("bob", handle)) == "gone"
-    expect error_of(expand("ann", "{handle}-contents-99-1")) == "gone"
+    expect error_of(ask("expand", handle: handle, editor: "bob")) == "gone"
+    expect error_of(ask("expand", handle: "{handle}-contents-99-1")) == "gone"
 
     _ = open("ann", "a", samples.total)
-    expect error_of(expand("ann", handle)) == "gone"
+    expect error_of(ask("expand", handle: handle)) == "gone"
   })
 }
 
@@ -117,30 +112,22 @@ test "a move reads the part that it reaches" with scenarios {
   })
 }
 
-// Replaces the lines from `from` up to but not including `to`.
-fn edit_request(version: Int, from: Int, to: Int, text: Str) -> Text {
-  change("a", version, (from, 1), (to, 1), text)
-}
-
 test "a handle follows edits until its code is deleted" with scenarios {
   with_server(() => {
     _ = open("ann", "a", samples.total)
     handle = first_handle(send("ann", `{"id":2,"op":"where","doc":"a","line":7}`), "parts")
-    expect send("ann", edit_request(1, 1, 1, "fn broken(\nif \"\n"))
+    expect send("ann", replace_lines(1, 1, 1, "fn broken(\nif \"\n"))
       == `{"id":1,"version":2,"lines":17}`
     expect say_of(send("ann", `{"id":2,"op":"where","handle":"` + handle + `"}`))
       == "second branch of the loop in total"
-    expect json.parse(expand("ann", handle)).at("parts").item(0).at("line").int() == 8
+    expect json.parse(ask("expand", handle: handle)).at("parts").item(0).at("line").int() == 8
 
-    _ = send("ann", edit_request(2, 8, 10, ""))
-    expect expand("ann", handle) == `{"id":1,"error":"gone","message":"it is gone"}`
-    _ = send("ann", edit_request(3, 8, 8, "    else\n"))
-    expect error_of(expand("ann", handle)) == "gone"
+    _ = send("ann", replace_lines(2, 8, 10, ""))
+    expect ask("expand", handle: handle) == `{"id":2,"error":"gone","message":"it is gone"}`
+    _ = send("ann", replace_lines(3, 8, 8, "    else\n"))
+    expect error_of(ask("expand", handle: handle)) == "gone"
   })
 }
-
-type Few<T> = List<T> where it.size <= 6
-type SmallBudget = Int where 3 <= it <= 8
 
 test "answers and handles agree with the editor's text through any edits" (
   lines: Few<SampleLine>,
@@ -156,10 +143,10 @@ test "a large paste is applied like any other edit" with scenarios {
   with_server(() => {
     _ = open("ann", "a", samples.total)
     handle = first_handle(send("ann", `{"id":2,"op":"where","doc":"a","line":7}`), "parts")
-    expect error_of(send("ann", edit_request(1, 1, 1, "x".repeat(70_000)))) == "too_large"
-    expect send("ann", edit_request(1, 1, 1, ("x".repeat(699) + "\n").repeat(100)))
+    expect error_of(send("ann", replace_lines(1, 1, 1, "x".repeat(70_000)))) == "too_large"
+    expect send("ann", replace_lines(1, 1, 1, ("x".repeat(699) + "\n").repeat(100)))
       == `{"id":1,"version":2,"lines":115}`
-    expect json.parse(expand("ann", handle)).at("parts").item(0).at("line").int() == 106
+    expect json.parse(ask("expand", handle: handle)).at("parts").item(0).at("line").int() == 106
   })
 }
 
@@ -167,9 +154,9 @@ test "after an edit, a phrase that was cut starts again" with scenarios {
   with_server(() => {
     _ = open("ann", "a", "a + b + c\n")
     rest = rest_of(send("ann", `{"id":2,"op":"expand","doc":"a","line":1,"budget":4}`))
-    expect say_of(expand("ann", rest)) == "b plus c"
-    _ = send("ann", edit_request(1, 1, 1, "-"))
-    expect say_of(expand("ann", rest)) == "minus a plus b plus c"
+    expect say_of(ask("expand", handle: rest)) == "b plus c"
+    _ = send("ann", replace_lines(1, 1, 1, "-"))
+    expect say_of(ask("expand", handle: rest)) == "minus a plus b plus c"
   })
 }
 
@@ -177,27 +164,27 @@ test "the rest of a block's name follows the block, and not the cursor" with sce
   with_server(() => {
     _ = open("ann", "a", "fn a()\nwhile x\nend\nwhile y\nz\nend\nend")
     rest = rest_of(send("ann", `{"id":2,"op":"where","doc":"a","line":5,"budget":3}`))
-    expect say_of(expand("ann", rest)) == "loop in a"
+    expect say_of(ask("expand", handle: rest)) == "loop in a"
 
     // The cursor's line moves into a third loop, and is then deleted.
-    _ = send("ann", edit_request(1, 5, 5, "end\nwhile z\n"))
-    expect say_of(expand("ann", rest)) == "second loop in a"
-    _ = send("ann", edit_request(2, 7, 8, ""))
-    expect say_of(expand("ann", rest)) == "second loop in a"
+    _ = send("ann", replace_lines(1, 5, 5, "end\nwhile z\n"))
+    expect say_of(ask("expand", handle: rest)) == "second loop in a"
+    _ = send("ann", replace_lines(2, 7, 8, ""))
+    expect say_of(ask("expand", handle: rest)) == "second loop in a"
 
-    _ = send("ann", edit_request(3, 4, 6, ""))
-    expect error_of(expand("ann", rest)) == "gone"
+    _ = send("ann", replace_lines(3, 4, 6, ""))
+    expect error_of(ask("expand", handle: rest)) == "gone"
   })
 }
 
 test "the edits behind a refused one are refused too" with scenarios {
   with_server(() => {
     _ = open("ann", "a", "x")
-    replies = send_all("ann", [edit_request(1, 1, 9, ""), edit_request(2, 1, 1, "y")])
+    replies = send_all("ann", [replace_lines(1, 1, 9, ""), replace_lines(2, 1, 1, "y")])
     expect replies.map(reply => error_of(reply)) == ["out_of_range", "wrong_version"]
 
     expect error_of(open("ann", "a", "x".repeat(70_000))) == "too_large"
-    expect error_of(send("ann", edit_request(1, 1, 1, "y"))) == "not_open"
+    expect error_of(send("ann", replace_lines(1, 1, 1, "y"))) == "not_open"
   })
 }
 
@@ -208,7 +195,7 @@ test "a malformed open closes the document too, so no edit lands on the old text
     expect error_of(send("ann", `{"id":1,"op":"open","doc":"a"` + each(`,"text":null}`, "}")))
       == "bad_request"
 
-    expect error_of(send("ann", edit_request(1, 1, 1, "y"))) == "not_open"
+    expect error_of(send("ann", replace_lines(1, 1, 1, "y"))) == "not_open"
     expect say_of(send("ann", `{"id":2,"op":"expand","doc":"b","line":1}`)) == "old"
     expect error_of(send("ann", `{"id":3,"op":"open","doc":5}`)) == "bad_request"
     expect error_of(send("ann", `{"id":4,"op":5,"doc":"b"}`)) == "bad_request"
@@ -222,7 +209,7 @@ test "a document is closed" with scenarios {
     expect send("ann", `{"id":3,"op":"close","doc":"a"}`) == `{"id":3,"done":true}`
     expect error_of(send("ann", `{"id":4,"op":"close","doc":"a"}`)) == "not_open"
     expect error_of(send("ann", `{"id":5,"op":"outline","doc":"a"}`)) == "not_open"
-    expect error_of(expand("ann", handle)) == "gone"
+    expect error_of(ask("expand", handle: handle)) == "gone"
   })
 }
 
@@ -300,19 +287,6 @@ test "one editor can open 200 documents" with scenarios {
   })
 }
 
-// Shortens a reply to its id and its gist.
-fn gist(reply: Str) -> Text {
-  message = json.parse(reply)
-  flag = if message.at("paused").as_bool() == true { "paused" } else { "done" }
-  "{message.at("id").int()} {message.at("say").opt_text() else message.at("error").opt_text() else flag}"
-}
-
-fn gists(editor: Str, requests: [Text]) -> List<Text> {
-  send_all(editor, requests).map(reply => gist(reply))
-}
-
-fn numbers(count: Size) -> Text { List.filled_by(count, n => "{n}").join("\n") }
-
 test "an outline lists every part with its level, within the budget" with scenarios {
   with_server(() => {
     _ = open("ann", "a", "fn a(\n while x\n  y\n\nfn b()\n z\nend\n")
@@ -326,7 +300,7 @@ test "an outline lists every part with its level, within the budget" with scenar
       "2 done",
     ]
     expect replies[..5].map(reply => json.parse(reply).at("level").int()) == [1, 2, 3, 1, 2]
-    expect say_of(expand("ann", rest_of(replies[1]))) == "missing its end"
+    expect say_of(ask("expand", handle: rest_of(replies[1]))) == "missing its end"
 
     expect gists("ann", [`{"id":3,"op":"outline","doc":"a","levels":1,"budget":4}`])
       == ["3 function a, and more", "3 function b, and more", "3 done"]
@@ -345,15 +319,6 @@ test "code that was joined to an end is heard, with its mistake" with scenarios 
 
 const commented_end = "fn a()\n  for x in xs\n    f(x)\n  end # TODO stop early\n  g()\nend"
 
-// Asks about a line of the document "a".
-fn ask(op: Str, line: Int) -> Text {
-  send("ann", request(2, op).put("doc", "a").put("line", line).finish())
-}
-
-fn go(to: Str, line: Int) -> Text {
-  send("ann", request(2, "go").put("to", to).put("doc", "a").put("line", line).finish())
-}
-
 test "a comment after an end is in the outline, and isn't a mistake" with scenarios {
   with_server(() => {
     _ = open("ann", "a", commented_end)
@@ -367,7 +332,7 @@ test "a comment after an end is in the outline, and isn't a mistake" with scenar
       "2 done",
     ]
     expect replies[..5].map(reply => json.parse(reply).at("level").int()) == [1, 2, 3, 3, 2]
-    expect error_of(go("next_mistake", 1)) == "nothing_there"
+    expect error_of(ask("go", 1, to: "next_mistake")) == "nothing_there"
   })
 }
 
@@ -381,33 +346,20 @@ test "an end with a comment is expanded as its block's last part" with scenarios
     cut = hear(send("ann", `{"id":2,"op":"expand","doc":"a","line":2,"budget":11}`), 11)
     expect cut.say == "for x in xs, 2 parts; f of x; and more"
     expect cut.left_out.map(part => (part.line, part.kind)) == [(4, "end")]
-    expect say_of(expand("ann", cut.rest else "")) == "end comment TODO stop early"
+    expect say_of(ask("expand", handle: cut.rest else "")) == "end comment TODO stop early"
   })
 }
 
 test "an end is reached only while it has its comment" with scenarios {
   with_server(() => {
     _ = open("ann", "a", commented_end)
-    expect hear(go("next", 3), 20).lines() == [4]
-    expect hear(go("previous", 4), 20).lines() == [3]
+    expect hear(ask("go", 3, to: "next"), 20).lines() == [4]
+    expect hear(ask("go", 4, to: "previous"), 20).lines() == [3]
 
     _ = send("ann", change("a", 1, (4, 6), (4, 24), ""))
     expect say_of(ask("expand", 2)) == "for x in xs, 1 part; f of x"
-    expect error_of(go("next", 3)) == "nothing_there"
+    expect error_of(ask("go", 3, to: "next")) == "nothing_there"
   })
-}
-
-// Returns the words of an answer, and of each `rest` that follows from it.
-fn words_from(first_reply: Str, budget: Int) -> List<Text> {
-  var heard = hear(first_reply, budget), words = List<Text>()
-  loop {
-    words.append(samples.plain_words(heard.say.trim_suffix(" and more")))
-    rest = heard.rest else return words
-    heard = hear(
-      send("ann", request(3, "expand").put("handle", rest).put("budget", budget).finish()),
-      budget,
-    )
-  }
 }
 
 test "a full outline leads to the words of a comment on any line" (
@@ -419,7 +371,8 @@ test "a full outline leads to the words of a comment on any line" (
     _ = open("ann", "a", List.filled_by(code.size, at => "{code[at]}# note {at} here").join("\n"))
     replies =
       send_all("ann", [request(2, "outline").put("doc", "a").put("budget", budget).finish()])
-    heard = replies[..replies.size - 1].flat_map(entry => words_from(entry, budget)).join(" ")
+    answers = replies[..replies.size - 1].flat_map(entry => hear_to_the_end(entry, budget))
+    heard = answers.flat_map(answer => answer.words()).join(" ")
     for at in 0..code.size { expect heard.contains("note {at} here") }
   })
 }
@@ -430,7 +383,7 @@ test "assigning to a call or a sum is a mistake, which go stops at" with scenari
       "x = 1", "xs(0) = 2", "x + 1 = y", "f(x)[0] = 2", "xs[f(i)][0] = 2", "1 = 2", "xs(0) =",
     ]
     _ = open("ann", "a", lines.join("\n"))
-    expect [1, 2, 3, 4, 6].map(line => say_of(go("next_mistake", line))) == [
+    expect [1, 2, 3, 4, 6].map(line => say_of(ask("go", line, to: "next_mistake"))) == [
       "xs of 0 close becomes 2, mistake: bad assignment",
       "x plus 1 becomes y, mistake: bad assignment",
       "f of x close at 0 close becomes 2, mistake: bad assignment",
@@ -447,12 +400,12 @@ test "an outline pauses until more is asked for, and keeps to the text that it b
     _ = open("ann", "a", numbers(4))
     expect gists("ann", [`{"id":2,"op":"outline","doc":"a","count":2}`])
       == ["2 0", "2 1", "2 paused"]
-    expect send("ann", edit_request(1, 1, 4, "")) == `{"id":1,"version":2,"lines":1}`
+    expect send("ann", replace_lines(1, 1, 4, "")) == `{"id":1,"version":2,"lines":1}`
 
     replies = send_all("ann", [`{"id":3,"op":"more","outline":2,"count":2}`])
     expect replies.map(reply => gist(reply)) == ["3 done", "2 2", "2 3", "2 done"]
-    expect error_of(expand("ann", first_handle(replies[1], "parts"))) == "gone"
-    expect say_of(expand("ann", first_handle(replies[2], "parts"))) == "3"
+    expect error_of(ask("expand", handle: first_handle(replies[1], "parts"))) == "gone"
+    expect say_of(ask("expand", handle: first_handle(replies[2], "parts"))) == "3"
     expect gists("ann", [`{"id":4,"op":"more","outline":2}`]) == ["4 no_such_outline"]
   })
 }
@@ -469,13 +422,11 @@ test "the budget is 20 words and the count 50 entries, unless they're given" wit
   })
 }
 
-const ask_where = `{"id":9,"op":"where","doc":"a","line":1}`
-
 test "a question jumps ahead of outlines, which take turns" with scenarios {
   with_server(() => {
     _ = open("ann", "a", numbers(2))
     outlines = [`{"id":2,"op":"outline","doc":"a"}`, `{"id":3,"op":"outline","doc":"a"}`]
-    expect gists("ann", [outlines[0], outlines[1], ask_where])
+    expect gists("ann", [outlines[0], outlines[1], where_request])
       == ["9 outside any function", "2 0", "3 0", "2 1", "3 1", "2 done", "3 done"]
   })
 }
@@ -494,7 +445,7 @@ test "a question waits for at most one batch of the largest outline" with scenar
     // While the server is frozen, the question arrives and the editor takes what was already sent.
     main_host().pause(10s)
     cancel = `{"id":3,"op":"cancel","outline":2}`
-    expect not send_all("ann", [ask_where, cancel]).is_empty()
+    expect not send_all("ann", [where_request, cancel]).is_empty()
 
     later = write_bytes("ann", "", 20s).bytes().utf8_lossy()
     (entries, _) = later.cut_text(`{"id":9,`)
@@ -519,9 +470,9 @@ test "outlines list each part once and in order, whatever is asked meanwhile" (
 test "half a request doesn't stop an outline" with scenarios {
   with_server(() => {
     _ = open("ann", "a", numbers(1))
-    reply = write_bytes("ann", `{"id":2,"op":"outline","doc":"a"}` + "\n" + ask_where[..9], 1s)
+    reply = write_bytes("ann", `{"id":2,"op":"outline","doc":"a"}` + "\n" + where_request[..9], 1s)
     expect reply.bytes().utf8_lossy().lines().map(line => gist(line)) == ["2 0", "2 done"]
-    expect gists("ann", [ask_where[9..]]) == ["9 outside any function"]
+    expect gists("ann", [where_request[9..]]) == ["9 outside any function"]
   })
 }
 
@@ -546,7 +497,7 @@ test "outlines are limited, and can be canceled" with scenarios {
 test "editors that act at once each hear only their own code" with scenarios {
   with_server(() => {
     for n in 0..3 { _ = open("editor-{n}", "a", "fn f{n}()\nend") }
-    requests: List<Text> = [`{"id":2,"op":"outline","doc":"a"}`, ask_where]
+    requests: List<Text> = [`{"id":2,"op":"outline","doc":"a"}`, where_request]
     heard = simulate(only: [], () => tasks.map_index(3, n => gists("editor-{n}", requests)))
     for n, replies in heard {
       expect replies == ["9 in f{n}", "2 function f{n} of nothing, empty", "2 done"]
@@ -567,69 +518,40 @@ test "a quiet editor stays connected, and doesn't hold up a shutdown" with scena
   })
 }
 
-// Begins a question about a name in the document "a".
-fn about(op: Str, line: Int) -> json.Writer { request(2, op).put("doc", "a").put("line", line) }
-
-fn at_column(op: Str, line: Int, column: Int) -> Text {
-  send("ann", about(op, line).put("column", column).finish())
-}
-
-fn by_name(op: Str, line: Int, name: Str, budget: Int = 20) -> Text {
-  send("ann", about(op, line).put("name", name).put("budget", budget).finish())
-}
-
-// Returns an answer's words, and then the line and column of each part, and of each one left out.
-fn placed(reply: Str) -> Text {
-  heard = hear(reply, 30)
-  lists = [heard.parts, heard.left_out].map(parts => {
-    parts.map(part => "{part.line}:{part.column.map(column => "{column}") else "none"}").join(" ")
-  })
-
-  "{heard.say} [{lists[0]}] [{lists[1]}]"
-}
-
 test "a name is followed to its definition" with scenarios {
   with_server(() => {
     _ = open("ann", "a", samples.shop)
     for column in [16, 21] {
-      expect placed(at_column("definition", 5, column))
+      expect placed(ask("definition", 5, column: column))
         == "function price of item, 1 part [14:4] []"
     }
 
-    expect placed(at_column("definition", 5, 22)) == "for item in items, 3 parts [4:7] []"
-    expect placed(by_name("definition", 15, "item"))
+    expect placed(ask("definition", 5, column: 22)) == "for item in items, 3 parts [4:7] []"
+    expect placed(ask("definition", 15, name: "item"))
       == "parameter of function price of item, 1 part [14:10] []"
-    expect placed(by_name("definition", 1, "total")) == "function total of items, 3 parts [2:4] []"
-    expect placed(at_column("definition", 7, 17)) == "let sum be 0 [3:7] []"
-    for reply in [at_column("definition", 7, 11), by_name("definition", 7, "sum")] {
+    expect placed(ask("definition", 1, name: "total"))
+      == "function total of items, 3 parts [2:4] []"
+    expect placed(ask("definition", 7, column: 17)) == "let sum be 0 [3:7] []"
+    for reply in [ask("definition", 7, column: 11), ask("definition", 7, name: "sum")] {
       expect placed(reply) == "let sum be sum plus 1 [7:11] []"
     }
 
     handle = first_handle(ask("expand", 15), "parts")
-    expect placed(
-      send("ann", request(2, "definition").put("handle", handle).put("column", 17).finish())
-    ) == "let tax be 2 [1:5] []"
-    expect not expand("ann", handle).contains("column")
+    expect placed(ask("definition", handle: handle, column: 17)) == "let tax be 2 [1:5] []"
+    expect not ask("expand", handle: handle).contains("column")
   })
-}
-
-fn open_with_builtins(text: Str, builtins: Str) -> Text {
-  send(
-    "ann",
-    request(1, "open").put("doc", "a").put("text", text).raw("builtins", builtins).finish(),
-  )
 }
 
 test "a name with no defining line is built-in or undefined" with scenarios {
   with_server(() => {
     _ = open("ann", "a", samples.shop)
-    expect placed(by_name("definition", 12, "cost", 3)) == "cost is undefined [] []"
-    expect placed(by_name("definition", 12, "print", 3)) == "print is built-in [] []"
-    expect say_of(by_name("definition", 12, "Sum")) == "Sum is undefined"
+    expect placed(ask("definition", 12, name: "cost", budget: 3)) == "cost is undefined [] []"
+    expect placed(ask("definition", 12, name: "print", budget: 3)) == "print is built-in [] []"
+    expect say_of(ask("definition", 12, name: "Sum")) == "Sum is undefined"
 
     _ = open_with_builtins(samples.shop, `["summ","tax"]`)
-    _ = send("ann", edit_request(1, 18, 18, "\n"))
-    expect ["summ", "print", "tax"].map(name => say_of(by_name("definition", 12, name)))
+    _ = send("ann", replace_lines(1, 18, 18, "\n"))
+    expect ["summ", "print", "tax"].map(name => say_of(ask("definition", 12, name: name)))
       == ["summ is built-in", "print is undefined", "let tax be 2"]
   })
 }
@@ -654,16 +576,15 @@ test "a question about a name needs either a column that's at one, or a name" wi
     op = each("definition", "uses")
     _ = open("ann", "a", samples.shop)
     for (line, column) in [(10, 24), (18, 9), (3, 3), (1, 12)] {
-      expect error_of(at_column(op, line, column)) == "nothing_there"
+      expect error_of(ask(op, line, column: column)) == "nothing_there"
     }
 
     for column in [13, 0, Int.min_value(), Int.max_value()] {
-      expect error_of(at_column(op, 1, column)) == "out_of_range"
+      expect error_of(ask(op, 1, column: column)) == "out_of_range"
     }
 
-    for name in ["a b", "end", ""] { expect error_of(by_name(op, 1, name)) == "bad_request" }
-    expect error_of(send("ann", about(op, 1).put("name", "tax").put("column", 5).finish()))
-      == "bad_request"
+    for name in ["a b", "end", ""] { expect error_of(ask(op, 1, name: name)) == "bad_request" }
+    expect error_of(ask(op, 1, column: 5, name: "tax")) == "bad_request"
     expect error_of(ask(op, 1)) == "bad_request"
   })
 }
@@ -671,46 +592,46 @@ test "a question about a name needs either a column that's at one, or a name" wi
 test "the rest of a definition carries on, and starts again after an edit" with scenarios {
   with_server(() => {
     _ = open("ann", "a", "fn f(a, a)\nend")
-    reply = by_name("definition", 1, "a", 5)
+    reply = ask("definition", 1, name: "a", budget: 5)
     expect placed(reply) == "parameter of function, and more [] [1:6]"
-    expect placed(expand("ann", rest_of(reply))) == "f of a comma a, empty [1:6] []"
+    expect placed(ask("expand", handle: rest_of(reply))) == "f of a comma a, empty [1:6] []"
 
     _ = send("ann", change("a", 1, (1, 4), (1, 5), "go"))
-    expect placed(expand("ann", rest_of(reply)))
+    expect placed(ask("expand", handle: rest_of(reply)))
       == "parameter of function go of a comma a, empty [1:7] []"
     _ = send("ann", change("a", 2, (1, 7), (1, 11), "b"))
-    expect placed(expand("ann", rest_of(reply))) == "function go of b, empty [1:none] []"
+    expect placed(ask("expand", handle: rest_of(reply))) == "function go of b, empty [1:none] []"
   })
 }
 
 test "a name's uses are listed, but not those of another that's spelled the same" with scenarios {
   with_server(() => {
     _ = open("ann", "a", samples.shop)
-    expect placed(by_name("uses", 3, "sum", 21))
+    expect placed(ask("uses", 3, name: "sum", budget: 21))
       == "let sum be 0, used on 2 lines; let sum be sum plus 1; "
         + "sum becomes sum plus cost comment sum [3:7 7:17 10:5] []"
-    expect say_of(by_name("uses", 8, "sum"))
+    expect say_of(ask("uses", 8, name: "sum"))
       == "let sum be sum plus 1, used on 1 line; print of sum"
-    expect say_of(by_name("uses", 5, "total")) == "function total of items, 3 parts, unused"
-    expect say_of(by_name("uses", 18, "n"))
+    expect say_of(ask("uses", 5, name: "total")) == "function total of items, 3 parts, unused"
+    expect say_of(ask("uses", 18, name: "n"))
       == "let n be price of 1, used on 1 line; print of quote price unquote comma n"
-    expect placed(by_name("uses", 15, "n")) == "n is undefined [] []"
-    expect placed(by_name("uses", 8, "print")) == "print is built-in [] []"
+    expect placed(ask("uses", 15, name: "n")) == "n is undefined [] []"
+    expect placed(ask("uses", 8, name: "print")) == "print is built-in [] []"
   })
 }
 
 test "a use in another function says where it is" with scenarios {
   with_server(() => {
     _ = open("ann", "a", samples.shop)
-    expect say_of(by_name("uses", 5, "price", 30))
+    expect say_of(ask("uses", 5, name: "price", budget: 30))
       == "function price of item, 1 part, used on 2 lines; in total, let cost be price of item; "
         + "outside any function, let n be price of 1"
-    expect say_of(by_name("uses", 5, "tax", 30))
+    expect say_of(ask("uses", 5, name: "tax", budget: 30))
       == "let tax be 2, used on 1 line; in price, return item times tax"
 
     _ = open("ann", "a", "fn f()\nf\nend\nfn f()\nf\nend\nfn\nf\nf")
-    expect say_of(by_name("uses", 1, "f")) == "function f of nothing, 1 part, unused"
-    expect say_of(by_name("uses", 2, "f", 30))
+    expect say_of(ask("uses", 1, name: "f")) == "function f of nothing, 1 part, unused"
+    expect say_of(ask("uses", 2, name: "f", budget: 30))
       == "function f of nothing, 1 part, used on 4 lines; in f, f; f; "
         + "in an unfinished unnamed function, f; in an unfinished unnamed function, f"
   })
@@ -719,47 +640,47 @@ test "a use in another function says where it is" with scenarios {
 test "the rest of a name's uses carries on with the present ones" with scenarios {
   with_server(() => {
     _ = open("ann", "a", samples.shop)
-    reply = by_name("uses", 3, "sum")
+    reply = ask("uses", 3, name: "sum")
     expect placed(reply)
       == "let sum be 0, used on 2 lines; let sum be sum plus 1; and more [3:7 7:17] [10:5]"
     rest = rest_of(reply)
-    expect placed(expand("ann", rest)) == "sum becomes sum plus cost comment sum [10:5] []"
+    expect placed(ask("expand", handle: rest)) == "sum becomes sum plus cost comment sum [10:5] []"
 
     _ = send("ann", change("a", 1, (12, 10), (12, 14), "sum"))
-    expect say_of(expand("ann", rest))
+    expect say_of(ask("expand", handle: rest))
       == "sum becomes sum plus cost comment sum; return sum plus cost"
     _ = send("ann", change("a", 2, (3, 7), (3, 10), "acc"))
-    expect error_of(expand("ann", rest)) == "nothing_there"
-    _ = send("ann", edit_request(3, 3, 4, ""))
-    expect error_of(expand("ann", rest)) == "gone"
+    expect error_of(ask("expand", handle: rest)) == "nothing_there"
+    _ = send("ann", replace_lines(3, 3, 4, ""))
+    expect error_of(ask("expand", handle: rest)) == "gone"
   })
 }
 
 test "the rest of a name's uses needs its own line, but not a use on it" with scenarios {
   with_server(() => {
     _ = open("ann", "a", "fn f(x)\n1 + x\n2 + x\nend")
-    rest = rest_of(by_name("uses", 1, "x", 14))
+    rest = rest_of(ask("uses", 1, name: "x", budget: 14))
 
     // The definition moves down and along.
-    _ = send("ann", edit_request(1, 1, 1, "let x = 0\n"))
+    _ = send("ann", replace_lines(1, 1, 1, "let x = 0\n"))
     _ = send("ann", change("a", 2, (2, 6), (2, 6), "y, "))
-    expect placed(expand("ann", rest)) == "1 plus x; 2 plus x [3:5 4:5] []"
+    expect placed(ask("expand", handle: rest)) == "1 plus x; 2 plus x [3:5 4:5] []"
     _ = send("ann", change("a", 3, (3, 5), (3, 6), "y"))
-    expect placed(expand("ann", rest)) == "2 plus x [4:5] []"
+    expect placed(ask("expand", handle: rest)) == "2 plus x [4:5] []"
     _ = send("ann", change("a", 4, (4, 5), (4, 6), "y"))
-    expect error_of(expand("ann", rest)) == "nothing_there"
-    _ = send("ann", edit_request(5, 3, 4, ""))
-    expect error_of(expand("ann", rest)) == "gone"
+    expect error_of(ask("expand", handle: rest)) == "nothing_there"
+    _ = send("ann", replace_lines(5, 3, 4, ""))
+    expect error_of(ask("expand", handle: rest)) == "gone"
   })
 }
 
 test "the rest of a parameter's uses never becomes that of its function" with scenarios {
   with_server(() => {
     _ = open("ann", "a", "fn f(f)\nf(1)\nend")
-    rest = rest_of(by_name("uses", 2, "f", each(3, 14)))
-    expect say_of(expand("ann", rest)).ends_with("f of 1")
+    rest = rest_of(ask("uses", 2, name: "f", budget: each(3, 14)))
+    expect say_of(ask("expand", handle: rest)).ends_with("f of 1")
     _ = send("ann", change("a", 1, (1, 6), (1, 7), ""))
-    expect error_of(expand("ann", rest)) == "nothing_there"
+    expect error_of(ask("expand", handle: rest)) == "nothing_there"
   })
 }
 
@@ -767,31 +688,18 @@ test "names are followed through broken code" with scenarios {
   with_server(() => {
     broken = "fn price(a\n  let k = a +\n  for x in\n    price(x, k\n"
     _ = open("ann", "a", broken + "fn price(b)\n  return price(k) + a\nend")
-    expect hear(by_name("uses", 4, "x"), 20).lines() == [3, 4]
-    expect hear(by_name("uses", 2, "a"), 20).lines() == [1, 2]
+    expect hear(ask("uses", 4, name: "x"), 20).lines() == [3, 4]
+    expect hear(ask("uses", 2, name: "a"), 20).lines() == [1, 2]
     for line in [4, 6] {
-      expect hear(by_name("definition", line, "price"), 20).lines() == [5]
+      expect hear(ask("definition", line, name: "price"), 20).lines() == [5]
     }
 
     for name in ["k", "a"] {
-      expect say_of(by_name("definition", 6, name)) == "{name} is undefined"
+      expect say_of(ask("definition", 6, name: name)) == "{name} is undefined"
     }
 
-    expect say_of(at_column("uses", 1, 4)).ends_with(", unused")
+    expect say_of(ask("uses", 1, column: 4)).ends_with(", unused")
   })
-}
-
-// Returns the line and column of each part that an answer and its rests say.
-fn spots_from(first_reply: Str, budget: Int) -> List<(Int, Int?)> {
-  var heard = hear(first_reply, budget), spots = List<(Int, Int?)>()
-  loop {
-    spots.append(heard.parts.map(part => (part.line, part.column)))
-    rest = heard.rest else return spots
-    heard = hear(
-      send("ann", request(3, "expand").put("handle", rest).put("budget", budget).finish()),
-      budget,
-    )
-  }
 }
 
 test "uses and its rests list what the plain model does" (
@@ -804,8 +712,9 @@ test "uses and its rests list what the plain model does" (
     document = samples.document_of(text)
     spots = name_model.spots_in(document)
     for spot in spots.filter(one => one.opening != "") {
-      asked = about("uses", spot.line + 1).put("column", spot.column).put("budget", budget)
-      expect spots_from(send("ann", asked.finish()), budget)
+      reply = ask("uses", spot.line + 1, column: spot.column, budget: budget)
+      parts = hear_to_the_end(reply, budget).flat_map(answer => answer.parts)
+      expect parts.map(part => (part.line, part.column))
         == ([spot] + name_model.uses_of(document, spots, spot)).map(
           one => (one.line + 1, some(one.column))
         )
@@ -816,30 +725,31 @@ test "uses and its rests list what the plain model does" (
 test "a move reaches the nearest undefined name, which isn't a mistake" with scenarios {
   with_server(() => {
     _ = open("ann", "a", samples.shop)
-    expect placed(go("next_undefined", 1)) == "summ is undefined, return summ plus cost [12:10] []"
+    expect placed(ask("go", 1, to: "next_undefined"))
+      == "summ is undefined, return summ plus cost [12:10] []"
     for (to, line) in [("next_undefined", 12), ("previous_undefined", 12), ("next_mistake", 1)] {
-      expect error_of(go(to, line)) == "nothing_there"
+      expect error_of(ask("go", line, to: to)) == "nothing_there"
     }
 
     _ = open_with_builtins(samples.shop, `["summ"]`)
-    expect say_of(go("next_undefined", 1)) == "print is undefined, print of sum"
-    expect placed(go("previous_undefined", 18))
+    expect say_of(ask("go", 1, to: "next_undefined")) == "print is undefined, print of sum"
+    expect placed(ask("go", 18, to: "previous_undefined"))
       == "cost is undefined, return summ plus cost [12:17] []"
-    expect error_of(go("next_undefined", 18)) == "nothing_there"
+    expect error_of(ask("go", 18, to: "next_undefined")) == "nothing_there"
   })
 }
 
 test "the rest of an undefined name's line starts again after an edit" with scenarios {
   with_server(() => {
     _ = open("ann", "a", "\nx + y")
-    reply = send("ann", about("go", 1).put("to", "next_undefined").put("budget", 5).finish())
+    reply = ask("go", 1, to: "next_undefined", budget: 5)
     expect placed(reply) == "x is undefined, and more [] [2:1]"
-    expect placed(expand("ann", rest_of(reply))) == "x plus y [2:1] []"
+    expect placed(ask("expand", handle: rest_of(reply))) == "x plus y [2:1] []"
 
-    _ = send("ann", edit_request(1, 1, 1, "let x = 1\n"))
-    expect placed(expand("ann", rest_of(reply))) == "y is undefined, x plus y [3:5] []"
-    _ = send("ann", edit_request(2, 1, 1, "let y = 1\n"))
-    expect placed(expand("ann", rest_of(reply))) == "x plus y [4:none] []"
+    _ = send("ann", replace_lines(1, 1, 1, "let x = 1\n"))
+    expect placed(ask("expand", handle: rest_of(reply))) == "y is undefined, x plus y [3:5] []"
+    _ = send("ann", replace_lines(2, 1, 1, "let y = 1\n"))
+    expect placed(ask("expand", handle: rest_of(reply))) == "x plus y [4:none] []"
   })
 }
 
@@ -863,144 +773,94 @@ test "questions about names jump ahead of an outline" with scenarios {
   })
 }
 
-const traced = """
-  fn total(items)
-    let sum = 0
-    for item in items
-      sum = sum + item
-      print(item) # trace
-    end
-    return sum
-  end
-
-  fn main()
-    print(total([1, 2]))
-  end
-  """
+const traced_parts: List<Int> = [1, 2, 3, 4, 5, 7, 10, 11]
 
 // Returns the lines of `traced` that have these numbers, each with `indent` and a line feed.
 fn traced_lines(line_numbers: [Int], indent: Str = "") -> Text {
   line_numbers.map(number => "{indent}{traced.lines()[number - 1]}\n").join("")
 }
 
-// Opens `traced`, and returns the handles of its outline.
-fn open_traced() -> List<Text> {
-  _ = open("ann", "a", traced)
-  entries = send_all("ann", [`{"id":2,"op":"outline","doc":"a"}`])
-  entries[..entries.size - 1].map(entry => first_handle(entry, "parts"))
-}
-
-fn replace_traced(text: Str) { _ = send("ann", change("a", 1, (1, 1), (12, 4), text)) }
-
-// Returns the line that each handle leads to, or else its error.
-fn destinations(handles: [Text]) -> Text {
-  handles
-    .map(handle => {
-      reply = expand("ann", handle)
-      json.parse(reply).at("error").opt_text() else "{hear(reply, 20).lines()[0]}"
-    })
-    .join(" ")
-}
-
-fn formatted() -> Text {
-  "# Shop\n{traced}".replace("\n\n", "\n").replace("  ", "\t").replace("\n", "\r\n")
-}
-
-fn respelled() -> Text { traced.replace("sum = 0", "sum=0").replace(" # trace", "") }
-
 test "handles are kept when their lines are indented" with scenarios {
   with_server(() => {
     indented = traced_lines([3, 4, 5, 6], "  ")
     for request in [
-      edit_request(1, 3, 7, indented),
+      replace_lines(1, 3, 7, indented),
       change("a", 1, (3, 3), (6, 3), indented[2..].trim_suffix("end\n")),
-      edit_request(1, 4, 5, traced_lines([4])),
+      replace_lines(1, 4, 5, traced_lines([4])),
     ] {
-      handles = open_traced()
+      handles = open_with_handles(traced, traced_parts)
       expect send("ann", request) == `{"id":1,"version":2,"lines":12}`
       expect destinations(handles) == "1 2 3 4 5 7 10 11"
-      expect say_of(expand("ann", handles[3])) == "sum becomes sum plus item"
+      expect say_of(ask("expand", handle: handles[3])) == "sum becomes sum plus item"
     }
   })
 }
 
 test "handles are kept when the whole text is formatted" with scenarios {
   with_server(() => {
-    handles = open_traced()
-    replace_traced(formatted())
+    handles = open_with_handles(traced, traced_parts)
+    rewrite(1, traced, samples.formatted())
     expect destinations(handles) == "2 3 4 5 6 8 10 11"
   })
 }
 
 test "handles are kept when their lines are put inside a new block" with scenarios {
   with_server(() => {
-    handles = open_traced()
-    _ = send("ann", edit_request(1, 4, 6, "    if item > 0\n{traced_lines([4, 5], "  ")}    end\n"))
+    handles = open_with_handles(traced, traced_parts)
+    _ = send(
+      "ann",
+      replace_lines(1, 4, 6, "    if item > 0\n{traced_lines([4, 5], "  ")}    end\n"),
+    )
     expect destinations(handles) == "1 2 3 5 6 9 12 13"
-    expect say_of(send("ann", request(2, "where").put("handle", handles[3]).finish()))
-      == "branch of the loop in total"
+    expect say_of(ask("where", handle: handles[3])) == "branch of the loop in total"
   })
 }
 
 test "handles follow lines and functions that are moved" with scenarios {
   with_server(() => {
-    var handles = open_traced()
-    _ = send("ann", edit_request(1, 4, 6, traced_lines([5, 4])))
+    var handles = open_with_handles(traced, traced_parts)
+    _ = send("ann", replace_lines(1, 4, 6, traced_lines([5, 4])))
     expect destinations(handles) == "1 2 3 5 4 7 10 11"
 
-    handles = open_traced()
-    replace_traced(traced_lines([10, 11, 12, 9, 1, 2, 3, 4, 5, 6, 7, 8]))
+    handles = open_with_handles(traced, traced_parts)
+    rewrite(1, traced, traced_lines([10, 11, 12, 9, 1, 2, 3, 4, 5, 6, 7, 8]))
     expect destinations(handles) == "5 6 7 8 9 11 1 2"
   })
 }
 
 test "a line with other inner spaces, or without its comment, is another line" with scenarios {
   with_server(() => {
-    handles = open_traced()
-    replace_traced(respelled())
+    handles = open_with_handles(traced, traced_parts)
+    rewrite(1, traced, samples.respelled())
     expect destinations(handles) == "1 gone 3 4 gone 7 10 11"
   })
 }
 
 test "a rest is kept if the lines that it depends on are written again" with scenarios {
   with_server(() => {
-    _ = open_traced()
-    reply = by_name("uses", 2, "sum", 12)
+    _ = open("ann", "a", traced)
+    reply = ask("uses", 2, name: "sum", budget: 12)
     expect say_of(reply) == "let sum be 0, used on 2 lines; and more"
-    replace_traced(formatted())
-    expect placed(expand("ann", rest_of(reply)))
+    rewrite(1, traced, samples.formatted())
+    expect placed(ask("expand", handle: rest_of(reply)))
       == "sum becomes sum plus item; return sum [5:3 8:9] []"
 
-    _ = open_traced()
-    rest = rest_of(by_name("uses", 2, "sum", 12))
-    replace_traced(respelled())
-    expect error_of(expand("ann", rest)) == "gone"
+    _ = open("ann", "a", traced)
+    rest = rest_of(ask("uses", 2, name: "sum", budget: 12))
+    rewrite(1, traced, samples.respelled())
+    expect error_of(ask("expand", handle: rest)) == "gone"
   })
 }
 
 test "a line that's put back by a later edit, or by an open, has a new handle" with scenarios {
   with_server(() => {
-    handles = open_traced()
-    _ = send("ann", edit_request(1, 4, 5, ""))
-    _ = send("ann", edit_request(2, 4, 4, traced_lines([4])))
+    handles = open_with_handles(traced, traced_parts)
+    _ = send("ann", replace_lines(1, 4, 5, ""))
+    _ = send("ann", replace_lines(2, 4, 4, traced_lines([4])))
     expect destinations(handles) == "1 2 3 gone 5 7 10 11"
     _ = open("ann", "a", traced)
     expect destinations(handles) == "gone gone gone gone gone gone gone gone"
   })
-}
-
-// Opens code whose lines are separated by `|`, and returns the handles of the numbered lines.
-fn open_with_handles(code: Str, lines: [Int]) -> List<Text> {
-  _ = open("ann", "a", code.replace("|", "\n"))
-  lines.map(line => first_handle(ask("expand", line), "parts"))
-}
-
-// Replaces the whole text, which was `before`. The lines are separated by `|`.
-fn rewrite(version: Int, before: Str, after: Str) {
-  lines = before.split('|').list()
-  end = (lines.size, lines[lines.size - 1].char_count() + 1)
-  expect send("ann", change("a", version, (1, 1), end, after.replace("|", "\n")))
-    .contains(`"version":`)
 }
 
 test "a handle doesn't pass to a line that's spelled the same in another function" with scenarios {
@@ -1038,8 +898,8 @@ const four_calls = "fn a(v)|one(v)|two(v)|three(v)|four(v)|end"
 
 // Opens `four_calls`, and returns a `rest` that stops before `two(v)`.
 fn rest_of_four_calls() -> Text {
-  _ = open_with_handles(four_calls, [])
-  reply = send("ann", about("expand", 1).put("budget", 11).finish())
+  _ = open("ann", "a", four_calls.replace("|", "\n"))
+  reply = ask("expand", 1, budget: 11)
   expect say_of(reply) == "function a of v, 4 parts; one of v; and more"
   rest_of(reply)
 }
@@ -1051,10 +911,10 @@ test "the rest of an expand carries on in that part, when its line is put in a b
     if each(true, false) {
       rewrite(1, four_calls, "fn a(v)|one(v)|if v|two(v)|end|three(v)|four(v)|end")
     } else {
-      _ = send_all("ann", [edit_request(1, 3, 3, "if v\n"), edit_request(2, 5, 5, "end\n")])
+      _ = send_all("ann", [replace_lines(1, 3, 3, "if v\n"), replace_lines(2, 5, 5, "end\n")])
     }
 
-    expect say_of(expand("ann", rest)) == "if v, 1 part; three of v; four of v"
+    expect say_of(ask("expand", handle: rest)) == "if v, 1 part; three of v; four of v"
   })
 }
 
@@ -1068,8 +928,8 @@ test "the rest of an expand needs that part, and its own line inside it" with sc
     )
 
     rest = rest_of_four_calls()
-    _ = send("ann", edit_request(1, line, next_line, text))
-    expect error_of(expand("ann", rest)) == error
+    _ = send("ann", replace_lines(1, line, next_line, text))
+    expect error_of(ask("expand", handle: rest)) == error
   })
 }
 
@@ -1078,9 +938,9 @@ test "a rest passes over new lines above it, and its own rest stays in the same 
   with_server(() => {
     rest = rest_of_four_calls()
     rewrite(1, four_calls, "fn a(v)|one(v)|new()|while v|if v|two(v)|end|end|three(v)|four(v)|end")
-    reply = send("ann", request(3, "expand").put("handle", rest).put("budget", 4).finish())
+    reply = ask("expand", handle: rest, budget: 4)
     expect say_of(reply) == "while v, and more"
-    expect say_of(expand("ann", rest_of(reply))) == "1 part; three of v; four of v"
+    expect say_of(ask("expand", handle: rest_of(reply))) == "1 part; three of v; four of v"
   })
 }
 
@@ -1088,22 +948,19 @@ test "every kind of rest is gone once parts change their order, but later ones a
     with scenarios {
   with_server(() => {
     _ = open("ann", "a", "fn a(v)\nwhile x\nend\np\nq\nr")
-    questions = [
-      about("where", 2),
-      about("expand", 1),
-      about("go", 1).put("to", "next_undefined"),
-      about("definition", 1).put("name", "v"),
-      request(2, "outline").put("doc", "a").put("count", 1),
-    ].map(asked => asked.put("budget", 3).finish())
-    asked = each(questions)
-    rest = rest_of(send_all("ann", [asked])[0])
+    asked = each(
+      `"op":"where","line":2`,
+      `"op":"expand","line":1`,
+      `"op":"go","line":1,"to":"next_undefined"`,
+      `"op":"definition","line":1,"name":"v"`,
+      `"op":"outline","count":1`,
+    )
+    rest = rest_of(send_all("ann", [`{"id":2,"doc":"a","budget":3,` + asked + "}"])[0])
     _ = send("ann", change("a", 1, (5, 1), (6, 2), "r\nq"))
-    for op in ["expand", "where"] {
-      expect error_of(send("ann", request(3, op).put("handle", rest).finish())) == "gone"
-    }
+    for op in ["expand", "where"] { expect error_of(ask(op, handle: rest)) == "gone" }
 
-    later = rest_of(send("ann", about("expand", 1).put("budget", 3).finish()))
-    expect say_of(expand("ann", later)).starts_with("a of v")
+    later = rest_of(ask("expand", 1, budget: 3))
+    expect say_of(ask("expand", handle: later)).starts_with("a of v")
   })
 }
 
@@ -1111,10 +968,10 @@ test "moving a bare end loses no rest, unless it has been a part" with scenarios
   with_server(() => {
     (comment, expected) = each(("", "one of v; if v, 2 parts"), (" # why", "gone"))
     _ = open("ann", "a", "fn a(v)\none(v)\nif v\nx\nend{comment}\ny\nend")
-    rest = rest_of(send("ann", about("expand", 1).put("budget", 8).finish()))
+    rest = rest_of(ask("expand", 1, budget: 8))
     _ = send("ann", change("a", 1, (5, 4), (5, 4 + comment.size), ""))
-    _ = send("ann", edit_request(2, 5, 7, "y\nend\n"))
-    expect gist(expand("ann", rest)) == "1 {expected}"
+    _ = send("ann", replace_lines(2, 5, 7, "y\nend\n"))
+    expect gist(ask("expand", handle: rest)) == "2 {expected}"
   })
 }
 
@@ -1123,9 +980,9 @@ test "a rest is gone for good once parts change their order" with scenarios {
     rest = rest_of_four_calls()
     moved = "fn a(v)|one(v)|three(v)|four(v)|two(v)|end"
     rewrite(1, four_calls, moved)
-    expect error_of(expand("ann", rest)) == "gone"
+    expect error_of(ask("expand", handle: rest)) == "gone"
     rewrite(2, moved, four_calls)
-    expect error_of(expand("ann", rest)) == "gone"
+    expect error_of(ask("expand", handle: rest)) == "gone"
   })
 }
 
@@ -1135,15 +992,15 @@ test "the rest of a name's uses is gone once a function moves, but not once it's
     (a, b, c) = ("fn a()|return tax|end", "fn b()|return tax|end", "fn c()|return tax|end")
     before = "let tax = 2|{a}|{b}|{c}"
     handles = open_with_handles(before, [9])
-    reply = by_name("uses", 1, "tax", 14)
+    reply = ask("uses", 1, name: "tax", budget: 14)
     expect say_of(reply) == "let tax be 2, used on 3 lines; in a, return tax; and more"
     if each(true, false) {
       rewrite(1, before, "let tax = 2|{c}|{a}|{b}")
-      expect error_of(expand("ann", rest_of(reply))) == "gone"
+      expect error_of(ask("expand", handle: rest_of(reply))) == "gone"
       expect destinations(handles) == "3"
     } else {
       rewrite(1, before, before.replace("return", "  return"))
-      expect say_of(expand("ann", rest_of(reply))) == "in b, return tax; in c, return tax"
+      expect say_of(ask("expand", handle: rest_of(reply))) == "in b, return tax; in c, return tax"
     }
   })
 }
@@ -1167,11 +1024,6 @@ test "after any edits, a rest is gone or skips nothing" (
 fn open_many_functions(editor: Str) {
   text = List.filled_by(1000, n => "fn f{n}(x)\n  let y = x + {n}\n  return y\nend").join("\n")
   expect open(editor, "a", text) == `{"id":1,"version":1,"lines":4000}`
-}
-
-// Sends a request, and reads no more than the first of what comes back.
-fn send_and_pause(editor: Str, request: Str) -> Text {
-  write_bytes_until(editor, "{request}\n", 0s, _ => true).bytes().utf8_lossy()
 }
 
 const long_outline = `{"id":2,"op":"outline","doc":"a","count":6000}`
@@ -1239,7 +1091,7 @@ test "however long an editor leaves any replies unread, it loses none" (steps: F
       }
     }
 
-    expect say_of(send("ann", ask_where)) == "in a"
+    expect say_of(send("ann", where_request)) == "in a"
   })
 }
 
@@ -1248,9 +1100,9 @@ test "a half-written line after a correct function doesn't make it sound broken"
     text = "fn total(items)\n  for item in items\n    let n = item\nprint(n)\n  end\nend\nif ready"
     _ = open("ann", "a", text)
     expect say_of(ask("where", 4)) == "loop in total"
-    expect say_of(by_name("definition", 4, "n")) == "let n be item"
+    expect say_of(ask("definition", 4, name: "n")) == "let n be item"
 
-    mistake = hear(go("next_mistake", 1), 20)
+    mistake = hear(ask("go", 1, to: "next_mistake"), 20)
     expect (mistake.say, mistake.lines()) == ("if ready, empty, missing its end", [7])
   })
 }

@@ -2,16 +2,15 @@
 import json
 import ./document { Document }
 import ./editor { error_of, hear, request, send_all }
-import ./samples { SampleLine, document_of }
+import ./samples { SampleLine, SmallBudget, document_of }
 
 // There are only two ids, so that actions often name the same outline.
 type OutlineId = Int where 10 <= it <= 11
-type Few = Int where 1 <= it <= 3
-type SmallBudget = Int where 3 <= it <= 8
+type SmallCount = Int where 1 <= it <= 3
 
 pub type Action =
-  | outline(id: OutlineId, levels: Few?, count: Few, budget: SmallBudget)
-  | more(id: OutlineId, count: Few)
+  | outline(id: OutlineId, levels: SmallCount?, count: SmallCount, budget: SmallBudget)
+  | more(id: OutlineId, count: SmallCount)
   | cancel(id: OutlineId)
   | ask
   | prepend(SampleLine)

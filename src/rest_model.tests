@@ -1,7 +1,7 @@
 // A plain model of what a `rest` says after edits, which is compared with what the server answers.
 import json
 import ./document { Change, Document, Position }
-import ./editor { error_of, hear, request, send }
+import ./editor { ask, error_of, hear, send }
 import ./samples
 
 // `N` becomes a number that no other line has, so that a line that moves keeps its handle.
@@ -52,14 +52,14 @@ pub fn Model.ask(codes: [Code], question: Question, line: u8, budget: Int) -> Mo
 }
 
 fn ask_about(question: Question, line: Int, budget: Int) -> Text {
-  asked = request(2, question.name).put("doc", "a").put("line", line + 1).put("budget", budget)
-  send("ann", (if question is :uses { asked.put("name", "v") } else { asked }).finish())
+  name: Str? = if question is :uses { "v" } else { none }
+  ask(question.name, line + 1, name: name, budget: budget)
 }
 
 // Makes the edit, and then tries the rest.
 pub fn Model.check(edit self, action: Edit) {
   @apply(action)
-  reply = send("ann", request(3, "expand").put("handle", @rest).put("budget", 10_000).finish())
+  reply = ask("expand", handle: @rest, budget: 10_000)
   (some(subject), some(line)) = (@document.find(@subject), @document.find(@unheard[0])) else {
     expect error_of(reply) == "gone"
     return

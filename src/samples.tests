@@ -83,6 +83,15 @@ pub fn SampleLine.text(self) -> Text {
 
 pub fn program(lines: [SampleLine]) -> Text { lines.map(line => line.text()).join("\n") }
 
+// A program of that many lines, each of which is its own index.
+pub fn numbers(count: Size) -> Text { List.filled_by(count, n => "{n}").join("\n") }
+
+// A drawn list that's short enough to run through the whole server.
+pub type Few<T> = List<T> where it.size <= 6
+
+// It cuts most answers short.
+pub type SmallBudget = Int where 3 <= it <= 8
+
 pub const plenty = Extent { bytes: 4 << 20, lines: 200_000 }
 
 // The lines are separated by `|` or by line feeds.
@@ -108,3 +117,26 @@ pub const shop = """
   let n = price(1)
   print("price", n)
   """
+
+pub const traced = """
+  fn total(items)
+    let sum = 0
+    for item in items
+      sum = sum + item
+      print(item) # trace
+    end
+    return sum
+  end
+
+  fn main()
+    print(total([1, 2]))
+  end
+  """
+
+// Returns `traced` under a new comment, with other indentation, blank lines and line endings.
+pub fn formatted() -> Text {
+  "# Shop\n{traced}".replace("\n\n", "\n").replace("  ", "\t").replace("\n", "\r\n")
+}
+
+// Returns `traced` with other inner spaces on line 2, and without the comment on line 5.
+pub fn respelled() -> Text { traced.replace("sum = 0", "sum=0").replace(" # trace", "") }
