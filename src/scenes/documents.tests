@@ -109,3 +109,14 @@ test "text that only resembles half of a pair is accepted" with scenarios {
     expect say_of(ask("expand", 1)) == "comment {meant}"
   })
 }
+
+test "only a line feed ends a line" with scenarios {
+  with_server(() => {
+    text = "fn a()\rend\rfn b()\rend"
+    expect open("ann", "a", text) == `{"id":1,"version":1,"lines":1}`
+    expect error_of(ask("go", 1, to: "next_function")) == "nothing_there"
+
+    expect open("ann", "a", text.replace("\r", "\r\n")) == `{"id":1,"version":1,"lines":4}`
+    expect say_of(ask("go", 1, to: "next_function")) == "function b of nothing, empty"
+  })
+}

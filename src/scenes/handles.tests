@@ -152,3 +152,17 @@ test "identical lines are followed only behind lines that are kept" with scenari
     expect destinations(handles) == "gone gone"
   })
 }
+
+test "a line that's typed in front of another, a key at a time, can lose its handle"
+    with scenarios {
+  with_server(() => {
+    var handles = open_with_handles("fn f(x)|end", [1])
+    _ = send("ann", replace_lines(1, 1, 1, "#\n"))
+    expect destinations(handles) == "2"
+
+    handles = open_with_handles("fn f(x)|end", [1])
+    _ = send("ann", replace_lines(1, 1, 1, "#"))
+    expect send("ann", change("a", 2, (1, 2), (1, 2), "\n")) == `{"id":1,"version":3,"lines":3}`
+    expect destinations(handles) == "gone"
+  })
+}

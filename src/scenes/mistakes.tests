@@ -41,3 +41,14 @@ test "a half-written line after a correct function doesn't make it sound broken"
     expect (mistake.say, mistake.lines()) == ("if ready, empty, missing its end", [7])
   })
 }
+
+test "a misplaced else or end is named, and not an unclosed string on its line" with scenarios {
+  with_server(() => {
+    _ = open("ann", "a", "fn f(x)\nif x\nelse\nelse if x == \"a\nend\nend")
+    expect say_of(ask("go", 1, to: "next_mistake"))
+      == "else if x equals quote a, empty, mistake: branch after the last else"
+
+    _ = open("ann", "a", `end "a`)
+    expect say_of(ask("expand", 1)) == "end quote a, mistake: nothing to end"
+  })
+}

@@ -167,3 +167,12 @@ test "a move reaches the nearest undefined name, which isn't a mistake" with sce
     expect error_of(ask("go", 18, to: "next_undefined")) == "nothing_there"
   })
 }
+
+test "later functions see the variables of a first one whose fn is mistyped" with scenarios {
+  with_server(() => {
+    (keyword, expected) = each(("Fn", "let price be 1"), ("fn", "function price of x, 1 part"))
+    later = "fn price(x)\nreturn x\nend\nfn b()\nreturn price(2)\nend"
+    _ = open("ann", "a", "{keyword} a()\nlet price = 1\nend\n{later}")
+    expect say_of(ask("definition", 8, name: "price")) == expected
+  })
+}

@@ -136,3 +136,16 @@ test "half a request doesn't stop an outline" with scenarios {
     expect gists("ann", [where_request[9..]]) == ["9 outside any function"]
   })
 }
+
+test "an outline carries on after its document is closed, but its handles are gone" with scenarios {
+  with_server(() => {
+    _ = open("ann", "a", "one()\ntwo()")
+    expect gists("ann", [`{"id":2,"op":"outline","doc":"a","count":1}`])
+      == ["2 one of nothing", "2 paused"]
+    expect gists("ann", [`{"id":3,"op":"close","doc":"a"}`]) == ["3 done"]
+
+    replies = send_all("ann", [`{"id":4,"op":"more","outline":2}`])
+    expect replies.map(reply => gist(reply)) == ["4 done", "2 two of nothing", "2 done"]
+    expect error_of(ask("expand", handle: first_handle(replies[1], "parts"))) == "gone"
+  })
+}

@@ -89,3 +89,11 @@ test "the rest leads past the 100 parts that are listed" with scenarios {
       == List.filled_by(150, at => at + 2)
   })
 }
+
+test "blocks outside any function are numbered across the whole document" with scenarios {
+  with_server(() => {
+    _ = open("ann", "a", "while a\nend\nfn f()\nwhile b\nend\nend\nwhile c\nend")
+    expect [1, 4, 7].map(line => say_of(ask("where", line)))
+      == ["first loop outside any function", "loop in f", "second loop outside any function"]
+  })
+}

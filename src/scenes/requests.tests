@@ -1,6 +1,6 @@
 // Requests that can't be understood.
 import server/scenarios { write_bytes }
-import /src/editor { error_of, open, send }
+import /src/editor { error_of, gists, open, send }
 import /src/main { with_server }
 
 test "a bad request is explained, and the connection carries on" with scenarios {
@@ -23,6 +23,19 @@ test "a question needs exactly one target" with scenarios {
 test "a line with no id closes the connection" with scenarios {
   with_server(() => {
     reply = write_bytes("ann", each("hello\n", "[]\n", "\{\"id\":\"1\"}\n"), 1s)
+    expect reply.bytes() == `{"error":"bad_request","message":"expected JSON with an id"}` + "\n"
+    expect reply.is_closed()
+  })
+}
+
+test "an unknown field may be repeated, but a repeated id closes the connection" with scenarios {
+  with_server(() => {
+    _ = open("ann", "a", "x")
+    start = `{"id":9,"op":"where","doc":"a","line":1,`
+    expect gists("ann", [start + `"z":1,"z":2}`]) == ["9 outside any function"]
+    expect gists("ann", [start + `"line":1}`]) == ["9 bad_request"]
+
+    reply = write_bytes("ann", start + `"id":9}` + "\n", 1s)
     expect reply.bytes() == `{"error":"bad_request","message":"expected JSON with an id"}` + "\n"
     expect reply.is_closed()
   })

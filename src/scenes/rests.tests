@@ -1,8 +1,8 @@
 // Where a `rest` carries on after an edit, and when it's gone.
 import server/scenarios
 import /src/editor {
-  ask, change, destinations, error_of, gist, open, open_with_handles, placed, replace_lines,
-  rest_of, rewrite, say_of, send, send_all,
+  ask, change, destinations, error_of, first_handle, gist, gists, open, open_with_handles, placed,
+  replace_lines, rest_of, rewrite, say_of, send, send_all,
 }
 import /src/main { with_server }
 import /src/rest_model
@@ -250,5 +250,30 @@ test "after any edits, a rest is gone or skips nothing" (
   with_server(() => {
     var model = rest_model.Model.ask(codes, question, line, budget) else return
     for action in edits { model.check(action) }
+  })
+}
+
+test "an outline's later rests are gone too, once parts change their order" with scenarios {
+  with_server(() => {
+    _ = open("ann", "a", "p\nq\na + b + c")
+    expect gists("ann", [`{"id":2,"op":"outline","doc":"a","count":2,"budget":4}`])
+      == ["2 p", "2 q", "2 paused"]
+    _ = send("ann", replace_lines(1, 1, 3, "q\np\n"))
+
+    entry = send_all("ann", [`{"id":3,"op":"more","outline":2}`])[1]
+    expect say_of(entry) == "a plus, and more"
+    expect destinations([rest_of(entry), first_handle(entry, "left_out")]) == "gone 3"
+  })
+}
+
+test "a made-up rest is gone if it has no definition to follow, or skips all of its words"
+    with scenarios {
+  with_server(() => {
+    handle = open_with_handles("let x = 1|x", [1])[0]
+    made_up = each("uses-0-1", "definition-0-1-0", "later_uses-0-1-1-x-use-0", "summary-4-1")
+    expect error_of(ask("expand", handle: "{handle}-{made_up}")) == "gone"
+
+    // Any other question needs only its line.
+    expect say_of(ask("where", handle: "{handle}-{made_up}")) == "outside any function"
   })
 }
