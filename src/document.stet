@@ -6,7 +6,7 @@ import ./refusal { Refusal }
 import ./structure { Structure }
 import ./syntax { Role, Shape }
 import ./tokens {
-  code_of, has_code, is_blank, is_padded_after, is_padded_before, padding_is_not_code,
+  content_of, has_content, is_blank, is_padded_after, is_padded_before, padding_is_not_content,
 }
 
 const max_line_size = 64 << 10
@@ -132,7 +132,7 @@ pub fn Document.changed(self, change: Change, room: Extent) -> Document fails Re
     }
   }
 
-  // So does a line that it touches, if its code is only moved, or edited in part.
+  // So does a line that it touches, if its content is only moved, or its code edited in part.
   claim if succeeds {
     keeps_ids(
       @lines[change.from.line - 1..change.to.line],
@@ -151,7 +151,7 @@ pub fn Document.changed(self, change: Change, room: Extent) -> Document fails Re
   }
 
   // A change of indentation and blank lines alone loses no handle.
-  claim if succeeds and codes_of(result.lines) == codes_of(@lines) {
+  claim if succeeds and nonblank_content_of(result.lines) == nonblank_content_of(@lines) {
     has_every_id(result.lines, @lines)
   }
 
@@ -227,8 +227,8 @@ pub fn Document.changed(self, change: Change, room: Extent) -> Document fails Re
   }
 }
 
-// Says when `line` may have the id of the one that was at index `at`. It has the same code, unless
-// that line alone was edited, has some of its code left and is still the same kind of thing.
+// Says when `line` may have the id of the one that was at index `at`. It has the same content,
+// unless that line alone was edited, has some of its code left and is still the same kind of thing.
 spec fn continues(lines: [Line], at: Int, change: Change, line: Line) -> Bool {
   if not (0 <= at < lines.size) or line.id != lines[at].id { return false }
   if not (change.from.line <= at + 1 <= change.to.line) { return line == lines[at] }
@@ -268,8 +268,8 @@ spec fn keeps_last(touched: [Line], made: [Line]) -> Bool {
 spec fn id_above(lines: [Line], at: Int) -> Int? { lines.get(pairing.line_above(lines, at))?.id }
 
 // The text without its blank lines, and without the spaces at the ends of the others.
-spec fn codes_of(lines: [Line]) -> [[Int]] {
-  lines.map(line => code_of(line.text.bytes)).filter(code => not code.is_empty())
+spec fn nonblank_content_of(lines: [Line]) -> [[Int]] {
+  lines.map(line => content_of(line.text.bytes)).filter(content => not content.is_empty())
 }
 
 // A blank line isn't a part, so it has no handle to lose.
@@ -424,8 +424,9 @@ fn offset_of(line: Str, column: Int) -> Size fails Refusal {
 // Gives new lines the ids of the `touched` ones that they continue. The change ran from the offset
 // `start` in the first of those to `end` in the last.
 //
-// Where lines are joined or split, an id only stays with code that is whole. Otherwise, deleting
-// from the name of one function to the name of the next would hand the first's id to the second.
+// Where lines are joined or split, an id only stays with content that is whole. Otherwise,
+// deleting from the name of one function to the name of the next would hand the first's id to the
+// second.
 fn pass_on_ids(touched: [Line], start: Size, end: Size, edit lines: [Line]) {
   proved require is_replaced_by(touched, lines, start, end)
   claim keeps_ids(touched, lines, start, end)
@@ -436,17 +437,18 @@ fn pass_on_ids(touched: [Line], start: Size, end: Size, edit lines: [Line]) {
   before = first.text[..start]
   after = last.text[end..]
   if touched.size == 1 and lines.size == 1 {
-    keeps_some_code = has_code(before) or (has_code(after) and reaches_code(after, first, lines[0]))
+    keeps_some_code =
+      has_content(before) or (has_content(after) and reaches_code(after, first, lines[0]))
     if keeps_some_code and lines[0].shape.role == first.shape.role { lines[0].id = first.id }
     return
   }
 
-  // A line that is `before` or `after` with spaces beside it has just that code.
+  // A line that is `before` or `after` with spaces beside it has just that content.
   proof {
-    padding_is_not_code(first.text, before.bytes)
-    padding_is_not_code(lines[0].text, before.bytes)
-    padding_is_not_code(last.text, after.bytes)
-    padding_is_not_code(lines[lines.size - 1].text, after.bytes)
+    padding_is_not_content(first.text, before.bytes)
+    padding_is_not_content(lines[0].text, before.bytes)
+    padding_is_not_content(last.text, after.bytes)
+    padding_is_not_content(lines[lines.size - 1].text, after.bytes)
   }
 
   // The two tests below can't both pass for one line, whether it's split or made by a join.
@@ -462,12 +464,12 @@ fn pass_on_ids(touched: [Line], start: Size, end: Size, edit lines: [Line]) {
     later_is_blank(lines[0].text, start, lines[0].text.size - after.size)
   }
 
-  if has_code(before) and has_none_after(first, before) and has_none_after(lines[0], before) {
+  if has_content(before) and has_none_after(first, before) and has_none_after(lines[0], before) {
     lines[0].id = first.id
   }
 
   edit new_last = lines[lines.size - 1]
-  if has_code(after) and has_none_before(last, after) and has_none_before(new_last, after) {
+  if has_content(after) and has_none_before(last, after) and has_none_before(new_last, after) {
     new_last.id = last.id
   }
 }
@@ -549,18 +551,18 @@ fn reaches_code(ending: [u8], was: Line, now: Line) -> Bool {
   ending.size > max(was.shape.comment_size, now.shape.comment_size)
 }
 
-// Returns whether the line is `code`, and then only spaces.
-fn has_none_after(line: Line, code: Str) -> Bool {
-  claim result == is_padded_after(line.text.bytes, code.bytes)
+// Returns whether the line is `content`, and then only spaces.
+fn has_none_after(line: Line, content: Str) -> Bool {
+  claim result == is_padded_after(line.text.bytes, content.bytes)
 
-  line.text.strip_prefix(code) is some(rest) and not has_code(rest)
+  line.text.strip_prefix(content) is some(rest) and not has_content(rest)
 }
 
-// Returns whether the line is only spaces, and then `code`.
-fn has_none_before(line: Line, code: Str) -> Bool {
-  claim result == is_padded_before(line.text.bytes, code.bytes)
+// Returns whether the line is only spaces, and then `content`.
+fn has_none_before(line: Line, content: Str) -> Bool {
+  claim result == is_padded_before(line.text.bytes, content.bytes)
 
-  line.text.strip_suffix(code) is some(rest) and not has_code(rest)
+  line.text.strip_suffix(content) is some(rest) and not has_content(rest)
 }
 
 fn new_lines(text: Str, first_id: Int) -> List<Line> {

@@ -138,7 +138,7 @@ fn position_in(chars: [Char], at: Int) -> Position {
 }
 
 // Returns the marks on each line, without the spaces at its ends.
-fn code_lines(marks: [Mark]) -> List<List<Mark>> {
+fn content_lines(marks: [Mark]) -> List<List<Mark>> {
   marks.split_where(mark => mark.char == '\n').map(line => {
     from = line.find_where(mark => not is_space(mark.char)) else 0
     to = (line.find_last_where(mark => not is_space(mark.char)) else -1) + 1
@@ -146,7 +146,7 @@ fn code_lines(marks: [Mark]) -> List<List<Mark>> {
   })
 }
 
-// Takes one of the `code_lines`. A comment that is all of the line stays, since it's a part.
+// Takes one of the `content_lines`. A comment that is all of the line stays, since it's a part.
 fn without_comment(line: [Mark]) -> [Mark] {
   var is_in_string = false
   for at, mark in line {
@@ -180,28 +180,29 @@ fn check_change(edit document: Document, start: Int, end: Int, inserted: Str) ->
   expect document.structure == document_of(text).structure
   expect document.version == before.version + 1
 
-  new_code = code_lines(edited)
+  new_content = content_lines(edited)
   first = position_in(chars, start).line - 1
   last = position_in(chars, end).line - 1
   made = List.filled_by(inserted.count("\n") + 1, at => first + at)
-  old_code = code_lines(marks)
+  old_content = content_lines(marks)
   replaced = List
     .filled_by(last - first + 1, at => first + at)
-    .filter(line => not new_code.has(old_code[line]))
-  written = made.filter(line => not old_code.has(new_code[line]))
+    .filter(line => not new_content.has(old_content[line]))
+  written = made.filter(line => not old_content.has(new_content[line]))
   rewrite = pairing_model.Model(before.whole_text(), replaced, text, written)
   var lost = List<Int>()
-  for line, code in old_code {
-    if code.is_empty() { continue }
+  for line, content in old_content {
+    if content.is_empty() { continue }
     found = document.find(before.lines[line].id)
-    if new_code.find(code) is some(untouched) { expect found == untouched }
-    copies = made.filter(at => first <= line <= last and spelling(new_code[at]) == spelling(code))
+    if new_content.find(content) is some(untouched) { expect found == untouched }
+    copies =
+      made.filter(at => first <= line <= last and spelling(new_content[at]) == spelling(content))
     if replaced.has(line) and not copies.is_empty() { expect rewrite.allows(line, found) }
     if found is some(at) {
       // The line was written again, or something that was its code is still code.
       expect copies.has(at)
-        or without_comment(new_code[at])
-          .any(mark => not is_space(mark.char) and without_comment(code).has(mark))
+        or without_comment(new_content[at])
+          .any(mark => not is_space(mark.char) and without_comment(content).has(mark))
       expect document.role(at) == before.role(line)
     } else {
       lost.push(before.lines[line].id)
@@ -265,12 +266,12 @@ test "after a change of indentation and blank lines, each handle leads to its ow
     }
   }
 
-  ids = document.ids_of_code()
+  ids = document.nonblank_ids()
   inserted = now[start..now.size - kept].map(char => "{char}").join("")
   _ = check_change(edit document, start, was.size - kept, inserted)
-  expect document.ids_of_code() == ids
+  expect document.nonblank_ids() == ids
 }
 
-fn Document.ids_of_code(self) -> List<Int> {
+fn Document.nonblank_ids(self) -> List<Int> {
   @lines.filter(line => line.shape.role is not :blank).map(line => line.id)
 }

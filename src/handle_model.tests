@@ -101,14 +101,14 @@ fn Model.check_change(edit self, first: Int, step: Step) {
   before = @lines[first - 1].first_chars(start)
   after = @lines[last - 1][@lines[last - 1].first_chars(end).size..]
   made = "{before}{inserted}{after}".split('\n').map(line => "{line}")
-  has_code_before = not samples.words_of(before).is_empty()
-  has_code_after = not samples.words_of(after).is_empty()
+  has_content_before = not samples.words_of(before).is_empty()
+  has_content_after = not samples.words_of(after).is_empty()
   old_text = @lines.join("\n")
 
-  // A line at either end of the edit isn't replaced if its code is left whole, and by itself.
-  is_first_whole = has_code_before and is_all_of(before, touched[0], made[0])
+  // A line at either end of the edit isn't replaced if its content is left whole, and by itself.
+  is_first_whole = has_content_before and is_all_of(before, touched[0], made[0])
   is_last_whole =
-    has_code_after and is_all_of(after, touched[touched.size - 1], made[made.size - 1])
+    has_content_after and is_all_of(after, touched[touched.size - 1], made[made.size - 1])
   (top, bottom) = (if is_first_whole { 1 } else { 0 }, if is_last_whole { 1 } else { 0 })
   @lines.replace_range(first - 1, last, made)
   reply = send("ann", editor.change("a", @version, (first, start + 1), (last, end + 1), inserted))
@@ -127,7 +127,8 @@ fn Model.check_change(edit self, first: Int, step: Step) {
 
   // Whether a line that's partly left keeps its handle is tested in document.tests.
   @held.retain(
-    held => not ((held.line == first and has_code_before) or (held.line == last and has_code_after))
+    held => not ((held.line == first and has_content_before)
+      or (held.line == last and has_content_after))
   )
   for edit held in @held {
     line = held.line else continue
@@ -142,8 +143,9 @@ fn Model.check_change(edit self, first: Int, step: Step) {
   }
 }
 
-fn is_all_of(code: Str, was: Str, now: Str) -> Bool {
-  samples.trimmed(was) == samples.trimmed(code) and samples.trimmed(now) == samples.trimmed(code)
+fn is_all_of(content: Str, was: Str, now: Str) -> Bool {
+  samples.trimmed(was) == samples.trimmed(content)
+    and samples.trimmed(now) == samples.trimmed(content)
 }
 
 fn indexes(from: Int, to: Int) -> List<Int> { List.filled_by(max(to - from, 0), at => from + at) }

@@ -1,4 +1,4 @@
-// A plain model of what names mean, from the ticket's words. It takes only the blocks from the
+// A plain model of what names mean, from the rules in README.md. It takes only the blocks from the
 // program, and reads a line by splitting it at spaces.
 import ./document { Document }
 import ./samples

@@ -8,7 +8,7 @@ part proofs/pairing
 
 import ./document { Line }
 import ./structure { Structure }
-import ./tokens { code_of, is_blank }
+import ./tokens { content_of, is_blank }
 
 // The lines that an edit replaces, or those that it writes, with numbers from `functions_of`.
 pub data Side { lines: [Line], functions: [Int] } where lines.size == functions.size
@@ -38,7 +38,7 @@ pub fn destinations(was: Side, now: Side) -> List<u32?> {
   // A line that follows an `end` may enter or leave a function, and so take the place of an only
   // copy there. The lines that followed that copy then lose theirs, which takes a second pass.
   only = only_copies(was, now)
-  wanted = follow(was.lines, now.lines, only)
+  wanted = follow_into_place(was.lines, now.lines, only)
   is_contested = find_shared(wanted, now.lines.size)
   uncontested = List.filled_by(only.size, from => {
     if only[from] is some(to) and wanted[from] == to and not is_contested[to] {
@@ -48,14 +48,15 @@ pub fn destinations(was: Side, now: Side) -> List<u32?> {
     }
   })
 
-  pairs = follow(was.lines, now.lines, uncontested)
+  pairs = follow_into_place(was.lines, now.lines, uncontested)
   proof stays_one_to_one(was.lines, now.lines, wanted, uncontested, pairs, pairs.size)
   pairs
 }
 
 // The lines aren't blank, and only differ in the spaces at their ends.
 pub spec fn repeats(was: Line, now: Line) -> Bool {
-  not code_of(was.text.bytes).is_empty() and code_of(was.text.bytes) == code_of(now.text.bytes)
+  not content_of(was.text.bytes).is_empty()
+    and content_of(was.text.bytes) == content_of(now.text.bytes)
 }
 
 pub spec fn is_at(index: u32?, at: Int) -> Bool { index is some(value) and value == at }
@@ -118,7 +119,7 @@ spec fn is_copy(was: Side, now: Side, from: Int, to: Int) -> Bool {
 }
 
 // Pairs each line with the one that it follows into place, or else with its `fallback`.
-fn follow(replaced: [Line], written: [Line], fallback: [u32?]) -> List<u32?> {
+fn follow_into_place(replaced: [Line], written: [Line], fallback: [u32?]) -> List<u32?> {
   proved require fallback.size == replaced.size and pairs_repeats(replaced, written, fallback)
   claim result.size == replaced.size and is_followed(replaced, written, fallback, result)
 
@@ -133,7 +134,7 @@ fn follow(replaced: [Line], written: [Line], fallback: [u32?]) -> List<u32?> {
         after(pairs[line_above(replaced, from)])
       }
 
-    if tokens.has_code(line.text) {
+    if tokens.has_content(line.text) {
       destination = follower(line, written, start) else fallback[from]
       pairs.push(destination)
       start = after(destination)
@@ -176,8 +177,8 @@ fn follower(line: Line, written: [Line], start: Size?) -> u32? {
   }
 
   from = try start
-  to = from + try written[from..].find_where(next => tokens.has_code(next.text))
-  proof same_code(line, written[to])
+  to = from + try written[from..].find_where(next => tokens.has_content(next.text))
+  proof same_content(line, written[to])
   if tokens.trim(written[to].text) == tokens.trim(line.text) { u32(to) } else { none }
 }
 
@@ -235,10 +236,10 @@ fn first_copies(was: Side, now: Side) -> (List<u32?>, List<u32?>) {
   prove every a in was.lines {
     every b in now.lines {
       (tokens.trim(a.text) == tokens.trim(b.text))
-        == (code_of(a.text.bytes) == code_of(b.text.bytes))
+        == (content_of(a.text.bytes) == content_of(b.text.bytes))
     }
   } by {
-    same_code(a, b)
+    same_content(a, b)
   }
 
   replaced = List.filled_by(was.lines.size, from => {

@@ -3,7 +3,7 @@ import ./mentions
 import ./samples
 
 // A line that isn't blank, by its index. `function` is a name, or none outside any function.
-data Written { line: Int, code: List<Char>, function: Text? }
+data Written { line: Int, content: List<Char>, function: Text? }
 
 // The index of an old line, and that of a new one.
 type Pair = (Int, Int)
@@ -47,22 +47,22 @@ fn lines_of(text: Str, indexes: [Int]) -> List<Written> {
   document = samples.document_of(text)
   all = indexes.map(line => Written {
     line,
-    code: samples.trimmed(document.lines[line].text),
+    content: samples.trimmed(document.lines[line].text),
     function: document.function_of(line)
       .map(head => "{mentions.function_on(document.lines[head].text)?.name else ""}"),
   })
 
-  all.filter(one => not one.code.is_empty())
+  all.filter(one => not one.content.is_empty())
 }
 
-fn is_alike(a: Written, b: Written) -> Bool { a.code == b.code and a.function == b.function }
+fn is_alike(a: Written, b: Written) -> Bool { a.content == b.content and a.function == b.function }
 
 // Returns the lines that are the same after each kept pair, and after the line above the edit.
 fn followers(was: [Written], now: [Written], kept: [Pair]) -> List<Pair> {
   var found = List<Pair>()
   for pair in List.filled(1, (-1, -1)) + kept {
     var from = pair.0 + 1, to = pair.1 + 1
-    while from < was.size and to < now.size and was[from].code == now[to].code {
+    while from < was.size and to < now.size and was[from].content == now[to].content {
       found.push((from, to))
       from += 1
       to += 1

@@ -84,8 +84,8 @@ pub fn Session.answer(edit self, id: Int, request: Request) -> Text {
     :locate(question) => protocol.reply(id, @locate(question))
     :expand(question) => protocol.reply(id, @expand(question))
     :go(go) => protocol.reply(id, @go(go))
-    :definition(asked) => protocol.reply(id, @follow(asked, :definition))
-    :uses(asked) => protocol.reply(id, @follow(asked, :uses))
+    :definition(asked) => protocol.reply(id, @ask_about_name(asked, :definition))
+    :uses(asked) => protocol.reply(id, @ask_about_name(asked, :uses))
     :outline(start) => {
       @start_outline(id, start)
       ""
@@ -337,7 +337,7 @@ fn arrival(document: Document, line: Int, move: Move) -> Passage? {
 }
 
 // Follows a name to its definition, and gives that view of it.
-fn Session.follow(self, request: NameQuestion, view: View) -> Answer fails Refusal {
+fn Session.ask_about_name(self, request: NameQuestion, view: View) -> Answer fails Refusal {
   proved require view is :definition | :uses
   claim if succeeds { answers.keeps_to(result, request.question.value.budget) }
   claim if request.question.value.handle is some(handle) and not @is_live(handle) { fails :gone }

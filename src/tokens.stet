@@ -65,8 +65,9 @@ pub fn indent_of(line: Str) -> Size {
   indent
 }
 
-// Returns whether there is anything but spaces. `Str.trim` knows only some of them.
-pub fn has_code(text: Str) -> Bool {
+// A line's *content* is all of it but the spaces at its ends, so unlike its code, it includes a
+// comment at the end. `Str.trim` knows only some of the spaces.
+pub fn has_content(text: Str) -> Bool {
   claim result == not is_blank(text.bytes)
 
   for c in text.chars {
@@ -78,36 +79,36 @@ pub fn has_code(text: Str) -> Bool {
 
 // Returns the text without the spaces at its ends.
 pub fn trim(text: Str) -> Str {
-  claim utf8_chars(result.bytes) == code_of(text.bytes)
+  claim utf8_chars(result.bytes) == content_of(text.bytes)
 
-  var code = text
+  var content = text
   loop {
-    invariant code_of(code.bytes) == code_of(text.bytes)
+    invariant content_of(content.bytes) == content_of(text.bytes)
 
-    var rest = code
+    var rest = content
     if not is_space(rest.next_char() else break) { break }
-    code = rest
+    content = rest
   }
 
   loop {
-    invariant code_of(code.bytes) == code_of(text.bytes)
-    invariant code.is_empty() or not is_space_point(utf8_chars(code.bytes)[0])
+    invariant content_of(content.bytes) == content_of(text.bytes)
+    invariant content.is_empty() or not is_space_point(utf8_chars(content.bytes)[0])
 
-    var rest = code
+    var rest = content
     last = rest.next_back() else break
-    prove utf8_chars(code.bytes) == utf8_chars(rest.bytes) + [Int(last)] by {
-      utf8_chars_cut(code.bytes, rest.size)
+    prove utf8_chars(content.bytes) == utf8_chars(rest.bytes) + [Int(last)] by {
+      utf8_chars_cut(content.bytes, rest.size)
     }
 
     if not is_space(last) { break }
-    code = rest
+    content = rest
   }
 
-  code
+  content
 }
 
-// The characters of a line, without the spaces at its ends.
-pub spec fn code_of(text: [u8]) -> [Int] { trimmed(utf8_chars(text)) }
+// The characters of a line's content.
+pub spec fn content_of(text: [u8]) -> [Int] { trimmed(utf8_chars(text)) }
 
 spec fn trimmed(points: [Int]) -> [Int] {
   claim result.is_empty() == points.all(point => is_space_point(point))
@@ -121,12 +122,12 @@ spec fn trimmed(points: [Int]) -> [Int] {
 
 pub spec fn is_blank(text: [u8]) -> Bool { utf8_chars(text).all(point => is_space_point(point)) }
 
-pub spec fn is_padded_after(line: [u8], code: [u8]) -> Bool {
-  line.starts_with(code) and is_blank(line[code.size..])
+pub spec fn is_padded_after(line: [u8], content: [u8]) -> Bool {
+  line.starts_with(content) and is_blank(line[content.size..])
 }
 
-pub spec fn is_padded_before(line: [u8], code: [u8]) -> Bool {
-  line.ends_with(code) and is_blank(line[..line.size - code.size])
+pub spec fn is_padded_before(line: [u8], content: [u8]) -> Bool {
+  line.ends_with(content) and is_blank(line[..line.size - content.size])
 }
 
 // Unicode's white space, and the byte-order mark.

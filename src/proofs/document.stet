@@ -291,28 +291,30 @@ proof fn only_copies_count(
 
 proof fn loses_no_id(above: [Line], touched: [Line], made: [Line], below: [Line]) {
   require keeps_rewritten_ids(touched, made)
-  claim if codes_of(above + made + below) == codes_of(above + touched + below) {
+  claim if nonblank_content_of(above + made + below)
+      == nonblank_content_of(above + touched + below) {
     has_every_id(above + made + below, above + touched + below)
   }
 
-  if codes_of(above + made + below) == codes_of(above + touched + below) {
-    prove codes_of(made) == codes_of(touched)  // The lines above and below cancel out.
+  if nonblank_content_of(above + made + below) == nonblank_content_of(above + touched + below) {
+    // The lines above and below cancel out.
+    prove nonblank_content_of(made) == nonblank_content_of(touched)
     follows_from_the_top(touched, made, touched.size, made.size)
   }
 }
 
-// While the code is the same, each line follows the one above it into place.
+// While the content is the same, each line follows the one above it into place.
 proof fn follows_from_the_top(touched: [Line], made: [Line], from: Int, to: Int) {
   require keeps_rewritten_ids(touched, made), 0 <= from <= touched.size, 0 <= to <= made.size
-  require codes_of(touched[..from]) == codes_of(made[..to])
+  require nonblank_content_of(touched[..from]) == nonblank_content_of(made[..to])
   require if keeps_last(touched, made) { (from == touched.size) == (to == made.size) }
   claim id_above(touched, from) == id_above(made, to)
   claim has_every_id(made, touched[..from])
   decreases from + to
 
-  // The last line on each side is either blank, or has the last of the code.
-  if from > 0 { last_code(touched, from - 1) }
-  if to > 0 { last_code(made, to - 1) }
+  // The last line on each side is either blank, or has the last of the content.
+  if from > 0 { last_content(touched, from - 1) }
+  if to > 0 { last_content(made, to - 1) }
   if from > 0 and is_blank(touched[from - 1].text.bytes) {
     follows_from_the_top(touched, made, from - 1, to)
   } else if to > 0 and is_blank(made[to - 1].text.bytes) {
@@ -322,12 +324,12 @@ proof fn follows_from_the_top(touched: [Line], made: [Line], from: Int, to: Int)
   }
 }
 
-proof fn last_code(lines: [Line], at: Int) {
+proof fn last_content(lines: [Line], at: Int) {
   require 0 <= at < lines.size
 
   spec text = lines[at].text.bytes
-  claim codes_of(lines[..at + 1])
-    == codes_of(lines[..at]) + if is_blank(text) { [] } else { [code_of(text)] }
+  claim nonblank_content_of(lines[..at + 1])
+    == nonblank_content_of(lines[..at]) + if is_blank(text) { [] } else { [content_of(text)] }
 }
 
 proof fn only_touched_lines_move(document: Document, span: Span, made: [Line]) {

@@ -1,9 +1,9 @@
 // Lemmas for the claims in pairing.stet.
 part of pairing
 
-proof fn same_code(a: Line, b: Line) {
+proof fn same_content(a: Line, b: Line) {
   claim (tokens.trim(a.text) == tokens.trim(b.text))
-    == (code_of(a.text.bytes) == code_of(b.text.bytes))
+    == (content_of(a.text.bytes) == content_of(b.text.bytes))
 
   utf8_back(tokens.trim(a.text).bytes, tokens.trim(b.text).bytes)
 }

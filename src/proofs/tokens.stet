@@ -1,19 +1,19 @@
 // Lemmas for the claims in tokens.stet.
 part of tokens
 
-pub proof fn padding_is_not_code(line: Str, code: [u8]) {
-  require is_utf8(code)
-  claim if is_padded_after(line.bytes, code) or is_padded_before(line.bytes, code) {
-    code_of(line.bytes) == code_of(code)
+pub proof fn padding_is_not_content(line: Str, content: [u8]) {
+  require is_utf8(content)
+  claim if is_padded_after(line.bytes, content) or is_padded_before(line.bytes, content) {
+    content_of(line.bytes) == content_of(content)
   }
 
-  if is_padded_after(line.bytes, code) {
-    prove line.bytes == code + line.bytes[code.size..]
-    trims_end(utf8_chars(code), utf8_chars(line.bytes[code.size..]))
-  } else if is_padded_before(line.bytes, code) {
-    at = line.size - code.size
+  if is_padded_after(line.bytes, content) {
+    prove line.bytes == content + line.bytes[content.size..]
+    trims_end(utf8_chars(content), utf8_chars(line.bytes[content.size..]))
+  } else if is_padded_before(line.bytes, content) {
+    at = line.size - content.size
     utf8_chars_cut(line.bytes, at)
-    trims_start(utf8_chars(line.bytes[..at]), utf8_chars(code))
+    trims_start(utf8_chars(line.bytes[..at]), utf8_chars(content))
   }
 }
 
