@@ -603,6 +603,11 @@ pub fn Document.extent(self) -> Extent { Extent { bytes: @byte_count, lines: @li
 
 pub fn Document.role(self, line: Int) -> Role { @lines[line].shape.role }
 
+// Returns the block that the line opens or is in.
+pub fn Document.block_of(self, line: Int) -> Int? {
+  if @role(line).opens_block() { line } else { @structure.parent(line) }
+}
+
 // Returns the function that the line begins or is in, however deeply.
 pub fn Document.function_of(self, line: Int) -> Int? {
   top = line - @structure.places[line].lines_to_top

@@ -1,16 +1,10 @@
 // The words for where a block stands, as in "second branch of the loop in total".
 import ./document { Document }
-import ./tokens
+import ./syntax
 
 // Returns the block that a line opens or is in, and then the blocks around that.
 pub fn blocks_around(document: Document, line: Int) -> List<Int> {
-  var blocks = List<Int>()
-  var next = if document.role(line).opens_block() {
-    some(line)
-  } else {
-    document.structure.parent(line)
-  }
-
+  var blocks = List<Int>(), next = document.block_of(line)
   while next is some(block) {
     blocks.push(block)
     next = document.structure.parent(block)
@@ -23,13 +17,13 @@ pub const nowhere = "outside any function"
 
 // Names a block, at the start of a description.
 pub fn opening_phrase(document: Document, block: Int) -> Text {
-  if document.role(block) is :function { return "in {function_name(document, block)}" }
+  if document.role(block) is :function { return "in {function_words(document, block)}" }
   block_name(document, block)
 }
 
 // Names a block after the `inner` one that it holds, or where a description is resumed.
 pub fn outer_phrase(document: Document, block: Int, inner: Int?) -> Text {
-  if document.role(block) is :function { return "in {function_name(document, block)}" }
+  if document.role(block) is :function { return "in {function_words(document, block)}" }
 
   // A loop's branches are its own, unless it has several choices to tell apart.
   is_owner = document.role(block) is :loop_head
@@ -39,13 +33,11 @@ pub fn outer_phrase(document: Document, block: Int, inner: Int?) -> Text {
   "{if is_owner { "of" } else { "in" }} the {block_name(document, block)}"
 }
 
-fn function_name(document: Document, function: Int) -> Text {
+fn function_words(document: Document, function: Int) -> Text {
   state = unfinished(document, function)
-
-  // One answer may name a function thousands of times, so the rest of its line isn't read.
-  match tokens.Reader(document.lines[function].text).get(1) {
-    some(token) if token.kind is :name => "{state}{token.text}"
-    else => "an {state}unnamed function"
+  match syntax.function_name(document.lines[function].text) {
+    some(name) => "{state}{name}"
+    none => "an {state}unnamed function"
   }
 }
 

@@ -8,6 +8,7 @@ part proofs/pairing
 
 import ./document { Line }
 import ./structure { Structure }
+import ./syntax
 import ./tokens { content_of, is_blank }
 
 // The lines that an edit replaces, or those that it writes, with numbers from `functions_of`.
@@ -301,11 +302,7 @@ pub fn functions_of(
 
 fn name_on(above: [Line], lines: [Line], head: Int) -> Str {
   line = if head < above.size { above[head] } else { lines[head - above.size] }
-  if tokens.Reader(line.text).get(1) is some(token) and token.kind is :name {
-    token.text
-  } else {
-    ""
-  }
+  syntax.function_name(line.text) else ""
 }
 
 // Calls `number_of` once for each function, with its `fn` line, since a name may be very long.

@@ -42,20 +42,15 @@ pub fn reach_of(document: Document, line: Int, first_function: Int) -> Reach {
     result.covers(document, later) == is_known(document, line, later)
   }
 
-  claim block_of(document, line) is none or result.stops_at_functions(document, line + 1)
+  claim document.block_of(line) is none or result.stops_at_functions(document, line + 1)
 
-  if block_of(document, line) is some(head) {
+  if document.block_of(line) is some(head) {
     last = document.structure.last_line(head)
     return Reach { in_functions: last, outside: last }
   }
 
   end = document.lines.size - 1
   Reach { in_functions: if line < first_function { end } else { -1 }, outside: end }
-}
-
-// Returns the block that a line opens or is in.
-pub fn block_of(document: Document, line: Int) -> Int? {
-  if document.role(line).opens_block() { line } else { document.structure.parent(line) }
 }
 
 // Returns the document's size if it has no function.

@@ -65,6 +65,13 @@ fn comment_size(line: Str, all: [Token]) -> Size {
   line.size - code.size
 }
 
+// Returns the name on a `fn` line, if it has one. One answer may name a function thousands of
+// times, so the rest of the line isn't read.
+pub fn function_name(line: Str) -> Str? {
+  token = try tokens.Reader(line).get(1)
+  if token.kind is :name { token.text } else { none }
+}
+
 fn role_of(line: [Token]) -> Role {
   first = line.first() else return :blank
   if first.kind is :comment { return :comment }

@@ -20,6 +20,9 @@ test "the first word gives a line its role, however little follows" {
   expect_role(:end, ["end"])
 }
 
+expect function_name(each("fn total(a)", "  fn total")) == "total"
+expect function_name(each("fn", "fn (a)", "fn end()", "fn # total")) is none
+
 expect shape_of("  \tx ").indent == 3
 expect shape_of("\u{feff} \u{3000}x").indent == 2
 

@@ -117,7 +117,7 @@ fn Variables.add_line(edit self, document: Document, line: Int, first_function: 
   reach = scope.reach_of(document, line, first_function)
   if reach.outside < max(from, line + 1) { return }
   variables = mentions.variables_on(document.lines[line].text)
-  if scope.block_of(document, line) is none {
+  if document.block_of(line) is none {
     extend(edit @at_top, variables, reach)
   } else {
     extend(edit @in_blocks, variables, reach)

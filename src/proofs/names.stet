@@ -21,7 +21,7 @@ proof fn same_section(a: Document, b: Document, from: Int, other: Int, size: Int
 proof fn known_in_function(document: Document, from: Int, to: Int, line: Int, source: Int) {
   require is_in_function(document, from, to, line) and 0 <= source < line
   claim scope.is_known(document, source, line)
-    == if scope.block_of(document, source) is some(head) {
+    == if document.block_of(source) is some(head) {
       source >= from and line <= document.structure.last_line(head)
     } else {
       source < scope.first_function_of(document)
