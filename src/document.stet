@@ -3,25 +3,15 @@ part proofs/document
 
 import ./pairing { Side, repeats }
 import ./refusal { Refusal }
+import ./source {
+  Change, Extent, Line, Replacement, Span, changed_text, fits, has_range, is_replaced_by,
+  is_span_of, offset_in_line, text_of,
+}
 import ./structure { Structure }
 import ./syntax { Role, Shape }
 import ./tokens {
   content_of, has_content, is_blank, is_padded_after, is_padded_before, padding_is_not_content,
 }
-
-const max_line_size = 64 << 10
-
-// An amount of text. The bytes include the line feeds.
-pub data Extent { bytes: Int, lines: Int }
-
-// Both count from 1, and a column is one Unicode code point.
-pub data Position { line: Int, column: Int }
-
-// Replaces the text from one position up to another.
-pub data Change { from: Position, to: Position, text: Text }
-
-// A handle names a line by its id.
-pub data Line { id: Int, text: Text, shape: Shape }
 
 pub type Document {
   pub readonly key: Int,  // tells this document from all others, in a handle
@@ -52,48 +42,6 @@ spec fn has_distinct_ids(lines: [Line]) -> Bool {
   }
 }
 
-// The whole text, with a line feed added at its end.
-pub spec fn text_of(lines: [Line]) -> [u8] { lines.flat_map(line => line.text.bytes + ['\n']) }
-
-spec fn has_position(lines: [Line], position: Position) -> Bool {
-  1 <= position.line <= lines.size
-    and 1 <= position.column <= lines[position.line - 1].text.char_count() + 1
-}
-
-pub spec fn has_range(lines: [Line], change: Change) -> Bool {
-  has_position(lines, change.from)
-    and has_position(lines, change.to)
-    and (change.from.line < change.to.line
-      or (change.from.line == change.to.line and change.from.column <= change.to.column))
-}
-
-// How many bytes of its line come before a position.
-spec fn offset_in_line(lines: [Line], position: Position) -> Int {
-  if not has_position(lines, position) { return 0 }
-  lines[position.line - 1].text.first_chars(position.column - 1).size
-}
-
-// How many bytes of the whole text come before a position.
-spec fn bytes_before(lines: [Line], position: Position) -> Int {
-  if not has_position(lines, position) { return 0 }
-  text_of(lines[..position.line - 1]).size + offset_in_line(lines, position)
-}
-
-// The text that the editor has after the change.
-pub spec fn changed_text(lines: [Line], change: Change) -> [u8] {
-  text = text_of(lines)
-  text.first_items(bytes_before(lines, change.from))
-    + change.text.bytes
-    + text[min(bytes_before(lines, change.to), text.size)..]
-}
-
-// Takes a text as `text_of` gives it.
-pub spec fn fits(text: [u8], room: Extent) -> Bool {
-  text.size - 1 <= room.bytes
-    and text.count_of('\n') <= room.lines
-    and every line in text.parts('\n') { line.size <= max_line_size }
-}
-
 // Fails if the document would be larger than `room`.
 pub fn Document.new(key: Int, text: Str, room: Extent, builtins: [Text] = []) -> Document
     fails Refusal {
@@ -101,8 +49,7 @@ pub fn Document.new(key: Int, text: Str, room: Extent, builtins: [Text] = []) ->
   claim if succeeds { result.key == key and result.version == 1 }
   claim if fits(text.bytes + ['\n'], room) { succeeds }
 
-  check_size(text, Extent { bytes: 0, lines: 0 }, room)
-  lines = new_lines(text, 0)
+  lines = source.split(text, room)
   Document {
     key,
     structure: structure_of(lines),
@@ -169,28 +116,12 @@ pub fn Document.changed(self, change: Change, room: Extent) -> Document fails Re
       == if @keeps_order_in(result.lines) { @reordered_at } else { result.version }
   }
 
-  span = @span_of(change)
+  Replacement { span, made, byte_count } =
+    source.replacement(@lines, @byte_count, change, room, @next_id)
   Span { first, last, start, end } = span
-
-  // The lines that the change touches are replaced whole.
-  touched = @lines[first..last + 1]
-  text = @lines[first].text[..start] + change.text + @lines[last].text[end..]
-  kept = Extent {
-    bytes: @byte_count - (touched.sum(line => line.text.size + 1) - 1),
-    lines: @lines.size - touched.size,
-  }
-
-  proof change_is_within_lines(@lines, change, span, text.bytes)
-  proof middle_fits(@lines[..first], text.bytes, @lines[last + 1..], room)
-  check_size(text, kept, room)
-
-  var lines = new_lines(text, @next_id)
+  touched = span.touched(@lines)
+  var lines = made
   spec fresh = lines
-  prove lines.size == text.bytes.count_of('\n') + 1 by { counts_lines(lines) }
-  prove if lines.size == 1 { lines[0].text == text and not change.text.has('\n') } by {
-    text_around(lines, 0)
-  }
-
   new_structure = structure_between(@lines[..first], lines, @lines[last + 1..])
   (old_functions, new_functions) =
     pairing.functions_of(@lines[..first], touched, @structure, lines, new_structure)
@@ -202,27 +133,20 @@ pub fn Document.changed(self, change: Change, room: Extent) -> Document fails Re
   proof ids_continue(@lines, change, span, fresh, passed, lines, @next_id)
   proof loses_no_id(@lines[..first], touched, lines, @lines[last + 1..])
   prove @lines == @lines[..first] + touched + @lines[last + 1..]
-  proof same_text(lines, fresh)
+  proof source.same_text(lines, fresh)
   prove text_of(@lines[..first] + lines + @lines[last + 1..]) == changed_text(@lines, change)
   is_in_order = @keeps_order(span, lines)
   proof only_touched_lines_move(self, span, lines)
 
-  // The touched lines aren't copied, or replacing a large text would take too much memory.
-  next_id = @next_id + lines.size
-  var all = List<Line>()
-  all.reserve_exact(kept.lines + lines.size)
-  all.extend(@lines[..first])
-  all.append(lines)
-  all.extend(@lines[last + 1..])
   Document {
     key: @key,
     version: @version + 1,
-    lines: all,
     structure: new_structure,
     builtins: @builtins,
     reordered_at: if is_in_order { @reordered_at } else { @version + 1 },
-    byte_count: kept.bytes + text.size,
-    next_id,
+    byte_count,
+    next_id: @next_id + lines.size,
+    lines: source.spliced(@lines, span, lines),
     former_parts: @ends_with_handles(),
   }
 }
@@ -385,42 +309,6 @@ fn Document.keeps_order(self, span: Span, made: [Line]) -> Bool {
   true
 }
 
-// A change runs from the offset `start` in the line at index `first`, to `end` in `last`.
-data Span { first: Size, last: Size, start: Size, end: Size }
-
-spec fn is_span_of(span: Span, lines: [Line], change: Change) -> Bool {
-  has_range(lines, change)
-    and span.first == change.from.line - 1
-    and span.last == change.to.line - 1
-    and span.start == offset_in_line(lines, change.from)
-    and span.end == offset_in_line(lines, change.to)
-    and (span.first < span.last or span.start <= span.end)
-}
-
-fn Document.span_of(self, change: Change) -> Span fails Refusal {
-  claim if has_range(@lines, change) {
-    succeeds and is_span_of(result, @lines, change)
-  } else {
-    fails :out_of_range
-  }
-
-  first = @line_index(change.from.line)
-  last = @line_index(change.to.line)
-  start = offset_of(@lines[first].text, change.from.column)
-  end = offset_of(@lines[last].text, change.to.column)
-  prove if first == last { (start <= end) == (change.from.column <= change.to.column) } by {
-    prefixes_are_in_order(@lines[first].text, change.from.column - 1, change.to.column - 1)
-  }
-
-  if last < first or (last == first and end < start) { fail :out_of_range }
-  Span { first, last, start, end }
-}
-
-fn offset_of(line: Str, column: Int) -> Size fails Refusal {
-  if not (1 <= column <= line.char_count() + 1) { fail :out_of_range }
-  line.first_chars(column - 1).size
-}
-
 // Gives new lines the ids of the `touched` ones that they continue. The change ran from the offset
 // `start` in the first of those to `end` in the last.
 //
@@ -565,27 +453,6 @@ fn has_none_before(line: Line, content: Str) -> Bool {
   line.text.strip_suffix(content) is some(rest) and not has_content(rest)
 }
 
-fn new_lines(text: Str, first_id: Int) -> List<Line> {
-  claim every at, line in result {
-    line.id == first_id + at and line.shape == syntax.shape_of(line.text)
-  }
-
-  claim result.map(line => line.text.bytes) == text.parts('\n')
-  claim every line in result { not line.text.has('\n') }
-  claim text_of(result) == text.bytes + ['\n']
-
-  var lines = List<Line>()
-  lines.reserve_exact(text.count("\n") + 1)
-  for line in text.split('\n') {
-    invariant lines.map(one => one.text.bytes) + _rest.remaining() == text.parts('\n')
-
-    lines.push(Line { id: first_id + lines.size, text: line, shape: syntax.shape_of(line) })
-  }
-
-  proof lines_rejoin(lines, text.bytes)
-  lines
-}
-
 fn structure_of(lines: [Line]) -> Structure { structure.parse(lines.map(line => line.shape)) }
 
 fn structure_between(above: [Line], lines: [Line], below: [Line]) -> Structure {
@@ -620,23 +487,4 @@ pub fn Document.find(self, id: Int) -> Int? {
   claim if result is some(at) { 0 <= at < @lines.size }
 
   @lines.find_where(line => line.id == id)
-}
-
-// Returns the index of the line that an editor calls `number`, counting from 1.
-pub fn Document.line_index(self, number: Int) -> Size fails Refusal {
-  if not (1 <= number <= @lines.size) { fail :out_of_range }
-  number - 1
-}
-
-// Fails unless the lines of `text` fit in `room`, beside the text that is `kept`.
-fn check_size(text: Str, kept: Extent, room: Extent) fails Refusal {
-  claim if fails { fails :too_large }
-  claim succeeds
-    == (kept.bytes + text.size <= room.bytes
-      and kept.lines + text.bytes.count_of('\n') + 1 <= room.lines
-      and every line in text.parts('\n') { line.size <= max_line_size })
-
-  if kept.bytes + text.size > room.bytes { fail :too_large }
-  if kept.lines + text.count("\n") + 1 > room.lines { fail :too_large }
-  if text.split('\n').any(line => line.size > max_line_size) { fail :too_large }
 }

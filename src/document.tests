@@ -1,5 +1,6 @@
 import ./pairing_model
 import ./samples { Code, SampleLine, Space, document_of, is_space, plenty }
+import ./source { Position }
 
 test "a document has to fit in its room" {
   room = Extent { bytes: 5, lines: 2 }

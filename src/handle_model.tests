@@ -1,9 +1,10 @@
 // A plain model of an editor's text and the handles that it holds, which is compared with what the
 // server answers.
-import ./document { Change, Document, Position }
+import ./document { Document }
 import ./editor { Heard, ask, error_of, hear, hear_to_the_end, send }
 import ./pairing_model
 import ./samples { SampleLine, SmallBudget }
+import ./source { Change, Position }
 
 // Lines and columns wrap around to ones that exist.
 pub data Step {

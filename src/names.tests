@@ -1,6 +1,6 @@
-import ./document { Change, Position }
 import ./name_model { Lines, Name }
 import ./samples { document_of }
+import ./source { Change, Position }
 
 // Returns the line and column that a use of `x` on the last line leads to, counting from 1.
 fn followed(code: Str) -> (Int, Int)? {

@@ -6,7 +6,7 @@
 // - It's the *only copy* that the edit replaces in its function, and that it writes there.
 part proofs/pairing
 
-import ./document { Line }
+import ./source { Line }
 import ./structure { Structure }
 import ./syntax
 import ./tokens { content_of, is_blank }

@@ -1,6 +1,6 @@
-import ./document { Change, Position }
 import ./pairing_model
 import ./samples { SampleLine, document_of, plenty }
+import ./source { Change, Position }
 
 // Replaces all of the text. Returns the line that each new one came from, or `-` if it's new.
 fn sources(before: Str, after: Str) -> Text {

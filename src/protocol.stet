@@ -1,11 +1,11 @@
 // The messages, each of which is a line of JSON.
 import format { Flat }
 import json { Json }
-import ./document { Change }
 import ./handle { Handle }
 import ./mentions
 import ./moves { Move }
 import ./refusal { Refusal }
+import ./source { Change }
 import ./speech { Budget }
 
 const default_budget = 20

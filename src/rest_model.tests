@@ -1,8 +1,9 @@
 // A plain model of what a `rest` says after edits, which is compared with what the server answers.
 import json
-import ./document { Change, Document, Position }
+import ./document { Document }
 import ./editor { ask, error_of, hear, send }
 import ./samples
+import ./source { Change, Position }
 
 // `N` becomes a number that no other line has, so that a line that moves keeps its handle.
 pub table Code  | text: Str {

@@ -1,6 +1,7 @@
 // Code for the tests to read.
 import unicode
-import ./document { Document, Extent }
+import ./document { Document }
+import ./source { Extent }
 
 pub const total = """
   fn total(items)

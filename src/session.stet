@@ -3,7 +3,7 @@ import clock
 import server/config
 import ./answers
 import ./describe { Passage, View }
-import ./document { Change, Document, Extent, changed_text, text_of }
+import ./document { Document }
 import ./handle { Handle }
 import ./moves { Move }
 import ./names { Meaning }
@@ -13,6 +13,7 @@ import ./protocol {
   StartOutline,
 }
 import ./refusal { Refusal }
+import ./source { Change, Extent, changed_text, text_of }
 import ./undefined
 import ./workload
 
@@ -452,7 +453,7 @@ fn Session.target(self, question: Question) -> Target fails Refusal {
   document = @documents.get(question.doc else panic("a question has a doc")) else fail :not_open
   Target {
     document: document.value,
-    line: document.line_index(question.line else panic("a question has a line")),
+    line: source.line_index(document.lines, question.line else panic("a question has a line")),
   }
 }
 
