@@ -1,17 +1,14 @@
 // The text of one open document, and its structure.
 part proofs/document
 
-import ./pairing { Side, repeats }
+import ./pairing { continues, has_every_id, keeps_ids, keeps_rewritten_ids, nonblank_content_of }
 import ./refusal { Refusal }
 import ./source {
-  Change, Extent, Line, Replacement, Span, changed_text, fits, has_range, is_replaced_by,
-  is_span_of, offset_in_line, text_of,
+  Change, Extent, Line, Replacement, Span, changed_text, fits, has_distinct_ids, has_range,
+  offset_in_line, text_of,
 }
 import ./structure { Structure }
 import ./syntax { Role, Shape }
-import ./tokens {
-  content_of, has_content, is_blank, is_padded_after, is_padded_before, padding_is_not_content,
-}
 
 pub type Document {
   pub readonly key: Int,  // tells this document from all others, in a handle
@@ -35,12 +32,6 @@ pub type Document {
   // A handle can't mean two lines, or one that's yet to be written.
   claim has_distinct_ids(@lines)
   claim every line in @lines { line.id < @next_id }
-
-spec fn has_distinct_ids(lines: [Line]) -> Bool {
-  every a in 0..lines.size {
-    every b in 0..a { lines[a].id != lines[b].id }
-  }
-}
 
 // Fails if the document would be larger than `room`.
 pub fn Document.new(key: Int, text: Str, room: Extent, builtins: [Text] = []) -> Document
@@ -118,23 +109,11 @@ pub fn Document.changed(self, change: Change, room: Extent) -> Document fails Re
 
   Replacement { span, made, byte_count } =
     source.replacement(@lines, @byte_count, change, room, @next_id)
-  Span { first, last, start, end } = span
-  touched = span.touched(@lines)
   var lines = made
   spec fresh = lines
-  new_structure = structure_between(@lines[..first], lines, @lines[last + 1..])
-  (old_functions, new_functions) =
-    pairing.functions_of(@lines[..first], touched, @structure, lines, new_structure)
-  pass_on_ids(touched, start, end, edit lines)
-  spec passed = lines
-  proof passed_ids_are_at_ends(touched, fresh, passed, start, end, @next_id)
-  pass_on_rewritten_ids(touched, old_functions, edit lines, new_functions)
-  proof still_keeps_ids(touched, passed, lines, start, end)
-  proof ids_continue(@lines, change, span, fresh, passed, lines, @next_id)
-  proof loses_no_id(@lines[..first], touched, lines, @lines[last + 1..])
-  prove @lines == @lines[..first] + touched + @lines[last + 1..]
-  proof source.same_text(lines, fresh)
-  prove text_of(@lines[..first] + lines + @lines[last + 1..]) == changed_text(@lines, change)
+  new_structure = structure_between(span.above(@lines), lines, span.below(@lines))
+  pairing.pass_on_ids(@lines, @structure, span, edit lines, new_structure)
+  proof pairing.ids_continue(@lines, change, span, fresh, lines, @next_id)
   is_in_order = @keeps_order(span, lines)
   proof only_touched_lines_move(self, span, lines)
 
@@ -149,93 +128,6 @@ pub fn Document.changed(self, change: Change, room: Extent) -> Document fails Re
     lines: source.spliced(@lines, span, lines),
     former_parts: @ends_with_handles(),
   }
-}
-
-// Says when `line` may have the id of the one that was at index `at`. It has the same content,
-// unless that line alone was edited, has some of its code left and is still the same kind of thing.
-spec fn continues(lines: [Line], at: Int, change: Change, line: Line) -> Bool {
-  if not (0 <= at < lines.size) or line.id != lines[at].id { return false }
-  if not (change.from.line <= at + 1 <= change.to.line) { return line == lines[at] }
-
-  repeats(lines[at], line)
-    or (change.from.line == change.to.line
-      and not change.text.has('\n')
-      and leaves_code(
-        lines[at],
-        offset_in_line(lines, change.from),
-        offset_in_line(lines, change.to),
-        line,
-      )
-      and line.shape.role == lines[at].shape.role)
-}
-
-// The exception is for the last line, which keeps its own id if the change leaves it whole.
-spec fn keeps_rewritten_ids(touched: [Line], made: [Line]) -> Bool {
-  every from, was in touched {
-    every to, now in made {
-      if repeats(was, now) and id_above(touched, from) == id_above(made, to) {
-        was.id == now.id
-          or (keeps_last(touched, made) and (from == touched.size - 1 or to == made.size - 1))
-      }
-    }
-  }
-}
-
-spec fn keeps_last(touched: [Line], made: [Line]) -> Bool {
-  touched.last() is some(was)
-    and made.last() is some(now)
-    and was.id == now.id
-    and repeats(was, now)
-}
-
-// It's none for the line above them all, which the change doesn't touch.
-spec fn id_above(lines: [Line], at: Int) -> Int? { lines.get(pairing.line_above(lines, at))?.id }
-
-// The text without its blank lines, and without the spaces at the ends of the others.
-spec fn nonblank_content_of(lines: [Line]) -> [[Int]] {
-  lines.map(line => content_of(line.text.bytes)).filter(content => not content.is_empty())
-}
-
-// A blank line isn't a part, so it has no handle to lose.
-spec fn has_every_id(lines: [Line], earlier: [Line]) -> Bool {
-  every was in earlier {
-    is_blank(was.text.bytes) or lines.any(line => line.id == was.id)
-  }
-}
-
-// Says which ids have to be kept when the `touched` lines become the `made` ones, by a change from
-// the offset `start` in the first to `end` in the last.
-spec fn keeps_ids(touched: [Line], made: [Line], start: Int, end: Int) -> Bool {
-  if touched.is_empty() or made.is_empty() { return false }
-  (first, last) = (touched[0], touched[touched.size - 1])
-  (new_first, new_last) = (made[0], made[made.size - 1])
-  before = first.text.bytes.first_items(start)
-  after = last.text.bytes.last_items(last.text.size - end)
-  if touched.size == 1 and made.size == 1 {
-    return if leaves_code(first, start, end, new_first)
-        and new_first.shape.role == first.shape.role {
-      new_first.id == first.id
-    } else {
-      true
-    }
-  }
-
-  is_first_whole = not is_blank(before)
-    and is_padded_after(first.text.bytes, before)
-    and is_padded_after(new_first.text.bytes, before)
-  is_last_whole = not is_blank(after)
-    and is_padded_before(last.text.bytes, after)
-    and is_padded_before(new_last.text.bytes, after)
-  (not is_first_whole or new_first.id == first.id) and (not is_last_whole or new_last.id == last.id)
-}
-
-// An edit within a line, from the offset `start` to `end`, leaves some of its code as code.
-spec fn leaves_code(was: Line, start: Int, end: Int, now: Line) -> Bool {
-  after = was.text.bytes.last_items(was.text.size - end)
-  not is_blank(was.text.bytes.first_items(start))
-    or (not is_blank(after)
-      and after.size > was.shape.comment_size
-      and after.size > now.shape.comment_size)
 }
 
 // A bare `end` isn't a part, but it has a handle if it once was.
@@ -307,150 +199,6 @@ fn Document.keeps_order(self, span: Span, made: [Line]) -> Bool {
   }
 
   true
-}
-
-// Gives new lines the ids of the `touched` ones that they continue. The change ran from the offset
-// `start` in the first of those to `end` in the last.
-//
-// Where lines are joined or split, an id only stays with content that is whole. Otherwise,
-// deleting from the name of one function to the name of the next would hand the first's id to the
-// second.
-fn pass_on_ids(touched: [Line], start: Size, end: Size, edit lines: [Line]) {
-  proved require is_replaced_by(touched, lines, start, end)
-  claim keeps_ids(touched, lines, start, end)
-  claim only_passes_ids(touched, old lines, lines, start, end)
-
-  first = touched[0]
-  last = touched[touched.size - 1]
-  before = first.text[..start]
-  after = last.text[end..]
-  if touched.size == 1 and lines.size == 1 {
-    keeps_some_code =
-      has_content(before) or (has_content(after) and reaches_code(after, first, lines[0]))
-    if keeps_some_code and lines[0].shape.role == first.shape.role { lines[0].id = first.id }
-    return
-  }
-
-  // A line that is `before` or `after` with spaces beside it has just that content.
-  proof {
-    padding_is_not_content(first.text, before.bytes)
-    padding_is_not_content(lines[0].text, before.bytes)
-    padding_is_not_content(last.text, after.bytes)
-    padding_is_not_content(lines[lines.size - 1].text, after.bytes)
-  }
-
-  // The two tests below can't both pass for one line, whether it's split or made by a join.
-  prove if touched.size == 1 and is_padded_after(first.text.bytes, before.bytes) {
-    is_blank(after.bytes)
-  } by {
-    later_is_blank(first.text, start, end)
-  }
-
-  prove if lines.size == 1 and is_padded_after(lines[0].text.bytes, before.bytes) {
-    is_blank(after.bytes)
-  } by {
-    later_is_blank(lines[0].text, start, lines[0].text.size - after.size)
-  }
-
-  if has_content(before) and has_none_after(first, before) and has_none_after(lines[0], before) {
-    lines[0].id = first.id
-  }
-
-  edit new_last = lines[lines.size - 1]
-  if has_content(after) and has_none_before(last, after) and has_none_before(new_last, after) {
-    new_last.id = last.id
-  }
-}
-
-// Gives each line that's written again the id that it had, if `pairing` can tell which it is.
-fn pass_on_rewritten_ids(
-  touched: [Line],
-  old_functions: [Int],
-  edit lines: [Line],
-  new_functions: [Int],
-) {
-  proved require has_distinct_ids(touched) and has_distinct_ids(lines)
-  proved require only_shares_ends(touched, lines)
-  proved require old_functions.size == touched.size and new_functions.size == lines.size
-  claim keeps_rewritten_ids(touched, lines)
-  claim only_adds_rewritten_ids(touched, old lines, lines)
-
-  // A handle passes to an identical line in just the two ways.
-  claim every from, was in touched {
-    every to, now in lines {
-      if now.id == was.id and (old lines)[to].id != was.id {
-        id_above(touched, from) == id_above(lines, to)
-          or is_only_copy(touched, old_functions, old lines, new_functions, from, to)
-      }
-    }
-  }
-
-  // A first or last line that `pass_on_ids` has kept isn't one that the edit replaces.
-  top = if touched[0].id == lines[0].id { 1 } else { 0 }
-  bottom = if touched[top..].last()?.id is some(id) and lines[top..].last()?.id == id {
-    1
-  } else {
-    0
-  }
-
-  (end, new_end) = (touched.size - bottom, lines.size - bottom)
-  destinations = pairing.destinations(
-    Side { lines: touched[top..end], functions: old_functions[top..end] },
-    Side { lines: lines[top..new_end], functions: new_functions[top..new_end] },
-  )
-
-  for from, destination in destinations {
-    invariant has_ids_from(touched, old lines, lines, top, destinations[..from])
-
-    if destination is some(to) { lines[top + to].id = touched[top + from].id }
-  }
-
-  proof ids_follow(touched, old lines, lines, top, end, new_end, destinations)
-  proof only_copies_count(touched, old_functions, old lines, new_functions, top, end, new_end)
-}
-
-// No other line that the change replaces or writes is the same, and in the same function. A line
-// that has passed its id on already doesn't count.
-spec fn is_only_copy(
-  touched: [Line],
-  old_functions: [Int],
-  passed: [Line],
-  new_functions: [Int],
-  from: Int,
-  to: Int,
-) -> Bool {
-  line = touched.get(from) else return false
-  function = old_functions.get(from)
-  new_functions.get(to) == function
-    and (every at, was in touched {
-      if at != from and repeats(line, was) and old_functions.get(at) == function {
-        passed.any(now => now.id == was.id)
-      }
-    })
-    and every at, now in passed {
-      if at != to and repeats(line, now) and new_functions.get(at) == function {
-        touched.any(was => was.id == now.id)
-      }
-    }
-}
-
-// Returns whether the `ending` that two lines share is more than just a comment in each.
-fn reaches_code(ending: [u8], was: Line, now: Line) -> Bool {
-  ending.size > max(was.shape.comment_size, now.shape.comment_size)
-}
-
-// Returns whether the line is `content`, and then only spaces.
-fn has_none_after(line: Line, content: Str) -> Bool {
-  claim result == is_padded_after(line.text.bytes, content.bytes)
-
-  line.text.strip_prefix(content) is some(rest) and not has_content(rest)
-}
-
-// Returns whether the line is only spaces, and then `content`.
-fn has_none_before(line: Line, content: Str) -> Bool {
-  claim result == is_padded_before(line.text.bytes, content.bytes)
-
-  line.text.strip_suffix(content) is some(rest) and not has_content(rest)
 }
 
 fn structure_of(lines: [Line]) -> Structure { structure.parse(lines.map(line => line.shape)) }

@@ -1,21 +1,186 @@
-// Finds the lines that an edit replaces and writes again. Spaces at a line's ends don't count.
+// Decides which of the lines that a change makes keep the ids, and so the handles, of those that it
+// touches. The whole rule is here, and has two steps.
 //
-// An edit doesn't say which of several identical lines went where, and a wrong guess is worse than
-// a lost handle. So a line is only paired in two ways, of which the first has priority:
+// First, the line at either end of the change keeps its id if its content is left whole, or if it's
+// the only line and some of its code is left.
+//
+// Then any other line keeps its id if the change writes it again. A change doesn't say which of
+// several identical lines went where, and a wrong guess is worse than a lost handle. So such a line
+// is only paired in two ways, of which the first has priority:
 // - It *follows* the same line as before, blank lines aside.
-// - It's the *only copy* that the edit replaces in its function, and that it writes there.
-part proofs/pairing
+// - It's the *only copy* that the change replaces in its function, and that it writes there.
+part specs/pairing, proofs/pairing
 
-import ./source { Line }
+import ./source {
+  Change, Line, Span, are_new, has_distinct_ids, is_replaced_by, is_span_of, offset_in_line,
+}
 import ./structure { Structure }
 import ./syntax
-import ./tokens { content_of, is_blank }
+import ./tokens {
+  content_of, has_content, is_blank, is_padded_after, is_padded_before, padding_is_not_content,
+}
 
-// The lines that an edit replaces, or those that it writes, with numbers from `functions_of`.
-pub data Side { lines: [Line], functions: [Int] } where lines.size == functions.size
+// Gives the `made` lines the ids of those in the span that they continue. The structures are the
+// whole document's, before and after the change.
+pub fn pass_on_ids(lines: [Line], was: Structure, span: Span, edit made: [Line], now: Structure) {
+  proved require span.first <= span.last < lines.size and has_distinct_ids(lines)
+  proved require is_replaced_by(span.touched(lines), made, span.start, span.end)
+  proved require has_distinct_ids(made) and have_no_id_in_common(lines, made)
+  claim keeps_ids(span.touched(lines), made, span.start, span.end)
+  claim keeps_rewritten_ids(span.touched(lines), made)
+  claim only_continues(span.touched(lines), old made, made, span.start, span.end)
+
+  touched = span.touched(lines)
+  (old_functions, new_functions) = functions_of(span.above(lines), touched, was, made, now)
+  ends = pass_on_end_ids(touched, span.start, span.end, edit made)
+  spec passed = made
+  pass_on_rewritten_ids(touched, old_functions, edit made, new_functions, ends)
+  proof still_keeps_ids(touched, passed, made, span.start, span.end)
+}
+
+// How many lines kept their ids at the top of a change, and at its bottom. Each is 0 or 1.
+data Ends { top: Size = 0, bottom: Size = 0 }
+
+// Passes on the ids of the first and the last `touched` lines. The change ran from the offset
+// `start` in the first to `end` in the last.
+//
+// Where lines are joined or split, an id only stays with content that is whole. Otherwise,
+// deleting from the name of one function to the name of the next would hand the first's id to the
+// second.
+fn pass_on_end_ids(touched: [Line], start: Size, end: Size, edit lines: [Line]) -> Ends {
+  proved require is_replaced_by(touched, lines, start, end)
+  proved require has_distinct_ids(touched) and has_distinct_ids(lines)
+  proved require have_no_id_in_common(touched, lines)
+  claim keeps_ids(touched, lines, start, end)
+  claim only_passes_ids(touched, old lines, lines, start, end)
+  claim has_distinct_ids(lines)
+  claim is_middle(
+    touched,
+    lines,
+    result.top,
+    touched.size - result.bottom,
+    lines.size - result.bottom,
+  )
+
+  first = touched[0]
+  last = touched[touched.size - 1]
+  before = first.text[..start]
+  after = last.text[end..]
+  if touched.size == 1 and lines.size == 1 {
+    keeps_some_code =
+      has_content(before) or (has_content(after) and reaches_code(after, first, lines[0]))
+    if not keeps_some_code or lines[0].shape.role != first.shape.role { return Ends {} }
+    lines[0].id = first.id
+    return Ends { top: 1 }
+  }
+
+  // A line that is `before` or `after` with spaces beside it has just that content.
+  proof {
+    padding_is_not_content(first.text, before.bytes)
+    padding_is_not_content(lines[0].text, before.bytes)
+    padding_is_not_content(last.text, after.bytes)
+    padding_is_not_content(lines[lines.size - 1].text, after.bytes)
+  }
+
+  // The two tests below can't both pass for one line, whether it's split or made by a join.
+  prove if touched.size == 1 and is_padded_after(first.text.bytes, before.bytes) {
+    is_blank(after.bytes)
+  } by {
+    later_is_blank(first.text, start, end)
+  }
+
+  prove if lines.size == 1 and is_padded_after(lines[0].text.bytes, before.bytes) {
+    is_blank(after.bytes)
+  } by {
+    later_is_blank(lines[0].text, start, lines[0].text.size - after.size)
+  }
+
+  var ends = Ends {}
+  if has_content(before) and has_none_after(first, before) and has_none_after(lines[0], before) {
+    lines[0].id = first.id
+    ends.top = 1
+  }
+
+  edit new_last = lines[lines.size - 1]
+  if has_content(after) and has_none_before(last, after) and has_none_before(new_last, after) {
+    new_last.id = last.id
+    ends.bottom = 1
+  }
+
+  ends
+}
+
+// Returns whether the `ending` that two lines share is more than just a comment in each.
+fn reaches_code(ending: [u8], was: Line, now: Line) -> Bool {
+  ending.size > max(was.shape.comment_size, now.shape.comment_size)
+}
+
+// Returns whether the line is `content`, and then only spaces.
+fn has_none_after(line: Line, content: Str) -> Bool {
+  claim result == is_padded_after(line.text.bytes, content.bytes)
+
+  line.text.strip_prefix(content) is some(rest) and not has_content(rest)
+}
+
+// Returns whether the line is only spaces, and then `content`.
+fn has_none_before(line: Line, content: Str) -> Bool {
+  claim result == is_padded_before(line.text.bytes, content.bytes)
+
+  line.text.strip_suffix(content) is some(rest) and not has_content(rest)
+}
+
+// Gives each line between the `ends` that's written again the id that it had, if it can be told
+// which line that was.
+fn pass_on_rewritten_ids(
+  touched: [Line],
+  old_functions: [Function],
+  edit lines: [Line],
+  new_functions: [Function],
+  ends: Ends,
+) {
+  proved require has_distinct_ids(touched) and has_distinct_ids(lines)
+  proved require is_middle(
+    touched,
+    lines,
+    ends.top,
+    touched.size - ends.bottom,
+    lines.size - ends.bottom,
+  )
+  proved require old_functions.size == touched.size and new_functions.size == lines.size
+  claim keeps_rewritten_ids(touched, lines)
+  claim only_adds_rewritten_ids(touched, old lines, lines)
+
+  // A handle passes to an identical line in just the two ways.
+  claim every from, was in touched {
+    every to, now in lines {
+      if now.id == was.id and (old lines)[to].id != was.id {
+        id_above(touched, from) == id_above(lines, to)
+          or is_only_copy_left(touched, old_functions, old lines, new_functions, from, to)
+      }
+    }
+  }
+
+  (top, end, new_end) = (ends.top, touched.size - ends.bottom, lines.size - ends.bottom)
+  pairs = destinations(
+    Side { lines: touched[top..end], functions: old_functions[top..end] },
+    Side { lines: lines[top..new_end], functions: new_functions[top..new_end] },
+  )
+
+  for from, destination in pairs {
+    invariant has_ids_from(touched, old lines, lines, top, pairs[..from])
+
+    if destination is some(to) { lines[top + to].id = touched[top + from].id }
+  }
+
+  proof ids_follow(touched, old lines, lines, top, end, new_end, pairs)
+  proof only_copies_count(touched, old_functions, old lines, new_functions, top, end, new_end)
+}
+
+// The lines that a change replaces, or those that it writes, and the function that each is in.
+data Side { lines: [Line], functions: [Function] } where lines.size == functions.size
 
 // Returns the index of the written line that each replaced one has become.
-pub fn destinations(was: Side, now: Side) -> List<u32?> {
+fn destinations(was: Side, now: Side) -> List<u32?> {
   claim result.size == was.lines.size and is_one_to_one(result)
   claim every from, destination in result {
     if destination is some(to) {
@@ -54,71 +219,6 @@ pub fn destinations(was: Side, now: Side) -> List<u32?> {
   pairs
 }
 
-// The lines aren't blank, and only differ in the spaces at their ends.
-pub spec fn repeats(was: Line, now: Line) -> Bool {
-  not content_of(was.text.bytes).is_empty()
-    and content_of(was.text.bytes) == content_of(now.text.bytes)
-}
-
-pub spec fn is_at(index: u32?, at: Int) -> Bool { index is some(value) and value == at }
-
-spec fn is_one_to_one(indexes: [u32?]) -> Bool {
-  every a in 0..indexes.size {
-    every b in 0..a { indexes[a] is none or indexes[a] != indexes[b] }
-  }
-}
-
-spec fn has_no_twin(lines: [Line], at: Int) -> Bool {
-  0 <= at < lines.size
-    and every other, line in lines { other == at or not repeats(lines[at], line) }
-}
-
-// The nearest earlier line that isn't blank, or -1 for the line above them all.
-pub spec fn line_above(lines: [Line], at: Int) -> Int {
-  claim -1 <= result < max(at, 0) and result < lines.size
-  claim result == -1 or not is_blank(lines[result].text.bytes)
-  claim every between, line in lines {
-    if result < between < at { is_blank(line.text.bytes) }
-  }
-
-  if at <= 0 { return -1 }
-  if at <= lines.size and not is_blank(lines[at - 1].text.bytes) { return at - 1 }
-  line_above(lines, at - 1)
-}
-
-// The two lines are the same, and the lines above them are paired or outside the edit.
-pub spec fn follows(replaced: [Line], written: [Line], pairs: [u32?], from: Int, to: Int) -> Bool {
-  if not (0 <= from < replaced.size and 0 <= to < written.size) { return false }
-  (above, new_above) = (line_above(replaced, from), line_above(written, to))
-  repeats(replaced[from], written[to])
-    and if above < 0 {
-      new_above < 0
-    } else {
-      above < pairs.size and is_at(pairs[above], new_above)
-    }
-}
-
-spec fn pairs_followers(replaced: [Line], written: [Line], pairs: [u32?]) -> Bool {
-  every from, destination in pairs {
-    every to in 0..written.size {
-      if follows(replaced, written, pairs, from, to) { is_at(destination, to) }
-    }
-  }
-}
-
-pub spec fn is_only_copy(was: Side, now: Side, from: Int, to: Int) -> Bool {
-  is_copy(was, now, from, to)
-    and (every other in 0..was.lines.size { other == from or not is_copy(was, now, other, to) })
-    and every other in 0..now.lines.size { other == to or not is_copy(was, now, from, other) }
-}
-
-spec fn is_copy(was: Side, now: Side, from: Int, to: Int) -> Bool {
-  0 <= from < was.lines.size
-    and 0 <= to < now.lines.size
-    and repeats(was.lines[from], now.lines[to])
-    and was.functions.get(from) == now.functions.get(to)
-}
-
 // Pairs each line with the one that it follows into place, or else with its `fallback`.
 fn follow_into_place(replaced: [Line], written: [Line], fallback: [u32?]) -> List<u32?> {
   proved require fallback.size == replaced.size and pairs_repeats(replaced, written, fallback)
@@ -135,7 +235,7 @@ fn follow_into_place(replaced: [Line], written: [Line], fallback: [u32?]) -> Lis
         after(pairs[line_above(replaced, from)])
       }
 
-    if tokens.has_content(line.text) {
+    if has_content(line.text) {
       destination = follower(line, written, start) else fallback[from]
       pairs.push(destination)
       start = after(destination)
@@ -148,21 +248,6 @@ fn follow_into_place(replaced: [Line], written: [Line], fallback: [u32?]) -> Lis
 }
 
 fn after(index: u32?) -> Size? { Size(try index) + 1 }
-
-spec fn is_followed(replaced: [Line], written: [Line], fallback: [u32?], pairs: [u32?]) -> Bool {
-  pairs_repeats(replaced, written, pairs)
-    and pairs_followers(replaced, written, pairs)
-    and every from, pair in pairs {
-      fallback.get(from) == some(pair)
-        or (pair is some(to) and follows(replaced, written, pairs, from, to))
-    }
-}
-
-spec fn pairs_repeats(replaced: [Line], written: [Line], pairs: [u32?]) -> Bool {
-  pairs.size <= replaced.size and every from, pair in pairs {
-    if pair is some(to) { to < written.size and repeats(replaced[from], written[to]) }
-  }
-}
 
 // Returns the first line from `start` on that isn't blank, if it's the same as `line`.
 fn follower(line: Line, written: [Line], start: Size?) -> u32? {
@@ -178,7 +263,7 @@ fn follower(line: Line, written: [Line], start: Size?) -> u32? {
   }
 
   from = try start
-  to = from + try written[from..].find_where(next => tokens.has_content(next.text))
+  to = from + try written[from..].find_where(next => has_content(next.text))
   proof same_content(line, written[to])
   if tokens.trim(written[to].text) == tokens.trim(line.text) { u32(to) } else { none }
 }
@@ -221,7 +306,7 @@ fn first_copies(was: Side, now: Side) -> (List<u32?>, List<u32?>) {
     if first is some(to) { to < now.lines.size and result.1[to] == first }
   }
 
-  var firsts = Map<(Int, Str), u32>(), written = List<u32?>()
+  var firsts = Map<(Function, Str), u32>(), written = List<u32?>()
   firsts.reserve(now.lines.size)
   written.reserve(now.lines.size)
   for to in 0..now.lines.size {
@@ -251,7 +336,7 @@ fn first_copies(was: Side, now: Side) -> (List<u32?>, List<u32?>) {
   (replaced, written)
 }
 
-fn Side.key(self, at: Int) -> (Int, Str) { (@functions[at], tokens.trim(@lines[at].text)) }
+fn Side.key(self, at: Int) -> (Function, Str) { (@functions[at], tokens.trim(@lines[at].text)) }
 
 // Returns whether each index below `count` is listed more than once.
 fn find_shared(indexes: [u32?], count: Size) -> List<Bool> {
@@ -272,55 +357,57 @@ fn find_shared(indexes: [u32?], count: Size) -> List<Bool> {
   is_shared
 }
 
-spec fn is_listed_twice(indexes: [u32?], at: Int) -> Bool {
-  any a in 0..indexes.size {
-    any b in 0..a { is_at(indexes[a], at) and is_at(indexes[b], at) }
-  }
-}
+// Which function a line is in. All functions of one name count as one.
+type Function =
+  | outside_any
+  | named(u32)  // by the first `fn` line with that name that the written lines are in
+  | unwritten   // by a name that no written line is under, so no line there has a copy
 
-// Gives a number to each of the `replaced` and the `written` lines. It's the same for all functions
-// of one name, and 0 outside any. The structures are the whole document's.
-pub fn functions_of(
+// Returns the function of each of the `replaced` and the `written` lines.
+fn functions_of(
   above: [Line],
   replaced: [Line],
   was: Structure,
   written: [Line],
   now: Structure,
-) -> (List<Int>, List<Int>) {
+) -> (List<Function>, List<Function>) {
   claim result.0.size == replaced.size and result.1.size == written.size
 
-  var numbers = Map<Str, Int>()
-  numbers.reserve(written.count(line => line.shape.role is :function))
-  new_numbers = number_lines(above, written, now, head => {
-    numbers.get_or_insert(name_on(above, written, head), head + 1)
+  var by_name = Map<Str, Function>()
+  by_name.reserve(written.count(line => line.shape.role is :function))
+  new_functions = assign_functions(above, written, now, head => {
+    by_name.get_or_insert(name_on(above, written, head), :named(u32(head)))
   })
 
-  old_numbers =
-    number_lines(above, replaced, was, head => numbers.get(name_on(above, replaced, head)) else -1)
-  (old_numbers, new_numbers)
+  old_functions = assign_functions(above, replaced, was, head => {
+    by_name.get(name_on(above, replaced, head)) else :unwritten
+  })
+
+  (old_functions, new_functions)
 }
 
+// Functions with no name share the empty one.
 fn name_on(above: [Line], lines: [Line], head: Int) -> Str {
   line = if head < above.size { above[head] } else { lines[head - above.size] }
   syntax.function_name(line.text) else ""
 }
 
-// Calls `number_of` once for each function, with its `fn` line, since a name may be very long.
-fn number_lines(
+// Calls `identify` once for each function, with its `fn` line, since a name may be very long.
+fn assign_functions(
   above: [Line],
   lines: [Line],
   structure: Structure,
-  number_of: fn(Int) -> Int,
-) -> List<Int> {
+  identify: fn(Int) -> Function,
+) -> List<Function> {
   var head = above.find_last_where(line => line.shape.role is :function)
-  var number = if head is some(line) { number_of(line) } else { 0 }
+  var function: Function = if head is some(line) { identify(line) } else { :outside_any }
   List.filled_by(lines.size, at => {
     line = above.size + at
     if lines[at].shape.role is :function {
       head = line
-      number = number_of(line)
+      function = identify(line)
     }
 
-    if head is some(function) and line <= structure.last_line(function) { number } else { 0 }
+    if head is some(first) and line <= structure.last_line(first) { function } else { :outside_any }
   })
 }

@@ -73,3 +73,9 @@ pub spec fn are_new(lines: [Line], first_id: Int) -> Bool {
       and not line.text.has('\n')
   }
 }
+
+pub spec fn has_distinct_ids(lines: [Line]) -> Bool {
+  every a in 0..lines.size {
+    every b in 0..a { lines[a].id != lines[b].id }
+  }
+}
