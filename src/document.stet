@@ -1,11 +1,12 @@
-// The text of one open document, and its structure.
-part proofs/document
-
+// One open document. A change to it has three jobs, each with its own module: source edits the
+// text, pairing passes handles on to the new lines, and order notices whether parts have changed
+// places.
+import ./order { Order }
 import ./pairing { continues, has_every_id, keeps_ids, keeps_rewritten_ids, nonblank_content_of }
 import ./refusal { Refusal }
 import ./source {
-  Change, Extent, Line, Replacement, Span, changed_text, fits, has_distinct_ids, has_range,
-  offset_in_line, text_of,
+  Change, Extent, Line, Span, changed_text, fits, has_distinct_ids, has_range, offset_in_line,
+  text_of,
 }
 import ./structure { Structure }
 import ./syntax { Role, Shape }
@@ -15,11 +16,10 @@ pub type Document {
   pub readonly version: Int = 1,
   pub readonly lines: List<Line>,
   pub readonly structure: Structure,
-  pub readonly builtins: List<Text>,   // names that need no defining line
-  pub readonly reordered_at: Int = 0,  // the latest version in which parts changed their order
+  pub readonly builtins: List<Text>,  // names that need no defining line
+  pub readonly order: Order = Order(),
   byte_count: Int,
   next_id: Int,
-  former_parts: Set<Int> = Set(),  // ids of `end` lines that were parts in an earlier version
 }
   // The lines are what lies between the text's line feeds, and its size is counted right.
   claim every line in @lines { not line.text.has('\n') }
@@ -103,113 +103,44 @@ pub fn Document.changed(self, change: Change, room: Extent) -> Document fails Re
 
   // It's recorded just when the parts that keep their handles change their order.
   claim if succeeds {
-    result.reordered_at
-      == if @keeps_order_in(result.lines) { @reordered_at } else { result.version }
+    is_in_order = @order.is_kept(@lines, @structure, 0, @lines.size, result.lines)
+    result.order.changed_at == if is_in_order { @order.changed_at } else { result.version }
   }
 
-  Replacement { span, made, byte_count } =
-    source.replacement(@lines, @byte_count, change, room, @next_id)
-  var lines = made
-  spec fresh = lines
-  new_structure = structure_between(span.above(@lines), lines, span.below(@lines))
-  pairing.pass_on_ids(@lines, @structure, span, edit lines, new_structure)
-  proof pairing.ids_continue(@lines, change, span, fresh, lines, @next_id)
-  is_in_order = @keeps_order(span, lines)
-  proof only_touched_lines_move(self, span, lines)
+  var replacement = source.replacement(@lines, @byte_count, change, room, @next_id)
+  span = replacement.span
+  new_structure = structure_after(@lines, span, replacement.made)
+
+  spec fresh = replacement.made
+  pairing.pass_on_ids(@lines, @structure, span, edit replacement.made, new_structure)
+  made = take replacement.made
+  proof pairing.ids_continue(@lines, change, span, fresh, made, @next_id)
+  proof order.only_touched_lines_move(@order, @lines, @structure, span, made, @next_id)
 
   Document {
     key: @key,
     version: @version + 1,
     structure: new_structure,
     builtins: @builtins,
-    reordered_at: if is_in_order { @reordered_at } else { @version + 1 },
-    byte_count,
-    next_id: @next_id + lines.size,
-    lines: source.spliced(@lines, span, lines),
-    former_parts: @ends_with_handles(),
+    order: @order.after(@lines, @structure, span, made, @version + 1),
+    byte_count: replacement.byte_count,
+    next_id: @next_id + made.size,
+    lines: source.spliced(@lines, span, made),
   }
-}
-
-// A bare `end` isn't a part, but it has a handle if it once was.
-fn Document.has_handle(self, line: Int) -> Bool {
-  @structure.places[line].is_part or (@role(line) is :end and @former_parts.has(@lines[line].id))
-}
-
-fn Document.ends_with_handles(self) -> Set<Int> {
-  var ids = Set<Int>()
-  for at, line in @lines {
-    if line.shape.role is :end and @has_handle(at) { ids.add(line.id) }
-  }
-
-  ids
-}
-
-// The lines that have handles are in the same order among the `later` ones, if they're there.
-spec fn Document.keeps_order_in(self, later: [Line]) -> Bool {
-  @is_order_kept(0, @lines.size, later)
-}
-
-spec fn Document.is_order_kept(self, from: Int, to: Int, later: [Line]) -> Bool {
-  every b in max(from, 0)..min(to, @lines.size) {
-    every a in max(from, 0)..b {
-      every new_a in 0..later.size {
-        every new_b in 0..new_a {
-          not (@has_handle(a)
-            and @has_handle(b)
-            and later[new_a].id == @lines[a].id
-            and later[new_b].id == @lines[b].id)
-        }
-      }
-    }
-  }
-}
-
-// Returns whether the touched lines that have handles keep their order among the `made` ones.
-fn Document.keeps_order(self, span: Span, made: [Line]) -> Bool {
-  proved require span.first <= span.last < @lines.size and has_distinct_ids(made)
-  claim result == @is_order_kept(span.first, span.last + 1, made)
-
-  var indexes = Map<Int, Size>()
-  indexes.reserve(made.size)
-  for at, line in made {
-    invariant every id, index in indexes { index < at and made[index].id == id }
-    invariant every earlier in 0..at { indexes.get(made[earlier].id) == earlier }
-
-    indexes[line.id] = at
-  }
-
-  var previous = -1
-  spec var previous_line = -1
-  for line in span.first..span.last + 1 {
-    invariant @is_order_kept(span.first, line, made)
-    invariant every earlier in span.first..line {
-      if @has_handle(earlier) and indexes.get(@lines[earlier].id) is some(at) { at <= previous }
-    }
-
-    invariant previous < 0
-      or (span.first <= previous_line < line
-        and @has_handle(previous_line)
-        and indexes.get(@lines[previous_line].id) == previous)
-
-    if @has_handle(line) and indexes.get(@lines[line].id) is some(at) {
-      if at < previous { return false }
-      previous = at
-      spec previous_line = line
-    }
-  }
-
-  true
 }
 
 fn structure_of(lines: [Line]) -> Structure { structure.parse(lines.map(line => line.shape)) }
 
-fn structure_between(above: [Line], lines: [Line], below: [Line]) -> Structure {
-  claim result == structure.parse((above + lines + below).map(line => line.shape))
+// Returns the structure once the `made` lines replace those in the span.
+fn structure_after(lines: [Line], span: Span, made: [Line]) -> Structure {
+  claim result
+    == structure.parse((span.above(lines) + made + span.below(lines)).map(line => line.shape))
 
+  (above, below) = (span.above(lines), span.below(lines))
   var shapes = List<Shape>()
-  shapes.reserve(above.size + lines.size + below.size)
+  shapes.reserve(above.size + made.size + below.size)
   for line in above { shapes.push(line.shape) }
-  for line in lines { shapes.push(line.shape) }
+  for line in made { shapes.push(line.shape) }
   for line in below { shapes.push(line.shape) }
   structure.parse(shapes)
 }

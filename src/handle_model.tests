@@ -133,7 +133,7 @@ fn Model.check_change(edit self, first: Int, step: Step) {
   )
   for edit held in @held {
     line = held.line else continue
-    if held.is_rest and @document.reordered_at == @version {
+    if held.is_rest and @document.order.changed_at == @version {
       held.line = none
     } else if line > last {
       held.line = line + made.size - (last - first + 1)

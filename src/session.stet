@@ -116,7 +116,7 @@ spec fn Session.has_line_of(self, handle: Handle) -> Bool {
 spec fn Session.is_live(self, handle: Handle) -> Bool {
   @has_line_of(handle) and every _, document in @documents {
     if document.key == handle.key and handle.resume is some(resume) {
-      resume.version >= document.reordered_at
+      resume.version >= document.order.changed_at
     }
   }
 }
@@ -439,7 +439,10 @@ fn Session.target(self, question: Question) -> Target fails Refusal {
     for _, document in @documents {
       if document.key == handle.key {
         // A rest carries on from its line, so it would skip a part that has moved above that.
-        if handle.resume is some(resume) and resume.version < document.reordered_at { fail :gone }
+        if handle.resume is some(resume) and resume.version < document.order.changed_at {
+          fail :gone
+        }
+
         return Target {
           document: document.value,
           line: document.find(handle.line_id) else fail :gone,
