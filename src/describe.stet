@@ -52,7 +52,8 @@ pub spec fn Passage.is_of(self, document: Document) -> Bool {
     }
 }
 
-fn Passage.subject(self) -> read Occurrence { @name else panic("the view is about a name") }
+// Returns the name that the passage is about.
+pub fn Passage.occurrence(self) -> read Occurrence { @name else panic("the view is about a name") }
 
 // Returns where the passage's name stands on one of its parts.
 pub fn Passage.column_on(self, line: Int) -> Int? {
@@ -259,11 +260,12 @@ fn phrase(document: Document, passage: Passage, parts: [Int], at: Int) -> Text {
     :location if at == 0 => location.opening_phrase(document, part)
     :location | :around => location.outer_phrase(document, part, parts.get(at - 1))
     :summary | :contents | :onward => reading.summary(document, part) + pause
-    :definition => reading.definition(document, passage.subject())
+    :definition => reading.definition(document, passage.occurrence())
     :uses if at == 0 => {
-      "{reading.definition(document, passage.subject())}, {reading.use_count(parts.size - 1)}{pause}"
+      "{reading.definition(document, passage.occurrence())}, {reading.use_count(parts.size - 1)}{pause}"
     }
-    :uses | :later_uses => reading.use_of(document, passage.subject(), part) + pause
-    :undefined => "{reading.undefined(passage.subject().name)}, {reading.summary(document, part)}"
+    :uses | :later_uses => reading.use_of(document, passage.occurrence(), part) + pause
+    :undefined =>
+      "{reading.undefined(passage.occurrence().name)}, {reading.summary(document, part)}"
   }
 }

@@ -13,6 +13,7 @@ import ./protocol {
   StartOutline,
 }
 import ./refusal { Refusal }
+import ./rests
 import ./source { Change, Extent, changed_text, text_of }
 import ./undefined
 import ./workload
@@ -71,7 +72,7 @@ pub fn Session.answer(edit self, id: Int, request: Request) -> Text {
   // Expanding the handle of a part that's still there begins with that very part.
   claim if request is :expand(question)
       and question.handle is some(handle)
-      and handle.resume is none
+      and handle.rest is none
       and (old self).has_line_of(handle) {
     succeeds and any answer: Answer {
       result == protocol.reply(id, answer) and answers.first_part(answer)?.handle == handle
@@ -115,8 +116,8 @@ spec fn Session.has_line_of(self, handle: Handle) -> Bool {
 
 spec fn Session.is_live(self, handle: Handle) -> Bool {
   @has_line_of(handle) and every _, document in @documents {
-    if document.key == handle.key and handle.resume is some(resume) {
-      resume.version >= document.order.changed_at
+    if document.key == handle.key and handle.rest is some(rest) {
+      rest.version >= document.order.changed_at
     }
   }
 }
@@ -267,7 +268,7 @@ fn Session.expand(self, question: Question) -> Answer fails Refusal {
     @target(question) returns target
       and result == answers.answer(
         target.document,
-        answers.passage_of_handle(target.document, handle, target.line),
+        passage_of_handle(target.document, handle, target.line),
         question.budget,
       )
   }
@@ -288,16 +289,23 @@ fn Session.expand(self, question: Question) -> Answer fails Refusal {
     }
   }
 
-  if not describe.can_describe(document, passage) { fail :gone }
   answers.answer(document, passage, question.budget)
 }
 
 fn search_for_passage(document: Document, handle: Handle, line: Int) -> Passage fails Refusal {
-  claim if succeeds { result == answers.passage_of_handle(document, handle, line) }
-  claim if handle.resume is none { succeeds }
+  claim if succeeds { result == passage_of_handle(document, handle, line) }
+  claim if handle.rest is none { succeeds }
 
-  size = search_size(document, handle.resume is some(resume) and resume.view.is_about_name())
-  workload.search(size, () => answers.passage_of_handle(document, handle, line))
+  size = search_size(document, handle.rest is some(rest) and rest.is_about_name())
+  workload.search(size, () => passage_of_handle(document, handle, line))
+}
+
+// Returns what expanding a handle says, now that it's on `line`.
+fn passage_of_handle(document: Document, handle: Handle, line: Int) -> Passage fails Refusal {
+  claim if succeeds { result.is_of(document) }
+
+  rest = handle.rest else return Passage { view: :contents, line }
+  rests.resume(document, rest, line)
 }
 
 fn Session.go(self, request: Go) -> Answer fails Refusal {
@@ -438,11 +446,7 @@ fn Session.target(self, question: Question) -> Target fails Refusal {
   if question.handle is some(handle) {
     for _, document in @documents {
       if document.key == handle.key {
-        // A rest carries on from its line, so it would skip a part that has moved above that.
-        if handle.resume is some(resume) and resume.version < document.order.changed_at {
-          fail :gone
-        }
-
+        if handle.rest is some(rest) { rests.check_order(document.value, rest) }
         return Target {
           document: document.value,
           line: document.find(handle.line_id) else fail :gone,
