@@ -5,6 +5,7 @@ import server/config
 import server/listener
 import ./protocol
 import ./refusal { Refusal }
+import ./requests
 import ./session { Session }
 import ./workload
 
@@ -80,7 +81,7 @@ fn next_batch(edit session: Session) -> Text {
 // Returns none unless the line is a JSON object with an id.
 fn answer_line(edit session: Session, take line: List<u8>) -> Text? {
   match try read_request(line) {
-    :request(id, request) => session.answer(id, request)
+    :request(id, request) => requests.answer(edit session, id, request)
     :refused(reply, opening) => {
       if opening is some(name) { session.forget(name) }
       reply
