@@ -88,52 +88,6 @@ pub data Paused is Json { paused: Bool = true }
 // `id` is missing only when the connection is about to close.
 data Failure is Json { id: Int?, error: Text, message: Text }
 
-pub type Incoming =
-  | request(id: Int, request: Request)
-  | refused(reply: Text, opening: Text?)  // with the document's name, if it was an `open`
-
-// A few of a request's fields, which can be read even if the request is wrong.
-data Envelope is Json { id: json.RawJson, op: json.RawJson?, doc: json.RawJson? }
-data Written is Json { text: json.RawJson }
-
-// Returns none unless the line is a JSON object with an id. Without `has_room`, an `open` or an
-// `edit` is refused before its text is copied.
-//
-// This decodes the line several times, since a tree from `json.parse` would take from three to
-// eleven times its size.
-pub fn parse(line: [u8], has_room: Bool = true) -> Incoming? {
-  envelope = try read<Envelope>(line)
-  id = try envelope.id.text().to_int()
-  op = text_in(envelope.op)
-  opening = if op == "open" { text_in(envelope.doc) } else { none }
-  if not has_room and op is some("open" | "edit") {
-    return :refused(refusal(id, :server_full), opening)
-  }
-
-  // Half a pair is read as U+FFFD, so both halves would take two columns where the editor has one.
-  // Looking at the whole line first saves copying a large text.
-  has_half_a_pair = op == "edit"
-    and json.has_lone_surrogate(line)
-    and read<Written>(line) is some(written)
-    and json.has_lone_surrogate(written.text.text())
-
-  request = json.decode<Request>(line) catch e {
-    return :refused(failure(id, "bad_request", e.public_message()), opening)
-  }
-
-  if has_half_a_pair {
-    return :refused(failure(id, "bad_request", `"text": has half of a surrogate pair`), none)
-  }
-
-  :request(id, request)
-}
-
-fn text_in(field: json.RawJson?) -> Text? { read<Text>((try field).text()) }
-
-fn read<T: Json + Owned>(line: [u8]) -> T? {
-  json.decode<T>(line) catch _ { return none }
-}
-
 // The id of the request is repeated in every reply to it.
 pub fn reply<T: Json + Copy>(id: Int, body: T) -> Text {
   "{json.encode(Reply { id, body: Flat(body) })}\n"
@@ -142,8 +96,13 @@ pub fn reply<T: Json + Copy>(id: Int, body: T) -> Text {
 data Reply<T> { id: Int, body: Flat<T> }
 Reply<T: Json> is Json
 
-pub fn refusal(id: Int, reason: Refusal) -> Text { failure(id, reason.name, reason.message) }
+// It has the reason's own message, unless another is given.
+pub fn refusal(id: Int?, reason: Refusal, message: Str? = none) -> Text {
+  failure(id, reason.name, message else reason.message)
+}
 
-pub fn failure(id: Int?, error: Str, message: Str) -> Text {
+pub fn bad_request(id: Int?, message: Str) -> Text { failure(id, "bad_request", message) }
+
+fn failure(id: Int?, error: Str, message: Str) -> Text {
   "{json.encode(Failure { id, error, message })}\n"
 }

@@ -63,7 +63,7 @@ fn search_for_passage(document: Document, handle: Handle, line: Int) -> Passage 
   claim if handle.rest is none { succeeds }
 
   size = search_size(document, handle.rest is some(rest) and rest.is_about_name())
-  workload.search(size, () => passage_of_handle(document, handle, line))
+  workload.run_to_the_end(size, () => passage_of_handle(document, handle, line))
 }
 
 // Returns what expanding a handle says, now that it's on `line`.
@@ -86,7 +86,7 @@ pub fn go(session: Session, request: Go) -> Answer fails Refusal {
   question = request.question.value
   Target { document, line } = session.target(question)
   size = search_size(document, request.to.is_about_name())
-  passage = workload.search(size, () => arrival(document, line, request.to))
+  passage = workload.run_to_the_end(size, () => arrival(document, line, request.to))
   prove passage == arrival(document, line, request.to)
   answers.answer(document, passage else fail :nothing_there, question.budget)
 }
@@ -131,7 +131,7 @@ pub fn about_name(session: Session, request: NameQuestion, view: View) -> Answer
 
   question = request.question.value
   Target { document, line } = session.target(question)
-  workload.search(search_size(document, true), () => {
+  workload.run_to_the_end(search_size(document, true), () => {
     answers.about_name(document, meaning_asked(document, line, request), view, question.budget)
   })
 }

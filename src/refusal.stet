@@ -1,4 +1,5 @@
-// The reasons that a well-formed request can be refused. A case's name is its code in the protocol.
+// The reasons that a request can be refused, other than being malformed. A case's name is its code
+// in the protocol.
 
 pub table Refusal | message: Str {
   not_open        | "document not open"

@@ -94,7 +94,7 @@ pub fn Session.open(edit self, request: Open) -> Accepted {
 
   key = @unused_key()
   room = @room_for(request.doc)
-  document = workload.run(
+  document = workload.run_or_refuse(
     request.text.size,
     () => Frozen.of(Document(key, request.text, room, request.builtins)),
   )
@@ -143,7 +143,8 @@ pub fn Session.apply(edit self, request: Edit) -> Accepted {
   if not config.has_memory_for_growth(spare_memory) { fail Refusal.server_full }
 
   change = request.change.value
-  document = workload.run(change.text.size, () => Frozen.of(document.changed(change, room)))
+  document =
+    workload.run_or_refuse(change.text.size, () => Frozen.of(document.changed(change, room)))
   accepted(document.value)
 }
 

@@ -1,17 +1,18 @@
 // Handles one connection: it reads each request, sends the reply, and streams outlines in between.
 import net
 import tasks
-import server/config
 import server/listener
+import ./incoming
 import ./protocol
-import ./refusal { Refusal }
 import ./requests
 import ./session { Session }
-import ./workload
 
 const max_request_size = 16 << 20  // The largest document may grow this much by JSON's escapes.
 const batch_size = 4 << 10
 const batch_time = 2ms  // An entry for a very long line is short, but slow to make.
+
+// `read_line_or` tests its condition again whenever a Notify wakes it. Only this connection's own
+// requests can start an outline, so the condition never changes during the wait.
 const never_woken = tasks.Notify.new()
 
 pub const options: listener.Options = listener.Options {
@@ -42,7 +43,7 @@ pub fn handle_connection(edit connection: listener.Connection) {
 
     // Without an id there's no way to reply, and the client may be speaking some other protocol.
     reply = answer_line(edit session, line)
-      else return connection.send(protocol.failure(none, "bad_request", "expected JSON with an id"))
+      else return connection.send(protocol.bad_request(none, "expected JSON with an id"))
 
     connection.send_while_reading(reply, max_request_size)
     connection.idle_timeout = forever  // An editor may be quiet all night.
@@ -80,7 +81,7 @@ fn next_batch(edit session: Session) -> Text {
 
 // Returns none unless the line is a JSON object with an id.
 fn answer_line(edit session: Session, take line: List<u8>) -> Text? {
-  match try read_request(line) {
+  match try incoming.read(line) {
     :request(id, request) => requests.answer(edit session, id, request)
     :refused(reply, opening) => {
       if opening is some(name) { session.forget(name) }
@@ -89,22 +90,11 @@ fn answer_line(edit session: Session, take line: List<u8>) -> Text? {
   }
 }
 
-// Takes the line, so that its memory is free again before a document is built.
-fn read_request(take line: List<u8>) -> protocol.Incoming? {
-  if line.size < workload.large_size { return protocol.parse(line) }
-
-  // There has to be room for the line, its text, and the copy that a helper thread hands back.
-  has_room = config.has_memory_for_growth(3 * line.size)
-  workload.run(line.size, () => protocol.parse(line, has_room)) catch Refusal(_) {
-    protocol.parse(line, has_room: false)
-  }
-}
-
 // The listener calls this whenever a connection ends, unless handle_connection returned normally.
 pub fn send_goodbye(socket: net.Conn, reason: listener.EndReason) {
   match reason {
-    :full => _ = Net.write(socket, protocol.failure(none, "server_full", "server is full"))
-    :too_long => _ = Net.write(socket, protocol.failure(none, "too_large", "request too long"))
+    :full => _ = Net.write(socket, protocol.refusal(none, :server_full))
+    :too_long => _ = Net.write(socket, protocol.refusal(none, :too_large, "request too long"))
     :draining | :idle | :stopped(_) | :closed | :aborted => {}
   }
 }

@@ -51,6 +51,11 @@ test "an edit's text is read exactly as it was meant, and refused only if it can
   }
 }
 
+test "any other fault in an edit is named ahead of half a pair" {
+  expect parse(`{"id":1,"op":"edit","doc":"a","text":"\ud83d"}`)
+    == parse(`{"id":1,"op":"edit","doc":"a","text":"x"}`)
+}
+
 // Only the text has to be whole.
 expect inserted_by(`"doc":"\ud83d","text":"\ufffd","unknown":"\ude00"`) == "\u{fffd}"
 
