@@ -7,7 +7,7 @@ import tasks
 import unix
 import server/listener
 
-type Editor { socket: net.Conn, connection: listener.Connection }
+type Editor { socket: net.Conn, connection: listener.Connection, last_id: Int = 0 }
 
 fn connect(port: net.Port) -> Editor {
   socket = net.connect("127.0.0.1", port)
@@ -15,20 +15,56 @@ fn connect(port: net.Port) -> Editor {
   Editor { socket, connection }
 }
 
-fn Editor.send(edit self, request: Str) {
-  @connection.send("{request}\n")
+fn Editor.send_line(edit self, line: Str) {
+  @connection.send("{line}\n")
   @connection.flush()
+}
+
+// A request is written as the fields of a JSON object, and is given the next id as it's sent.
+fn Editor.send(edit self, request: Str) {
+  @last_id += 1
+  @send_line("\{{request},\"id\":{@last_id}}")
 }
 
 fn Editor.receive(edit self) -> Text { @connection.read_line(16 << 20).utf8_lossy() }
 
-fn Editor.ask(edit self, request: Str) -> Text {
-  @send(request)
-  @receive()
+fn has_id(reply: Str, id: Int) -> Bool { reply.starts_with(`{"id":` + "{id},") }
+
+// Receives the next line, which has to be about the latest request.
+fn Editor.reply(edit self) -> Text {
+  reply = @receive()
+  if not has_id(reply, @last_id) {
+    panic("expected the id {@last_id} in {reply.first_bytes(300)}")
+  }
+
+  reply
 }
 
+fn Editor.ask(edit self, request: Str) -> Text {
+  @send(request)
+  @reply()
+}
+
+// Here and below, the text is already `written` as JSON, so that a check can choose its escapes.
+fn open_request(doc: Str, written: Str) -> Text {
+  `"op":"open","doc":` + json.encode(doc) + `,"text":` + written
+}
+
+// A position is a line and a column.
+fn edit_request(doc: Str, version: Int, from: (Int, Int), to: (Int, Int), written: Str) -> Text {
+  range = `"from":` + position(from) + `,"to":` + position(to)
+  `"op":"edit","doc":`
+    + json.encode(doc)
+    + `,"version":`
+    + "{version},{range}"
+    + `,"text":`
+    + written
+}
+
+fn position(at: (Int, Int)) -> Text { json.object().put("line", at.0).put("column", at.1).finish() }
+
 fn Editor.open(edit self, doc: Str, text: Str) -> Text {
-  @ask(json.object().put("id", 1).put("op", "open").put("doc", doc).put("text", text).finish())
+  @ask(open_request(doc, json.encode(text)))
 }
 
 fn check(reply: Str, expected: Str) {
@@ -54,17 +90,18 @@ fn check_largest_program(port: net.Port) {
 
 // The editor stops reading for a while, so the server is stuck in the middle of the outline.
 fn check_question_during_outline(port: net.Port, edit editor: Editor) {
-  check(editor.ask(`{"id":2,"op":"outline","doc":"big","count":1000000}`), "function f0 of items")
+  check(editor.ask(`"op":"outline","doc":"big","count":1000000`), "function f0 of items")
+  outline_id = editor.last_id
   _ = tasks.sleep(500ms)
   var other = connect(port)
   check(other.open("small", "x"), `"lines":1`)
 
-  editor.send(`{"id":3,"op":"where","doc":"big","line":199998}`)
+  editor.send(`"op":"where","doc":"big","line":199998`)
   var entries = 1, entries_before_answer: Int? = none
   loop {
     reply = editor.receive()
-    if reply == `{"id":2,"done":true}` { break }
-    if reply.starts_with(`{"id":3,`) {
+    if reply == `{"id":` + "{outline_id}" + `,"done":true}` { break }
+    if has_id(reply, editor.last_id) {
       check(reply, "second branch of the loop in unfinished f24999")
       entries_before_answer = entries
     } else {
@@ -82,13 +119,8 @@ fn check_question_during_outline(port: net.Port, edit editor: Editor) {
 fn check_deepest_nesting(port: net.Port) {
   var editor = connect(port)
   check(editor.open("a", "fn deep()" + "\nwhile x".repeat(199_999)), `"lines":200000`)
-  check(editor.ask(`{"id":2,"op":"where","doc":"a","line":200000,"budget":10000}`), ` and more"`)
-
-  range = `"from":{"line":1,"column":1},"to":{"line":199999,"column":1}`
-  check(
-    editor.ask(`{"id":3,"op":"edit","doc":"a","version":1,"text":"",` + range + "}"),
-    `"lines":2}`,
-  )
+  check(editor.ask(`"op":"where","doc":"a","line":200000,"budget":10000`), ` and more"`)
+  check(editor.ask(edit_request("a", 1, (1, 1), (199_999, 1), `""`)), `"lines":2}`)
 }
 
 // Opens the document "a", and returns how long a question about its names may take. That's half a
@@ -101,14 +133,14 @@ fn Editor.open_timed(edit self, text: Str) -> Duration {
 }
 
 // The best of three tries counts, since the machine may be busy.
-fn Editor.ask_within(edit self, limit: Duration, fields: Str) -> Text {
+fn Editor.ask_within(edit self, limit: Duration, request: Str) -> Text {
   for _ in 0..3 {
     start = Clock.monotonic()
-    reply = @ask(`{"id":2,` + fields + "}")
+    reply = @ask(request)
     if Clock.monotonic() - start < limit { return reply }
   }
 
-  panic("{fields} took over {limit}")
+  panic("{request} took over {limit}")
 }
 
 fn rest_of(reply: Str) -> Text {
@@ -116,6 +148,7 @@ fn rest_of(reply: Str) -> Text {
 }
 
 const next_undefined = `"op":"go","doc":"a","line":1,"to":"next_undefined"`
+const first_where = `"op":"where","doc":"a","line":1`
 const last_v = `"doc":"a","line":200000,"name":"v"`
 
 fn check_names_in_deepest_nesting(port: net.Port) {
@@ -148,47 +181,41 @@ fn check_names_in_longest_lines(port: net.Port) {
   check(editor.ask_within(limit, next_undefined), "u is undefined, u")
 
   check(other.open("a", "x"), `"lines":1`)
-  for fields in [ask_uses, rest_of(uses), "{next_undefined}"] {
-    check_other_is_not_held_up(edit editor, fields, edit other)
+  for request in [ask_uses, rest_of(uses), "{next_undefined}"] {
+    check_other_is_not_held_up(edit editor, request, edit other)
   }
 }
 
-fn check_other_is_not_held_up(edit editor: Editor, fields: Str, edit other: Editor) {
-  editor.send(`{"id":2,` + fields + "}")
+fn check_other_is_not_held_up(edit editor: Editor, request: Str, edit other: Editor) {
+  editor.send(request)
   _ = tasks.sleep(10ms)
   start = Clock.monotonic()
-  check(other.ask(`{"id":2,"op":"where","doc":"a","line":1}`), "outside any function")
+  check(other.ask(first_where), "outside any function")
   waited = Clock.monotonic() - start
-  check(editor.receive(), `"say":`)
-  if waited * 2 > Clock.monotonic() - start { panic("another editor waited {waited} for {fields}") }
+  check(editor.reply(), `"say":`)
+  if waited * 2 > Clock.monotonic() - start {
+    panic("another editor waited {waited} for {request}")
+  }
 }
 
 // Opens the lines and replaces them all, and checks where the first one's handle then leads. The
 // edit may take half a second, or in a slow build five times as long as the `open`.
 fn check_replacement(port: net.Port, before: [Text], after: [Text], first_goes_to: Int) {
   var editor = connect(port)
-  to = json.object().put("line", before.size).put("column", before[before.size - 1].size + 1)
-  request = json.object()
-    .put("id", 3)
-    .put("op", "edit")
-    .put("doc", "a")
-    .put("version", 1)
-    .object("from", json.object().put("line", 1).put("column", 1))
-    .object("to", to)
-    .put("text", after.join("\n"))
-    .finish()
+  end = (before.size, before[before.size - 1].size + 1)
+  request = edit_request("a", 1, (1, 1), end, json.encode(after.join("\n")))
   text = before.join("\n")
   for _ in 0..3 {
     opened = Clock.monotonic()
     check(editor.open("a", text), `"version":1`)
     limit = max(500ms, (Clock.monotonic() - opened) * 5)
-    first = editor.ask(`{"id":2,"op":"expand","doc":"a","line":1}`)
+    first = editor.ask(`"op":"expand","doc":"a","line":1`)
     handle = json.parse(first).at("parts").item(0).at("handle").json()
 
     start = Clock.monotonic()
     check(editor.ask(request), `"version":2`)
     took = Clock.monotonic() - start
-    reply = editor.ask(`{"id":2,"op":"expand","handle":` + "{handle}}")
+    reply = editor.ask(`"op":"expand","handle":` + handle)
     check(reply, `"parts":[{"line":` + "{first_goes_to},")
     if took < limit { return }
   }
@@ -201,7 +228,8 @@ fn check_largest_replacements(port: net.Port) {
   check_replacement(port, distinct, distinct.reversed().map(line => "  {line}"), 200_000)
   check_replacement(port, distinct.map(_ => "x"), distinct.map(_ => "\tx"), 1)
 
-  // Every line has a twin, and none keeps its neighbors or its function, so every step has work.
+  // There are 100,000 functions to tell apart by name, and each call has a twin in another one. All
+  // but the first are renamed, so the search for each other line's only copy finds nothing.
   before = List.filled_by(200_000, n => if n % 2 == 0 { "fn f{n}(a,b,c,d,e)" } else { call(n) })
   after =
     List.filled_by(200_000, n => if n % 2 == 0 { "fn g{n}(a,b,c,d,e)" } else { call(n * 7919) })
@@ -214,87 +242,64 @@ fn check_longest_lines(port: net.Port) {
   var editor = connect(port)
   line = "é+".repeat(21_845)
   check(editor.open("a", "{line}\n".repeat(64)), `"lines":65`)
-  check(editor.ask(`{"id":2,"op":"expand","doc":"a","line":64,"budget":10000}`), `plus, and more"`)
+  check(editor.ask(`"op":"expand","doc":"a","line":64,"budget":10000`), `plus, and more"`)
   check(editor.open("b", "x"), `"error":"too_large"`)
 
   // The other documents count against an edit too.
   check(editor.open("b", ""), `"lines":1`)
-  start = `{"line":1,"column":1}`
-  insert = `{"id":3,"op":"edit","doc":"b","version":1,"text":"x","from":AT,"to":AT}`
-  check(editor.ask(insert.replace("AT", start)), `"error":"too_large"`)
-  check(editor.ask("x".repeat((16 << 20) + 1)), "request too long")
+  check(editor.ask(edit_request("b", 1, (1, 1), (1, 1), `"x"`)), `"error":"too_large"`)
+
+  editor.send_line("x".repeat((16 << 20) + 1))
+  check(editor.receive(), "request too long")
 }
 
 fn check_half_close(port: net.Port) {
   var editor = connect(port)
   _ = editor.open("a", "x\n".repeat(1000))
-  editor.send(`{"id":2,"op":"outline","doc":"a","count":1000}`)
+  editor.send(`"op":"outline","doc":"a","count":1000`)
   _ = Net.shutdown(editor.socket)
-  for _ in 0..1000 { check(editor.receive(), `"say":"x"`) }
-  check(editor.receive(), `"done":true`)
+  for _ in 0..1000 { check(editor.reply(), `"say":"x"`) }
+  check(editor.reply(), `"done":true`)
 }
 
 // Each paused outline keeps a version, so even deleting fills the server.
 fn check_full_server(port: net.Port) {
-  var editor = connect(port), version = 1
+  var editor = connect(port), version = 1, outline_ids = List<Int>()
   check(editor.open("a", largest_program()), `"lines":200000`)
-  range = `"from":{"line":2,"column":1},"to":{"line":3,"column":1}`
   loop {
-    check(editor.ask(`{"op":"outline","doc":"a","count":1,"id":` + "{10 + version}}"), `"say":`)
-    check(editor.receive(), `"paused":true`)
-    reply = editor.ask(`{"id":2,"op":"edit","doc":"a","text":"","version":` + "{version},{range}}")
-    if reply.contains(`"error":"server_full"`) { break }
+    check(editor.ask(`"op":"outline","doc":"a","count":1`), `"say":`)
+    outline_ids.push(editor.last_id)
+    check(editor.reply(), `"paused":true`)
+    reply = editor.ask(edit_request("a", version, (2, 1), (3, 1), `""`))
+    if not is_acceptance(reply) { break }
     version += 1
     check(reply, `"version":` + "{version},")
   }
 
   check(editor.open("b", "x"), `"error":"server_full"`)
-  check(editor.ask(`{"id":3,"op":"where","doc":"a","line":1}`), `"version":` + "{version},")
+  check(editor.ask(first_where), `"version":` + "{version},")
 
-  check(editor.ask(`{"id":3,"op":"uses","doc":"a","line":1,"name":"f0"}`), ", unused")
-  check(
-    editor.ask(`{"id":3,"op":"go","doc":"a","line":1,"to":"next_undefined"}`),
-    "item is undefined",
-  )
+  check(editor.ask(`"op":"uses","doc":"a","line":1,"name":"f0"`), ", unused")
+  check(editor.ask(`"op":"go","doc":"a","line":1,"to":"next_undefined"`), "item is undefined")
 
   // There is room again once the old versions are dropped.
-  for id in 11..=10 + version {
-    check(editor.ask(`{"id":4,"op":"cancel","outline":` + "{id}}"), `"done":true`)
+  for id in outline_ids {
+    check(editor.ask(`"op":"cancel","outline":` + "{id}"), `"done":true`)
   }
 
-  check(editor.ask(`{"id":5,"op":"close","doc":"a"}`), `"done":true`)
+  check(editor.ask(`"op":"close","doc":"a"`), `"done":true`)
   check(editor.open("b", "x"), `"lines":1`)
 }
 
-// Returns a request whose `text` is already written as JSON.
-fn with_text(fields: json.Writer, written: Str) -> Text { fields.raw("text", written).finish() }
-
-fn open_request(written: Str) -> Text {
-  with_text(json.object().put("id", 7).put("op", "open").put("doc", "a"), written)
-}
-
-// Replaces a whole text, whose last line has that number and length.
-fn replace_request(version: Int, lines: Int, length: Int, written: Str) -> Text {
-  fields = json.object()
-    .put("id", 7)
-    .put("op", "edit")
-    .put("doc", "a")
-    .put("version", version)
-    .object("from", json.object().put("line", 1).put("column", 1))
-    .object("to", json.object().put("line", lines).put("column", length + 1))
-  with_text(fields, written)
-}
-
-fn Editor.is_accepted(edit self, request: Str) -> Bool { is_acceptance(@ask(request)) }
-
-// Returns whether a request with the id 7 was accepted. If not, it has to be for lack of memory.
+// Returns whether the reply accepts an `open` or an `edit`. If not, it has to be for lack of
+// memory.
 fn is_acceptance(reply: Str) -> Bool {
-  if reply.starts_with(`{"id":7,"version":`) { return true }
-  check(reply, `{"id":7,"error":"server_full"`)
+  if reply.contains(`"version":`) { return true }
+  check(reply, `"error":"server_full"`)
   false
 }
 
-const first_where = `{"id":2,"op":"where","doc":"a","line":1}`
+fn Editor.is_accepted(edit self, request: Str) -> Bool { is_acceptance(@ask(request)) }
 
 // The text is 190,000 lines of `итог=итог+х`, which its escapes make 11 MB.
 fn check_editors_with_escaped_text(port: net.Port) {
@@ -302,12 +307,12 @@ fn check_editors_with_escaped_text(port: net.Port) {
   text = List.filled(190_000, line).join(`\n`)
   var editors = List.filled_by(6, _ => connect(port))
   for at, edit editor in editors {
-    if not editor.is_accepted(open_request(`"` + text + `"`)) and at == 0 {
+    if not editor.is_accepted(open_request("a", `"` + text + `"`)) and at == 0 {
       panic("the first editor was refused")
     }
   }
 
-  _ = editors[0].is_accepted(replace_request(1, 190_000, 11, `" ` + text + `"`))
+  _ = editors[0].is_accepted(edit_request("a", 1, (1, 1), (190_000, 12), `" ` + text + `"`))
   check(editors[0].ask(first_where), "outside any function")
 }
 
@@ -335,7 +340,7 @@ fn Spelling.finish(self, request: Str) -> Text {
     :with_unknown_list => `"x":[` + "0,".repeat(6_000_000) + "0],"
   }
 
-  "\{{unknown}{request[1..]}"
+  unknown + request
 }
 
 // Editors open the largest document until the server is full, and after each one the first replaces
@@ -345,13 +350,13 @@ fn check_filling_up(port: net.Port) {
   while refusals < Spelling.all.size {
     spelling = Spelling.all[(editors.size + 1) % Spelling.all.size]
     var editor = connect(port)
-    if not editor.is_accepted(spelling.finish(open_request(spelling.text(1)))) {
+    if not editor.is_accepted(spelling.finish(open_request("a", spelling.text(1)))) {
       if editors.is_empty() { panic("the first editor was refused") }
       refusals += 1
     }
 
     editors.push(editor)
-    replacement = replace_request(version, 200_000, 0, spelling.text(version + 1))
+    replacement = edit_request("a", version, (1, 1), (200_000, 1), spelling.text(version + 1))
     if editors[0].is_accepted(spelling.finish(replacement)) { version += 1 }
   }
 
@@ -361,15 +366,16 @@ fn check_filling_up(port: net.Port) {
 // There's room for either edit, but not for both at once. Only one of them has a large text.
 fn check_typing_during_replacements(port: net.Port) {
   var formatter = connect(port), typist = connect(port), version = 1, typed = 1
-  check(formatter.ask(open_request(Spelling.plain.text(1))), `"version":1`)
-  check(typist.ask(open_request(Spelling.plain.text(1))), `"version":1`)
+  check(formatter.ask(open_request("a", Spelling.plain.text(1))), `"version":1`)
+  check(typist.ask(open_request("a", Spelling.plain.text(1))), `"version":1`)
   for _ in 0..3 {
-    formatter.send(replace_request(version, 200_000, 0, Spelling.plain.text(version + 1)))
+    formatted = Spelling.plain.text(version + 1)
+    formatter.send(edit_request("a", version, (1, 1), (200_000, 1), formatted))
     while Net.peek(formatter.socket) is :quiet {
-      if typist.is_accepted(replace_request(typed, 1, 0, `" "`)) { typed += 1 }
+      if typist.is_accepted(edit_request("a", typed, (1, 1), (1, 1), `" "`)) { typed += 1 }
     }
 
-    if is_acceptance(formatter.receive()) { version += 1 }
+    if is_acceptance(formatter.reply()) { version += 1 }
   }
 
   check(formatter.ask(first_where), `"version":` + "{version},")
@@ -409,10 +415,19 @@ fn main() {
     check_half_close(port)
   })
 
+  // About three versions of the largest document fill this, well before the limit of 8 outlines.
   with_server(memory_limit("192M"), port => check_full_server(port))
+
+  // About five of those editors fit, so the last requests arrive when the server is nearly full.
   with_server(memory_limit("256M"), port => check_editors_with_escaped_text(port))
+
+  // README.md promises nothing at 128 MB or less, so the first is the tightest case. Each of the
+  // others leaves a different amount of room for a request, once the server is full.
   with_server(memory_limit("132M"), port => check_filling_up(port))
   with_server(memory_limit("160M"), port => check_filling_up(port))
   with_server(memory_limit("200M"), port => check_filling_up(port))
+
+  // Beside two of the largest documents, each edit passes the check for room, but two at once can
+  // run out of memory.
   with_server(memory_limit("190M"), port => check_typing_during_replacements(port))
 }
