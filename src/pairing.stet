@@ -54,13 +54,7 @@ fn pass_on_end_ids(touched: [Line], start: Size, end: Size, edit lines: [Line]) 
   claim keeps_ids(touched, lines, start, end)
   claim only_passes_ids(touched, old lines, lines, start, end)
   claim has_distinct_ids(lines)
-  claim is_middle(
-    touched,
-    lines,
-    result.top,
-    touched.size - result.bottom,
-    lines.size - result.bottom,
-  )
+  claim result.are_just_those_kept(touched, lines)
 
   first = touched[0]
   last = touched[touched.size - 1]
@@ -139,13 +133,7 @@ fn pass_on_rewritten_ids(
   ends: Ends,
 ) {
   proved require has_distinct_ids(touched) and has_distinct_ids(lines)
-  proved require is_middle(
-    touched,
-    lines,
-    ends.top,
-    touched.size - ends.bottom,
-    lines.size - ends.bottom,
-  )
+  proved require ends.are_just_those_kept(touched, lines)
   proved require old_functions.size == touched.size and new_functions.size == lines.size
   claim keeps_rewritten_ids(touched, lines)
   claim only_adds_rewritten_ids(touched, old lines, lines)

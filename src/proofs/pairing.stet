@@ -95,6 +95,10 @@ spec fn has_ids_from(
     }
 }
 
+spec fn Ends.are_just_those_kept(self, touched: [Line], passed: [Line]) -> Bool {
+  is_middle(touched, passed, @top, touched.size - @bottom, passed.size - @bottom)
+}
+
 // The lines from `top` up to `end` and `new_end` are just those that haven't passed on their ids.
 spec fn is_middle(touched: [Line], passed: [Line], top: Int, end: Int, new_end: Int) -> Bool {
   0 <= top <= 1
