@@ -1,11 +1,15 @@
 # Code Structure Read Aloud
 
-An editor server that describes and navigates half-written code by its structure. Ask "where am I?", and it answers "second branch of the loop in total". Each answer fits a word budget, and has handles for what it left out.
+This is a server that lets a blind programmer hear the structure of code, even while it's half written. An editor sends it the text over TCP and asks a question such as "where am I?". The server answers in a few words for the editor to speak, such as "second branch of the loop in total". Each answer fits a budget of words, and comes with *handles*, which the editor can send back to hear whatever was left out.
+
+## Try it
+
+From the project's top folder, build the server and start it:
 
     stet build
     tmp/main --listen 127.0.0.1:7000
 
-Then, in bash:
+It prints `listening on 127.0.0.1:7000` and keeps that terminal until you stop it with Ctrl-C. So open a second terminal, and run these lines in bash. They open a small function with a mistake on line 5, ask where that line is, ask again with a budget of four words, and go to the mistake.
 
     exec 3<>/dev/tcp/127.0.0.1/7000
     printf '%s\n' >&3 \
@@ -15,7 +19,7 @@ Then, in bash:
       '{"id":4,"op":"go","doc":"a","line":1,"to":"next_mistake"}'
     head -4 <&3 | grep -o '"say":"[^"]*"'
 
-prints
+That prints the three answers:
 
     "say":"second branch of the loop in total"
     "say":"second branch, and more"
@@ -23,7 +27,11 @@ prints
 
 Documents belong to their connection, and nothing is saved. There's no sign-in or encryption, so listen on a loopback address.
 
+To check a change, run `stet prove --thorough` and then `stet test --thorough --scripts`.
+
 ## The language
+
+The server reads one small language, which looks like this:
 
     fn total(items)        # Functions don't nest.
       let sum = 0
@@ -65,6 +73,8 @@ Every other name in code is a use, even one that's assigned to. Strings and comm
 
 ## The protocol
 
+A *part* is a function, a loop, a branch, a statement or a comment, and a *block* is a part that can hold others.
+
 Each message is one line of JSON. A request has an integer `id`, which its replies repeat, and an `op`. Send as many as you like without waiting: they take effect in order. Lines and columns count from 1, and a column is one Unicode code point.
 
 | `op` | Fields | Reply |
@@ -96,7 +106,7 @@ Speak `say`. `parts` lists what it said in full, and `left_out` the first 100 pa
 
 **A handle** is opaque, and follows the first line of its part. An edit keeps it if:
 
-- The edit is elsewhere, or leaves that line's code whole and on a line to itself.
+- The edit is elsewhere, or leaves that line's code and any comment whole, and on a line to themselves.
 - The edit is within that line, and leaves some of its code and its kind, as a rename does. Here `if`, `else if` and `else` are three kinds, though each one's `kind` is `branch`.
 - The edit replaces that line and writes it again, in one of the two ways below. Whole lines are compared, wherever the edit begins and ends. Spaces at a line's two ends don't count, but inner spaces and a comment do.
 
@@ -146,70 +156,76 @@ However its JSON is escaped, an `open` or `edit` within these limits is accepted
 
 ## What's proved, and what's tested
 
-The proofs are about calls that return. They begin at a request that has been read, and end at the values that a reply is written from. The JSON, a handle's text and the connection's loop are only tested. So is passing each request to the code for its `op`, apart from what's said below of budgets, `gone` and expanding a part.
+What is *proved* holds for every input, in any call that returns. What is *only tested* has been tried on examples, and often on randomly drawn programs and edits as well.
 
-Two gaps are shared by several rules:
-- To the proofs, a function runs from its `fn` line to the next one, so it includes any code after its `end`. It's only tested that this code doesn't change how a correct function's blocks are read.
-- Where a `rest` carries on is proved only until the next edit. After one, it's only tested, apart from what's said below.
+The proofs begin with a request that has been read, and end with the values that a reply is written from. Reading and writing JSON, the text of a handle and the loop that serves a connection are only tested. So is passing each request to the code for its `op`, apart from what's said below about budgets, `gone` and expanding a part.
 
-**The budget (rule 1 in NOTES.md)**
-- Proved: the `say` of each reply to `where`, `expand`, `go`, `definition` or `uses`, and of each outline entry, has no more words than its request's `budget`. Every kind of space counts as a break between words.
-- Checked on every call: no word is empty or holds a space, and each part that's put into words has at least one.
+### An answer keeps to its budget
 
-**What's left out (rule 2)**
-- Proved: `say` has the words for the parts in `parts`, in order. If any part is left out, `say` ends in "and more", `left_out` lists the first 100, and `rest` begins at the first. If that part was cut in the middle, `rest` begins at its next word.
-- Proved: each line that's marked as having a mistake, or as missing its `end`, is in any outline that has no `levels`.
-- Only tested: finding and naming the mistakes, which parts a question is about (but see Names below), the words for each, that "summ is undefined" always fits, and that following `rest` to the end gives the whole description.
+It's proved that the `say` of every answer and of every outline entry has no more words than the request's `budget`, where every kind of space counts as a break between words. That relies on two things that are checked on every call: no word is empty or holds a space, and each part that's put into words has at least one.
 
-**Mistakes (rule 3)**
-- Proved: each line that's recognized as `fn` begins a function at the top level. Nothing above that line, or in another function, changes how its blocks nest. Every outline lists it, and `next_function` and `previous_function` pass over none.
-- Only tested: recognizing the line, that the words for a function don't depend on what's before it, the guesses at broken code, and the other moves.
+### Nothing is left out in silence
 
-**Handles (rule 4)**
-- Proved: the lines above and below an edit keep their text and their handles. A line that it touches keeps its handle if its code is left whole and on a line to itself.
-- Proved: an edit within a line keeps its handle, if it leaves some of its code and its kind.
-- Proved: a line that an edit writes again straight after the same line keeps its handle, unless the edit's last line is left whole and holds that place. An edit that changes only indentation and blank lines loses none.
-- Proved of the step that pairs an edit's lines, given which function each is in: it passes a handle to an identical line only in the two ways above.
-- Proved: after an edit, a handle leads to the same code, apart from spaces at the line's ends, or to its own line edited as above. No handle means two lines, and one that's gone never comes back.
-- Proved: each handle in an answer names the line that it's given for. A request with a part's handle is about that line, and expanding it begins with that part. Any handle is refused as `gone` if no open document has its line.
-- Only tested: which function each line is in, and that the only copy in a function does keep its handle. So are telling a line's kind, telling its code from a comment after it, and the time that the largest edits take (test/run.stet).
-- A handle from a closed document or another connection matches nothing only because each document has a random 63-bit key.
+It's proved that `say` has the words for the parts in `parts`, in order. If any part is left out, then `say` ends in "and more", `left_out` lists the first 100 such parts, and `rest` begins at the first of them. If that part was cut in the middle, `rest` begins at its next word. It's also proved that an outline with no `levels` lists every line but a blank one or a bare `end`. That includes each line that's recognized as having a comment or a mistake, or as missing its `end`.
 
-**A `rest` after an edit (rule 2)**
-- Proved: an edit is recorded as changing the order of parts just when two lines that have handles change places, and any `rest` from before such an edit is refused as `gone`.
-- Only tested: remembering which `end` lines have handles, and that any other `rest` carries on from the right part and skips nothing.
+Recognizing comments and mistakes is only tested, and so are the words for each part and, except for names, the choice of which parts a question is about. It's only tested that "summ is undefined" always fits, that following `rest` to the end gives the whole description, and that a comment's entry has its words or a `rest` that leads to them.
 
-**The text (rule 5)**
-- Proved: an opened document has exactly the text that was sent. An accepted edit is made to the version that it names, and gives exactly the old text with that range replaced. A refused edit changes nothing, and no request changes another document. The structure is always that of the present text. No document is opened or edited until a check has found memory to spare.
-- Proved: a document that's handed an edit accepts it, if its positions exist and the result fits in the space that the limits leave.
-- Only tested: reading an edit's text from its JSON, refusing half a surrogate pair, working out that space, and refusing what's over the limits. It's also only tested that the server turns away no good `open` or `edit`, and that an `open` that's a `bad_request` closes the document.
-- That there's enough memory isn't proved. It's only tested that a large request on a nearly full server is accepted or refused, however it's spelled (test/run.stet).
+### A mistake doesn't hide later functions
 
-**Outlines (rule 6)**
-- Proved: an outline sends each part within its `levels` once and in order, from the text that it began with. It pauses only when it has sent all that were asked for, and is `done` only when no part is left. Questions, edits and other outlines don't change what it has left to send.
-- Only tested: that a part's `level` agrees with how the blocks nest, that a question waits for no more than one batch, that outlines take turns, and that each entry reaches the editor, however slowly it reads (on real sockets by slow/listening.py, which is run by hand).
+It's proved that each line that's recognized as `fn` begins a function at the top level, and that nothing above that line or in another function changes how its blocks nest. Every outline lists it, and `next_function` and `previous_function` pass over none.
 
-**Comments (rule 7)**
-- Proved: each line that's recognized as a comment, or as having one after its code, is in any outline that has no `levels`. So is every other line but a blank one or a bare `end`.
-- Only tested: recognizing a comment, and that its line's entry has its words or a `rest` that leads to them.
+To these proofs, a function runs from its `fn` line to the next one, so it includes any code after its `end`. It's only tested that such code doesn't change how a correct function is read, and that the words for a function don't depend on what's before it. Recognizing a `fn` line, the guesses at broken code and the moves to neighbors and mistakes are only tested too.
 
-**Names (rules 8 and 9)**
-- Proved, given the names on each line and how the blocks nest: a use means the latest variable or parameter known there, or else the last function of that name.
-- Proved: a `uses` is about the defining line and exactly the lines with a use that means it, and its `rest` about those of them from its own line on.
-- Proved: an edit in one function changes no name's definition in another, so long as it doesn't add, change or remove a `fn` line.
-- Proved: `next_undefined` and `previous_undefined` reach a line with an undefined name, pass over none, and are about its first one.
-- Only tested: finding the names on a line and telling which it defines, and which function a line is in. So are picking the name that a request's `column` or `name` asks about and passing it to the proved search, the `column` in an answer, and the time that these questions take (test/run.stet).
+### A handle follows its code, or is gone
 
-Also only tested: editors don't see each other's code, and on real sockets the largest sizes work and a full server says `server_full` (test/run.stet).
+It's proved that the lines above and below an edit keep their text and their handles. A line that the edit touches keeps its handle if it's left whole and on a line to itself, or if the edit is within it and leaves some of its code and its kind. So does a line that's written again straight after the same line, unless the edit's last line is left whole and holds that place. An edit that changes only indentation and blank lines loses no handle.
 
-The drawn programs and edits have tabs, carriage returns, Unicode spaces and byte-order marks. Edits are compared with a plain list of characters in src/document.tests. src/handle_model.tests, src/rest_model.tests and src/outline_model.tests are plain models of an editor, which drawn requests compare with the whole server. src/name_model.tests is a plain model of what names mean, and src/pairing_model.tests of where a rewritten line's handle goes.
+It's also proved that a handle doesn't go astray. After an edit, it leads to the same text, apart from spaces at the line's ends, or to its own line edited as above. No handle means two lines, and one that's gone never comes back. Given which function each line is in, the step that pairs an edit's lines passes a handle to an identical line only in the two ways that the protocol gives.
+
+Lastly, it's proved that each handle in an answer names the line that it's given for. A request with a part's handle is about that line, and expanding it begins with that part. Any handle is refused as `gone` if no open document has its line.
+
+Telling which function a line is in, what kind of line it is and where its comment begins is only tested. So is the rule that the only copy in a function does keep its handle. A handle from a closed document or another connection matches nothing only because each document has a random 63-bit key.
+
+### A `rest` skips nothing
+
+Until the next edit, it's proved that a `rest` leads to just what it was made for. It's also proved that an edit is recorded as changing the order of parts just when two lines that have handles change places, and that any `rest` from before such an edit is refused as `gone`.
+
+Remembering which bare `end` lines still have handles is only tested. So is the rule that, after any other edit, a `rest` carries on from the right part and skips nothing.
+
+### The server's text is the editor's text
+
+It's proved that an opened document has exactly the text that was sent. An accepted edit is made to the version that it names, and gives exactly the old text with that range replaced. A refused edit changes nothing, no request changes another document, and the structure is always that of the present text. A document that's handed an edit accepts it, if its positions exist and the result fits in the space that the limits leave. No document is opened or edited until a check has found memory to spare.
+
+Working out that space, refusing what's over the limits and refusing half of a surrogate pair are only tested. It's only tested that the server turns away no good `open` or `edit`, and that an `open` that's a `bad_request` closes the document. That the spare memory is enough isn't proved either, but a test sends the largest requests to nearly full servers, in several spellings.
+
+### An outline loses nothing
+
+It's proved that an outline sends each part within its `levels` once and in order, from the text that it began with. It pauses only when it has sent all that were asked for, and is `done` only when no part is left. Questions, edits and other outlines don't change what it has left to send.
+
+It's only tested that a part's `level` agrees with how the blocks nest, that a question waits for no more than one batch, that outlines take turns, and that each entry reaches the editor, however slowly it reads.
+
+### A name leads to its own definition
+
+Given the names on each line and how the blocks nest, it's proved that a use means the latest variable or parameter known there, or else the last function of that name. A `uses` is about the defining line and exactly the lines with a use that means it, and its `rest` is about those of them from its own line on. An edit in one function changes no name's definition in another, so long as it doesn't add, change or remove a `fn` line. `next_undefined` and `previous_undefined` reach a line with an undefined name, pass over none, and are about its first one.
+
+Finding the names on a line, telling which of them it defines, and telling which function a line is in are only tested. So are the `column` in an answer, and picking the name that a request asks about and passing it to the proved search.
+
+### How the rest is tested
+
+Each module's tests are in the .tests file beside it. Those in src/scenes/ run the whole server on a simulated network, with one file for each subject: documents, questions, mistakes, comments, handles, rests, names, outlines, requests and connections. They also test that editors don't see each other's code.
+
+The drawn programs and edits have tabs, carriage returns, Unicode spaces and byte-order marks. Their results are compared with plain models, which are written apart from the code. src/document.tests models a text as a list of characters, and the five files named src/*_model.tests model handles, rewritten lines, rests, outlines and names.
+
+test/run.stet runs the built server on real sockets, for the largest sizes, the time that they take, and a server whose memory is full. slow/listening.py listens to an outline at the pace of speech. It takes seven minutes, so it's run by hand.
 
 ## The files in src/
 
 | Job | Modules |
 |-|-|
-| Parsing | tokens and syntax for a line, structure for how lines nest, document for edits and ids, and pairing for the lines that an edit writes again |
-| Names | mentions for the names on a line, scope for where a variable is known, names for definitions and uses, and undefined |
-| Describing | location and reading for the words, speech for the budget, describe for the two together, and moves |
-| Serving | protocol, refusal, handle and answers for the messages, session and outline for one editor's state, and talk, workload and main for connections |
-| Proving | proofs/ has the lemmas for the module of the same name |
+| Parsing | tokens and syntax read one line, and structure works out how lines nest. |
+| Editing | document holds one open text. When it's edited, source changes the lines, pairing passes their handles on, and order notices whether parts have changed places. |
+| Names | mentions finds the names on a line, scope says where a variable is known, names finds definitions and uses, and undefined finds the names that have no definition. |
+| Describing | location and reading choose the words, speech fits them to the budget, and describe puts the two together. moves says where `go` leads. |
+| Answering | requests passes each request on, session holds one editor's documents and outlines, and outline streams one of them. questions works out what to say, answers builds the reply, and rests carries on one that was cut short. |
+| Serving | protocol, refusal and handle define the messages, and incoming reads one. main and talk serve connections, and workload keeps large texts from holding up other editors. |
+| Proving | proofs/ has the lemmas for the module of the same name, and specs/ has the spec functions of source, pairing and order. |
