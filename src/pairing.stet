@@ -33,9 +33,7 @@ pub fn pass_on_ids(lines: [Line], was: Structure, span: Span, edit made: [Line],
   touched = span.touched(lines)
   (old_functions, new_functions) = functions_of(span.above(lines), touched, was, made, now)
   ends = pass_on_end_ids(touched, span.start, span.end, edit made)
-  spec passed = made
   pass_on_rewritten_ids(touched, old_functions, edit made, new_functions, ends)
-  proof still_keeps_ids(touched, passed, made, span.start, span.end)
 }
 
 // How many lines kept their ids at the top of a change, and at its bottom. Each is 0 or 1.

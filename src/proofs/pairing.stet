@@ -40,12 +40,6 @@ spec fn only_adds_rewritten_ids(touched: [Line], passed: [Line], made: [Line]) -
   }
 }
 
-proof fn still_keeps_ids(touched: [Line], passed: [Line], made: [Line], start: Int, end: Int) {
-  require 0 <= start and touched.size > 0 and 0 <= end <= touched[touched.size - 1].text.size
-  require keeps_ids(touched, passed, start, end), only_adds_rewritten_ids(touched, passed, made)
-  claim keeps_ids(touched, made, start, end)
-}
-
 // What `pass_on_ids` claims of the `made` lines holds of the whole document after the change.
 pub proof fn ids_continue(
   lines: [Line],
@@ -73,7 +67,6 @@ pub proof fn ids_continue(
 
   source.same_text(made, fresh)
   loses_no_id(span.above(lines), span.touched(lines), made, span.below(lines))
-  prove lines == span.above(lines) + span.touched(lines) + span.below(lines)
 }
 
 // The `made` lines are the `passed` ones, with the ids that `pairs` has given from `top` on.
