@@ -188,7 +188,7 @@ Telling which function a line is in, what kind of line it is and where its comme
 
 ### A `rest` skips nothing
 
-Until the next edit, it's proved that a `rest` leads to just what it was made for. It's also proved that an edit is recorded as changing the order of parts just when two lines that have handles change places, and that any `rest` from before such an edit is refused as `gone`.
+Until the next edit, it's proved that any answer to a `rest` carries on from just where the last one stopped. It's also proved that an edit is recorded as changing the order of parts just when two lines that have handles change places, and that any `rest` from before such an edit is refused as `gone`.
 
 Remembering which bare `end` lines still have handles is only tested. So is the rule that, after any other edit, a `rest` carries on from the right part and skips nothing.
 
@@ -210,7 +210,7 @@ Given the names on each line and how the blocks nest, it's proved that a use mea
 
 Finding the names on a line, telling which of them it defines, and telling which function a line is in are only tested. So are the `column` in an answer, and picking the name that a request asks about and passing it to the proved search.
 
-### How the rest is tested
+### Where the tests are
 
 Each module's tests are in the .tests file beside it. Those in src/scenes/ run the whole server on a simulated network, with one file for each subject: documents, questions, mistakes, comments, handles, rests, names, outlines, requests and connections. They also test that editors don't see each other's code.
 
